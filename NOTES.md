@@ -1,0 +1,46 @@
+# Notes
+
+## Open questions
+The brief leaves these open. Each says what the app does until the owner decides.
+
+- **Which of two accepted counts with the same counting date is used?** The one that was handed in later, whichever was accepted first. A count has no time of day, so the quartermaster is told of the tie before accepting.
+- **Should what has been eaten since a count be taken off?** It isn't. A count stands as it was made, and is marked as old after a week.
+- **What does a camp with no accepted count hold?** Nothing, and the outlook names each such camp.
+- **May a quartermaster accept their own count?** Yes, since a party may have only one. The count shows who accepted it.
+- **Can a route be one-way, and does the walk cost days?** No. A route works in both directions, and takes no time.
+
+## Rules that always hold
+Who may see and do what:
+- Only people who were invited can sign in, and nobody else sees anything.
+- Every member sees the outlook, the camps, the routes and all the counts, and hands in counts.
+- Only a quartermaster accepts or returns a count, records the camps, the routes and the daily needs, invites members and sees email addresses.
+- A leader may do all that a quartermaster may, and only a leader gives out roles.
+
+Counts:
+- Nobody hands in a count in someone else's name, or corrects or withdraws someone else's.
+- A count changes no figure until a quartermaster accepts it.
+- What a count says is never changed or deleted, so the quartermaster accepts just what they read. A correction is a new count.
+- No count is dated after the day on which it's handed in.
+- A count that's returned says why, and who returned it.
+- Each camp uses its accepted count with the latest counting date. An older count that's handed in late never replaces a newer one.
+
+Days left:
+- Days left is the smaller of the whole days of food and the whole days of fuel.
+- Only camps that can be reached from base over open routes are counted, and each only once.
+- For each route, the outlook shows the days left without it.
+- The party is never promised a day that it lacks the meals or the fuel for.
+- Losing a route never shows more days.
+
+The map:
+- A route joins two different camps, both of which are standing.
+- Once there's a camp there's a base, and base is standing.
+
+## Other rules
+- "Today" is the date in southern Patagonia, which is UTC−3 all year.
+- Meals are whole, and fuel is in liters, to two decimal places. A count or a day's needs has at most 100,000 of each. The daily needs are the whole party's, and neither may be zero.
+- The first camp becomes base, and a quartermaster can move base to another.
+- A route that's marked closed is left out of every figure, so each other route's figure is for losing it as well.
+- A camp is packed up, and never deleted. That takes it off the map and keeps its counts, and no more can be handed in until it's set up again. Its routes have to be removed first.
+- No two camps share a name, and no two routes do, whatever their capitals. Two routes may join the same camps.
+- Its author can correct or withdraw a count that's waiting or was returned.
+- A quartermaster can return a count that was accepted by mistake. Its camp then goes back to the latest of its other accepted counts.
