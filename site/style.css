@@ -11,3 +11,4 @@
 fieldset[name=code] { display: contents }
 
 .account { color: inherit; text-decoration: none; --gap: .5rem }
+.tight { --gap: .5rem }

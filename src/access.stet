@@ -20,10 +20,14 @@ pub fn quartermaster_to(duty: Str, tx: Tx) -> Quartermaster {
 
 pub fn State.all_camps(self, _: User) -> List<(Text, Camp)> { @camps.all().to_list() }
 
+pub fn State.camp(self, _: User, id: Str) -> Camp {
+  @camps.get(id) else fail calls.not_found("There's no such camp.")
+}
+
 pub fn State.base(self, _: User) -> Text? { @base_id }
 
-// The first camp becomes base.
 pub fn State.put_camp(edit self, _: Quartermaster, id: Str, take camp: Camp) {
   @camps.put(id, camp)
-  if @base_id is none { @base_id = id }
 }
+
+pub fn State.set_base(edit self, _: Quartermaster, id: Str) { @base_id = id }

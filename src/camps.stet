@@ -1,24 +1,78 @@
 // The camps at which supplies are cached.
-import calls
+import calls { Edit, Seen }
 import unicode
 import server/backend { Tx, User }
 import ./state { State, quartermaster_to }
 
 pub type Details = state.CampDetails
 
-pub data Camp { key id: Text, details: Details, is_base: Bool }
+pub data Camp { key id: Text, details: Details, is_base: Bool, is_standing: Bool }
+
+fn shown(user: User, db: State, id: Str, camp: state.Camp) -> Camp {
+  Camp { id, details: camp.details, is_base: db.base(user) == id, is_standing: camp.is_standing }
+}
 
 export query list(user: User, db: State) -> List<Camp> {
-  db.all_camps(user)
-    .map(((id, camp)) => Camp { id, details: camp.details, is_base: db.base(user) == id })
+  db.all_camps(user).map(((id, camp)) => shown(user, db, id, camp))
 }
+
+export query one(user: User, db: State, id: Text) -> Camp { shown(user, db, id, db.camp(user, id)) }
 
 export mutation add(user: User, edit db: State, edit tx: Tx, details: Details) -> Text {
   quartermaster = quartermaster_to("add a camp", tx)
   id = tx.new_id()
   check_name_is_free(user, db, id, details.name)
   db.put_camp(quartermaster, id, state.Camp { details })
+  if db.base(user) is none { db.set_base(quartermaster, id) }
   id
+}
+
+export mutation update(
+  user: User,
+  edit db: State,
+  edit tx: Tx,
+  id: Text,
+  change: Edit<Details>,
+) -> Details {
+  quartermaster = quartermaster_to("edit a camp", tx)
+  camp = db.camp(user, id)
+  details = change.over(camp.details)
+  check_name_is_free(user, db, id, details.name)
+  db.put_camp(quartermaster, id, state.Camp { ..camp, details })
+  details
+}
+
+export mutation make_base(user: User, edit db: State, edit tx: Tx, seen: Seen<Camp>) {
+  quartermaster = quartermaster_to("move base", tx)
+  camp = unchanged(user, db, seen)
+  if not camp.is_standing {
+    fail calls.invalid("Set this camp up again before you make it base.")
+  }
+
+  db.set_base(quartermaster, seen.value.id)
+}
+
+export mutation pack_up(user: User, edit db: State, edit tx: Tx, seen: Seen<Camp>) {
+  quartermaster = quartermaster_to("pack up a camp", tx)
+  (id, camp) = (seen.value.id, unchanged(user, db, seen))
+  if db.base(user) == id {
+    fail calls.invalid("Move base to another camp before you pack this one up.")
+  }
+
+  db.put_camp(quartermaster, id, state.Camp { ..camp, is_standing: false })
+}
+
+export mutation set_up_again(user: User, edit db: State, edit tx: Tx, seen: Seen<Camp>) {
+  quartermaster = quartermaster_to("set a camp up again", tx)
+  camp = unchanged(user, db, seen)
+  db.put_camp(quartermaster, seen.value.id, state.Camp { ..camp, is_standing: true })
+}
+
+// Returns the saved camp, or refuses if it's no longer what the person was shown.
+fn unchanged(user: User, db: State, seen: Seen<Camp>) -> state.Camp {
+  camp = db.camp(user, seen.value.id)
+  seen.check_unchanged(shown(user, db, seen.value.id, camp))
+  camp
 }
 
 fn check_name_is_free(user: User, db: State, id: Str, name: Str) {

@@ -5,21 +5,82 @@ import ./main { play }
 
 test "the first camp becomes base, and no two share a name" with scenarios, test_tabs {
   play(() => {
-    tab = signed_in("admin").open_tab("/")
+    tab = signed_in("admin").open_tab("/camps")
+    expect tab.is_visible("The quartermaster hasn't recorded any camps yet.")
     for name in ["Río Blanco", "Piedra", " RÍO BLANCO"] {
+      tab.click("Add a camp")
       tab.type("Name", name)
       tab.click("Add camp")
     }
 
     expect tab.is_visible("There's already a camp with that name.")
-    expect tab.texts(css("main li")) == ["Río Blanco Base", "Piedra"]
+    tab.click("Cancel")
+    expect tab.texts(css("tbody .row")) == ["Río Blanco Base", "Piedra"]
   })
 }
 
-test "a member can't add a camp, and a stranger can't see them" with scenarios {
+test "a quartermaster renames a camp, moves base there, and packs up the old one"
+    with scenarios, test_tabs {
   play(() => {
-    expect joined("ana").send(Server.camps.add(Details { name: "Piedra" })) fails e
+    quim = signed_in("admin")
+    old_base = quim.send(Server.camps.add(Details { name: "Río Blanco" }))
+    tab = quim.open_tab("/camps/{quim.send(Server.camps.add(Details { name: "Piedar" }))}")
+    tab.click("Edit")
+    tab.type("Name", "río blanco")
+    tab.click("Save")
+    expect tab.is_visible("There's already a camp with that name.")
+    tab.type("Name", "Piedra")
+    tab.click("Save")
+    tab.click("Make this base")
+    tab.click("Move base")
+
+    tab.visit("/camps/{old_base}")
+    tab.click("Pack up")
+    tab.visit("/camps")
+    expect tab.texts(css("tbody .row")) == ["Río Blanco Packed up", "Piedra Base"]
+    tab.click("Río Blanco")
+    tab.click("Set up again")
+    expect not tab.is_visible("Packed up")
+  })
+}
+
+test "base can't be packed up, or moved to a camp that has been" with scenarios {
+  play(() => {
+    quim = signed_in("admin")
+    for name in ["Base", "Lake"] { _ = quim.send(Server.camps.add(Details { name })) }
+    [base, lake] = quim.send(Server.camps.list()) else never
+    expect quim.send(Server.camps.pack_up(Seen.of(base))) fails e
+      and e.message.starts_with("Move base")
+
+    quim.send(Server.camps.pack_up(Seen.of(lake)))
+    expect quim.send(Server.camps.make_base(Seen.of(lake))) fails e
+      and e.code == "changed_elsewhere"
+    packed = quim.send(Server.camps.one(lake.id))
+    expect quim.send(Server.camps.make_base(Seen.of(packed))) fails e
+      and e.message.starts_with("Set this camp up")
+  })
+}
+
+test "a member can only look at the camps, and a stranger can't do that" with scenarios, test_tabs {
+  play(() => {
+    (quim, ana) = (signed_in("admin"), joined("ana"))
+    camp = ana.send(Server.camps.one(quim.send(Server.camps.add(Details { name: "Base" }))))
+    expect not ana.open_tab("/camps").is_visible("Add a camp")
+    expect not ana.open_tab("/camps/{camp.id}").is_visible("Edit")
+
+    (seen, renamed) = (Seen.of(camp), Details { name: "Mine" })
+    expect ana.send(Server.camps.add(renamed)) fails e
       and e.message == "Only the quartermaster can add a camp."
+    expect ana.send(Server.camps.update(camp.id, Edit.of(camp.details, renamed))) fails e
+      and e.kind is :forbidden
+    for call in [
+      Server.camps.make_base(seen),
+      Server.camps.pack_up(seen),
+      Server.camps.set_up_again(seen),
+    ] {
+      expect ana.send(call) fails e and e.kind is :forbidden
+    }
+
     expect anonymous().send(Server.camps.list()) fails e and e.kind is :signed_out
   })
 }

@@ -14,7 +14,9 @@ pub type UserName = Text
   where not it.is_blank() and it.char_count() <= 100, "Enter a name of up to 100 characters."
 
 pub data CampDetails { name: Name, directions: Note = "" }
-pub data Camp { details: CampDetails }
+
+// A camp that has been packed up is kept, since its counts refer to it.
+pub data Camp { details: CampDetails, is_standing: Bool = true }
 
 pub type State {
   // By user id. These are shown to other members, and email addresses aren't.
@@ -57,5 +59,16 @@ pub State is saved_state.Stored {
     kept_plan =
       tx.keeps_rule("only a quartermaster records the camps", is_quartermaster or is_plan_unchanged)
     proved require kept_plan
+
+    is_base_standing = (base_id == before.base_id
+        or (base_id is some(id) and after.is_standing(id)))
+      and camps.all_changes(before.camps, (id, _, _) => {
+        base_id is not none and (base_id != id or after.is_standing(id))
+      })
+
+    kept_base = tx.keeps_rule("there's a base, and it's standing", is_base_standing)
+    proved require kept_base
   }
 }
+
+fn State.is_standing(self, camp_id: Str) -> Bool { @camps.get(camp_id)?.is_standing == true }

@@ -33,3 +33,15 @@ test "only a quartermaster records the camps" {
   expect is_only_for_quartermaster(db => db.camps.put(each("lake", "col"), camp_named("Col")))
   expect is_only_for_quartermaster(db => { db.base_id = "lake" })
 }
+
+fn pack_up(edit db: State, id: Str) {
+  expect db.camps.update(id, camp => { camp.is_standing = false })
+}
+
+test "there's a base, and it's standing" {
+  expect is_allowed("quim", db => pack_up(edit db, "lake"))
+  expect not is_allowed("quim", db => pack_up(edit db, "base"))
+  expect not is_allowed("quim", db => db.camps.remove("base"))
+  expect not is_allowed("quim", db => { db.base_id = "nowhere" })
+  expect not is_allowed("quim", db => { db.base_id = none })
+}

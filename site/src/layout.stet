@@ -33,7 +33,7 @@ pub view Shell(children: view()) in Layout {
     <header>
       <a class="brand" href="/"><Icon name={icons.mountain_snow}/>"Days of Food Left"</a>
       <nav>
-        <a href="/" aria-current={if_in("")}><Icon name={icons.tent}/>"Camps"</a>
+        <a href="/camps" aria-current={if_in("camps")}><Icon name={icons.tent}/>"Camps"</a>
         if @me.is_quartermaster {
           <a href="/people" aria-current={if_in("people")}><Icon name={icons.users}/>"People"</a>
         }
@@ -55,7 +55,3 @@ pub view Shell(children: view()) in Layout {
 fn if_in(section: Str) -> Literal? {
   if (router.segments().first() else "") == section { "page" } else { none }
 }
-
-// An input and its label. If what's typed is refused, Stet puts the reason after the label, inside
-// the div.
-pub view Field(label: Str, ...input) {<div><label>{label} <input .../></label></div>}

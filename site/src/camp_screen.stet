@@ -1,0 +1,54 @@
+// One camp.
+import calls
+import widgets/dialog
+import ../../src/account
+import ../../src/camps { Camp }
+import ./camp_forms { EditCampDialog }
+import ./camps_screen { CampBadge }
+import ./layout { Shell }
+
+view CampScreen(id: Text) at "/camps/{id}" in Shell {
+  live me = await Server.account.me()
+  live camp = await Server.camps.one(id)
+
+  <title>{@camp.details.name}</title>
+  <header>
+    <hgroup>
+      <div class="row">
+        <h1>{@camp.details.name}</h1>
+        <CampBadge is_base={@camp.is_base} is_standing={@camp.is_standing}/>
+      </div>
+      <p>{@camp.details.directions}</p>
+    </hgroup>
+    if @me.is_quartermaster { <CampButtons camp={@camp}/> }
+  </header>
+}
+
+view CampButtons(camp: Camp) {
+  live decision = calls.deciding_on(camp)
+  var is_editing = false
+
+  fn make_base() {
+    detail = "Days left will count the camps that can be reached from there."
+    if await dialog.confirm(
+      "Move base to {camp.details.name}?",
+      detail: detail,
+      accept: "Move base",
+    ) {
+      await Server.camps.make_base(@decision.seen)
+    }
+  }
+
+  <button class="ghost" on.click={@is_editing = true}>"Edit"</button>
+  if not camp.is_standing {
+    <button class="ghost" on.click={await Server.camps.set_up_again(@decision.seen)}>
+      "Set up again"
+    </button>
+  } else if not camp.is_base {
+    <button class="ghost" on.click={await make_base()}>"Make this base"</button>
+    <button class="ghost" on.click={await Server.camps.pack_up(@decision.seen)}>"Pack up"</button>
+  }
+  if @is_editing {
+    <EditCampDialog camp={camp} on.close={@is_editing = false}/>
+  }
+}
