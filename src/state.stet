@@ -59,16 +59,24 @@ pub State is saved_state.Stored {
     kept_plan =
       tx.keeps_rule("only a quartermaster records the camps", is_quartermaster or is_plan_unchanged)
     proved require kept_plan
+  }
 
-    is_base_standing = (base_id == before.base_id
-        or (base_id is some(id) and after.is_standing(id)))
-      and camps.all_changes(before.camps, (id, _, _) => {
-        base_id is not none and (base_id != id or after.is_standing(id))
-      })
-
-    kept_base = tx.keeps_rule("there's a base, and it's standing", is_base_standing)
+  // These say how rows agree with each other, so a new release also tests them on the saved rows.
+  fn invariants(before: State, after: State, edit checks: saved_state.Checks) {
+    kept_base = checks.keeps_rule("there's a base, and it's standing", base_stands(before, after))
     proved require kept_base
   }
+}
+
+// A proof starts from any rows at all, so this looks only at what the change did.
+fn base_stands(before: State, after: State) -> Bool {
+  base_id = after.base_id else {
+    has_no_new_camp =
+      after.camps.all_changes(before.camps, (_, old_camp, _) => old_camp is not none)
+    return before.base_id is none and has_no_new_camp
+  }
+
+  after.is_standing(base_id) or (before.base_id == base_id and not before.is_standing(base_id))
 }
 
 fn State.is_standing(self, camp_id: Str) -> Bool { @camps.get(camp_id)?.is_standing == true }
