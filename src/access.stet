@@ -24,6 +24,14 @@ pub fn State.camp(self, _: User, id: Str) -> Camp {
   @camps.get(id) else fail calls.not_found("There's no such camp.")
 }
 
+// `field` is the one in which the camp was chosen.
+pub fn State.check_standing(self, _: User, id: Str, field: Str) {
+  camp = @camps.get(id) else fail calls.invalid("Choose a camp.", field: field)
+  if not camp.is_standing {
+    fail calls.invalid("That camp has been packed up.", field: field)
+  }
+}
+
 pub fn State.base(self, _: User) -> Text? { @base_id }
 
 pub fn State.put_camp(edit self, _: Quartermaster, id: Str, take camp: Camp) {
@@ -31,3 +39,21 @@ pub fn State.put_camp(edit self, _: Quartermaster, id: Str, take camp: Camp) {
 }
 
 pub fn State.set_base(edit self, _: Quartermaster, id: Str) { @base_id = id }
+
+// ## Routes
+
+pub fn State.all_routes(self, _: User) -> List<(Text, Route)> { @routes.all().to_list() }
+
+pub fn State.route(self, _: User, id: Str) -> Route {
+  @routes.get(id) else fail calls.not_found("That route has been removed.")
+}
+
+pub fn State.has_routes_at(self, _: User, camp_id: Str) -> Bool {
+  @routes.count_by(it => it.camp, camp_id) > 0
+}
+
+pub fn State.put_route(edit self, _: Quartermaster, id: Str, take route: Route) {
+  @routes.put(id, route)
+}
+
+pub fn State.remove_route(edit self, _: Quartermaster, id: Str) { @routes.remove(id) }

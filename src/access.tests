@@ -12,7 +12,7 @@ test "each route keeps users apart" with scenarios {
   access_test.run(play, set_up_users, [
     :shared("/_calls/account/join"),
     :shared("/_calls/reset/*"),
-    :shared("/_calls/camps/list /_calls/camps/one"),
+    :shared("/_calls/camps/list /_calls/camps/one /_calls/camp_routes/list"),
   ])
 }
 
@@ -47,7 +47,11 @@ fn set_up_users(name: Str) -> Customer {
   Customer {
     people: [user],
     staff: [copy admin, copy clerk],  // They may see every user's data.
-    staff_only: ["/_calls/people/*", "/_calls/camps/* except /_calls/camps/list /_calls/camps/one"],
+    staff_only: [
+      "/_calls/people/*",
+      "/_calls/camps/* except /_calls/camps/list /_calls/camps/one",
+      "/_calls/camp_routes/* except /_calls/camp_routes/list",
+    ],
     refused: [(signed_out, "/_calls/account/me"), (clerk, only_for_leaders)],
     leavers: [(leaver, admin.new_call(Server.people.set_disabled(leaver_id, true)))],
   }

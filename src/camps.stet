@@ -59,6 +59,10 @@ export mutation pack_up(user: User, edit db: State, edit tx: Tx, seen: Seen<Camp
     fail calls.invalid("Move base to another camp before you pack this one up.")
   }
 
+  if db.has_routes_at(user, id) {
+    fail calls.invalid("Remove this camp's routes before you pack it up.")
+  }
+
   db.put_camp(quartermaster, id, state.Camp { ..camp, is_standing: false })
 }
 

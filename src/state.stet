@@ -7,6 +7,7 @@ import server/backend { Tx, User }
 import server/members
 import server/saved_state
 import server/store
+import ../share/terrain { Terrain }
 import ../share/words { Name, Note }
 import ./roles { Role }
 
@@ -18,11 +19,33 @@ pub data CampDetails { name: Name, directions: Note = "" }
 // A camp that has been packed up is kept, since its counts refer to it.
 pub data Camp { details: CampDetails, is_standing: Bool = true }
 
+// `from` and `to` are camps' ids.
+pub data RouteDetails {
+  name: Name,
+  terrain: Terrain = :river,
+  from: Text,
+  to: Text,
+  note: Note = "",
+}
+
+// `revision` is new at each closing and reopening, so that a late Close can't undo a newer Reopen.
+pub data Route { details: RouteDetails, is_open: Bool = true, revision: Text = "" }
+
+pub data RouteIndexes { camp: store.Index<Text> }
+
+pub RouteIndexes is store.Indexes<Text, Route> {
+  fn add_keys(edit self, _id: Text, route: Route) {
+    @camp.add(route.details.from)
+    @camp.add(route.details.to)
+  }
+}
+
 pub type State {
   // By user id. These are shown to other members, and email addresses aren't.
   pub names: store.Table<Text, UserName> = store.Table(),
   camps: store.Table<Text, Camp> = store.Table(),
   base_id: Text? = none,
+  routes: store.Table<Text, Route, store.InMemory, RouteIndexes> = store.Table(),
 }
 
 pub State is store.Tables
@@ -45,7 +68,7 @@ pub State is saved_state.Stored {
 
   // Each rule is checked after every change, and it's also proved that no mutation can break it.
   fn rules(before: State, after: State, edit tx: saved_state.Tx) {
-    State { names, camps, base_id } = after
+    State { names, camps, base_id, routes } = after
     is_quartermaster = tx.role >= Role.quartermaster.rank()
 
     only_own_name = names.all_changes(before.names, (member_id, _, _) => member_id == tx.user_id)
@@ -54,10 +77,13 @@ pub State is saved_state.Stored {
       only_own_name or is_quartermaster,
     )
 
-    is_plan_unchanged =
-      camps.all_changes(before.camps, (_, _, _) => false) and base_id == before.base_id
-    kept_plan =
-      tx.keeps_rule("only a quartermaster records the camps", is_quartermaster or is_plan_unchanged)
+    is_plan_unchanged = camps.all_changes(before.camps, (_, _, _) => false)
+      and base_id == before.base_id
+      and routes.all_changes(before.routes, (_, _, _) => false)
+    kept_plan = tx.keeps_rule(
+      "only a quartermaster records the camps and routes",
+      is_quartermaster or is_plan_unchanged,
+    )
     proved require kept_plan
   }
 
@@ -65,6 +91,10 @@ pub State is saved_state.Stored {
   fn invariants(before: State, after: State, edit checks: saved_state.Checks) {
     kept_base = checks.keeps_rule("there's a base, and it's standing", base_stands(before, after))
     proved require kept_base
+
+    kept_ends =
+      checks.keeps_rule("a route joins two standing camps", routes_join_camps(before, after))
+    proved require kept_ends
   }
 }
 
@@ -77,6 +107,18 @@ fn base_stands(before: State, after: State) -> Bool {
   }
 
   after.is_standing(base_id) or (before.base_id == base_id and not before.is_standing(base_id))
+}
+
+fn routes_join_camps(before: State, after: State) -> Bool {
+  are_ends_standing = after.routes.all_new_values(
+    before.routes,
+    route => (route.details.from, route.details.to),
+    ((from, to)) => from != to and after.is_standing(from) and after.is_standing(to),
+  )
+  are_ends_standing and after.camps.all_changes(before.camps, (id, _, _) => {
+    was_packed_up = before.is_standing(id) and not after.is_standing(id)
+    not was_packed_up or after.routes.count_by(it => it.camp, id) == 0
+  })
 }
 
 fn State.is_standing(self, camp_id: Str) -> Bool { @camps.get(camp_id)?.is_standing == true }

@@ -7,7 +7,13 @@ fn sample_state() -> State {
   var sample = State { base_id: "base" }
   sample.camps.insert("base", camp_named("Base"))
   sample.camps.insert("lake", camp_named("Lake"))
+  sample.camps.insert("ice", camp_named("Ice"))
+  join(edit sample, "base", "ice")
   sample
+}
+
+fn join(edit db: State, from: Str, to: Str) {
+  db.routes.put("ford", Route { details: RouteDetails { name: "Ford", from, to } })
 }
 
 // Returns whether the rules let `user_id` make this edit. Quim is the quartermaster.
@@ -29,7 +35,9 @@ test "only a quartermaster can set someone else's name" {
   expect is_only_for_quartermaster(db => db.names.put("bo", "Bo"))
 }
 
-test "only a quartermaster records the camps" {
+test "only a quartermaster records the camps and routes" {
+  expect is_only_for_quartermaster(db => join(edit db, "base", "lake"))
+  expect is_only_for_quartermaster(db => db.routes.remove("ford"))
   expect is_only_for_quartermaster(db => db.camps.put(each("lake", "col"), camp_named("Col")))
   expect is_only_for_quartermaster(db => { db.base_id = "lake" })
 }
@@ -44,4 +52,10 @@ test "there's a base, and it's standing" {
   expect not is_allowed("quim", db => db.camps.remove("base"))
   expect not is_allowed("quim", db => { db.base_id = "nowhere" })
   expect not is_allowed("quim", db => { db.base_id = none })
+}
+
+test "a route joins two standing camps" {
+  expect not is_allowed("quim", db => join(edit db, "base", each("base", "nowhere")))
+  expect not is_allowed("quim", db => join(edit db, "nowhere", "base"))
+  expect not is_allowed("quim", db => pack_up(edit db, "ice"))
 }

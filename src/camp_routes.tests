@@ -1,0 +1,57 @@
+import server/scenarios { anonymous }
+import ./account { joined }
+import ./camps
+import ./main { play }
+import ./sample { add_route, camp_named, map_the_valley, route_named }
+
+test "a route needs a name of its own, and two standing camps" with scenarios {
+  play(() => {
+    quim = map_the_valley()
+    expect add_route(quim, "paso marconi", :pass, "Toro", "Icefield") fails e
+      and e.message == "There's already a route with that name."
+    expect add_route(quim, "Loop", :trail, "Toro", "Toro") fails e
+      and e.message == "Choose two different camps."
+    to_nowhere = Details { name: "Lost", from: camp_named(quim, "Toro").id, to: "nowhere" }
+    expect quim.send(Server.camp_routes.add(to_nowhere)) fails e and e.message == "Choose a camp."
+
+    pack_up = Server.camps.pack_up(Seen.of(camp_named(quim, "Icefield")))
+    expect quim.send(pack_up) fails e
+      and e.message == "Remove this camp's routes before you pack it up."
+    quim.send(Server.camp_routes.remove(Seen.of(route_named(quim, "Paso Marconi"))))
+    quim.send(pack_up)
+    expect add_route(quim, "Col", :pass, "Icefield", "Toro") fails e
+      and e.message == "That camp has been packed up."
+  })
+}
+
+test "a Close that arrives late doesn't undo a newer Reopen" with scenarios {
+  play(() => {
+    quim = map_the_valley()
+    late_close = Server.camp_routes.set_open(Seen.of(route_named(quim, "Forest trail")), false)
+    for is_open in [false, true] {
+      quim.send(Server.camp_routes.set_open(Seen.of(route_named(quim, "Forest trail")), is_open))
+    }
+
+    expect quim.send(late_close) fails e and e.code == "changed_elsewhere"
+    expect route_named(quim, "Forest trail").is_open
+  })
+}
+
+test "a member can't change a route, and a stranger can't see one" with scenarios {
+  play(() => {
+    (_, ana) = (map_the_valley(), joined("ana"))
+    route = route_named(ana, "Forest trail")
+    renamed = Details { ..route.details, name: "Mine" }
+    for call in [
+      Server.camp_routes.add(renamed),
+      Server.camp_routes.set_open(Seen.of(route), false),
+      Server.camp_routes.remove(Seen.of(route)),
+    ] {
+      expect ana.send(call) fails e and e.message.starts_with("Only the quartermaster can")
+    }
+
+    expect ana.send(Server.camp_routes.update(route.id, Edit.of(route.details, renamed))) fails e
+      and e.kind is :forbidden
+    expect anonymous().send(Server.camp_routes.list()) fails e and e.kind is :signed_out
+  })
+}

@@ -1,0 +1,39 @@
+// The expedition that most scenes start from. Base is Río Blanco.
+//
+//     Río Blanco ── Eléctrico ford ── Piedra ── Paso Marconi ── Icefield
+//         │                             │
+//     Forest trail ──── Toro ──── Paso del Viento
+import server/scenarios { TestClient }
+import ../share/terrain { Terrain }
+import ./camp_routes { Route }
+import ./camps { Camp }
+import ./people { invited }
+
+// Records the camps and the routes, and returns Quim, the quartermaster.
+pub fn map_the_valley() -> TestClient {
+  (quim, _) = invited("quim", :quartermaster)
+  for name in ["Río Blanco", "Piedra", "Toro", "Icefield"] {
+    _ = quim.send(Server.camps.add(camps.Details { name }))
+  }
+
+  add_route(quim, "Eléctrico ford", :river, "Río Blanco", "Piedra")
+  add_route(quim, "Forest trail", :trail, "Toro", "Río Blanco")
+  add_route(quim, "Paso del Viento", :pass, "Toro", "Piedra")
+  add_route(quim, "Paso Marconi", :pass, "Piedra", "Icefield")
+  quim
+}
+
+pub fn add_route(quim: TestClient, name: Str, terrain: Terrain, from: Str, to: Str) {
+  (from_id, to_id) = (camp_named(quim, from).id, camp_named(quim, to).id)
+  quim.send(Server.camp_routes.add(camp_routes.Details { name, terrain, from: from_id, to: to_id }))
+}
+
+pub fn camp_named(member: TestClient, name: Str) -> Camp {
+  member.send(Server.camps.list()).first_where(it => it.details.name == name)
+    else panic("no such camp")
+}
+
+pub fn route_named(member: TestClient, name: Str) -> Route {
+  member.send(Server.camp_routes.list()).first_where(it => it.details.name == name)
+    else panic("no such route")
+}
