@@ -12,3 +12,20 @@ fieldset[name=code] { display: contents }
 
 .account { color: inherit; text-decoration: none; --gap: .5rem }
 .tight { --gap: .5rem }
+.row-buttons { display: flex; justify-content: end; gap: .25rem }
+.field-pair { display: grid; grid-template-columns: 1fr 1fr; align-items: start; gap: 1rem }
+.field-pair > * { min-width: 0 }
+
+/* A name with a line of detail under it, and perhaps an icon before it. */
+.titled { display: flex; align-items: center; gap: .75rem; padding-block: .25rem }
+.titled strong { font-weight: 600 }
+.titled small { display: block; color: var(--muted-foreground); font-weight: 400; white-space: normal }
+
+/* Each kind of route has one color, in the lists and on the map. */
+.river { --terrain: light-dark(#1673a6, #6cbcea) }
+.pass { --terrain: light-dark(#7a55b3, #b9a0ea) }
+.trail { --terrain: light-dark(#4d7a34, #9ac67e) }
+.terrain {
+  display: grid; place-items: center; flex: none; width: 2rem; height: 2rem; border-radius: 50%;
+  color: var(--terrain); background: color-mix(in srgb, var(--terrain) 14%, transparent);
+}

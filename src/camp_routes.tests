@@ -1,4 +1,5 @@
-import server/scenarios { anonymous }
+import test_tabs { css }
+import server/scenarios { anonymous, becomes_true }
 import ./account { joined }
 import ./camps
 import ./main { play }
@@ -53,5 +54,46 @@ test "a member can't change a route, and a stranger can't see one" with scenario
     expect ana.send(Server.camp_routes.update(route.id, Edit.of(route.details, renamed))) fails e
       and e.kind is :forbidden
     expect anonymous().send(Server.camp_routes.list()) fails e and e.kind is :signed_out
+  })
+}
+
+// ## Through the page
+
+test "a quartermaster adds, edits and removes routes" with scenarios, test_tabs {
+  play(() => {
+    tab = map_the_valley().open_tab("/routes")
+    tab.click("Add a route")
+    tab.type("Name", "Túnel wire")
+    tab.type("From", "Toro")
+    tab.type("To", "Toro")
+    tab.click("Add route")
+    expect tab.is_visible("Choose two different camps.")
+    tab.type("To", "Icefield")
+    tab.click("Add route")
+
+    tab.click("More for Paso Marconi")
+    tab.click("Edit")
+    tab.type("From", "Río Blanco")
+    tab.click("Save")
+    tab.click("More for Forest trail")
+    tab.click("Remove")
+    tab.click("Remove route")
+    expect tab.texts(css(".titled")) == [
+      "Eléctrico ford Río Blanco – Piedra",
+      "Paso del Viento Piedra – Toro",
+      "Paso Marconi Río Blanco – Icefield",
+      "Túnel wire Toro – Icefield",
+    ]
+  })
+}
+
+test "a member's list follows a closing, and has no buttons" with scenarios, test_tabs {
+  play(() => {
+    (quim, ana) = (map_the_valley().open_tab("/routes"), joined("ana").open_tab("/routes"))
+    quim.click("Close Forest trail")
+    expect becomes_true(15s, () => ana.texts(css(".status")) == ["Open", "Closed", "Open", "Open"])
+    expect ana.count(css("tbody button")) == 0 and not ana.is_visible("Add a route")
+    quim.click("Reopen Forest trail")
+    expect not quim.is_visible("Closed")
   })
 }

@@ -9,6 +9,7 @@ import ./camps_screen
 import ./outlook_screen
 import ./people_screen
 import ./reset_screens
+import ./routes_screen
 import ./sign_in { SignInForm }
 
 // The page's settings, which an ordinary app leaves as they are.

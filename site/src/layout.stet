@@ -4,6 +4,7 @@ import icons { Icon }
 import router
 import widgets/dialog
 import widgets/toasts
+import widgets/tooltips
 import ../../src/account
 import ./sign_in { SignInAgain }
 
@@ -34,6 +35,7 @@ pub view Shell(children: view()) in Layout {
       <a class="brand" href="/"><Icon name={icons.mountain_snow}/>"Days of Food Left"</a>
       <nav>
         <a href="/camps" aria-current={if_in("camps")}><Icon name={icons.tent}/>"Camps"</a>
+        <a href="/routes" aria-current={if_in("routes")}><Icon name={icons.route}/>"Routes"</a>
         if @me.is_quartermaster {
           <a href="/people" aria-current={if_in("people")}><Icon name={icons.users}/>"People"</a>
         }
@@ -50,6 +52,7 @@ pub view Shell(children: view()) in Layout {
   </div>
   <dialog.ConfirmDialog/>
   <toasts.ToastList/>
+  <tooltips.Tooltips/>
 }
 
 fn if_in(section: Str) -> Literal? {
