@@ -57,3 +57,43 @@ pub fn State.put_route(edit self, _: Quartermaster, id: Str, take route: Route) 
 }
 
 pub fn State.remove_route(edit self, _: Quartermaster, id: Str) { @routes.remove(id) }
+
+// ## Counts
+
+pub fn State.add_count(edit self, tx: Tx, take tally: Tally, corrects: Int?) -> Int {
+  number = @counts.size() + 1
+  @counts.insert(number, Count {
+    number,
+    tally,
+    author_id: tx.user_id,
+    handed_in_at: tx.now,
+    corrects,
+  })
+
+  number
+}
+
+// Returns why someone may not correct or withdraw a count, or none if they may.
+pub fn refusal_to_take_back(user_id: Str, saved: Count) -> Str? {
+  if saved.author_id != user_id {
+    return "Only the person who handed in a count can change it."
+  }
+
+  match saved.status {
+    :waiting | :returned => none
+    :accepted =>
+      "That count has been accepted. Hand in a new one, or ask the quartermaster to return it."
+    :corrected => "You've already corrected that count."
+    :withdrawn => "You've already withdrawn that count."
+  }
+}
+
+pub fn State.close_own_count(edit self, tx: Tx, number: Int, status: Status) {
+  saved = @find_count(number)
+  if refusal_to_take_back(tx.user_id, saved) is some(reason) { fail calls.forbidden(reason) }
+  @counts.put(number, Count { ..saved, status })
+}
+
+fn State.find_count(self, number: Int) -> Count {
+  @counts.get(number) else fail calls.not_found("There's no such count.")
+}

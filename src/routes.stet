@@ -5,6 +5,7 @@ import ./account
 import ./account_mail
 import ./camp_routes
 import ./camps
+import ./handing_in
 import ./people
 import ./reset
 import ./state { database }
@@ -21,6 +22,7 @@ pub fn add(edit router: backend.Router) {
   account.add_routes(edit router)
   camp_routes.add_routes(edit router)
   camps.add_routes(edit router)
+  handing_in.add_routes(edit router)
   people.add_routes(edit router)
   reset.add_routes(edit router)
   backend.add_sign_out(edit router, database)

@@ -3,10 +3,14 @@
 //     Río Blanco ── Eléctrico ford ── Piedra ── Paso Marconi ── Icefield
 //         │                             │
 //     Forest trail ──── Toro ──── Paso del Viento
+import time
 import server/scenarios { TestClient }
+import ../share/supplies { Fuel, Meals, Stock }
 import ../share/terrain { Terrain }
 import ./camp_routes { Route }
 import ./camps { Camp }
+import ./count { Tally }
+import ./handing_in
 import ./people { invited }
 
 // Records the camps and the routes, and returns Quim, the quartermaster.
@@ -36,4 +40,14 @@ pub fn camp_named(member: TestClient, name: Str) -> Camp {
 pub fn route_named(member: TestClient, name: Str) -> Route {
   member.send(Server.camp_routes.list()).first_where(it => it.details.name == name)
     else panic("no such route")
+}
+
+// A scene starts on 2027-03-01.
+pub fn tally_of(member: TestClient, camp: Str, date: Str, meals: Meals, fuel: Fuel) -> Tally {
+  counted_on = time.Date.parse(date) else panic("not a date")
+  Tally { camp_id: camp_named(member, camp).id, counted_on, stock: Stock { meals, fuel } }
+}
+
+pub fn count_at(member: TestClient, camp: Str, date: Str, meals: Meals, fuel: Fuel) -> Int {
+  member.send(Server.handing_in.hand_in(tally_of(member, camp, date, meals, fuel)))
 }

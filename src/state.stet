@@ -1,14 +1,17 @@
 // What the server saves, and the rules that every change has to follow. The expedition's tables are
 // private to this module, so other code reaches them only through access.stet.
 part access
+part count_rules
 
 import calls
 import server/backend { Tx, User }
 import server/members
 import server/saved_state
 import server/store
+import ../share/calendar { date_in_patagonia }
 import ../share/terrain { Terrain }
 import ../share/words { Name, Note }
+import ./count { Count, Status, Tally }
 import ./roles { Role }
 
 pub type UserName = Text
@@ -40,12 +43,19 @@ pub RouteIndexes is store.Indexes<Text, Route> {
   }
 }
 
+pub data CountIndexes { camp: store.Index<Text> }
+
+pub CountIndexes is store.Indexes<Int, Count> {
+  fn add_keys(edit self, _number: Int, saved: Count) { @camp.add(saved.tally.camp_id) }
+}
+
 pub type State {
   // By user id. These are shown to other members, and email addresses aren't.
   pub names: store.Table<Text, UserName> = store.Table(),
   camps: store.Table<Text, Camp> = store.Table(),
   base_id: Text? = none,
   routes: store.Table<Text, Route, store.InMemory, RouteIndexes> = store.Table(),
+  counts: store.Table<Int, Count, store.InMemory, CountIndexes> = store.Table(),  // by number
 }
 
 pub State is store.Tables
@@ -68,7 +78,7 @@ pub State is saved_state.Stored {
 
   // Each rule is checked after every change, and it's also proved that no mutation can break it.
   fn rules(before: State, after: State, edit tx: saved_state.Tx) {
-    State { names, camps, base_id, routes } = after
+    State { names, camps, base_id, routes, counts } = after
     is_quartermaster = tx.role >= Role.quartermaster.rank()
 
     only_own_name = names.all_changes(before.names, (member_id, _, _) => member_id == tx.user_id)
@@ -85,6 +95,24 @@ pub State is saved_state.Stored {
       is_quartermaster or is_plan_unchanged,
     )
     proved require kept_plan
+
+    kept_honest = tx.keeps_rule(
+      "a new count is in its author's name, waits for review, and isn't dated in the future",
+      counts.all_changes(before.counts, (_, was, now) => is_honestly_handed_in(was, now, tx)),
+    )
+    proved require kept_honest
+
+    kept_tallies = tx.keeps_rule(
+      "what a count says is never changed or deleted",
+      counts.all_changes(before.counts, (_, was, now) => says_the_same(was, now)),
+    )
+    proved require kept_tallies
+
+    kept_moves = tx.keeps_rule(
+      "only a quartermaster reviews a count, and only its author takes it back",
+      counts.all_changes(before.counts, (_, was, now) => is_moved_by_right(was, now, tx)),
+    )
+    proved require kept_moves
   }
 
   // These say how rows agree with each other, so a new release also tests them on the saved rows.

@@ -1,5 +1,7 @@
 // These tests break each rule on purpose. The mutations never do, so nothing else would notice if a
 // rule were weakened or removed.
+import ../share/supplies { Stock }
+import ./count { Review }
 
 fn camp_named(name: Name) -> Camp { Camp { details: CampDetails { name } } }
 
@@ -9,7 +11,19 @@ fn sample_state() -> State {
   sample.camps.insert("lake", camp_named("Lake"))
   sample.camps.insert("ice", camp_named("Ice"))
   join(edit sample, "base", "ice")
+  sample.counts.insert(1, count_by_ana(1, :waiting))
+  sample.counts.insert(2, count_by_ana(2, :accepted))
   sample
+}
+
+fn count_by_ana(number: Int, status: Status, counted_at: Moment = Moment.epoch()) -> Count {
+  tally = Tally {
+    camp_id: "ice",
+    counted_on: date_in_patagonia(counted_at),
+    stock: Stock { meals: 9, fuel: 1 },
+  }
+
+  Count { number, tally, author_id: "ana", handed_in_at: Moment.epoch(), status }
 }
 
 fn join(edit db: State, from: Str, to: Str) {
@@ -58,4 +72,43 @@ test "a route joins two standing camps" {
   expect not is_allowed("quim", db => join(edit db, "base", each("base", "nowhere")))
   expect not is_allowed("quim", db => join(edit db, "nowhere", "base"))
   expect not is_allowed("quim", db => pack_up(edit db, "ice"))
+}
+
+test "a new count is in its author's name, waits for review, and isn't dated in the future" {
+  expect is_allowed("ana", db => db.counts.put(3, count_by_ana(3, :waiting)))
+  expect not is_allowed(each("bo", "quim"), db => db.counts.put(3, count_by_ana(3, :waiting)))
+  expect not is_allowed("ana", db => db.counts.put(3, count_by_ana(3, :accepted)))
+  tomorrows = count_by_ana(3, :waiting, counted_at: Moment.epoch() + 24h)
+  expect not is_allowed("ana", db => db.counts.put(3, tomorrows))
+}
+
+test "what a count says is never changed or deleted" {
+  user_id = each("ana", "quim")
+  expect not is_allowed(user_id, db => db.counts.remove(1))
+  expect not is_allowed(user_id, db => {
+    _ = db.counts.update(1, it => { it.tally.stock.meals = 90 })
+  })
+}
+
+fn move(edit db: State, number: Int, status: Status, by: Str? = none, reason: Note = "") {
+  review = by.map(reviewer_id => Review { reviewer_id, at: Moment.epoch(), reason })
+  db.counts.put(number, Count { ..count_by_ana(number, status), review })
+}
+
+test "only a quartermaster reviews a count, in their own name, and a return says why" {
+  expect is_allowed("quim", db => move(edit db, 1, :accepted, by: "quim"))
+  expect is_allowed("quim", db => move(edit db, each(1, 2), :returned, by: "quim", reason: "Wet"))
+  expect not is_allowed(
+    "ana",
+    db => move(edit db, 1, each(:accepted, :returned), by: "ana", reason: "Wet"),
+  )
+  expect not is_allowed("quim", db => move(edit db, 1, :accepted, by: "bo"))
+  expect not is_allowed("quim", db => move(edit db, 1, :returned, by: "quim", reason: " "))
+}
+
+test "only its author takes a count back, and not once it's accepted" {
+  status: Status = each(:corrected, :withdrawn)
+  expect is_allowed("ana", db => move(edit db, 1, status))
+  expect not is_allowed(each("bo", "quim"), db => move(edit db, 1, status))
+  expect not is_allowed("ana", db => move(edit db, 2, status))
 }

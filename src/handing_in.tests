@@ -1,0 +1,47 @@
+import server/scenarios { anonymous, kill, start, wait }
+import ./account { joined }
+import ./main { play }
+import ./sample { count_at, map_the_valley, tally_of }
+
+test "a count can't be dated tomorrow until that has begun in Patagonia" with scenarios {
+  play(() => {
+    (_, ana) = (map_the_valley(), joined("ana"))
+    wait(17h)  // It's now 02:00 on March 2 in UTC.
+    expect count_at(ana, "Toro", "2027-03-02", 10, 1) fails e
+      and e.message.starts_with("That day hasn't come yet.")
+    wait(1h)
+    expect count_at(ana, "Toro", "2027-03-02", 10, 1) == 1
+  })
+}
+
+test "only its author can correct or withdraw a count, and only once" with scenarios {
+  play(() => {
+    (quim, ana) = (map_the_valley(), joined("ana"))
+    number = count_at(ana, "Toro", "2027-02-27", 10, 1)
+    correcting = Server.handing_in.correct(number, tally_of(ana, "Toro", "2027-02-27", 100, 1))
+    withdrawing = Server.handing_in.withdraw(number)
+    for other in [quim, joined("bo")] {
+      expect other.send(correcting) fails e and e.message.starts_with("Only the person who")
+      expect other.send(withdrawing) fails e and e.message.starts_with("Only the person who")
+    }
+
+    expect anonymous().send(withdrawing) fails e and e.kind is :signed_out
+    expect ana.send(correcting) == 2
+    expect ana.send(correcting) fails e and e.message == "You've already corrected that count."
+    expect ana.send(Server.handing_in.withdraw(3)) fails e and e.kind is :not_found
+  })
+}
+
+test "a count is handed in once, even if it's sent again after the server is killed"
+    with scenarios {
+  play(() => {
+    (_, ana) = (map_the_valley(), joined("ana"))
+    call = Server.handing_in.hand_in(tally_of(ana, "Toro", "2027-02-27", 10, 1))
+    same_call = ana.with_header("idempotency-key", "first")
+    expect same_call.send(call) == 1
+    kill()
+    start([])
+    expect same_call.send(call) == 1
+    expect ana.send(call) == 2
+  })
+}
