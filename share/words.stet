@@ -6,3 +6,6 @@ pub type Name = Text
     "Enter a name of up to 40 characters."
 
 pub type Note = Text where it.char_count() <= 500, "Keep this to 500 characters."
+
+pub type Reason = Text
+  where not it.is_blank() and it.char_count() <= 500, "Say what's wrong, in up to 500 characters."

@@ -60,6 +60,27 @@ pub fn State.remove_route(edit self, _: Quartermaster, id: Str) { @routes.remove
 
 // ## Counts
 
+pub fn State.count_numbered(self, _: User, number: Int) -> Count { @find_count(number) }
+
+pub fn State.counts_at(self, _: User, camp_id: Str) -> List<Count> {
+  @counts.all_with_key(it => it.camp, camp_id).values()
+}
+
+pub fn State.count_in_use(self, user: User, camp_id: Str) -> Count? {
+  claim if result is some(used) { used.status is :accepted and used.tally.camp_id == camp_id }
+
+  // The party never plans on a count when a newer one of that camp has been accepted.
+  claim every number: Int {
+    if @counts.row(number) is some(other)
+        and other.status is :accepted
+        and other.tally.camp_id == camp_id {
+      result is some(used) and other.tally.counted_on <= used.tally.counted_on
+    }
+  }
+
+  count.in_use(@counts_at(user, camp_id))
+}
+
 pub fn State.add_count(edit self, tx: Tx, take tally: Tally, corrects: Int?) -> Int {
   number = @counts.size() + 1
   @counts.insert(number, Count {
@@ -92,6 +113,16 @@ pub fn State.close_own_count(edit self, tx: Tx, number: Int, status: Status) {
   saved = @find_count(number)
   if refusal_to_take_back(tx.user_id, saved) is some(reason) { fail calls.forbidden(reason) }
   @counts.put(number, Count { ..saved, status })
+}
+
+pub fn State.review_count(
+  edit self,
+  _: Quartermaster,
+  number: Int,
+  status: Status,
+  take review: Review,
+) {
+  @counts.put(number, Count { ..@find_count(number), status, review })
 }
 
 fn State.find_count(self, number: Int) -> Count {

@@ -5,9 +5,11 @@ import ./account
 import ./account_mail
 import ./camp_routes
 import ./camps
+import ./counts
 import ./handing_in
 import ./people
 import ./reset
+import ./reviewing
 import ./state { database }
 
 // To keep one user from filling the server, add `calls_per_tenant` (`stet doc OVERLOAD`).
@@ -22,9 +24,11 @@ pub fn add(edit router: backend.Router) {
   account.add_routes(edit router)
   camp_routes.add_routes(edit router)
   camps.add_routes(edit router)
+  counts.add_routes(edit router)
   handing_in.add_routes(edit router)
   people.add_routes(edit router)
   reset.add_routes(edit router)
+  reviewing.add_routes(edit router)
   backend.add_sign_out(edit router, database)
   router.background(() => account_mail.send_codes(database))
   router.background(() => account_mail.send_links(database))

@@ -11,7 +11,7 @@ import server/store
 import ../share/calendar { date_in_patagonia }
 import ../share/terrain { Terrain }
 import ../share/words { Name, Note }
-import ./count { Count, Status, Tally }
+import ./count { Count, Review, Status, Tally }
 import ./roles { Role }
 
 pub type UserName = Text

@@ -1,7 +1,6 @@
 // These tests break each rule on purpose. The mutations never do, so nothing else would notice if a
 // rule were weakened or removed.
 import ../share/supplies { Stock }
-import ./count { Review }
 
 fn camp_named(name: Name) -> Camp { Camp { details: CampDetails { name } } }
 

@@ -1,0 +1,57 @@
+// The counts, as members see them.
+import server/backend { User }
+import ./account
+import ./count { Status, Tally }
+import ./state { State }
+
+pub data Review { reviewer: Text, at: Moment, reason: Text }
+
+pub data Count {
+  key number: Int,
+  tally: Tally,
+  camp: Text,
+  author: Text,
+  handed_in_at: Moment,
+  corrects: Int?,
+  status: Status,
+  review: Review?,
+  is_in_use: Bool,
+  may_take_back: Bool,
+}
+
+// `used` is the number of the count that its camp uses.
+fn shown(user: User, db: State, saved: count.Count, used: Int?) -> Count {
+  Count {
+    number: saved.number,
+    tally: saved.tally,
+    camp: db.camp(user, saved.tally.camp_id).details.name,
+    author: account.name_of(db, saved.author_id),
+    handed_in_at: saved.handed_in_at,
+    corrects: saved.corrects,
+    status: saved.status,
+    review: saved.review.map(it => Review {
+      reviewer: account.name_of(db, it.reviewer_id),
+      at: it.at,
+      reason: it.reason,
+    }),
+    is_in_use: used == saved.number,
+    may_take_back: state.refusal_to_take_back(user.id, saved) is none,
+  }
+}
+
+// Every count, with the last to be handed in first.
+export query list(user: User, db: State) -> List<Count> {
+  db.all_camps(user).flat_map(((id, _)) => at_camp(user, db, id)).sorted_by(it => -it.number)
+}
+
+// One camp's counts, with the latest counting date first.
+export query at_camp(user: User, db: State, camp_id: Text) -> List<Count> {
+  used = db.count_in_use(user, camp_id)?.number
+  by_date = db.counts_at(user, camp_id).sorted_by(it => (it.tally.counted_on, it.number))
+  by_date.reversed().map(saved => shown(user, db, saved, used))
+}
+
+export query one(user: User, db: State, number: Int) -> Count {
+  saved = db.count_numbered(user, number)
+  shown(user, db, saved, db.count_in_use(user, saved.tally.camp_id)?.number)
+}
