@@ -1,9 +1,12 @@
 import server/access_test { Customer }
-import server/scenarios { anonymous }
+import server/scenarios { TestClient, anonymous }
 import server/two_worlds
 import ./account { joined, signed_in }
+import ./camps
+import ./handing_in
 import ./main { play }
 import ./people { invited }
+import ./sample { count_at, tally_of }
 
 // This fails if a user can see or change what's another's, or use what's only for staff. It finds
 // each export by itself. What the whole party is meant to see is listed here.
@@ -13,6 +16,8 @@ test "each route keeps users apart" with scenarios {
     :shared("/_calls/account/join"),
     :shared("/_calls/reset/*"),
     :shared("/_calls/camps/list /_calls/camps/one /_calls/camp_routes/list"),
+    :shared("/_calls/counts/*"),
+    :shared_input("/_calls/handing_in/*", "camp_id"),
   ])
 }
 
@@ -44,15 +49,23 @@ fn set_up_users(name: Str) -> Customer {
   expect signed_out.post("/_calls/sign_out", "").status() == 204
   ((clerk, _), (leaver, leaver_id)) =
     (invited("clerk-{name}", :quartermaster), invited("left-{name}", :quartermaster))
+  hand_in_some_counts(name, user, admin)
   Customer {
     people: [user],
     staff: [copy admin, copy clerk],  // They may see every user's data.
     staff_only: [
       "/_calls/people/*",
+      "/_calls/reviewing/*",
       "/_calls/camps/* except /_calls/camps/list /_calls/camps/one",
       "/_calls/camp_routes/* except /_calls/camp_routes/list",
     ],
     refused: [(signed_out, "/_calls/account/me"), (clerk, only_for_leaders)],
     leavers: [(leaver, admin.new_call(Server.people.set_disabled(leaver_id, true)))],
   }
+}
+
+fn hand_in_some_counts(name: Str, user: TestClient, admin: TestClient) {
+  _ = admin.send(Server.camps.add(camps.Details { name }))
+  first = count_at(user, name, "2027-02-27", 10, 1)
+  _ = user.send(Server.handing_in.correct(first, tally_of(user, name, "2027-02-27", 12, 1)))
 }

@@ -1,7 +1,9 @@
 // Scenes run the real main on a simulated network, disk and clock.
 import server/scenarios
-
-// These are imported so that `stet eval` has them.
+import ./account { joined }
+import ./counts
+import ./handing_in
+import ./sample
 
 // Starts the server and runs a scene. Put any settings that the server needs here, as in "LIMIT=5".
 pub fn play(scene: fn()) {
@@ -14,4 +16,17 @@ pub fn play(scene: fn()) {
   ]
 
   scenarios.run(main, settings: settings, scene)
+}
+
+test "a correction is saved whole and once, even if the server crashes or its disk fails"
+    with scenarios {
+  play(() => {
+    (_, ana) = (sample.map_the_valley(), joined("ana"))
+    first = sample.count_at(ana, "Toro", "2027-02-27", 10, 1)
+    call = Server.handing_in.correct(first, sample.tally_of(ana, "Toro", "2027-02-27", 12, 1))
+    same_call = ana.with_header("idempotency-key", "correction")
+    _ = simulate(() => same_call.post_call(call))
+    expect same_call.send(call) == 2
+    expect ana.send(Server.counts.list()).map(it => it.status) == [:waiting, :corrected]
+  })
 }
