@@ -12,6 +12,8 @@ fieldset[name=code] { display: contents }
 
 .account { color: inherit; text-decoration: none; --gap: .5rem }
 .tight { --gap: .5rem }
+.sheet { width: 100%; max-width: 38rem; margin-inline: auto }
+.hint { margin-top: .375rem; font-size: .8125rem; color: var(--muted-foreground) }
 .row-buttons { display: flex; justify-content: end; gap: .25rem }
 .field-pair { display: grid; grid-template-columns: 1fr 1fr; align-items: start; gap: 1rem }
 .field-pair > * { min-width: 0 }

@@ -1,5 +1,7 @@
+import test_tabs { BrowserTab, css }
 import server/scenarios { anonymous, kill, start, wait }
 import ./account { joined }
+import ./counts
 import ./main { play }
 import ./sample { count_at, map_the_valley, tally_of }
 
@@ -43,5 +45,47 @@ test "a count is handed in once, even if it's sent again after the server is kil
     start([])
     expect same_call.send(call) == 1
     expect ana.send(call) == 2
+  })
+}
+
+// ## Through the page
+
+fn fill_in(tab: BrowserTab) {
+  tab.type("Camp", "Toro")
+  tab.type("Counted on", "2027-02-27")
+  tab.type("Meals", "48")
+  tab.type("Stove fuel, in liters", "2.5")
+}
+
+test "a count is handed in once and listed, whatever the network does" with scenarios, test_tabs {
+  play(() => {
+    (_, tab) = (map_the_valley(), joined("ana").open_tab("/counts"))
+    expect tab.is_visible("No counts have been handed in yet.")
+    tab.click("Hand in a count")
+    fill_in(tab)
+    tab.set_network(each(:ok, :lost_request(1), :lost_reply(1)))
+    tab.click("Hand in")
+    wait(45s)
+    expect tab.texts(css("tbody tr")) == ["Toro 1 Feb 27, 2027 48 2.5 L ana Waiting"]
+  })
+}
+
+test "each mistake in a count is explained, and what was typed stays" with scenarios, test_tabs {
+  play(() => {
+    (quim, tab) = (map_the_valley(), joined("ana").open_tab("/hand-in"))
+    for (field, typed, message) in [
+      ("Meals", "-1", "Enter a whole number from 0 to 100,000."),
+      ("Stove fuel, in liters", "-0.5", "Enter from 0 to 100,000 liters."),
+      ("Counted on", "2072-02-27", "That day hasn't come yet. Enter the day that you counted."),
+    ] {
+      fill_in(tab)
+      tab.type(field, typed)
+      tab.click("Hand in")
+      expect tab.texts(css(".field-error")) == [message] and tab.value(field) == typed
+    }
+
+    expect quim.send(Server.counts.list()).is_empty()
+    tab.click("It was today")
+    expect tab.value("Counted on") == "2027-03-01"
   })
 }

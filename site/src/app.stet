@@ -6,6 +6,8 @@ import ./layout { Doorway }
 import ./account_screen
 import ./camp_screen
 import ./camps_screen
+import ./counts_screen
+import ./hand_in_screens
 import ./outlook_screen
 import ./people_screen
 import ./reset_screens

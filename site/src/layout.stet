@@ -34,6 +34,9 @@ pub view Shell(children: view()) in Layout {
     <header>
       <a class="brand" href="/"><Icon name={icons.mountain_snow}/>"Days of Food Left"</a>
       <nav>
+        <a href="/counts" aria-current={if_in("counts")}>
+          <Icon name={icons.clipboard_list}/>"Counts"
+        </a>
         <a href="/camps" aria-current={if_in("camps")}><Icon name={icons.tent}/>"Camps"</a>
         <a href="/routes" aria-current={if_in("routes")}><Icon name={icons.route}/>"Routes"</a>
         if @me.is_quartermaster {

@@ -1,0 +1,87 @@
+// A table of counts, and the badge that says how each stands.
+import fields
+import time
+import extra/data_table { DataTable }
+import ../../share/supplies { Liters }
+import ../../src/counts { Count }
+import ./wording
+
+pub table Standing | label: Str   | tone: Literal {
+  waiting          | "Waiting"    | "warning"
+  in_use           | "In use"     | "success"
+  superseded       | "Superseded" | ""
+  returned         | "Returned"   | "danger"
+  corrected        | "Corrected"  | ""
+  withdrawn        | "Withdrawn"  | ""
+}
+
+pub fn standing_of(count: Count) -> Standing {
+  match count.status {
+    :waiting => :waiting
+    :accepted => if count.is_in_use { :in_use } else { :superseded }
+    :returned => :returned
+    :corrected => :corrected
+    :withdrawn => :withdrawn
+  }
+}
+
+pub view StandingBadge(standing: Standing) {
+  <span class="badge {standing.tone}">{standing.label}</span>
+}
+
+data CountRow {
+  number: Int,
+  camp: Text,
+  counted_on: time.Date,
+  meals: Int,
+  fuel: Liters,
+  author: Text,
+  standing: Standing,
+}
+
+CountRow is fields.Fields
+
+fn CountRow.new(count: Count) -> CountRow {
+  CountRow {
+    number: count.number,
+    camp: count.camp,
+    counted_on: count.tally.counted_on,
+    meals: count.tally.stock.meals,
+    fuel: count.tally.stock.fuel,
+    author: count.author,
+    standing: standing_of(count),
+  }
+}
+
+pub view CountTable(listed: [Count]) {
+  live standings =
+    Standing.all.map(it => data_table.FilterOption { value: it.name, label: it.label })
+  live columns = [
+    data_table.column("camp", "Camp", filter: true),
+    data_table.column("number", "No."),
+    data_table.column("counted_on", "Counted on"),
+    data_table.column("meals", "Meals"),
+    data_table.column("fuel", "Fuel"),
+    data_table.column("author", "Handed in by", filter: true),
+    data_table.column("standing", "Status", options: @standings, cell_class: "card-top"),
+  ]
+  live table = data_table.table(listed.map(it => CountRow(it)), row => "{row.number}", @columns)
+
+  <DataTable table={@table} label="Counts" empty="No counts have been handed in yet.">
+    view cell(row, field) {
+      match field {
+        "camp" => <a
+          class="row-link"
+          href="/counts/{row.number}"
+          aria-label="{row.camp}, count {row.number}"
+        >
+          {row.camp}
+        </a>
+        "counted_on" => "{wording.day(row.counted_on)}"
+        "fuel" => "{wording.liters(row.fuel)}"
+        "standing" => <StandingBadge standing={row.standing}/>
+        else => "{@table.cell_text(row, field)}"
+      }
+    }
+  </DataTable>
+}

@@ -1,0 +1,19 @@
+// The log of every count.
+import icons { Icon }
+import ../../src/counts
+import ./count_table { CountTable }
+import ./layout { Shell }
+
+view CountsScreen() at "/counts" in Shell {
+  live all_counts = await Server.counts.list()
+
+  <title>"Counts"</title>
+  <header>
+    <hgroup>
+      <h1>"Counts"</h1>
+      <p>"Each camp uses its accepted count with the latest counting date."</p>
+    </hgroup>
+    <a class="button primary" href="/hand-in"><Icon name={icons.plus}/>"Hand in a count"</a>
+  </header>
+  <CountTable listed={@all_counts}/>
+}

@@ -1,0 +1,14 @@
+// Today's date in Patagonia, which keeps up if the page is left open overnight.
+import time
+import ../../share/calendar { date_in_patagonia }
+
+pub var date = date_in_patagonia(Clock.now())
+
+task keep_up {
+  loop {
+    await sleep(1m)
+    @date = date_in_patagonia(Clock.now())
+  }
+}
+
+pub fn days_since(earlier: time.Date) -> Int { @date.day_number() - earlier.day_number() }

@@ -1,0 +1,18 @@
+// How amounts and dates are written.
+import locale
+import time
+import ../../share/supplies { Liters, Stock }
+
+pub fn days(number: Int) -> Text { number.with_noun("day", "days") }
+
+pub fn meals(number: Int) -> Text { number.with_noun("meal", "meals") }
+
+pub fn liters(fuel: Liters) -> Text { "{locale.number(fuel)} L" }
+
+pub fn stock(counted: Stock) -> Text { "{meals(counted.meals)} · {liters(counted.fuel)}" }
+
+pub fn day(date: time.Date) -> Text { locale.date(date) }
+
+pub fn age(days_old: Int) -> Text {
+  if days_old <= 0 { "today" } else if days_old == 1 { "yesterday" } else { "{days(days_old)} ago" }
+}
