@@ -31,3 +31,12 @@ fieldset[name=code] { display: contents }
   display: grid; place-items: center; flex: none; width: 2rem; height: 2rem; border-radius: 50%;
   color: var(--terrain); background: color-mix(in srgb, var(--terrain) 14%, transparent);
 }
+
+/* Text that someone typed, which may have line breaks or very long words. */
+.typed { white-space: pre-line; overflow-wrap: anywhere }
+
+.count { --gap: .75rem }
+.count h2 a { color: inherit; text-decoration: none }
+.figures { display: flex; flex-wrap: wrap; gap: .5rem 2rem }
+.figures dt { font-size: .8125rem; color: var(--muted-foreground) }
+.figures dd { margin: 0; font-size: 1.25rem; font-weight: 600; font-variant-numeric: tabular-nums }

@@ -3,6 +3,7 @@ import server/scenarios { anonymous, kill, start, wait }
 import ./account { joined }
 import ./counts
 import ./main { play }
+import ./reviewing
 import ./sample { count_at, map_the_valley, tally_of }
 
 test "a count can't be dated tomorrow until that has begun in Patagonia" with scenarios {
@@ -66,6 +67,8 @@ test "a count is handed in once and listed, whatever the network does" with scen
     tab.set_network(each(:ok, :lost_request(1), :lost_reply(1)))
     tab.click("Hand in")
     wait(45s)
+    expect tab.address() == "/counts/1"
+    tab.click("Counts")
     expect tab.texts(css("tbody tr")) == ["Toro 1 Feb 27, 2027 48 2.5 L ana Waiting"]
   })
 }
@@ -87,5 +90,30 @@ test "each mistake in a count is explained, and what was typed stays" with scena
     expect quim.send(Server.counts.list()).is_empty()
     tab.click("It was today")
     expect tab.value("Counted on") == "2027-03-01"
+  })
+}
+
+test "a member reads why their count was returned, corrects it, and withdraws that"
+    with scenarios, test_tabs {
+  play(() => {
+    (quim, ana) = (map_the_valley(), joined("ana"))
+    quim.send(
+      Server.reviewing.send_back(count_at(ana, "Toro", "2027-02-27", 480, 2.5), false, "480?")
+    )
+    expect not joined("bo").open_tab("/counts/1").is_visible("Correct")
+
+    tab = ana.open_tab("/counts/1")
+    expect tab.is_visible("Returned by quim: “480?”")
+    tab.click("Correct")
+    tab.type("Meals", "48")
+    tab.click("Hand in")
+    expect tab.address() == "/counts/2" and tab.is_visible("Waiting")
+    expect tab.texts(css(".figures dd")) == ["48", "2.5 L", "Feb 27, 2027"]
+
+    tab.click("Withdraw")
+    tab.click("Withdraw it")
+    expect tab.is_visible("Withdrawn")
+    tab.click("no. 1")
+    expect tab.is_visible("Corrected") and not tab.is_visible("Correct")
   })
 }

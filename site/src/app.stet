@@ -6,6 +6,7 @@ import ./layout { Doorway }
 import ./account_screen
 import ./camp_screen
 import ./camps_screen
+import ./count_screen
 import ./counts_screen
 import ./hand_in_screens
 import ./outlook_screen

@@ -2,7 +2,7 @@
 import editing { Draft }
 import widgets/dialog
 import ../../src/camps { Camp, Details }
-import ./form_parts { DialogButtons, Field }
+import ./form_parts { Field, FormButtons }
 
 pub view NewCampDialog(is_first: Bool, on.close) {
   var draft = Draft<Details>.blank()
@@ -20,7 +20,7 @@ pub view NewCampDialog(is_first: Bool, on.close) {
       <h2>"New camp"</h2>
       if is_first { <p class="muted">"The first camp becomes base."</p> }
       <CampFields camp={edit @draft}/>
-      <DialogButtons accept="Add camp" on.cancel={on.close()}/>
+      <FormButtons accept="Add camp" on.cancel={on.close()}/>
     </form>
   </dialog.Dialog>
 }
@@ -39,7 +39,7 @@ pub view EditCampDialog(camp: Camp, on.close) {
     >
       <h2>"Edit camp"</h2>
       <CampFields camp={edit @draft}/>
-      <DialogButtons accept="Save" on.cancel={on.close()}/>
+      <FormButtons accept="Save" on.cancel={on.close()}/>
     </form>
   </dialog.Dialog>
 }

@@ -6,7 +6,7 @@ import ../../src/camps { Camp }
 // the div.
 pub view Field(label: Str, ...input) {<div><label>{label} <input .../></label></div>}
 
-pub view DialogButtons(accept: Str, on.cancel) {
+pub view FormButtons(accept: Str, on.cancel) {
   <footer>
     <button type="button" on.click={on.cancel()}>"Cancel"</button>
     <button class="primary">{accept}</button>

@@ -1,11 +1,13 @@
-// The form in which a member hands in a count.
+// The forms in which a member hands in a count, and corrects one.
 import editing { Draft }
 import router
 import widgets/toasts
 import ../../src/camps { Camp }
 import ../../src/count { Tally }
+import ../../src/counts
 import ../../src/handing_in
-import ./form_parts { CampSelect, Field }
+import ./count_card { Verdict }
+import ./form_parts { CampSelect, Field, FormButtons }
 import ./layout { Shell }
 import ./today
 
@@ -39,9 +41,33 @@ view HandInScreen(camp: Text = "") at "/hand-in" in Shell {
   </div>
 }
 
+view CorrectionScreen(number: Int) at "/counts/{number}/correct" in Shell {
+  live all_camps = await Server.camps.list()
+  live earlier = await Server.counts.one(number)
+  var draft = Draft.of(@earlier.tally)
+
+  <title>"Correct count {number}"</title>
+  <div class="stack sheet">
+    <hgroup>
+      <h1>"Correct count {number}"</h1>
+      <p>"This goes to the quartermaster as a new count. The old one stays in the log."</p>
+    </hgroup>
+    if @earlier.review is some(review) { <Verdict review={review}/> }
+    <form
+      class="card"
+      edits={edit @draft}
+      key={number}
+      on.submit={show_handed_in(await Server.handing_in.correct(number, form))}
+    >
+      <TallyFields tally={edit @draft} all_camps={@all_camps}/>
+      <FormButtons accept="Hand in" on.cancel={router.push("/counts/{number}")}/>
+    </form>
+  </div>
+}
+
 action show_handed_in(number: Int) {
   toasts.show("Count {number} is with the quartermaster.", kind: :success)
-  router.push("/counts")
+  router.push("/counts/{number}")
 }
 
 // The date starts blank. If it started as today, an old count could pass for the latest by an

@@ -4,7 +4,7 @@ import widgets/dialog
 import ../../share/terrain { Terrain }
 import ../../src/camp_routes { Details, Route }
 import ../../src/camps { Camp }
-import ./form_parts { CampSelect, DialogButtons, Field }
+import ./form_parts { CampSelect, Field, FormButtons }
 
 pub view NewRouteDialog(all_camps: [Camp], on.close) {
   var draft = Draft<Details>.blank()
@@ -21,7 +21,7 @@ pub view NewRouteDialog(all_camps: [Camp], on.close) {
     >
       <h2>"New route"</h2>
       <RouteFields route={edit @draft} all_camps={all_camps}/>
-      <DialogButtons accept="Add route" on.cancel={on.close()}/>
+      <FormButtons accept="Add route" on.cancel={on.close()}/>
     </form>
   </dialog.Dialog>
 }
@@ -40,7 +40,7 @@ pub view EditRouteDialog(route: Route, all_camps: [Camp], on.close) {
     >
       <h2>"Edit route"</h2>
       <RouteFields route={edit @draft} all_camps={all_camps}/>
-      <DialogButtons accept="Save" on.cancel={on.close()}/>
+      <FormButtons accept="Save" on.cancel={on.close()}/>
     </form>
   </dialog.Dialog>
 }

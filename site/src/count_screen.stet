@@ -1,0 +1,44 @@
+// One count.
+import icons { Icon }
+import widgets/dialog
+import ../../src/counts
+import ../../src/handing_in
+import ./count_card { CountCard }
+import ./layout { Shell }
+
+view CountScreen(number: Int) at "/counts/{number}" in Shell {
+  live count = await Server.counts.one(number)
+
+  <title>"Count {number}"</title>
+  <div class="stack sheet">
+    <div class="row">
+      <h1>"Count {number}"</h1>
+      <a class="button end" href="/hand-in"><Icon name={icons.plus}/>"Hand in another"</a>
+    </div>
+    <CountCard count={@count}>
+      if @count.status is :accepted and not @count.is_in_use {
+        <p class="alert">"This isn't used, since {@count.camp} has a newer accepted count."</p>
+      }
+      if @count.may_take_back { <AuthorButtons number={number}/> }
+    </CountCard>
+  </div>
+}
+
+view AuthorButtons(number: Int) {
+  fn withdraw() {
+    detail = "It will stay in the log, but can't be accepted."
+    if await dialog.confirm(
+      "Withdraw this count?",
+      detail: detail,
+      accept: "Withdraw it",
+      is_destructive: true,
+    ) {
+      await Server.handing_in.withdraw(number)
+    }
+  }
+
+  <div class="row tight">
+    <a class="button" href="/counts/{number}/correct">"Correct"</a>
+    <button class="ghost" on.click={await withdraw()}>"Withdraw"</button>
+  </div>
+}
