@@ -2,14 +2,22 @@
 import calls { Edit, Seen }
 import unicode
 import server/backend { Tx, User }
+import ./count { Tally }
 import ./state { State, quartermaster_to }
 
 pub type Details = state.CampDetails
 
-pub data Camp { key id: Text, details: Details, is_base: Bool, is_standing: Bool }
+// `tally` is from the count that the camp uses.
+pub data Camp { key id: Text, details: Details, is_base: Bool, is_standing: Bool, tally: Tally? }
 
 fn shown(user: User, db: State, id: Str, camp: state.Camp) -> Camp {
-  Camp { id, details: camp.details, is_base: db.base(user) == id, is_standing: camp.is_standing }
+  Camp {
+    id,
+    details: camp.details,
+    is_base: db.base(user) == id,
+    is_standing: camp.is_standing,
+    tally: db.count_in_use(user, id)?.tally,
+  }
 }
 
 export query list(user: User, db: State) -> List<Camp> {

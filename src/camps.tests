@@ -2,6 +2,8 @@ import test_tabs { css }
 import server/scenarios { anonymous }
 import ./account { joined, signed_in }
 import ./main { play }
+import ./reviewing
+import ./sample { count_at, stock_the_valley }
 
 test "the first camp becomes base, and no two share a name" with scenarios, test_tabs {
   play(() => {
@@ -82,5 +84,30 @@ test "a member can only look at the camps, and a stranger can't do that" with sc
     }
 
     expect anonymous().send(Server.camps.list()) fails e and e.kind is :signed_out
+  })
+}
+
+test "each camp shows its latest accepted count, and lists the others" with scenarios, test_tabs {
+  play(() => {
+    (quim, ana) = (stock_the_valley(), joined("ana"))
+    quim.send(Server.reviewing.accept(count_at(ana, "Toro", "2027-02-10", 90, 9)))
+    _ = count_at(ana, "Toro", "2027-03-01", 2, 0.2)
+    _ = quim.send(Server.camps.add(Details { name: "Lago" }))
+
+    tab = ana.open_tab("/camps")
+    expect tab.texts(css("tbody tr")) == [
+      "Río Blanco Base 50 4 L today",
+      "Piedra 70 1.5 L 7 days ago",
+      "Toro 30 1.25 L yesterday",
+      "Icefield 108 7.75 L 8 days ago",
+      "Lago – – No accepted count",
+    ]
+    expect tab.texts(css(".status.warning")) == ["8 days ago"]
+
+    tab.click("Toro")
+    expect tab.texts(css(".stats dd")) == ["30", "1.25 L", "yesterday"]
+    expect tab.texts(css("tbody .badge")) == ["Waiting", "In use", "Superseded"]
+    tab.click("Toro, count 5")
+    expect tab.is_visible("This isn't used, since Toro has a newer accepted count.")
   })
 }

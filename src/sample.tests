@@ -12,6 +12,7 @@ import ./camps { Camp }
 import ./count { Tally }
 import ./handing_in
 import ./people { invited }
+import ./reviewing
 
 // Records the camps and the routes, and returns Quim, the quartermaster.
 pub fn map_the_valley() -> TestClient {
@@ -24,6 +25,21 @@ pub fn map_the_valley() -> TestClient {
   add_route(quim, "Forest trail", :trail, "Toro", "Río Blanco")
   add_route(quim, "Paso del Viento", :pass, "Toro", "Piedra")
   add_route(quim, "Paso Marconi", :pass, "Piedra", "Icefield")
+  quim
+}
+
+// Does that too, and accepts a count for each camp. They add up to 258 meals and 14.5 liters.
+pub fn stock_the_valley() -> TestClient {
+  quim = map_the_valley()
+  for number in [
+    count_at(quim, "Río Blanco", "2027-03-01", 50, 4),
+    count_at(quim, "Piedra", "2027-02-22", 70, 1.5),
+    count_at(quim, "Toro", "2027-02-28", 30, 1.25),
+    count_at(quim, "Icefield", "2027-02-21", 108, 7.75),
+  ] {
+    quim.send(Server.reviewing.accept(number))
+  }
+
   quim
 }
 

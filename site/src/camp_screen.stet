@@ -1,27 +1,43 @@
-// One camp.
+// One camp, with what it holds and all of its counts.
 import calls
 import widgets/dialog
 import ../../src/account
 import ../../src/camps { Camp }
+import ../../src/counts
 import ./camp_forms { EditCampDialog }
 import ./camps_screen { CampBadge }
+import ./count_table { CountTable }
 import ./layout { Shell }
+import ./today
+import ./wording
 
 view CampScreen(id: Text) at "/camps/{id}" in Shell {
   live me = await Server.account.me()
   live camp = await Server.camps.one(id)
+  live history = await Server.counts.at_camp(id)
 
   <title>{@camp.details.name}</title>
   <header>
     <hgroup>
       <div class="row">
         <h1>{@camp.details.name}</h1>
-        <CampBadge is_base={@camp.is_base} is_standing={@camp.is_standing}/>
+        <CampBadge camp={@camp}/>
       </div>
-      <p>{@camp.details.directions}</p>
+      <p class="typed">{@camp.details.directions}</p>
     </hgroup>
     if @me.is_quartermaster { <CampButtons camp={@camp}/> }
+    if @camp.is_standing {
+      <a class="button primary" href="/hand-in?camp={id}">"Hand in a count"</a>
+    }
   </header>
+  if @camp.tally is some(tally) {
+    <dl class="stats">
+      <div><dt>"Meals"</dt><dd>{tally.stock.meals.with_commas()}</dd></div>
+      <div><dt>"Fuel"</dt><dd>{wording.liters(tally.stock.fuel)}</dd></div>
+      <div><dt>"Counted"</dt><dd>{wording.age(today.days_since(tally.counted_on))}</dd></div>
+    </dl>
+  }
+  <CountTable listed={@history}/>
 }
 
 view CampButtons(camp: Camp) {

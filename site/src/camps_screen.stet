@@ -1,39 +1,33 @@
 // The list of camps.
 import fields
 import icons { Icon }
+import time
 import extra/data_table
+import ../../share/supplies { Liters }
 import ../../src/account
 import ../../src/camps { Camp }
 import ./camp_forms { NewCampDialog }
 import ./layout { Shell }
+import ./today
+import ./wording
 
-data CampRow { id: Text, name: Text, directions: Text, is_base: Bool, is_standing: Bool }
+data CampRow { camp: Camp, name: Text, meals: Int?, fuel: Liters?, counted_on: time.Date? }
 
 CampRow is fields.Fields
 
 fn CampRow.new(camp: Camp) -> CampRow {
   CampRow {
-    id: camp.id,
+    camp,
     name: camp.details.name,
-    directions: camp.details.directions,
-    is_base: camp.is_base,
-    is_standing: camp.is_standing,
+    meals: camp.tally?.stock.meals,
+    fuel: camp.tally?.stock.fuel,
+    counted_on: camp.tally?.counted_on,
   }
 }
 
 view CampsScreen() at "/camps" in Shell {
   live me = await Server.account.me()
   live all_camps = await Server.camps.list()
-  live columns = [
-    data_table.column("name", "Camp"),
-    data_table.column("directions", "Where the cache is", sortable: false, cell_class: "wrap"),
-  ]
-  live table = data_table.table(
-    @all_camps.map(camp => CampRow(camp)),
-    row => row.id,
-    @columns,
-    is_paged: false,
-  )
   var is_adding = false
 
   <title>"Camps"</title>
@@ -45,29 +39,59 @@ view CampsScreen() at "/camps" in Shell {
       </button>
     }
   </header>
+  <CampTable all_camps={@all_camps}/>
+  if @is_adding {
+    <NewCampDialog is_first={@all_camps.is_empty()} on.close={@is_adding = false}/>
+  }
+}
+
+view CampTable(all_camps: [Camp]) {
+  live columns = [
+    data_table.column("name", "Camp", cell_class: "wrap"),
+    data_table.column("meals", "Meals"),
+    data_table.column("fuel", "Fuel"),
+    data_table.column("counted_on", "Counted"),
+  ]
+  live rows = all_camps.map(camp => CampRow(camp))
+  live table = data_table.table(@rows, row => row.camp.id, @columns, is_paged: false)
+
   <data_table.Table
     table={@table}
     label="Camps"
     empty="The quartermaster hasn't recorded any camps yet."
   >
     view cell(row, field) {
-      match field {
-        "name" => {
-          <span class="row tight">
-            <a class="row-link" href="/camps/{row.id}">{row.name}</a>
-            <CampBadge is_base={row.is_base} is_standing={row.is_standing}/>
-          </span>
-        }
-        else => "{@table.cell_text(row, field)}"
+      match (field, row.camp.tally) {
+        ("name", _) => <CampTitle camp={row.camp}/>
+        ("meals", some(tally)) => "{tally.stock.meals.with_commas()}"
+        ("fuel", some(tally)) => "{wording.liters(tally.stock.fuel)}"
+        ("counted_on", some(tally)) => <CountAge counted_on={tally.counted_on}/>
+        ("counted_on", none) => <span class="status">"No accepted count"</span>
+        else => "–"
       }
     }
   </data_table.Table>
-  if @is_adding {
-    <NewCampDialog is_first={@all_camps.is_empty()} on.close={@is_adding = false}/>
-  }
 }
 
-pub view CampBadge(is_base: Bool, is_standing: Bool) {
-  if is_base { <span class="badge primary">"Base"</span> }
-  if not is_standing { <span class="badge">"Packed up"</span> }
+view CampTitle(camp: Camp) {
+  <div class="titled">
+    <div>
+      <span class="row tight">
+        <a class="row-link" href="/camps/{camp.id}"><strong>{camp.details.name}</strong></a>
+        <CampBadge camp={camp}/>
+      </span>
+      <small class="typed">{camp.details.directions}</small>
+    </div>
+  </div>
+}
+
+view CountAge(counted_on: time.Date) {
+  <span class="status {if today.is_long_ago(counted_on) { "warning" } else { "success" }}">
+    {wording.age(today.days_since(counted_on))}
+  </span>
+}
+
+pub view CampBadge(camp: Camp) {
+  if camp.is_base { <span class="badge primary">"Base"</span> }
+  if not camp.is_standing { <span class="badge">"Packed up"</span> }
 }

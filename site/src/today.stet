@@ -12,3 +12,6 @@ task keep_up {
 }
 
 pub fn days_since(earlier: time.Date) -> Int { @date.day_number() - earlier.day_number() }
+
+// Whether a count from that day should be marked as old.
+pub fn is_long_ago(earlier: time.Date) -> Bool { days_since(earlier) > 7 }
