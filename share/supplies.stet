@@ -1,9 +1,12 @@
 // Meals and stove fuel, and how many days they last.
+import json { Json }
 
 pub type Liters = Decimal(2)
 
 // What the whole party uses in a day.
 pub data Needs { meals: DailyMeals, fuel: DailyFuel }
+
+pub Needs is Json
 
 pub type DailyMeals = Int where 1 <= it <= 100_000, "Enter a whole number from 1 to 100,000."
 pub type DailyFuel = Liters where 0.01 <= it <= 100_000, "Enter from 0.01 to 100,000 liters."

@@ -40,3 +40,9 @@ fieldset[name=code] { display: contents }
 .figures { display: flex; flex-wrap: wrap; gap: .5rem 2rem }
 .figures dt { font-size: .8125rem; color: var(--muted-foreground) }
 .figures dd { margin: 0; font-size: 1.25rem; font-weight: 600; font-variant-numeric: tabular-nums }
+
+/* Dusk behind Cerro Torre and Fitz Roy. */
+.skyline {
+  border-radius: 1rem; color: #fff;
+  background: url(./skyline.svg) center bottom / cover no-repeat, linear-gradient(170deg, #0c2a40, #15536f);
+}

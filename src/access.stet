@@ -58,6 +58,12 @@ pub fn State.put_route(edit self, _: Quartermaster, id: Str, take route: Route) 
 
 pub fn State.remove_route(edit self, _: Quartermaster, id: Str) { @routes.remove(id) }
 
+// ## Daily needs
+
+pub fn State.daily_needs(self, _: User) -> Needs? { @needs }
+
+pub fn State.set_daily_needs(edit self, _: Quartermaster, needs: Needs) { @needs = needs }
+
 // ## Counts
 
 pub fn State.count_numbered(self, _: User, number: Int) -> Count { @find_count(number) }

@@ -16,7 +16,7 @@ test "each route keeps users apart" with scenarios {
     :shared("/_calls/account/join"),
     :shared("/_calls/reset/*"),
     :shared("/_calls/camps/list /_calls/camps/one /_calls/camp_routes/list"),
-    :shared("/_calls/counts/*"),
+    :shared("/_calls/counts/* /_calls/outlook/overview"),
     :shared_input("/_calls/handing_in/*", "camp_id"),
   ])
 }
@@ -56,6 +56,7 @@ fn set_up_users(name: Str) -> Customer {
     staff_only: [
       "/_calls/people/*",
       "/_calls/reviewing/*",
+      "/_calls/outlook/set_needs",
       "/_calls/camps/* except /_calls/camps/list /_calls/camps/one",
       "/_calls/camp_routes/* except /_calls/camp_routes/list",
     ],

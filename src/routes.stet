@@ -7,6 +7,7 @@ import ./camp_routes
 import ./camps
 import ./counts
 import ./handing_in
+import ./outlook
 import ./people
 import ./reset
 import ./reviewing
@@ -26,6 +27,7 @@ pub fn add(edit router: backend.Router) {
   camps.add_routes(edit router)
   counts.add_routes(edit router)
   handing_in.add_routes(edit router)
+  outlook.add_routes(edit router)
   people.add_routes(edit router)
   reset.add_routes(edit router)
   reviewing.add_routes(edit router)

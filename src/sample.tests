@@ -3,14 +3,16 @@
 //     Río Blanco ── Eléctrico ford ── Piedra ── Paso Marconi ── Icefield
 //         │                             │
 //     Forest trail ──── Toro ──── Paso del Viento
+import calls { Edit, Seen }
 import time
 import server/scenarios { TestClient }
-import ../share/supplies { Fuel, Meals, Stock }
+import ../share/supplies { Fuel, Meals, Needs, Stock }
 import ../share/terrain { Terrain }
 import ./camp_routes { Route }
 import ./camps { Camp }
 import ./count { Tally }
 import ./handing_in
+import ./outlook
 import ./people { invited }
 import ./reviewing
 
@@ -28,9 +30,11 @@ pub fn map_the_valley() -> TestClient {
   quim
 }
 
-// Does that too, and accepts a count for each camp. They add up to 258 meals and 14.5 liters.
+// Does that too, and accepts a count for each camp. They add up to 258 meals and 14.5 liters,
+// and the party uses 12 meals and 0.75 liters a day.
 pub fn stock_the_valley() -> TestClient {
   quim = map_the_valley()
+  _ = quim.send(Server.outlook.set_needs(Edit<Needs?>.of(none, Needs { meals: 12, fuel: 0.75 })))
   for number in [
     count_at(quim, "Río Blanco", "2027-03-01", 50, 4),
     count_at(quim, "Piedra", "2027-02-22", 70, 1.5),
@@ -46,6 +50,10 @@ pub fn stock_the_valley() -> TestClient {
 pub fn add_route(quim: TestClient, name: Str, terrain: Terrain, from: Str, to: Str) {
   (from_id, to_id) = (camp_named(quim, from).id, camp_named(quim, to).id)
   quim.send(Server.camp_routes.add(camp_routes.Details { name, terrain, from: from_id, to: to_id }))
+}
+
+pub fn close(quim: TestClient, route: Str) {
+  quim.send(Server.camp_routes.set_open(Seen.of(route_named(quim, route)), false))
 }
 
 pub fn camp_named(member: TestClient, name: Str) -> Camp {

@@ -9,6 +9,7 @@ import server/members
 import server/saved_state
 import server/store
 import ../share/calendar { date_in_patagonia }
+import ../share/supplies { Needs }
 import ../share/terrain { Terrain }
 import ../share/words { Name, Note }
 import ./count { Count, Review, Status, Tally }
@@ -54,6 +55,7 @@ pub type State {
   pub names: store.Table<Text, UserName> = store.Table(),
   camps: store.Table<Text, Camp> = store.Table(),
   base_id: Text? = none,
+  needs: Needs? = none,
   routes: store.Table<Text, Route, store.InMemory, RouteIndexes> = store.Table(),
   counts: store.Table<Int, Count, store.InMemory, CountIndexes> = store.Table(),  // by number
 }
@@ -78,7 +80,7 @@ pub State is saved_state.Stored {
 
   // Each rule is checked after every change, and it's also proved that no mutation can break it.
   fn rules(before: State, after: State, edit tx: saved_state.Tx) {
-    State { names, camps, base_id, routes, counts } = after
+    State { names, camps, base_id, needs, routes, counts } = after
     is_quartermaster = tx.role >= Role.quartermaster.rank()
 
     only_own_name = names.all_changes(before.names, (member_id, _, _) => member_id == tx.user_id)
@@ -89,9 +91,10 @@ pub State is saved_state.Stored {
 
     is_plan_unchanged = camps.all_changes(before.camps, (_, _, _) => false)
       and base_id == before.base_id
+      and needs == before.needs
       and routes.all_changes(before.routes, (_, _, _) => false)
     kept_plan = tx.keeps_rule(
-      "only a quartermaster records the camps and routes",
+      "only a quartermaster records the camps, routes and needs",
       is_quartermaster or is_plan_unchanged,
     )
     proved require kept_plan

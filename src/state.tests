@@ -48,7 +48,8 @@ test "only a quartermaster can set someone else's name" {
   expect is_only_for_quartermaster(db => db.names.put("bo", "Bo"))
 }
 
-test "only a quartermaster records the camps and routes" {
+test "only a quartermaster records the camps, routes and needs" {
+  expect is_only_for_quartermaster(db => { db.needs = Needs { meals: 1, fuel: 1 } })
   expect is_only_for_quartermaster(db => join(edit db, "base", "lake"))
   expect is_only_for_quartermaster(db => db.routes.remove("ford"))
   expect is_only_for_quartermaster(db => db.camps.put(each("lake", "col"), camp_named("Col")))

@@ -1,8 +1,64 @@
-// The first screen.
+// The first screen, which says how long the party can last.
+import ../../src/account
+import ../../src/outlook { Overview }
+import ./days_left { DaysLeft }
 import ./layout { Shell }
+import ./needs_form { NeedsDialog }
 
 view OutlookScreen() at "/" in Shell {
-  <title>"Outlook"</title>
-  <h1>"Outlook"</h1>
-  <p><a href="/camps">"Start by recording the camps."</a></p>
+  live me = await Server.account.me()
+  live overview = await Server.outlook.overview()
+  var is_setting_needs = false
+
+  <title>"Days of Food Left"</title>
+  if @overview.expedition is some(expedition) {
+    <DaysLeft expedition={expedition} camp_count={@overview.camps.size}>
+      if @me.is_quartermaster {
+        <button class="small" on.click={@is_setting_needs = true}>"Change daily needs"</button>
+      }
+    </DaysLeft>
+  } else if @me.is_quartermaster {
+    <FirstSteps overview={@overview} on.needs={@is_setting_needs = true}/>
+  } else {
+    <h1>"Nothing to work out yet"</h1>
+    <p class="empty">
+      "The days left will show here once the quartermaster has recorded base camp and the daily needs."
+    </p>
+  }
+  if @is_setting_needs {
+    <NeedsDialog needs={@overview.needs} on.close={@is_setting_needs = false}/>
+  }
+}
+
+view FirstSteps(overview: Overview, on.needs) {
+  <div class="stack sheet">
+    <hgroup>
+      <h1>"Set up the expedition"</h1>
+      <p>"The days left will show here after the first two steps."</p>
+    </hgroup>
+    <ol class="list">
+      <li>
+        <div>"Record the camps"<small>"Start with base."</small></div>
+        if not overview.camps.is_empty() { <span class="badge success">"Done"</span> }
+        <a class="button" href="/camps">"Add camps"</a>
+      </li>
+      <li>
+        <div>
+          "Say what the party uses in a day"<small>"Meals, and liters of stove fuel."</small>
+        </div>
+        if overview.needs is not none { <span class="badge success">"Done"</span> }
+        <button on.click={on.needs()}>"Set daily needs"</button>
+      </li>
+      <li>
+        <div>"Join the camps"<small>"Add each river crossing, pass and trail."</small></div>
+        <a class="button" href="/routes">"Add routes"</a>
+      </li>
+      <li>
+        <div>
+          "Invite the party"<small>"They hand in counts, and you accept or return them."</small>
+        </div>
+        <a class="button" href="/people">"Invite people"</a>
+      </li>
+    </ol>
+  </div>
 }

@@ -1,0 +1,83 @@
+// The figures here were worked out by hand, from the valley in sample.tests.
+import test_tabs { css }
+import server/scenarios { anonymous, becomes_true, kill, start }
+import ./account { joined, signed_in }
+import ./main { play }
+import ./reviewing
+import ./sample { camp_named, close, count_at, stock_the_valley }
+
+test "the headline is the smaller of food and fuel, and follows accepted counts"
+    with scenarios, test_tabs {
+  play(() => {
+    (quim, ana) = (stock_the_valley(), joined("ana"))
+    raided = count_at(ana, "Icefield", "2027-02-28", 29, 7.75)
+    kill()
+    start([])
+    tab = ana.open_tab("/")
+    expect tab.texts(css("h1")) == ["19 full days left"]
+    expect tab.is_visible("Fuel runs out first. Every camp is within reach.")
+    expect tab.texts(css(".gauge"))
+      == ["Food 258 meals, at 12 a day 21 days", "Fuel 14.5 L, at 0.75 L a day 19 days"]
+
+    quim.send(Server.reviewing.accept(raided))
+    expect becomes_true(15s, () => tab.texts(css("h1")) == ["14 full days left"])
+    expect tab.is_visible("Food runs out first. Every camp is within reach.")
+  })
+}
+
+test "the headline counts only what can be reached from wherever base is"
+    with scenarios, test_tabs {
+  play(() => {
+    quim = stock_the_valley()
+    close(quim, "Paso Marconi")
+    tab = quim.open_tab("/")
+    expect tab.texts(css("h1")) == ["9 full days left"]
+    expect tab.is_visible("Fuel runs out first. 3 of 4 camps are within reach.")
+
+    quim.send(Server.camps.make_base(calls.Seen.of(camp_named(quim, "Icefield"))))
+    tab.reload()
+    expect tab.texts(css(".gauge strong")) == ["9 days", "10 days"]
+    expect tab.is_visible("Food runs out first. Only base is within reach.")
+  })
+}
+
+test "a new expedition has no figure until it has a base and daily needs"
+    with scenarios, test_tabs {
+  play(() => {
+    leader = signed_in("admin")
+    _ = leader.send(Server.camps.add(camps.Details { name: "Base" }))
+    expect joined("ana").open_tab("/").is_visible("Nothing to work out yet")
+
+    tab = leader.open_tab("/")
+    tab.click("Set daily needs")
+    tab.type("Meals a day", "0")
+    tab.type("Liters of fuel a day", "0")
+    tab.click("Save")
+    expect tab.texts(css(".field-error"))
+      == ["Enter a whole number from 1 to 100,000.", "Enter from 0.01 to 100,000 liters."]
+    tab.type("Meals a day", "12")
+    tab.type("Liters of fuel a day", "0.75")
+    tab.click("Save")
+    expect tab.texts(css("h1")) == ["0 full days left"]
+  })
+}
+
+test "only a quartermaster sets the needs, and not over a change that they haven't seen"
+    with scenarios, test_tabs {
+  play(() => {
+    (quim, ana) = (stock_the_valley(), joined("ana"))
+    seen = quim.send(Server.outlook.overview()).needs
+    feast = Server.outlook.set_needs(Edit.of(seen, Needs { meals: 99, fuel: 9 }))
+    expect not ana.open_tab("/").is_visible("Change daily needs")
+    expect ana.send(feast) fails e
+      and e.message == "Only the quartermaster can set the daily needs."
+    expect anonymous().send(Server.outlook.overview()) fails e and e.kind is :signed_out
+
+    tab = quim.open_tab("/")
+    tab.click("Change daily needs")
+    tab.type("Meals a day", "18")
+    tab.click("Save")
+    expect tab.texts(css("h1")) == ["14 full days left"]
+    expect signed_in("admin").send(feast) fails e and e.code == "changed_elsewhere"
+  })
+}
