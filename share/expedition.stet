@@ -25,6 +25,11 @@ pub fn Expedition.without(self, cut: [Text]) -> Outlook {
 
 pub fn Expedition.days_left(self) -> Int { @without([]).supply.days }
 
+pub fn Expedition.with_reopened(self, route_id: Str) -> Expedition {
+  ways = @ways.map(way => Way { ..way, is_open: way.is_open or way.route_id == route_id })
+  Expedition { ..self, ways }
+}
+
 fn Expedition.links_without(self, cut: [Text]) -> List<Link> {
   claim every way in @ways {
     if way.is_open and not cut.has(way.route_id) { result.has(way.link) }

@@ -46,3 +46,6 @@ fieldset[name=code] { display: contents }
   border-radius: 1rem; color: #fff;
   background: url(./skyline.svg) center bottom / cover no-repeat, linear-gradient(170deg, #0c2a40, #15536f);
 }
+
+.days-without { display: grid; grid-template-columns: 3.75rem 1fr minmax(4.25rem, auto); align-items: center; gap: .75rem }
+.days-without b { font-size: 1rem }

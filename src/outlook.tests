@@ -81,3 +81,48 @@ test "only a quartermaster sets the needs, and not over a change that they haven
     expect signed_in("admin").send(feast) fails e and e.code == "changed_elsewhere"
   })
 }
+
+test "each route shows the days without it, with the costliest first" with scenarios, test_tabs {
+  play(() => {
+    tab = stock_the_valley().open_tab("/")
+    expect tab.texts(css("tbody tr")) == [
+      "Paso Marconi Piedra – Icefield −10 9 days Cuts off Icefield, leaving 150 meals and 6.75 L.",
+      "Eléctrico ford Río Blanco – Piedra 19 days There's another way round.",
+      "Forest trail Río Blanco – Toro 19 days There's another way round.",
+      "Paso del Viento Piedra – Toro 19 days There's another way round.",
+    ]
+    expect tab.attribute(css("tbody .short > div"), "style") == "width: 47%;"
+  })
+}
+
+test "once a route has closed, the others' figures allow for that" with scenarios, test_tabs {
+  play(() => {
+    quim = stock_the_valley()
+    close(quim, "Forest trail")
+    tab = quim.open_tab("/")
+    expect tab.texts(css("tbody strong"))
+      == ["Eléctrico ford", "Paso Marconi", "Paso del Viento", "Forest trail"]
+    expect tab.texts(css(".days-without"))
+      == ["−15 4 days", "−10 9 days", "−2 17 days", "Closed 19 days"]
+    expect tab.is_visible("Cuts off Piedra, Toro, and Icefield, leaving 50 meals and 4 L.")
+    expect tab.is_visible("Reopening it would add no days.")
+
+    close(quim, "Eléctrico ford")
+    close(quim, "Paso del Viento")
+    tab.reload()
+    expect tab.texts(css(".effect")) == [
+      "It's already out of reach.",
+      "Reopening it would make 17 days.",
+      "Reopening it would make 6 days.",
+      "Reopening it would add no days.",
+    ]
+  })
+}
+
+test "a second route between the same camps covers for the first" with scenarios, test_tabs {
+  play(() => {
+    quim = stock_the_valley()
+    sample.add_route(quim, "Fixed ropes", :pass, "Icefield", "Piedra")
+    expect quim.open_tab("/").texts(css(".days-without")) == List.filled(5, Text("19 days"))
+  })
+}

@@ -1,6 +1,7 @@
 // The first screen, which says how long the party can last.
 import ../../src/account
 import ../../src/outlook { Overview }
+import ./cut_table { CutTable }
 import ./days_left { DaysLeft }
 import ./layout { Shell }
 import ./needs_form { NeedsDialog }
@@ -17,6 +18,11 @@ view OutlookScreen() at "/" in Shell {
         <button class="small" on.click={@is_setting_needs = true}>"Change daily needs"</button>
       }
     </DaysLeft>
+    <hgroup>
+      <h2>"If a route were cut"</h2>
+      <p>"The full days of supplies that could still be reached from base."</p>
+    </hgroup>
+    <CutTable expedition={expedition} routes={@overview.routes} all_camps={@overview.camps}/>
   } else if @me.is_quartermaster {
     <FirstSteps overview={@overview} on.needs={@is_setting_needs = true}/>
   } else {
