@@ -30,6 +30,11 @@ pub fn Expedition.with_reopened(self, route_id: Str) -> Expedition {
   Expedition { ..self, ways }
 }
 
+pub fn Expedition.with_recounted(self, camp_id: Str, stock: Stock) -> Expedition {
+  others = @caches.filter(cache => cache.camp_id != camp_id)
+  Expedition { ..self, caches: others + [Cache { camp_id, stock }] }
+}
+
 fn Expedition.links_without(self, cut: [Text]) -> List<Link> {
   claim every way in @ways {
     if way.is_open and not cut.has(way.route_id) { result.has(way.link) }

@@ -49,3 +49,12 @@ fieldset[name=code] { display: contents }
 
 .days-without { display: grid; grid-template-columns: 3.75rem 1fr minmax(4.25rem, auto); align-items: center; gap: .75rem }
 .days-without b { font-size: 1rem }
+.count > .row:empty { display: none }
+
+.queue { display: grid; grid-template-columns: repeat(auto-fill, minmax(min(26rem, 100%), 1fr)); gap: 1rem }
+.forecast { margin-top: auto; padding: .75rem 1rem; border-radius: var(--radius); background: var(--selected) }
+.forecast.unused { background: var(--warning-soft) }
+.waiting {
+  margin-inline-start: .35em; padding-inline: .45em; border-radius: 1em;
+  font-size: .85em; font-weight: 700; color: #fff; background: #b84e0c;
+}

@@ -16,6 +16,12 @@ pub fn quartermaster_to(duty: Str, tx: Tx) -> Quartermaster {
   Quartermaster { id: tx.user_id }
 }
 
+pub fn check_may_review(user: User) {
+  if not is_quartermaster(user) {
+    fail calls.forbidden("Only the quartermaster can review counts.")
+  }
+}
+
 // ## Camps
 
 pub fn State.all_camps(self, _: User) -> List<(Text, Camp)> { @camps.all().to_list() }
@@ -70,6 +76,10 @@ pub fn State.count_numbered(self, _: User, number: Int) -> Count { @find_count(n
 
 pub fn State.counts_at(self, _: User, camp_id: Str) -> List<Count> {
   @counts.all_with_key(it => it.camp, camp_id).values()
+}
+
+pub fn State.counts_that_are(self, _: User, status: Status) -> List<Count> {
+  @counts.all().values().filter(saved => saved.status == status)
 }
 
 pub fn State.count_in_use(self, user: User, camp_id: Str) -> Count? {

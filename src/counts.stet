@@ -55,3 +55,5 @@ export query one(user: User, db: State, number: Int) -> Count {
   saved = db.count_numbered(user, number)
   shown(user, db, saved, db.count_in_use(user, saved.tally.camp_id)?.number)
 }
+
+export query how_many_wait(user: User, db: State) -> Int { db.counts_that_are(user, :waiting).size }

@@ -2,9 +2,38 @@
 // that can be out of date on their screen.
 import calls
 import server/backend { Tx, User }
+import ../share/expedition { Expedition }
 import ../share/words { Reason }
-import ./count { Review, Status }
+import ./count { Review, Status, Tally }
+import ./counts
+import ./outlook
 import ./state { State, quartermaster_to }
+
+// A waiting count, and what accepting it would do. `days` has the days left before and after.
+pub data Pending { count: counts.Count, in_use: Tally?, would_be_used: Bool, days: (Int, Int)? }
+
+// In the order that they were handed in.
+export query queue(user: User, db: State) -> List<Pending> {
+  state.check_may_review(user)
+  overview = outlook.overview(user, db)
+  db.counts_that_are(user, :waiting).map(saved => forecast(user, db, saved, overview.expedition))
+}
+
+fn forecast(user: User, db: State, waiting: count.Count, expedition: Expedition?) -> Pending {
+  Tally { camp_id, stock, .. } = waiting.tally
+  as_accepted = count.Count { ..waiting, status: :accepted }
+  would_be_used =
+    count.in_use(db.counts_at(user, camp_id) + [as_accepted])?.number == waiting.number
+  Pending {
+    count: counts.one(user, db, waiting.number),
+    in_use: db.count_in_use(user, camp_id)?.tally,
+    would_be_used,
+    days: expedition.map(it => {
+      now = it.days_left()
+      (now, if would_be_used { it.with_recounted(camp_id, stock).days_left() } else { now })
+    }),
+  }
+}
 
 export mutation accept(user: User, edit db: State, edit tx: Tx, number: Int) {
   quartermaster = quartermaster_to("accept a count", tx)

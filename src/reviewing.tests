@@ -1,10 +1,11 @@
 import tasks
-import server/scenarios { TestClient, anonymous }
+import test_tabs { css }
+import server/scenarios { TestClient, anonymous, becomes_true }
 import ./account { joined }
 import ./counts
 import ./handing_in
 import ./main { play }
-import ./sample { count_at, map_the_valley, tally_of }
+import ./sample { count_at, map_the_valley, stock_the_valley, tally_of }
 
 fn numbers_in_use(member: TestClient) -> List<Int> {
   member.send(Server.counts.list()).filter(it => it.is_in_use).map(it => it.number)
@@ -64,5 +65,80 @@ test "if a count is accepted and withdrawn at once, just one of them works" with
       expect worked[0] != worked[1]
       expect ana.send(Server.counts.one(number)).is_in_use == worked[0]
     })
+  })
+}
+
+// ## Through the page
+
+test "the queue says what accepting each count would do" with scenarios, test_tabs {
+  play(() => {
+    (quim, ana) = (stock_the_valley(), joined("ana"))
+    _ = count_at(ana, "Icefield", "2027-02-25", 29, 7)
+    _ = count_at(ana, "Icefield", "2027-02-25", 108, 3)
+    _ = count_at(ana, "Toro", "2027-02-10", 900, 90)
+    _ = count_at(ana, "Toro", "2027-02-28", 30, 1)
+    tab = quim.open_tab("/review")
+    expect tab.texts(css(".waiting")) == ["4"]
+    expect tab.texts(css(".forecast p")) == [
+      "It would replace the count of Feb 21, 2027 (108 meals · 7.75 L).",
+      "It would replace the count of Feb 21, 2027 (108 meals · 7.75 L).",
+      "It wouldn't be used, as the count of Feb 28, 2027 (30 meals · 1.25 L) is newer.",
+      "It would replace a count from the same day (30 meals · 1.25 L), as it was handed in later.",
+    ]
+    expect tab.texts(css(".forecast strong")) == [
+      "Days left would go from 19 to 14.",
+      "Days left would go from 19 to 13.",
+      "Days left would stay at 19.",
+      "Days left would stay at 19.",
+    ]
+
+    tab.click("Accept count 6")
+    expect tab.is_visible(
+      "It wouldn't be used, as a count from the same day (108 meals · 3 L) was handed in later."
+    )
+    for number in [5, 7, 8] { tab.click("Accept count {number}") }
+    expect tab.is_visible("No counts are waiting.") and tab.count(css(".waiting")) == 0
+    tab.click("Outlook")
+    expect tab.texts(css("h1")) == ["12 full days left"]  // The camps now hold 9.5 liters.
+  })
+}
+
+test "a quartermaster returns a waiting count and an accepted one, and has to say why"
+    with scenarios, test_tabs {
+  play(() => {
+    (quim, ana) = (stock_the_valley(), joined("ana"))
+    number = count_at(ana, "Toro", "2027-03-01", 900, 1)
+    expect ana.open_tab("/review").is_visible("Only the quartermaster can review counts.")
+    expect not ana.open_tab("/counts/4").is_visible("Return count 4")
+
+    tab = quim.open_tab("/review")
+    tab.click("Return count {number}")
+    tab.type("What's wrong with it?", " ")
+    tab.click("Return it")
+    expect tab.is_visible("Say what's wrong, in up to 500 characters.")
+    tab.type("What's wrong with it?", "900?")
+    tab.click("Return it")
+    expect ana.send(Server.counts.one(number)).review?.reason == "900?"
+
+    tab.visit("/counts/4")
+    tab.click("Return count 4")
+    tab.type("What's wrong with it?", "Nobody went to the icefield.")
+    tab.click("Return it")
+    tab.click("Outlook")
+    expect tab.texts(css("h1")) == ["9 full days left"]
+  })
+}
+
+test "a quartermaster whose Accept is overtaken by a withdrawal is told so"
+    with scenarios, test_tabs {
+  play(() => {
+    (quim, ana) = (map_the_valley(), joined("ana"))
+    number = count_at(ana, "Toro", "2027-03-01", 9, 1)
+    tab = quim.open_tab("/review")
+    expect tab.texts(css(".forecast")) == ["It would be this camp's first accepted count."]
+    tab.set_network(:late_request(2s))
+    tab.click("Accept count {number}")
+    ana.send(Server.handing_in.withdraw(number))
+    expect becomes_true(10s, () => tab.is_visible("Its author has since withdrawn that count."))
   })
 }

@@ -12,6 +12,7 @@ import ./hand_in_screens
 import ./outlook_screen
 import ./people_screen
 import ./reset_screens
+import ./review_screen
 import ./routes_screen
 import ./sign_in { SignInForm }
 

@@ -1,12 +1,15 @@
 // One count.
 import icons { Icon }
 import widgets/dialog
+import ../../src/account
 import ../../src/counts
 import ../../src/handing_in
 import ./count_card { CountCard }
 import ./layout { Shell }
+import ./return_button { ReturnButton }
 
 view CountScreen(number: Int) at "/counts/{number}" in Shell {
+  live me = await Server.account.me()
   live count = await Server.counts.one(number)
 
   <title>"Count {number}"</title>
@@ -19,7 +22,13 @@ view CountScreen(number: Int) at "/counts/{number}" in Shell {
       if @count.status is :accepted and not @count.is_in_use {
         <p class="alert">"This isn't used, since {@count.camp} has a newer accepted count."</p>
       }
-      if @count.may_take_back { <AuthorButtons number={number}/> }
+      <div class="row tight">
+        if @me.is_quartermaster and @count.status is :waiting {
+          <a class="button" href="/review">"Review it"</a>
+        }
+        if @me.is_quartermaster and @count.status is :accepted { <ReturnButton count={@count}/> }
+        if @count.may_take_back { <AuthorButtons number={number}/> }
+      </div>
     </CountCard>
   </div>
 }
@@ -37,8 +46,6 @@ view AuthorButtons(number: Int) {
     }
   }
 
-  <div class="row tight">
-    <a class="button" href="/counts/{number}/correct">"Correct"</a>
-    <button class="ghost" on.click={await withdraw()}>"Withdraw"</button>
-  </div>
+  <a class="button" href="/counts/{number}/correct">"Correct"</a>
+  <button class="ghost" on.click={await withdraw()}>"Withdraw"</button>
 }

@@ -6,6 +6,7 @@ import widgets/dialog
 import widgets/toasts
 import widgets/tooltips
 import ../../src/account
+import ../../src/counts
 import ./sign_in { SignInAgain }
 
 view Layout(children: view()) {
@@ -33,16 +34,7 @@ pub view Shell(children: view()) in Layout {
   <div class="shell">
     <header>
       <a class="brand" href="/"><Icon name={icons.mountain_snow}/>"Days of Food Left"</a>
-      <nav>
-        <a href="/counts" aria-current={if_in("counts")}>
-          <Icon name={icons.clipboard_list}/>"Counts"
-        </a>
-        <a href="/camps" aria-current={if_in("camps")}><Icon name={icons.tent}/>"Camps"</a>
-        <a href="/routes" aria-current={if_in("routes")}><Icon name={icons.route}/>"Routes"</a>
-        if @me.is_quartermaster {
-          <a href="/people" aria-current={if_in("people")}><Icon name={icons.users}/>"People"</a>
-        }
-      </nav>
+      <Sections is_quartermaster={@me.is_quartermaster}/>
       <div class="row">
         <a class="row account" href="/account" aria-label="Your account">
           <Avatar name={@me.name}/>
@@ -56,6 +48,30 @@ pub view Shell(children: view()) in Layout {
   <dialog.ConfirmDialog/>
   <toasts.ToastList/>
   <tooltips.Tooltips/>
+}
+
+view Sections(is_quartermaster: Bool) {
+  <nav>
+    <a href="/" aria-current={if_in("")}><Icon name={icons.binoculars}/>"Outlook"</a>
+    <a href="/counts" aria-current={if_in("counts")}><Icon name={icons.clipboard_list}/>"Counts"</a>
+    if is_quartermaster { <ReviewLink/> }
+    <a href="/camps" aria-current={if_in("camps")}><Icon name={icons.tent}/>"Camps"</a>
+    <a href="/routes" aria-current={if_in("routes")}><Icon name={icons.route}/>"Routes"</a>
+    if is_quartermaster {
+      <a href="/people" aria-current={if_in("people")}><Icon name={icons.users}/>"People"</a>
+    }
+  </nav>
+}
+
+view ReviewLink() {
+  live waiting = Server.counts.how_many_wait()
+
+  <a href="/review" aria-current={if_in("review")}>
+    <Icon name={icons.inbox}/>
+    <span>
+      "Review" if @waiting is some(number) and number > 0 { <span class="waiting">{number}</span> }
+    </span>
+  </a>
 }
 
 fn if_in(section: Str) -> Literal? {

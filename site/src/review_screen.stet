@@ -1,0 +1,66 @@
+// The counts that are waiting for the quartermaster, each with what accepting it would do.
+import icons { Icon }
+import widgets/toasts
+import ../../src/reviewing { Pending }
+import ./count_card { CountCard }
+import ./layout { Shell }
+import ./return_button { ReturnButton }
+import ./wording
+
+view ReviewScreen() at "/review" in Shell {
+  live queue = await Server.reviewing.queue()
+
+  <title>"Review"</title>
+  <hgroup>
+    <h1>"Review"</h1>
+    <p>"Accept a count to put it to use, or return it to whoever handed it in."</p>
+  </hgroup>
+  if @queue.is_empty() { <p class="empty">"No counts are waiting."</p> }
+  <div class="queue">
+    for pending in @queue key pending.count.number { <PendingCard pending={pending}/> }
+  </div>
+}
+
+view PendingCard(pending: Pending) {
+  live number = pending.count.number
+
+  <CountCard count={pending.count}>
+    <div class="forecast" class.unused={not pending.would_be_used}>
+      <p>{effect(pending)}</p>
+      if pending.days is some((now, then)) {
+        <strong>
+          if now == then {
+            "Days left would stay at {now}."
+          } else {
+            "Days left would go from {now} to {then}."
+          }
+        </strong>
+      }
+    </div>
+    <div class="row tight">
+      <button class="primary" aria-label="Accept count {@number}" on.click={await accept(@number)}>
+        <Icon name={icons.check}/>"Accept"
+      </button>
+      <ReturnButton count={pending.count}/>
+    </div>
+  </CountCard>
+}
+
+fn accept(number: Int) {
+  await Server.reviewing.accept(number)
+  toasts.show("Count {number} is accepted.", kind: :success)
+}
+
+fn effect(pending: Pending) -> Text {
+  current = pending.in_use else return "It would be this camp's first accepted count."
+  is_tie = current.counted_on == pending.count.tally.counted_on
+  (day, stock) = (wording.day(current.counted_on), wording.stock(current.stock))
+  match (pending.would_be_used, is_tie) {
+    (true, false) => "It would replace the count of {day} ({stock})."
+    (true, true) =>
+      "It would replace a count from the same day ({stock}), as it was handed in later."
+    (false, false) => "It wouldn't be used, as the count of {day} ({stock}) is newer."
+    (false, true) =>
+      "It wouldn't be used, as a count from the same day ({stock}) was handed in later."
+  }
+}
