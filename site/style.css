@@ -58,3 +58,8 @@ fieldset[name=code] { display: contents }
   margin-inline-start: .35em; padding-inline: .45em; border-radius: 1em;
   font-size: .85em; font-weight: 700; color: #fff; background: #b84e0c;
 }
+
+.cautions { display: flex; flex-wrap: wrap; gap: .5rem 2rem; padding: 0; list-style: none; color: var(--muted-foreground) }
+.cautions:empty { display: none }
+.cautions li { display: flex; gap: .5rem; margin: 0 }
+.cautions svg { flex: none; margin-top: .15em; color: var(--warning-mark) }

@@ -57,3 +57,10 @@ export query one(user: User, db: State, number: Int) -> Count {
 }
 
 export query how_many_wait(user: User, db: State) -> Int { db.counts_that_are(user, :waiting).size }
+
+// The user's counts that were returned, and that they haven't yet corrected or withdrawn.
+export query returned_to_me(user: User, db: State) -> List<Count> {
+  db.counts_that_are(user, :returned)
+    .map(saved => shown(user, db, saved, none))
+    .filter(it => it.may_take_back)
+}

@@ -2,6 +2,7 @@
 import test_tabs { css }
 import server/scenarios { anonymous, becomes_true, kill, start }
 import ./account { joined, signed_in }
+import ./handing_in
 import ./main { play }
 import ./reviewing
 import ./sample { camp_named, close, count_at, stock_the_valley }
@@ -124,5 +125,28 @@ test "a second route between the same camps covers for the first" with scenarios
     quim = stock_the_valley()
     sample.add_route(quim, "Fixed ropes", :pass, "Icefield", "Piedra")
     expect quim.open_tab("/").texts(css(".days-without")) == List.filled(5, Text("19 days"))
+  })
+}
+
+test "the outlook names its weak spots, and tells a member of their returned count"
+    with scenarios, test_tabs {
+  play(() => {
+    (quim, ana) = (stock_the_valley(), joined("ana"))
+    _ = quim.send(Server.camps.add(camps.Details { name: "Lago" }))
+    _ = count_at(ana, "Lago", "2027-02-27", 5, 1)
+    returned = count_at(ana, "Toro", "2027-03-01", 900, 1)
+    quim.send(Server.reviewing.send_back(returned, false, "900?"))
+    expect quim.open_tab("/").count(css(".returned")) == 0
+
+    tab = ana.open_tab("/")
+    expect tab.texts(css(".cautions li")) == [
+      "Taken as empty until a count is accepted: Lago.",
+      "Last counted over a week ago: Icefield.",
+      "1 count is waiting for review.",
+    ]
+    expect tab.texts(css(".returned"))
+      == ["Your count of Toro from Mar 1, 2027 was returned. See why"]
+    ana.send(Server.handing_in.withdraw(returned))
+    expect becomes_true(15s, () => tab.count(css(".returned")) == 0)
   })
 }

@@ -1,6 +1,5 @@
 // For each route, the days that would be left without it.
 import fields
-import locale
 import extra/data_table
 import ../../share/expedition { Expedition, Outlook }
 import ../../src/camp_routes { Route }
@@ -39,7 +38,7 @@ fn loss(route: Route, now: Outlook, then: Outlook, all_camps: [Camp]) -> Text {
   lost = all_camps.filter(camp => now.reached.has(camp.id) and not then.reached.has(camp.id))
   if lost.is_empty() { return "There's another way round." }
   left = "{wording.meals(then.supply.meals)} and {wording.liters(then.supply.fuel)}"
-  "Cuts off {locale.list(lost.map(camp => camp.details.name))}, leaving {left}."
+  "Cuts off {wording.camp_names(lost)}, leaving {left}."
 }
 
 fn gain(route: Route, now: Outlook, expedition: Expedition) -> Text {

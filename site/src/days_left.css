@@ -8,8 +8,7 @@ p { margin-top: .5rem; font-size: 1rem }
 p, small { color: #cfe3ee }
 
 .gauges { display: grid; gap: 1rem }
-.gauges > .row:empty { display: none }
-.gauges :global(button) { background: #ffffff24; color: inherit }
+.gauges :global(button), .gauges :global(.button) { background: #ffffff24; color: inherit }
 .gauge { display: grid; gap: .4rem; font-weight: 600 }
 .gauge small { font-weight: 400 }
 

@@ -1,6 +1,8 @@
 // The first screen, which says how long the party can last.
 import ../../src/account
+import ../../src/counts
 import ../../src/outlook { Overview }
+import ./cautions { Cautions, ReturnedCounts }
 import ./cut_table { CutTable }
 import ./days_left { DaysLeft }
 import ./layout { Shell }
@@ -9,15 +11,20 @@ import ./needs_form { NeedsDialog }
 view OutlookScreen() at "/" in Shell {
   live me = await Server.account.me()
   live overview = await Server.outlook.overview()
+  live returned = await Server.counts.returned_to_me()
+  live waiting = await Server.counts.how_many_wait()
   var is_setting_needs = false
 
   <title>"Days of Food Left"</title>
+  <ReturnedCounts returned={@returned}/>
   if @overview.expedition is some(expedition) {
     <DaysLeft expedition={expedition} camp_count={@overview.camps.size}>
+      <a class="button" href="/hand-in">"Hand in a count"</a>
       if @me.is_quartermaster {
-        <button class="small" on.click={@is_setting_needs = true}>"Change daily needs"</button>
+        <button on.click={@is_setting_needs = true}>"Change daily needs"</button>
       }
     </DaysLeft>
+    <Cautions all_camps={@overview.camps} waiting={@waiting}/>
     <hgroup>
       <h2>"If a route were cut"</h2>
       <p>"The full days of supplies that could still be reached from base."</p>

@@ -1,7 +1,8 @@
-// How amounts and dates are written.
+// How amounts, dates and lists are written.
 import locale
 import time
 import ../../share/supplies { Liters, Stock }
+import ../../src/camps { Camp }
 
 pub fn days(number: Int) -> Text { number.with_noun("day", "days") }
 
@@ -16,3 +17,5 @@ pub fn day(date: time.Date) -> Text { locale.date(date) }
 pub fn age(days_old: Int) -> Text {
   if days_old <= 0 { "today" } else if days_old == 1 { "yesterday" } else { "{days(days_old)} ago" }
 }
+
+pub fn camp_names(listed: [Camp]) -> Text { locale.list(listed.map(camp => camp.details.name)) }
