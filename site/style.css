@@ -63,3 +63,7 @@ fieldset[name=code] { display: contents }
 .cautions:empty { display: none }
 .cautions li { display: flex; gap: .5rem; margin: 0 }
 .cautions svg { flex: none; margin-top: .15em; color: var(--warning-mark) }
+
+dialog.roomy { width: 38rem }
+.spot-picker { display: grid; gap: .5rem; --map-height: 10rem }
+.spot-picker .ground { cursor: crosshair }

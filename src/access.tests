@@ -6,7 +6,7 @@ import ./camps
 import ./handing_in
 import ./main { play }
 import ./people { invited }
-import ./sample { count_at, tally_of }
+import ./sample { add_route, count_at, tally_of }
 
 // This fails if a user can see or change what's another's, or use what's only for staff. It finds
 // each export by itself. What the whole party is meant to see is listed here.
@@ -49,7 +49,7 @@ fn set_up_users(name: Str) -> Customer {
   expect signed_out.post("/_calls/sign_out", "").status() == 204
   ((clerk, _), (leaver, leaver_id)) =
     (invited("clerk-{name}", :quartermaster), invited("left-{name}", :quartermaster))
-  hand_in_some_counts(name, user, admin)
+  add_some_rows(name, user, admin)
   Customer {
     people: [user],
     staff: [copy admin, copy clerk],  // They may see every user's data.
@@ -65,8 +65,10 @@ fn set_up_users(name: Str) -> Customer {
   }
 }
 
-fn hand_in_some_counts(name: Str, user: TestClient, admin: TestClient) {
+fn add_some_rows(name: Str, user: TestClient, admin: TestClient) {
   _ = admin.send(Server.camps.add(camps.Details { name }))
+  _ = admin.send(Server.camps.add(camps.Details { name: "Upper {name}" }))
+  add_route(admin, name, :pass, name, "Upper {name}")
   first = count_at(user, name, "2027-02-27", 10, 1)
   _ = user.send(Server.handing_in.correct(first, tally_of(user, name, "2027-02-27", 12, 1)))
 }

@@ -1,5 +1,6 @@
 import test_tabs { css }
 import server/scenarios { anonymous }
+import ../share/sketch { Spot }
 import ./account { joined, signed_in }
 import ./main { play }
 import ./reviewing
@@ -109,5 +110,22 @@ test "each camp shows its latest accepted count, and lists the others" with scen
     expect tab.texts(css("tbody .badge")) == ["Waiting", "In use", "Superseded"]
     tab.click("Toro, count 5")
     expect tab.is_visible("This isn't used, since Toro has a newer accepted count.")
+  })
+}
+
+test "a camp is placed by pointing at the map, or with a slider" with scenarios, test_tabs {
+  play(() => {
+    leader = signed_in("admin")
+    tab = leader.open_tab("/camps")
+    tab.click("Add a camp")
+    tab.type("Name", "Toro")
+    ground = tab.bounding_box(css(".ground"))
+    tab.point_at(css(".ground"), ground.width * 0.2, ground.height * 0.75)
+    tab.pointer_down()
+    tab.pointer_up()
+    expect tab.value("West to east") == "20"
+    tab.type("West to east", "35")
+    tab.click("Add camp")
+    expect sample.camp_named(leader, "Toro").details.spot == Spot { east: 35, south: 75 }
   })
 }

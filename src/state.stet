@@ -9,6 +9,7 @@ import server/members
 import server/saved_state
 import server/store
 import ../share/calendar { date_in_patagonia }
+import ../share/sketch { Spot }
 import ../share/supplies { Needs }
 import ../share/terrain { Terrain }
 import ../share/words { Name, Note }
@@ -18,7 +19,7 @@ import ./roles { Role }
 pub type UserName = Text
   where not it.is_blank() and it.char_count() <= 100, "Enter a name of up to 100 characters."
 
-pub data CampDetails { name: Name, directions: Note = "" }
+pub data CampDetails { name: Name, directions: Note = "", spot: Spot = Spot {} }
 
 // A camp that has been packed up is kept, since its counts refer to it.
 pub data Camp { details: CampDetails, is_standing: Bool = true }

@@ -14,6 +14,7 @@ import ./wording
 view CampScreen(id: Text) at "/camps/{id}" in Shell {
   live me = await Server.account.me()
   live camp = await Server.camps.one(id)
+  live all_camps = await Server.camps.list()
   live history = await Server.counts.at_camp(id)
 
   <title>{@camp.details.name}</title>
@@ -25,7 +26,7 @@ view CampScreen(id: Text) at "/camps/{id}" in Shell {
       </div>
       <p class="typed">{@camp.details.directions}</p>
     </hgroup>
-    if @me.is_quartermaster { <CampButtons camp={@camp}/> }
+    if @me.is_quartermaster { <CampButtons camp={@camp} all_camps={@all_camps}/> }
     if @camp.is_standing {
       <a class="button primary" href="/hand-in?camp={id}">"Hand in a count"</a>
     }
@@ -40,7 +41,7 @@ view CampScreen(id: Text) at "/camps/{id}" in Shell {
   <CountTable listed={@history}/>
 }
 
-view CampButtons(camp: Camp) {
+view CampButtons(camp: Camp, all_camps: [Camp]) {
   live decision = calls.deciding_on(camp)
   var is_editing = false
 
@@ -65,6 +66,6 @@ view CampButtons(camp: Camp) {
     <button class="ghost" on.click={await Server.camps.pack_up(@decision.seen)}>"Pack up"</button>
   }
   if @is_editing {
-    <EditCampDialog camp={camp} on.close={@is_editing = false}/>
+    <EditCampDialog camp={camp} all_camps={all_camps} on.close={@is_editing = false}/>
   }
 }

@@ -41,7 +41,7 @@ view CampsScreen() at "/camps" in Shell {
   </header>
   <CampTable all_camps={@all_camps}/>
   if @is_adding {
-    <NewCampDialog is_first={@all_camps.is_empty()} on.close={@is_adding = false}/>
+    <NewCampDialog all_camps={@all_camps} on.close={@is_adding = false}/>
   }
 }
 

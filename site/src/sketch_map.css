@@ -1,0 +1,21 @@
+.margin {
+  padding: 2rem 3.5rem 4.5rem; overflow: hidden; border: 1px solid var(--border); border-radius: 1rem;
+  background: var(--muted) url(../contours.svg) center / cover;
+}
+.ground { position: relative; height: var(--map-height, 22rem) }
+
+.pin {
+  position: absolute; translate: -50% -50%; pointer-events: none;
+  display: grid; place-items: center; width: 2.25rem; height: 2.25rem;
+  border-radius: .625rem; color: var(--background); background: var(--foreground);
+}
+.pin.main { color: #fff; background: #c9560f }
+.pin.faded { color: var(--muted-foreground); background: var(--muted); border: 2px dashed var(--input) }
+
+.caption {
+  position: absolute; top: calc(100% + .2rem); left: 50%; translate: -50% 0;
+  display: grid; width: max-content; max-width: 7.5rem; padding: .1rem .3rem; border-radius: .375rem;
+  font-size: .8125rem; line-height: 1.25; text-align: center; overflow-wrap: anywhere;
+  color: var(--foreground); background: color-mix(in srgb, var(--muted) 88%, transparent);
+}
+.faded .caption { color: var(--muted-foreground) }
