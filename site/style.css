@@ -53,7 +53,7 @@ fieldset[name=code] { display: contents }
 
 .queue { display: grid; grid-template-columns: repeat(auto-fill, minmax(min(26rem, 100%), 1fr)); gap: 1rem }
 .forecast { margin-top: auto; padding: .75rem 1rem; border-radius: var(--radius); background: var(--selected) }
-.forecast.unused { background: var(--warning-soft) }
+.forecast.amber { background: var(--warning-soft) }
 .waiting {
   margin-inline-start: .35em; padding-inline: .45em; border-radius: 1em;
   font-size: .85em; font-weight: 700; color: #fff; background: #b84e0c;
@@ -67,3 +67,8 @@ fieldset[name=code] { display: contents }
 dialog.roomy { width: 38rem }
 .spot-picker { display: grid; gap: .5rem; --map-height: 10rem }
 .spot-picker .ground { cursor: crosshair }
+
+.what-if { display: grid; gap: 1rem 2rem; margin-top: 2rem }
+.what-if .forecast { margin-top: 0 }
+.what-if .answer { font-size: 2.25rem; font-weight: 700; line-height: 1.25 }
+@media (min-width: 56rem) { .what-if { grid-template-columns: 18rem 1fr } }

@@ -150,3 +150,43 @@ test "the outlook names its weak spots, and tells a member of their returned cou
     expect becomes_true(15s, () => tab.count(css(".returned")) == 0)
   })
 }
+
+test "a member tries cutting several routes on the map, which changes nothing"
+    with scenarios, test_tabs {
+  play(() => {
+    (_, tab) = (stock_the_valley(), joined("ana").open_tab("/"))
+    expect tab.texts(css(".pin")) == [
+      "Río Blanco (base) 50 meals · 4 L",
+      "Piedra 70 meals · 1.5 L",
+      "Toro 30 meals · 1.25 L",
+      "Icefield 108 meals · 7.75 L",
+    ]
+
+    tab.click("Cut Eléctrico ford")
+    expect tab.texts(css(".answer")) == ["19 days"]
+    tab.type("Routes to cut", "viento")
+    tab.click(test_tabs.role(:option, name: "Paso del Viento"))
+    expect tab.texts(css(".forecast p")) == [
+      "That would leave",
+      "6 days",
+      "80 meals and 5.25 L of fuel",
+      "Out of reach: Piedra and Icefield",
+    ]
+    expect tab.texts(css(".pin.faded b")) == ["Piedra", "Icefield"]
+    expect tab.texts(css("h1")) == ["19 full days left"]
+
+    tab.click("Cut Eléctrico ford")
+    expect tab.texts(css(".answer")) == ["19 days"] and tab.count(css(".pin.faded")) == 0
+  })
+}
+
+test "the map draws a closed route as broken, between its own two camps" with scenarios, test_tabs {
+  play(() => {
+    quim = stock_the_valley()
+    close(quim, "Paso Marconi")
+    tab = quim.open_tab("/")
+    expect tab.attribute(css("path.broken"), "d") == "M 55 10 Q 30 20 5 30"
+    expect tab.attribute(css(".pin.faded"), "style") == "left: 5%; top: 30%;"
+    expect tab.is_disabled("Paso Marconi is closed")
+  })
+}

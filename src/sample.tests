@@ -6,6 +6,7 @@
 import calls { Edit, Seen }
 import time
 import server/scenarios { TestClient }
+import ../share/sketch { Spot }
 import ../share/supplies { Fuel, Meals, Needs, Stock }
 import ../share/terrain { Terrain }
 import ./camp_routes { Route }
@@ -19,8 +20,10 @@ import ./reviewing
 // Records the camps and the routes, and returns Quim, the quartermaster.
 pub fn map_the_valley() -> TestClient {
   (quim, _) = invited("quim", :quartermaster)
-  for name in ["Río Blanco", "Piedra", "Toro", "Icefield"] {
-    _ = quim.send(Server.camps.add(camps.Details { name }))
+  for (name, east, south) in [
+    ("Río Blanco", 95, 50), ("Piedra", 55, 10), ("Toro", 50, 90), ("Icefield", 5, 30),
+  ] {
+    _ = quim.send(Server.camps.add(camps.Details { name, spot: Spot { east, south } }))
   }
 
   add_route(quim, "Eléctrico ford", :river, "Río Blanco", "Piedra")

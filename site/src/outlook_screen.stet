@@ -7,6 +7,7 @@ import ./cut_table { CutTable }
 import ./days_left { DaysLeft }
 import ./layout { Shell }
 import ./needs_form { NeedsDialog }
+import ./what_if { WhatIf }
 
 view OutlookScreen() at "/" in Shell {
   live me = await Server.account.me()
@@ -30,6 +31,7 @@ view OutlookScreen() at "/" in Shell {
       <p>"The full days of supplies that could still be reached from base."</p>
     </hgroup>
     <CutTable expedition={expedition} routes={@overview.routes} all_camps={@overview.camps}/>
+    <WhatIf expedition={expedition} routes={@overview.routes} all_camps={@overview.camps}/>
   } else if @me.is_quartermaster {
     <FirstSteps overview={@overview} on.needs={@is_setting_needs = true}/>
   } else {

@@ -25,7 +25,7 @@ view PendingCard(pending: Pending) {
   live number = pending.count.number
 
   <CountCard count={pending.count}>
-    <div class="forecast" class.unused={not pending.would_be_used}>
+    <div class="forecast" class.amber={not pending.would_be_used}>
       <p>{effect(pending)}</p>
       if pending.days is some((now, then)) {
         <strong>

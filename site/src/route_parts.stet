@@ -4,9 +4,12 @@ import ../../share/terrain { Terrain }
 import ../../src/camp_routes { Route }
 import ../../src/camps { Camp }
 
+pub fn ends_at(route: Route, camp: Camp) -> Bool {
+  camp.id == route.details.from or camp.id == route.details.to
+}
+
 pub fn ends_of(route: Route, all_camps: [Camp]) -> Text {
-  ends = all_camps.filter(camp => camp.id == route.details.from or camp.id == route.details.to)
-  ends.map(camp => camp.details.name).join(" – ")
+  all_camps.filter(camp => ends_at(route, camp)).map(camp => camp.details.name).join(" – ")
 }
 
 pub view RouteTitle(name: Str, terrain: Terrain, ends: Str) {
