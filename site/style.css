@@ -12,6 +12,7 @@ fieldset[name=code] { display: contents }
 
 .account { color: inherit; text-decoration: none; --gap: .5rem }
 .tight { --gap: .5rem }
+.next-topic { margin-top: 2rem }
 .sheet { width: 100%; max-width: 38rem; margin-inline: auto }
 .hint { margin-top: .375rem; font-size: .8125rem; color: var(--muted-foreground) }
 .row-buttons { display: flex; justify-content: end; gap: .25rem }
@@ -36,6 +37,7 @@ fieldset[name=code] { display: contents }
 .typed { white-space: pre-line; overflow-wrap: anywhere }
 
 .count { --gap: .75rem }
+.count > :not(.forecast), .forecast p { margin-block: 0 }
 .count h2 a { color: inherit; text-decoration: none }
 .figures { display: flex; flex-wrap: wrap; gap: .5rem 2rem }
 .figures dt { font-size: .8125rem; color: var(--muted-foreground) }
@@ -49,10 +51,14 @@ fieldset[name=code] { display: contents }
 
 .days-without { display: grid; grid-template-columns: 3.75rem 1fr minmax(4.25rem, auto); align-items: center; gap: .75rem }
 .days-without b { font-size: 1rem }
+@media (max-width: 40rem) {
+  .days-without { display: flex; gap: .5rem }
+  .days-without .bar { display: none }
+}
 .count > .row:empty { display: none }
 
 .queue { display: grid; grid-template-columns: repeat(auto-fill, minmax(min(26rem, 100%), 1fr)); gap: 1rem }
-.forecast { margin-top: auto; padding: .75rem 1rem; border-radius: var(--radius); background: var(--selected) }
+.forecast { display: grid; gap: .25rem; margin-top: auto; padding: .75rem 1rem; border-radius: var(--radius); background: var(--selected) }
 .forecast.amber { background: var(--warning-soft) }
 .waiting {
   margin-inline-start: .35em; padding-inline: .45em; border-radius: 1em;
@@ -68,7 +74,7 @@ dialog.roomy { width: 38rem }
 .spot-picker { display: grid; gap: .5rem; --map-height: 10rem }
 .spot-picker .ground { cursor: crosshair }
 
-.what-if { display: grid; gap: 1rem 2rem; margin-top: 2rem }
+.what-if { display: grid; gap: 1rem 2rem }
 .what-if .forecast { margin-top: 0 }
 .what-if .answer { font-size: 2.25rem; font-weight: 700; line-height: 1.25 }
 @media (min-width: 56rem) { .what-if { grid-template-columns: 18rem 1fr } }

@@ -26,11 +26,18 @@ view CampScreen(id: Text) at "/camps/{id}" in Shell {
       </div>
       <p class="typed">{@camp.details.directions}</p>
     </hgroup>
-    if @me.is_quartermaster { <CampButtons camp={@camp} all_camps={@all_camps}/> }
+    if @me.is_quartermaster {
+      <div class="row tight"><CampButtons camp={@camp} all_camps={@all_camps}/></div>
+    }
     if @camp.is_standing {
       <a class="button primary" href="/hand-in?camp={id}">"Hand in a count"</a>
     }
   </header>
+  if not @camp.is_standing {
+    <p class="alert">
+      "This camp adds nothing to the days left. If it's set up again, it starts from its last accepted count."
+    </p>
+  }
   if @camp.tally is some(tally) {
     <dl class="stats">
       <div><dt>"Meals"</dt><dd>{tally.stock.meals.with_commas()}</dd></div>
@@ -38,7 +45,8 @@ view CampScreen(id: Text) at "/camps/{id}" in Shell {
       <div><dt>"Counted"</dt><dd>{wording.age(today.days_since(tally.counted_on))}</dd></div>
     </dl>
   }
-  <CountTable listed={@history}/>
+  <h2 class="next-topic">"Counts"</h2>
+  <CountTable listed={@history} has_toolbar={false}/>
 }
 
 view CampButtons(camp: Camp, all_camps: [Camp]) {
@@ -56,14 +64,12 @@ view CampButtons(camp: Camp, all_camps: [Camp]) {
     }
   }
 
-  <button class="ghost" on.click={@is_editing = true}>"Edit"</button>
+  <button on.click={@is_editing = true}>"Edit"</button>
   if not camp.is_standing {
-    <button class="ghost" on.click={await Server.camps.set_up_again(@decision.seen)}>
-      "Set up again"
-    </button>
+    <button on.click={await Server.camps.set_up_again(@decision.seen)}>"Set up again"</button>
   } else if not camp.is_base {
-    <button class="ghost" on.click={await make_base()}>"Make this base"</button>
-    <button class="ghost" on.click={await Server.camps.pack_up(@decision.seen)}>"Pack up"</button>
+    <button on.click={await make_base()}>"Make this base"</button>
+    <button on.click={await Server.camps.pack_up(@decision.seen)}>"Pack up"</button>
   }
   if @is_editing {
     <EditCampDialog camp={camp} all_camps={all_camps} on.close={@is_editing = false}/>

@@ -1,7 +1,7 @@
 // A table of counts, and the badge that says how each stands.
 import fields
 import time
-import extra/data_table { DataTable }
+import extra/data_table
 import ../../share/supplies { Liters }
 import ../../src/counts { Count }
 import ./wording
@@ -53,12 +53,12 @@ fn CountRow.new(count: Count) -> CountRow {
   }
 }
 
-pub view CountTable(listed: [Count]) {
+pub view CountTable(listed: [Count], has_toolbar: Bool) {
   live standings =
     Standing.all.map(it => data_table.FilterOption { value: it.name, label: it.label })
   live columns = [
     data_table.column("camp", "Camp", filter: true),
-    data_table.column("number", "No."),
+    data_table.column("number", "No.", cell_class: "wide-only"),
     data_table.column("counted_on", "Counted on"),
     data_table.column("meals", "Meals"),
     data_table.column("fuel", "Fuel"),
@@ -67,7 +67,8 @@ pub view CountTable(listed: [Count]) {
   ]
   live table = data_table.table(listed.map(it => CountRow(it)), row => "{row.number}", @columns)
 
-  <DataTable table={@table} label="Counts" empty="No counts have been handed in yet.">
+  if has_toolbar { <data_table.Toolbar table={@table}/> }
+  <data_table.Table table={@table} label="Counts" empty="No counts have been handed in yet.">
     view cell(row, field) {
       match field {
         "camp" => <a
@@ -83,5 +84,6 @@ pub view CountTable(listed: [Count]) {
         else => "{@table.cell_text(row, field)}"
       }
     }
-  </DataTable>
+  </data_table.Table>
+  if listed.size > 10 { <data_table.Footer table={@table}/> }
 }

@@ -15,5 +15,5 @@ view CountsScreen() at "/counts" in Shell {
     </hgroup>
     <a class="button primary" href="/hand-in"><Icon name={icons.plus}/>"Hand in a count"</a>
   </header>
-  <CountTable listed={@all_counts}/>
+  <CountTable listed={@all_counts} has_toolbar={true}/>
 }

@@ -51,7 +51,7 @@ pub view CutTable(expedition: Expedition, routes: [Route], all_camps: [Camp]) {
   live days_now = expedition.days_left()
   live columns = [
     data_table.column("name", "Route"),
-    data_table.column("days", "Days left without it", width: 300, cell_class: "days-cell"),
+    data_table.column("days", "Days left without it", width: 340, cell_class: "card-top"),
     data_table.column("effect", "Why", sortable: false, cell_class: "wrap"),
   ]
   live rows = cuts(expedition, routes, all_camps)

@@ -3,7 +3,7 @@
   align-items: center; gap: 1.5rem 4rem; padding: clamp(1.25rem, 3vw, 2.25rem);
 }
 h1 { font-size: 1.5rem; font-weight: 500 }
-h1 strong { font-size: clamp(4rem, 9vw, 5.5rem); font-weight: 700; line-height: 1; letter-spacing: -.04em }
+h1 strong { margin-inline-end: .08em; font-size: clamp(4rem, 9vw, 5.5rem); font-weight: 700; line-height: 1; letter-spacing: -.04em }
 p { margin-top: .5rem; font-size: 1rem }
 p, small { color: #cfe3ee }
 

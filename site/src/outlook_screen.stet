@@ -26,7 +26,7 @@ view OutlookScreen() at "/" in Shell {
       }
     </DaysLeft>
     <Cautions all_camps={@overview.camps} waiting={@waiting}/>
-    <hgroup>
+    <hgroup class="next-topic">
       <h2>"If a route were cut"</h2>
       <p>"The full days of supplies that could still be reached from base."</p>
     </hgroup>

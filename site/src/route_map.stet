@@ -74,11 +74,11 @@ view Marker(line: Line, is_cut: Bool, on.toggle) {
       if line.route.is_open { "Cut {@details.name}" } else { "{@details.name} is closed" }
     }
     aria-pressed={@is_broken}
-    data-tip={@details.name}
     disabled={not line.route.is_open}
     on.click={on.toggle()}
   >
     if @is_broken { <Icon name={icons.x}/> } else { <TerrainIcon terrain={@details.terrain}/> }
+    <i class="wide-only">{@details.name}</i>
   </button>
 }
 
@@ -86,7 +86,7 @@ view CampPin(camp: Camp, is_reached: Bool) {
   live name = if camp.is_base { "{camp.details.name} (base)" } else { camp.details.name }
 
   <Pin name={@name} spot={camp.details.spot} is_main={camp.is_base} is_faded={not is_reached}>
-    <small>
+    <small class="wide-only">
       if camp.tally is some(tally) { {wording.stock(tally.stock)} } else { "No count" }
     </small>
   </Pin>

@@ -67,7 +67,7 @@ fn columns_for(may_change: Bool) -> List<data_table.Column> {
   var columns: List<data_table.Column> = [
     data_table.column("name", "Route"),
     data_table.column("note", "Conditions", sortable: false, cell_class: "wrap"),
-    data_table.column("is_open", "State"),
+    data_table.column("is_open", "State", cell_class: "card-top"),
   ]
   if may_change {
     columns.push(data_table.actions_column("Change", width: 150))

@@ -2,7 +2,12 @@
   padding: 2rem 3.5rem 4.5rem; overflow: hidden; border: 1px solid var(--border); border-radius: 1rem;
   background: var(--muted) url(../contours.svg) center / cover;
 }
-.ground { position: relative; height: var(--map-height, 22rem) }
+.ground {
+  position: relative; height: var(--map-height, 22rem);
+
+  /* This keeps a name readable where a route passes behind it. */
+  --halo: 2px 0 2px var(--muted), -2px 0 2px var(--muted), 0 2px 2px var(--muted), 0 -2px 2px var(--muted);
+}
 
 .pin {
   position: absolute; translate: -50% -50%; pointer-events: none;
@@ -14,8 +19,14 @@
 
 .caption {
   position: absolute; top: calc(100% + .2rem); left: 50%; translate: -50% 0;
-  display: grid; width: max-content; max-width: 7.5rem; padding: .1rem .3rem; border-radius: .375rem;
+  display: grid; width: max-content; max-width: 7rem;
   font-size: .8125rem; line-height: 1.25; text-align: center; overflow-wrap: anywhere;
-  color: var(--foreground); background: color-mix(in srgb, var(--muted) 88%, transparent);
+  color: var(--foreground); text-shadow: var(--halo);
 }
 .faded .caption { color: var(--muted-foreground) }
+
+@media (max-width: 40rem) {
+  .margin { padding: 1.5rem 2.25rem 3.5rem }
+  .pin { width: 1.75rem; height: 1.75rem }
+  .caption { max-width: 4.5rem; font-size: .75rem }
+}

@@ -21,7 +21,7 @@ pub view WhatIf(expedition: Expedition, routes: [Route], all_camps: [Camp]) {
     if @cut.has(id) { @cut.retain(other => other != id) } else { @cut.push(id) }
   }
 
-  <div class="what-if">
+  <div class="what-if next-topic">
     <div class="stack">
       <hgroup>
         <h2>"If several went at once"</h2>
