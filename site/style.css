@@ -2,7 +2,10 @@
 
 @palette { color: #17698c }
 
-.sign-in { width: 100%; max-width: 24rem; margin-inline: auto }
+main.narrow { max-width: 32rem }
+.banner { padding: 1.5rem 1.5rem 5rem }
+.banner strong { font-size: 1.75rem; letter-spacing: -.02em }
+.sign-in h1 { font-size: 1.25rem }
 .signed-out { visibility: hidden }
 .sign-in-again { width: 26rem; border: 0; background: none; box-shadow: none }
 .sign-in-again[open] { display: grid; gap: 1rem }

@@ -1,10 +1,10 @@
 // Each account has one role, which is saved as its rank (`user.role`). An export that takes `Staff`
-// in place of `User` refuses anyone whose rank is below the staff's.
+// in place of `User` refuses anyone whose rank is below a quartermaster's.
 import calls
 
 pub type Role = member | quartermaster | leader
 
-// The gap is for roles that you add later, since a saved rank can't change its meaning.
+// The gap is for roles that are added later, since a saved rank can't change its meaning.
 pub table Role.rank(self) -> Int {
   :member        => 0
   :quartermaster => 1
@@ -16,5 +16,5 @@ pub fn with_rank(rank: Int) -> Role {
 }
 
 pub fn check_at_least(rank: Int, least: Role) {
-  if rank < least.rank() { fail calls.forbidden("You aren't allowed to do that.") }
+  if rank < least.rank() { fail calls.forbidden("Only a {least.name} can do that.") }
 }

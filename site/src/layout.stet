@@ -22,7 +22,13 @@ view Layout(children: view()) {
 
 // Goes around the screens that a visitor can see.
 pub view Doorway(children: view()) in Layout {
-  <main class="flow narrow">children()</main>
+  <main class="flow narrow">
+    <div class="skyline banner">
+      <strong>"Days of Food Left"</strong>
+      <p>"How long could the party last if a river rose, or a pass closed?"</p>
+    </div>
+    children()
+  </main>
 }
 
 // Goes around the screens that need an account.

@@ -8,7 +8,7 @@ pub view SignInForm() {
   var is_joining = false
 
   <div class="card stack sign-in">
-    <h1>"Welcome"</h1>
+    <h1>"Welcome back to base"</h1>
     if @is_joining {
       <JoinForm/>
     } else {
@@ -30,6 +30,8 @@ pub view SignInForm() {
       <button on.click={@is_joining = not @is_joining}>
         if @is_joining { "Back" } else { "Create an account" }
       </button>
+    } else {
+      <p class="muted">"New to the party? Ask the quartermaster to invite you."</p>
     }
   </div>
 }
