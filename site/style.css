@@ -48,7 +48,7 @@ fieldset[name=code] { display: contents }
 
 /* Dusk behind Cerro Torre and Fitz Roy. */
 .skyline {
-  border-radius: 1rem; color: #fff;
+  border-radius: 1rem; color: #fff; print-color-adjust: exact;
   background: url(./skyline.svg) center bottom / cover no-repeat, linear-gradient(170deg, #0c2a40, #15536f);
 }
 

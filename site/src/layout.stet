@@ -9,7 +9,7 @@ import ../../src/account
 import ../../src/counts
 import ./sign_in { SignInAgain }
 
-view Layout(children: view()) {
+pub view Layout(children: view()) {
   <title>"Days of Food Left"</title>
   if Server.session_ended { <SignInAgain/> }
 
@@ -21,7 +21,10 @@ view Layout(children: view()) {
 }
 
 // Goes around the screens that a visitor can see.
-pub view Doorway(children: view()) in Layout {
+pub view Doorway(children: view()) in Layout { <VisitorFrame>children()</VisitorFrame> }
+
+// The error page draws this itself, since it stands in for screens that aren't in the Doorway.
+pub view VisitorFrame(children: view()) {
   <main class="flow narrow">
     <div class="skyline banner">
       <strong>"Days of Food Left"</strong>

@@ -1,6 +1,6 @@
 // Places a camp on the sketch map, by pointing or with two sliders.
 import editing { Draft }
-import ../../share/sketch { Percent, Spot }
+import ../../share/sketch { Spot, percent }
 import ../../src/camps { Camp }
 import ./sketch_map { Ground, Pin }
 
@@ -10,8 +10,8 @@ pub view SpotPicker(name: Str, edit spot: Draft<Spot>, others: [Camp]) {
     <Ground
       aria-hidden="true"
       on.pointerdown={@spot.set(Spot {
-        east: share(event.x, event.width),
-        south: share(event.y, event.height),
+        east: percent(event.x / event.width),
+        south: percent(event.y / event.height),
       })}
     >
       for other in others if other.is_standing {
@@ -29,5 +29,3 @@ pub view SpotPicker(name: Str, edit spot: Draft<Spot>, others: [Camp]) {
     </div>
   </div>
 }
-
-fn share(part: F64, whole: F64) -> Percent { (100.0 * part / whole).round().to_int_clamped(0, 100) }
