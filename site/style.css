@@ -2,6 +2,8 @@
 
 @palette { color: #17698c }
 
+/* ## Signing in */
+
 main.narrow { max-width: 32rem }
 .banner { padding: 1.5rem 1.5rem 5rem }
 .banner strong { font-size: 1.75rem; letter-spacing: -.02em }
@@ -13,7 +15,20 @@ main.narrow { max-width: 32rem }
 .sign-in-again::backdrop { background: var(--background) }
 fieldset[name=code] { display: contents }
 
-.account { color: inherit; text-decoration: none; --gap: .5rem }
+/* ## The bar at the top */
+
+.account { flex-wrap: nowrap; color: inherit; text-decoration: none; --gap: .5rem }
+.waiting {
+  margin-inline-start: .35em; padding-inline: .45em; border-radius: 1em;
+  font-size: .85em; font-weight: 700; color: #fff; background: #b84e0c;
+}
+
+/* On a tablet, the bar only has room for the links. */
+.spare { max-width: 9rem; overflow: hidden; white-space: nowrap; text-overflow: ellipsis }
+@media (48rem <= width < 72rem) { .spare, .shell > header nav svg { display: none } }
+
+/* ## Shared parts */
+
 .tight { --gap: .5rem }
 .next-topic { margin-top: 2rem }
 .sheet { width: 100%; max-width: 38rem; margin-inline: auto }
@@ -39,12 +54,21 @@ fieldset[name=code] { display: contents }
 /* Text that someone typed, which may have line breaks or very long words. */
 .typed { white-space: pre-line; overflow-wrap: anywhere }
 
+/* ## Counts */
+
 .count { --gap: .75rem }
+.count > .row:empty { display: none }
 .count > :not(.forecast), .forecast p { margin-block: 0 }
 .count h2 a { color: inherit; text-decoration: none }
 .figures { display: flex; flex-wrap: wrap; gap: .5rem 2rem }
 .figures dt { font-size: .8125rem; color: var(--muted-foreground) }
 .figures dd { margin: 0; font-size: 1.25rem; font-weight: 600; font-variant-numeric: tabular-nums }
+
+.queue { display: grid; grid-template-columns: repeat(auto-fill, minmax(min(26rem, 100%), 1fr)); gap: 1rem }
+.forecast { display: grid; gap: .25rem; margin-top: auto; padding: .75rem 1rem; border-radius: var(--radius); background: var(--selected) }
+.forecast.amber { background: var(--warning-soft) }
+
+/* ## The outlook */
 
 /* Dusk behind Cerro Torre and Fitz Roy. */
 .skyline {
@@ -58,26 +82,19 @@ fieldset[name=code] { display: contents }
   .days-without { display: flex; gap: .5rem }
   .days-without .bar { display: none }
 }
-.count > .row:empty { display: none }
-
-.queue { display: grid; grid-template-columns: repeat(auto-fill, minmax(min(26rem, 100%), 1fr)); gap: 1rem }
-.forecast { display: grid; gap: .25rem; margin-top: auto; padding: .75rem 1rem; border-radius: var(--radius); background: var(--selected) }
-.forecast.amber { background: var(--warning-soft) }
-.waiting {
-  margin-inline-start: .35em; padding-inline: .45em; border-radius: 1em;
-  font-size: .85em; font-weight: 700; color: #fff; background: #b84e0c;
-}
 
 .cautions { display: flex; flex-wrap: wrap; gap: .5rem 2rem; padding: 0; list-style: none; color: var(--muted-foreground) }
 .cautions:empty { display: none }
 .cautions li { display: flex; gap: .5rem; margin: 0 }
 .cautions svg { flex: none; margin-top: .15em; color: var(--warning-mark) }
 
-dialog.roomy { width: 38rem }
-.spot-picker { display: grid; gap: .5rem; --map-height: 10rem }
-.spot-picker .ground { cursor: crosshair }
-
 .what-if { display: grid; gap: 1rem 2rem }
 .what-if .forecast { margin-top: 0 }
 .what-if .answer { font-size: 2.25rem; font-weight: 700; line-height: 1.25 }
 @media (min-width: 56rem) { .what-if { grid-template-columns: 18rem 1fr } }
+
+/* ## Placing a camp */
+
+dialog.roomy { width: 38rem }
+.spot-picker { display: grid; gap: .5rem; --map-height: 10rem }
+.spot-picker .ground { cursor: crosshair }

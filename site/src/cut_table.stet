@@ -50,8 +50,8 @@ fn gain(route: Route, now: Outlook, expedition: Expedition) -> Text {
 pub view CutTable(expedition: Expedition, routes: [Route], all_camps: [Camp]) {
   live days_now = expedition.days_left()
   live columns = [
-    data_table.column("name", "Route"),
-    data_table.column("days", "Days left without it", width: 340, cell_class: "card-top"),
+    data_table.column("name", "Route", cell_class: "wrap"),
+    data_table.column("days", "Days left without it", width: 300, cell_class: "card-top"),
     data_table.column("effect", "Why", sortable: false, cell_class: "wrap"),
   ]
   live rows = cuts(expedition, routes, all_camps)

@@ -42,12 +42,12 @@ pub view Shell(children: view()) in Layout {
 
   <div class="shell">
     <header>
-      <a class="brand" href="/"><Icon name={icons.mountain_snow}/>"Days of Food Left"</a>
+      <a class="brand" href="/" aria-label="Days of Food Left"><Icon name={icons.mountain_snow}/><span class="spare">"Days of Food Left"</span></a>
       <Sections is_quartermaster={@me.is_quartermaster}/>
       <div class="row">
         <a class="row account" href="/account" aria-label="Your account">
           <Avatar name={@me.name}/>
-          <span class="wide-only">{@me.name}</span>
+          <span class="spare wide-only">{@me.name}</span>
         </a>
         <button class="ghost small" on.click={Server.sign_out("/")}>"Sign out"</button>
       </div>

@@ -65,7 +65,7 @@ view RoutesScreen() at "/routes" in Shell {
 
 fn columns_for(may_change: Bool) -> List<data_table.Column> {
   var columns: List<data_table.Column> = [
-    data_table.column("name", "Route"),
+    data_table.column("name", "Route", cell_class: "wrap"),
     data_table.column("note", "Conditions", sortable: false, cell_class: "wrap"),
     data_table.column("is_open", "State", cell_class: "card-top"),
   ]
