@@ -7,6 +7,7 @@ import ./handing_in
 import ./main { play }
 import ./people { invited }
 import ./sample { add_route, count_at, tally_of }
+import ./camp_routes
 
 // This fails if a user can see or change what's another's, or use what's only for staff. It finds
 // each export by itself. What the whole party is meant to see is listed here.
@@ -33,6 +34,11 @@ test "only staff can tell what a member's email address is" with scenarios {
       () => admin.post_call(Server.people.invite("Ann", "ann@example.com", :member)),
       () => admin.post_call(Server.people.invite("Ann", "amy@example.com", :member)),
     )
+
+    // The test can't make up arguments that work for these two.
+    add_some_rows("Toro", bo, admin)
+    _ = bo.post_call(Server.camps.pack_up(calls.Seen.of(sample.camp_named(bo, "Toro"))))
+    _ = bo.post_call(Server.camp_routes.add(sample.route_named(bo, "Toro").details))
   })
 }
 

@@ -79,7 +79,7 @@ pub State is saved_state.Stored {
   keeps_jobs = true
   staff_role = Role.quartermaster.rank()  // The lowest rank for an export that takes `Staff`.
 
-  // Each rule is checked after every change, and it's also proved that no mutation can break it.
+  // Each rule is checked after every change. With `proved require`, no mutation can break it.
   fn rules(before: State, after: State, edit tx: saved_state.Tx) {
     State { names, camps, base_id, needs, routes, counts } = after
     is_quartermaster = tx.role >= Role.quartermaster.rank()

@@ -44,6 +44,8 @@ view HandInScreen(camp: Text = "") at "/hand-in" in Shell {
 view CorrectionScreen(number: Int) at "/counts/{number}/correct" in Shell {
   live all_camps = await Server.camps.list()
   live earlier = await Server.counts.one(number)
+
+  // allow(unchecked-edit): What a count says never changes, and this form adds a new one.
   var draft = Draft.of(@earlier.tally)
 
   <title>"Correct count {number}"</title>

@@ -42,7 +42,9 @@ pub view Shell(children: view()) in Layout {
 
   <div class="shell">
     <header>
-      <a class="brand" href="/" aria-label="Days of Food Left"><Icon name={icons.mountain_snow}/><span class="spare">"Days of Food Left"</span></a>
+      <a class="brand" href="/" aria-label="Days of Food Left">
+        <Icon name={icons.mountain_snow}/><span class="spare">"Days of Food Left"</span>
+      </a>
       <Sections is_quartermaster={@me.is_quartermaster}/>
       <div class="row">
         <a class="row account" href="/account" aria-label="Your account">
