@@ -129,3 +129,18 @@ test "a camp is placed by pointing at the map, or with a slider" with scenarios,
     expect sample.camp_named(leader, "Toro").details.spot == Spot { east: 35, south: 75 }
   })
 }
+
+test "a camp's screen keeps up past midnight, and starts a count for that camp"
+    with scenarios, test_tabs {
+  play(() => {
+    quim = stock_the_valley()
+    scenarios.wait(17h + 55m)  // It's now five to midnight in Patagonia.
+    toro = sample.camp_named(quim, "Toro").id
+    tab = quim.open_tab("/camps/{toro}")
+    expect tab.is_visible("yesterday")
+    scenarios.wait(7m)
+    expect tab.is_visible("2 days ago")
+    tab.click("Hand in a count")
+    expect tab.value("Camp") == toro and tab.value("Counted on") == ""
+  })
+}

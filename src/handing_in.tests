@@ -1,3 +1,4 @@
+import tasks
 import test_tabs { BrowserTab, css }
 import server/scenarios { anonymous, kill, start, wait }
 import ./account { joined }
@@ -115,5 +116,19 @@ test "a member reads why their count was returned, corrects it, and withdraws th
     expect tab.is_visible("Withdrawn")
     tab.click("no. 1")
     expect tab.is_visible("Corrected") and not tab.is_visible("Correct")
+  })
+}
+
+test "thirty counts that arrive at once each get a number, and the log pages them"
+    with scenarios, test_tabs {
+  play(() => {
+    members = [map_the_valley(), joined("ana"), joined("bo")]
+    numbers = tasks.map_index(30, i => count_at(members[i % 3], "Toro", "2027-02-27", 10, 1))
+    expect numbers.sorted() == List.filled_by(30, i => i + 1)
+
+    tab = members[1].open_tab("/counts")
+    expect tab.is_enabled("Toro, count 30") and tab.count(css("tbody tr")) == 25
+    tab.click("Next page")
+    expect tab.is_enabled("Toro, count 1") and tab.count(css("tbody tr")) == 5
   })
 }

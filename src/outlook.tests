@@ -19,6 +19,7 @@ test "the headline is the smaller of food and fuel, and follows accepted counts"
     expect tab.is_visible("Fuel runs out first. Every camp is within reach.")
     expect tab.texts(css(".gauge"))
       == ["Food 258 meals, at 12 a day 21 days", "Fuel 14.5 L, at 0.75 L a day 19 days"]
+    expect tab.attribute(css(".gauge .short > div"), "style") == "width: 90%;"
 
     quim.send(Server.reviewing.accept(raided))
     expect becomes_true(15s, () => tab.texts(css("h1")) == ["14 full days left"])
@@ -124,7 +125,9 @@ test "a second route between the same camps covers for the first" with scenarios
   play(() => {
     quim = stock_the_valley()
     sample.add_route(quim, "Fixed ropes", :pass, "Icefield", "Piedra")
-    expect quim.open_tab("/").texts(css(".days-without")) == List.filled(5, Text("19 days"))
+    tab = quim.open_tab("/")
+    expect tab.texts(css(".days-without")) == List.filled(5, Text("19 days"))
+    expect not tab.bounding_box("Cut Fixed ropes").overlaps(tab.bounding_box("Cut Paso Marconi"))
   })
 }
 
@@ -188,5 +191,17 @@ test "the map draws a closed route as broken, between its own two camps" with sc
     expect tab.attribute(css("path.broken"), "d") == "M 55 10 Q 30 20 5 30"
     expect tab.attribute(css(".pin.faded"), "style") == "left: 5%; top: 30%;"
     expect tab.is_disabled("Paso Marconi is closed")
+  })
+}
+
+test "a camp that's packed up leaves the outlook, and can't be counted" with scenarios, test_tabs {
+  play(() => {
+    quim = stock_the_valley()
+    quim.send(Server.camp_routes.remove(calls.Seen.of(sample.route_named(quim, "Paso Marconi"))))
+    quim.send(Server.camps.pack_up(calls.Seen.of(camp_named(quim, "Icefield"))))
+    tab = quim.open_tab("/")
+    expect tab.texts(css("h1")) == ["9 full days left"] and not tab.screen().contains("Icefield")
+    expect count_at(quim, "Icefield", "2027-03-01", 1, 1) fails e
+      and e.message == "That camp has been packed up."
   })
 }
