@@ -78,7 +78,7 @@ fieldset[name=code] { display: contents }
 
 .days-without { display: grid; grid-template-columns: 3.75rem 1fr minmax(4.25rem, auto); align-items: center; gap: .75rem }
 .days-without b { font-size: 1rem }
-@media (max-width: 40rem) {
+@media (width < 48rem) {
   .days-without { display: flex; gap: .5rem }
   .days-without .bar { display: none }
 }

@@ -25,7 +25,7 @@
 }
 .faded .caption { color: var(--muted-foreground) }
 
-@media (max-width: 40rem) {
+@media (width < 48rem) {
   .margin { padding: 1.5rem 2.25rem 3.5rem }
   .pin { width: 1.75rem; height: 1.75rem }
   .caption { max-width: 4.5rem; font-size: .75rem }
