@@ -40,7 +40,10 @@ The map:
 - Meals are whole, and fuel is in liters, to two decimal places. A count or a day's needs has at most 100,000 of each. The daily needs are the whole party's, and neither may be zero.
 - The first camp becomes base, and a quartermaster can move base to another.
 - A route that's marked closed is left out of every figure, so each other route's figure is for losing it as well.
-- A camp is packed up, and never deleted. That takes it off the map and keeps its counts, and no more can be handed in until it's set up again. Its routes have to be removed first.
+- A camp is packed up, and never deleted. That takes it off the map and keeps its counts, and no more can be handed in until it's set up again. Its routes have to be removed first, and if it's set up again it starts from its last accepted count.
 - No two camps share a name, and no two routes do, whatever their capitals. Two routes may join the same camps.
 - Its author can correct or withdraw a count that's waiting or was returned.
+- A count's date starts blank in the form, so that nobody dates an old count today by an oversight.
+- A camp's place on the sketch map changes no figure, and trying a cut there saves nothing.
+- Anyone can change their own name, and their earlier counts then show the new one.
 - A quartermaster can return a count that was accepted by mistake. Its camp then goes back to the latest of its other accepted counts.
