@@ -3,13 +3,11 @@
 import ./network { Link, reachable }
 import ./supplies { Needs, Stock, Supply, supply_from }
 
-// What one camp holds, going by the count that it uses.
-pub data Cache { camp_id: Text, stock: Stock }
-
 pub data Way { route_id: Text, link: Link, is_open: Bool }
 
-// All that the days left depend on. A camp with no accepted count has no cache.
-pub data Expedition { base_id: Text, caches: List<Cache>, ways: List<Way>, needs: Needs }
+// All that the days left depend on. `stocks` has what each camp holds, by its id, going by the
+// count that it uses. A camp with no accepted count is left out.
+pub data Expedition { base_id: Text, stocks: Map<Text, Stock>, ways: List<Way>, needs: Needs }
 
 // The ids of the camps that can be reached, and what they hold.
 pub data Outlook { reached: List<Text>, supply: Supply }
@@ -17,10 +15,15 @@ pub data Outlook { reached: List<Text>, supply: Supply }
 // The outlook if the routes in `cut` were lost, as well as those that are already closed.
 pub fn Expedition.without(self, cut: [Text]) -> Outlook {
   claim result.reached == reachable(@base_id, @links_without(cut))
-  claim result.supply == supply_from(stocks_at(@caches, result.reached), @needs)
+  claim result.supply == supply_from(@stocks_at(result.reached), @needs)
+
+  // Each camp that's reached is counted just once.
+  claim result.reached.all_distinct(id => id)
+  claim result.supply.meals == result.reached.sum(id => @stocks.get(id)?.meals else 0)
+  claim result.supply.fuel.units == result.reached.sum(id => @stocks.get(id)?.fuel.units else 0)
 
   reached = reachable(@base_id, @links_without(cut))
-  Outlook { supply: supply_from(stocks_at(@caches, reached), @needs), reached }
+  Outlook { supply: supply_from(@stocks_at(reached), @needs), reached }
 }
 
 pub fn Expedition.days_left(self) -> Int { @without([]).supply.days }
@@ -31,8 +34,9 @@ pub fn Expedition.with_reopened(self, route_id: Str) -> Expedition {
 }
 
 pub fn Expedition.with_recounted(self, camp_id: Str, stock: Stock) -> Expedition {
-  others = @caches.filter(cache => cache.camp_id != camp_id)
-  Expedition { ..self, caches: others + [Cache { camp_id, stock }] }
+  var recounted = self
+  recounted.stocks[camp_id] = stock
+  recounted
 }
 
 fn Expedition.links_without(self, cut: [Text]) -> List<Link> {
@@ -49,24 +53,8 @@ fn Expedition.links_without(self, cut: [Text]) -> List<Link> {
   @ways.filter(way => way.is_open and not cut.has(way.route_id)).map(way => way.link)
 }
 
-fn stocks_at(caches: [Cache], camps: [Text]) -> List<Stock> {
-  claim result.sum(stock => stock.meals) == meals_at(caches, camps)
-  claim result.sum(stock => stock.fuel.units) == fuel_at(caches, camps)
-
-  var stocks = List<Stock>()
-  for cache in caches {
-    if camps.has(cache.camp_id) { stocks.push(cache.stock) }
-  }
-
-  stocks
-}
-
-spec fn meals_at(caches: [Cache], camps: [Text]) -> Int {
-  caches.sum(cache => if camps.has(cache.camp_id) { cache.stock.meals } else { 0 })
-}
-
-spec fn fuel_at(caches: [Cache], camps: [Text]) -> Int {
-  caches.sum(cache => if camps.has(cache.camp_id) { cache.stock.fuel.units } else { 0 })
+fn Expedition.stocks_at(self, camps: [Text]) -> List<Stock> {
+  camps.map(id => @stocks.get(id) else Stock { meals: 0, fuel: 0 })
 }
 
 pub proof fn losing_routes_never_adds_days(expedition: Expedition, few: [Text], more: [Text]) {
@@ -78,4 +66,19 @@ pub proof fn losing_routes_never_adds_days(expedition: Expedition, few: [Text], 
     expedition.links_without(more),
     expedition.links_without(few),
   )
+  (near, far) = (expedition.without(more).reached, expedition.without(few).reached)
+  fewer_camps_hold_no_more(near, far, id => expedition.stocks.get(id)?.meals else 0)
+  fewer_camps_hold_no_more(near, far, id => expedition.stocks.get(id)?.fuel.units else 0)
+}
+
+// This goes by induction, taking one camp out of both lists.
+proof fn fewer_camps_hold_no_more(fewer: [Text], camps: [Text], held: fn(Text) -> Int) {
+  require fewer.all_distinct(id => id) and every id in fewer { camps.has(id) }
+  require every id in camps { held(id) >= 0 }
+  claim fewer.sum(held) <= camps.sum(held)
+
+  if fewer.last() is some(last) and camps.find(last) is some(at) {
+    sum_without(camps, at, held)
+    fewer_camps_hold_no_more(fewer[..fewer.size - 1], camps.without(at), held)
+  }
 }

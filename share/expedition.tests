@@ -38,12 +38,14 @@ fn expedition_of(
   held: [(Amount, Amount)],
   daily: (Ration, Ration),
 ) -> Expedition {
+  var stocks = Map<Text, Stock>()
+  for i, (meals, fuel) in held {
+    stocks["{i}"] = Stock { meals, fuel: supplies.Liters.units(fuel) }
+  }
+
   Expedition {
     base_id: "0",
-    caches: List.filled_by(held.size, i => Cache {
-      camp_id: "{i}",
-      stock: Stock { meals: held[i].0, fuel: supplies.Liters.units(held[i].1) },
-    }),
+    stocks,
     ways: List.filled_by(routes.size, i => Way {
       route_id: "route {i}",
       link: Link { from: "{routes[i].from}", to: "{routes[i].to}" },

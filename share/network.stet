@@ -10,8 +10,14 @@ pub fn reachable(base: Str, links: [Link]) -> List<Text> {
   // No link leads to a camp that's left out.
   claim every link in links { result.has(link.from) == result.has(link.to) }
 
+  // The headline's "3 of 4 camps" goes by the list's size.
+  claim result.all_distinct(camp => camp)
+  claim terminates
+
   var reached: List<Text> = [base]
   loop {
+    decreases links.count(link => not (reached.has(link.from) and reached.has(link.to)))
+
     link =
       links.first_where(link => reached.has(link.from) != reached.has(link.to)) else return reached
     reached.push(if reached.has(link.from) { link.to } else { link.from })

@@ -1,9 +1,9 @@
 // The party's daily needs, and all else that the days left are worked out from.
 import calls { Edit }
 import server/backend { Tx, User }
-import ../share/expedition { Cache, Expedition, Way }
+import ../share/expedition { Expedition, Way }
 import ../share/network { Link }
-import ../share/supplies { Needs }
+import ../share/supplies { Needs, Stock }
 import ./camp_routes { Route }
 import ./camps { Camp }
 import ./state { State, quartermaster_to }
@@ -21,10 +21,7 @@ export query overview(user: User, db: State) -> Overview {
 fn expedition_of(standing: [Camp], routes: [Route], needs: Needs?) -> Expedition? {
   Expedition {
     base_id: (try standing.first_where(camp => camp.is_base)).id,
-    caches: standing.filter_map(camp => camp.tally.map(tally => Cache {
-      camp_id: camp.id,
-      stock: tally.stock,
-    })),
+    stocks: stocks_of(standing),
     ways: routes.map(route => Way {
       route_id: route.id,
       link: Link { from: route.details.from, to: route.details.to },
@@ -32,6 +29,15 @@ fn expedition_of(standing: [Camp], routes: [Route], needs: Needs?) -> Expedition
     }),
     needs: try needs,
   }
+}
+
+fn stocks_of(standing: [Camp]) -> Map<Text, Stock> {
+  var stocks = Map<Text, Stock>()
+  for camp in standing {
+    if camp.tally is some(tally) { stocks[camp.id] = tally.stock }
+  }
+
+  stocks
 }
 
 // allow(mass-assignment): A quartermaster is meant to set every field of Needs.
