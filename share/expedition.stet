@@ -17,6 +17,13 @@ pub fn Expedition.without(self, cut: [Text]) -> Outlook {
   claim result.reached == reachable(@base_id, @links_without(cut))
   claim result.supply == supply_from(@stocks_at(result.reached), @needs)
 
+  // No route that's left leads out of the camps that are reached.
+  claim every way in @ways {
+    if way.is_open and not cut.has(way.route_id) {
+      result.reached.has(way.link.from) == result.reached.has(way.link.to)
+    }
+  }
+
   // Each camp that's reached is counted just once.
   claim result.reached.all_distinct(id => id)
   claim result.supply.meals == result.reached.sum(id => @stocks.get(id)?.meals else 0)

@@ -1,4 +1,5 @@
 // Compares the outlook with a slow, plain model, on small maps that are drawn at random.
+import ./cuts { Effect }
 
 type CampNumber = Int where 0 <= it < 5
 type Amount = Int where 0 <= it <= 60
@@ -65,5 +66,40 @@ test "the days left, with all the routes and without each, are those that a part
   for i in 0..routes.size {
     others = routes[..i] + routes[i + 1..]
     expect expedition.without(["route {i}"]).supply.days == days_survived(others, held, daily)
+  }
+}
+
+fn camps_found(routes: [DrawnRoute]) -> List<Text> {
+  var visited = Set<Int>()
+  gather(0, routes, edit visited)
+  List.filled_by(5, camp => camp).filter(camp => visited.has(camp)).map(camp => "{camp}")
+}
+
+test "the table of cuts has each route once, with what a party would find without it" (
+  routes: List<DrawnRoute>,
+  held: [(Amount, Amount); 5],
+  daily: (Ration, Ration),
+) {
+  listed = cuts.of_each_route(expedition_of(routes, held, daily))
+  expect listed.size == routes.size
+  ranks = listed.map(cut => if cut.way.is_open { cut.left.days } else { Int.max_value() })
+  expect ranks == ranks.sorted()
+
+  for i, route in routes {
+    cut = listed.first_where(it => it.way.route_id == "route {i}") else panic("it isn't listed")
+    others = routes[..i] + routes[i + 1..]
+    expect cut.left.days == days_survived(others, held, daily)
+
+    lost = camps_found(routes).filter(camp => not camps_found(others).has(camp))
+    if not route.is_open {
+      reopened = others + [DrawnRoute { ..route, is_open: true }]
+      expect cut.effect == :closed(days_survived(reopened, held, daily))
+    } else if not lost.is_empty() {
+      expect cut.effect is :cuts_off(camp_ids) and camp_ids.sorted() == lost
+    } else if camps_found(routes).has("{route.to}") {
+      expect cut.effect is :another_way_round
+    } else {
+      expect cut.effect is :out_of_reach
+    }
   }
 }
