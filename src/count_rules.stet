@@ -1,4 +1,4 @@
-// The rules about how a count may begin and change. Each is given a row as it was and as it is,
+// The rules about how a count may begin and change. Most are given a row as it was and as it is,
 // which is none if it didn't exist, or no longer does.
 part of state
 
@@ -35,4 +35,22 @@ fn is_moved_by_right(old_count: Count?, new_count: Count?, tx: Tx) -> Bool {
 
 fn is_signed_by_quartermaster(reviewed: Count, tx: Tx) -> Bool {
   tx.role >= Role.quartermaster.rank() and reviewed.review?.reviewer_id == tx.user_id
+}
+
+fn corrects_own_count(old_count: Count?, new_count: Count?, before: State, after: State) -> Bool {
+  if old_count is not none { return true }
+  added = new_count else return true
+  earlier = added.corrects else return true
+  before.counts.get(earlier)?.author_id == added.author_id
+    and is_newly_corrected(earlier, before, after)
+}
+
+// A corrected count stays so, and by the rule above, no later change can give it another successor.
+fn has_one_successor(number: Int, before: State, after: State) -> Bool {
+  not is_newly_corrected(number, before, after)
+    or after.counts.total_change(before.counts, it => Int(it.corrects == number)) == 1
+}
+
+fn is_newly_corrected(number: Int, before: State, after: State) -> Bool {
+  before.counts.get(number)?.status != :corrected and after.counts.get(number)?.status == :corrected
 }

@@ -117,6 +117,21 @@ pub State is saved_state.Stored {
       counts.all_changes(before.counts, (_, was, now) => is_moved_by_right(was, now, tx)),
     )
     proved require kept_moves
+
+    kept_corrections = tx.keeps_rule(
+      "a correction names its author's own count, and marks that corrected",
+      counts.all_changes(
+        before.counts,
+        (_, was, now) => corrects_own_count(was, now, before, after),
+      ),
+    )
+    proved require kept_corrections
+
+    kept_successors = tx.keeps_rule(
+      "a count that's marked corrected gets just one correction",
+      counts.all_changes(before.counts, (number, _, _) => has_one_successor(number, before, after)),
+    )
+    proved require kept_successors
   }
 
   // These say how rows agree with each other, so a new release also tests them on the saved rows.

@@ -29,14 +29,21 @@ fn join(edit db: State, from: Str, to: Str) {
   db.routes.put("ford", Route { details: RouteDetails { name: "Ford", from, to } })
 }
 
-// Returns whether the rules let `user_id` make this edit. Quim is the quartermaster.
-fn is_allowed(user_id: Str, make_edit: fn(edit State)) -> Bool {
+// Returns the first rule that stops `user_id` from making this edit. Quim is the quartermaster.
+fn rule_broken_from(before: State, user_id: Str, make_edit: fn(edit State)) -> Text? {
   role = if user_id == "quim" { Role.quartermaster } else { Role.member }
-  before = sample_state()
   var after = copy before, tx = saved_state.fake_tx(user_id, Moment.epoch(), role.rank())
   make_edit(edit after)
   saved_state.run_rules(before, after, edit tx)
-  tx.broken_rule is none
+  tx.broken_rule.map(rule => Text(rule.text()))
+}
+
+fn rule_broken_by(user_id: Str, make_edit: fn(edit State)) -> Text? {
+  rule_broken_from(sample_state(), user_id, make_edit)
+}
+
+fn is_allowed(user_id: Str, make_edit: fn(edit State)) -> Bool {
+  rule_broken_by(user_id, make_edit) is none
 }
 
 fn is_only_for_quartermaster(make_edit: fn(edit State)) -> Bool {
@@ -106,9 +113,42 @@ test "only a quartermaster reviews a count, in their own name, and a return says
   expect not is_allowed("quim", db => move(edit db, 1, :returned, by: "quim", reason: " "))
 }
 
+fn add_correction(edit db: State, of: Int, by: Str = "ana") {
+  number = db.counts.size() + 1
+  db.counts.insert(number, Count { ..count_by_ana(number, :waiting), author_id: by, corrects: of })
+}
+
+fn take_back(edit db: State, number: Int, status: Status, by: Str = "ana") {
+  move(edit db, number, status)
+  if status is :corrected { add_correction(edit db, number, by: by) }
+}
+
 test "only its author takes a count back, and not once it's accepted" {
-  status: Status = each(:corrected, :withdrawn)
-  expect is_allowed("ana", db => move(edit db, 1, status))
-  expect not is_allowed(each("bo", "quim"), db => move(edit db, 1, status))
-  expect not is_allowed("ana", db => move(edit db, 2, status))
+  (status, other) = (each(Status.corrected, Status.withdrawn), each("bo", "quim"))
+  expect is_allowed("ana", db => take_back(edit db, 1, status))
+  expect not is_allowed(other, db => take_back(edit db, 1, status, by: other))
+  expect not is_allowed("ana", db => take_back(edit db, 2, status))
+}
+
+test "a correction names its author's own count, and marks that corrected" {
+  rule = "a correction names its author's own count, and marks that corrected"
+  expect rule_broken_by("ana", db => add_correction(edit db, each(1, 2, 3, 99))) == rule
+
+  var corrected = sample_state()
+  take_back(edit corrected, 1, :corrected)
+  expect rule_broken_from(corrected, "ana", db => add_correction(edit db, 1)) == rule
+
+  // Another rule refuses this first, so it's put to this one alone.
+  var by_bo = sample_state()
+  take_back(edit by_bo, 1, :corrected, by: "bo")
+  expect not corrects_own_count(none, by_bo.counts.get(3), sample_state(), by_bo)
+}
+
+test "a count that's marked corrected gets just one correction" {
+  rule = "a count that's marked corrected gets just one correction"
+  expect rule_broken_by("ana", db => move(edit db, 1, :corrected)) == rule
+  expect rule == rule_broken_by("ana", db => {
+    take_back(edit db, 1, :corrected)
+    add_correction(edit db, 1)
+  })
 }
