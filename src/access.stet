@@ -85,6 +85,19 @@ pub fn State.counts_that_are(self, _: User, status: Status) -> List<Count> {
 pub fn State.count_in_use(self, user: User, camp_id: Str) -> Count? {
   claim if result is some(used) { used.status is :accepted and used.tally.camp_id == camp_id }
 
+  claim if result is some(used) {
+    any number: Int { @counts.row(number) == used }
+  }
+
+  // Of two with the same date, it's the one that was handed in later.
+  claim every number: Int {
+    if @counts.row(number) is some(other)
+        and other.status is :accepted
+        and other.tally.camp_id == camp_id {
+      result is some(used) and count.is_no_newer(other, used)
+    }
+  }
+
   // The party never plans on a count when a newer one of that camp has been accepted.
   claim every number: Int {
     if @counts.row(number) is some(other)

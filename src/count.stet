@@ -35,7 +35,7 @@ pub fn in_use(counts: [Count]) -> Count? {
   counts.filter(it => it.status is :accepted).max_by(it => (it.tally.counted_on, it.number))
 }
 
-spec fn is_no_newer(one: Count, other: Count) -> Bool {
+pub spec fn is_no_newer(one: Count, other: Count) -> Bool {
   one.tally.counted_on < other.tally.counted_on
     or (one.tally.counted_on == other.tally.counted_on and one.number <= other.number)
 }

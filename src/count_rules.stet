@@ -7,6 +7,8 @@ fn is_honestly_handed_in(old_count: Count?, new_count: Count?, tx: Tx) -> Bool {
   added = new_count else return true
   added.author_id == tx.user_id
     and added.status is :waiting
+    and added.review is none
+    and added.handed_in_at == tx.now
     and added.tally.counted_on <= date_in_patagonia(tx.now)
 }
 
@@ -53,4 +55,17 @@ fn has_one_successor(number: Int, before: State, after: State) -> Bool {
 
 fn is_newly_corrected(number: Int, before: State, after: State) -> Bool {
   before.counts.get(number)?.status != :corrected and after.counts.get(number)?.status == :corrected
+}
+
+// So a higher number means that a count was handed in later, which is what settles a tie.
+fn are_numbered(before: State, after: State) -> Bool {
+  after.counts.all_changes(before.counts, (number, was, now) => {
+    if was is not none { return now?.number == was?.number }
+    now?.number == number and 1 <= number <= after.counts.size()
+  })
+}
+
+fn counts_have_camps(before: State, after: State) -> Bool {
+  after.counts.all_new_values(before.counts, it => it.tally.camp_id, id => after.camps.has(id))
+    and after.camps.all_changes(before.camps, (_, _, camp) => camp is not none)
 }

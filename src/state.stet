@@ -2,6 +2,7 @@
 // private to this module, so other code reaches them only through access.stet.
 part access
 part count_rules
+part meaning
 
 import calls
 import server/backend { Tx, User }
@@ -106,6 +107,12 @@ pub State is saved_state.Stored {
     )
     proved require kept_honest
 
+    kept_standing = tx.keeps_rule(
+      "a new count is of a standing camp",
+      counts.all_new_values(before.counts, it => it.tally.camp_id, id => after.is_standing(id)),
+    )
+    proved require kept_standing
+
     kept_tallies = tx.keeps_rule(
       "what a count says is never changed or deleted",
       counts.all_changes(before.counts, (_, was, now) => says_the_same(was, now)),
@@ -142,6 +149,18 @@ pub State is saved_state.Stored {
     kept_ends =
       checks.keeps_rule("a route joins two standing camps", routes_join_camps(before, after))
     proved require kept_ends
+
+    kept_numbers =
+      checks.keeps_rule("counts are numbered from 1, with no gaps", are_numbered(before, after))
+    proved require kept_numbers
+
+    kept_camps = checks.keeps_rule(
+      "a count is of a recorded camp, and no camp is deleted",
+      counts_have_camps(before, after),
+    )
+    proved require kept_camps
+
+    proved require if before.is_valid() and checks.have_passed() { after.is_valid() }
   }
 }
 

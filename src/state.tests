@@ -89,6 +89,40 @@ test "a new count is in its author's name, waits for review, and isn't dated in 
   expect not is_allowed("ana", db => db.counts.put(3, tomorrows))
 }
 
+test "a new count has no review, and says when it was really handed in" {
+  honest = count_by_ana(3, :waiting)
+  forged = each(
+    Count { ..honest, review: Review { reviewer_id: "quim", at: Moment.epoch() } },
+    Count { ..honest, handed_in_at: Moment.epoch() + 1h },
+  )
+  expect not is_allowed("ana", db => db.counts.put(3, forged))
+}
+
+test "a new count is of a standing camp" {
+  var packed = sample_state(), added = count_by_ana(3, :waiting)
+  pack_up(edit packed, "lake")
+  added.tally.camp_id = each("lake", "nowhere")
+  expect rule_broken_from(packed, "ana", db => db.counts.put(3, added))
+    == "a new count is of a standing camp"
+}
+
+test "counts are numbered from 1, with no gaps" {
+  (key, number) = each((0, 0), (4, 4), (3, 2))
+  expect rule_broken_by("ana", db => db.counts.put(key, count_by_ana(number, :waiting)))
+    == "counts are numbered from 1, with no gaps"
+}
+
+test "a count is of a recorded camp, and no camp is deleted" {
+  expect rule_broken_by("quim", db => db.camps.remove("lake"))
+    == "a count is of a recorded camp, and no camp is deleted"
+
+  // Only a start could meet this row, since another rule refuses it in a change.
+  var stray = sample_state(), added = count_by_ana(3, :waiting)
+  added.tally.camp_id = "nowhere"
+  stray.counts.put(3, added)
+  expect not counts_have_camps(sample_state(), stray)
+}
+
 test "what a count says is never changed or deleted" {
   user_id = each("ana", "quim")
   expect not is_allowed(user_id, db => db.counts.remove(1))
