@@ -11,6 +11,8 @@ pub type Details = state.CampDetails
 pub data Camp { key id: Text, details: Details, is_base: Bool, is_standing: Bool, tally: Tally? }
 
 fn shown(user: User, db: State, id: Str, camp: state.Camp) -> Camp {
+  claim db.holds(id, result.tally?.stock)
+
   Camp {
     id,
     details: camp.details,
@@ -21,7 +23,24 @@ fn shown(user: User, db: State, id: Str, camp: state.Camp) -> Camp {
 }
 
 export query list(user: User, db: State) -> List<Camp> {
+  claim succeeds and result.all_distinct(camp => camp.id) and has_each_standing(db, result)
+  claim succeeds and every camp in result { is_true_of(user, db, camp) }
+
   db.all_camps(user).map(((id, camp)) => shown(user, db, id, camp))
+}
+
+pub spec fn is_true_of(user: User, db: State, camp: Camp) -> Bool {
+  camp.is_standing == db.has_standing(camp.id)
+    and camp.is_base == (db.base(user) == camp.id)
+    and db.holds(camp.id, camp.tally?.stock)
+}
+
+pub spec fn has_each_standing(db: State, listed: [Camp]) -> Bool {
+  every id: Text {
+    if db.has_standing(id) {
+      any camp in listed { camp.id == id }
+    }
+  }
 }
 
 export query one(user: User, db: State, id: Text) -> Camp { shown(user, db, id, db.camp(user, id)) }

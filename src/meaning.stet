@@ -8,7 +8,7 @@ pub spec fn State.is_valid(self) -> Bool {
 
 spec fn State.has_valid_base(self) -> Bool {
   if @base_id is some(base_id) {
-    @is_standing(base_id)
+    @has_standing(base_id)
   } else {
     every id: Text { @camps.row(id) is none }
   }
@@ -17,7 +17,7 @@ spec fn State.has_valid_base(self) -> Bool {
 spec fn State.has_valid_routes(self) -> Bool {
   every id: Text {
     if @routes.row(id) is some(route) {
-      @is_standing(route.details.from) and @is_standing(route.details.to)
+      @has_standing(route.details.from) and @has_standing(route.details.to)
     }
   }
 }
@@ -31,3 +31,56 @@ spec fn State.has_valid_counts(self) -> Bool {
 }
 
 pub proof fn new_state_is_valid() { claim State {}.is_valid() }
+
+// ## What the figures are worked out from
+
+pub spec fn State.has_standing(self, camp_id: Str) -> Bool {
+  @camps.row(camp_id)?.is_standing == true
+}
+
+pub spec fn State.is_set_up(self) -> Bool {
+  @needs is not none and @base_id is some(base_id) and @has_standing(base_id)
+}
+
+pub spec fn State.is_described_by(self, plan: Expedition) -> Bool {
+  @base_id == plan.base_id
+    and @needs == plan.needs
+    and plan.ways == @ways()
+    and @has_stocks(plan.stocks)
+}
+
+pub spec fn State.ways(self) -> [Way] {
+  @routes.entries().map(((route_id, route)) => Way {
+    route_id,
+    link: Link { from: route.details.from, to: route.details.to },
+    is_open: route.is_open,
+  })
+}
+
+// Each standing camp has the stock of its count in use, and there are no other stocks.
+pub spec fn State.has_stocks(self, stocks: Map<Text, Stock>) -> Bool {
+  every id: Text {
+    if @has_standing(id) { @holds(id, stocks.get(id)) } else { not stocks.has(id) }
+  }
+}
+
+pub spec fn State.holds(self, camp_id: Str, held: Stock?) -> Bool {
+  stock = held else return every number: Int { @accepted_at(camp_id, number) is none }
+  any number: Int {
+    @accepted_at(camp_id, number) is some(used)
+      and used.tally.stock == stock
+      and @has_none_newer(used)
+  }
+}
+
+pub spec fn State.has_none_newer(self, used: Count) -> Bool {
+  every number: Int {
+    if @accepted_at(used.tally.camp_id, number) is some(other) { count.is_no_newer(other, used) }
+  }
+}
+
+// The count with this number, if it's an accepted one of that camp.
+pub spec fn State.accepted_at(self, camp_id: Str, number: Int) -> Count? {
+  saved = try @counts.row(number)
+  if saved.status is :accepted and saved.tally.camp_id == camp_id { saved } else { none }
+}

@@ -13,12 +13,28 @@ import ./state { State, quartermaster_to }
 pub data Overview { camps: List<Camp>, routes: List<Route>, needs: Needs?, expedition: Expedition? }
 
 export query overview(user: User, db: State) -> Overview {
+  claim succeeds and lists_standing_camps(user, db, result.camps)
+
+  // The figures are worked out from the saved base, routes and needs, and each camp's count in use.
+  claim succeeds and (result.expedition is not none) == db.is_set_up()
+  claim if succeeds and result.expedition is some(plan) {
+    db.is_described_by(plan)
+      and plan.ways.map(way => way.route_id) == result.routes.map(route => route.id)
+  }
+
   standing = camps.list(user, db).filter(camp => camp.is_standing)
   (routes, needs) = (camp_routes.list(user, db), db.daily_needs(user))
   Overview { expedition: expedition_of(standing, routes, needs), camps: standing, routes, needs }
 }
 
+spec fn lists_standing_camps(user: User, db: State, listed: [Camp]) -> Bool {
+  has_no_other = every camp in listed { camp.is_standing and camps.is_true_of(user, db, camp) }
+  listed.all_distinct(camp => camp.id) and has_no_other and camps.has_each_standing(db, listed)
+}
+
 fn expedition_of(standing: [Camp], routes: [Route], needs: Needs?) -> Expedition? {
+  proved require standing.all_distinct(camp => camp.id)
+
   Expedition {
     base_id: (try standing.first_where(camp => camp.is_base)).id,
     stocks: stocks_of(standing),
@@ -32,6 +48,12 @@ fn expedition_of(standing: [Camp], routes: [Route], needs: Needs?) -> Expedition
 }
 
 fn stocks_of(standing: [Camp]) -> Map<Text, Stock> {
+  proved require standing.all_distinct(camp => camp.id)
+  claim every camp in standing { result.get(camp.id) == camp.tally?.stock }
+  claim every id, _ in result {
+    any camp in standing { camp.id == id }
+  }
+
   var stocks = Map<Text, Stock>()
   for camp in standing {
     if camp.tally is some(tally) { stocks[camp.id] = tally.stock }

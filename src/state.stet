@@ -10,8 +10,10 @@ import server/members
 import server/saved_state
 import server/store
 import ../share/calendar { date_in_patagonia }
+import ../share/expedition { Expedition, Way }
+import ../share/network { Link }
 import ../share/sketch { Spot }
-import ../share/supplies { Needs }
+import ../share/supplies { Needs, Stock }
 import ../share/terrain { Terrain }
 import ../share/words { Name, Note }
 import ./count { Count, Review, Status, Tally }
