@@ -24,6 +24,8 @@ pub fn Expedition.without(self, cut: [Text]) -> Outlook {
     }
   }
 
+  claim every id in result.reached { @is_on_map(id) }
+
   // Each camp that's reached is counted just once.
   claim result.reached.all_distinct(id => id)
   claim result.supply.meals == result.reached.sum(id => @stocks.get(id)?.meals else 0)
@@ -76,6 +78,20 @@ pub proof fn losing_routes_never_adds_days(expedition: Expedition, few: [Text], 
   (near, far) = (expedition.without(more).reached, expedition.without(few).reached)
   fewer_camps_hold_no_more(near, far, id => expedition.stocks.get(id)?.meals else 0)
   fewer_camps_hold_no_more(near, far, id => expedition.stocks.get(id)?.fuel.units else 0)
+}
+
+// What's held out of reach changes no figure, and nor does the order of `stocks`.
+pub proof fn only_reached_stocks_matter(one: Expedition, other: Expedition, cut: [Text]) {
+  require one.base_id == other.base_id and one.ways == other.ways and one.needs == other.needs
+  require every id: Text {
+    if one.is_on_map(id) { one.stocks.get(id) == other.stocks.get(id) }
+  }
+
+  claim one.without(cut) == other.without(cut)
+}
+
+pub spec fn Expedition.is_on_map(self, camp_id: Str) -> Bool {
+  camp_id == @base_id or any way in @ways { camp_id == way.link.from or camp_id == way.link.to }
 }
 
 // This goes by induction, taking one camp out of both lists.

@@ -84,3 +84,43 @@ pub spec fn State.accepted_at(self, camp_id: Str, number: Int) -> Count? {
   saved = try @counts.row(number)
   if saved.status is :accepted and saved.tally.camp_id == camp_id { saved } else { none }
 }
+
+// ## Comparing two states
+
+pub spec fn State.has_same_plan(self, other: State) -> Bool {
+  identical(@camps, other.camps)
+    and identical(@routes, other.routes)
+    and @base_id == other.base_id
+    and @needs == other.needs
+}
+
+pub spec fn State.has_same_accepted(self, other: State, camp_id: Str) -> Bool {
+  every number: Int {
+    identical(@accepted_at(camp_id, number), other.accepted_at(camp_id, number))
+  }
+}
+
+// A camp's accepted counts settle what it holds, since no two of them have the same number.
+pub proof fn holds_the_same(before: State, after: State, camp_id: Str, was: Stock?, now: Stock?) {
+  require before.is_valid() and before.has_same_accepted(after, camp_id)
+  require before.holds(camp_id, was) and after.holds(camp_id, now)
+  claim now == was
+}
+
+pub proof fn only_accepted_counts_matter(
+  before: State,
+  after: State,
+  was: Expedition,
+  now: Expedition,
+) {
+  require before.is_valid() and before.has_same_plan(after)
+  require every id: Text { before.has_same_accepted(after, id) }
+  require before.is_described_by(was) and after.is_described_by(now)
+  claim now == was
+
+  prove every id: Text { now.stocks.get(id) == was.stocks.get(id) } by {
+    if before.has_standing(id) {
+      holds_the_same(before, after, id, was.stocks.get(id), now.stocks.get(id))
+    }
+  }
+}

@@ -1,0 +1,51 @@
+// Rules that compare what's shown before a change with what's shown after it. Nothing calls these
+// functions. Each makes the page's own calls, and is proved for any saved rows and any arguments.
+import server/backend { Tx, User }
+import ../share/words { Reason }
+import ./count { Tally }
+import ./handing_in
+import ./outlook
+import ./reviewing
+import ./state { State }
+
+// All that can happen to a count short of its being accepted.
+pub type Step =
+  | hand_in(Tally)
+  | correct(Int, Tally)
+  | withdraw(Int)
+  | return_unaccepted(Int, Reason)
+
+pub fn no_figure_changes_until_accepted(
+  user: User,
+  edit db: State,
+  edit tx: Tx,
+  step: Step,
+) -> Bool {
+  proved require db.is_valid()
+  claim if succeeds { result }
+
+  before = outlook.overview(user, db).expedition
+  take_step(user, edit db, edit tx, step)
+  after = outlook.overview(user, db).expedition
+  prove after == before by {
+    if before is some(was) and after is some(now) {
+      state.only_accepted_counts_matter(old db, db, was, now)
+    }
+  }
+
+  after == before
+}
+
+fn take_step(user: User, edit db: State, edit tx: Tx, step: Step) {
+  claim if succeeds {
+    (old db).has_same_plan(db) and every id: Text { (old db).has_same_accepted(db, id) }
+  }
+
+  match step {
+    :hand_in(tally) => _ = handing_in.hand_in(user, edit db, edit tx, tally)
+    :correct(number, tally) => _ = handing_in.correct(user, edit db, edit tx, number, tally)
+    :withdraw(number) => handing_in.withdraw(edit db, edit tx, number)
+    :return_unaccepted(number, reason) =>
+      reviewing.send_back(user, edit db, edit tx, number, false, reason)
+  }
+}
