@@ -38,6 +38,11 @@ pub fn Expedition.without(self, cut: [Text]) -> Outlook {
 pub fn Expedition.days_left(self) -> Int { @without([]).supply.days }
 
 pub fn Expedition.with_reopened(self, route_id: Str) -> Expedition {
+  claim identical(result, Expedition { ..self, ways: result.ways })
+  claim result.ways.size == @ways.size and every i, way in @ways {
+    result.ways[i] == if way.route_id == route_id { Way { ..way, is_open: true } } else { way }
+  }
+
   ways = @ways.map(way => Way { ..way, is_open: way.is_open or way.route_id == route_id })
   Expedition { ..self, ways }
 }

@@ -110,17 +110,21 @@ pub proof fn holds_the_same(before: State, after: State, camp_id: Str, was: Stoc
 pub proof fn only_accepted_counts_matter(
   before: State,
   after: State,
-  was: Expedition,
-  now: Expedition,
+  was: Map<Text, Stock>,
+  now: Map<Text, Stock>,
 ) {
-  require before.is_valid() and before.has_same_plan(after)
-  require every id: Text { before.has_same_accepted(after, id) }
-  require before.is_described_by(was) and after.is_described_by(now)
-  claim now == was
+  require before.is_valid() and identical(before.camps, after.camps)
+  require before.has_stocks(was) and after.has_stocks(now)
+  claim every id: Text {
+    if before.has_same_accepted(after, id) { now.get(id) == was.get(id) }
+  } by {
+    if before.has_standing(id) { holds_the_same(before, after, id, was.get(id), now.get(id)) }
+  }
+}
 
-  prove every id: Text { now.stocks.get(id) == was.stocks.get(id) } by {
-    if before.has_standing(id) {
-      holds_the_same(before, after, id, was.stocks.get(id), now.stocks.get(id))
-    }
+pub proof fn map_has_only_standing_camps(db: State, plan: Expedition) {
+  require db.is_valid() and db.is_described_by(plan)
+  claim every id: Text {
+    if plan.is_on_map(id) { db.has_standing(id) }
   }
 }

@@ -1,7 +1,10 @@
 // Rules that compare what's shown before a change with what's shown after it. Nothing calls these
 // functions. Each makes the page's own calls, and is proved for any saved rows and any arguments.
+import calls { Seen }
 import server/backend { Tx, User }
+import ../share/expedition
 import ../share/words { Reason }
+import ./camp_routes { Route }
 import ./count { Tally }
 import ./handing_in
 import ./outlook
@@ -29,7 +32,7 @@ pub fn no_figure_changes_until_accepted(
   after = outlook.overview(user, db).expedition
   prove after == before by {
     if before is some(was) and after is some(now) {
-      state.only_accepted_counts_matter(old db, db, was, now)
+      state.only_accepted_counts_matter(old db, db, was.stocks, now.stocks)
     }
   }
 
@@ -48,4 +51,34 @@ fn take_step(user: User, edit db: State, edit tx: Tx, step: Step) {
     :return_unaccepted(number, reason) =>
       reviewing.send_back(user, edit db, edit tx, number, false, reason)
   }
+}
+
+pub fn reopening_gives_the_days_forecast(
+  user: User,
+  edit db: State,
+  edit tx: Tx,
+  seen: Seen<Route>,
+) -> Bool {
+  proved require db.is_valid()
+  claim if succeeds { result }
+
+  before = outlook.overview(user, db).expedition else return true
+  forecast = before.with_reopened(seen.value.id)
+  camp_routes.set_open(user, edit db, edit tx, seen, true)
+  after = outlook.overview(user, db).expedition else return false
+  proof state.only_accepted_counts_matter(old db, db, before.stocks, after.stocks)
+  prove after.ways == forecast.ways
+  proof expedition.only_reached_stocks_matter(forecast, after, [])
+  after.days_left() == forecast.days_left()
+}
+
+// So the headline's "3 of 4 camps" counts only camps that are among the 4.
+pub fn only_listed_camps_are_reached(user: User, db: State, cut: [Text]) -> Bool {
+  proved require db.is_valid()
+  claim succeeds and result
+
+  shown = outlook.overview(user, db)
+  plan = shown.expedition else return true
+  proof state.map_has_only_standing_camps(db, plan)
+  plan.without(cut).reached.all(id => shown.camps.any(camp => camp.id == id))
 }
