@@ -48,6 +48,10 @@ pub fn Expedition.with_reopened(self, route_id: Str) -> Expedition {
 }
 
 pub fn Expedition.with_recounted(self, camp_id: Str, stock: Stock) -> Expedition {
+  claim identical(result, Expedition { ..self, stocks: result.stocks })
+  claim result.stocks.get(camp_id) == stock
+  claim every id: Text { id == camp_id or result.stocks.get(id) == @stocks.get(id) }
+
   var recounted = self
   recounted.stocks[camp_id] = stock
   recounted

@@ -79,15 +79,17 @@ pub fn State.counts_at(self, _: User, camp_id: Str) -> List<Count> {
 }
 
 pub fn State.counts_that_are(self, _: User, status: Status) -> List<Count> {
+  claim every saved in result { saved.status == status and @has_saved(saved) }
+  claim every number: Int {
+    if @counts.row(number) is some(saved) and saved.status == status { result.has(saved) }
+  }
+
   @counts.all().values().filter(saved => saved.status == status)
 }
 
 pub fn State.count_in_use(self, user: User, camp_id: Str) -> Count? {
   claim if result is some(used) { used.status is :accepted and used.tally.camp_id == camp_id }
-
-  claim if result is some(used) {
-    any number: Int { @counts.row(number) == used }
-  }
+  claim if result is some(used) { @has_saved(used) }
 
   // Of two with the same date, it's the one that was handed in later.
   claim every number: Int {

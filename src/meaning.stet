@@ -79,6 +79,12 @@ pub spec fn State.has_none_newer(self, used: Count) -> Bool {
   }
 }
 
+pub spec fn State.saved_count(self, number: Int) -> Count? { @counts.row(number) }
+
+pub spec fn State.has_saved(self, saved: Count) -> Bool {
+  any number: Int { identical(@counts.row(number), some(saved)) }
+}
+
 // The count with this number, if it's an accepted one of that camp.
 pub spec fn State.accepted_at(self, camp_id: Str, number: Int) -> Count? {
   saved = try @counts.row(number)
@@ -100,6 +106,16 @@ pub spec fn State.has_same_accepted(self, other: State, camp_id: Str) -> Bool {
   }
 }
 
+pub spec fn State.has_just_accepted(self, before: State, number: Int) -> Bool {
+  was = before.counts.row(number) else return false
+  now = @counts.row(number) else return false
+  was.status is :waiting
+    and now == Count { ..was, status: :accepted, review: now.review }
+    and every other: Int {
+      other == number or identical(@counts.row(other), before.counts.row(other))
+    }
+}
+
 // A camp's accepted counts settle what it holds, since no two of them have the same number.
 pub proof fn holds_the_same(before: State, after: State, camp_id: Str, was: Stock?, now: Stock?) {
   require before.is_valid() and before.has_same_accepted(after, camp_id)
@@ -119,6 +135,48 @@ pub proof fn only_accepted_counts_matter(
     if before.has_same_accepted(after, id) { now.get(id) == was.get(id) }
   } by {
     if before.has_standing(id) { holds_the_same(before, after, id, was.get(id), now.get(id)) }
+  }
+}
+
+// Accepting a count puts it to use, unless its camp has a newer one.
+proof fn holds_once_accepted(
+  before: State,
+  after: State,
+  waiting: Count,
+  was: Stock?,
+  now: Stock?,
+) {
+  require before.is_valid() and after.has_just_accepted(before, waiting.number)
+  require identical(before.counts.row(waiting.number), some(waiting))
+  require before.holds(waiting.tally.camp_id, was) and after.holds(waiting.tally.camp_id, now)
+  claim if before.has_none_newer(waiting) { now == waiting.tally.stock } else { now == was }
+}
+
+pub proof fn stocks_once_accepted(
+  before: State,
+  after: State,
+  waiting: Count,
+  was: Map<Text, Stock>,
+  now: Map<Text, Stock>,
+) {
+  require before.is_valid()
+    and before.has_same_plan(after)
+    and after.has_just_accepted(before, waiting.number)
+  require identical(before.saved_count(waiting.number), some(waiting))
+  require before.has_stocks(was) and after.has_stocks(now)
+  claim every id: Text {
+    if id == waiting.tally.camp_id and before.has_standing(id) and before.has_none_newer(waiting) {
+      now.get(id) == waiting.tally.stock
+    } else {
+      now.get(id) == was.get(id)
+    }
+  }
+
+  camp_id = waiting.tally.camp_id
+  only_accepted_counts_matter(before, after, was, now)
+  prove every id: Text { id == camp_id or before.has_same_accepted(after, id) }
+  if before.has_standing(camp_id) {
+    holds_once_accepted(before, after, waiting, was.get(camp_id), now.get(camp_id))
   }
 }
 

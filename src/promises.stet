@@ -53,6 +53,38 @@ fn take_step(user: User, edit db: State, edit tx: Tx, step: Step) {
   }
 }
 
+// `place` picks any count in the quartermaster's queue.
+pub fn accepting_gives_the_days_forecast(
+  user: User,
+  edit db: State,
+  edit tx: Tx,
+  place: Int,
+) -> Bool {
+  proved require db.is_valid()
+  claim if succeeds { result }
+
+  before = outlook.overview(user, db).expedition else return true
+  pending = reviewing.queue(user, db).get(place) else return true
+  prove reviewing.is_forecast(db, before, pending)
+  (now, then) = pending.days else return false
+  reviewing.accept(user, edit db, edit tx, pending.count.number)
+  after = outlook.overview(user, db).expedition else return false
+
+  Tally { camp_id, stock, .. } = pending.count.tally
+  forecast = if pending.would_be_used { before.with_recounted(camp_id, stock) } else { copy before }
+  prove every id: Text {
+    if forecast.is_on_map(id) { forecast.stocks.get(id) == after.stocks.get(id) }
+  } by {
+    state.map_has_only_standing_camps(old db, before)
+    if (old db).saved_count(pending.count.number) is some(waiting) {
+      state.stocks_once_accepted(old db, db, waiting, before.stocks, after.stocks)
+    }
+  }
+
+  proof expedition.only_reached_stocks_matter(forecast, after, [])
+  now == before.days_left() and then == forecast.days_left() and then == after.days_left()
+}
+
 pub fn reopening_gives_the_days_forecast(
   user: User,
   edit db: State,

@@ -14,16 +14,31 @@ pub data Pending { count: counts.Count, in_use: Tally?, would_be_used: Bool, day
 
 // In the order that they were handed in.
 export query queue(user: User, db: State) -> List<Pending> {
+  claim if succeeds and db.is_valid() {
+    every pending in result {
+      is_forecast(db, outlook.overview(user, db).expedition, pending)
+    }
+  }
+
+  claim if succeeds and db.is_valid() {
+    every number: Int {
+      if db.saved_count(number)?.status == :waiting {
+        any pending in result { pending.count.number == number }
+      }
+    }
+  }
+
   state.check_may_review(user)
   overview = outlook.overview(user, db)
   db.counts_that_are(user, :waiting).map(saved => forecast(user, db, saved, overview.expedition))
 }
 
 fn forecast(user: User, db: State, waiting: count.Count, expedition: Expedition?) -> Pending {
+  proved require db.has_saved(waiting) and waiting.status is :waiting
+  claim if succeeds and db.is_valid() { is_forecast(db, expedition, result) }
+
   Tally { camp_id, stock, .. } = waiting.tally
-  as_accepted = count.Count { ..waiting, status: :accepted }
-  would_be_used =
-    count.in_use(db.counts_at(user, camp_id) + [as_accepted])?.number == waiting.number
+  would_be_used = is_used_if_accepted(user, db, waiting)
   Pending {
     count: counts.one(user, db, waiting.number),
     in_use: db.count_in_use(user, camp_id)?.tally,
@@ -35,7 +50,39 @@ fn forecast(user: User, db: State, waiting: count.Count, expedition: Expedition?
   }
 }
 
+fn is_used_if_accepted(user: User, db: State, waiting: count.Count) -> Bool {
+  proved require db.has_saved(waiting) and waiting.status is :waiting
+  claim if db.is_valid() { result == db.has_none_newer(waiting) }
+
+  as_accepted = count.Count { ..waiting, status: :accepted }
+  count.in_use(db.counts_at(user, waiting.tally.camp_id) + [as_accepted])?.number == waiting.number
+}
+
+// promises.stet proves that such a forecast comes true.
+pub spec fn is_forecast(db: State, expedition: Expedition?, pending: Pending) -> Bool {
+  waiting = db.saved_count(pending.count.number) else return false
+  Tally { camp_id, stock, .. } = waiting.tally
+  are_days_right = if expedition is some(plan) {
+    pending.days is some((now, then))
+      and now == plan.days_left()
+      and then
+        == if pending.would_be_used { plan.with_recounted(camp_id, stock).days_left() } else { now }
+  } else {
+    pending.days is none
+  }
+
+  waiting.status is :waiting
+    and pending.count.tally == waiting.tally
+    and db.holds(camp_id, pending.in_use?.stock)
+    and pending.would_be_used == db.has_none_newer(waiting)
+    and are_days_right
+}
+
 export mutation accept(user: User, edit db: State, edit tx: Tx, number: Int) {
+  claim if succeeds {
+    (old db).has_same_plan(db) and db.has_just_accepted(old db, number)
+  }
+
   quartermaster = quartermaster_to("accept a count", tx)
   check_status(user, db, number, :waiting)
   db.review_count(quartermaster, number, :accepted, Review {
