@@ -75,6 +75,11 @@ pub fn State.set_daily_needs(edit self, _: Quartermaster, needs: Needs) { @needs
 pub fn State.count_numbered(self, _: User, number: Int) -> Count { @find_count(number) }
 
 pub fn State.counts_at(self, _: User, camp_id: Str) -> List<Count> {
+  claim every saved in result { saved.tally.camp_id == camp_id and @has_saved(saved) }
+  claim every number: Int {
+    if @counts.row(number) is some(saved) and saved.tally.camp_id == camp_id { result.has(saved) }
+  }
+
   @counts.all_with_key(it => it.camp, camp_id).values()
 }
 
@@ -113,6 +118,10 @@ pub fn State.count_in_use(self, user: User, camp_id: Str) -> Count? {
 }
 
 pub fn State.add_count(edit self, tx: Tx, take tally: Tally, corrects: Int?) -> Int {
+  claim if (old self).is_valid() {
+    every earlier: Int { (old self).saved_count(earlier) is none or earlier < result }
+  }
+
   number = @counts.size() + 1
   @counts.insert(number, Count {
     number,

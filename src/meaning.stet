@@ -25,7 +25,9 @@ spec fn State.has_valid_routes(self) -> Bool {
 spec fn State.has_valid_counts(self) -> Bool {
   every number: Int {
     if @counts.row(number) is some(saved) {
-      saved.number == number and @camps.row(saved.tally.camp_id) is not none
+      saved.number == number
+        and 1 <= number <= @counts.size()
+        and @camps.row(saved.tally.camp_id) is not none
     }
   }
 }

@@ -7,6 +7,7 @@ import ../share/words { Reason }
 import ./count { Review, Status, Tally }
 import ./counts
 import ./outlook
+import ./roles { Role }
 import ./state { State, quartermaster_to }
 
 // A waiting count, and what accepting it would do. `days` has the days left before and after.
@@ -55,7 +56,16 @@ fn is_used_if_accepted(user: User, db: State, waiting: count.Count) -> Bool {
   claim if db.is_valid() { result == db.has_none_newer(waiting) }
 
   as_accepted = count.Count { ..waiting, status: :accepted }
-  count.in_use(db.counts_at(user, waiting.tally.camp_id) + [as_accepted])?.number == waiting.number
+  at_camp = db.counts_at(user, waiting.tally.camp_id)
+
+  // No accepted count can pass for this one by having its number.
+  prove if db.is_valid() {
+    every it in at_camp { it.status is not :accepted or it.number != waiting.number }
+  }
+
+  prove db.has_none_newer(waiting)
+    == every it in at_camp { it.status is not :accepted or count.is_no_newer(it, waiting) }
+  count.in_use(at_camp + [as_accepted])?.number == waiting.number
 }
 
 // promises.stet proves that such a forecast comes true.
@@ -79,6 +89,7 @@ pub spec fn is_forecast(db: State, expedition: Expedition?, pending: Pending) ->
 }
 
 export mutation accept(user: User, edit db: State, edit tx: Tx, number: Int) {
+  claim succeeds == may_review(old db, tx.role, number, :waiting)
   claim if succeeds {
     (old db).has_same_plan(db) and db.has_just_accepted(old db, number)
   }
@@ -101,6 +112,14 @@ export mutation send_back(
   was_accepted: Bool,
   reason: Reason,
 ) {
+  claim succeeds
+    == may_review(old db, tx.role, number, if was_accepted { :accepted } else { :waiting })
+  claim if succeeds {
+    db.saved_count(number) is some(saved)
+      and saved.status is :returned
+      and saved.review?.reason == reason
+  }
+
   quartermaster = quartermaster_to("return a count", tx)
   check_status(user, db, number, if was_accepted { :accepted } else { :waiting })
   db.review_count(quartermaster, number, :returned, Review {
@@ -108,6 +127,10 @@ export mutation send_back(
     at: tx.now,
     reason,
   })
+}
+
+spec fn may_review(db: State, rank: Int, number: Int, seen: Status) -> Bool {
+  rank >= Role.quartermaster.rank() and db.saved_count(number)?.status == seen
 }
 
 fn check_status(user: User, db: State, number: Int, expected: Status) {
