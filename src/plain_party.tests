@@ -1,0 +1,156 @@
+// A slow, plain model of the whole app, written from SPEC.md and NOTES.md. It uses none of the app's
+// code. season.tests compares the server with it.
+
+// These are all small, so that steps often meet at one camp, date or count.
+pub type CampNumber = Int where 0 <= it < 4
+pub type Day = Int where 1 <= it <= 3
+pub type Amount = Int where 0 <= it <= 60
+pub type Ration = Int where 1 <= it <= 4
+pub type Back = Int where 0 <= it < 3  // how far back from the latest count or route
+
+pub type Person = ana | quim
+
+pub data Slip { camp: CampNumber, day: Day, meals: Amount, fuel: Amount }
+
+// Quim takes the steps that name nobody.
+pub type Step =
+  | hand_in(Person, Slip)
+  | correct(Person, Back, Slip)
+  | withdraw(Person, Back)
+  | accept(Back)
+  | send_back(Back)
+  | add_route(CampNumber, CampNumber)
+  | reroute(Back, CampNumber, CampNumber)
+  | close_or_reopen(Back)
+  | remove_route(Back)
+  | make_base(CampNumber)
+  | pack_up(CampNumber)
+  | set_up_again(CampNumber)
+  | set_needs(Ration, Ration)
+
+pub data Entry { slip: Slip, author: Person, status: Text = "waiting", corrects: Int? = none }
+
+pub data Trail { from: Int, to: Int, is_open: Bool = true }
+
+pub data Party {
+  base: Int = 0,
+  is_standing: [Bool; 4] = [true; 4],
+  trails: List<Trail> = [],
+  log: List<Entry> = [],
+  daily: (Int, Int) = (1, 1),
+}
+
+// Returns false, and changes nothing, if the step should be refused.
+pub fn Party.try_step(edit self, step: Step) -> Bool {
+  match step {
+    :hand_in(author, slip) => {
+      if not @is_standing[slip.camp] { return false }
+      @log.push(Entry { slip, author })
+    }
+    :correct(author, back, slip) => {
+      at = place(back, @log.size)
+      if not @may_take_back(author, at) or not @is_standing[slip.camp] { return false }
+      @log[at].status = "corrected"
+      @log.push(Entry { slip, author, corrects: at + 1 })
+    }
+    :withdraw(author, back) => {
+      at = place(back, @log.size)
+      if not @may_take_back(author, at) { return false }
+      @log[at].status = "withdrawn"
+    }
+    :accept(back) => return @review(place(back, @log.size), ["waiting"], "accepted")
+    :send_back(back) => return @review(place(back, @log.size), ["waiting", "accepted"], "returned")
+    :add_route(from, to) => {
+      if not @may_join(from, to) { return false }
+      @trails.push(Trail { from, to })
+    }
+    :reroute(back, from, to) => {
+      if @trails.is_empty() or not @may_join(from, to) { return false }
+      at = place(back, @trails.size)
+      @trails[at] = Trail { ..@trails[at], from, to }
+    }
+    :close_or_reopen(back) => {
+      if @trails.is_empty() { return false }
+      at = place(back, @trails.size)
+      @trails[at].is_open = not @trails[at].is_open
+    }
+    :remove_route(back) => {
+      if @trails.is_empty() { return false }
+      @trails.remove(place(back, @trails.size))
+    }
+    :make_base(camp) => {
+      if not @is_standing[camp] { return false }
+      @base = camp
+    }
+    :pack_up(camp) => {
+      if camp == @base or @trails.any(it => it.from == camp or it.to == camp) { return false }
+      @is_standing[camp] = false
+    }
+    :set_up_again(camp) => @is_standing[camp] = true
+    :set_needs(meals, fuel) => @daily = (meals, fuel)
+  }
+
+  true
+}
+
+pub fn place(back: Back, size: Int) -> Int { max(size - 1 - back, 0) }
+
+fn Party.may_take_back(self, author: Person, at: Int) -> Bool {
+  @log[at].author == author and @log[at].status is "waiting" | "returned"
+}
+
+fn Party.may_join(self, from: Int, to: Int) -> Bool {
+  from != to and @is_standing[from] and @is_standing[to]
+}
+
+fn Party.review(edit self, at: Int, from: [Str], to: Str) -> Bool {
+  if not from.has(@log[at].status) { return false }
+  @log[at].status = to
+  true
+}
+
+// The place in the log of the count that a camp uses.
+pub fn Party.in_use(self, camp: Int) -> Int? {
+  for day in reverse 1..=3 {
+    for at, entry in reverse @log {
+      if entry.status == "accepted" and entry.slip.camp == camp and entry.slip.day == day { return at }
+    }
+  }
+
+  none
+}
+
+pub fn Party.within_reach(self) -> Set<Int> {
+  var found = Set.of([@base])
+  for _ in @trails {
+    for trail in @trails {
+      if trail.is_open and found.has(trail.from) { found.add(trail.to) }
+      if trail.is_open and found.has(trail.to) { found.add(trail.from) }
+    }
+  }
+
+  found
+}
+
+pub fn Party.days_left(self) -> Int {
+  var meals = 0, fuel = 0
+  for camp in @within_reach() {
+    at = @in_use(camp) else continue
+    meals += @log[at].slip.meals
+    fuel += @log[at].slip.fuel
+  }
+
+  min(meals / @daily.0, fuel / @daily.1)
+}
+
+pub fn Party.with_trail(self, at: Int, is_open: Bool) -> Party {
+  var then = self
+  then.trails[at].is_open = is_open
+  then
+}
+
+pub fn Party.with_accepted(self, at: Int) -> Party {
+  var then = self
+  then.log[at].status = "accepted"
+  then
+}

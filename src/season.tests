@@ -1,0 +1,161 @@
+// Plays a season of drawn steps on both the real server and the model in plain_party.tests. After
+// each step, every figure and forecast has to be the model's.
+import calls { Edit, Seen }
+import server/scenarios { TestClient, kill, start }
+import ../share/cuts
+import ../share/supplies { Liters, Needs }
+import ./account { joined }
+import ./camp_routes
+import ./camps
+import ./count { Tally }
+import ./counts
+import ./handing_in
+import ./main { play }
+import ./outlook
+import ./people { invited }
+import ./plain_party { Back, Party, Person, Slip, Step, place }
+import ./reviewing
+import ./sample { camp_named }
+
+data Crew { ana: TestClient, quim: TestClient }
+
+fn Crew.client(self, person: Person) -> read TestClient {
+  if person is :ana { @ana } else { @quim }
+}
+
+fn Crew.tally(self, slip: Slip) -> Tally {
+  sample.tally_of(@ana, "{slip.camp}", "2027-02-0{slip.day}", slip.meals, Liters.units(slip.fuel))
+}
+
+fn Crew.count(self, back: Back) -> counts.Count {
+  log = @ana.send(Server.counts.list()).reversed()
+  log[place(back, log.size)]
+}
+
+fn Crew.route(self, back: Back) -> camp_routes.Route {
+  listed = @quim.send(Server.camp_routes.list())
+  listed.get(place(back, listed.size)) else fail calls.invalid("There are no routes.")
+}
+
+fn Crew.camp(self, number: Int) -> camps.Camp { camp_named(@quim, "{number}") }
+
+fn Crew.send(self, step: Step, new_name: Str) {
+  match step {
+    :hand_in(who, slip) => _ = @client(who).send(Server.handing_in.hand_in(@tally(slip)))
+    :correct(who, back, slip) =>
+      _ = @client(who).send(Server.handing_in.correct(@count(back).number, @tally(slip)))
+    :withdraw(who, back) => @client(who).send(Server.handing_in.withdraw(@count(back).number))
+    :accept(back) => @quim.send(Server.reviewing.accept(@count(back).number))
+    :send_back(back) => {
+      seen = @count(back)
+      @quim.send(Server.reviewing.send_back(seen.number, seen.status is :accepted, "Recount it."))
+    }
+    :add_route(from, to) => sample.add_route(@quim, new_name, :pass, "{from}", "{to}")
+    :reroute(back, from, to) => {
+      seen = @route(back)
+      moved = camp_routes.Details { ..seen.details, from: @camp(from).id, to: @camp(to).id }
+      _ = @quim.send(Server.camp_routes.update(seen.id, Edit.of(seen.details, moved)))
+    }
+    :close_or_reopen(back) => {
+      seen = @route(back)
+      @quim.send(Server.camp_routes.set_open(Seen.of(seen), not seen.is_open))
+    }
+    :remove_route(back) => @quim.send(Server.camp_routes.remove(Seen.of(@route(back))))
+    :make_base(camp) => @quim.send(Server.camps.make_base(Seen.of(@camp(camp))))
+    :pack_up(camp) => @quim.send(Server.camps.pack_up(Seen.of(@camp(camp))))
+    :set_up_again(camp) => @quim.send(Server.camps.set_up_again(Seen.of(@camp(camp))))
+    :set_needs(meals, fuel) => {
+      seen = @quim.send(Server.outlook.overview()).needs
+      _ = @quim.send(Server.outlook.set_needs(Edit.of(seen, Needs {
+        meals,
+        fuel: Liters.units(fuel),
+      })))
+    }
+  }
+}
+
+// A refusal has to be the mutation's own, and not a broken rule or a panic.
+fn Crew.is_granted(self, step: Step, new_name: Str) -> Bool {
+  @send(step, new_name) catch e {
+    expect e.kind is :invalid | :forbidden
+    return false
+  }
+
+  true
+}
+
+fn compare_outlook(member: TestClient, party: Party) {
+  shown = member.send(Server.outlook.overview())
+  plan = shown.expedition else panic("the season begins with a base and needs")
+  expect plan.days_left() == party.days_left()
+  expect plan.without([]).reached.size == party.within_reach().size
+  expect shown.camps.size == party.is_standing.count(it => it)
+
+  listed = cuts.of_each_route(plan)
+  expect listed.size == party.trails.size
+  for cut in listed {
+    at = shown.routes.find_where(it => it.id == cut.way.route_id) else panic("no such route")
+    expect cut.left.days == party.with_trail(at, false).days_left()
+    expect (cut.effect == :closed(party.with_trail(at, true).days_left()))
+      != party.trails[at].is_open
+  }
+}
+
+fn compare_queue(quim: TestClient, party: Party) {
+  queue = quim.send(Server.reviewing.queue())
+  waiting = List.filled_by(party.log.size, at => at).filter(at => party.log[at].status == "waiting")
+  expect queue.map(it => it.count.number - 1) == waiting
+  for i, at in waiting {
+    then = party.with_accepted(at)
+    expect queue[i].days == (party.days_left(), then.days_left())
+    expect queue[i].would_be_used == (then.in_use(party.log[at].slip.camp) == at)
+  }
+}
+
+fn compare_log(ana: TestClient, party: Party) {
+  log = ana.send(Server.counts.list()).reversed()
+  expect log.size == party.log.size
+  for at, entry in party.log {
+    expect log[at].status.name == entry.status and log[at].corrects == entry.corrects
+    expect log[at].author == entry.author.name and log[at].camp == "{entry.slip.camp}"
+    expect log[at].is_in_use == (party.in_use(entry.slip.camp) == at)
+  }
+}
+
+// Camp 3 starts with no route, so that it can be packed up.
+const opening: List<Step> = [
+  :set_needs(1, 1),
+  :add_route(0, 1),
+  :add_route(2, 1),
+]
+
+// Each round hands in a count and tries to accept one, or few seasons would have much in stock.
+data Round { author: Person, slip: Slip, then: Step, accepted: Back }
+
+test "the server agrees with a plain model through a season, and after a restart" (
+  rounds: [Round; 8],
+) with scenarios {
+  set_time_limit(5m)
+  steps = opening + rounds.flat_map(
+    it => [Step.hand_in(it.author, it.slip), it.then, :accept(it.accepted)].list()
+  )
+  play(() => {
+    crew = Crew { ana: joined("ana"), quim: invited("quim", :quartermaster).0 }
+    for camp in 0..4 {
+      _ = crew.quim.send(Server.camps.add(camps.Details { name: "{camp}" }))
+    }
+
+    var party = Party {}
+    for i, step in steps {
+      expect crew.is_granted(step, "Route {i}") == party.try_step(step)
+      if i == steps.size - 1 {
+        kill()
+        start([])
+      }
+
+      compare_outlook(crew.ana, party)
+      compare_queue(crew.quim, party)
+      compare_log(crew.ana, party)
+    }
+  })
+}
