@@ -1,5 +1,5 @@
-// A slow, plain model of the whole app, written from SPEC.md and NOTES.md. It uses none of the app's
-// code. season.tests compares the server with it.
+// A slow, plain model of the whole app, written from SPEC.md and NOTES.md. It uses none of the
+// app's code. season.tests compares the server with it.
 
 // These are all small, so that steps often meet at one camp, date or count.
 pub type CampNumber = Int where 0 <= it < 4
@@ -113,7 +113,9 @@ fn Party.review(edit self, at: Int, from: [Str], to: Str) -> Bool {
 pub fn Party.in_use(self, camp: Int) -> Int? {
   for day in reverse 1..=3 {
     for at, entry in reverse @log {
-      if entry.status == "accepted" and entry.slip.camp == camp and entry.slip.day == day { return at }
+      if entry.status == "accepted" and entry.slip.camp == camp and entry.slip.day == day {
+        return at
+      }
     }
   }
 

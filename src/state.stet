@@ -5,6 +5,7 @@ part count_rules
 part meaning
 
 import calls
+import unicode
 import server/backend { Tx, User }
 import server/members
 import server/saved_state
@@ -103,6 +104,13 @@ pub State is saved_state.Stored {
     )
     proved require kept_plan
 
+    kept_camp_names = tx.keeps_rule("no two camps share a name", are_camp_names_free(before, after))
+    proved require kept_camp_names
+
+    kept_route_names =
+      tx.keeps_rule("no two routes share a name", are_route_names_free(before, after))
+    proved require kept_route_names
+
     kept_honest = tx.keeps_rule(
       "a new count is in its author's name, waits for review, and isn't dated in the future",
       counts.all_changes(before.counts, (_, was, now) => is_honestly_handed_in(was, now, tx)),
@@ -186,6 +194,24 @@ fn routes_join_camps(before: State, after: State) -> Bool {
   are_ends_standing and after.camps.all_changes(before.camps, (id, _, _) => {
     was_packed_up = before.is_standing(id) and not after.is_standing(id)
     not was_packed_up or after.routes.count_by(it => it.camp, id) == 0
+  })
+}
+
+fn are_camp_names_free(before: State, after: State) -> Bool {
+  after.camps.all_changes(before.camps, (id, was, now) => {
+    name = now?.details.name else return true
+    was?.details.name == name or after.camps.all().to_list().all(((other_id, other)) => {
+      other_id == id or unicode.name_key(other.details.name) != unicode.name_key(name)
+    })
+  })
+}
+
+fn are_route_names_free(before: State, after: State) -> Bool {
+  after.routes.all_changes(before.routes, (id, was, now) => {
+    name = now?.details.name else return true
+    was?.details.name == name or after.routes.all().to_list().all(((other_id, other)) => {
+      other_id == id or unicode.name_key(other.details.name) != unicode.name_key(name)
+    })
   })
 }
 

@@ -63,6 +63,13 @@ test "only a quartermaster records the camps, routes and needs" {
   expect is_only_for_quartermaster(db => { db.base_id = "lake" })
 }
 
+test "no two camps share a name, and no two routes do" {
+  expect rule_broken_by("quim", db => db.camps.put(each("lake", "col"), camp_named("ICE")))
+    == "no two camps share a name"
+  second = Route { details: RouteDetails { name: " ford", from: "base", to: "lake" } }
+  expect rule_broken_by("quim", db => db.routes.put("wade", second)) == "no two routes share a name"
+}
+
 fn pack_up(edit db: State, id: Str) {
   expect db.camps.update(id, camp => { camp.is_standing = false })
 }
