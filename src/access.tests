@@ -42,6 +42,24 @@ test "only staff can tell what a member's email address is" with scenarios {
   })
 }
 
+// Nor does the first test keep a `:shared` route from a stranger.
+test "neither a stranger nor someone who has left can tell that anything was recorded"
+    with scenarios {
+  set_time_limit(5m)
+  is_count = each(true, false)
+  two_worlds.run(play, worlds => {
+    (admin, (leaver, leaver_id)) = (signed_in("admin"), invited("bo"))
+    add_some_rows("Toro", leaver, admin)
+    admin.send(Server.people.set_disabled(leaver_id, true))
+    tally = tally_of(admin, "Toro", "2027-02-28", 77, 7)
+    _ = worlds.secretly(owner: admin, outsiders: [leaver, anonymous()], () => if is_count {
+      admin.post_call(Server.handing_in.hand_in(tally))
+    } else {
+      admin.post_call(Server.people.invite("Ann", "ann@example.com", :member))
+    })
+  })
+}
+
 // List what a lower role may use after `except`, so that a route that's added later is refused too.
 const only_for_leaders = """
   /_calls/people/* except /_calls/people/list /_calls/people/invite /_calls/people/withdraw

@@ -10,11 +10,15 @@ import server/compression
 import server/config
 import server/earlier_pages
 import server/http
+import server/members
 import server/saved_state
 import ./people
 import ./promises
 import ./routes
 import ./state { database }
+
+// Only a leader gives out roles. Each of these two claims that.
+claim never uses members.set_role except [people.set_role, people.Invitation.save]
 
 fn main() {
   system.private_file_modes()  // so that this machine's other users can't read what it saves

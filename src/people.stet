@@ -61,6 +61,8 @@ data Invitation { name: UserName, email: Text, role: Role }
 
 Invitation is backend.Change {
   fn save(self, staff: Staff, edit db: State, edit tx: Tx) {
+    claim if succeeds { @role is :member or staff.role >= Role.leader.rank() }
+
     if @role is not :member { roles.check_at_least(staff.role, :leader) }
     member = password_reset.invite(edit tx, @email, members.as_staff(staff), database)
     members.set_role(edit tx, member.id, @role.rank(), members.as_staff(staff), database)
@@ -75,6 +77,8 @@ export mutation withdraw(staff: Staff, edit db: State, edit tx: Tx, id: Text) {
 }
 
 export mutation set_role(staff: Staff, edit _db: State, edit tx: Tx, id: Text, role: Role) {
+  claim if succeeds { staff.role >= Role.leader.rank() }
+
   roles.check_at_least(staff.role, :leader)
   members.set_role(edit tx, id, role.rank(), members.as_staff(staff), database)
 }

@@ -60,3 +60,28 @@ test "a leader can disable another, even the first, but not themselves" with sce
     expect ann.send(Server.people.set_disabled(ann_id, true)) fails e and e.kind is :forbidden
   })
 }
+
+test "a quartermaster can withdraw a member's invitation, but only until it's accepted"
+    with scenarios {
+  play(() => {
+    ((quim, _), (ann, ann_id), since) =
+      (invited("quim", :quartermaster), invited("ann"), checkpoint())
+    quim.send(Server.people.invite("bo", "bo@example.com", :member))
+    code = mailed_code("bo", since)
+    quim.send(Server.people.withdraw(id_of(quim, "bo")))
+    expect anonymous().send(Server.reset.set_password(code, "a-password")) fails _
+
+    expect quim.send(Server.people.withdraw(ann_id)) fails e and e.code == "in_use"
+    expect ann.send(Server.account.me()).name == "ann"
+  })
+}
+
+test "a quartermaster can't demote an invited leader by inviting them again" with scenarios {
+  play(() => {
+    (quim, _) = invited("quim", :quartermaster)
+    signed_in("admin").send(Server.people.invite("lea", "lea@example.com", :leader))
+    expect quim.send(Server.people.invite("lea", "lea@example.com", :member)) fails e
+      and e.kind is :forbidden
+    expect quim.send(Server.people.withdraw(id_of(quim, "lea"))) fails e and e.kind is :forbidden
+  })
+}
