@@ -38,6 +38,23 @@ test "a Close that arrives late doesn't undo a newer Reopen" with scenarios {
   })
 }
 
+test "a closed route stays closed when it's edited, and can't be removed from an older screen"
+    with scenarios {
+  play(() => {
+    quim = map_the_valley()
+    seen = route_named(quim, "Forest trail")
+    sample.close(quim, "Forest trail")
+    _ = quim.send(Server.camp_routes.update(seen.id, Edit.of(seen.details, Details {
+      ..seen.details,
+      note: "Flooded",
+    })))
+
+    expect quim.send(Server.camp_routes.remove(Seen.of(seen))) fails e
+      and e.code == "changed_elsewhere"
+    expect not route_named(quim, "Forest trail").is_open
+  })
+}
+
 test "a member can't change a route, and a stranger can't see one" with scenarios {
   play(() => {
     (_, ana) = (map_the_valley(), joined("ana"))

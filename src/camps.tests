@@ -64,6 +64,21 @@ test "base can't be packed up, or moved to a camp that has been" with scenarios 
   })
 }
 
+test "a camp can't be packed up from an older screen, and stays packed up when it's edited"
+    with scenarios {
+  play(() => {
+    quim = signed_in("admin")
+    for name in ["Base", "Lake"] { _ = quim.send(Server.camps.add(Details { name })) }
+    empty = sample.camp_named(quim, "Lake")
+    quim.send(Server.reviewing.accept(count_at(quim, "Lake", "2027-03-01", 40, 2)))
+    expect quim.send(Server.camps.pack_up(Seen.of(empty))) fails e and e.code == "changed_elsewhere"
+
+    quim.send(Server.camps.pack_up(Seen.of(sample.camp_named(quim, "Lake"))))
+    _ = quim.send(Server.camps.update(empty.id, Edit.of(empty.details, Details { name: "Lago" })))
+    expect not sample.camp_named(quim, "Lago").is_standing
+  })
+}
+
 test "a member can only look at the camps, and a stranger can't do that" with scenarios, test_tabs {
   play(() => {
     (quim, ana) = (signed_in("admin"), joined("ana"))

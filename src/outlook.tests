@@ -43,6 +43,21 @@ test "the headline counts only what can be reached from wherever base is"
   })
 }
 
+test "the headline says when food and fuel run out together" with scenarios, test_tabs {
+  play(() => {
+    quim = stock_the_valley()
+    seen = quim.send(Server.outlook.overview()).needs
+    _ = quim.send(Server.outlook.set_needs(Edit.of(seen, Needs { meals: 258, fuel: 14.5 })))
+    tab = quim.open_tab("/")
+    expect tab.texts(css("h1")) == ["1 full day left"]
+    expect tab.is_visible("Food and fuel run out together. Every camp is within reach.")
+
+    close(quim, "Paso Marconi")
+    tab.reload()
+    expect tab.is_visible("The accepted counts don't make up a day. 3 of 4 camps are within reach.")
+  })
+}
+
 test "a new expedition has no figure until it has a base and daily needs"
     with scenarios, test_tabs {
   play(() => {

@@ -1,7 +1,7 @@
 import tasks
 import test_tabs { css }
 import server/scenarios { TestClient, anonymous, becomes_true }
-import ./account { joined }
+import ./account { joined, signed_in }
 import ./counts
 import ./handing_in
 import ./main { play }
@@ -140,5 +140,24 @@ test "a quartermaster whose Accept is overtaken by a withdrawal is told so"
     tab.click("Accept count {number}")
     ana.send(Server.handing_in.withdraw(number))
     expect becomes_true(10s, () => tab.is_visible("Its author has since withdrawn that count."))
+  })
+}
+
+test "a return that was begun before someone else accepted the count doesn't undo that"
+    with scenarios, test_tabs {
+  play(() => {
+    (quim, ana) = (map_the_valley(), joined("ana"))
+    tally = Tally { ..tally_of(ana, "Toro", "2027-03-01", 9, 1), note: "A fox got in." }
+    number = ana.send(Server.handing_in.hand_in(tally))
+    tab = signed_in("admin").open_tab("/counts/{number}")
+    expect tab.is_visible("A fox got in.")
+    tab.click("Review it")
+    tab.click("Return count {number}")
+    tab.type("What's wrong with it?", "Only 9?")
+    tab.set_network(:late_request(2s))
+    tab.click("Return it")
+    quim.send(Server.reviewing.accept(number))
+    expect becomes_true(10s, () => tab.is_visible("That count has already been accepted."))
+    expect ana.open_tab("/counts/{number}").has_text(css(".verdict"), "Accepted by quim")
   })
 }
