@@ -1,11 +1,12 @@
 import server/access_test { Customer }
-import server/scenarios { TestClient, anonymous }
+import server/scenarios { Reply, TestClient, anonymous, checkpoint }
 import server/two_worlds
-import ./account { joined, signed_in }
+import ./account { joined, mailed_code, signed_in }
 import ./camps
 import ./handing_in
 import ./main { play }
 import ./people { invited }
+import ./reset
 import ./sample { add_route, count_at, tally_of }
 import ./camp_routes
 
@@ -35,11 +36,45 @@ test "only staff can tell what a member's email address is" with scenarios {
       () => admin.post_call(Server.people.invite("Ann", "amy@example.com", :member)),
     )
 
-    // The test can't make up arguments that work for these two.
     add_some_rows("Toro", bo, admin)
-    _ = bo.post_call(Server.camps.pack_up(calls.Seen.of(sample.camp_named(bo, "Toro"))))
-    _ = bo.post_call(Server.camp_routes.add(sample.route_named(bo, "Toro").details))
+    try_to_change_the_map(bo)
   })
+}
+
+// In the test above Ann has no counts, so it would miss an address that's found by way of one.
+// This leaves out signing in, since the outsiders would repeat her own call, password and all.
+test "a count doesn't give away its author's email address" with scenarios {
+  set_time_limit(5m)
+  two_worlds.run(
+    play,
+    worlds => {
+      (admin, bo) = (signed_in("admin"), joined("bo"))
+      add_some_rows("Toro", bo, admin)
+      _ = worlds.secretly_either(
+        owner: admin,
+        outsiders: [bo, anonymous()],
+        () => join_and_count(admin, "ann"),
+        () => join_and_count(admin, "amy"),
+      )
+
+      try_to_change_the_map(bo)
+    },
+    except: ["POST /_calls/account/sign_in"],
+  )
+}
+
+fn join_and_count(admin: TestClient, mailbox: Str) -> Reply {
+  since = checkpoint()
+  admin.send(Server.people.invite("Ann", "{mailbox}@example.com", :member))
+  anonymous().send(Server.reset.set_password(mailed_code(mailbox, since), "a-password"))
+  ann = signed_in(mailbox)
+  ann.post_call(Server.handing_in.hand_in(tally_of(ann, "Toro", "2027-02-28", 7, 1)))
+}
+
+// two_worlds can't make up arguments that work for these two.
+fn try_to_change_the_map(member: TestClient) {
+  _ = member.post_call(Server.camps.pack_up(calls.Seen.of(sample.camp_named(member, "Toro"))))
+  _ = member.post_call(Server.camp_routes.add(sample.route_named(member, "Toro").details))
 }
 
 // Nor does the first test keep a `:shared` route from a stranger.
