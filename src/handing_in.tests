@@ -50,6 +50,30 @@ test "a count is handed in once, even if it's sent again after the server is kil
   })
 }
 
+test "of two corrections and an accept that are sent at once, just one works" with scenarios {
+  play(() => {
+    (quim, ana) = (map_the_valley(), joined("ana"))
+    number = count_at(ana, "Toro", "2027-02-27", 10, 1)
+    correcting = Server.handing_in.correct(number, tally_of(ana, "Toro", "2027-02-27", 12, 1))
+    quims_turn = each(0..3)
+    simulate(only: [], () => {
+      worked = tasks.map_index(3, i => {
+        reply = if i == quims_turn {
+          quim.post_call(Server.reviewing.accept(number))
+        } else {
+          ana.post_call(correcting)
+        }
+
+        reply.status() == 200
+      })
+
+      expect worked.count(it => it) == 1
+      statuses = ana.send(Server.counts.list()).map(it => it.status.name).join(" ")
+      expect statuses == if worked[quims_turn] { "accepted" } else { "waiting corrected" }
+    })
+  })
+}
+
 // ## Through the page
 
 fn fill_in(tab: BrowserTab) {
