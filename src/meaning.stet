@@ -1,4 +1,4 @@
-// The words in which claims describe the saved rows. None of this is built.
+// The words in which claims describe the saved rows, and lemmas about them. None of this is built.
 part of state
 
 // What's true of all the rows at any time. `State.invariants` proves that each change keeps it so.
@@ -119,7 +119,7 @@ pub spec fn State.has_just_accepted(self, before: State, number: Int) -> Bool {
 }
 
 // A camp's accepted counts settle what it holds, since no two of them have the same number.
-pub proof fn holds_the_same(before: State, after: State, camp_id: Str, was: Stock?, now: Stock?) {
+proof fn holds_the_same(before: State, after: State, camp_id: Str, was: Stock?, now: Stock?) {
   require before.is_valid() and before.has_same_accepted(after, camp_id)
   require before.holds(camp_id, was) and after.holds(camp_id, now)
   claim now == was

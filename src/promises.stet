@@ -1,8 +1,8 @@
 // Rules that compare what's shown before a change with what's shown after it. Nothing calls these
-// functions. Each makes the page's own calls, and is proved for any saved rows and any arguments.
+// functions. Each makes the page's own calls, and is proved for any valid rows and any arguments.
 import calls { Seen }
 import server/backend { Tx, User }
-import ../share/expedition
+import ../share/expedition { Expedition }
 import ../share/words { Reason }
 import ./camp_routes { Route }
 import ./count { Tally }
@@ -53,6 +53,9 @@ fn take_step(user: User, edit db: State, edit tx: Tx, step: Step) {
   }
 }
 
+// The page's headline doesn't go by `days_left`, as the forecasts do.
+fn headline(plan: Expedition) -> Int { plan.without([]).supply.days }
+
 // `place` picks any count in the quartermaster's queue.
 pub fn accepting_gives_the_days_forecast(
   user: User,
@@ -82,7 +85,7 @@ pub fn accepting_gives_the_days_forecast(
   }
 
   proof expedition.only_reached_stocks_matter(forecast, after, [])
-  now == before.days_left() and then == forecast.days_left() and then == after.days_left()
+  now == headline(before) and then == headline(forecast) and then == headline(after)
 }
 
 pub fn reopening_gives_the_days_forecast(
@@ -101,7 +104,7 @@ pub fn reopening_gives_the_days_forecast(
   proof state.only_accepted_counts_matter(old db, db, before.stocks, after.stocks)
   prove after.ways == forecast.ways
   proof expedition.only_reached_stocks_matter(forecast, after, [])
-  after.days_left() == forecast.days_left()
+  headline(after) == forecast.days_left()
 }
 
 // So the headline's "3 of 4 camps" counts only camps that are among the 4.

@@ -15,6 +15,7 @@ pub data Pending { count: counts.Count, in_use: Tally?, would_be_used: Bool, day
 
 // In the order that they were handed in.
 export query queue(user: User, db: State) -> List<Pending> {
+  claim if db.is_valid() { succeeds == (user.role >= Role.quartermaster.rank()) }
   claim if succeeds and db.is_valid() {
     every pending in result {
       is_forecast(db, outlook.overview(user, db).expedition, pending)
