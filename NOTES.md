@@ -20,6 +20,7 @@ Counts:
 - Nobody hands in a count in someone else's name, or corrects or withdraws someone else's.
 - A count changes no figure until a quartermaster accepts it.
 - What a count says is never changed or deleted, so the quartermaster accepts just what they read. A correction is a new count.
+- A correction names the count that it corrects, and each corrected count has just one.
 - No count is dated after the day on which it's handed in.
 - A count that's returned says why, and who returned it.
 - Each camp uses its accepted count with the latest counting date. An older count that's handed in late never replaces a newer one.
@@ -30,6 +31,7 @@ Days left:
 - For each route, the outlook shows the days left without it.
 - The party is never promised a day that it lacks the meals or the fuel for.
 - Losing a route never shows more days.
+- The days that are forecast for accepting a count, or reopening a route, are the days shown once that's done, if nothing else has changed.
 
 The map:
 - A route joins two different camps, both of which are standing.
