@@ -161,3 +161,61 @@ test "a return that was begun before someone else accepted the count doesn't und
     expect ana.open_tab("/counts/{number}").has_text(css(".verdict"), "Accepted by quim")
   })
 }
+
+test "a count that the queue said wouldn't be used isn't put to use by a late Accept"
+    with scenarios, test_tabs {
+  play(() => {
+    (quim, ana) = (stock_the_valley(), joined("ana"))
+    number = count_at(ana, "Toro", "2027-02-10", 900, 90)
+    tab = signed_in("admin").open_tab("/review")
+    expect tab.is_visible("Days left would stay at 19.")
+    tab.set_network(:late_request(2s))
+    tab.click("Accept count {number}")
+    quim.send(Server.reviewing.send_back(3, true, "That was Piedra's."))
+    scenarios.wait(10s)
+    expect ana.open_tab("/").texts(css("h1")) == ["17 full days left"]  // Toro holds nothing.
+    expect tab.is_visible("Days left would go from 17 to 94.")
+
+    tab.set_network(:ok)
+    tab.click("Accept count {number}")
+    expect ana.open_tab("/").texts(css("h1")) == ["94 full days left"]
+  })
+}
+
+test "a count isn't accepted over another from the same day without word of the tie"
+    with scenarios, test_tabs {
+  play(() => {
+    (quim, ana) = (stock_the_valley(), joined("ana"))
+    raided = count_at(ana, "Icefield", "2027-02-27", 0, 0)
+    full = count_at(ana, "Icefield", "2027-02-27", 108, 7)
+    tab = signed_in("admin").open_tab("/review")
+    tab.set_network(:late_request(2s))
+    tab.click("Accept count {full}")
+    quim.send(Server.reviewing.accept(raided))
+    scenarios.wait(10s)
+    expect ana.send(Server.counts.one(raided)).is_in_use
+    expect tab.texts(css(".forecast p"))
+      == ["It would replace a count from the same day (0 meals · 0 L), as it was handed in later."]
+  })
+}
+
+test "a count that comes into use while its return is being typed isn't returned unawares"
+    with scenarios, test_tabs {
+  play(() => {
+    quim = stock_the_valley()
+    newer = count_at(quim, "Icefield", "2027-02-27", 100, 7)
+    quim.send(Server.reviewing.accept(newer))
+    tab = signed_in("admin").open_tab("/counts/4")
+    tab.click("Return count 4")
+    tab.type("What's wrong with it?", "Out of date")
+    quim.send(Server.reviewing.send_back(newer, true, "That was Piedra's."))
+    scenarios.wait(5s)
+    tab.click("Return it")
+    expect quim.send(Server.counts.one(4)).is_in_use
+    expect tab.has_text(css("dialog"), "Icefield will go back to the latest of its other")
+
+    scenarios.wait(1s)
+    tab.click("Return it")
+    expect quim.send(Server.counts.one(4)).review?.reason == "Out of date"
+  })
+}
