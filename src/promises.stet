@@ -6,6 +6,7 @@ import ../share/expedition { Expedition }
 import ../share/words { Reason }
 import ./camp_routes { Route }
 import ./count { Tally }
+import ./counts
 import ./handing_in
 import ./outlook
 import ./reviewing
@@ -86,6 +87,48 @@ pub fn accepting_gives_the_days_forecast(
 
   proof expedition.only_reached_stocks_matter(forecast, after, [])
   now == headline(before) and then == headline(forecast) and then == headline(after)
+}
+
+// `drawn` has the rows as they were when the screen was drawn, whatever has happened since.
+pub fn a_late_accept_does_what_was_shown(
+  user: User,
+  drawn: State,
+  edit db: State,
+  edit tx: Tx,
+  place: Int,
+) -> Bool {
+  proved require db.is_valid()
+  claim if succeeds { result }
+
+  shown = reviewing.queue(user, drawn).get(place) else return true
+  number = shown.count.number
+  camp_id = db.count_numbered(user, number).tally.camp_id
+  before = db.count_in_use(user, camp_id)
+  reviewing.accept(user, edit db, edit tx, number)
+  after = db.count_in_use(user, camp_id)
+  before?.tally == shown.in_use
+    and after?.number == if shown.would_be_used { some(number) } else { before?.number }
+}
+
+// The dialog only warns of a count that's shown as in use. Returning any other leaves its camp on
+// the same count.
+pub fn a_late_return_does_what_was_shown(
+  user: User,
+  drawn: State,
+  edit db: State,
+  edit tx: Tx,
+  number: Int,
+  reason: Reason,
+) -> Bool {
+  proved require drawn.is_valid() and db.is_valid()
+  claim if succeeds { result }
+
+  shown = counts.one(user, drawn, number)
+  camp_id = db.count_numbered(user, number).tally.camp_id
+  before = db.count_in_use(user, camp_id)
+  reviewing.send_back(user, edit db, edit tx, number, shown.status is :accepted, reason)
+  after = db.count_in_use(user, camp_id)
+  shown.is_in_use or after?.number == before?.number
 }
 
 pub fn reopening_gives_the_days_forecast(
