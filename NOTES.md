@@ -22,6 +22,7 @@ Counts:
 - What a count says is never changed or deleted, so the quartermaster accepts just what they read. A correction is a new count.
 - A correction names the count that it corrects, and each corrected count has just one.
 - No count is dated after the day on which it's handed in.
+- An Accept or a Return does at that camp what the quartermaster's screen said. If someone else's review has changed that, it's stopped, and they can press again.
 - A count that's returned says why, and who returned it.
 - Each camp uses its accepted count with the latest counting date. An older count that's handed in late never replaces a newer one.
 

@@ -3,7 +3,6 @@ import server/scenarios { anonymous }
 import ../share/sketch { Spot }
 import ./account { joined, signed_in }
 import ./main { play }
-import ./reviewing
 import ./sample { count_at, stock_the_valley }
 
 test "the first camp becomes base, and no two share a name" with scenarios, test_tabs {
@@ -70,7 +69,7 @@ test "a camp can't be packed up from an older screen, and stays packed up when i
     quim = signed_in("admin")
     for name in ["Base", "Lake"] { _ = quim.send(Server.camps.add(Details { name })) }
     empty = sample.camp_named(quim, "Lake")
-    quim.send(Server.reviewing.accept(count_at(quim, "Lake", "2027-03-01", 40, 2)))
+    sample.accept(quim, count_at(quim, "Lake", "2027-03-01", 40, 2))
     expect quim.send(Server.camps.pack_up(Seen.of(empty))) fails e and e.code == "changed_elsewhere"
 
     quim.send(Server.camps.pack_up(Seen.of(sample.camp_named(quim, "Lake"))))
@@ -106,7 +105,7 @@ test "a member can only look at the camps, and a stranger can't do that" with sc
 test "each camp shows its latest accepted count, and lists the others" with scenarios, test_tabs {
   play(() => {
     (quim, ana) = (stock_the_valley(), joined("ana"))
-    quim.send(Server.reviewing.accept(count_at(ana, "Toro", "2027-02-10", 90, 9)))
+    sample.accept(quim, count_at(ana, "Toro", "2027-02-10", 90, 9))
     _ = count_at(ana, "Toro", "2027-03-01", 2, 0.2)
     _ = quim.send(Server.camps.add(Details { name: "Lago" }))
 

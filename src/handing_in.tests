@@ -4,7 +4,6 @@ import server/scenarios { anonymous, kill, start, wait }
 import ./account { joined }
 import ./counts
 import ./main { play }
-import ./reviewing
 import ./sample { count_at, map_the_valley, tally_of }
 
 test "a count can't be dated tomorrow until that has begun in Patagonia" with scenarios {
@@ -55,14 +54,11 @@ test "of two corrections and an accept that are sent at once, just one works" wi
     (quim, ana) = (map_the_valley(), joined("ana"))
     number = count_at(ana, "Toro", "2027-02-27", 10, 1)
     correcting = Server.handing_in.correct(number, tally_of(ana, "Toro", "2027-02-27", 12, 1))
+    accepting = sample.accepting(quim, number)
     quims_turn = each(0..3)
     simulate(only: [], () => {
       worked = tasks.map_index(3, i => {
-        reply = if i == quims_turn {
-          quim.post_call(Server.reviewing.accept(number))
-        } else {
-          ana.post_call(correcting)
-        }
+        reply = if i == quims_turn { quim.post_call(accepting) } else { ana.post_call(correcting) }
 
         reply.status() == 200
       })
@@ -122,9 +118,7 @@ test "a member reads why their count was returned, corrects it, and withdraws th
     with scenarios, test_tabs {
   play(() => {
     (quim, ana) = (map_the_valley(), joined("ana"))
-    quim.send(
-      Server.reviewing.send_back(count_at(ana, "Toro", "2027-02-27", 480, 2.5), false, "480?")
-    )
+    sample.send_back(quim, count_at(ana, "Toro", "2027-02-27", 480, 2.5), "480?")
     expect not joined("bo").open_tab("/counts/1").is_visible("Correct")
 
     tab = ana.open_tab("/counts/1")

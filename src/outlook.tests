@@ -4,7 +4,6 @@ import server/scenarios { anonymous, becomes_true, kill, start }
 import ./account { joined, signed_in }
 import ./handing_in
 import ./main { play }
-import ./reviewing
 import ./sample { camp_named, close, count_at, stock_the_valley }
 
 test "the headline is the smaller of food and fuel, and follows accepted counts"
@@ -21,7 +20,7 @@ test "the headline is the smaller of food and fuel, and follows accepted counts"
       == ["Food 258 meals, at 12 a day 21 days", "Fuel 14.5 L, at 0.75 L a day 19 days"]
     expect tab.attribute(css(".gauge .short > div"), "style") == "width: 90%;"
 
-    quim.send(Server.reviewing.accept(raided))
+    sample.accept(quim, raided)
     expect becomes_true(15s, () => tab.texts(css("h1")) == ["14 full days left"])
     expect tab.is_visible("Food runs out first. Every camp is within reach.")
   })
@@ -153,7 +152,7 @@ test "the outlook names its weak spots, and tells a member of their returned cou
     _ = quim.send(Server.camps.add(camps.Details { name: "Lago" }))
     _ = count_at(ana, "Lago", "2027-02-27", 5, 1)
     returned = count_at(ana, "Toro", "2027-03-01", 900, 1)
-    quim.send(Server.reviewing.send_back(returned, false, "900?"))
+    sample.send_back(quim, returned, "900?")
     expect quim.open_tab("/").count(css(".returned")) == 0
 
     tab = ana.open_tab("/")

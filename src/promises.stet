@@ -17,7 +17,7 @@ pub type Step =
   | hand_in(Tally)
   | correct(Int, Tally)
   | withdraw(Int)
-  | return_unaccepted(Int, Reason)
+  | return_unaccepted(Seen<counts.Count>, Reason)
 
 pub fn no_figure_changes_until_accepted(
   user: User,
@@ -49,8 +49,9 @@ fn take_step(user: User, edit db: State, edit tx: Tx, step: Step) {
     :hand_in(tally) => _ = handing_in.hand_in(user, edit db, edit tx, tally)
     :correct(number, tally) => _ = handing_in.correct(user, edit db, edit tx, number, tally)
     :withdraw(number) => handing_in.withdraw(edit db, edit tx, number)
-    :return_unaccepted(number, reason) =>
-      reviewing.send_back(user, edit db, edit tx, number, false, reason)
+    :return_unaccepted(seen, reason) => if seen.value.status is not :accepted {
+      reviewing.send_back(user, edit db, edit tx, seen, reason)
+    }
   }
 }
 
@@ -69,13 +70,18 @@ pub fn accepting_gives_the_days_forecast(
 
   before = outlook.overview(user, db).expedition else return true
   pending = reviewing.queue(user, db).get(place) else return true
-  prove reviewing.is_forecast(db, before, pending)
+  prove reviewing.is_forecast(user, db, before, pending)
   (now, then) = pending.days else return false
-  reviewing.accept(user, edit db, edit tx, pending.count.number)
+  reviewing.accept(user, edit db, edit tx, pending.count.number, Seen.of(pending.effect))
   after = outlook.overview(user, db).expedition else return false
 
   Tally { camp_id, stock, .. } = pending.count.tally
-  forecast = if pending.would_be_used { before.with_recounted(camp_id, stock) } else { copy before }
+  forecast = if pending.effect.would_be_used {
+    before.with_recounted(camp_id, stock)
+  } else {
+    copy before
+  }
+
   prove every id: Text {
     if forecast.is_on_map(id) { forecast.stocks.get(id) == after.stocks.get(id) }
   } by {
@@ -104,10 +110,10 @@ pub fn a_late_accept_does_what_was_shown(
   number = shown.count.number
   camp_id = db.count_numbered(user, number).tally.camp_id
   before = db.count_in_use(user, camp_id)
-  reviewing.accept(user, edit db, edit tx, number)
+  reviewing.accept(user, edit db, edit tx, number, Seen.of(shown.effect))
   after = db.count_in_use(user, camp_id)
-  before?.tally == shown.in_use
-    and after?.number == if shown.would_be_used { some(number) } else { before?.number }
+  before?.tally == shown.effect.in_use
+    and after?.number == if shown.effect.would_be_used { some(number) } else { before?.number }
 }
 
 // The dialog only warns of a count that's shown as in use. Returning any other leaves its camp on
@@ -126,7 +132,7 @@ pub fn a_late_return_does_what_was_shown(
   shown = counts.one(user, drawn, number)
   camp_id = db.count_numbered(user, number).tally.camp_id
   before = db.count_in_use(user, camp_id)
-  reviewing.send_back(user, edit db, edit tx, number, shown.status is :accepted, reason)
+  reviewing.send_back(user, edit db, edit tx, Seen.of(shown), reason)
   after = db.count_in_use(user, camp_id)
   shown.is_in_use or after?.number == before?.number
 }

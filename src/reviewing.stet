@@ -1,6 +1,6 @@
-// The quartermaster's decisions on counts. What a count says never changes, so its status is all
-// that can be out of date on their screen.
-import calls
+// The quartermaster's decisions on counts. Each comes with what their screen showed, since what it
+// does depends on the camp's other counts, which someone else may be reviewing.
+import calls { Seen }
 import server/backend { Tx, User }
 import ../share/expedition { Expedition }
 import ../share/words { Reason }
@@ -10,15 +10,19 @@ import ./outlook
 import ./roles { Role }
 import ./state { State, quartermaster_to }
 
-// A waiting count, and what accepting it would do. `days` has the days left before and after.
-pub data Pending { count: counts.Count, in_use: Tally?, would_be_used: Bool, days: (Int, Int)? }
+// What accepting a count would do at its camp.
+pub data Effect { in_use: Tally?, would_be_used: Bool }
+
+// A waiting count. `days` has the days left before and after it's accepted. They're no part of the
+// Effect, so that accepting one camp's count doesn't hold up another's.
+pub data Pending { count: counts.Count, effect: Effect, days: (Int, Int)? }
 
 // In the order that they were handed in.
 export query queue(user: User, db: State) -> List<Pending> {
   claim if db.is_valid() { succeeds == (user.role >= Role.quartermaster.rank()) }
   claim if succeeds and db.is_valid() {
     every pending in result {
-      is_forecast(db, outlook.overview(user, db).expedition, pending)
+      is_forecast(user, db, outlook.overview(user, db).expedition, pending)
     }
   }
 
@@ -37,18 +41,34 @@ export query queue(user: User, db: State) -> List<Pending> {
 
 fn forecast(user: User, db: State, waiting: count.Count, expedition: Expedition?) -> Pending {
   proved require db.has_saved(waiting) and waiting.status is :waiting
-  claim if succeeds and db.is_valid() { is_forecast(db, expedition, result) }
+  claim if succeeds and db.is_valid() { is_forecast(user, db, expedition, result) }
 
   Tally { camp_id, stock, .. } = waiting.tally
-  would_be_used = is_used_if_accepted(user, db, waiting)
+  effect = effect_of(user, db, waiting)
   Pending {
     count: counts.one(user, db, waiting.number),
-    in_use: db.count_in_use(user, camp_id)?.tally,
-    would_be_used,
     days: expedition.map(it => {
       now = it.days_left()
-      (now, if would_be_used { it.with_recounted(camp_id, stock).days_left() } else { now })
+      (now, if effect.would_be_used { it.with_recounted(camp_id, stock).days_left() } else { now })
     }),
+    effect,
+  }
+}
+
+fn effect_of(user: User, db: State, waiting: count.Count) -> Effect {
+  proved require db.has_saved(waiting) and waiting.status is :waiting
+  claim if db.is_valid() { result == true_effect(user, db, waiting) }
+
+  Effect {
+    in_use: db.count_in_use(user, waiting.tally.camp_id)?.tally,
+    would_be_used: is_used_if_accepted(user, db, waiting),
+  }
+}
+
+spec fn true_effect(user: User, db: State, waiting: count.Count) -> Effect {
+  Effect {
+    in_use: db.count_in_use(user, waiting.tally.camp_id)?.tally,
+    would_be_used: db.has_none_newer(waiting),
   }
 }
 
@@ -70,73 +90,92 @@ fn is_used_if_accepted(user: User, db: State, waiting: count.Count) -> Bool {
 }
 
 // promises.stet proves that such a forecast comes true.
-pub spec fn is_forecast(db: State, expedition: Expedition?, pending: Pending) -> Bool {
+pub spec fn is_forecast(user: User, db: State, expedition: Expedition?, pending: Pending) -> Bool {
   waiting = db.saved_count(pending.count.number) else return false
   Tally { camp_id, stock, .. } = waiting.tally
   are_days_right = if expedition is some(plan) {
     pending.days is some((now, then))
       and now == plan.days_left()
       and then
-        == if pending.would_be_used { plan.with_recounted(camp_id, stock).days_left() } else { now }
+        == if pending.effect.would_be_used {
+          plan.with_recounted(camp_id, stock).days_left()
+        } else {
+          now
+        }
   } else {
     pending.days is none
   }
 
   waiting.status is :waiting
     and pending.count.tally == waiting.tally
-    and db.holds(camp_id, pending.in_use?.stock)
-    and pending.would_be_used == db.has_none_newer(waiting)
+    and db.holds(camp_id, pending.effect.in_use?.stock)
+    and pending.effect == true_effect(user, db, waiting)
     and are_days_right
 }
 
-export mutation accept(user: User, edit db: State, edit tx: Tx, number: Int) {
-  claim succeeds == may_review(old db, tx.role, number, :waiting)
+export mutation accept(user: User, edit db: State, edit tx: Tx, number: Int, seen: Seen<Effect>) {
+  claim if (old db).is_valid() {
+    succeeds == may_accept(user, old db, tx.role, number, seen.value)
+  }
+
   claim if succeeds {
     (old db).has_same_plan(db) and db.has_just_accepted(old db, number)
   }
 
   quartermaster = quartermaster_to("accept a count", tx)
-  check_status(user, db, number, :waiting)
+  saved = db.count_numbered(user, number)
+  if saved.status is not :waiting { fail calls.invalid(news_of(saved.status)) }
+  seen.check_unchanged(
+    effect_of(user, db, saved),
+    message: "That camp now uses another count. See what accepting this one would do, and try again.",
+  )
   db.review_count(quartermaster, number, :accepted, Review {
     reviewer_id: quartermaster.id,
     at: tx.now,
   })
 }
 
-// A count that was accepted by mistake can be returned too, but only by someone who knows that it
-// was accepted.
+spec fn may_accept(user: User, db: State, rank: Int, number: Int, seen: Effect) -> Bool {
+  saved = db.saved_count(number) else return false
+  rank >= Role.quartermaster.rank()
+    and saved.status is :waiting
+    and seen == true_effect(user, db, saved)
+}
+
+// A count that was accepted by mistake can be returned too.
 export mutation send_back(
   user: User,
   edit db: State,
   edit tx: Tx,
-  number: Int,
-  was_accepted: Bool,
+  seen: Seen<counts.Count>,
   reason: Reason,
 ) {
-  claim succeeds
-    == may_review(old db, tx.role, number, if was_accepted { :accepted } else { :waiting })
+  claim if (old db).is_valid() { succeeds == may_return(user, old db, tx.role, seen.value) }
   claim if succeeds {
-    db.saved_count(number) is some(saved)
+    db.saved_count(seen.value.number) is some(saved)
       and saved.status is :returned
       and saved.review?.reason == reason
   }
 
   quartermaster = quartermaster_to("return a count", tx)
-  check_status(user, db, number, if was_accepted { :accepted } else { :waiting })
-  db.review_count(quartermaster, number, :returned, Review {
+  shown = counts.one(user, db, seen.value.number)
+  if shown.status != seen.value.status or shown.status is not :waiting | :accepted {
+    fail calls.invalid(news_of(shown.status))
+  }
+
+  seen.check_unchanged(shown)
+  db.review_count(quartermaster, seen.value.number, :returned, Review {
     reviewer_id: quartermaster.id,
     at: tx.now,
     reason,
   })
 }
 
-spec fn may_review(db: State, rank: Int, number: Int, seen: Status) -> Bool {
-  rank >= Role.quartermaster.rank() and db.saved_count(number)?.status == seen
-}
-
-fn check_status(user: User, db: State, number: Int, expected: Status) {
-  status = db.count_numbered(user, number).status
-  if status != expected { fail calls.invalid(news_of(status)) }
+spec fn may_return(user: User, db: State, rank: Int, seen: counts.Count) -> Bool {
+  rank >= Role.quartermaster.rank()
+    and db.saved_count(seen.number)?.status is some(:waiting | :accepted)
+    and counts.one(user, db, seen.number) returns now
+    and seen == now
 }
 
 table news_of(status: Status) -> Str {

@@ -18,10 +18,10 @@ test "an older count never replaces a newer one, unless that's returned" with sc
     older = count_at(ana, "Toro", "2027-02-20", 80, 8)
     elsewhere = count_at(ana, "Piedra", "2027-02-01", 5, 5)
     expect numbers_in_use(ana).is_empty()
-    for number in [newer, older, elsewhere] { quim.send(Server.reviewing.accept(number)) }
+    for number in [newer, older, elsewhere] { sample.accept(quim, number) }
     expect numbers_in_use(ana) == [elsewhere, newer]
 
-    quim.send(Server.reviewing.send_back(newer, true, "That was Piedra's."))
+    sample.send_back(quim, newer, "That was Piedra's.")
     expect numbers_in_use(ana) == [elsewhere, older]
   })
 }
@@ -30,14 +30,14 @@ test "a decision from a screen that's out of date is refused, and says why" with
   play(() => {
     (quim, ana) = (map_the_valley(), joined("ana"))
     first = count_at(ana, "Toro", "2027-02-27", 80, 1)
+    late_accept = sample.accepting(quim, first)
     second =
       ana.send(Server.handing_in.correct(first, tally_of(ana, "Toro", "2027-02-27", 8000, 1)))
-    expect quim.send(Server.reviewing.accept(first)) fails e
-      and e.message.contains("since corrected")
+    expect quim.send(late_accept) fails e and e.message.contains("since corrected")
 
-    quim.send(Server.reviewing.accept(second))
-    expect quim.send(Server.reviewing.send_back(second, false, "Too many")) fails e
-      and e.message == "That count has already been accepted."
+    late_return = sample.returning(quim, second, "Too many")
+    sample.accept(quim, second)
+    expect quim.send(late_return) fails e and e.message == "That count has already been accepted."
     expect ana.send(Server.handing_in.withdraw(second)) fails e
       and e.message.starts_with("That count has been accepted.")
   })
@@ -45,9 +45,9 @@ test "a decision from a screen that's out of date is refused, and says why" with
 
 test "a member can't accept or return a count, and a stranger can't see one" with scenarios {
   play(() => {
-    (_, ana) = (map_the_valley(), joined("ana"))
+    (quim, ana) = (map_the_valley(), joined("ana"))
     number = count_at(ana, "Toro", "2027-02-27", 10, 1)
-    for call in [Server.reviewing.accept(number), Server.reviewing.send_back(number, false, "No")] {
+    for call in [sample.accepting(quim, number), sample.returning(quim, number, "No")] {
       expect ana.send(call) fails e and e.message.starts_with("Only the quartermaster can")
     }
 
@@ -59,7 +59,7 @@ test "if a count is accepted and withdrawn at once, just one of them works" with
   play(() => {
     (quim, ana) = (map_the_valley(), joined("ana"))
     number = count_at(ana, "Toro", "2027-02-27", 10, 1)
-    race = [(quim, Server.reviewing.accept(number)), (ana, Server.handing_in.withdraw(number))]
+    race = [(quim, sample.accepting(quim, number)), (ana, Server.handing_in.withdraw(number))]
     simulate(only: [], () => {
       worked = tasks.map_index(2, i => race[i].0.post_call(race[i].1).status() == 200)
       expect worked[0] != worked[1]
@@ -156,7 +156,7 @@ test "a return that was begun before someone else accepted the count doesn't und
     tab.type("What's wrong with it?", "Only 9?")
     tab.set_network(:late_request(2s))
     tab.click("Return it")
-    quim.send(Server.reviewing.accept(number))
+    sample.accept(quim, number)
     expect becomes_true(10s, () => tab.is_visible("That count has already been accepted."))
     expect ana.open_tab("/counts/{number}").has_text(css(".verdict"), "Accepted by quim")
   })
@@ -171,7 +171,7 @@ test "a count that the queue said wouldn't be used isn't put to use by a late Ac
     expect tab.is_visible("Days left would stay at 19.")
     tab.set_network(:late_request(2s))
     tab.click("Accept count {number}")
-    quim.send(Server.reviewing.send_back(3, true, "That was Piedra's."))
+    sample.send_back(quim, 3, "That was Piedra's.")
     scenarios.wait(10s)
     expect ana.open_tab("/").texts(css("h1")) == ["17 full days left"]  // Toro holds nothing.
     expect tab.is_visible("Days left would go from 17 to 94.")
@@ -191,11 +191,27 @@ test "a count isn't accepted over another from the same day without word of the 
     tab = signed_in("admin").open_tab("/review")
     tab.set_network(:late_request(2s))
     tab.click("Accept count {full}")
-    quim.send(Server.reviewing.accept(raided))
+    sample.accept(quim, raided)
     scenarios.wait(10s)
     expect ana.send(Server.counts.one(raided)).is_in_use
     expect tab.texts(css(".forecast p"))
       == ["It would replace a count from the same day (0 meals · 0 L), as it was handed in later."]
+  })
+}
+
+test "Accept is stopped once if someone else has changed what its card says"
+    with scenarios, test_tabs {
+  play(() => {
+    quim = stock_the_valley()
+    number = count_at(quim, "Toro", "2027-02-10", 900, 90)
+    tab = signed_in("admin").open_tab("/review")
+    sample.send_back(quim, 3, "That was Piedra's.")
+    scenarios.wait(5s)
+    for status in [Status.waiting, Status.accepted] {
+      tab.click("Accept count {number}")
+      expect quim.send(Server.counts.one(number)).status == status
+      scenarios.wait(1s)
+    }
   })
 }
 
@@ -204,11 +220,11 @@ test "a count that comes into use while its return is being typed isn't returned
   play(() => {
     quim = stock_the_valley()
     newer = count_at(quim, "Icefield", "2027-02-27", 100, 7)
-    quim.send(Server.reviewing.accept(newer))
+    sample.accept(quim, newer)
     tab = signed_in("admin").open_tab("/counts/4")
     tab.click("Return count 4")
     tab.type("What's wrong with it?", "Out of date")
-    quim.send(Server.reviewing.send_back(newer, true, "That was Piedra's."))
+    sample.send_back(quim, newer, "That was Piedra's.")
     scenarios.wait(5s)
     tab.click("Return it")
     expect quim.send(Server.counts.one(4)).is_in_use

@@ -3,19 +3,21 @@
 //     Río Blanco ── Eléctrico ford ── Piedra ── Paso Marconi ── Icefield
 //         │                             │
 //     Forest trail ──── Toro ──── Paso del Viento
-import calls { Edit, Seen }
+import calls { Edit, ExportCall, Seen }
 import time
 import server/scenarios { TestClient }
 import ../share/sketch { Spot }
 import ../share/supplies { Fuel, Meals, Needs, Stock }
 import ../share/terrain { Terrain }
+import ../share/words { Reason }
 import ./camp_routes { Route }
 import ./camps { Camp }
 import ./count { Tally }
+import ./counts
 import ./handing_in
 import ./outlook
 import ./people { invited }
-import ./reviewing
+import ./reviewing { Effect }
 
 // Records the camps and the routes, and returns Quim, the quartermaster.
 pub fn map_the_valley() -> TestClient {
@@ -44,7 +46,7 @@ pub fn stock_the_valley() -> TestClient {
     count_at(quim, "Toro", "2027-02-28", 30, 1.25),
     count_at(quim, "Icefield", "2027-02-21", 108, 7.75),
   ] {
-    quim.send(Server.reviewing.accept(number))
+    accept(quim, number)
   }
 
   quim
@@ -77,4 +79,22 @@ pub fn tally_of(member: TestClient, camp: Str, date: Str, meals: Meals, fuel: Fu
 
 pub fn count_at(member: TestClient, camp: Str, date: Str, meals: Meals, fuel: Fuel) -> Int {
   member.send(Server.handing_in.hand_in(tally_of(member, camp, date, meals, fuel)))
+}
+
+// The call that Accept would make on Quim's screen as it is now. If the count isn't in the queue,
+// the effect is made up.
+pub fn accepting(quim: TestClient, number: Int) -> ExportCall<()> {
+  pending = quim.send(Server.reviewing.queue()).first_where(it => it.count.number == number)
+  effect = pending?.effect else Effect { in_use: none, would_be_used: true }
+  Server.reviewing.accept(number, Seen.of(effect))
+}
+
+pub fn accept(quim: TestClient, number: Int) { quim.send(accepting(quim, number)) }
+
+pub fn returning(quim: TestClient, number: Int, reason: Reason) -> ExportCall<()> {
+  Server.reviewing.send_back(Seen.of(quim.send(Server.counts.one(number))), reason)
+}
+
+pub fn send_back(quim: TestClient, number: Int, reason: Reason) {
+  quim.send(returning(quim, number, reason))
 }

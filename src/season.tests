@@ -45,11 +45,8 @@ fn Crew.send(self, step: Step, new_name: Str) {
     :correct(who, back, slip) =>
       _ = @client(who).send(Server.handing_in.correct(@count(back).number, @tally(slip)))
     :withdraw(who, back) => @client(who).send(Server.handing_in.withdraw(@count(back).number))
-    :accept(back) => @quim.send(Server.reviewing.accept(@count(back).number))
-    :send_back(back) => {
-      seen = @count(back)
-      @quim.send(Server.reviewing.send_back(seen.number, seen.status is :accepted, "Recount it."))
-    }
+    :accept(back) => sample.accept(@quim, @count(back).number)
+    :send_back(back) => sample.send_back(@quim, @count(back).number, "Recount it.")
     :add_route(from, to) => sample.add_route(@quim, new_name, :pass, "{from}", "{to}")
     :reroute(back, from, to) => {
       seen = @route(back)
@@ -108,7 +105,7 @@ fn compare_queue(quim: TestClient, party: Party) {
   for i, at in waiting {
     then = party.with_accepted(at)
     expect queue[i].days == (party.days_left(), then.days_left())
-    expect queue[i].would_be_used == (then.in_use(party.log[at].slip.camp) == at)
+    expect queue[i].effect.would_be_used == (then.in_use(party.log[at].slip.camp) == at)
   }
 }
 

@@ -1,4 +1,5 @@
 // The button with which a quartermaster returns a count, and the dialog that asks why.
+import calls { Seen }
 import icons { Icon }
 import widgets/dialog
 import ../../src/counts { Count }
@@ -6,22 +7,22 @@ import ../../src/reviewing
 import ./form_parts { FormButtons }
 
 pub view ReturnButton(count: Count) {
-  // The count as it was when the dialog opened, since it may be accepted while they're typing.
-  var returning: Count? = none
+  live decision = calls.deciding_on(count)
+  var is_returning = false
 
-  <button aria-label="Return count {count.number}" on.click={@returning = count}>
+  <button aria-label="Return count {count.number}" on.click={@is_returning = true}>
     <Icon name={icons.undo_2}/>"Return"
   </button>
-  if @returning is some(seen) {
-    <ReturnDialog count={seen} on.close={@returning = none}/>
+  if @is_returning {
+    <ReturnDialog count={count} seen={@decision.seen} on.close={@is_returning = false}/>
   }
 }
 
-view ReturnDialog(count: Count, on.close) {
+view ReturnDialog(count: Count, seen: Seen<Count>, on.close) {
   <dialog.Dialog aria-label="Return this count" on.close={on.close()}>
     <form
       on.submit={
-        await Server.reviewing.send_back(count.number, count.status is :accepted, form)
+        await Server.reviewing.send_back(seen, form)
         on.close()
       }
     >

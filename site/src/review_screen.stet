@@ -1,7 +1,8 @@
 // The counts that are waiting for the quartermaster, each with what accepting it would do.
+import calls { Seen }
 import icons { Icon }
 import widgets/toasts
-import ../../src/reviewing { Pending }
+import ../../src/reviewing { Effect, Pending }
 import ./count_card { CountCard }
 import ./layout { Shell }
 import ./return_button { ReturnButton }
@@ -23,9 +24,10 @@ view ReviewScreen() at "/review" in Shell {
 
 view PendingCard(pending: Pending) {
   live number = pending.count.number
+  live decision = calls.deciding_on(pending.effect)
 
   <CountCard count={pending.count}>
-    <div class="forecast" class.amber={not pending.would_be_used}>
+    <div class="forecast" class.amber={not pending.effect.would_be_used}>
       <p>{effect(pending)}</p>
       if pending.days is some((now, then)) {
         <strong>
@@ -38,7 +40,11 @@ view PendingCard(pending: Pending) {
       }
     </div>
     <div class="row tight">
-      <button class="primary" aria-label="Accept count {@number}" on.click={await accept(@number)}>
+      <button
+        class="primary"
+        aria-label="Accept count {@number}"
+        on.click={await accept(@number, @decision.seen)}
+      >
         <Icon name={icons.check}/>"Accept"
       </button>
       <ReturnButton count={pending.count}/>
@@ -46,16 +52,16 @@ view PendingCard(pending: Pending) {
   </CountCard>
 }
 
-fn accept(number: Int) {
-  await Server.reviewing.accept(number)
+fn accept(number: Int, seen: Seen<Effect>) {
+  await Server.reviewing.accept(number, seen)
   toasts.show("Count {number} is accepted.", kind: :success)
 }
 
 fn effect(pending: Pending) -> Text {
-  current = pending.in_use else return "It would be this camp's first accepted count."
+  current = pending.effect.in_use else return "It would be this camp's first accepted count."
   is_tie = current.counted_on == pending.count.tally.counted_on
   (day, stock) = (wording.day(current.counted_on), wording.stock(current.stock))
-  match (pending.would_be_used, is_tie) {
+  match (pending.effect.would_be_used, is_tie) {
     (true, false) => "It would replace the count of {day} ({stock})."
     (true, true) =>
       "It would replace a count from the same day ({stock}), as it was handed in later."
