@@ -44,7 +44,7 @@ The map:
 - The first camp becomes base, and a quartermaster can move base to another.
 - A route that's marked closed is left out of every figure, so each other route's figure is for losing it as well.
 - A camp is packed up, and never deleted. That takes it off the map and keeps its counts, and no more can be handed in until it's set up again. Its routes have to be removed first, and if it's set up again it starts from its last accepted count.
-- No two camps share a name, and no two routes do, whatever their capitals. Two routes may join the same camps.
+- No two camps share a name, and no two routes do, whatever their capitals, spacing or invisible characters. Two routes may join the same camps.
 - Its author can correct or withdraw a count that's waiting or was returned.
 - A count's date starts blank in the form, so that nobody dates an old count today by an oversight.
 - A camp's place on the sketch map changes no figure, and trying a cut there saves nothing.

@@ -1,7 +1,7 @@
 // The river crossings, passes and trails that join the camps. routes.stet has the HTTP routes.
 import calls { Edit, Seen }
-import unicode
 import server/backend { Tx, User }
+import ./names
 import ./state { State, quartermaster_to }
 
 pub type Details = state.RouteDetails
@@ -74,9 +74,6 @@ fn check_details(user: User, db: State, id: Str, details: Details) {
     fail calls.invalid("Choose two different camps.", field: "to")
   }
 
-  for (other_id, other) in db.all_routes(user) {
-    if other_id != id and unicode.name_key(other.details.name) == unicode.name_key(details.name) {
-      fail calls.invalid("There's already a route with that name.", field: "name")
-    }
-  }
+  others = db.all_routes(user).filter(((other_id, _)) => other_id != id)
+  names.check_is_free(details.name, others.map(((_, other)) => other.details.name), "route")
 }

@@ -1,8 +1,8 @@
 // The camps at which supplies are cached.
 import calls { Edit, Seen }
-import unicode
 import server/backend { Tx, User }
 import ./count { Tally }
+import ./names
 import ./state { State, quartermaster_to }
 
 pub type Details = state.CampDetails
@@ -107,9 +107,6 @@ fn unchanged(user: User, db: State, seen: Seen<Camp>) -> state.Camp {
 }
 
 fn check_name_is_free(user: User, db: State, id: Str, name: Str) {
-  for (other_id, other) in db.all_camps(user) {
-    if other_id != id and unicode.name_key(other.details.name) == unicode.name_key(name) {
-      fail calls.invalid("There's already a camp with that name.", field: "name")
-    }
-  }
+  others = db.all_camps(user).filter(((other_id, _)) => other_id != id)
+  names.check_is_free(name, others.map(((_, other)) => other.details.name), "camp")
 }

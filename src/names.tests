@@ -1,5 +1,5 @@
-// People tell camps and routes apart by their names, so no two may read the same. The rules compare
-// names as the code does, so only these tests say whether that's how a reader would.
+// The rules compare names as the code does, so only these tests say whether that's how a reader
+// would.
 import calls { Edit }
 import unicode
 import server/scenarios { TestClient }

@@ -5,7 +5,6 @@ part count_rules
 part meaning
 
 import calls
-import unicode
 import server/backend { Tx, User }
 import server/members
 import server/saved_state
@@ -18,6 +17,7 @@ import ../share/supplies { Needs, Stock }
 import ../share/terrain { Terrain }
 import ../share/words { Name, Note }
 import ./count { Count, Review, Status, Tally }
+import ./names { key_of }
 import ./roles { Role }
 
 pub type UserName = Text
@@ -200,18 +200,18 @@ fn routes_join_camps(before: State, after: State) -> Bool {
 fn are_camp_names_free(before: State, after: State) -> Bool {
   after.camps.all_changes(before.camps, (id, was, now) => {
     name = now?.details.name else return true
-    was?.details.name == name or after.camps.all().to_list().all(((other_id, other)) => {
-      other_id == id or unicode.name_key(other.details.name) != unicode.name_key(name)
-    })
+    was?.details.name == name or after.camps.all()
+      .to_list()
+      .all(((other_id, other)) => { other_id == id or key_of(other.details.name) != key_of(name) })
   })
 }
 
 fn are_route_names_free(before: State, after: State) -> Bool {
   after.routes.all_changes(before.routes, (id, was, now) => {
     name = now?.details.name else return true
-    was?.details.name == name or after.routes.all().to_list().all(((other_id, other)) => {
-      other_id == id or unicode.name_key(other.details.name) != unicode.name_key(name)
-    })
+    was?.details.name == name or after.routes.all()
+      .to_list()
+      .all(((other_id, other)) => { other_id == id or key_of(other.details.name) != key_of(name) })
   })
 }
 
