@@ -1,10 +1,13 @@
 // The rules compare names as the code does, so only these tests say whether that's how a reader
 // would.
 import calls { Edit }
+import test_tabs
 import unicode
 import server/scenarios { TestClient }
+import ./account { joined }
 import ./camp_routes
 import ./camps
+import ./counts
 import ./main { play }
 import ./sample { add_route, camp_named, map_the_valley, route_named }
 
@@ -81,5 +84,17 @@ test "a second space doesn't make a new name for a camp or a route" with scenari
       and e.message == "There's already a camp with that name."
     expect add_route(quim, "Paso  Marconi", :pass, "Toro", "Icefield") fails e
       and e.message == "There's already a route with that name."
+  })
+}
+
+test "a member can't take another's name, and hand in a count under it" with scenarios, test_tabs {
+  play(() => {
+    (quim, ana, _) = (map_the_valley(), joined("ana"), joined("bo"))
+    tab = ana.open_tab("/account")
+    tab.type("Your name", "bo")
+    tab.click("Change name")
+    number = sample.count_at(ana, "Toro", "2027-03-01", 900, 9)
+    expect quim.send(Server.counts.one(number)).author == "ana"
+    expect tab.is_visible("There's already a person with that name.")
   })
 }
