@@ -94,6 +94,9 @@ pub State is saved_state.Stored {
       only_own_name or is_quartermaster,
     )
 
+    kept_names = tx.keeps_rule("nobody takes another's name", are_user_names_free(before, after))
+    proved require kept_names
+
     is_plan_unchanged = camps.all_changes(before.camps, (_, _, _) => false)
       and base_id == before.base_id
       and needs == before.needs
@@ -194,6 +197,15 @@ fn routes_join_camps(before: State, after: State) -> Bool {
   are_ends_standing and after.camps.all_changes(before.camps, (id, _, _) => {
     was_packed_up = before.is_standing(id) and not after.is_standing(id)
     not was_packed_up or after.routes.count_by(it => it.camp, id) == 0
+  })
+}
+
+fn are_user_names_free(before: State, after: State) -> Bool {
+  after.names.all_changes(before.names, (id, was, now) => {
+    name = now else return true
+    was == name or after.names.all()
+      .to_list()
+      .all(((other_id, other)) => { other_id == id or key_of(other) != key_of(name) })
   })
 }
 

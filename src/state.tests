@@ -55,6 +55,14 @@ test "only a quartermaster can set someone else's name" {
   expect is_only_for_quartermaster(db => db.names.put("bo", "Bo"))
 }
 
+test "nobody takes another's name" {
+  var named = sample_state()
+  named.names.put("bo", "Bo")
+  expect rule_broken_from(named, each("ana", "quim"), db => db.names.put("ana", " BO"))
+    == "nobody takes another's name"
+  expect rule_broken_from(named, "bo", db => db.names.put("bo", "BO")) is none
+}
+
 test "only a quartermaster records the camps, routes and needs" {
   expect is_only_for_quartermaster(db => { db.needs = Needs { meals: 1, fuel: 1 } })
   expect is_only_for_quartermaster(db => join(edit db, "base", "lake"))
