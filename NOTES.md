@@ -14,6 +14,7 @@ Who may see and do what:
 - Only people who were invited can sign in, and nobody else sees anything.
 - Every member sees the outlook, the camps, the routes and all the counts, and hands in counts.
 - Only a quartermaster accepts or returns a count, records the camps, the routes and the daily needs, invites members and sees email addresses.
+- Nobody takes a name that someone else has, even someone who is only invited or has left. Names are compared as camps' are.
 - A leader may do all that a quartermaster may, and only a leader gives out roles.
 
 Counts:
@@ -48,5 +49,5 @@ The map:
 - Its author can correct or withdraw a count that's waiting or was returned.
 - A count's date starts blank in the form, so that nobody dates an old count today by an oversight.
 - A camp's place on the sketch map changes no figure, and trying a cut there saves nothing.
-- Anyone can change their own name, and their earlier counts then show the new one.
+- Anyone can change their own name, and their earlier counts then show the new one. A leader who is added by ADMIN_EMAIL starts as Admin, or as Admin 2 and so on if that's taken.
 - A quartermaster can return a count that was accepted by mistake. Its camp then goes back to the latest of its other accepted counts.

@@ -1,14 +1,23 @@
 // Joining, signing in, and a user's own account.
 import calls { Edit }
+import error
 import server/backend { Password, Session, User }
 import ../share/joining { anyone_may_join }
 import ./account_mail
+import ./names
 import ./roles { Role }
 import ./state { database, State }
 
 pub type UserName = state.UserName
 
 pub fn name_of(db: State, user_id: Str) -> Text { db.names.get(user_id) else "" }
+
+// A count shows only its author's name, so nobody may take another's.
+pub fn set_name(edit db: State, user_id: Str, name: UserName) {
+  others = db.names.all().to_list().filter(((other_id, _)) => other_id != user_id)
+  names.check_is_free(name, others.map(((_, other)) => Text(other)), "person")
+  db.names.put(user_id, name)
+}
 
 // The page offers each person only what this says that they may do.
 pub data Me { name: UserName, role: Role, is_quartermaster: Bool }
@@ -23,7 +32,7 @@ export query me(user: User, db: State) -> Me {
 
 export mutation rename(user: User, edit db: State, change: Edit<UserName>) -> UserName {
   name = change.over(me(user, db).name)
-  db.names.put(user.id, name)
+  set_name(edit db, user.id, name)
   name
 }
 
@@ -43,7 +52,9 @@ export mutation join(
   if not anyone_may_join { fail calls.forbidden("You need an invitation to join.") }
   account_mail.check_can_send()
   backend.sign_up_with_code(edit session, email, password, code, database, (draft, user) => {
-    draft.state.names.insert(user.id, name)
+    set_name(edit draft.state, user.id, name) catch _ {
+      fail error.conflict("Choose another name.")
+    }
   })
 }
 

@@ -18,7 +18,7 @@ import ./routes
 import ./state { database }
 
 // Only a leader gives out roles. Each of these two claims that.
-claim never uses members.set_role except [people.set_role, people.Invitation.save]
+claim never uses members.set_role except [people.set_role, people.add_invited]
 
 fn main() {
   system.private_file_modes()  // so that this machine's other users can't read what it saves

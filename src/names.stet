@@ -25,3 +25,18 @@ pub fn check_is_free(name: Str, taken: [Text], kind: Str) {
     fail calls.invalid("There's already a {kind} with that name.", field: "name")
   }
 }
+
+// Returns `name`, or if that's taken, the first of "name 2", "name 3" and so on that isn't.
+pub fn first_free(name: Str, taken: [Text]) -> Text {
+  keys = Set.of(taken.map(other => key_of(other)))
+  var free = Text(name), number = 1
+  while keys.has(key_of(free)) {
+    number += 1
+    free = "{name} {number}"
+  }
+
+  free
+}
+
+expect first_free("Admin", ["Ana"]) == "Admin"
+expect first_free("Admin", ["ADMIN  2", "admin"]) == "Admin 3"

@@ -2,13 +2,15 @@
 // would.
 import calls { Edit }
 import test_tabs
+import test_tabs { css }
 import unicode
 import server/scenarios { TestClient }
-import ./account { joined }
+import ./account { UserName, joined }
 import ./camp_routes
 import ./camps
 import ./counts
 import ./main { play }
+import ./people
 import ./sample { add_route, camp_named, map_the_valley, route_named }
 
 // Ways to type a name that leave it the same to a reader.
@@ -49,7 +51,7 @@ fn Disguise.of(self, name: Str) -> Text {
 }
 
 // Each way of giving something a name.
-type Naming = new_camp | edited_camp | new_route | edited_route
+type Naming = new_camp | edited_camp | new_route | edited_route | invitation | own_name
 
 fn give_name(quim: TestClient, naming: Naming, name: Text) {
   (camp, route) = (camp_named(quim, "Toro"), route_named(quim, "Forest trail"))
@@ -62,6 +64,8 @@ fn give_name(quim: TestClient, naming: Naming, name: Text) {
       renamed = camp_routes.Details { ..route.details, name }
       _ = quim.send(Server.camp_routes.update(route.id, Edit.of(route.details, renamed)))
     }
+    :invitation => quim.send(Server.people.invite(name, "bo@example.com", :member))
+    :own_name => _ = quim.send(Server.account.rename(Edit<UserName>.of("quim", name)))
   }
 }
 
@@ -70,7 +74,13 @@ test "a name is granted unless it reads as a taken one, or as none at all" (disg
   naming = each(Naming.all)
   play(() => {
     quim = map_the_valley()
-    taken = if naming is :new_camp | :edited_camp { "Río Blanco" } else { "Paso Marconi" }
+    quim.send(Server.people.invite("Inés Paz", "ines@example.com", :member))
+    taken = match naming {
+      :new_camp | :edited_camp => "Río Blanco"
+      :new_route | :edited_route => "Paso Marconi"
+      :invitation | :own_name => "Inés Paz"
+    }
+
     expect give_name(quim, naming, disguise.of(taken)) fails e and e.message.contains("already")
     expect give_name(quim, naming, disguise.of("\u{ad}")) fails e and e.message == "Enter a name."
     give_name(quim, naming, disguise.of("{taken} 2"))
@@ -95,6 +105,6 @@ test "a member can't take another's name, and hand in a count under it" with sce
     tab.click("Change name")
     number = sample.count_at(ana, "Toro", "2027-03-01", 900, 9)
     expect quim.send(Server.counts.one(number)).author == "ana"
-    expect tab.is_visible("There's already a person with that name.")
+    expect tab.has_text(css("main"), "There's already a person with that name.")
   })
 }

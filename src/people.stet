@@ -10,6 +10,7 @@ import server/password_reset
 import ./account
 import ./account { UserName }
 import ./account_mail
+import ./names
 import ./roles
 import ./roles { Role }
 import ./state { database, State }
@@ -22,7 +23,10 @@ pub fn add_first_admin() {
     "ADMIN_PASSWORD",
     database,
     Role.leader.rank(),
-    (draft, admin) => { draft.state.names.insert(admin.id, "Admin") },
+    (draft, admin) => {
+      name = names.first_free("Admin", draft.state.names.all().values().map(it => Text(it)))
+      account.set_name(edit draft.state, admin.id, name) catch _ { panic("the name is free") }
+    },
   )
 }
 
@@ -61,13 +65,19 @@ data Invitation { name: UserName, email: Text, role: Role }
 
 Invitation is backend.Change {
   fn save(self, staff: Staff, edit db: State, edit tx: Tx) {
-    claim if succeeds { @role is :member or staff.role >= Role.leader.rank() }
-
-    if @role is not :member { roles.check_at_least(staff.role, :leader) }
-    member = password_reset.invite(edit tx, @email, members.as_staff(staff), database)
-    members.set_role(edit tx, member.id, @role.rank(), members.as_staff(staff), database)
-    db.names.put(member.id, @name)
+    id = add_invited(staff, edit tx, @email, @role)
+    account.set_name(edit db, id, @name)
   }
+}
+
+// Returns the account's id.
+fn add_invited(staff: Staff, edit tx: Tx, email: Str, role: Role) -> Text {
+  claim if succeeds { role is :member or staff.role >= Role.leader.rank() }
+
+  if role is not :member { roles.check_at_least(staff.role, :leader) }
+  member = password_reset.invite(edit tx, email, members.as_staff(staff), database)
+  members.set_role(edit tx, member.id, role.rank(), members.as_staff(staff), database)
+  member.id
 }
 
 // Removes someone who hasn't accepted, which ends their link and frees their address.

@@ -1,5 +1,5 @@
 import test_tabs { open_tab }
-import server/scenarios { TestClient, anonymous, checkpoint }
+import server/scenarios { TestClient, anonymous, checkpoint, kill, start }
 import ./account { mailed_code, signed_in }
 import ./main { play }
 import ./people
@@ -86,5 +86,22 @@ test "a quartermaster can't demote an invited leader by inviting them again" wit
     expect quim.send(Server.people.invite("lea", "lea@example.com", :member)) fails e
       and e.kind is :forbidden
     expect quim.send(Server.people.withdraw(id_of(quim, "lea"))) fails e and e.kind is :forbidden
+  })
+}
+
+test "someone who is invited again keeps their name" with scenarios {
+  play(() => {
+    admin = signed_in("admin")
+    admin.send(Server.people.invite("bo", "bo@example.com", :member))
+    expect invited("bo").0.send(Server.account.me()).name == "bo"
+  })
+}
+
+test "a new ADMIN_EMAIL adds another leader, under a name of their own" with scenarios {
+  play(() => {
+    kill()
+    start(["ADMIN_EMAIL=rescue@example.com"])
+    me = signed_in("rescue").send(Server.account.me())
+    expect me.name == "Admin 2" and me.role is :leader
   })
 }
