@@ -114,6 +114,18 @@ test "each mistake in a count is explained, and what was typed stays" with scena
   })
 }
 
+test "It was today enters the day on which it's pressed, even just after midnight"
+    with scenarios, test_tabs {
+  play(() => {
+    (_, ana) = (map_the_valley(), joined("ana"))
+    wait(17h + 59m + 40s)  // It's now 20 seconds to midnight in Patagonia.
+    tab = ana.open_tab("/hand-in")
+    wait(45s)
+    tab.click("It was today")
+    expect tab.value("Counted on") == "2027-03-02"
+  })
+}
+
 test "a member reads why their count was returned, corrects it, and withdraws that"
     with scenarios, test_tabs {
   play(() => {
