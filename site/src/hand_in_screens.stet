@@ -2,6 +2,7 @@
 import editing { Draft }
 import router
 import widgets/toasts
+import ../../share/calendar { date_in_patagonia }
 import ../../src/camps { Camp }
 import ../../src/count { Tally }
 import ../../src/counts
@@ -9,7 +10,6 @@ import ../../src/handing_in
 import ./count_card { Verdict }
 import ./form_parts { CampSelect, Field, FormButtons }
 import ./layout { Shell }
-import ./today
 
 view HandInScreen(camp: Text = "") at "/hand-in" in Shell {
   live all_camps = await Server.camps.list()
@@ -80,7 +80,7 @@ view TallyFields(edit tally: Draft<Tally>, all_camps: [Camp]) {
     <Field label="Counted on" type="date" value={edit @tally.counted_on} required/>
     <p class="row tight hint">
       "The day you were at the camp, and not the day you got back."
-      <button type="button" class="link" on.click={@tally.counted_on.set(today.date)}>
+      <button type="button" class="link" on.click={@tally.counted_on.set(date_in_patagonia(Clock.now()))}>
         "It was today"
       </button>
     </p>

@@ -2,7 +2,8 @@
 import time
 import ../../share/calendar { date_in_patagonia }
 
-pub var date = date_in_patagonia(Clock.now())
+// This can be a minute behind, so it's only for showing ages. Read the clock for a date to save.
+var date = date_in_patagonia(Clock.now())
 
 task keep_up {
   loop {
