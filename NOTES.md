@@ -3,11 +3,17 @@
 ## Open questions
 The brief leaves these open. Each says what the app does until the owner decides.
 
+- **Should a camp that's set up again start empty?** It starts from its last accepted count. If its supplies were carried to another camp and counted there, they're then counted twice, until it's counted again.
+- **Should supplies that are moved between camps be recorded?** They aren't. Until both camps have a new count, they're counted twice or not at all.
 - **Which of two accepted counts with the same counting date is used?** The one that was handed in later, whichever was accepted first. A count has no time of day, so the quartermaster is told of the tie before accepting.
+- **Does a correction keep its first count's place in such a tie?** No, it counts as handed in later. So mending a typo in the morning's count can replace the evening's, if the quartermaster accepts it.
 - **Should what has been eaten since a count be taken off?** It isn't. A count stands as it was made, and is marked as old after a week.
 - **What does a camp with no accepted count hold?** Nothing, and the outlook names each such camp.
 - **May a quartermaster accept their own count?** Yes, since a party may have only one. The count shows who accepted it.
 - **Can a route be one-way, and does the walk cost days?** No. A route works in both directions, and takes no time.
+- **Should only a quartermaster change people's names?** Anyone changes their own, to any that's free. A determined member could still pass for another by a look-alike letter, or by taking a name that its owner has given up.
+- **May a quartermaster let back in a member whom a leader disabled?** Yes.
+- **Should there be a limit on one member's waiting counts?** There's none. Review opens in 0.2 s with 500 waiting, but takes 16 s with 6,000, and they can only be returned one at a time.
 
 ## Rules that always hold
 Who may see and do what:
@@ -31,7 +37,7 @@ Days left:
 - Days left is the smaller of the whole days of food and the whole days of fuel.
 - Only camps that can be reached from base over open routes are counted, and each only once.
 - For each route, the outlook shows the days left without it.
-- The party is never promised a day that it lacks the meals or the fuel for.
+- Going by the counts in use, the party is never promised a day that it lacks the meals or the fuel for.
 - Losing a route never shows more days.
 - The days that are forecast for accepting a count, or reopening a route, are the days shown once that's done, if nothing else has changed.
 
@@ -44,7 +50,7 @@ The map:
 - Meals are whole, and fuel is in liters, to two decimal places. A count or a day's needs has at most 100,000 of each. The daily needs are the whole party's, and neither may be zero.
 - The first camp becomes base, and a quartermaster can move base to another.
 - A route that's marked closed is left out of every figure, so each other route's figure is for losing it as well.
-- A camp is packed up, and never deleted. That takes it off the map and keeps its counts, and no more can be handed in until it's set up again. Its routes have to be removed first, and if it's set up again it starts from its last accepted count.
+- A camp is packed up, and never deleted. That takes it off the map and keeps its counts, and no more can be handed in until it's set up again. Its routes have to be removed first. A count of it that was already waiting can still be accepted or returned.
 - No two camps share a name, and no two routes do, whatever their capitals, spacing or invisible characters. Two routes may join the same camps.
 - Its author can correct or withdraw a count that's waiting or was returned.
 - A count's date starts blank in the form, so that nobody dates an old count today by an oversight.
