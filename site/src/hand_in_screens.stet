@@ -80,7 +80,11 @@ view TallyFields(edit tally: Draft<Tally>, all_camps: [Camp]) {
     <Field label="Counted on" type="date" value={edit @tally.counted_on} required/>
     <p class="row tight hint">
       "The day you were at the camp, and not the day you got back."
-      <button type="button" class="link" on.click={@tally.counted_on.set(date_in_patagonia(Clock.now()))}>
+      <button
+        type="button"
+        class="link"
+        on.click={@tally.counted_on.set(date_in_patagonia(Clock.now()))}
+      >
         "It was today"
       </button>
     </p>
