@@ -5,15 +5,8 @@ The brief leaves these open. Each says what the app does until the owner decides
 
 - **Should a camp that's set up again start empty?** It starts from its last accepted count. If its supplies were carried to another camp and counted there, they're then counted twice, until it's counted again.
 - **Should supplies that are moved between camps be recorded?** They aren't. Until both camps have a new count, they're counted twice or not at all.
-- **Which of two accepted counts with the same counting date is used?** The one that was handed in later, whichever was accepted first. A count has no time of day, so the quartermaster is told of the tie before accepting.
 - **Does a correction keep its first count's place in such a tie?** No, it counts as handed in later. So mending a typo in the morning's count can replace the evening's, if the quartermaster accepts it.
 - **Should what has been eaten since a count be taken off?** It isn't. A count stands as it was made, and is marked as old after a week.
-- **What does a camp with no accepted count hold?** Nothing, and the outlook names each such camp.
-- **May a quartermaster accept their own count?** Yes, since a party may have only one. The count shows who accepted it.
-- **Can a route be one-way, and does the walk cost days?** No. A route works in both directions, and takes no time.
-- **Should only a quartermaster change people's names?** Anyone changes their own, to any that's free. A determined member could still pass for another by a look-alike letter, or by taking a name that its owner has given up.
-- **May a quartermaster let back in a member whom a leader disabled?** Yes.
-- **Should there be a limit on one member's waiting counts?** There's none. Review opens in 0.2 s with 500 waiting, but takes 16 s with 6,000, and they can only be returned one at a time.
 
 ## Rules that always hold
 Who may see and do what:
@@ -55,5 +48,10 @@ The map:
 - Its author can correct or withdraw a count that's waiting or was returned.
 - A count's date starts blank in the form, so that nobody dates an old count today by an oversight.
 - A camp's place on the sketch map changes no figure, and trying a cut there saves nothing.
-- Anyone can change their own name, and their earlier counts then show the new one. A leader who is added by ADMIN_EMAIL starts as Admin, or as Admin 2 and so on if that's taken.
+- People change their own names, to any that's free, and their earlier counts then show the new one. Look-alike letters aren't caught, and a name that its owner has given up is free. A leader who is added by ADMIN_EMAIL starts as Admin, or as Admin 2 and so on if that's taken.
 - A quartermaster can return a count that was accepted by mistake. Its camp then goes back to the latest of its other accepted counts.
+- Of two accepted counts with the same counting date, a camp uses the one that was handed in later, whichever was accepted first. The quartermaster is told of the tie before accepting.
+- A camp with no count in use is empty, and the outlook names each such camp.
+- A quartermaster may accept their own count, which then shows who accepted it. They may also let a disabled member back in, even one whom a leader disabled.
+- A route works in both directions, and takes no time.
+- There's no limit on how many counts may be waiting.
