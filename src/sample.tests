@@ -61,6 +61,26 @@ pub fn close(quim: TestClient, route: Str) {
   quim.send(Server.camp_routes.set_open(Seen.of(route_named(quim, route)), false))
 }
 
+// Icefield's one route has to go before it can be packed up.
+pub fn pack_up_icefield(quim: TestClient) {
+  quim.send(Server.camp_routes.remove(Seen.of(route_named(quim, "Paso Marconi"))))
+  quim.send(Server.camps.pack_up(Seen.of(camp_named(quim, "Icefield"))))
+}
+
+pub fn set_up_icefield_again(quim: TestClient) {
+  quim.send(Server.camps.set_up_again(Seen.of(camp_named(quim, "Icefield"))))
+  add_route(quim, "Paso Marconi", :pass, "Piedra", "Icefield")
+}
+
+pub fn days_left(member: TestClient) -> Int? {
+  member.send(Server.outlook.overview()).expedition.map(it => it.days_left())
+}
+
+pub fn numbers_in_use_at(member: TestClient, camp: Str) -> List<Int> {
+  history = member.send(Server.counts.at_camp(camp_named(member, camp).id))
+  history.filter(it => it.is_in_use).map(it => it.number)
+}
+
 pub fn camp_named(member: TestClient, name: Str) -> Camp {
   member.send(Server.camps.list()).first_where(it => it.details.name == name)
     else panic("no such camp")

@@ -1,0 +1,87 @@
+// What a camp holds once it has been packed up. The figures are from the valley in sample.tests.
+import test_tabs { css }
+import server/scenarios { TestClient, day, kill, start }
+import ./account { joined, signed_in }
+import ./counts
+import ./main { play }
+import ./sample {
+  accept, count_at, days_left, numbers_in_use_at, pack_up_icefield, set_up_icefield_again,
+  stock_the_valley,
+}
+
+// Carries all that Icefield held to base, recounts base, and sets Icefield up again.
+fn move_icefield_to_base(quim: TestClient) {
+  pack_up_icefield(quim)
+  accept(quim, count_at(quim, "Río Blanco", "2027-03-01", 158, 11.75))
+  set_up_icefield_again(quim)
+}
+
+test "a camp that's set up again starts empty, and is still so after a restart"
+    with scenarios, test_tabs {
+  play(() => {
+    quim = stock_the_valley()
+    move_icefield_to_base(quim)
+    if each(false, true) {
+      kill()
+      start([])
+    }
+
+    tab = quim.open_tab("/")
+    expect tab.texts(css("h1")) == ["19 full days left"]
+    expect tab.texts(css(".cautions li")) == ["Taken as empty until a count is accepted: Icefield."]
+    expect numbers_in_use_at(quim, "Icefield").is_empty()
+  })
+}
+
+test "a count that's dated before the packing up can be accepted, but isn't used"
+    with scenarios, test_tabs {
+  play(() => {
+    (quim, ana) = (stock_the_valley(), joined("ana"))
+    move_icefield_to_base(quim)
+    number = count_at(ana, "Icefield", "2027-02-28", 108, 7.75)
+    tab = quim.open_tab("/review")
+    expect tab.texts(css(".forecast strong")) == ["Days left would stay at 19."]
+    tab.click("Accept count {number}")
+    expect ana.send(Server.counts.one(number)).status is :accepted and days_left(ana) == 19
+  })
+}
+
+test "a later count from the day of packing up is used, and returning it empties the camp"
+    with scenarios, test_tabs {
+  play(() => {
+    (quim, ana) = (stock_the_valley(), joined("ana"))
+    move_icefield_to_base(quim)
+    scenarios.move_clock(day * 5)
+    number = count_at(ana, "Icefield", "2027-03-01", 24, 1.5)
+    tab = quim.open_tab("/review")
+    expect tab.texts(css(".forecast strong")) == ["Days left would go from 19 to 21."]
+    tab.click("Accept count {number}")
+    expect days_left(ana) == 21
+
+    tab.visit("/counts/{number}")
+    tab.click("Return count {number}")
+    tab.type("What's wrong with it?", "That was Toro's.")
+    tab.click("Return it")
+    expect days_left(ana) == 19 and numbers_in_use_at(ana, "Icefield").is_empty()
+  })
+}
+
+test "Accept is stopped once if the camp has been packed up since its card was drawn"
+    with scenarios, test_tabs {
+  play(() => {
+    (quim, ana, leader) = (stock_the_valley(), joined("ana"), signed_in("admin"))
+    number = count_at(ana, "Icefield", "2027-03-01", 120, 9)
+    tab = quim.open_tab("/review")
+    expect tab.texts(css(".forecast strong")) == ["Days left would go from 19 to 21."]
+    tab.set_network(:late_request(2s))
+    tab.click("Accept count {number}")
+    pack_up_icefield(leader)
+    scenarios.wait(10s)
+    expect ana.send(Server.counts.one(number)).status is :waiting
+
+    tab.set_network(:ok)
+    tab.click("Accept count {number}")
+    expect ana.send(Server.counts.one(number)).status is :accepted
+    expect numbers_in_use_at(ana, "Icefield").is_empty()
+  })
+}
