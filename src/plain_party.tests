@@ -3,14 +3,14 @@
 
 // These are all small, so that steps often meet at one camp, date or count.
 pub type CampNumber = Int where 0 <= it < 4
-pub type Day = Int where 1 <= it <= 3
+pub type DaysAgo = Int where 0 <= it < 3
 pub type Amount = Int where 0 <= it <= 60
 pub type Ration = Int where 1 <= it <= 4
 pub type Back = Int where 0 <= it < 3  // how far back from the latest count or route
 
 pub type Person = ana | quim
 
-pub data Slip { camp: CampNumber, day: Day, meals: Amount, fuel: Amount }
+pub data Slip { camp: CampNumber, days_ago: DaysAgo, meals: Amount, fuel: Amount }
 
 // Quim takes the steps that name nobody.
 pub type Step =
@@ -27,14 +27,25 @@ pub type Step =
   | pack_up(CampNumber)
   | set_up_again(CampNumber)
   | set_needs(Ration, Ration)
+  | sleep
 
-pub data Entry { slip: Slip, author: Person, status: Text = "waiting", corrects: Int? = none }
+pub data Entry {
+  slip: Slip,
+  day: Int,
+  author: Person,
+  status: Text = "waiting",
+  corrects: Int? = none,
+  was_carried_off: Bool = false,
+}
 
 pub data Trail { from: Int, to: Int, is_open: Bool = true }
 
+// Days are numbered from the first on which a camp can have been counted.
 pub data Party {
+  today: Int = 2,
   base: Int = 0,
   is_standing: [Bool; 4] = [true; 4],
+  packed_up_on: [Int; 4] = [0; 4],
   trails: List<Trail> = [],
   log: List<Entry> = [],
   daily: (Int, Int) = (1, 1),
@@ -45,13 +56,13 @@ pub fn Party.try_step(edit self, step: Step) -> Bool {
   match step {
     :hand_in(author, slip) => {
       if not @is_standing[slip.camp] { return false }
-      @log.push(Entry { slip, author })
+      @log.push(Entry { slip, day: @today - slip.days_ago, author })
     }
     :correct(author, back, slip) => {
       at = place(back, @log.size)
       if not @may_take_back(author, at) or not @is_standing[slip.camp] { return false }
       @log[at].status = "corrected"
-      @log.push(Entry { slip, author, corrects: at + 1 })
+      @log.push(Entry { slip, day: @today - slip.days_ago, author, corrects: at + 1 })
     }
     :withdraw(author, back) => {
       at = place(back, @log.size)
@@ -84,10 +95,15 @@ pub fn Party.try_step(edit self, step: Step) -> Bool {
     }
     :pack_up(camp) => {
       if camp == @base or @trails.any(it => it.from == camp or it.to == camp) { return false }
+      if @is_standing[camp] { @packed_up_on[camp] = @today }
       @is_standing[camp] = false
+      for edit entry in @log {
+        if entry.slip.camp == camp { entry.was_carried_off = true }
+      }
     }
     :set_up_again(camp) => @is_standing[camp] = true
     :set_needs(meals, fuel) => @daily = (meals, fuel)
+    :sleep => @today += 1
   }
 
   true
@@ -111,9 +127,10 @@ fn Party.review(edit self, at: Int, from: [Str], to: Str) -> Bool {
 
 // The place in the log of the count that a camp uses.
 pub fn Party.in_use(self, camp: Int) -> Int? {
-  for day in reverse 1..=3 {
+  for day in reverse @packed_up_on[camp]..=@today {
     for at, entry in reverse @log {
-      if entry.status == "accepted" and entry.slip.camp == camp and entry.slip.day == day {
+      if entry.was_carried_off { continue }
+      if entry.status == "accepted" and entry.slip.camp == camp and entry.day == day {
         return at
       }
     }

@@ -5,11 +5,12 @@ import server/backend { Tx, User }
 import ../share/expedition { Expedition }
 import ../share/words { Reason }
 import ./camp_routes { Route }
+import ./camps { Camp }
 import ./count { Tally }
 import ./counts
 import ./handing_in
 import ./outlook
-import ./reviewing
+import ./reviewing { Effect }
 import ./state { State }
 
 // All that can happen to a count short of its being accepted.
@@ -135,6 +136,27 @@ pub fn a_late_return_does_what_was_shown(
   reviewing.send_back(user, edit db, edit tx, Seen.of(shown), reason)
   after = db.count_in_use(user, camp_id)
   shown.is_in_use or after?.number == before?.number
+}
+
+// This starts from any packed-up camp, whichever release packed it up and whatever was accepted
+// meanwhile. Even accepting one more of the counts that had been handed in leaves it empty.
+pub fn a_camp_that_is_set_up_again_is_empty(
+  user: User,
+  edit db: State,
+  edit tx: Tx,
+  seen: Seen<Camp>,
+  then_accepted: (Int, Seen<Effect>)?,
+) -> Bool {
+  proved require db.is_valid() and not seen.value.is_standing
+  claim if succeeds { result }
+
+  camps.set_up_again(user, edit db, edit tx, seen)
+  if then_accepted is some((number, effect)) {
+    reviewing.accept(user, edit db, edit tx, number, effect)
+  }
+
+  plan = outlook.overview(user, db).expedition else return true
+  not plan.stocks.has(seen.value.id)
 }
 
 pub fn reopening_gives_the_days_forecast(

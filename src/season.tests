@@ -1,7 +1,8 @@
 // Plays a season of drawn steps on both the real server and the model in plain_party.tests. After
 // each step, every figure and forecast has to be the model's.
 import calls { Edit, Seen }
-import server/scenarios { TestClient, kill, start }
+import server/scenarios { TestClient, checkpoint, kill, move_clock, start }
+import ../share/calendar { date_in_patagonia }
 import ../share/cuts
 import ../share/supplies { Liters, Needs }
 import ./account { joined }
@@ -13,7 +14,7 @@ import ./handing_in
 import ./main { play }
 import ./outlook
 import ./people { invited }
-import ./plain_party { Back, Party, Person, Slip, Step, place }
+import ./plain_party { Amount, Back, DaysAgo, Party, Person, Slip, Step, place }
 import ./reviewing
 import ./sample { camp_named }
 
@@ -24,7 +25,9 @@ fn Crew.client(self, person: Person) -> read TestClient {
 }
 
 fn Crew.tally(self, slip: Slip) -> Tally {
-  sample.tally_of(@ana, "{slip.camp}", "2027-02-0{slip.day}", slip.meals, Liters.units(slip.fuel))
+  now = Moment.epoch() + Duration.from_ms(checkpoint().at)
+  day = date_in_patagonia(now - 24h * slip.days_ago)
+  sample.tally_of(@ana, "{slip.camp}", "{day}", slip.meals, Liters.units(slip.fuel))
 }
 
 fn Crew.count(self, back: Back) -> counts.Count {
@@ -68,6 +71,7 @@ fn Crew.send(self, step: Step, new_name: Str) {
         fuel: Liters.units(fuel),
       })))
     }
+    :sleep => move_clock(24h)
   }
 }
 
@@ -126,16 +130,7 @@ const opening: List<Step> = [
   :add_route(2, 1),
 ]
 
-// Each round hands in a count and tries to accept one, or few seasons would have much in stock.
-data Round { author: Person, slip: Slip, then: Step, accepted: Back }
-
-test "the server agrees with a plain model through a season, and after a restart" (
-  rounds: [Round; 8],
-) with scenarios {
-  set_time_limit(5m)
-  steps = opening + rounds.flat_map(
-    it => [Step.hand_in(it.author, it.slip), it.then, :accept(it.accepted)].list()
-  )
+fn compare_through(steps: [Step]) {
   play(() => {
     crew = Crew { ana: joined("ana"), quim: invited("quim", :quartermaster).0 }
     for camp in 0..4 {
@@ -155,4 +150,57 @@ test "the server agrees with a plain model through a season, and after a restart
       compare_log(crew.ana, party)
     }
   })
+}
+
+// Each round hands in a count and tries to accept one, or few seasons would have much in stock.
+data Round { author: Person, slip: Slip, then: Step, accepted: Back }
+
+test "the server agrees with a plain model through a season, and after a restart" (
+  rounds: [Round; 8],
+) with scenarios {
+  set_time_limit(5m)
+  compare_through(
+    opening + rounds.flat_map(
+      it => [Step.hand_in(it.author, it.slip), it.then, :accept(it.accepted)].list()
+    )
+  )
+}
+
+// A season's steps seldom all meet at one camp, so these are all at camp 2.
+type Event =
+  | correct(Back, DaysAgo, Amount)
+  | send_back(Back)
+  | pack_up_for_a_while(accepted_meanwhile: Back, is_overnight: Bool)
+  | sleep
+
+data Visit { days_ago: DaysAgo, amount: Amount, then: Event, accepted: Back }
+
+fn slip_at_camp_2(days_ago: DaysAgo, amount: Amount) -> Slip {
+  Slip { camp: 2, days_ago, meals: amount, fuel: amount }
+}
+
+fn Event.steps(self) -> List<Step> {
+  match self {
+    :correct(back, days_ago, amount) => [:correct(:ana, back, slip_at_camp_2(days_ago, amount))]
+    :send_back(back) => [:send_back(back)]
+    :pack_up_for_a_while(back, is_overnight) => {
+      var steps: List<Step> = [:remove_route(0), :pack_up(2), :accept(back)]
+      if is_overnight { steps.push(:sleep) }
+
+      // Packing up a camp that's packed up already changes nothing.
+      steps + [:pack_up(2), :set_up_again(2), :add_route(2, 1)]
+    }
+    :sleep => [:sleep]
+  }
+}
+
+test "the server agrees with a plain model at one camp that's often packed up" (visits: [Visit; 6])
+    with scenarios {
+  set_time_limit(5m)
+  compare_through(
+    opening + visits.flat_map(it => {
+      handing = Step.hand_in(:ana, slip_at_camp_2(it.days_ago, it.amount))
+      [handing].list() + it.then.steps() + [:accept(it.accepted)]
+    })
+  )
 }
