@@ -3,7 +3,6 @@
 ## Open questions
 The brief leaves these open. Each says what the app does until the owner decides.
 
-- **Should a camp that's set up again start empty?** It starts from its last accepted count. If its supplies were carried to another camp and counted there, they're then counted twice, until it's counted again.
 - **Should supplies that are moved between camps be recorded?** They aren't. Until both camps have a new count, they're counted twice or not at all.
 - **Does a correction keep its first count's place in such a tie?** No, it counts as handed in later. So mending a typo in the morning's count can replace the evening's, if the quartermaster accepts it.
 - **Should what has been eaten since a count be taken off?** It isn't. A count stands as it was made, and is marked as old after a week.
@@ -24,7 +23,9 @@ Counts:
 - No count is dated after the day on which it's handed in.
 - An Accept or a Return does at that camp what the quartermaster's screen said. If someone else's review has changed that, it's stopped, and they can press again.
 - A count that's returned says why, and who returned it.
-- Each camp uses its accepted count with the latest counting date. An older count that's handed in late never replaces a newer one.
+- Packing up means that everything has left the camp. From then on, a count of it qualifies only if it was handed in after its latest packing up, and is dated that day or later.
+- A count that was handed in before a camp was packed up never again adds to any figure for that camp, and is never shown as in use.
+- Of its counts that qualify, each camp uses the accepted one with the latest counting date. An older count that's handed in late never replaces a newer one.
 
 Days left:
 - Days left is the smaller of the whole days of food and the whole days of fuel.
@@ -43,13 +44,15 @@ The map:
 - Meals are whole, and fuel is in liters, to two decimal places. A count or a day's needs has at most 100,000 of each. The daily needs are the whole party's, and neither may be zero.
 - The first camp becomes base, and a quartermaster can move base to another.
 - A route that's marked closed is left out of every figure, so each other route's figure is for losing it as well.
-- A camp is packed up, and never deleted. That takes it off the map and keeps its counts, and no more can be handed in until it's set up again. Its routes have to be removed first. A count of it that was already waiting can still be accepted or returned.
+- A camp is packed up, and never deleted. That takes it off the map and keeps its counts, and no more can be handed in until it's set up again. Its routes have to be removed first. It then starts empty.
+- A count that doesn't qualify stays in the log, and can still be handed in, accepted or returned.
+- A camp that the first release packed up has no known day, so any count that's handed in once it's set up again qualifies, whatever its date. A camp that was standing at the upgrade keeps its count.
 - No two camps share a name, and no two routes do, whatever their capitals, spacing or invisible characters. Two routes may join the same camps.
 - Its author can correct or withdraw a count that's waiting or was returned.
 - A count's date starts blank in the form, so that nobody dates an old count today by an oversight.
 - A camp's place on the sketch map changes no figure, and trying a cut there saves nothing.
 - People change their own names, to any that's free, and their earlier counts then show the new one. Look-alike letters aren't caught, and a name that its owner has given up is free. A leader who is added by ADMIN_EMAIL starts as Admin, or as Admin 2 and so on if that's taken.
-- A quartermaster can return a count that was accepted by mistake. Its camp then goes back to the latest of its other accepted counts.
+- A quartermaster can return a count that was accepted by mistake. Its camp then goes back to the latest of its other accepted counts that qualify.
 - Of two accepted counts with the same counting date, a camp uses the one that was handed in later, whichever was accepted first. The quartermaster is told of the tie before accepting.
 - A camp with no count in use is empty, and the outlook names each such camp.
 - A quartermaster may accept their own count, which then shows who accepted it. They may also let a disabled member back in, even one whom a leader disabled.

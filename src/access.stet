@@ -40,6 +40,10 @@ pub fn State.check_standing(self, _: User, id: Str, field: Str) {
 
 pub fn State.base(self, _: User) -> Text? { @base_id }
 
+pub fn State.add_camp(edit self, _: Quartermaster, id: Str, take details: CampDetails) {
+  @camps.insert(id, Camp { details })
+}
+
 pub fn State.put_camp(edit self, _: Quartermaster, id: Str, take camp: Camp) {
   @camps.put(id, camp)
 }
@@ -72,6 +76,8 @@ pub fn State.set_daily_needs(edit self, _: Quartermaster, needs: Needs) { @needs
 
 // ## Counts
 
+pub fn State.log_size(self, _: User) -> Int { @counts.size() }
+
 pub fn State.count_numbered(self, _: User, number: Int) -> Count { @find_count(number) }
 
 pub fn State.counts_at(self, _: User, camp_id: Str) -> List<Count> {
@@ -92,29 +98,36 @@ pub fn State.counts_that_are(self, _: User, status: Status) -> List<Count> {
   @counts.all().values().filter(saved => saved.status == status)
 }
 
+// The accepted counts from which a camp picks the one that it uses.
+pub fn State.candidates_at(self, user: User, camp_id: Str) -> List<Count> {
+  claim every saved in result { @has_saved(saved) and @is_candidate(camp_id, saved) }
+  claim every number: Int {
+    if @candidate_at(camp_id, number) is some(saved) { result.has(saved) }
+  }
+
+  camp = @camps.get(camp_id) else return []
+  @counts_at(user, camp_id).filter(saved => saved.status is :accepted and camp.may_use(saved))
+}
+
 pub fn State.count_in_use(self, user: User, camp_id: Str) -> Count? {
   claim if result is some(used) { used.status is :accepted and used.tally.camp_id == camp_id }
-  claim if result is some(used) { @has_saved(used) }
+  claim if result is some(used) { @has_saved(used) and @qualifies(used) }
 
   // Of two with the same date, it's the one that was handed in later.
   claim every number: Int {
-    if @counts.row(number) is some(other)
-        and other.status is :accepted
-        and other.tally.camp_id == camp_id {
+    if @candidate_at(camp_id, number) is some(other) {
       result is some(used) and count.is_no_newer(other, used)
     }
   }
 
-  // The party never plans on a count when a newer one of that camp has been accepted.
+  // The party never plans on a count when a newer one of that camp could be used.
   claim every number: Int {
-    if @counts.row(number) is some(other)
-        and other.status is :accepted
-        and other.tally.camp_id == camp_id {
+    if @candidate_at(camp_id, number) is some(other) {
       result is some(used) and other.tally.counted_on <= used.tally.counted_on
     }
   }
 
-  count.in_use(@counts_at(user, camp_id))
+  count.in_use(@candidates_at(user, camp_id))
 }
 
 pub fn State.add_count(edit self, tx: Tx, take tally: Tally, corrects: Int?) -> Int {

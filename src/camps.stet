@@ -1,6 +1,7 @@
 // The camps at which supplies are cached.
 import calls { Edit, Seen }
 import server/backend { Tx, User }
+import ../share/calendar { date_in_patagonia }
 import ./count { Tally }
 import ./names
 import ./state { State, quartermaster_to }
@@ -49,7 +50,7 @@ export mutation add(user: User, edit db: State, edit tx: Tx, details: Details) -
   quartermaster = quartermaster_to("add a camp", tx)
   id = tx.new_id()
   check_name_is_free(user, db, id, details.name)
-  db.put_camp(quartermaster, id, state.Camp { details })
+  db.add_camp(quartermaster, id, details)
   if db.base(user) is none { db.set_base(quartermaster, id) }
   id
 }
@@ -90,13 +91,17 @@ export mutation pack_up(user: User, edit db: State, edit tx: Tx, seen: Seen<Camp
     fail calls.invalid("Remove this camp's routes before you pack it up.")
   }
 
-  db.put_camp(quartermaster, id, state.Camp { ..camp, is_standing: false })
+  if not camp.is_standing { return }
+  packed_up_on = date_in_patagonia(tx.now)
+  db.put_camp(quartermaster, id, state.Camp { ..camp, is_standing: false, packed_up_on })
 }
 
 export mutation set_up_again(user: User, edit db: State, edit tx: Tx, seen: Seen<Camp>) {
   quartermaster = quartermaster_to("set a camp up again", tx)
   camp = unchanged(user, db, seen)
-  db.put_camp(quartermaster, seen.value.id, state.Camp { ..camp, is_standing: true })
+  if camp.is_standing { return }
+  set_up_after = db.log_size(user)
+  db.put_camp(quartermaster, seen.value.id, state.Camp { ..camp, is_standing: true, set_up_after })
 }
 
 // Returns the saved camp, or refuses if it's no longer what the person was shown.

@@ -67,9 +67,9 @@ pub spec fn State.has_stocks(self, stocks: Map<Text, Stock>) -> Bool {
 }
 
 pub spec fn State.holds(self, camp_id: Str, held: Stock?) -> Bool {
-  stock = held else return every number: Int { @accepted_at(camp_id, number) is none }
+  stock = held else return every number: Int { @candidate_at(camp_id, number) is none }
   any number: Int {
-    @accepted_at(camp_id, number) is some(used)
+    @candidate_at(camp_id, number) is some(used)
       and used.tally.stock == stock
       and @has_none_newer(used)
   }
@@ -77,8 +77,12 @@ pub spec fn State.holds(self, camp_id: Str, held: Stock?) -> Bool {
 
 pub spec fn State.has_none_newer(self, used: Count) -> Bool {
   every number: Int {
-    if @accepted_at(used.tally.camp_id, number) is some(other) { count.is_no_newer(other, used) }
+    if @candidate_at(used.tally.camp_id, number) is some(other) { count.is_no_newer(other, used) }
   }
+}
+
+pub spec fn State.would_use(self, waiting: Count) -> Bool {
+  @qualifies(waiting) and @has_none_newer(waiting)
 }
 
 pub spec fn State.saved_count(self, number: Int) -> Count? { @counts.row(number) }
@@ -87,10 +91,22 @@ pub spec fn State.has_saved(self, saved: Count) -> Bool {
   any number: Int { identical(@counts.row(number), some(saved)) }
 }
 
-// The count with this number, if it's an accepted one of that camp.
-pub spec fn State.accepted_at(self, camp_id: Str, number: Int) -> Count? {
+// Whether a count was handed in after its camp's latest packing up, and is dated that day or later.
+pub spec fn State.qualifies(self, saved: Count) -> Bool {
+  camp = @camps.row(saved.tally.camp_id) else return false
+  camp.is_standing
+    and (if camp.set_up_after is some(last) { saved.number > last })
+    and (if camp.packed_up_on is some(day) { saved.tally.counted_on >= day })
+}
+
+pub spec fn State.is_candidate(self, camp_id: Str, saved: Count) -> Bool {
+  saved.status is :accepted and saved.tally.camp_id == camp_id and @qualifies(saved)
+}
+
+// The count with this number, if it's an accepted one of that camp, and qualifies.
+pub spec fn State.candidate_at(self, camp_id: Str, number: Int) -> Count? {
   saved = try @counts.row(number)
-  if saved.status is :accepted and saved.tally.camp_id == camp_id { saved } else { none }
+  if @is_candidate(camp_id, saved) { saved } else { none }
 }
 
 // ## Comparing two states
@@ -102,9 +118,9 @@ pub spec fn State.has_same_plan(self, other: State) -> Bool {
     and @needs == other.needs
 }
 
-pub spec fn State.has_same_accepted(self, other: State, camp_id: Str) -> Bool {
+pub spec fn State.has_same_candidates(self, other: State, camp_id: Str) -> Bool {
   every number: Int {
-    identical(@accepted_at(camp_id, number), other.accepted_at(camp_id, number))
+    identical(@candidate_at(camp_id, number), other.candidate_at(camp_id, number))
   }
 }
 
@@ -118,9 +134,9 @@ pub spec fn State.has_just_accepted(self, before: State, number: Int) -> Bool {
     }
 }
 
-// A camp's accepted counts settle what it holds, since no two of them have the same number.
+// A camp's candidates settle what it holds, since no two of them have the same number.
 proof fn holds_the_same(before: State, after: State, camp_id: Str, was: Stock?, now: Stock?) {
-  require before.is_valid() and before.has_same_accepted(after, camp_id)
+  require before.is_valid() and before.has_same_candidates(after, camp_id)
   require before.holds(camp_id, was) and after.holds(camp_id, now)
   claim now == was
 }
@@ -134,13 +150,13 @@ pub proof fn only_accepted_counts_matter(
   require before.is_valid() and identical(before.camps, after.camps)
   require before.has_stocks(was) and after.has_stocks(now)
   claim every id: Text {
-    if before.has_same_accepted(after, id) { now.get(id) == was.get(id) }
+    if before.has_same_candidates(after, id) { now.get(id) == was.get(id) }
   } by {
     if before.has_standing(id) { holds_the_same(before, after, id, was.get(id), now.get(id)) }
   }
 }
 
-// Accepting a count puts it to use, unless its camp has a newer one.
+// Accepting a count puts it to use, unless it doesn't qualify or its camp has a newer one.
 proof fn holds_once_accepted(
   before: State,
   after: State,
@@ -148,10 +164,12 @@ proof fn holds_once_accepted(
   was: Stock?,
   now: Stock?,
 ) {
-  require before.is_valid() and after.has_just_accepted(before, waiting.number)
+  require before.is_valid()
+    and before.has_same_plan(after)
+    and after.has_just_accepted(before, waiting.number)
   require identical(before.counts.row(waiting.number), some(waiting))
   require before.holds(waiting.tally.camp_id, was) and after.holds(waiting.tally.camp_id, now)
-  claim if before.has_none_newer(waiting) { now == waiting.tally.stock } else { now == was }
+  claim if before.would_use(waiting) { now == waiting.tally.stock } else { now == was }
 }
 
 pub proof fn stocks_once_accepted(
@@ -167,7 +185,7 @@ pub proof fn stocks_once_accepted(
   require identical(before.saved_count(waiting.number), some(waiting))
   require before.has_stocks(was) and after.has_stocks(now)
   claim every id: Text {
-    if id == waiting.tally.camp_id and before.has_standing(id) and before.has_none_newer(waiting) {
+    if id == waiting.tally.camp_id and before.would_use(waiting) {
       now.get(id) == waiting.tally.stock
     } else {
       now.get(id) == was.get(id)
@@ -176,7 +194,7 @@ pub proof fn stocks_once_accepted(
 
   camp_id = waiting.tally.camp_id
   only_accepted_counts_matter(before, after, was, now)
-  prove every id: Text { id == camp_id or before.has_same_accepted(after, id) }
+  prove every id: Text { id == camp_id or before.has_same_candidates(after, id) }
   if before.has_standing(camp_id) {
     holds_once_accepted(before, after, waiting, was.get(camp_id), now.get(camp_id))
   }

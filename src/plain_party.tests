@@ -130,9 +130,7 @@ pub fn Party.in_use(self, camp: Int) -> Int? {
   for day in reverse @packed_up_on[camp]..=@today {
     for at, entry in reverse @log {
       if entry.was_carried_off { continue }
-      if entry.status == "accepted" and entry.slip.camp == camp and entry.day == day {
-        return at
-      }
+      if entry.status == "accepted" and entry.slip.camp == camp and entry.day == day { return at }
     }
   }
 

@@ -43,7 +43,7 @@ pub fn no_figure_changes_until_accepted(
 
 fn take_step(user: User, edit db: State, edit tx: Tx, step: Step) {
   claim if succeeds {
-    (old db).has_same_plan(db) and every id: Text { (old db).has_same_accepted(db, id) }
+    (old db).has_same_plan(db) and every id: Text { (old db).has_same_candidates(db, id) }
   }
 
   match step {

@@ -57,7 +57,7 @@ fn forecast(user: User, db: State, waiting: count.Count, expedition: Expedition?
 
 fn effect_of(user: User, db: State, waiting: count.Count) -> Effect {
   proved require db.has_saved(waiting) and waiting.status is :waiting
-  claim if db.is_valid() { result == true_effect(user, db, waiting) }
+  claim if db.is_valid() { succeeds and result == true_effect(user, db, waiting) }
 
   Effect {
     in_use: db.count_in_use(user, waiting.tally.camp_id)?.tally,
@@ -68,24 +68,25 @@ fn effect_of(user: User, db: State, waiting: count.Count) -> Effect {
 spec fn true_effect(user: User, db: State, waiting: count.Count) -> Effect {
   Effect {
     in_use: db.count_in_use(user, waiting.tally.camp_id)?.tally,
-    would_be_used: db.has_none_newer(waiting),
+    would_be_used: db.would_use(waiting),
   }
 }
 
 fn is_used_if_accepted(user: User, db: State, waiting: count.Count) -> Bool {
   proved require db.has_saved(waiting) and waiting.status is :waiting
-  claim if db.is_valid() { result == db.has_none_newer(waiting) }
+  claim if db.is_valid() { succeeds and result == db.would_use(waiting) }
 
+  camp = db.camp(user, waiting.tally.camp_id)
+  if not camp.may_use(waiting) { return false }
   as_accepted = count.Count { ..waiting, status: :accepted }
-  at_camp = db.counts_at(user, waiting.tally.camp_id)
+  at_camp = db.candidates_at(user, waiting.tally.camp_id)
 
   // No accepted count can pass for this one by having its number.
   prove if db.is_valid() {
-    every it in at_camp { it.status is not :accepted or it.number != waiting.number }
+    every it in at_camp { it.number != waiting.number }
   }
 
-  prove db.has_none_newer(waiting)
-    == every it in at_camp { it.status is not :accepted or count.is_no_newer(it, waiting) }
+  prove db.has_none_newer(waiting) == every it in at_camp { count.is_no_newer(it, waiting) }
   count.in_use(at_camp + [as_accepted])?.number == waiting.number
 }
 

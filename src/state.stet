@@ -5,6 +5,7 @@ part count_rules
 part meaning
 
 import calls
+import time
 import server/backend { Tx, User }
 import server/members
 import server/saved_state
@@ -26,7 +27,24 @@ pub type UserName = Text
 pub data CampDetails { name: Name, directions: Note = "", spot: Spot = Spot {} }
 
 // A camp that has been packed up is kept, since its counts refer to it.
-pub data Camp { details: CampDetails, is_standing: Bool = true }
+pub data Camp {
+  details: CampDetails,
+  is_standing: Bool = true,
+
+  // The day of its latest packing up. The first release didn't save that.
+  packed_up_on: time.Date? = none,
+
+  // How many counts the log had when it was last set up again. A packed-up camp takes none, so its
+  // counts up to that number are just those that were handed in before it was packed up.
+  set_up_after: Int? = none,
+}
+
+// Packing up means that everything has left the camp, so a count from before then says nothing.
+pub fn Camp.may_use(self, saved: Count) -> Bool {
+  if @set_up_after is some(last) and saved.number <= last { return false }
+  if @packed_up_on is some(day) and saved.tally.counted_on < day { return false }
+  @is_standing
+}
 
 // `from` and `to` are camps' ids.
 pub data RouteDetails {
@@ -107,6 +125,12 @@ pub State is saved_state.Stored {
     )
     proved require kept_plan
 
+    kept_packing = tx.keeps_rule(
+      "packing up and setting up again are recorded, and never forgotten",
+      camps.all_changes(before.camps, (_, was, now) => records_packing(was, now, before, tx)),
+    )
+    proved require kept_packing
+
     kept_camp_names = tx.keeps_rule("no two camps share a name", are_camp_names_free(before, after))
     proved require kept_camp_names
 
@@ -186,6 +210,17 @@ fn base_stands(before: State, after: State) -> Bool {
   }
 
   after.is_standing(base_id) or (before.base_id == base_id and not before.is_standing(base_id))
+}
+
+fn records_packing(old_camp: Camp?, new_camp: Camp?, before: State, tx: Tx) -> Bool {
+  now = new_camp else return true
+  was = old_camp
+    else return now.is_standing and now.packed_up_on is none and now.set_up_after is none
+  (now.packed_up_on, now.set_up_after) == match (was.is_standing, now.is_standing) {
+    (true, false) => (some(date_in_patagonia(tx.now)), was.set_up_after)
+    (false, true) => (was.packed_up_on, some(before.counts.size()))
+    else => (was.packed_up_on, was.set_up_after)
+  }
 }
 
 fn routes_join_camps(before: State, after: State) -> Bool {

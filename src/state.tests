@@ -79,7 +79,31 @@ test "no two camps share a name, and no two routes do" {
 }
 
 fn pack_up(edit db: State, id: Str) {
-  expect db.camps.update(id, camp => { camp.is_standing = false })
+  expect db.camps.update(id, camp => {
+    camp.is_standing = false
+    camp.packed_up_on = date_in_patagonia(Moment.epoch())
+  })
+}
+
+test "packing up and setting up again are recorded, and never forgotten" {
+  rule = "packing up and setting up again are recorded, and never forgotten"
+  undated = Camp { ..camp_named("Lake"), is_standing: false }
+  expect rule_broken_by("quim", db => db.camps.put("lake", undated)) == rule
+
+  var season = sample_state()
+  pack_up(edit season, "lake")
+  packed = season.camps.get("lake") else never
+  again = Camp { ..packed, is_standing: true, set_up_after: 2 }
+  expect rule_broken_from(season, "quim", db => db.camps.put("lake", again)) is none
+
+  forgetful = each(
+    Camp { ..again, set_up_after: none },
+    Camp { ..again, set_up_after: 1 },
+    Camp { ..again, packed_up_on: none },
+  )
+  expect rule_broken_from(season, "quim", db => db.camps.put("lake", forgetful)) == rule
+  season.camps.put("lake", again)
+  expect rule_broken_from(season, "quim", db => db.camps.put("lake", forgetful)) == rule
 }
 
 test "there's a base, and it's standing" {
