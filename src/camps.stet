@@ -9,7 +9,14 @@ import ./state { State, quartermaster_to }
 pub type Details = state.CampDetails
 
 // `tally` is from the count that the camp uses.
-pub data Camp { key id: Text, details: Details, is_base: Bool, is_standing: Bool, tally: Tally? }
+pub data Camp {
+  key id: Text,
+  details: Details,
+  is_base: Bool,
+  is_standing: Bool,
+  was_packed_up: Bool,
+  tally: Tally?,
+}
 
 fn shown(user: User, db: State, id: Str, camp: state.Camp) -> Camp {
   claim db.holds(id, result.tally?.stock)
@@ -19,6 +26,7 @@ fn shown(user: User, db: State, id: Str, camp: state.Camp) -> Camp {
     details: camp.details,
     is_base: db.base(user) == id,
     is_standing: camp.is_standing,
+    was_packed_up: camp.was_packed_up(),
     tally: db.count_in_use(user, id)?.tally,
   }
 }

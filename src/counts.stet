@@ -6,6 +6,9 @@ import ./state { State }
 
 pub data Review { reviewer: Text, at: Moment, reason: Text }
 
+// Where a count falls against its camp's latest packing up. One that's from before is never used.
+pub type Period = never_packed_up | before_packing_up | since_packing_up
+
 pub data Count {
   key number: Int,
   tally: Tally,
@@ -16,15 +19,17 @@ pub data Count {
   status: Status,
   review: Review?,
   is_in_use: Bool,
+  period: Period,
   may_take_back: Bool,
 }
 
 // `used` is the number of the count that its camp uses.
 fn shown(user: User, db: State, saved: count.Count, used: Int?) -> Count {
+  camp = db.camp(user, saved.tally.camp_id)
   Count {
     number: saved.number,
     tally: saved.tally,
-    camp: db.camp(user, saved.tally.camp_id).details.name,
+    camp: camp.details.name,
     author: account.name_of(db, saved.author_id),
     handed_in_at: saved.handed_in_at,
     corrects: saved.corrects,
@@ -35,8 +40,14 @@ fn shown(user: User, db: State, saved: count.Count, used: Int?) -> Count {
       reason: it.reason,
     }),
     is_in_use: used == saved.number,
+    period: period_of(camp, saved),
     may_take_back: state.refusal_to_take_back(user.id, saved) is none,
   }
+}
+
+fn period_of(camp: state.Camp, saved: count.Count) -> Period {
+  if not camp.was_packed_up() { return :never_packed_up }
+  if camp.may_use(saved) { :since_packing_up } else { :before_packing_up }
 }
 
 // Every count, with the last to be handed in first.

@@ -33,6 +33,19 @@ test "a camp that's set up again starts empty, and is still so after a restart"
   })
 }
 
+test "an old count stays in the log, which says why it isn't used" with scenarios, test_tabs {
+  play(() => {
+    quim = stock_the_valley()
+    move_icefield_to_base(quim)
+    tab = quim.open_tab("/camps")
+    expect tab.texts(css("tbody tr")).last() == "Icefield – – None since packing up"
+    tab.click("Icefield")
+    expect tab.count(css(".stats")) == 0 and tab.texts(css("tbody .badge")) == ["Before packing up"]
+    tab.click("Icefield, count 4")
+    expect tab.is_visible("This isn't used, since Icefield was packed up after this count.")
+  })
+}
+
 test "a count that's dated before the packing up can be accepted, but isn't used"
     with scenarios, test_tabs {
   play(() => {
@@ -40,6 +53,7 @@ test "a count that's dated before the packing up can be accepted, but isn't used
     move_icefield_to_base(quim)
     number = count_at(ana, "Icefield", "2027-02-28", 108, 7.75)
     tab = quim.open_tab("/review")
+    expect tab.is_visible("It wouldn't be used, as the camp was packed up after this count.")
     expect tab.texts(css(".forecast strong")) == ["Days left would stay at 19."]
     tab.click("Accept count {number}")
     expect ana.send(Server.counts.one(number)).status is :accepted and days_left(ana) == 19
@@ -54,12 +68,16 @@ test "a later count from the day of packing up is used, and returning it empties
     scenarios.move_clock(day * 5)
     number = count_at(ana, "Icefield", "2027-03-01", 24, 1.5)
     tab = quim.open_tab("/review")
+    expect tab.is_visible(
+      "It would be this camp's only accepted count from after it was packed up."
+    )
     expect tab.texts(css(".forecast strong")) == ["Days left would go from 19 to 21."]
     tab.click("Accept count {number}")
     expect days_left(ana) == 21
 
     tab.visit("/counts/{number}")
     tab.click("Return count {number}")
+    expect tab.has_text(css("dialog"), "Those from before it was packed up aren't used.")
     tab.type("What's wrong with it?", "That was Toro's.")
     tab.click("Return it")
     expect days_left(ana) == 19 and numbers_in_use_at(ana, "Icefield").is_empty()
@@ -78,6 +96,7 @@ test "Accept is stopped once if the camp has been packed up since its card was d
     pack_up_icefield(leader)
     scenarios.wait(10s)
     expect ana.send(Server.counts.one(number)).status is :waiting
+    expect tab.is_visible("It wouldn't be used, as the camp was packed up after this count.")
 
     tab.set_network(:ok)
     tab.click("Accept count {number}")

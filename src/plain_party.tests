@@ -125,11 +125,15 @@ fn Party.review(edit self, at: Int, from: [Str], to: Str) -> Bool {
   true
 }
 
+pub fn Party.qualifies(self, entry: Entry) -> Bool {
+  not entry.was_carried_off and entry.day >= @packed_up_on[entry.slip.camp]
+}
+
 // The place in the log of the count that a camp uses.
 pub fn Party.in_use(self, camp: Int) -> Int? {
-  for day in reverse @packed_up_on[camp]..=@today {
+  for day in reverse 0..=@today {
     for at, entry in reverse @log {
-      if entry.was_carried_off { continue }
+      if not @qualifies(entry) { continue }
       if entry.status == "accepted" and entry.slip.camp == camp and entry.day == day { return at }
     }
   }

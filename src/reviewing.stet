@@ -128,7 +128,7 @@ export mutation accept(user: User, edit db: State, edit tx: Tx, number: Int, see
   if saved.status is not :waiting { fail calls.invalid(news_of(saved.status)) }
   seen.check_unchanged(
     effect_of(user, db, saved),
-    message: "That camp now uses another count. See what accepting this one would do, and try again.",
+    message: "That camp or its counts have changed. See what accepting this one would do, and try again.",
   )
   db.review_count(quartermaster, number, :accepted, Review {
     reviewer_id: quartermaster.id,

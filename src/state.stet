@@ -39,6 +39,8 @@ pub data Camp {
   set_up_after: Int? = none,
 }
 
+pub fn Camp.was_packed_up(self) -> Bool { not @is_standing or @set_up_after is not none }
+
 // Packing up means that everything has left the camp, so a count from before then says nothing.
 pub fn Camp.may_use(self, saved: Count) -> Bool {
   if @set_up_after is some(last) and saved.number <= last { return false }

@@ -5,6 +5,7 @@ import ../../src/account
 import ../../src/counts
 import ../../src/handing_in
 import ./count_card { CountCard }
+import ./count_table { standing_of }
 import ./layout { Shell }
 import ./return_button { ReturnButton }
 
@@ -19,8 +20,10 @@ view CountScreen(number: Int) at "/counts/{number}" in Shell {
       <a class="button end" href="/hand-in"><Icon name={icons.plus}/>"Hand in another"</a>
     </div>
     <CountCard count={@count}>
-      if @count.status is :accepted and not @count.is_in_use {
-        <p class="alert">"This isn't used, since {@count.camp} has a newer accepted count."</p>
+      match standing_of(@count) {
+        :superseded => <p class="alert">"This isn't used, since {@count.camp} has a newer accepted count."</p>
+        :before_packing_up => <p class="alert">"This isn't used, since {@count.camp} was packed up after this count."</p>
+        else => {}
       }
       <div class="row tight">
         if @me.is_quartermaster and @count.status is :waiting {
