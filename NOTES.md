@@ -44,7 +44,7 @@ The map:
 - Meals are whole, and fuel is in liters, to two decimal places. A count or a day's needs has at most 100,000 of each. The daily needs are the whole party's, and neither may be zero.
 - The first camp becomes base, and a quartermaster can move base to another.
 - A route that's marked closed is left out of every figure, so each other route's figure is for losing it as well.
-- A camp is packed up, and never deleted. That takes it off the map and keeps its counts, and no more can be handed in until it's set up again. Its routes have to be removed first. It then starts empty.
+- A camp is packed up, and never deleted. That takes it off the map and keeps its counts, and no more can be handed in until it's set up again. Its routes have to be removed first. Pack up asks first, and says what the camp holds and that it would start empty.
 - A count that doesn't qualify stays in the log, and can still be handed in, accepted or returned. Its review card says that the camp was packed up, and once it's accepted it's marked "Before packing up".
 - A camp that the first release packed up has no known day, so any count that's handed in once it's set up again qualifies, whatever its date. A camp that was standing at the upgrade keeps its count.
 - No two camps share a name, and no two routes do, whatever their capitals, spacing or invisible characters. Two routes may join the same camps.

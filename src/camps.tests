@@ -38,6 +38,8 @@ test "a quartermaster renames a camp, moves base there, and packs up the old one
 
     tab.visit("/camps/{old_base}")
     tab.click("Pack up")
+    expect tab.has_text(css("dialog"), "It's taken as empty.")
+    tab.click("Pack it up")
     tab.visit("/camps")
     expect tab.texts(css("tbody .row")) == ["Río Blanco Packed up", "Piedra Base"]
     tab.click("Río Blanco")

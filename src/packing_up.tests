@@ -1,12 +1,14 @@
 // What a camp holds once it has been packed up. The figures are from the valley in sample.tests.
+import calls { Seen }
 import test_tabs { css }
 import server/scenarios { TestClient, day, kill, start }
 import ./account { joined, signed_in }
+import ./camp_routes
 import ./counts
 import ./main { play }
 import ./sample {
-  accept, count_at, days_left, numbers_in_use_at, pack_up_icefield, set_up_icefield_again,
-  stock_the_valley,
+  accept, camp_named, count_at, days_left, numbers_in_use_at, pack_up_icefield,
+  set_up_icefield_again, stock_the_valley,
 }
 
 // Carries all that Icefield held to base, recounts base, and sets Icefield up again.
@@ -14,6 +16,59 @@ fn move_icefield_to_base(quim: TestClient) {
   pack_up_icefield(quim)
   accept(quim, count_at(quim, "Río Blanco", "2027-03-01", 158, 11.75))
   set_up_icefield_again(quim)
+}
+
+fn remove_paso_marconi(quim: TestClient) {
+  quim.send(Server.camp_routes.remove(Seen.of(sample.route_named(quim, "Paso Marconi"))))
+}
+
+test "Pack up asks first, and says what the camp holds" with scenarios, test_tabs {
+  play(() => {
+    quim = stock_the_valley()
+    remove_paso_marconi(quim)
+    icefield = camp_named(quim, "Icefield")
+    tab = quim.open_tab("/camps/{icefield.id}")
+    tab.click("Pack up")
+    expect tab.has_text(css("dialog"), "It holds 108 meals and 7.75 L.")
+    expect tab.has_text(css("dialog"), "it would start empty if set up again.")
+    tab.click("Cancel")
+    expect camp_named(quim, "Icefield") == icefield
+
+    tab.click("Pack up")
+    tab.click("Pack it up")
+    expect tab.has_text(css(".alert"), "If it's set up again, it will start empty.")
+    expect tab.count(css(".stats")) == 0 and numbers_in_use_at(quim, "Icefield").is_empty()
+  })
+}
+
+test "a camp isn't packed up if it's recounted while the question is open"
+    with scenarios, test_tabs {
+  play(() => {
+    quim = stock_the_valley()
+    remove_paso_marconi(quim)
+    tab = signed_in("admin").open_tab("/camps/{camp_named(quim, "Icefield").id}")
+    tab.click("Pack up")
+    accept(quim, count_at(quim, "Icefield", "2027-03-01", 200, 9))
+    scenarios.wait(5s)
+    tab.click("Pack it up")
+    expect camp_named(quim, "Icefield").is_standing
+
+    scenarios.wait(1s)
+    tab.click("Pack up")
+    expect tab.has_text(css("dialog"), "It holds 200 meals and 9 L.")
+    tab.click("Pack it up")
+    expect not camp_named(quim, "Icefield").is_standing
+  })
+}
+
+test "the day of packing up is the day in Patagonia" with scenarios {
+  play(() => {
+    quim = stock_the_valley()
+    scenarios.move_clock(17h)  // It's now 23:00 on 1 March there, and 2 March in UTC.
+    move_icefield_to_base(quim)
+    accept(quim, count_at(quim, "Icefield", "2027-03-01", 24, 1.5))
+    expect days_left(quim) == 21
+  })
 }
 
 test "a camp that's set up again starts empty, and is still so after a restart"

@@ -35,7 +35,7 @@ view CampScreen(id: Text) at "/camps/{id}" in Shell {
   </header>
   if not @camp.is_standing {
     <p class="alert">
-      "This camp adds nothing to the days left. If it's set up again, it starts from its last accepted count."
+      "This camp adds nothing to the days left. If it's set up again, it will start empty."
     </p>
   }
   if @camp.tally is some(tally) {
@@ -64,12 +64,25 @@ view CampButtons(camp: Camp, all_camps: [Camp]) {
     }
   }
 
+  fn pack_up() {
+    held = if camp.tally is some(tally) {
+      "It holds {wording.meals(tally.stock.meals)} and {wording.liters(tally.stock.fuel)}."
+    } else {
+      "It's taken as empty."
+    }
+
+    detail = "{held} Packing up means that everything has left, so it would start empty if set up again."
+    if await dialog.confirm("Pack up {camp.details.name}?", detail: detail, accept: "Pack it up", is_destructive: true) {
+      await Server.camps.pack_up(@decision.seen)
+    }
+  }
+
   <button on.click={@is_editing = true}>"Edit"</button>
   if not camp.is_standing {
     <button on.click={await Server.camps.set_up_again(@decision.seen)}>"Set up again"</button>
   } else if not camp.is_base {
     <button on.click={await make_base()}>"Make this base"</button>
-    <button on.click={await Server.camps.pack_up(@decision.seen)}>"Pack up"</button>
+    <button on.click={await pack_up()}>"Pack up"</button>
   }
   if @is_editing {
     <EditCampDialog camp={camp} all_camps={all_camps} on.close={@is_editing = false}/>
