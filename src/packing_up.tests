@@ -159,3 +159,14 @@ test "Accept is stopped once if the camp has been packed up since its card was d
     expect numbers_in_use_at(ana, "Icefield").is_empty()
   })
 }
+
+test "correcting the amounts of a count from before the packing up doesn't bring it back"
+    with scenarios {
+  play(() => {
+    (quim, ana) = (stock_the_valley(), joined("ana"))
+    number = count_at(ana, "Icefield", "2027-03-01", 108, 7.75)
+    move_icefield_to_base(quim)
+    accept(quim, sample.correct(ana, number, "Icefield", "2027-03-01", 96, 7.75))
+    expect days_left(ana) == 19 and numbers_in_use_at(ana, "Icefield").is_empty()
+  })
+}

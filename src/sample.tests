@@ -101,6 +101,10 @@ pub fn count_at(member: TestClient, camp: Str, date: Str, meals: Meals, fuel: Fu
   member.send(Server.handing_in.hand_in(tally_of(member, camp, date, meals, fuel)))
 }
 
+pub fn correct(member: TestClient, number: Int, camp: Str, date: Str, meals: Meals, fuel: Fuel) -> Int {
+  member.send(Server.handing_in.correct(number, tally_of(member, camp, date, meals, fuel)))
+}
+
 // The call that Accept would make on Quim's screen as it is now. If the count isn't in the queue,
 // the effect is made up.
 pub fn accepting(quim: TestClient, number: Int) -> ExportCall<()> {

@@ -35,3 +35,10 @@ test "a camp that the first release packed up uses any new count, and no earlier
     expect days_left(quim) == 11
   })
 }
+
+test "corrections that the first release saved keep their first count's place" with scenarios {
+  play_after_upgrade(quim => {
+    for number in [6, 8] { accept(quim, number) }
+    expect sample.numbers_in_use_at(quim, "Río Blanco") == [6]
+  })
+}
