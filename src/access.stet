@@ -113,10 +113,10 @@ pub fn State.count_in_use(self, user: User, camp_id: Str) -> Count? {
   claim if result is some(used) { used.status is :accepted and used.tally.camp_id == camp_id }
   claim if result is some(used) { @has_saved(used) and @qualifies(used) }
 
-  // Of two with the same date, it's the one that was handed in later.
+  // Of two with the same date, it's the one that was first handed in later.
   claim every number: Int {
     if @candidate_at(camp_id, number) is some(other) {
-      result is some(used) and count.is_no_newer(other, used)
+      result is some(used) and @is_no_newer(other, used)
     }
   }
 

@@ -75,9 +75,37 @@ pub spec fn State.holds(self, camp_id: Str, held: Stock?) -> Bool {
   }
 }
 
+// The number of the count that this one is treated as having been handed in with. A correction that
+// keeps the camp and the date goes back to the count that it corrects, through any number of those.
+pub spec fn State.first_number(self, saved: Count) -> Int {
+  decreases saved.number
+
+  if saved.corrects is some(number)
+      and @counts.row(number) is some(earlier)
+      and 0 < earlier.number < saved.number
+      and earlier.tally.camp_id == saved.tally.camp_id
+      and earlier.tally.counted_on == saved.tally.counted_on {
+    @first_number(earlier)
+  } else {
+    saved.number
+  }
+}
+
+// The date comes first, and then the order of handing in. Only a count and its own corrections
+// are left to the last test.
+pub spec fn State.is_no_newer(self, one: Count, other: Count) -> Bool {
+  if one.tally.counted_on != other.tally.counted_on {
+    one.tally.counted_on < other.tally.counted_on
+  } else if @first_number(one) != @first_number(other) {
+    @first_number(one) < @first_number(other)
+  } else {
+    one.number <= other.number
+  }
+}
+
 pub spec fn State.has_none_newer(self, used: Count) -> Bool {
   every number: Int {
-    if @candidate_at(used.tally.camp_id, number) is some(other) { count.is_no_newer(other, used) }
+    if @candidate_at(used.tally.camp_id, number) is some(other) { @is_no_newer(other, used) }
   }
 }
 
@@ -95,7 +123,7 @@ pub spec fn State.has_saved(self, saved: Count) -> Bool {
 pub spec fn State.qualifies(self, saved: Count) -> Bool {
   camp = @camps.row(saved.tally.camp_id) else return false
   camp.is_standing
-    and (if camp.set_up_after is some(last) { saved.number > last })
+    and (if camp.set_up_after is some(last) { @first_number(saved) > last })
     and (if camp.packed_up_on is some(day) { saved.tally.counted_on >= day })
 }
 

@@ -16,6 +16,7 @@ pub data Slip { camp: CampNumber, days_ago: DaysAgo, meals: Amount, fuel: Amount
 pub type Step =
   | hand_in(Person, Slip)
   | correct(Person, Back, Slip)
+  | mend(Person, Back, Amount)  // a correction of the amounts alone
   | withdraw(Person, Back)
   | accept(Back)
   | send_back(Back)
@@ -48,6 +49,7 @@ pub data Party {
   packed_up_on: [Int; 4] = [0; 4],
   trails: List<Trail> = [],
   log: List<Entry> = [],
+  pile: List<Int> = [],  // places in the log, in the order that they're treated as handed in
   daily: (Int, Int) = (1, 1),
 }
 
@@ -56,13 +58,16 @@ pub fn Party.try_step(edit self, step: Step) -> Bool {
   match step {
     :hand_in(author, slip) => {
       if not @is_standing[slip.camp] { return false }
+      @pile.push(@log.size)
       @log.push(Entry { slip, day: @today - slip.days_ago, author })
     }
     :correct(author, back, slip) => {
+      return @correct(place(back, @log.size), Entry { slip, day: @today - slip.days_ago, author })
+    }
+    :mend(author, back, amount) => {
       at = place(back, @log.size)
-      if not @may_take_back(author, at) or not @is_standing[slip.camp] { return false }
-      @log[at].status = "corrected"
-      @log.push(Entry { slip, day: @today - slip.days_ago, author, corrects: at + 1 })
+      slip = Slip { ..@log[at].slip, meals: amount, fuel: amount }
+      return @correct(at, Entry { slip, day: @log[at].day, author })
     }
     :withdraw(author, back) => {
       at = place(back, @log.size)
@@ -111,6 +116,17 @@ pub fn Party.try_step(edit self, step: Step) -> Bool {
 
 pub fn place(back: Back, size: Int) -> Int { max(size - 1 - back, 0) }
 
+fn Party.correct(edit self, at: Int, new: Entry) -> Bool {
+  if not @may_take_back(new.author, at) or not @is_standing[new.slip.camp] { return false }
+  @log[at].status = "corrected"
+  keeps_its_place = new.slip.camp == @log[at].slip.camp and new.day == @log[at].day
+  height = if keeps_its_place { (@pile.find(at) else never) + 1 } else { @pile.size }
+  @pile.insert(height, @log.size)
+  was_carried_off = keeps_its_place and @log[at].was_carried_off
+  @log.push(Entry { ..new, corrects: at + 1, was_carried_off })
+  true
+}
+
 fn Party.may_take_back(self, author: Person, at: Int) -> Bool {
   @log[at].author == author and @log[at].status is "waiting" | "returned"
 }
@@ -132,7 +148,8 @@ pub fn Party.qualifies(self, entry: Entry) -> Bool {
 // The place in the log of the count that a camp uses.
 pub fn Party.in_use(self, camp: Int) -> Int? {
   for day in reverse 0..=@today {
-    for at, entry in reverse @log {
+    for at in reverse @pile {
+      entry = @log[at]
       if not @qualifies(entry) { continue }
       if entry.status == "accepted" and entry.slip.camp == camp and entry.day == day { return at }
     }

@@ -3,7 +3,8 @@
 import calls { Seen }
 import server/backend { Tx, User }
 import ../share/expedition { Expedition }
-import ../share/words { Reason }
+import ../share/supplies { Stock }
+import ../share/words { Note, Reason }
 import ./camp_routes { Route }
 import ./camps { Camp }
 import ./count { Tally }
@@ -157,6 +158,31 @@ pub fn a_camp_that_is_set_up_again_is_empty(
 
   plan = outlook.overview(user, db).expedition else return true
   not plan.stocks.has(seen.value.id)
+}
+
+// `other` is any count but this one and its own corrections, whatever the status of either.
+pub fn mending_a_count_changes_no_rank(
+  user: User,
+  edit db: State,
+  edit tx: Tx,
+  number: Int,
+  stock: Stock,
+  note: Note,
+) -> Int {
+  proved require db.is_valid()
+  claim if succeeds and (old db).saved_count(number) is some(was) {
+    db.saved_count(result) is some(mended)
+      and db.qualifies(mended) == (old db).qualifies(was)
+      and every other_number: Int {
+        if (old db).saved_count(other_number) is some(other)
+            and (old db).first_number(other) != (old db).first_number(was) {
+          db.is_no_newer(other, mended) == (old db).is_no_newer(other, was)
+        }
+      }
+  }
+
+  tally = Tally { ..db.count_numbered(user, number).tally, stock, note }
+  handing_in.correct(user, edit db, edit tx, number, tally)
 }
 
 pub fn reopening_gives_the_days_forecast(

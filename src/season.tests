@@ -4,7 +4,7 @@ import calls { Edit, Seen }
 import server/scenarios { TestClient, checkpoint, kill, move_clock, start }
 import ../share/calendar { date_in_patagonia }
 import ../share/cuts
-import ../share/supplies { Liters, Needs }
+import ../share/supplies { Liters, Needs, Stock }
 import ./account { joined }
 import ./camp_routes
 import ./camps
@@ -47,6 +47,11 @@ fn Crew.send(self, step: Step, new_name: Str) {
     :hand_in(who, slip) => _ = @client(who).send(Server.handing_in.hand_in(@tally(slip)))
     :correct(who, back, slip) =>
       _ = @client(who).send(Server.handing_in.correct(@count(back).number, @tally(slip)))
+    :mend(who, back, amount) => {
+      seen = @count(back)
+      tally = Tally { ..seen.tally, stock: Stock { meals: amount, fuel: Liters.units(amount) } }
+      _ = @client(who).send(Server.handing_in.correct(seen.number, tally))
+    }
     :withdraw(who, back) => @client(who).send(Server.handing_in.withdraw(@count(back).number))
     :accept(back) => sample.accept(@quim, @count(back).number)
     :send_back(back) => sample.send_back(@quim, @count(back).number, "Recount it.")
@@ -170,11 +175,12 @@ test "the server agrees with a plain model through a season, and after a restart
 // A season's steps seldom all meet at one camp, so these are all at camp 2.
 type Event =
   | correct(Back, DaysAgo, Amount)
+  | mend(Back, Amount)
   | send_back(Back)
   | pack_up_for_a_while(accepted_meanwhile: Back, is_overnight: Bool)
   | sleep
 
-data Visit { days_ago: DaysAgo, amount: Amount, then: Event, accepted: Back }
+data Visit { days_ago: DaysAgo, amount: Amount, then: [Event; 2], accepted: Back }
 
 fn slip_at_camp_2(days_ago: DaysAgo, amount: Amount) -> Slip {
   Slip { camp: 2, days_ago, meals: amount, fuel: amount }
@@ -183,6 +189,7 @@ fn slip_at_camp_2(days_ago: DaysAgo, amount: Amount) -> Slip {
 fn Event.steps(self) -> List<Step> {
   match self {
     :correct(back, days_ago, amount) => [:correct(:ana, back, slip_at_camp_2(days_ago, amount))]
+    :mend(back, amount) => [:mend(:ana, back, amount)]
     :send_back(back) => [:send_back(back)]
     :pack_up_for_a_while(back, is_overnight) => {
       var steps: List<Step> = [:remove_route(0), :pack_up(2), :accept(back)]
@@ -195,13 +202,14 @@ fn Event.steps(self) -> List<Step> {
   }
 }
 
-test "the server agrees with a plain model at one camp that's often packed up" (visits: [Visit; 6])
-    with scenarios {
+test "the server agrees with a plain model at one camp that's often packed up, and whose counts are often corrected" (
+  visits: [Visit; 6],
+) with scenarios {
   set_time_limit(5m)
   compare_through(
     opening + visits.flat_map(it => {
       handing = Step.hand_in(:ana, slip_at_camp_2(it.days_ago, it.amount))
-      [handing].list() + it.then.steps() + [:accept(it.accepted)]
+      [handing].list() + it.then.flat_map(event => event.steps()) + [:accept(it.accepted)]
     })
   )
 }
