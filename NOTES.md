@@ -4,7 +4,6 @@
 The brief leaves these open. Each says what the app does until the owner decides.
 
 - **Should supplies that are moved between camps be recorded?** They aren't. Until both camps have a new count, they're counted twice or not at all.
-- **Does a correction keep its first count's place in such a tie?** No, it counts as handed in later. So mending a typo in the morning's count can replace the evening's, if the quartermaster accepts it.
 - **Should what has been eaten since a count be taken off?** It isn't. A count stands as it was made, and is marked as old after a week.
 
 ## Rules that always hold
@@ -20,6 +19,8 @@ Counts:
 - A count changes no figure until a quartermaster accepts it.
 - What a count says is never changed or deleted, so the quartermaster accepts just what they read. A correction is a new count.
 - A correction names the count that it corrects, and each corrected count has just one.
+- A correction that keeps the camp and the counting date is treated as handed in when the count that it corrects was, through any number of such corrections. That goes for ties and for packing up. One that changes the camp or the date is treated as handed in anew.
+- Correcting only a count's amounts or note never changes which other counts it outranks.
 - No count is dated after the day on which it's handed in.
 - An Accept or a Return does at that camp what the quartermaster's screen said. If someone else's review has changed that, it's stopped, and they can press again.
 - A count that's returned says why, and who returned it.
@@ -49,6 +50,7 @@ The map:
 - A camp that the first release packed up has no known day, so any count that's handed in once it's set up again qualifies, whatever its date. A camp that was standing at the upgrade keeps its count.
 - No two camps share a name, and no two routes do, whatever their capitals, spacing or invisible characters. Two routes may join the same camps.
 - Its author can correct or withdraw a count that's waiting or was returned.
+- A correction has its own number and time in the log, and goes to the end of the review queue.
 - A count's date starts blank in the form, so that nobody dates an old count today by an oversight.
 - A camp's place on the sketch map changes no figure, and trying a cut there saves nothing.
 - People change their own names, to any that's free, and their earlier counts then show the new one. Look-alike letters aren't caught, and a name that its owner has given up is free. A leader who is added by ADMIN_EMAIL starts as Admin, or as Admin 2 and so on if that's taken.

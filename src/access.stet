@@ -98,15 +98,44 @@ pub fn State.counts_that_are(self, _: User, status: Status) -> List<Count> {
   @counts.all().values().filter(saved => saved.status == status)
 }
 
+// This is worked out and not saved, so it holds for corrections that any release saved.
+pub fn State.placed(self, _: User, take saved: Count) -> Placed {
+  claim identical(result, Placed { saved, first_number: @first_number(saved) })
+
+  var first = saved
+  loop {
+    invariant @first_number(first) == @first_number(saved)
+
+    number = first.corrects else break
+    earlier = @counts.get(number) else break
+    is_kept = earlier.tally.camp_id == first.tally.camp_id
+      and earlier.tally.counted_on == first.tally.counted_on
+    if not is_kept or not (0 < earlier.number < first.number) { break }
+    first = earlier
+  }
+
+  Placed { first_number: first.number, saved }
+}
+
 // The accepted counts from which a camp picks the one that it uses.
-pub fn State.candidates_at(self, user: User, camp_id: Str) -> List<Count> {
-  claim every saved in result { @has_saved(saved) and @is_candidate(camp_id, saved) }
+fn State.candidates_at(self, user: User, camp_id: Str) -> List<Placed> {
+  claim every it in result {
+    @has_saved(it.saved)
+      and @is_candidate(camp_id, it.saved)
+      and it.first_number == @first_number(it.saved)
+  }
+
   claim every number: Int {
-    if @candidate_at(camp_id, number) is some(saved) { result.has(saved) }
+    if @candidate_at(camp_id, number) is some(saved) {
+      result.has(Placed { saved, first_number: @first_number(saved) })
+    }
   }
 
   camp = @camps.get(camp_id) else return []
-  @counts_at(user, camp_id).filter(saved => saved.status is :accepted and camp.may_use(saved))
+  @counts_at(user, camp_id)
+    .filter(saved => saved.status is :accepted)
+    .map(saved => @placed(user, saved))
+    .filter(it => camp.may_use(it))
 }
 
 pub fn State.count_in_use(self, user: User, camp_id: Str) -> Count? {
@@ -127,7 +156,7 @@ pub fn State.count_in_use(self, user: User, camp_id: Str) -> Count? {
     }
   }
 
-  count.in_use(@candidates_at(user, camp_id))
+  count.in_use(@candidates_at(user, camp_id))?.saved
 }
 
 pub fn State.add_count(edit self, tx: Tx, take tally: Tally, corrects: Int?) -> Int {

@@ -22,20 +22,24 @@ pub data Count {
   review: Review? = none,
 }
 
-// Of one camp's counts, returns the accepted one with the latest counting date. If two have that
-// date, it's the one that was handed in later.
-pub fn in_use(counts: [Count]) -> Count? {
-  claim (result is none) == (every it in counts { it.status is not :accepted })
+// A count, with the number under which it was first handed in. That's its own, unless it's a
+// correction that keeps the camp and the date, and so keeps the place of the count that it
+// corrects.
+pub data Placed { saved: Count, first_number: Int }
+
+// The later counting date ranks higher, and then the count that was first handed in later.
+pub fn Placed.rank(self) -> (time.Date, Int, Int) {
+  (@saved.tally.counted_on, @first_number, @saved.number)
+}
+
+// Of one camp's counts, returns the accepted one that ranks highest.
+pub fn in_use(counts: [Placed]) -> Placed? {
+  claim (result is none) == (every it in counts { it.saved.status is not :accepted })
   claim if result is some(used) {
-    counts.has(used) and used.status is :accepted and every other in counts {
-      if other.status is :accepted { is_no_newer(other, used) }
+    counts.has(used) and used.saved.status is :accepted and every other in counts {
+      if other.saved.status is :accepted { other.rank() <= used.rank() }
     }
   }
 
-  counts.filter(it => it.status is :accepted).max_by(it => (it.tally.counted_on, it.number))
-}
-
-pub spec fn is_no_newer(one: Count, other: Count) -> Bool {
-  one.tally.counted_on < other.tally.counted_on
-    or (one.tally.counted_on == other.tally.counted_on and one.number <= other.number)
+  counts.filter(it => it.saved.status is :accepted).max_by(it => it.rank())
 }

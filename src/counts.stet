@@ -7,7 +7,7 @@ import ./state { State }
 pub data Review { reviewer: Text, at: Moment, reason: Text }
 
 // Where a count falls against its camp's latest packing up. One that's from before is never used.
-pub type Period = never_packed_up | before_packing_up | since_packing_up
+pub type Period = before_packing_up | since_packing_up
 
 pub data Count {
   key number: Int,
@@ -19,7 +19,7 @@ pub data Count {
   status: Status,
   review: Review?,
   is_in_use: Bool,
-  period: Period,
+  period: Period?,
   may_take_back: Bool,
 }
 
@@ -40,14 +40,15 @@ fn shown(user: User, db: State, saved: count.Count, used: Int?) -> Count {
       reason: it.reason,
     }),
     is_in_use: used == saved.number,
-    period: period_of(camp, saved),
+    period: period_of(user, db, camp, saved),
     may_take_back: state.refusal_to_take_back(user.id, saved) is none,
   }
 }
 
-fn period_of(camp: state.Camp, saved: count.Count) -> Period {
-  if not camp.was_packed_up() { return :never_packed_up }
-  if camp.may_use(saved) { :since_packing_up } else { :before_packing_up }
+// A corrected count has none, since placing each of a long line of them would be slow.
+fn period_of(user: User, db: State, camp: state.Camp, saved: count.Count) -> Period? {
+  if not camp.was_packed_up() or saved.status is :corrected { return none }
+  if camp.may_use(db.placed(user, saved)) { :since_packing_up } else { :before_packing_up }
 }
 
 // Every count, with the last to be handed in first.

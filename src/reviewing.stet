@@ -59,9 +59,12 @@ fn effect_of(user: User, db: State, waiting: count.Count) -> Effect {
   proved require db.has_saved(waiting) and waiting.status is :waiting
   claim if db.is_valid() { succeeds and result == true_effect(user, db, waiting) }
 
+  (camp_id, placed) = (waiting.tally.camp_id, db.placed(user, waiting))
+  used = db.count_in_use(user, camp_id)
+  is_outranked = used is some(rival) and db.placed(user, rival).rank() > placed.rank()
   Effect {
-    in_use: db.count_in_use(user, waiting.tally.camp_id)?.tally,
-    would_be_used: is_used_if_accepted(user, db, waiting),
+    in_use: used?.tally,
+    would_be_used: db.camp(user, camp_id).may_use(placed) and not is_outranked,
   }
 }
 
@@ -70,24 +73,6 @@ spec fn true_effect(user: User, db: State, waiting: count.Count) -> Effect {
     in_use: db.count_in_use(user, waiting.tally.camp_id)?.tally,
     would_be_used: db.would_use(waiting),
   }
-}
-
-fn is_used_if_accepted(user: User, db: State, waiting: count.Count) -> Bool {
-  proved require db.has_saved(waiting) and waiting.status is :waiting
-  claim if db.is_valid() { succeeds and result == db.would_use(waiting) }
-
-  camp = db.camp(user, waiting.tally.camp_id)
-  if not camp.may_use(waiting) { return false }
-  as_accepted = count.Count { ..waiting, status: :accepted }
-  at_camp = db.candidates_at(user, waiting.tally.camp_id)
-
-  // No accepted count can pass for this one by having its number.
-  prove if db.is_valid() {
-    every it in at_camp { it.number != waiting.number }
-  }
-
-  prove db.has_none_newer(waiting) == every it in at_camp { count.is_no_newer(it, waiting) }
-  count.in_use(at_camp + [as_accepted])?.number == waiting.number
 }
 
 // promises.stet proves that such a forecast comes true.

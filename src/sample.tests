@@ -101,7 +101,14 @@ pub fn count_at(member: TestClient, camp: Str, date: Str, meals: Meals, fuel: Fu
   member.send(Server.handing_in.hand_in(tally_of(member, camp, date, meals, fuel)))
 }
 
-pub fn correct(member: TestClient, number: Int, camp: Str, date: Str, meals: Meals, fuel: Fuel) -> Int {
+pub fn correct(
+  member: TestClient,
+  number: Int,
+  camp: Str,
+  date: Str,
+  meals: Meals,
+  fuel: Fuel,
+) -> Int {
   member.send(Server.handing_in.correct(number, tally_of(member, camp, date, meals, fuel)))
 }
 

@@ -124,7 +124,8 @@ fn compare_log(ana: TestClient, party: Party) {
   for at, entry in party.log {
     expect log[at].status.name == entry.status and log[at].corrects == entry.corrects
     expect log[at].author == entry.author.name and log[at].camp == "{entry.slip.camp}"
-    expect (log[at].period is :before_packing_up) == not party.qualifies(entry)
+    expect (log[at].period == :before_packing_up)
+      == (entry.status != "corrected" and not party.qualifies(entry))
     expect log[at].is_in_use == (party.in_use(entry.slip.camp) == at)
   }
 }

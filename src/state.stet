@@ -17,7 +17,7 @@ import ../share/sketch { Spot }
 import ../share/supplies { Needs, Stock }
 import ../share/terrain { Terrain }
 import ../share/words { Name, Note }
-import ./count { Count, Review, Status, Tally }
+import ./count { Count, Placed, Review, Status, Tally }
 import ./names { key_of }
 import ./roles { Role }
 
@@ -42,9 +42,9 @@ pub data Camp {
 pub fn Camp.was_packed_up(self) -> Bool { not @is_standing or @set_up_after is not none }
 
 // Packing up means that everything has left the camp, so a count from before then says nothing.
-pub fn Camp.may_use(self, saved: Count) -> Bool {
-  if @set_up_after is some(last) and saved.number <= last { return false }
-  if @packed_up_on is some(day) and saved.tally.counted_on < day { return false }
+pub fn Camp.may_use(self, placed: Placed) -> Bool {
+  if @set_up_after is some(last) and placed.first_number <= last { return false }
+  if @packed_up_on is some(day) and placed.saved.tally.counted_on < day { return false }
   @is_standing
 }
 

@@ -71,8 +71,14 @@ view CampButtons(camp: Camp, all_camps: [Camp]) {
       "It's taken as empty."
     }
 
-    detail = "{held} Packing up means that everything has left, so it would start empty if set up again."
-    if await dialog.confirm("Pack up {camp.details.name}?", detail: detail, accept: "Pack it up", is_destructive: true) {
+    detail =
+      "{held} Packing up means that everything has left, so it would start empty if set up again."
+    if await dialog.confirm(
+      "Pack up {camp.details.name}?",
+      detail: detail,
+      accept: "Pack it up",
+      is_destructive: true,
+    ) {
       await Server.camps.pack_up(@decision.seen)
     }
   }

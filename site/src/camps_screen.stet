@@ -66,7 +66,9 @@ view CampTable(all_camps: [Camp]) {
         ("meals", some(tally)) => "{tally.stock.meals.with_commas()}"
         ("fuel", some(tally)) => "{wording.liters(tally.stock.fuel)}"
         ("counted_on", some(tally)) => <CountAge counted_on={tally.counted_on}/>
-        ("counted_on", none) if row.camp.was_packed_up => <span class="status">"None since packing up"</span>
+        ("counted_on", none) if row.camp.was_packed_up => <span class="status">
+          "None since packing up"
+        </span>
         ("counted_on", none) => <span class="status">"No accepted count"</span>
         else => "–"
       }

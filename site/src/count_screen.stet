@@ -21,8 +21,12 @@ view CountScreen(number: Int) at "/counts/{number}" in Shell {
     </div>
     <CountCard count={@count}>
       match standing_of(@count) {
-        :superseded => <p class="alert">"This isn't used, since {@count.camp} has a newer accepted count."</p>
-        :before_packing_up => <p class="alert">"This isn't used, since {@count.camp} was packed up after this count."</p>
+        :superseded => <p class="alert">
+          "This isn't used, since {@count.camp} has a newer accepted count."
+        </p>
+        :before_packing_up => <p class="alert">
+          "This isn't used, since {@count.camp} was packed up after this count."
+        </p>
         else => {}
       }
       <div class="row tight">

@@ -6,20 +6,20 @@ import ../../share/supplies { Liters }
 import ../../src/counts { Count }
 import ./wording
 
-pub table Standing | label: Str   | tone: Literal {
-  waiting          | "Waiting"    | "warning"
-  in_use           | "In use"     | "success"
-  superseded       | "Superseded" | ""
+pub table Standing  | label: Str          | tone: Literal {
+  waiting           | "Waiting"           | "warning"
+  in_use            | "In use"            | "success"
+  superseded        | "Superseded"        | ""
   before_packing_up | "Before packing up" | ""
-  returned         | "Returned"   | "danger"
-  corrected        | "Corrected"  | ""
-  withdrawn        | "Withdrawn"  | ""
+  returned          | "Returned"          | "danger"
+  corrected         | "Corrected"         | ""
+  withdrawn         | "Withdrawn"         | ""
 }
 
 pub fn standing_of(count: Count) -> Standing {
   match count.status {
     :waiting => :waiting
-    :accepted if count.period is :before_packing_up => :before_packing_up
+    :accepted if count.period == :before_packing_up => :before_packing_up
     :accepted => if count.is_in_use { :in_use } else { :superseded }
     :returned => :returned
     :corrected => :corrected

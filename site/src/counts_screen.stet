@@ -11,7 +11,9 @@ view CountsScreen() at "/counts" in Shell {
   <header>
     <hgroup>
       <h1>"Counts"</h1>
-      <p>"Each camp uses its accepted count with the latest counting date, but none from before it was packed up."</p>
+      <p>
+        "Each camp uses its accepted count with the latest counting date, but none from before it was packed up."
+      </p>
     </hgroup>
     <a class="button primary" href="/hand-in"><Icon name={icons.plus}/>"Hand in a count"</a>
   </header>

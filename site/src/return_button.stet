@@ -30,7 +30,9 @@ view ReturnDialog(count: Count, seen: Seen<Count>, on.close) {
       if count.is_in_use {
         <p class="alert warning">
           "{count.camp} will go back to the latest of its other accepted counts, if it has any."
-          if count.period is :since_packing_up { " Those from before it was packed up aren't used." }
+          if count.period == :since_packing_up {
+            " Those from before it was packed up aren't used."
+          }
         </p>
       }
       <div>

@@ -59,11 +59,14 @@ fn accept(number: Int, seen: Seen<Effect>) {
 
 fn effect(pending: Pending) -> Text {
   current = match (pending.count.period, pending.effect.in_use) {
-    (:before_packing_up, _) => return "It wouldn't be used, as the camp was packed up after this count."
-    (:since_packing_up, none) => return "It would be this camp's only accepted count from after it was packed up."
-    (:never_packed_up, none) => return "It would be this camp's first accepted count."
+    (some(:before_packing_up), _) =>
+      return "It wouldn't be used, as the camp was packed up after this count."
+    (some(:since_packing_up), none) =>
+      return "It would be this camp's only accepted count from after it was packed up."
+    (none, none) => return "It would be this camp's first accepted count."
     (_, some(tally)) => tally
   }
+
   is_tie = current.counted_on == pending.count.tally.counted_on
   (day, stock) = (wording.day(current.counted_on), wording.stock(current.stock))
   match (pending.effect.would_be_used, is_tie) {
