@@ -15,7 +15,10 @@ pub data Effect { in_use: Tally?, would_be_used: Bool }
 
 // A waiting count. `days` has the days left before and after it's accepted. They're no part of the
 // Effect, so that accepting one camp's count doesn't hold up another's.
-pub data Pending { count: counts.Count, effect: Effect, days: (Int, Int)? }
+pub data Pending { count: counts.Count, effect: Effect, days: (Int, Int)?, places: Places? }
+
+// The numbers under which a waiting count and the one in use were first handed in.
+pub data Places { waiting: Int, in_use: Int }
 
 // In the order that they were handed in.
 export query queue(user: User, db: State) -> List<Pending> {
@@ -43,7 +46,7 @@ fn forecast(user: User, db: State, waiting: count.Count, expedition: Expedition?
   proved require db.has_saved(waiting) and waiting.status is :waiting
   claim if succeeds and db.is_valid() { is_forecast(user, db, expedition, result) }
 
-  Tally { camp_id, stock, .. } = waiting.tally
+  Tally { camp_id, counted_on, stock, .. } = waiting.tally
   effect = effect_of(user, db, waiting)
   Pending {
     count: counts.one(user, db, waiting.number),
@@ -51,8 +54,25 @@ fn forecast(user: User, db: State, waiting: count.Count, expedition: Expedition?
       now = it.days_left()
       (now, if effect.would_be_used { it.with_recounted(camp_id, stock).days_left() } else { now })
     }),
+    places: if effect.in_use?.counted_on == counted_on {
+      kept_places(user, db, waiting)
+    } else {
+      none
+    },
     effect,
   }
+}
+
+// Returns none if the two counts' own numbers say which came first, as neither keeps another's
+// place.
+fn kept_places(user: User, db: State, waiting: count.Count) -> Places? {
+  used = try db.count_in_use(user, waiting.tally.camp_id)
+  places = Places {
+    waiting: db.placed(user, waiting).first_number,
+    in_use: db.placed(user, used).first_number,
+  }
+
+  if places == Places { waiting: waiting.number, in_use: used.number } { none } else { places }
 }
 
 fn effect_of(user: User, db: State, waiting: count.Count) -> Effect {

@@ -69,6 +69,17 @@ fn effect(pending: Pending) -> Text {
 
   is_tie = current.counted_on == pending.count.tally.counted_on
   (day, stock) = (wording.day(current.counted_on), wording.stock(current.stock))
+  if pending.places is some(places) {
+    verdict = if pending.effect.would_be_used {
+      "It would replace a count from the same day ({stock}), as it was first handed in later."
+    } else {
+      "It wouldn't be used, as a count from the same day ({stock}) was first handed in later."
+    }
+
+    why = "this one began as no. {places.waiting}, and that one as no. {places.in_use}"
+    return "{verdict} A correction keeps its count's place: {why}."
+  }
+
   match (pending.effect.would_be_used, is_tie) {
     (true, false) => "It would replace the count of {day} ({stock})."
     (true, true) =>
