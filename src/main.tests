@@ -5,8 +5,11 @@ import ./counts
 import ./handing_in
 import ./sample
 
-// Starts the server and runs a scene. Put any settings that the server needs here, as in "LIMIT=5".
-pub fn play(files: [(Str, [u8])] = [], scene: fn()) {
+// Starts the server and runs a scene. `stet eval` uses this too, so long as it takes nothing else.
+pub fn play(scene: fn()) { play_with_files([], scene) }
+
+// Put any settings that the server needs here, as in "LIMIT=5".
+pub fn play_with_files(files: [(Str, [u8])], scene: fn()) {
   settings: [Str] = [
     "ADMIN_EMAIL=admin@example.com",
     "ADMIN_PASSWORD=a-password",

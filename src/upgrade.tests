@@ -10,13 +10,13 @@
 // After those, Paso Marconi was removed, and Icefield was packed up.
 import server/scenarios { TestClient, day }
 import ./account { signed_in }
-import ./main { play }
+import ./main { play_with_files }
 import ./sample { accept, count_at, days_left, set_up_icefield_again }
 
 const first_release: [u8] = embed "../test/data/first-release.state"
 
 fn play_after_upgrade(scene: fn(TestClient)) {
-  play(files: [("data/state.1", first_release)], () => {
+  play_with_files([("data/state.1", first_release)], () => {
     // A scene's calls have the same idempotency keys each time, so the saved ones have to expire.
     scenarios.wait(day * 2)
     scene(signed_in("quim"))
