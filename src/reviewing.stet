@@ -4,7 +4,7 @@ import calls { Seen }
 import server/backend { Tx, User }
 import ../share/expedition { Expedition }
 import ../share/words { Reason }
-import ./count { Review, Status, Tally }
+import ./count { Placed, Review, Status, Tally }
 import ./counts
 import ./outlook
 import ./roles { Role }
@@ -46,46 +46,39 @@ fn forecast(user: User, db: State, waiting: count.Count, expedition: Expedition?
   proved require db.has_saved(waiting) and waiting.status is :waiting
   claim if succeeds and db.is_valid() { is_forecast(user, db, expedition, result) }
 
-  Tally { camp_id, counted_on, stock, .. } = waiting.tally
-  effect = effect_of(user, db, waiting)
+  Tally { camp_id, stock, .. } = waiting.tally
+  (effect, places) = weigh(user, db, waiting)
   Pending {
     count: counts.one(user, db, waiting.number),
     days: expedition.map(it => {
       now = it.days_left()
       (now, if effect.would_be_used { it.with_recounted(camp_id, stock).days_left() } else { now })
     }),
-    places: if effect.in_use?.counted_on == counted_on {
-      kept_places(user, db, waiting)
-    } else {
-      none
-    },
     effect,
+    places,
   }
 }
 
-// Returns none if the two counts' own numbers say which came first, as neither keeps another's
-// place.
-fn kept_places(user: User, db: State, waiting: count.Count) -> Places? {
-  used = try db.count_in_use(user, waiting.tally.camp_id)
-  places = Places {
-    waiting: db.placed(user, waiting).first_number,
-    in_use: db.placed(user, used).first_number,
-  }
-
-  if places == Places { waiting: waiting.number, in_use: used.number } { none } else { places }
-}
-
-fn effect_of(user: User, db: State, waiting: count.Count) -> Effect {
+// Sets a waiting count against the one that its camp uses.
+fn weigh(user: User, db: State, waiting: count.Count) -> (Effect, Places?) {
   proved require db.has_saved(waiting) and waiting.status is :waiting
-  claim if db.is_valid() { succeeds and result == true_effect(user, db, waiting) }
+  claim if db.is_valid() { succeeds and result.0 == true_effect(user, db, waiting) }
 
   (camp_id, placed) = (waiting.tally.camp_id, db.placed(user, waiting))
+  qualifies = db.camp(user, camp_id).may_use(placed)
   used = db.count_in_use(user, camp_id)
-  is_outranked = used is some(rival) and db.placed(user, rival).rank() > placed.rank()
-  Effect {
-    in_use: used?.tally,
-    would_be_used: db.camp(user, camp_id).may_use(placed) and not is_outranked,
-  }
+    else return (Effect { in_use: none, would_be_used: qualifies }, none)
+
+  rival = db.placed(user, used)
+  would_be_used = qualifies and rival.rank() <= placed.rank()
+  (Effect { in_use: used.tally, would_be_used }, kept_places(placed, rival))
+}
+
+// Returns none unless two counts tie on their date, and one of them keeps another's place.
+fn kept_places(waiting: Placed, used: Placed) -> Places? {
+  if used.saved.tally.counted_on != waiting.saved.tally.counted_on { return none }
+  if [waiting, used].all(it => it.first_number == it.saved.number) { return none }
+  Places { waiting: waiting.first_number, in_use: used.first_number }
 }
 
 spec fn true_effect(user: User, db: State, waiting: count.Count) -> Effect {
@@ -132,7 +125,7 @@ export mutation accept(user: User, edit db: State, edit tx: Tx, number: Int, see
   saved = db.count_numbered(user, number)
   if saved.status is not :waiting { fail calls.invalid(news_of(saved.status)) }
   seen.check_unchanged(
-    effect_of(user, db, saved),
+    weigh(user, db, saved).0,
     message: "That camp or its counts have changed. See what accepting this one would do, and try again.",
   )
   db.review_count(quartermaster, number, :accepted, Review {
