@@ -78,6 +78,7 @@ pub spec fn State.holds(self, camp_id: Str, held: Stock?) -> Bool {
 // The number of the count that this one is treated as having been handed in with. A correction that
 // keeps the camp and the date goes back to the count that it corrects, through any number of those.
 pub spec fn State.first_number(self, saved: Count) -> Int {
+  claim result <= saved.number
   decreases saved.number
 
   if saved.corrects is some(number)
@@ -162,11 +163,56 @@ pub spec fn State.has_just_accepted(self, before: State, number: Int) -> Bool {
     }
 }
 
+// The log still has each count that it had, whatever its status, and any other has a later number.
+pub spec fn State.continues_log_of(self, before: State) -> Bool {
+  every number: Int {
+    if before.counts.row(number) is some(was) {
+      says_the_same(was, @counts.row(number))
+    } else {
+      @counts.row(number) is none
+        or number > before.counts.size() and @counts.row(number)?.number == number
+    }
+  }
+}
+
+// Nothing that's done later moves a count's place. This goes by induction along its corrections.
+proof fn keeps_its_place(before: State, after: State, was: Count, now: Count) {
+  require after.continues_log_of(before) and says_the_same(was, now)
+  require was.number <= before.counts.size()
+  claim after.first_number(now) == before.first_number(was)
+  decreases was.number
+
+  if was.corrects is some(number)
+      and before.counts.row(number) is some(earlier)
+      and after.counts.row(number) is some(still)
+      and 0 < earlier.number < was.number {
+    keeps_its_place(before, after, earlier, still)
+  }
+}
+
+pub proof fn all_keep_their_places(before: State, after: State) {
+  require before.is_valid() and after.continues_log_of(before)
+  claim every number: Int {
+    if before.counts.row(number) is some(was) and after.counts.row(number) is some(now) {
+      after.first_number(now) == before.first_number(was)
+        and after.first_number(was) == before.first_number(was)
+    }
+  } by {
+    if before.counts.row(number) is some(was) and after.counts.row(number) is some(now) {
+      keeps_its_place(before, after, was, now)
+      keeps_its_place(before, after, was, was)
+    }
+  }
+}
+
 // A camp's candidates settle what it holds, since no two of them have the same number.
 proof fn holds_the_same(before: State, after: State, camp_id: Str, was: Stock?, now: Stock?) {
   require before.is_valid() and before.has_same_candidates(after, camp_id)
+  require after.continues_log_of(before)
   require before.holds(camp_id, was) and after.holds(camp_id, now)
   claim now == was
+
+  all_keep_their_places(before, after)
 }
 
 pub proof fn only_accepted_counts_matter(
@@ -176,6 +222,7 @@ pub proof fn only_accepted_counts_matter(
   now: Map<Text, Stock>,
 ) {
   require before.is_valid() and identical(before.camps, after.camps)
+  require after.continues_log_of(before)
   require before.has_stocks(was) and after.has_stocks(now)
   claim every id: Text {
     if before.has_same_candidates(after, id) { now.get(id) == was.get(id) }
@@ -198,6 +245,8 @@ proof fn holds_once_accepted(
   require identical(before.counts.row(waiting.number), some(waiting))
   require before.holds(waiting.tally.camp_id, was) and after.holds(waiting.tally.camp_id, now)
   claim if before.would_use(waiting) { now == waiting.tally.stock } else { now == was }
+
+  all_keep_their_places(before, after)
 }
 
 pub proof fn stocks_once_accepted(
@@ -221,6 +270,7 @@ pub proof fn stocks_once_accepted(
   }
 
   camp_id = waiting.tally.camp_id
+  all_keep_their_places(before, after)
   only_accepted_counts_matter(before, after, was, now)
   prove every id: Text { id == camp_id or before.has_same_candidates(after, id) }
   if before.has_standing(camp_id) {

@@ -43,8 +43,11 @@ pub fn no_figure_changes_until_accepted(
 }
 
 fn take_step(user: User, edit db: State, edit tx: Tx, step: Step) {
+  proved require db.is_valid()
   claim if succeeds {
-    (old db).has_same_plan(db) and every id: Text { (old db).has_same_candidates(db, id) }
+    (old db).has_same_plan(db)
+      and db.continues_log_of(old db)
+      and every id: Text { (old db).has_same_candidates(db, id) }
   }
 
   match step {
@@ -55,6 +58,8 @@ fn take_step(user: User, edit db: State, edit tx: Tx, step: Step) {
       reviewing.send_back(user, edit db, edit tx, seen, reason)
     }
   }
+
+  proof state.all_keep_their_places(old db, db)
 }
 
 // The page's headline doesn't go by `days_left`, as the forecasts do.
@@ -113,6 +118,7 @@ pub fn a_late_accept_does_what_was_shown(
   camp_id = db.count_numbered(user, number).tally.camp_id
   before = db.count_in_use(user, camp_id)
   reviewing.accept(user, edit db, edit tx, number, Seen.of(shown.effect))
+  proof state.all_keep_their_places(old db, db)
   after = db.count_in_use(user, camp_id)
   before?.tally == shown.effect.in_use
     and after?.number == if shown.effect.would_be_used { some(number) } else { before?.number }
@@ -135,6 +141,15 @@ pub fn a_late_return_does_what_was_shown(
   camp_id = db.count_numbered(user, number).tally.camp_id
   before = db.count_in_use(user, camp_id)
   reviewing.send_back(user, edit db, edit tx, Seen.of(shown), reason)
+  prove shown.is_in_use == (before?.number == number)
+  prove (old db).has_same_plan(db) and db.continues_log_of(old db)
+  proof state.all_keep_their_places(old db, db)
+  prove every other: Int {
+    other == number
+      or identical(db.candidate_at(camp_id, other), (old db).candidate_at(camp_id, other))
+  }
+
+  prove db.candidate_at(camp_id, number) is none
   after = db.count_in_use(user, camp_id)
   shown.is_in_use or after?.number == before?.number
 }
@@ -156,6 +171,7 @@ pub fn a_camp_that_is_set_up_again_is_empty(
     reviewing.accept(user, edit db, edit tx, number, effect)
   }
 
+  prove every number: Int { db.candidate_at(seen.value.id, number) is none }
   plan = outlook.overview(user, db).expedition else return true
   not plan.stocks.has(seen.value.id)
 }
@@ -171,18 +187,20 @@ pub fn mending_a_count_changes_no_rank(
 ) -> Int {
   proved require db.is_valid()
   claim if succeeds and (old db).saved_count(number) is some(was) {
-    db.saved_count(result) is some(mended)
-      and db.qualifies(mended) == (old db).qualifies(was)
+    db.saved_count(result) is some(now)
+      and db.qualifies(now) == (old db).qualifies(was)
       and every other_number: Int {
         if (old db).saved_count(other_number) is some(other)
             and (old db).first_number(other) != (old db).first_number(was) {
-          db.is_no_newer(other, mended) == (old db).is_no_newer(other, was)
+          db.is_no_newer(other, now) == (old db).is_no_newer(other, was)
         }
       }
   }
 
   tally = Tally { ..db.count_numbered(user, number).tally, stock, note }
-  handing_in.correct(user, edit db, edit tx, number, tally)
+  mended = handing_in.correct(user, edit db, edit tx, number, tally)
+  proof state.all_keep_their_places(old db, db)
+  mended
 }
 
 pub fn reopening_gives_the_days_forecast(
