@@ -13,5 +13,6 @@ path.broken { stroke-width: 2; stroke-dasharray: 3 7 }
 .marker.broken:enabled { color: var(--background); background: var(--terrain) }
 .marker i {
   position: absolute; bottom: calc(100% + .2rem); left: 50%; translate: -50% 0;
-  font-size: .75rem; line-height: 1; white-space: nowrap; color: var(--terrain); text-shadow: var(--halo);
+  font-size: .75rem; line-height: 1.25; white-space: nowrap; color: var(--terrain);
 }
+.marker i, small { border-radius: .25rem; background: var(--muted); box-shadow: var(--rim) }

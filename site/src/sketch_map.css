@@ -3,10 +3,10 @@
   background: var(--muted) url(../contours.svg) center / cover;
 }
 .ground {
-  position: relative; height: var(--map-height, 22rem);
+  position: relative; height: var(--map-height, 22rem); print-color-adjust: exact;
 
-  /* This keeps a name readable where a route passes behind it. */
-  --halo: 2px 0 2px var(--muted), -2px 0 2px var(--muted), 0 2px 2px var(--muted), 0 -2px 2px var(--muted);
+  /* Each label has a patch of plain ground, so that no route shows through it. This is its rim. */
+  --rim: -2px 0 var(--muted), 2px 0 var(--muted);
 }
 
 .pin {
@@ -19,10 +19,11 @@
 
 .caption {
   position: absolute; top: calc(100% + .2rem); left: 50%; translate: -50% 0;
-  display: grid; width: max-content; max-width: 7rem;
+  display: grid; justify-items: center; width: max-content; max-width: 7rem;
   font-size: .8125rem; line-height: 1.25; text-align: center; overflow-wrap: anywhere;
-  color: var(--foreground); text-shadow: var(--halo);
+  color: var(--foreground);
 }
+.caption b { border-radius: .25rem; background: var(--muted); box-shadow: var(--rim) }
 .faded .caption { color: var(--muted-foreground) }
 
 @media (width < 48rem) {
