@@ -114,3 +114,21 @@ test "a member's list follows a closing, and has no buttons" with scenarios, tes
     expect not quim.is_visible("Closed")
   })
 }
+
+test "the list has a Conditions column only while some route has a note" with scenarios, test_tabs {
+  play(() => {
+    quim = map_the_valley()
+    tab = quim.open_tab("/routes")
+    expect not tab.is_visible("Conditions")
+    for (note, is_shown) in [("Waist deep", true), (" ", false)] {
+      route = route_named(quim, "Eléctrico ford")
+      _ = quim.send(Server.camp_routes.update(route.id, Edit.of(route.details, Details {
+        ..route.details,
+        note,
+      })))
+
+      expect becomes_true(15s, () => tab.is_visible("Conditions") == is_shown)
+      expect tab.is_visible("Waist deep") == is_shown
+    }
+  })
+}

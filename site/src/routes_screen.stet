@@ -63,12 +63,13 @@ view RoutesScreen() at "/routes" in Shell {
   }
 }
 
-fn columns_for(may_change: Bool) -> List<data_table.Column> {
-  var columns: List<data_table.Column> = [
-    data_table.column("name", "Route", cell_class: "wrap"),
-    data_table.column("note", "Conditions", sortable: false, cell_class: "wrap"),
-    data_table.column("is_open", "State", cell_class: "card-top"),
-  ]
+fn columns_for(has_notes: Bool, may_change: Bool) -> List<data_table.Column> {
+  var columns: List<data_table.Column> = [data_table.column("name", "Route", cell_class: "wrap")]
+  if has_notes {
+    columns.push(data_table.column("note", "Conditions", sortable: false, cell_class: "wrap"))
+  }
+
+  columns.push(data_table.column("is_open", "State", cell_class: "card-top"))
   if may_change {
     columns.push(data_table.actions_column("Change", width: 150))
   }
@@ -77,7 +78,7 @@ fn columns_for(may_change: Bool) -> List<data_table.Column> {
 }
 
 view RouteTable(rows: List<RouteRow>, may_change: Bool, on.edit: Text) {
-  live columns = columns_for(may_change)
+  live columns = columns_for(rows.any(row => not row.note.is_blank()), may_change)
   live table = data_table.table(rows, row => row.route.id, @columns, is_paged: false)
 
   <data_table.Table table={@table} label="Routes" empty="No routes have been recorded yet.">
