@@ -1,9 +1,11 @@
 // What a camp holds once it has been packed up. The figures are from the valley in sample.tests.
 import calls { Seen }
+import tasks
 import test_tabs { css }
 import server/scenarios { TestClient, day, kill, start }
 import ./account { joined, signed_in }
 import ./camp_routes
+import ./camps
 import ./counts
 import ./main { play }
 import ./sample {
@@ -168,5 +170,22 @@ test "correcting the amounts of a count from before the packing up doesn't bring
     move_icefield_to_base(quim)
     accept(quim, sample.correct(ana, number, "Icefield", "2027-03-01", 96, 7.75))
     expect days_left(ana) == 19 and numbers_in_use_at(ana, "Icefield").is_empty()
+  })
+}
+
+test "if a count is accepted as its camp is packed up, just one of them works" with scenarios {
+  play(() => {
+    (quim, leader) = (sample.map_the_valley(), signed_in("admin"))
+    remove_paso_marconi(quim)
+    number = count_at(quim, "Icefield", "2027-03-01", 120, 9)
+    race = [
+      (quim, sample.accepting(quim, number)),
+      (leader, Server.camps.pack_up(Seen.of(camp_named(leader, "Icefield")))),
+    ]
+    simulate(only: [], () => {
+      worked = tasks.map_index(2, i => race[i].0.post_call(race[i].1).status() == 200)
+      expect worked[0] != worked[1]
+      expect quim.send(Server.counts.one(number)).is_in_use == worked[0]
+    })
   })
 }
