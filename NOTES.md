@@ -22,7 +22,7 @@ Counts:
 - A correction that keeps the camp and the counting date is treated as handed in when the count that it corrects was, through any number of such corrections. That goes for ties and for packing up. One that changes the camp or the date is treated as handed in anew.
 - Correcting only a count's amounts or note never changes which other counts it outranks.
 - No count is dated after the day on which it's handed in.
-- An Accept or a Return does at that camp what the quartermaster's screen said. If someone else's review has changed that, it's stopped, and they can press again.
+- An Accept or a Return does at that camp what the quartermaster's screen said. If someone else's review or a packing up has changed that, it's stopped, and they can press again.
 - A count that's returned says why, and who returned it.
 - Packing up means that everything has left the camp. From then on, a count of it qualifies only if it was handed in after its latest packing up, and is dated that day or later.
 - A count that was handed in before a camp was packed up never again adds to any figure for that camp, and is never shown as in use.
@@ -58,5 +58,6 @@ The map:
 - Of two accepted counts with the same counting date, a camp uses the one that was handed in later, whichever was accepted first. The quartermaster is told of the tie before accepting.
 - A camp with no count in use is empty, and the outlook names each such camp.
 - A quartermaster may accept their own count, which then shows who accepted it. They may also let a disabled member back in, even one whom a leader disabled.
+- The Routes screen has a Conditions column only while some route has a note.
 - A route works in both directions, and takes no time.
 - There's no limit on how many counts may be waiting.
