@@ -78,9 +78,9 @@ pub fn State.set_daily_needs(edit self, _: Quartermaster, needs: Needs) { @needs
 
 pub fn State.log_size(self, _: User) -> Int { @counts.size() }
 
-pub fn State.count_numbered(self, _: User, number: Int) -> Count { @find_count(number) }
+pub fn State.entry_numbered(self, _: User, number: Int) -> Entry { @find_entry(number) }
 
-pub fn State.counts_at(self, _: User, camp_id: Str) -> List<Count> {
+pub fn State.entries_at(self, _: User, camp_id: Str) -> List<Entry> {
   claim every saved in result { saved.tally.camp_id == camp_id and @has_saved(saved) }
   claim every number: Int {
     if @counts.row(number) is some(saved) and saved.tally.camp_id == camp_id { result.has(saved) }
@@ -89,7 +89,7 @@ pub fn State.counts_at(self, _: User, camp_id: Str) -> List<Count> {
   @counts.all_with_key(it => it.camp, camp_id).values()
 }
 
-pub fn State.counts_that_are(self, _: User, status: Status) -> List<Count> {
+pub fn State.entries_that_are(self, _: User, status: Status) -> List<Entry> {
   claim every saved in result { saved.status == status and @has_saved(saved) }
   claim every number: Int {
     if @counts.row(number) is some(saved) and saved.status == status { result.has(saved) }
@@ -99,7 +99,7 @@ pub fn State.counts_that_are(self, _: User, status: Status) -> List<Count> {
 }
 
 // This is worked out and not saved, so it holds for corrections that any release saved.
-pub fn State.placed(self, _: User, take saved: Count) -> Placed {
+pub fn State.placed(self, _: User, take saved: Entry) -> Placed {
   claim identical(result, Placed { saved, first_number: @first_number(saved) })
 
   var first = saved
@@ -108,8 +108,8 @@ pub fn State.placed(self, _: User, take saved: Count) -> Placed {
 
     number = first.corrects else break
     earlier = @counts.get(number) else break
-    is_kept = earlier.tally.camp_id == first.tally.camp_id
-      and earlier.tally.counted_on == first.tally.counted_on
+    is_kept =
+      earlier.tally.camp_id == first.tally.camp_id and earlier.tally.date == first.tally.date
     if not is_kept or not (0 < earlier.number < first.number) { break }
     first = earlier
   }
@@ -132,13 +132,13 @@ fn State.candidates_at(self, user: User, camp_id: Str) -> List<Placed> {
   }
 
   camp = @camps.get(camp_id) else return []
-  @counts_at(user, camp_id)
+  @entries_at(user, camp_id)
     .filter(saved => saved.status is :accepted)
     .map(saved => @placed(user, saved))
     .filter(it => camp.may_use(it))
 }
 
-pub fn State.count_in_use(self, user: User, camp_id: Str) -> Count? {
+pub fn State.count_in_use(self, user: User, camp_id: Str) -> Entry? {
   claim if result is some(used) { used.status is :accepted and used.tally.camp_id == camp_id }
   claim if result is some(used) { @has_saved(used) and @qualifies(used) }
 
@@ -152,20 +152,20 @@ pub fn State.count_in_use(self, user: User, camp_id: Str) -> Count? {
   // The party never plans on a count when a newer one of that camp could be used.
   claim every number: Int {
     if @candidate_at(camp_id, number) is some(other) {
-      result is some(used) and other.tally.counted_on <= used.tally.counted_on
+      result is some(used) and other.tally.date <= used.tally.date
     }
   }
 
-  count.in_use(@candidates_at(user, camp_id))?.saved
+  entry.in_use(@candidates_at(user, camp_id))?.saved
 }
 
-pub fn State.add_count(edit self, tx: Tx, take tally: Tally, corrects: Int?) -> Int {
+pub fn State.add_entry(edit self, tx: Tx, take tally: Tally, corrects: Int?) -> Int {
   claim if (old self).is_valid() {
-    every earlier: Int { (old self).saved_count(earlier) is none or earlier < result }
+    every earlier: Int { (old self).saved_entry(earlier) is none or earlier < result }
   }
 
   number = @counts.size() + 1
-  @counts.insert(number, Count {
+  @counts.insert(number, Entry {
     number,
     tally,
     author_id: tx.user_id,
@@ -177,7 +177,7 @@ pub fn State.add_count(edit self, tx: Tx, take tally: Tally, corrects: Int?) -> 
 }
 
 // Returns why someone may not correct or withdraw a count, or none if they may.
-pub fn refusal_to_take_back(user_id: Str, saved: Count) -> Str? {
+pub fn refusal_to_take_back(user_id: Str, saved: Entry) -> Str? {
   if saved.author_id != user_id {
     return "Only the person who handed in a count can change it."
   }
@@ -191,22 +191,22 @@ pub fn refusal_to_take_back(user_id: Str, saved: Count) -> Str? {
   }
 }
 
-pub fn State.close_own_count(edit self, tx: Tx, number: Int, status: Status) {
-  saved = @find_count(number)
+pub fn State.close_own_entry(edit self, tx: Tx, number: Int, status: Status) {
+  saved = @find_entry(number)
   if refusal_to_take_back(tx.user_id, saved) is some(reason) { fail calls.forbidden(reason) }
-  @counts.put(number, Count { ..saved, status })
+  @counts.put(number, Entry { ..saved, status })
 }
 
-pub fn State.review_count(
+pub fn State.review_entry(
   edit self,
   _: Quartermaster,
   number: Int,
   status: Status,
   take review: Review,
 ) {
-  @counts.put(number, Count { ..@find_count(number), status, review })
+  @counts.put(number, Entry { ..@find_entry(number), status, review })
 }
 
-fn State.find_count(self, number: Int) -> Count {
+fn State.find_entry(self, number: Int) -> Entry {
   @counts.get(number) else fail calls.not_found("There's no such count.")
 }

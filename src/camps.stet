@@ -2,7 +2,7 @@
 import calls { Edit, Seen }
 import server/backend { Tx, User }
 import ../share/calendar { date_in_patagonia }
-import ./count { Tally }
+import ./entry { Tally }
 import ./names
 import ./state { State, quartermaster_to }
 

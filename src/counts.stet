@@ -1,7 +1,7 @@
 // The counts, as members see them.
 import server/backend { User }
 import ./account
-import ./count { Status, Tally }
+import ./entry { Status, Tally }
 import ./state { State }
 
 pub data Review { reviewer: Text, at: Moment, reason: Text }
@@ -9,7 +9,7 @@ pub data Review { reviewer: Text, at: Moment, reason: Text }
 // Where a count falls against its camp's latest packing up. One that's from before is never used.
 pub type Period = before_packing_up | since_packing_up
 
-pub data Count {
+pub data Entry {
   key number: Int,
   tally: Tally,
   camp: Text,
@@ -24,9 +24,9 @@ pub data Count {
 }
 
 // `used` is the number of the count that its camp uses.
-fn shown(user: User, db: State, saved: count.Count, used: Int?) -> Count {
+fn shown(user: User, db: State, saved: entry.Entry, used: Int?) -> Entry {
   camp = db.camp(user, saved.tally.camp_id)
-  Count {
+  Entry {
     number: saved.number,
     tally: saved.tally,
     camp: camp.details.name,
@@ -46,33 +46,35 @@ fn shown(user: User, db: State, saved: count.Count, used: Int?) -> Count {
 }
 
 // A corrected count has none, since placing each of a long line of them would be slow.
-fn period_of(user: User, db: State, camp: state.Camp, saved: count.Count) -> Period? {
+fn period_of(user: User, db: State, camp: state.Camp, saved: entry.Entry) -> Period? {
   if not camp.was_packed_up() or saved.status is :corrected { return none }
   if camp.may_use(db.placed(user, saved)) { :since_packing_up } else { :before_packing_up }
 }
 
 // Every count, with the last to be handed in first.
-export query list(user: User, db: State) -> List<Count> {
+export query list(user: User, db: State) -> List<Entry> {
   db.all_camps(user).flat_map(((id, _)) => at_camp(user, db, id)).sorted_by(it => -it.number)
 }
 
 // One camp's counts, with the latest counting date first.
-export query at_camp(user: User, db: State, camp_id: Text) -> List<Count> {
+export query at_camp(user: User, db: State, camp_id: Text) -> List<Entry> {
   used = db.count_in_use(user, camp_id)?.number
-  by_date = db.counts_at(user, camp_id).sorted_by(it => (it.tally.counted_on, it.number))
+  by_date = db.entries_at(user, camp_id).sorted_by(it => (it.tally.date, it.number))
   by_date.reversed().map(saved => shown(user, db, saved, used))
 }
 
-export query one(user: User, db: State, number: Int) -> Count {
-  saved = db.count_numbered(user, number)
+export query one(user: User, db: State, number: Int) -> Entry {
+  saved = db.entry_numbered(user, number)
   shown(user, db, saved, db.count_in_use(user, saved.tally.camp_id)?.number)
 }
 
-export query how_many_wait(user: User, db: State) -> Int { db.counts_that_are(user, :waiting).size }
+export query how_many_wait(user: User, db: State) -> Int {
+  db.entries_that_are(user, :waiting).size
+}
 
 // The user's counts that were returned, and that they haven't yet corrected or withdrawn.
-export query returned_to_me(user: User, db: State) -> List<Count> {
-  db.counts_that_are(user, :returned)
+export query returned_to_me(user: User, db: State) -> List<Entry> {
+  db.entries_that_are(user, :returned)
     .map(saved => shown(user, db, saved, none))
     .filter(it => it.may_take_back)
 }

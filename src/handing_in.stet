@@ -2,18 +2,18 @@
 import calls
 import server/backend { Tx, User }
 import ../share/calendar { date_in_patagonia }
-import ./count { Tally }
+import ./entry { Tally }
 import ./state { State }
 
 // Returns the new count's number.
 export mutation hand_in(user: User, edit db: State, edit tx: Tx, tally: Tally) -> Int {
   claim succeeds == may_be_handed_in(old db, tx.now, tally)
   claim if succeeds {
-    db.saved_count(result) is some(added) and added.tally == tally and added.corrects is none
+    db.saved_entry(result) is some(added) and added.tally == tally and added.corrects is none
   }
 
   check_tally(user, db, tx.now, tally)
-  db.add_count(tx, tally, none)
+  db.add_entry(tx, tally, none)
 }
 
 // Hands in a new count in place of an earlier one, and returns its number.
@@ -21,27 +21,27 @@ export mutation correct(user: User, edit db: State, edit tx: Tx, number: Int, ta
   claim succeeds
     == (may_take_back(old db, tx.user_id, number) and may_be_handed_in(old db, tx.now, tally))
   claim if succeeds {
-    db.saved_count(result) is some(added) and added.tally == tally and added.corrects == number
+    db.saved_entry(result) is some(added) and added.tally == tally and added.corrects == number
   }
 
-  db.close_own_count(tx, number, :corrected)
+  db.close_own_entry(tx, number, :corrected)
   check_tally(user, db, tx.now, tally)
-  db.add_count(tx, tally, number)
+  db.add_entry(tx, tally, number)
 }
 
 export mutation withdraw(edit db: State, edit tx: Tx, number: Int) {
   claim succeeds == may_take_back(old db, tx.user_id, number)
-  claim if succeeds { db.saved_count(number)?.status == :withdrawn }
+  claim if succeeds { db.saved_entry(number)?.status == :withdrawn }
 
-  db.close_own_count(tx, number, :withdrawn)
+  db.close_own_entry(tx, number, :withdrawn)
 }
 
 spec fn may_be_handed_in(db: State, now: Moment, tally: Tally) -> Bool {
-  db.has_standing(tally.camp_id) and tally.counted_on <= date_in_patagonia(now)
+  db.has_standing(tally.camp_id) and tally.date <= date_in_patagonia(now)
 }
 
 spec fn may_take_back(db: State, user_id: Str, number: Int) -> Bool {
-  saved = db.saved_count(number) else return false
+  saved = db.saved_entry(number) else return false
   saved.author_id == user_id and saved.status is :waiting | :returned
 }
 
@@ -49,10 +49,7 @@ fn check_tally(user: User, db: State, now: Moment, tally: Tally) {
   db.check_standing(user, tally.camp_id, "camp_id")
 
   // A date in the future would outrank every true count until that day came.
-  if tally.counted_on > date_in_patagonia(now) {
-    fail calls.invalid(
-      "That day hasn't come yet. Enter the day that you counted.",
-      field: "counted_on",
-    )
+  if tally.date > date_in_patagonia(now) {
+    fail calls.invalid("That day hasn't come yet. Enter the day that you counted.", field: "date")
   }
 }

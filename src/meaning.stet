@@ -3,7 +3,7 @@ part of state
 
 // What's true of all the rows at any time. `State.invariants` proves that each change keeps it so.
 pub spec fn State.is_valid(self) -> Bool {
-  @has_valid_base() and @has_valid_routes() and @has_valid_counts()
+  @has_valid_base() and @has_valid_routes() and @has_valid_log()
 }
 
 spec fn State.has_valid_base(self) -> Bool {
@@ -22,7 +22,7 @@ spec fn State.has_valid_routes(self) -> Bool {
   }
 }
 
-spec fn State.has_valid_counts(self) -> Bool {
+spec fn State.has_valid_log(self) -> Bool {
   every number: Int {
     if @counts.row(number) is some(saved) {
       saved.number == number
@@ -77,7 +77,7 @@ pub spec fn State.holds(self, camp_id: Str, held: Stock?) -> Bool {
 
 // The number of the count that this one is treated as having been handed in with. A correction that
 // keeps the camp and the date goes back to the count that it corrects, through any number of those.
-pub spec fn State.first_number(self, saved: Count) -> Int {
+pub spec fn State.first_number(self, saved: Entry) -> Int {
   claim result <= saved.number
   decreases saved.number
 
@@ -85,7 +85,7 @@ pub spec fn State.first_number(self, saved: Count) -> Int {
       and @counts.row(number) is some(earlier)
       and 0 < earlier.number < saved.number
       and earlier.tally.camp_id == saved.tally.camp_id
-      and earlier.tally.counted_on == saved.tally.counted_on {
+      and earlier.tally.date == saved.tally.date {
     @first_number(earlier)
   } else {
     saved.number
@@ -94,9 +94,9 @@ pub spec fn State.first_number(self, saved: Count) -> Int {
 
 // The date comes first, and then the order of handing in. Only a count and its own corrections
 // are left to the last test.
-pub spec fn State.is_no_newer(self, one: Count, other: Count) -> Bool {
-  if one.tally.counted_on != other.tally.counted_on {
-    one.tally.counted_on < other.tally.counted_on
+pub spec fn State.is_no_newer(self, one: Entry, other: Entry) -> Bool {
+  if one.tally.date != other.tally.date {
+    one.tally.date < other.tally.date
   } else if @first_number(one) != @first_number(other) {
     @first_number(one) < @first_number(other)
   } else {
@@ -104,36 +104,36 @@ pub spec fn State.is_no_newer(self, one: Count, other: Count) -> Bool {
   }
 }
 
-pub spec fn State.has_none_newer(self, used: Count) -> Bool {
+pub spec fn State.has_none_newer(self, used: Entry) -> Bool {
   every number: Int {
     if @candidate_at(used.tally.camp_id, number) is some(other) { @is_no_newer(other, used) }
   }
 }
 
-pub spec fn State.would_use(self, waiting: Count) -> Bool {
+pub spec fn State.would_use(self, waiting: Entry) -> Bool {
   @qualifies(waiting) and @has_none_newer(waiting)
 }
 
-pub spec fn State.saved_count(self, number: Int) -> Count? { @counts.row(number) }
+pub spec fn State.saved_entry(self, number: Int) -> Entry? { @counts.row(number) }
 
-pub spec fn State.has_saved(self, saved: Count) -> Bool {
+pub spec fn State.has_saved(self, saved: Entry) -> Bool {
   any number: Int { identical(@counts.row(number), some(saved)) }
 }
 
 // Whether a count was handed in after its camp's latest packing up, and is dated that day or later.
-pub spec fn State.qualifies(self, saved: Count) -> Bool {
+pub spec fn State.qualifies(self, saved: Entry) -> Bool {
   camp = @camps.row(saved.tally.camp_id) else return false
   camp.is_standing
     and (if camp.set_up_after is some(last) { @first_number(saved) > last })
-    and (if camp.packed_up_on is some(day) { saved.tally.counted_on >= day })
+    and (if camp.packed_up_on is some(day) { saved.tally.date >= day })
 }
 
-pub spec fn State.is_candidate(self, camp_id: Str, saved: Count) -> Bool {
+pub spec fn State.is_candidate(self, camp_id: Str, saved: Entry) -> Bool {
   saved.status is :accepted and saved.tally.camp_id == camp_id and @qualifies(saved)
 }
 
 // The count with this number, if it's an accepted one of that camp, and qualifies.
-pub spec fn State.candidate_at(self, camp_id: Str, number: Int) -> Count? {
+pub spec fn State.candidate_at(self, camp_id: Str, number: Int) -> Entry? {
   saved = try @counts.row(number)
   if @is_candidate(camp_id, saved) { saved } else { none }
 }
@@ -157,7 +157,7 @@ pub spec fn State.has_just_accepted(self, before: State, number: Int) -> Bool {
   was = before.counts.row(number) else return false
   now = @counts.row(number) else return false
   was.status is :waiting
-    and now == Count { ..was, status: :accepted, review: now.review }
+    and now == Entry { ..was, status: :accepted, review: now.review }
     and every other: Int {
       other == number or identical(@counts.row(other), before.counts.row(other))
     }
@@ -176,7 +176,7 @@ pub spec fn State.continues_log_of(self, before: State) -> Bool {
 }
 
 // Nothing that's done later moves a count's place. This goes by induction along its corrections.
-proof fn keeps_its_place(before: State, after: State, was: Count, now: Count) {
+proof fn keeps_its_place(before: State, after: State, was: Entry, now: Entry) {
   require after.continues_log_of(before) and says_the_same(was, now)
   require was.number <= before.counts.size()
   claim after.first_number(now) == before.first_number(was)
@@ -235,7 +235,7 @@ pub proof fn only_accepted_counts_matter(
 proof fn holds_once_accepted(
   before: State,
   after: State,
-  waiting: Count,
+  waiting: Entry,
   was: Stock?,
   now: Stock?,
 ) {
@@ -252,14 +252,14 @@ proof fn holds_once_accepted(
 pub proof fn stocks_once_accepted(
   before: State,
   after: State,
-  waiting: Count,
+  waiting: Entry,
   was: Map<Text, Stock>,
   now: Map<Text, Stock>,
 ) {
   require before.is_valid()
     and before.has_same_plan(after)
     and after.has_just_accepted(before, waiting.number)
-  require identical(before.saved_count(waiting.number), some(waiting))
+  require identical(before.saved_entry(waiting.number), some(waiting))
   require before.has_stocks(was) and after.has_stocks(now)
   claim every id: Text {
     if id == waiting.tally.camp_id and before.would_use(waiting) {

@@ -7,7 +7,7 @@ import ../share/supplies { Stock }
 import ../share/words { Note, Reason }
 import ./camp_routes { Route }
 import ./camps { Camp }
-import ./count { Tally }
+import ./entry { Tally }
 import ./counts
 import ./handing_in
 import ./outlook
@@ -19,7 +19,7 @@ pub type Step =
   | hand_in(Tally)
   | correct(Int, Tally)
   | withdraw(Int)
-  | return_unaccepted(Seen<counts.Count>, Reason)
+  | return_unaccepted(Seen<counts.Entry>, Reason)
 
 pub fn no_figure_changes_until_accepted(
   user: User,
@@ -79,10 +79,10 @@ pub fn accepting_gives_the_days_forecast(
   pending = reviewing.queue(user, db).get(place) else return true
   prove reviewing.is_forecast(user, db, before, pending)
   (now, then) = pending.days else return false
-  reviewing.accept(user, edit db, edit tx, pending.count.number, Seen.of(pending.effect))
+  reviewing.accept(user, edit db, edit tx, pending.entry.number, Seen.of(pending.effect))
   after = outlook.overview(user, db).expedition else return false
 
-  Tally { camp_id, stock, .. } = pending.count.tally
+  Tally { camp_id, stock, .. } = pending.entry.tally
   forecast = if pending.effect.would_be_used {
     before.with_recounted(camp_id, stock)
   } else {
@@ -93,7 +93,7 @@ pub fn accepting_gives_the_days_forecast(
     if forecast.is_on_map(id) { forecast.stocks.get(id) == after.stocks.get(id) }
   } by {
     state.map_has_only_standing_camps(old db, before)
-    if (old db).saved_count(pending.count.number) is some(waiting) {
+    if (old db).saved_entry(pending.entry.number) is some(waiting) {
       state.stocks_once_accepted(old db, db, waiting, before.stocks, after.stocks)
     }
   }
@@ -114,8 +114,8 @@ pub fn a_late_accept_does_what_was_shown(
   claim if succeeds { result }
 
   shown = reviewing.queue(user, drawn).get(place) else return true
-  number = shown.count.number
-  camp_id = db.count_numbered(user, number).tally.camp_id
+  number = shown.entry.number
+  camp_id = db.entry_numbered(user, number).tally.camp_id
   before = db.count_in_use(user, camp_id)
   reviewing.accept(user, edit db, edit tx, number, Seen.of(shown.effect))
   proof state.all_keep_their_places(old db, db)
@@ -138,7 +138,7 @@ pub fn a_late_return_does_what_was_shown(
   claim if succeeds { result }
 
   shown = counts.one(user, drawn, number)
-  camp_id = db.count_numbered(user, number).tally.camp_id
+  camp_id = db.entry_numbered(user, number).tally.camp_id
   before = db.count_in_use(user, camp_id)
   reviewing.send_back(user, edit db, edit tx, Seen.of(shown), reason)
   prove shown.is_in_use == (before?.number == number)
@@ -186,18 +186,18 @@ pub fn mending_a_count_changes_no_rank(
   note: Note,
 ) -> Int {
   proved require db.is_valid()
-  claim if succeeds and (old db).saved_count(number) is some(was) {
-    db.saved_count(result) is some(now)
+  claim if succeeds and (old db).saved_entry(number) is some(was) {
+    db.saved_entry(result) is some(now)
       and db.qualifies(now) == (old db).qualifies(was)
       and every other_number: Int {
-        if (old db).saved_count(other_number) is some(other)
+        if (old db).saved_entry(other_number) is some(other)
             and (old db).first_number(other) != (old db).first_number(was) {
           db.is_no_newer(other, now) == (old db).is_no_newer(other, was)
         }
       }
   }
 
-  tally = Tally { ..db.count_numbered(user, number).tally, stock, note }
+  tally = Tally { ..db.entry_numbered(user, number).tally, stock, note }
   mended = handing_in.correct(user, edit db, edit tx, number, tally)
   proof state.all_keep_their_places(old db, db)
   mended

@@ -4,7 +4,7 @@ import calls { Seen }
 import server/backend { Tx, User }
 import ../share/expedition { Expedition }
 import ../share/words { Reason }
-import ./count { Placed, Review, Status, Tally }
+import ./entry { Placed, Review, Status, Tally }
 import ./counts
 import ./outlook
 import ./roles { Role }
@@ -15,7 +15,7 @@ pub data Effect { in_use: Tally?, would_be_used: Bool }
 
 // A waiting count. `days` has the days left before and after it's accepted. They're no part of the
 // Effect, so that accepting one camp's count doesn't hold up another's.
-pub data Pending { count: counts.Count, effect: Effect, days: (Int, Int)?, places: Places? }
+pub data Pending { entry: counts.Entry, effect: Effect, days: (Int, Int)?, places: Places? }
 
 // The numbers under which a waiting count and the one in use were first handed in.
 pub data Places { waiting: Int, in_use: Int }
@@ -31,25 +31,25 @@ export query queue(user: User, db: State) -> List<Pending> {
 
   claim if succeeds and db.is_valid() {
     every number: Int {
-      if db.saved_count(number)?.status == :waiting {
-        any pending in result { pending.count.number == number }
+      if db.saved_entry(number)?.status == :waiting {
+        any pending in result { pending.entry.number == number }
       }
     }
   }
 
   state.check_may_review(user)
   overview = outlook.overview(user, db)
-  db.counts_that_are(user, :waiting).map(saved => forecast(user, db, saved, overview.expedition))
+  db.entries_that_are(user, :waiting).map(saved => forecast(user, db, saved, overview.expedition))
 }
 
-fn forecast(user: User, db: State, waiting: count.Count, expedition: Expedition?) -> Pending {
+fn forecast(user: User, db: State, waiting: entry.Entry, expedition: Expedition?) -> Pending {
   proved require db.has_saved(waiting) and waiting.status is :waiting
   claim if succeeds and db.is_valid() { is_forecast(user, db, expedition, result) }
 
   Tally { camp_id, stock, .. } = waiting.tally
   (effect, places) = weigh(user, db, waiting)
   Pending {
-    count: counts.one(user, db, waiting.number),
+    entry: counts.one(user, db, waiting.number),
     days: expedition.map(it => {
       now = it.days_left()
       (now, if effect.would_be_used { it.with_recounted(camp_id, stock).days_left() } else { now })
@@ -60,7 +60,7 @@ fn forecast(user: User, db: State, waiting: count.Count, expedition: Expedition?
 }
 
 // Sets a waiting count against the one that its camp uses.
-fn weigh(user: User, db: State, waiting: count.Count) -> (Effect, Places?) {
+fn weigh(user: User, db: State, waiting: entry.Entry) -> (Effect, Places?) {
   proved require db.has_saved(waiting) and waiting.status is :waiting
   claim if db.is_valid() { succeeds and result.0 == true_effect(user, db, waiting) }
 
@@ -76,12 +76,12 @@ fn weigh(user: User, db: State, waiting: count.Count) -> (Effect, Places?) {
 
 // Returns none unless two counts tie on their date, and one of them keeps another's place.
 fn kept_places(waiting: Placed, used: Placed) -> Places? {
-  if used.saved.tally.counted_on != waiting.saved.tally.counted_on { return none }
+  if used.saved.tally.date != waiting.saved.tally.date { return none }
   if [waiting, used].all(it => it.first_number == it.saved.number) { return none }
   Places { waiting: waiting.first_number, in_use: used.first_number }
 }
 
-spec fn true_effect(user: User, db: State, waiting: count.Count) -> Effect {
+spec fn true_effect(user: User, db: State, waiting: entry.Entry) -> Effect {
   Effect {
     in_use: db.count_in_use(user, waiting.tally.camp_id)?.tally,
     would_be_used: db.would_use(waiting),
@@ -90,7 +90,7 @@ spec fn true_effect(user: User, db: State, waiting: count.Count) -> Effect {
 
 // promises.stet proves that such a forecast comes true.
 pub spec fn is_forecast(user: User, db: State, expedition: Expedition?, pending: Pending) -> Bool {
-  waiting = db.saved_count(pending.count.number) else return false
+  waiting = db.saved_entry(pending.entry.number) else return false
   Tally { camp_id, stock, .. } = waiting.tally
   are_days_right = if expedition is some(plan) {
     pending.days is some((now, then))
@@ -106,7 +106,7 @@ pub spec fn is_forecast(user: User, db: State, expedition: Expedition?, pending:
   }
 
   waiting.status is :waiting
-    and pending.count.tally == waiting.tally
+    and pending.entry.tally == waiting.tally
     and db.holds(camp_id, pending.effect.in_use?.stock)
     and pending.effect == true_effect(user, db, waiting)
     and are_days_right
@@ -122,20 +122,20 @@ export mutation accept(user: User, edit db: State, edit tx: Tx, number: Int, see
   }
 
   quartermaster = quartermaster_to("accept a count", tx)
-  saved = db.count_numbered(user, number)
+  saved = db.entry_numbered(user, number)
   if saved.status is not :waiting { fail calls.invalid(news_of(saved.status)) }
   seen.check_unchanged(
     weigh(user, db, saved).0,
     message: "That camp or its counts have changed. See what accepting this one would do, and try again.",
   )
-  db.review_count(quartermaster, number, :accepted, Review {
+  db.review_entry(quartermaster, number, :accepted, Review {
     reviewer_id: quartermaster.id,
     at: tx.now,
   })
 }
 
 spec fn may_accept(user: User, db: State, rank: Int, number: Int, seen: Effect) -> Bool {
-  saved = db.saved_count(number) else return false
+  saved = db.saved_entry(number) else return false
   rank >= Role.quartermaster.rank()
     and saved.status is :waiting
     and seen == true_effect(user, db, saved)
@@ -146,12 +146,12 @@ export mutation send_back(
   user: User,
   edit db: State,
   edit tx: Tx,
-  seen: Seen<counts.Count>,
+  seen: Seen<counts.Entry>,
   reason: Reason,
 ) {
   claim if (old db).is_valid() { succeeds == may_return(user, old db, tx.role, seen.value) }
   claim if succeeds {
-    db.saved_count(seen.value.number) is some(saved)
+    db.saved_entry(seen.value.number) is some(saved)
       and saved.status is :returned
       and saved.review?.reason == reason
   }
@@ -163,16 +163,16 @@ export mutation send_back(
   }
 
   seen.check_unchanged(shown)
-  db.review_count(quartermaster, seen.value.number, :returned, Review {
+  db.review_entry(quartermaster, seen.value.number, :returned, Review {
     reviewer_id: quartermaster.id,
     at: tx.now,
     reason,
   })
 }
 
-spec fn may_return(user: User, db: State, rank: Int, seen: counts.Count) -> Bool {
+spec fn may_return(user: User, db: State, rank: Int, seen: counts.Entry) -> Bool {
   rank >= Role.quartermaster.rank()
-    and db.saved_count(seen.number)?.status is some(:waiting | :accepted)
+    and db.saved_entry(seen.number)?.status is some(:waiting | :accepted)
     and counts.one(user, db, seen.number) returns now
     and seen == now
 }

@@ -12,7 +12,7 @@ import ../share/terrain { Terrain }
 import ../share/words { Reason }
 import ./camp_routes { Route }
 import ./camps { Camp }
-import ./count { Tally }
+import ./entry { Tally }
 import ./counts
 import ./handing_in
 import ./outlook
@@ -92,9 +92,9 @@ pub fn route_named(member: TestClient, name: Str) -> Route {
 }
 
 // A scene starts on 2027-03-01.
-pub fn tally_of(member: TestClient, camp: Str, date: Str, meals: Meals, fuel: Fuel) -> Tally {
-  counted_on = time.Date.parse(date) else panic("not a date")
-  Tally { camp_id: camp_named(member, camp).id, counted_on, stock: Stock { meals, fuel } }
+pub fn tally_of(member: TestClient, camp: Str, day: Str, meals: Meals, fuel: Fuel) -> Tally {
+  date = time.Date.parse(day) else panic("not a date")
+  Tally { camp_id: camp_named(member, camp).id, date, stock: Stock { meals, fuel } }
 }
 
 pub fn count_at(member: TestClient, camp: Str, date: Str, meals: Meals, fuel: Fuel) -> Int {
@@ -115,7 +115,7 @@ pub fn correct(
 // The call that Accept would make on Quim's screen as it is now. If the count isn't in the queue,
 // the effect is made up.
 pub fn accepting(quim: TestClient, number: Int) -> ExportCall<()> {
-  pending = quim.send(Server.reviewing.queue()).first_where(it => it.count.number == number)
+  pending = quim.send(Server.reviewing.queue()).first_where(it => it.entry.number == number)
   effect = pending?.effect else Effect { in_use: none, would_be_used: true }
   Server.reviewing.accept(number, Seen.of(effect))
 }

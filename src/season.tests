@@ -8,7 +8,7 @@ import ../share/supplies { Liters, Needs, Stock }
 import ./account { joined }
 import ./camp_routes
 import ./camps
-import ./count { Tally }
+import ./entry { Tally }
 import ./counts
 import ./handing_in
 import ./main { play }
@@ -30,7 +30,7 @@ fn Crew.tally(self, slip: Slip) -> Tally {
   sample.tally_of(@ana, "{slip.camp}", "{day}", slip.meals, Liters.units(slip.fuel))
 }
 
-fn Crew.count(self, back: Back) -> counts.Count {
+fn Crew.count(self, back: Back) -> counts.Entry {
   log = @ana.send(Server.counts.list()).reversed()
   log[place(back, log.size)]
 }
@@ -110,7 +110,7 @@ fn compare_outlook(member: TestClient, party: Party) {
 fn compare_queue(quim: TestClient, party: Party) {
   queue = quim.send(Server.reviewing.queue())
   waiting = List.filled_by(party.log.size, at => at).filter(at => party.log[at].status == "waiting")
-  expect queue.map(it => it.count.number - 1) == waiting
+  expect queue.map(it => it.entry.number - 1) == waiting
   for i, at in waiting {
     then = party.with_accepted(at)
     expect queue[i].days == (party.days_left(), then.days_left())

@@ -1,7 +1,7 @@
 // What the server saves, and the rules that every change has to follow. The expedition's tables are
 // private to this module, so other code reaches them only through access.stet.
 part access
-part count_rules
+part entry_rules
 part meaning
 
 import calls
@@ -17,7 +17,7 @@ import ../share/sketch { Spot }
 import ../share/supplies { Needs, Stock }
 import ../share/terrain { Terrain }
 import ../share/words { Name, Note }
-import ./count { Count, Placed, Review, Status, Tally }
+import ./entry { Entry, Placed, Review, Status, Tally }
 import ./names { key_of }
 import ./roles { Role }
 
@@ -44,7 +44,7 @@ pub fn Camp.was_packed_up(self) -> Bool { not @is_standing or @set_up_after is n
 // Packing up means that everything has left the camp, so a count from before then says nothing.
 pub fn Camp.may_use(self, placed: Placed) -> Bool {
   if @set_up_after is some(last) and placed.first_number <= last { return false }
-  if @packed_up_on is some(day) and placed.saved.tally.counted_on < day { return false }
+  if @packed_up_on is some(day) and placed.saved.tally.date < day { return false }
   @is_standing
 }
 
@@ -69,10 +69,10 @@ pub RouteIndexes is store.Indexes<Text, Route> {
   }
 }
 
-pub data CountIndexes { camp: store.Index<Text> }
+pub data EntryIndexes { camp: store.Index<Text> }
 
-pub CountIndexes is store.Indexes<Int, Count> {
-  fn add_keys(edit self, _number: Int, saved: Count) { @camp.add(saved.tally.camp_id) }
+pub EntryIndexes is store.Indexes<Int, Entry> {
+  fn add_keys(edit self, _number: Int, saved: Entry) { @camp.add(saved.tally.camp_id) }
 }
 
 pub type State {
@@ -82,7 +82,7 @@ pub type State {
   base_id: Text? = none,
   needs: Needs? = none,
   routes: store.Table<Text, Route, store.InMemory, RouteIndexes> = store.Table(),
-  counts: store.Table<Int, Count, store.InMemory, CountIndexes> = store.Table(),  // by number
+  counts: store.Table<Int, Entry, store.InMemory, EntryIndexes> = store.Table(),  // by number
 }
 
 pub State is store.Tables
@@ -168,7 +168,7 @@ pub State is saved_state.Stored {
       "a correction names its author's own count, and marks that corrected",
       counts.all_changes(
         before.counts,
-        (_, was, now) => corrects_own_count(was, now, before, after),
+        (_, was, now) => corrects_own_entry(was, now, before, after),
       ),
     )
     proved require kept_corrections
@@ -195,7 +195,7 @@ pub State is saved_state.Stored {
 
     kept_camps = checks.keeps_rule(
       "a count is of a recorded camp, and no camp is deleted",
-      counts_have_camps(before, after),
+      entries_have_camps(before, after),
     )
     proved require kept_camps
 

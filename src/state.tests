@@ -15,14 +15,14 @@ fn sample_state() -> State {
   sample
 }
 
-fn count_by_ana(number: Int, status: Status, counted_at: Moment = Moment.epoch()) -> Count {
+fn count_by_ana(number: Int, status: Status, counted_at: Moment = Moment.epoch()) -> Entry {
   tally = Tally {
     camp_id: "ice",
-    counted_on: date_in_patagonia(counted_at),
+    date: date_in_patagonia(counted_at),
     stock: Stock { meals: 9, fuel: 1 },
   }
 
-  Count { number, tally, author_id: "ana", handed_in_at: Moment.epoch(), status }
+  Entry { number, tally, author_id: "ana", handed_in_at: Moment.epoch(), status }
 }
 
 fn join(edit db: State, from: Str, to: Str) {
@@ -131,8 +131,8 @@ test "a new count is in its author's name, waits for review, and isn't dated in 
 test "a new count has no review, and says when it was really handed in" {
   honest = count_by_ana(3, :waiting)
   forged = each(
-    Count { ..honest, review: Review { reviewer_id: "quim", at: Moment.epoch() } },
-    Count { ..honest, handed_in_at: Moment.epoch() + 1h },
+    Entry { ..honest, review: Review { reviewer_id: "quim", at: Moment.epoch() } },
+    Entry { ..honest, handed_in_at: Moment.epoch() + 1h },
   )
   expect not is_allowed("ana", db => db.counts.put(3, forged))
 }
@@ -159,7 +159,7 @@ test "a count is of a recorded camp, and no camp is deleted" {
   var stray = sample_state(), added = count_by_ana(3, :waiting)
   added.tally.camp_id = "nowhere"
   stray.counts.put(3, added)
-  expect not counts_have_camps(sample_state(), stray)
+  expect not entries_have_camps(sample_state(), stray)
 }
 
 test "what a count says is never changed or deleted" {
@@ -172,7 +172,7 @@ test "what a count says is never changed or deleted" {
 
 fn move(edit db: State, number: Int, status: Status, by: Str? = none, reason: Note = "") {
   review = by.map(reviewer_id => Review { reviewer_id, at: Moment.epoch(), reason })
-  db.counts.put(number, Count { ..count_by_ana(number, status), review })
+  db.counts.put(number, Entry { ..count_by_ana(number, status), review })
 }
 
 test "only a quartermaster reviews a count, in their own name, and a return says why" {
@@ -188,7 +188,7 @@ test "only a quartermaster reviews a count, in their own name, and a return says
 
 fn add_correction(edit db: State, of: Int, by: Str = "ana") {
   number = db.counts.size() + 1
-  db.counts.insert(number, Count { ..count_by_ana(number, :waiting), author_id: by, corrects: of })
+  db.counts.insert(number, Entry { ..count_by_ana(number, :waiting), author_id: by, corrects: of })
 }
 
 fn take_back(edit db: State, number: Int, status: Status, by: Str = "ana") {
@@ -214,7 +214,7 @@ test "a correction names its author's own count, and marks that corrected" {
   // Another rule refuses this first, so it's put to this one alone.
   var by_bo = sample_state()
   take_back(edit by_bo, 1, :corrected, by: "bo")
-  expect not corrects_own_count(none, by_bo.counts.get(3), sample_state(), by_bo)
+  expect not corrects_own_entry(none, by_bo.counts.get(3), sample_state(), by_bo)
 }
 
 test "a count that's marked corrected gets just one correction" {

@@ -6,7 +6,7 @@ import ./layout { Layout, VisitorFrame }
 import ./account_screen
 import ./camp_screen
 import ./camps_screen
-import ./count_screen
+import ./entry_screen
 import ./counts_screen
 import ./hand_in_screens
 import ./outlook_screen

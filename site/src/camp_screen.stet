@@ -6,7 +6,7 @@ import ../../src/camps { Camp }
 import ../../src/counts
 import ./camp_forms { EditCampDialog }
 import ./camps_screen { CampBadge }
-import ./count_table { CountTable }
+import ./entry_table { EntryTable }
 import ./layout { Shell }
 import ./today
 import ./wording
@@ -42,11 +42,11 @@ view CampScreen(id: Text) at "/camps/{id}" in Shell {
     <dl class="stats">
       <div><dt>"Meals"</dt><dd>{tally.stock.meals.with_commas()}</dd></div>
       <div><dt>"Fuel"</dt><dd>{wording.liters(tally.stock.fuel)}</dd></div>
-      <div><dt>"Counted"</dt><dd>{wording.age(today.days_since(tally.counted_on))}</dd></div>
+      <div><dt>"Counted"</dt><dd>{wording.age(today.days_since(tally.date))}</dd></div>
     </dl>
   }
   <h2 class="next-topic">"Counts"</h2>
-  <CountTable listed={@history} has_toolbar={false}/>
+  <EntryTable listed={@history} has_toolbar={false}/>
 }
 
 view CampButtons(camp: Camp, all_camps: [Camp]) {

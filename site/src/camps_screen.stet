@@ -21,7 +21,7 @@ fn CampRow.new(camp: Camp) -> CampRow {
     name: camp.details.name,
     meals: camp.tally?.stock.meals,
     fuel: camp.tally?.stock.fuel,
-    counted_on: camp.tally?.counted_on,
+    counted_on: camp.tally?.date,
   }
 }
 
@@ -65,7 +65,7 @@ view CampTable(all_camps: [Camp]) {
         ("name", _) => <CampTitle camp={row.camp}/>
         ("meals", some(tally)) => "{tally.stock.meals.with_commas()}"
         ("fuel", some(tally)) => "{wording.liters(tally.stock.fuel)}"
-        ("counted_on", some(tally)) => <CountAge counted_on={tally.counted_on}/>
+        ("counted_on", some(tally)) => <CountAge counted_on={tally.date}/>
         ("counted_on", none) if row.camp.was_packed_up => <span class="status">
           "None since packing up"
         </span>

@@ -1,17 +1,17 @@
 // What a member should know before they trust the figures, and the counts that they have to redo.
 import icons { Icon }
 import ../../src/camps { Camp }
-import ../../src/counts { Count }
+import ../../src/counts { Entry }
 import ./today
 import ./wording
 
-pub view ReturnedCounts(returned: [Count]) {
-  for count in returned {
+pub view ReturnedCounts(returned: [Entry]) {
+  for entry in returned {
     <div class="alert danger returned">
       <Icon name={icons.undo_2}/>
       <p>
-        "Your count of {count.camp} from {wording.day(count.tally.counted_on)} was returned. "
-        <a href="/counts/{count.number}">"See why"</a>
+        "Your count of {entry.camp} from {wording.day(entry.tally.date)} was returned. "
+        <a href="/counts/{entry.number}">"See why"</a>
       </p>
     </div>
   }
@@ -19,7 +19,7 @@ pub view ReturnedCounts(returned: [Count]) {
 
 pub view Cautions(all_camps: [Camp], waiting: Int) {
   live uncounted = all_camps.filter(camp => camp.tally is none)
-  live stale = all_camps.filter(camp => camp.tally is some(it) and today.is_long_ago(it.counted_on))
+  live stale = all_camps.filter(camp => camp.tally is some(it) and today.is_long_ago(it.date))
 
   <ul class="cautions">
     if not @uncounted.is_empty() {

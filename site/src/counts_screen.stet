@@ -1,7 +1,7 @@
 // The log of every count.
 import icons { Icon }
 import ../../src/counts
-import ./count_table { CountTable }
+import ./entry_table { EntryTable }
 import ./layout { Shell }
 
 view CountsScreen() at "/counts" in Shell {
@@ -17,5 +17,5 @@ view CountsScreen() at "/counts" in Shell {
     </hgroup>
     <a class="button primary" href="/hand-in"><Icon name={icons.plus}/>"Hand in a count"</a>
   </header>
-  <CountTable listed={@all_counts} has_toolbar={true}/>
+  <EntryTable listed={@all_counts} has_toolbar={true}/>
 }

@@ -4,10 +4,10 @@ import router
 import widgets/toasts
 import ../../share/calendar { date_in_patagonia }
 import ../../src/camps { Camp }
-import ../../src/count { Tally }
+import ../../src/entry { Tally }
 import ../../src/counts
 import ../../src/handing_in
-import ./count_card { Verdict }
+import ./entry_card { Verdict }
 import ./form_parts { CampSelect, Field, FormButtons }
 import ./layout { Shell }
 
@@ -77,14 +77,10 @@ action show_handed_in(number: Int) {
 view TallyFields(edit tally: Draft<Tally>, all_camps: [Camp]) {
   <CampSelect label="Camp" camp_id={edit @tally.camp_id} all_camps={all_camps}/>
   <div>
-    <Field label="Counted on" type="date" value={edit @tally.counted_on} required/>
+    <Field label="Counted on" type="date" value={edit @tally.date} required/>
     <p class="row tight hint">
       "The day you were at the camp, and not the day you got back."
-      <button
-        type="button"
-        class="link"
-        on.click={@tally.counted_on.set(date_in_patagonia(Clock.now()))}
-      >
+      <button type="button" class="link" on.click={@tally.date.set(date_in_patagonia(Clock.now()))}>
         "It was today"
       </button>
     </p>

@@ -2,23 +2,23 @@
 import calls { Seen }
 import icons { Icon }
 import widgets/dialog
-import ../../src/counts { Count }
+import ../../src/counts { Entry }
 import ../../src/reviewing
 import ./form_parts { FormButtons }
 
-pub view ReturnButton(count: Count) {
-  live decision = calls.deciding_on(count)
+pub view ReturnButton(entry: Entry) {
+  live decision = calls.deciding_on(entry)
   var is_returning = false
 
-  <button aria-label="Return count {count.number}" on.click={@is_returning = true}>
+  <button aria-label="Return count {entry.number}" on.click={@is_returning = true}>
     <Icon name={icons.undo_2}/>"Return"
   </button>
   if @is_returning {
-    <ReturnDialog count={count} seen={@decision.seen} on.close={@is_returning = false}/>
+    <ReturnDialog entry={entry} seen={@decision.seen} on.close={@is_returning = false}/>
   }
 }
 
-view ReturnDialog(count: Count, seen: Seen<Count>, on.close) {
+view ReturnDialog(entry: Entry, seen: Seen<Entry>, on.close) {
   <dialog.Dialog aria-label="Return this count" on.close={on.close()}>
     <form
       on.submit={
@@ -26,11 +26,11 @@ view ReturnDialog(count: Count, seen: Seen<Count>, on.close) {
         on.close()
       }
     >
-      <h2>"Return to {count.author}"</h2>
-      if count.is_in_use {
+      <h2>"Return to {entry.author}"</h2>
+      if entry.is_in_use {
         <p class="alert warning">
-          "{count.camp} will go back to the latest of its other accepted counts, if it has any."
-          if count.period == :since_packing_up {
+          "{entry.camp} will go back to the latest of its other accepted counts, if it has any."
+          if entry.period == :since_packing_up {
             " Those from before it was packed up aren't used."
           }
         </p>

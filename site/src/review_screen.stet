@@ -3,7 +3,7 @@ import calls { Seen }
 import icons { Icon }
 import widgets/toasts
 import ../../src/reviewing { Effect, Pending }
-import ./count_card { CountCard }
+import ./entry_card { EntryCard }
 import ./layout { Shell }
 import ./return_button { ReturnButton }
 import ./wording
@@ -18,15 +18,15 @@ view ReviewScreen() at "/review" in Shell {
   </hgroup>
   if @queue.is_empty() { <p class="empty">"No counts are waiting."</p> }
   <div class="queue">
-    for pending in @queue key pending.count.number { <PendingCard pending={pending}/> }
+    for pending in @queue key pending.entry.number { <PendingCard pending={pending}/> }
   </div>
 }
 
 view PendingCard(pending: Pending) {
-  live number = pending.count.number
+  live number = pending.entry.number
   live decision = calls.deciding_on(pending.effect)
 
-  <CountCard count={pending.count}>
+  <EntryCard entry={pending.entry}>
     <div class="forecast" class.amber={not pending.effect.would_be_used}>
       <p>{effect(pending)}</p>
       if pending.days is some((now, then)) {
@@ -47,9 +47,9 @@ view PendingCard(pending: Pending) {
       >
         <Icon name={icons.check}/>"Accept"
       </button>
-      <ReturnButton count={pending.count}/>
+      <ReturnButton entry={pending.entry}/>
     </div>
-  </CountCard>
+  </EntryCard>
 }
 
 fn accept(number: Int, seen: Seen<Effect>) {
@@ -58,7 +58,7 @@ fn accept(number: Int, seen: Seen<Effect>) {
 }
 
 fn effect(pending: Pending) -> Text {
-  current = match (pending.count.period, pending.effect.in_use) {
+  current = match (pending.entry.period, pending.effect.in_use) {
     (some(:before_packing_up), _) =>
       return "It wouldn't be used, as the camp was packed up after this count."
     (some(:since_packing_up), none) =>
@@ -67,8 +67,8 @@ fn effect(pending: Pending) -> Text {
     (_, some(tally)) => tally
   }
 
-  is_tie = current.counted_on == pending.count.tally.counted_on
-  (day, stock) = (wording.day(current.counted_on), wording.stock(current.stock))
+  is_tie = current.date == pending.entry.tally.date
+  (day, stock) = (wording.day(current.date), wording.stock(current.stock))
   if pending.places is some(places) {
     verdict = if pending.effect.would_be_used {
       "It would replace a count from the same day ({stock}), as it was first handed in later."

@@ -3,7 +3,7 @@ import fields
 import time
 import extra/data_table
 import ../../share/supplies { Liters }
-import ../../src/counts { Count }
+import ../../src/counts { Entry }
 import ./wording
 
 pub table Standing  | label: Str          | tone: Literal {
@@ -16,11 +16,11 @@ pub table Standing  | label: Str          | tone: Literal {
   withdrawn         | "Withdrawn"         | ""
 }
 
-pub fn standing_of(count: Count) -> Standing {
-  match count.status {
+pub fn standing_of(entry: Entry) -> Standing {
+  match entry.status {
     :waiting => :waiting
-    :accepted if count.period == :before_packing_up => :before_packing_up
-    :accepted => if count.is_in_use { :in_use } else { :superseded }
+    :accepted if entry.period == :before_packing_up => :before_packing_up
+    :accepted => if entry.is_in_use { :in_use } else { :superseded }
     :returned => :returned
     :corrected => :corrected
     :withdrawn => :withdrawn
@@ -31,43 +31,43 @@ pub view StandingBadge(standing: Standing) {
   <span class="badge {standing.tone}">{standing.label}</span>
 }
 
-data CountRow {
+data EntryRow {
   number: Int,
   camp: Text,
-  counted_on: time.Date,
+  date: time.Date,
   meals: Int,
   fuel: Liters,
   author: Text,
   standing: Standing,
 }
 
-CountRow is fields.Fields
+EntryRow is fields.Fields
 
-fn CountRow.new(count: Count) -> CountRow {
-  CountRow {
-    number: count.number,
-    camp: count.camp,
-    counted_on: count.tally.counted_on,
-    meals: count.tally.stock.meals,
-    fuel: count.tally.stock.fuel,
-    author: count.author,
-    standing: standing_of(count),
+fn EntryRow.new(entry: Entry) -> EntryRow {
+  EntryRow {
+    number: entry.number,
+    camp: entry.camp,
+    date: entry.tally.date,
+    meals: entry.tally.stock.meals,
+    fuel: entry.tally.stock.fuel,
+    author: entry.author,
+    standing: standing_of(entry),
   }
 }
 
-pub view CountTable(listed: [Count], has_toolbar: Bool) {
+pub view EntryTable(listed: [Entry], has_toolbar: Bool) {
   live standings =
     Standing.all.map(it => data_table.FilterOption { value: it.name, label: it.label })
   live columns = [
     data_table.column("camp", "Camp", filter: true),
     data_table.column("number", "No.", cell_class: "wide-only"),
-    data_table.column("counted_on", "Counted on"),
+    data_table.column("date", "Counted on"),
     data_table.column("meals", "Meals"),
     data_table.column("fuel", "Fuel"),
     data_table.column("author", "Handed in by", filter: true),
     data_table.column("standing", "Status", options: @standings, cell_class: "card-top"),
   ]
-  live table = data_table.table(listed.map(it => CountRow(it)), row => "{row.number}", @columns)
+  live table = data_table.table(listed.map(it => EntryRow(it)), row => "{row.number}", @columns)
 
   if has_toolbar { <data_table.Toolbar table={@table}/> }
   <data_table.Table table={@table} label="Counts" empty="No counts have been handed in yet.">
@@ -80,7 +80,7 @@ pub view CountTable(listed: [Count], has_toolbar: Bool) {
         >
           {row.camp}
         </a>
-        "counted_on" => "{wording.day(row.counted_on)}"
+        "date" => "{wording.day(row.date)}"
         "fuel" => "{wording.liters(row.fuel)}"
         "standing" => <StandingBadge standing={row.standing}/>
         else => "{@table.cell_text(row, field)}"

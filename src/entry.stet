@@ -1,10 +1,13 @@
-// A count as it's saved.
+// An entry in the log, as it's saved.
 import time
+import server/store
 import ../share/supplies { Stock }
 import ../share/words { Note }
 
 // What a member wrote down at a camp.
-pub data Tally { camp_id: Text, counted_on: time.Date, stock: Stock, note: Note = "" }
+pub data Tally { camp_id: Text, date: time.Date, stock: Stock, note: Note = "" }
+
+pub Tally is store.Row { date as "counted_on" }
 
 pub type Status = waiting | accepted | returned | corrected | withdrawn
 
@@ -12,7 +15,7 @@ pub type Status = waiting | accepted | returned | corrected | withdrawn
 pub data Review { reviewer_id: Text, at: Moment, reason: Note = "" }
 
 // Counts are numbered in the order that they're handed in.
-pub data Count {
+pub data Entry {
   number: Int,
   tally: Tally,
   author_id: Text,
@@ -25,11 +28,11 @@ pub data Count {
 // A count, with the number under which it was first handed in. That's its own, unless it's a
 // correction that keeps the camp and the date, and so keeps the place of the count that it
 // corrects.
-pub data Placed { saved: Count, first_number: Int }
+pub data Placed { saved: Entry, first_number: Int }
 
 // The later counting date ranks higher, and then the count that was first handed in later.
 pub fn Placed.rank(self) -> (time.Date, Int, Int) {
-  (@saved.tally.counted_on, @first_number, @saved.number)
+  (@saved.tally.date, @first_number, @saved.number)
 }
 
 // Of one camp's counts, returns the accepted one that ranks highest.

@@ -4,14 +4,14 @@ import widgets/dialog
 import ../../src/account
 import ../../src/counts
 import ../../src/handing_in
-import ./count_card { CountCard }
-import ./count_table { standing_of }
+import ./entry_card { EntryCard }
+import ./entry_table { standing_of }
 import ./layout { Shell }
 import ./return_button { ReturnButton }
 
-view CountScreen(number: Int) at "/counts/{number}" in Shell {
+view EntryScreen(number: Int) at "/counts/{number}" in Shell {
   live me = await Server.account.me()
-  live count = await Server.counts.one(number)
+  live entry = await Server.counts.one(number)
 
   <title>"Count {number}"</title>
   <div class="stack sheet">
@@ -19,24 +19,24 @@ view CountScreen(number: Int) at "/counts/{number}" in Shell {
       <h1>"Count {number}"</h1>
       <a class="button end" href="/hand-in"><Icon name={icons.plus}/>"Hand in another"</a>
     </div>
-    <CountCard count={@count}>
-      match standing_of(@count) {
+    <EntryCard entry={@entry}>
+      match standing_of(@entry) {
         :superseded => <p class="alert">
-          "This isn't used, since {@count.camp} has a newer accepted count."
+          "This isn't used, since {@entry.camp} has a newer accepted count."
         </p>
         :before_packing_up => <p class="alert">
-          "This isn't used, since {@count.camp} was packed up after this count."
+          "This isn't used, since {@entry.camp} was packed up after this count."
         </p>
         else => {}
       }
       <div class="row tight">
-        if @me.is_quartermaster and @count.status is :waiting {
+        if @me.is_quartermaster and @entry.status is :waiting {
           <a class="button" href="/review">"Review it"</a>
         }
-        if @me.is_quartermaster and @count.status is :accepted { <ReturnButton count={@count}/> }
-        if @count.may_take_back { <AuthorButtons number={number}/> }
+        if @me.is_quartermaster and @entry.status is :accepted { <ReturnButton entry={@entry}/> }
+        if @entry.may_take_back { <AuthorButtons number={number}/> }
       </div>
-    </CountCard>
+    </EntryCard>
   </div>
 }
 

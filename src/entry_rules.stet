@@ -2,25 +2,25 @@
 // which is none if it didn't exist, or no longer does.
 part of state
 
-fn is_honestly_handed_in(old_count: Count?, new_count: Count?, tx: Tx) -> Bool {
-  if old_count is not none { return true }
-  added = new_count else return true
+fn is_honestly_handed_in(old_entry: Entry?, new_entry: Entry?, tx: Tx) -> Bool {
+  if old_entry is not none { return true }
+  added = new_entry else return true
   added.author_id == tx.user_id
     and added.status is :waiting
     and added.review is none
     and added.handed_in_at == tx.now
-    and added.tally.counted_on <= date_in_patagonia(tx.now)
+    and added.tally.date <= date_in_patagonia(tx.now)
 }
 
-fn says_the_same(old_count: Count?, new_count: Count?) -> Bool {
-  was = old_count else return true
-  now = new_count else return false
-  now == Count { ..was, status: now.status, review: now.review }
+fn says_the_same(old_entry: Entry?, new_entry: Entry?) -> Bool {
+  was = old_entry else return true
+  now = new_entry else return false
+  now == Entry { ..was, status: now.status, review: now.review }
 }
 
-fn is_moved_by_right(old_count: Count?, new_count: Count?, tx: Tx) -> Bool {
-  was = old_count else return true
-  now = new_count else return true
+fn is_moved_by_right(old_entry: Entry?, new_entry: Entry?, tx: Tx) -> Bool {
+  was = old_entry else return true
+  now = new_entry else return true
   match (was.status, now.status) {
     (:waiting, :accepted) => is_signed_by_quartermaster(now, tx)
     (:waiting | :accepted, :returned) => {
@@ -35,13 +35,13 @@ fn is_moved_by_right(old_count: Count?, new_count: Count?, tx: Tx) -> Bool {
   }
 }
 
-fn is_signed_by_quartermaster(reviewed: Count, tx: Tx) -> Bool {
+fn is_signed_by_quartermaster(reviewed: Entry, tx: Tx) -> Bool {
   tx.role >= Role.quartermaster.rank() and reviewed.review?.reviewer_id == tx.user_id
 }
 
-fn corrects_own_count(old_count: Count?, new_count: Count?, before: State, after: State) -> Bool {
-  if old_count is not none { return true }
-  added = new_count else return true
+fn corrects_own_entry(old_entry: Entry?, new_entry: Entry?, before: State, after: State) -> Bool {
+  if old_entry is not none { return true }
+  added = new_entry else return true
   earlier = added.corrects else return true
   before.counts.get(earlier)?.author_id == added.author_id
     and is_newly_corrected(earlier, before, after)
@@ -65,7 +65,7 @@ fn are_numbered(before: State, after: State) -> Bool {
   })
 }
 
-fn counts_have_camps(before: State, after: State) -> Bool {
+fn entries_have_camps(before: State, after: State) -> Bool {
   after.counts.all_new_values(before.counts, it => it.tally.camp_id, id => after.camps.has(id))
     and after.camps.all_changes(before.camps, (_, _, camp) => camp is not none)
 }

@@ -1,7 +1,7 @@
-fn made(number: Int, date: Str, status: Status = :accepted) -> Placed {
-  counted_on = time.Date.parse(date) else never
-  tally = Tally { camp_id: "lake", counted_on, stock: Stock { meals: 1, fuel: 1 } }
-  saved = Count { number, tally, author_id: "ana", handed_in_at: Moment.epoch(), status }
+fn made(number: Int, day: Str, status: Status = :accepted) -> Placed {
+  date = time.Date.parse(day) else never
+  tally = Tally { camp_id: "lake", date, stock: Stock { meals: 1, fuel: 1 } }
+  saved = Entry { number, tally, author_id: "ana", handed_in_at: Moment.epoch(), status }
   Placed { saved, first_number: number }
 }
 
