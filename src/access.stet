@@ -18,7 +18,7 @@ pub fn quartermaster_to(duty: Str, tx: Tx) -> Quartermaster {
 
 pub fn check_may_review(user: User) {
   if not is_quartermaster(user) {
-    fail calls.forbidden("Only the quartermaster can review counts.")
+    fail calls.forbidden("Only the quartermaster can review counts and loads.")
   }
 }
 
@@ -74,16 +74,16 @@ pub fn State.daily_needs(self, _: User) -> Needs? { @needs }
 
 pub fn State.set_daily_needs(edit self, _: Quartermaster, needs: Needs) { @needs = needs }
 
-// ## Counts
+// ## Counts and loads
 
 pub fn State.log_size(self, _: User) -> Int { @counts.size() }
 
 pub fn State.entry_numbered(self, _: User, number: Int) -> Entry { @find_entry(number) }
 
 pub fn State.entries_at(self, _: User, camp_id: Str) -> List<Entry> {
-  claim every saved in result { saved.tally.camp_id == camp_id and @has_saved(saved) }
+  claim every saved in result { has_end_at(saved.tally, camp_id) and @has_saved(saved) }
   claim every number: Int {
-    if @counts.row(number) is some(saved) and saved.tally.camp_id == camp_id { result.has(saved) }
+    if @counts.row(number) is some(saved) and has_end_at(saved.tally, camp_id) { result.has(saved) }
   }
 
   @counts.all_with_key(it => it.camp, camp_id).values()
@@ -108,8 +108,9 @@ pub fn State.placed(self, _: User, take saved: Entry) -> Placed {
 
     number = first.corrects else break
     earlier = @counts.get(number) else break
-    is_kept =
-      earlier.tally.camp_id == first.tally.camp_id and earlier.tally.date == first.tally.date
+    is_kept = earlier.tally.camp_id == first.tally.camp_id
+      and earlier.tally.kind == first.tally.kind
+      and earlier.tally.date == first.tally.date
     if not is_kept or not (0 < earlier.number < first.number) { break }
     first = earlier
   }
@@ -133,7 +134,7 @@ fn State.candidates_at(self, user: User, camp_id: Str) -> List<Placed> {
 
   camp = @camps.get(camp_id) else return []
   @entries_at(user, camp_id)
-    .filter(saved => saved.status is :accepted)
+    .filter(saved => saved.status is :accepted and not saved.tally.is_load())
     .map(saved => @placed(user, saved))
     .filter(it => camp.may_use(it))
 }
@@ -176,18 +177,21 @@ pub fn State.add_entry(edit self, tx: Tx, take tally: Tally, corrects: Int?) -> 
   number
 }
 
-// Returns why someone may not correct or withdraw a count, or none if they may.
-pub fn refusal_to_take_back(user_id: Str, saved: Entry) -> Str? {
+// Returns why someone may not correct or withdraw an entry, or none if they may.
+pub fn refusal_to_take_back(user_id: Str, saved: Entry) -> Text? {
+  noun = saved.tally.noun()
   if saved.author_id != user_id {
-    return "Only the person who handed in a count can change it."
+    return "Only the person who handed in a {noun} can change it."
   }
 
   match saved.status {
     :waiting | :returned => none
+    :accepted if saved.tally.is_load() =>
+      "That load has been accepted. Ask the quartermaster to return it."
     :accepted =>
       "That count has been accepted. Hand in a new one, or ask the quartermaster to return it."
-    :corrected => "You've already corrected that count."
-    :withdrawn => "You've already withdrawn that count."
+    :corrected => "You've already corrected that {noun}."
+    :withdrawn => "You've already withdrawn that {noun}."
   }
 }
 
@@ -208,5 +212,5 @@ pub fn State.review_entry(
 }
 
 fn State.find_entry(self, number: Int) -> Entry {
-  @counts.get(number) else fail calls.not_found("There's no such count.")
+  @counts.get(number) else fail calls.not_found("There's no such count or load.")
 }

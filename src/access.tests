@@ -20,6 +20,7 @@ test "each route keeps users apart" with scenarios {
     :shared("/_calls/camps/list /_calls/camps/one /_calls/camp_routes/list"),
     :shared("/_calls/counts/* /_calls/outlook/overview"),
     :shared_input("/_calls/handing_in/*", "camp_id"),
+    :shared_input("/_calls/handing_in/*", "carried"),
   ])
 }
 
@@ -130,4 +131,8 @@ fn add_some_rows(name: Str, user: TestClient, admin: TestClient) {
   add_route(admin, name, :pass, name, "Upper {name}")
   first = count_at(user, name, "2027-02-27", 10, 1)
   _ = user.send(Server.handing_in.correct(first, tally_of(user, name, "2027-02-27", 12, 1)))
+  for to in [none, some("Upper {name}")] {
+    load = sample.load_of(user, name, to, "2027-02-28", 3, 1)
+    _ = user.send(Server.handing_in.correct(user.send(Server.handing_in.hand_in(load)), load))
+  }
 }

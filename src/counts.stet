@@ -1,4 +1,4 @@
-// The counts, as members see them.
+// The log of counts and loads, as members see it.
 import server/backend { User }
 import ./account
 import ./entry { Status, Tally }
@@ -9,10 +9,13 @@ pub data Review { reviewer: Text, at: Moment, reason: Text }
 // Where a count falls against its camp's latest packing up. One that's from before is never used.
 pub type Period = before_packing_up | since_packing_up
 
+// `destination` is the name of the camp that a load was carried to. Only a count is ever in use, or
+// has a period.
 pub data Entry {
   key number: Int,
   tally: Tally,
   camp: Text,
+  destination: Text?,
   author: Text,
   handed_in_at: Moment,
   corrects: Int?,
@@ -30,6 +33,7 @@ fn shown(user: User, db: State, saved: entry.Entry, used: Int?) -> Entry {
     number: saved.number,
     tally: saved.tally,
     camp: camp.details.name,
+    destination: saved.tally.destination().map(id => db.camp(user, id).details.name),
     author: account.name_of(db, saved.author_id),
     handed_in_at: saved.handed_in_at,
     corrects: saved.corrects,
@@ -47,16 +51,18 @@ fn shown(user: User, db: State, saved: entry.Entry, used: Int?) -> Entry {
 
 // A corrected count has none, since placing each of a long line of them would be slow.
 fn period_of(user: User, db: State, camp: state.Camp, saved: entry.Entry) -> Period? {
-  if not camp.was_packed_up() or saved.status is :corrected { return none }
+  if not camp.was_packed_up() or saved.status is :corrected or saved.tally.is_load() { return none }
   if camp.may_use(db.placed(user, saved)) { :since_packing_up } else { :before_packing_up }
 }
 
-// Every count, with the last to be handed in first.
+// Every entry, with the last to be handed in first.
 export query list(user: User, db: State) -> List<Entry> {
-  db.all_camps(user).flat_map(((id, _)) => at_camp(user, db, id)).sorted_by(it => -it.number)
+  db.all_camps(user)
+    .flat_map(((id, _)) => at_camp(user, db, id).filter(it => it.tally.camp_id == id))
+    .sorted_by(it => -it.number)
 }
 
-// One camp's counts, with the latest counting date first.
+// One camp's counts, and the loads that left it or arrived, with the latest date first.
 export query at_camp(user: User, db: State, camp_id: Text) -> List<Entry> {
   used = db.count_in_use(user, camp_id)?.number
   by_date = db.entries_at(user, camp_id).sorted_by(it => (it.tally.date, it.number))
@@ -72,7 +78,7 @@ export query how_many_wait(user: User, db: State) -> Int {
   db.entries_that_are(user, :waiting).size
 }
 
-// The user's counts that were returned, and that they haven't yet corrected or withdrawn.
+// The user's entries that were returned, and that they haven't yet corrected or withdrawn.
 export query returned_to_me(user: User, db: State) -> List<Entry> {
   db.entries_that_are(user, :returned)
     .map(saved => shown(user, db, saved, none))

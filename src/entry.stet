@@ -1,20 +1,39 @@
-// An entry in the log, as it's saved.
+// An entry in the log, as it's saved. Each is a count or a load.
 import time
 import server/store
 import ../share/supplies { Stock }
 import ../share/words { Note }
 
-// What a member wrote down at a camp.
-pub data Tally { camp_id: Text, date: time.Date, stock: Stock, note: Note = "" }
+// The last two are loads. `to` is a camp's id.
+pub type Kind = count | carried(to: Text) | used_up
+
+// What a member wrote down at a camp: all that was there, or else a load that left it.
+pub data Tally {
+  camp_id: Text,
+  date: time.Date,
+  stock: Stock,
+  note: Note = "",
+  kind: Kind = :count,
+}
 
 pub Tally is store.Row { date as "counted_on" }
+
+pub fn Tally.is_load(self) -> Bool { @kind is not :count }
+
+pub fn Tally.noun(self) -> Str {
+  if @is_load() { "load" } else { "count" }
+}
+
+pub fn Tally.destination(self) -> Text? {
+  if @kind is :carried(to) { to } else { none }
+}
 
 pub type Status = waiting | accepted | returned | corrected | withdrawn
 
 // A quartermaster's latest decision. Only a return has a reason.
 pub data Review { reviewer_id: Text, at: Moment, reason: Note = "" }
 
-// Counts are numbered in the order that they're handed in.
+// Entries are numbered in the order that they're handed in.
 pub data Entry {
   number: Int,
   tally: Tally,
@@ -25,8 +44,8 @@ pub data Entry {
   review: Review? = none,
 }
 
-// A count, with the number under which it was first handed in. That's its own, unless it's a
-// correction that keeps the camp and the date, and so keeps the place of the count that it
+// An entry, with the number under which it was first handed in. That's its own, unless it's a
+// correction that keeps the date and the ends, and so keeps the place of the entry that it
 // corrects.
 pub data Placed { saved: Entry, first_number: Int }
 

@@ -1,5 +1,5 @@
-// The rules about how a count may begin and change. Most are given a row as it was and as it is,
-// which is none if it didn't exist, or no longer does.
+// The rules about how a count or a load may begin and change. Most are given a row as it was and as
+// it is, which is none if it didn't exist, or no longer does.
 part of state
 
 fn is_honestly_handed_in(old_entry: Entry?, new_entry: Entry?, tx: Tx) -> Bool {
@@ -10,6 +10,14 @@ fn is_honestly_handed_in(old_entry: Entry?, new_entry: Entry?, tx: Tx) -> Bool {
     and added.review is none
     and added.handed_in_at == tx.now
     and added.tally.date <= date_in_patagonia(tx.now)
+}
+
+fn is_sound_load(tally: Tally, after: State) -> Bool {
+  if tally.kind is :carried(to) and (to == tally.camp_id or not after.is_standing(to)) {
+    return false
+  }
+
+  not tally.is_load() or tally.stock != Stock { meals: 0, fuel: 0 }
 }
 
 fn says_the_same(old_entry: Entry?, new_entry: Entry?) -> Bool {
@@ -44,6 +52,7 @@ fn corrects_own_entry(old_entry: Entry?, new_entry: Entry?, before: State, after
   added = new_entry else return true
   earlier = added.corrects else return true
   before.counts.get(earlier)?.author_id == added.author_id
+    and before.counts.get(earlier)?.tally.is_load() == added.tally.is_load()
     and is_newly_corrected(earlier, before, after)
 }
 
@@ -67,5 +76,10 @@ fn are_numbered(before: State, after: State) -> Bool {
 
 fn entries_have_camps(before: State, after: State) -> Bool {
   after.counts.all_new_values(before.counts, it => it.tally.camp_id, id => after.camps.has(id))
+    and after.counts.all_new_values(
+      before.counts,
+      it => it.tally.kind,
+      kind => if kind is :carried(to) { after.camps.has(to) } else { true },
+    )
     and after.camps.all_changes(before.camps, (_, _, camp) => camp is not none)
 }

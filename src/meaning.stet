@@ -28,6 +28,7 @@ spec fn State.has_valid_log(self) -> Bool {
       saved.number == number
         and 1 <= number <= @counts.size()
         and @camps.row(saved.tally.camp_id) is not none
+        and (if saved.tally.kind is :carried(to) { @camps.row(to) is not none })
     }
   }
 }
@@ -75,8 +76,8 @@ pub spec fn State.holds(self, camp_id: Str, held: Stock?) -> Bool {
   }
 }
 
-// The number of the count that this one is treated as having been handed in with. A correction that
-// keeps the camp and the date goes back to the count that it corrects, through any number of those.
+// The number of the entry that this one is treated as having been handed in with. A correction that
+// keeps the date and the ends goes back to the entry that it corrects, through any number of those.
 pub spec fn State.first_number(self, saved: Entry) -> Int {
   claim result <= saved.number
   decreases saved.number
@@ -85,6 +86,7 @@ pub spec fn State.first_number(self, saved: Entry) -> Int {
       and @counts.row(number) is some(earlier)
       and 0 < earlier.number < saved.number
       and earlier.tally.camp_id == saved.tally.camp_id
+      and earlier.tally.kind == saved.tally.kind
       and earlier.tally.date == saved.tally.date {
     @first_number(earlier)
   } else {
@@ -114,6 +116,10 @@ pub spec fn State.would_use(self, waiting: Entry) -> Bool {
   @qualifies(waiting) and @has_none_newer(waiting)
 }
 
+pub spec fn has_end_at(tally: Tally, camp_id: Str) -> Bool {
+  tally.camp_id == camp_id or (tally.kind is :carried(to) and to == camp_id)
+}
+
 pub spec fn State.saved_entry(self, number: Int) -> Entry? { @counts.row(number) }
 
 pub spec fn State.has_saved(self, saved: Entry) -> Bool {
@@ -129,7 +135,10 @@ pub spec fn State.qualifies(self, saved: Entry) -> Bool {
 }
 
 pub spec fn State.is_candidate(self, camp_id: Str, saved: Entry) -> Bool {
-  saved.status is :accepted and saved.tally.camp_id == camp_id and @qualifies(saved)
+  saved.status is :accepted
+    and saved.tally.kind is :count
+    and saved.tally.camp_id == camp_id
+    and @qualifies(saved)
 }
 
 // The count with this number, if it's an accepted one of that camp, and qualifies.

@@ -121,9 +121,12 @@ export mutation accept(user: User, edit db: State, edit tx: Tx, number: Int, see
     (old db).has_same_plan(db) and db.has_just_accepted(old db, number)
   }
 
-  quartermaster = quartermaster_to("accept a count", tx)
+  quartermaster = quartermaster_to("accept a count or a load", tx)
   saved = db.entry_numbered(user, number)
-  if saved.status is not :waiting { fail calls.invalid(news_of(saved.status)) }
+  if saved.status is not :waiting {
+    fail calls.invalid(news_of(saved.status, saved.tally.noun()))
+  }
+
   seen.check_unchanged(
     weigh(user, db, saved).0,
     message: "That camp or its counts have changed. See what accepting this one would do, and try again.",
@@ -156,10 +159,10 @@ export mutation send_back(
       and saved.review?.reason == reason
   }
 
-  quartermaster = quartermaster_to("return a count", tx)
+  quartermaster = quartermaster_to("return a count or a load", tx)
   shown = counts.one(user, db, seen.value.number)
   if shown.status != seen.value.status or shown.status is not :waiting | :accepted {
-    fail calls.invalid(news_of(shown.status))
+    fail calls.invalid(news_of(shown.status, shown.tally.noun()))
   }
 
   seen.check_unchanged(shown)
@@ -177,10 +180,12 @@ spec fn may_return(user: User, db: State, rank: Int, seen: counts.Entry) -> Bool
     and seen == now
 }
 
-table news_of(status: Status) -> Str {
-  :waiting   => "That count hasn't been accepted."
-  :accepted  => "That count has already been accepted."
-  :returned  => "That count has already been returned."
-  :corrected => "Its author has since corrected that count. Review the new one instead."
-  :withdrawn => "Its author has since withdrawn that count."
+fn news_of(status: Status, noun: Str) -> Text {
+  match status {
+    :waiting => "That {noun} hasn't been accepted."
+    :accepted => "That {noun} has already been accepted."
+    :returned => "That {noun} has already been returned."
+    :corrected => "Its author has since corrected that {noun}. Review the new one instead."
+    :withdrawn => "Its author has since withdrawn that {noun}."
+  }
 }

@@ -108,7 +108,7 @@ test "a quartermaster returns a waiting count and an accepted one, and has to sa
   play(() => {
     (quim, ana) = (stock_the_valley(), joined("ana"))
     number = count_at(ana, "Toro", "2027-03-01", 900, 1)
-    expect ana.open_tab("/review").is_visible("Only the quartermaster can review counts.")
+    expect ana.open_tab("/review").is_visible("Only the quartermaster can review counts and loads.")
     expect not ana.open_tab("/counts/4").is_visible("Return count 4")
 
     tab = quim.open_tab("/review")

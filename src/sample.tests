@@ -12,7 +12,7 @@ import ../share/terrain { Terrain }
 import ../share/words { Reason }
 import ./camp_routes { Route }
 import ./camps { Camp }
-import ./entry { Tally }
+import ./entry { Kind, Tally }
 import ./counts
 import ./handing_in
 import ./outlook
@@ -99,6 +99,27 @@ pub fn tally_of(member: TestClient, camp: Str, day: Str, meals: Meals, fuel: Fue
 
 pub fn count_at(member: TestClient, camp: Str, date: Str, meals: Meals, fuel: Fuel) -> Int {
   member.send(Server.handing_in.hand_in(tally_of(member, camp, date, meals, fuel)))
+}
+
+// With no camp to go to, the load was used up.
+pub fn load_of(
+  member: TestClient,
+  from: Str,
+  to: Str?,
+  day: Str,
+  meals: Meals,
+  fuel: Fuel,
+) -> Tally {
+  kind: Kind = if to is some(name) { :carried(camp_named(member, name).id) } else { :used_up }
+  Tally { ..tally_of(member, from, day, meals, fuel), kind }
+}
+
+pub fn carry(member: TestClient, from: Str, to: Str, day: Str, meals: Meals, fuel: Fuel) -> Int {
+  member.send(Server.handing_in.hand_in(load_of(member, from, to, day, meals, fuel)))
+}
+
+pub fn use_up(member: TestClient, camp: Str, day: Str, meals: Meals, fuel: Fuel) -> Int {
+  member.send(Server.handing_in.hand_in(load_of(member, camp, none, day, meals, fuel)))
 }
 
 pub fn correct(

@@ -26,7 +26,7 @@ pub type UserName = Text
 
 pub data CampDetails { name: Name, directions: Note = "", spot: Spot = Spot {} }
 
-// A camp that has been packed up is kept, since its counts refer to it.
+// A camp that has been packed up is kept, since the log refers to it.
 pub data Camp {
   details: CampDetails,
   is_standing: Bool = true,
@@ -34,14 +34,14 @@ pub data Camp {
   // The day of its latest packing up. The first release didn't save that.
   packed_up_on: time.Date? = none,
 
-  // How many counts the log had when it was last set up again. A packed-up camp takes none, so its
-  // counts up to that number are just those that were handed in before it was packed up.
+  // How many entries the log had when it was last set up again. A packed-up camp takes none, so its
+  // entries up to that number are just those that were handed in before it was packed up.
   set_up_after: Int? = none,
 }
 
 pub fn Camp.was_packed_up(self) -> Bool { not @is_standing or @set_up_after is not none }
 
-// Packing up means that everything has left the camp, so a count from before then says nothing.
+// Packing up means that everything has left the camp, so an entry from before then says nothing.
 pub fn Camp.may_use(self, placed: Placed) -> Bool {
   if @set_up_after is some(last) and placed.first_number <= last { return false }
   if @packed_up_on is some(day) and placed.saved.tally.date < day { return false }
@@ -69,10 +69,14 @@ pub RouteIndexes is store.Indexes<Text, Route> {
   }
 }
 
+// A carry is found under both of its camps.
 pub data EntryIndexes { camp: store.Index<Text> }
 
 pub EntryIndexes is store.Indexes<Int, Entry> {
-  fn add_keys(edit self, _number: Int, saved: Entry) { @camp.add(saved.tally.camp_id) }
+  fn add_keys(edit self, _number: Int, saved: Entry) {
+    @camp.add(saved.tally.camp_id)
+    if saved.tally.kind is :carried(to) { @camp.add(to) }
+  }
 }
 
 pub type State {
@@ -82,7 +86,9 @@ pub type State {
   base_id: Text? = none,
   needs: Needs? = none,
   routes: store.Table<Text, Route, store.InMemory, RouteIndexes> = store.Table(),
-  counts: store.Table<Int, Entry, store.InMemory, EntryIndexes> = store.Table(),  // by number
+
+  // The log, by number. It has the loads too, so each rule about a count also covers a load.
+  counts: store.Table<Int, Entry, store.InMemory, EntryIndexes> = store.Table(),
 }
 
 pub State is store.Tables
@@ -151,6 +157,12 @@ pub State is saved_state.Stored {
       counts.all_new_values(before.counts, it => it.tally.camp_id, id => after.is_standing(id)),
     )
     proved require kept_standing
+
+    kept_loads = tx.keeps_rule(
+      "a new load isn't empty, and is only carried to another standing camp",
+      counts.all_new_values(before.counts, it => it.tally, tally => is_sound_load(tally, after)),
+    )
+    proved require kept_loads
 
     kept_tallies = tx.keeps_rule(
       "what a count says is never changed or deleted",

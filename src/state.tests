@@ -145,6 +145,27 @@ test "a new count is of a standing camp" {
     == "a new count is of a standing camp"
 }
 
+fn load_by_ana(kind: entry.Kind, stock: Stock = Stock { meals: 0, fuel: 0.01 }) -> Entry {
+  added = count_by_ana(3, :waiting)
+  Entry { ..added, tally: Tally { ..added.tally, kind, stock } }
+}
+
+test "a new load isn't empty, and is only carried to another standing camp" {
+  var packed = sample_state()
+  pack_up(edit packed, "lake")
+  sound = load_by_ana(each(:used_up, :carried("base")))
+  expect rule_broken_from(packed, "ana", db => db.counts.put(3, sound)) is none
+
+  unsound = each(
+    load_by_ana(sound.tally.kind, stock: Stock { meals: 0, fuel: 0 }),
+    load_by_ana(:carried("ice")),
+    load_by_ana(:carried("lake")),
+    load_by_ana(:carried("nowhere")),
+  )
+  expect rule_broken_from(packed, "ana", db => db.counts.put(3, unsound))
+    == "a new load isn't empty, and is only carried to another standing camp"
+}
+
 test "counts are numbered from 1, with no gaps" {
   (key, number) = each((0, 0), (4, 4), (3, 2))
   expect rule_broken_by("ana", db => db.counts.put(key, count_by_ana(number, :waiting)))
@@ -159,6 +180,8 @@ test "a count is of a recorded camp, and no camp is deleted" {
   var stray = sample_state(), added = count_by_ana(3, :waiting)
   added.tally.camp_id = "nowhere"
   stray.counts.put(3, added)
+  expect not entries_have_camps(sample_state(), stray)
+  stray.counts.put(3, load_by_ana(:carried("nowhere")))
   expect not entries_have_camps(sample_state(), stray)
 }
 
@@ -206,6 +229,11 @@ test "only its author takes a count back, and not once it's accepted" {
 test "a correction names its author's own count, and marks that corrected" {
   rule = "a correction names its author's own count, and marks that corrected"
   expect rule_broken_by("ana", db => add_correction(edit db, each(1, 2, 3, 99))) == rule
+
+  expect rule == rule_broken_by("ana", db => {
+    move(edit db, 1, :corrected)
+    db.counts.put(3, Entry { ..load_by_ana(:used_up), corrects: 1 })
+  })
 
   var corrected = sample_state()
   take_back(edit corrected, 1, :corrected)
