@@ -11,11 +11,35 @@ pub Needs is Json
 pub type DailyMeals = Int where 1 <= it <= 100_000, "Enter a whole number from 1 to 100,000."
 pub type DailyFuel = Liters where 0.01 <= it <= 100_000, "Enter from 0.01 to 100,000 liters."
 
-// What was counted at one camp.
+// What was counted at one camp, or made up one load.
 pub data Stock { meals: Meals, fuel: Fuel }
 
 pub type Meals = Int where 0 <= it <= 100_000, "Enter a whole number from 0 to 100,000."
 pub type Fuel = Liters where 0 <= it <= 100_000, "Enter from 0 to 100,000 liters."
+
+// What a camp's count and loads add up to. Below zero, it holds none of that, and is short.
+pub data Balance { meals: Int = 0, fuel: Liters = 0 }
+
+pub fn Balance.of(stock: Stock) -> Balance { Balance { meals: stock.meals, fuel: stock.fuel } }
+
+pub fn Balance.plus(self, other: Balance) -> Balance {
+  Balance { meals: @meals + other.meals, fuel: @fuel + other.fuel }
+}
+
+pub fn Balance.minus(self, other: Balance) -> Balance {
+  Balance { meals: @meals - other.meals, fuel: @fuel - other.fuel }
+}
+
+pub fn Balance.held(self) -> Balance { Balance { meals: max(@meals, 0), fuel: max(@fuel, 0) } }
+
+pub fn Balance.shortfall(self) -> Balance { @held().minus(self) }
+
+pub fn Balance.is_empty(self) -> Bool { @meals <= 0 and @fuel <= 0 }
+
+pub fn Balance.is_short(self) -> Bool { @meals < 0 or @fuel < 0 }
+
+// Claims count in meals and in hundredths of a liter.
+pub spec fn Balance.units(self) -> (Int, Int) { (@meals, @fuel.units) }
 
 // What several camps hold between them, and the whole days that it lasts.
 pub data Supply { meals: Int, fuel: Liters, food_days: Int, fuel_days: Int, days: Int }

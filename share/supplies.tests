@@ -20,3 +20,11 @@ test "camps are added up before they're rounded down" {
 }
 
 expect supply_from([], needs).days == 0
+
+test "a camp is short of meals and of fuel separately" {
+  balance = Balance { meals: -18, fuel: 1.25 }
+  expect balance.held() == Balance { fuel: 1.25 } and balance.shortfall() == Balance { meals: 18 }
+  expect balance.is_short() and not balance.is_empty()
+  expect Balance { fuel: -0.01 }.is_short() and Balance { fuel: -0.01 }.is_empty()
+  expect Balance {}.is_empty() and not Balance {}.is_short()
+}

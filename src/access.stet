@@ -133,8 +133,7 @@ fn State.candidates_at(self, user: User, camp_id: Str) -> List<Placed> {
   }
 
   camp = @camps.get(camp_id) else return []
-  @entries_at(user, camp_id)
-    .filter(saved => saved.status is :accepted and not saved.tally.is_load())
+  @counts.all_with_key(it => it.accepted_count, camp_id).values()
     .map(saved => @placed(user, saved))
     .filter(it => camp.may_use(it))
 }
@@ -149,6 +148,8 @@ pub fn State.count_in_use(self, user: User, camp_id: Str) -> Entry? {
       result is some(used) and @is_no_newer(other, used)
     }
   }
+
+  claim if @is_valid() { identical(result, @used_at(camp_id)) }
 
   // The party never plans on a count when a newer one of that camp could be used.
   claim every number: Int {

@@ -2,13 +2,14 @@
 import calls { Edit, Seen }
 import server/backend { Tx, User }
 import ../share/calendar { date_in_patagonia }
+import ../share/supplies { Balance }
 import ./entry { Tally }
 import ./names
 import ./state { State, quartermaster_to }
 
 pub type Details = state.CampDetails
 
-// `tally` is from the count that the camp uses.
+// `tally` is from the count that the camp uses, and `balance` is that with the loads since.
 pub data Camp {
   key id: Text,
   details: Details,
@@ -16,18 +17,22 @@ pub data Camp {
   is_standing: Bool,
   was_packed_up: Bool,
   tally: Tally?,
+  balance: Balance,
 }
 
 fn shown(user: User, db: State, id: Str, camp: state.Camp) -> Camp {
   claim db.holds(id, result.tally?.stock)
+  claim if db.is_valid() { result.balance.units() == db.balance(id) }
 
+  tally = db.count_in_use(user, id)?.tally
   Camp {
     id,
     details: camp.details,
     is_base: db.base(user) == id,
     is_standing: camp.is_standing,
     was_packed_up: camp.was_packed_up(),
-    tally: db.count_in_use(user, id)?.tally,
+    balance: db.balance_from(user, id, tally),
+    tally,
   }
 }
 
@@ -42,6 +47,7 @@ pub spec fn is_true_of(user: User, db: State, camp: Camp) -> Bool {
   camp.is_standing == db.has_standing(camp.id)
     and camp.is_base == (db.base(user) == camp.id)
     and db.holds(camp.id, camp.tally?.stock)
+    and (if db.is_valid() { camp.balance.units() == db.balance(camp.id) })
 }
 
 pub spec fn has_each_standing(db: State, listed: [Camp]) -> Bool {

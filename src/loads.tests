@@ -5,7 +5,7 @@ import ./counts
 import ./entry { Tally }
 import ./handing_in
 import ./main { play }
-import ./sample { carry, load_of, use_up }
+import ./sample { accept, balance_at, carry, count_at, load_of, use_up }
 
 // Plays a scene in the valley on 5 March, with Quim, Ana and Bo.
 pub fn on_5_march(scene: fn(TestClient, TestClient, TestClient)) {
@@ -72,5 +72,75 @@ test "a member can't accept a load, take back another's, or correct one into a c
 
     ana.send(Server.handing_in.withdraw(number))
     expect ana.send(Server.counts.one(number)).status is :withdrawn
+  })
+}
+
+// ## What a camp holds
+
+test "each end of a load is judged by its own camp's count" with scenarios {
+  on_5_march((quim, ana, _) => {
+    (day_carried, at_piedra, at_toro) = each(
+      ("2027-02-22", 70, 30),  // Piedra was counted on this day,
+      ("2027-02-23", 60, 30),
+      ("2027-02-28", 60, 30),  // and Toro on this one.
+      ("2027-03-01", 60, 40),
+    )
+    number = carry(ana, "Piedra", "Toro", day_carried, 10, 0)
+    expect balance_at(ana, "Piedra").0 == 70 and balance_at(ana, "Toro").0 == 30
+    accept(quim, number)
+    expect balance_at(ana, "Piedra").0 == at_piedra and balance_at(ana, "Toro").0 == at_toro
+    expect sample.numbers_in_use_at(ana, "Piedra") == [2]
+
+    sample.send_back(quim, number, "We never took it.")
+    expect balance_at(ana, "Piedra").0 == 70 and balance_at(ana, "Toro").0 == 30
+  })
+}
+
+test "a load and a count of the same day give the same figures in any order" with scenarios {
+  on_5_march((quim, ana, bo) => {
+    for is_load in each([true, false], [false, true]) {
+      _ = if is_load {
+        carry(ana, "Icefield", "Río Blanco", "2027-03-02", 48, 4.5)
+      } else {
+        count_at(bo, "Río Blanco", "2027-03-02", 98, 8.5)
+      }
+    }
+
+    for number in each([5, 6], [6, 5]) { accept(quim, number) }
+    expect balance_at(ana, "Río Blanco") == (98, 8.5) and balance_at(ana, "Icefield") == (60, 3.25)
+  })
+}
+
+test "a camp is only short if the whole sum is, and can hold more than a count can" with scenarios {
+  on_5_march((quim, ana, _) => {
+    accept(quim, use_up(ana, "Toro", "2027-03-02", 40, 2))
+    expect balance_at(ana, "Toro") == (-10, -0.75)
+    for _ in 0..2 {
+      accept(quim, carry(ana, "Piedra", "Toro", "2027-03-03", 100_000, 100_000))
+    }
+
+    expect balance_at(ana, "Toro") == (199_990, 199_999.25)
+  })
+}
+
+test "a correction keeps a load's place only if it keeps the date and both ends" with scenarios {
+  on_5_march((quim, ana, _) => {
+    (from, to, day_carried, at_icefield) = each(
+      ("Toro", some("Icefield"), "2027-03-05", 0),
+      ("Toro", some("Icefield"), "2027-03-04", 12),
+      ("Piedra", some("Icefield"), "2027-03-05", 12),
+      ("Toro", some("Piedra"), "2027-03-05", 12),
+      ("Toro", none, "2027-03-05", 12),
+    )
+    first = ana.send(Server.handing_in.hand_in(load_of(ana, from, to, day_carried, 21, 1)))
+    sample.pack_up_icefield(quim)
+    sample.set_up_icefield_again(quim)
+    load = load_of(ana, "Toro", "Icefield", "2027-03-05", 12, 0)
+    accept(quim, ana.send(Server.handing_in.correct(first, load)))
+    expect balance_at(ana, "Icefield").0 == at_icefield and balance_at(ana, "Toro").0 == 18
+
+    // This is handed in since the packing up, but is dated before it.
+    accept(quim, carry(ana, "Toro", "Icefield", "2027-03-04", 5, 0))
+    expect balance_at(ana, "Icefield").0 == at_icefield and balance_at(ana, "Toro").0 == 13
   })
 }

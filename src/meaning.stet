@@ -126,9 +126,11 @@ pub spec fn State.has_saved(self, saved: Entry) -> Bool {
   any number: Int { identical(@counts.row(number), some(saved)) }
 }
 
-// Whether a count was handed in after its camp's latest packing up, and is dated that day or later.
-pub spec fn State.qualifies(self, saved: Entry) -> Bool {
-  camp = @camps.row(saved.tally.camp_id) else return false
+pub spec fn State.qualifies(self, saved: Entry) -> Bool { @qualifies_at(saved.tally.camp_id, saved) }
+
+// Whether an entry was handed in after a camp's latest packing up, and is dated that day or later.
+pub spec fn State.qualifies_at(self, camp_id: Str, saved: Entry) -> Bool {
+  camp = @camps.row(camp_id) else return false
   camp.is_standing
     and (if camp.set_up_after is some(last) { @first_number(saved) > last })
     and (if camp.packed_up_on is some(day) { saved.tally.date >= day })

@@ -7,7 +7,7 @@ import calls { Edit, ExportCall, Seen }
 import time
 import server/scenarios { TestClient }
 import ../share/sketch { Spot }
-import ../share/supplies { Fuel, Meals, Needs, Stock }
+import ../share/supplies { Fuel, Liters, Meals, Needs, Stock }
 import ../share/terrain { Terrain }
 import ../share/words { Reason }
 import ./camp_routes { Route }
@@ -74,6 +74,12 @@ pub fn set_up_icefield_again(quim: TestClient) {
 
 pub fn days_left(member: TestClient) -> Int? {
   member.send(Server.outlook.overview()).expedition.map(it => it.days_left())
+}
+
+// The meals and the liters that a camp's count and loads add up to.
+pub fn balance_at(member: TestClient, camp: Str) -> (Int, Liters) {
+  balance = camp_named(member, camp).balance
+  (balance.meals, balance.fuel)
 }
 
 pub fn numbers_in_use_at(member: TestClient, camp: Str) -> List<Int> {

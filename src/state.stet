@@ -2,6 +2,8 @@
 // private to this module, so other code reaches them only through access.stet.
 part access
 part entry_rules
+part holdings
+part holdings_meaning
 part meaning
 
 import calls
@@ -14,7 +16,7 @@ import ../share/calendar { date_in_patagonia }
 import ../share/expedition { Expedition, Way }
 import ../share/network { Link }
 import ../share/sketch { Spot }
-import ../share/supplies { Needs, Stock }
+import ../share/supplies { Balance, Liters, Needs, Stock }
 import ../share/terrain { Terrain }
 import ../share/words { Name, Note }
 import ./entry { Entry, Placed, Review, Status, Tally }
@@ -69,13 +71,27 @@ pub RouteIndexes is store.Indexes<Text, Route> {
   }
 }
 
-// A carry is found under both of its camps.
-pub data EntryIndexes { camp: store.Index<Text> }
+// Each is by a camp's id, and a carry is found under both of its camps.
+pub data EntryIndexes {
+  camp: store.Index<Text>,
+  accepted_count: store.Index<Text>,
+  accepted_load: store.Index<Text>,
+}
 
 pub EntryIndexes is store.Indexes<Int, Entry> {
   fn add_keys(edit self, _number: Int, saved: Entry) {
     @camp.add(saved.tally.camp_id)
     if saved.tally.kind is :carried(to) { @camp.add(to) }
+    if saved.status is not :accepted { return }
+
+    match saved.tally.kind {
+      :count => @accepted_count.add(saved.tally.camp_id)
+      :used_up => @accepted_load.add(saved.tally.camp_id)
+      :carried(to) => {
+        @accepted_load.add(saved.tally.camp_id)
+        @accepted_load.add(to)
+      }
+    }
   }
 }
 
