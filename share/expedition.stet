@@ -1,13 +1,12 @@
 // How long the party can last, with or without some of its routes. The page works this out too, so
 // that it can answer "what if?" at once.
 import ./network { Link, reachable }
-import ./supplies { Needs, Stock, Supply, supply_from }
+import ./supplies { Balance, Needs, Supply, supply_from }
 
 pub data Way { route_id: Text, link: Link, is_open: Bool }
 
-// All that the days left depend on. `stocks` has what each camp holds, by its id, going by the
-// count that it uses. A camp with no accepted count is left out.
-pub data Expedition { base_id: Text, stocks: Map<Text, Stock>, ways: List<Way>, needs: Needs }
+// All that the days left depend on. `balances` has each standing camp's, by its id.
+pub data Expedition { base_id: Text, balances: Map<Text, Balance>, ways: List<Way>, needs: Needs }
 
 // The ids of the camps that can be reached, and what they hold.
 pub data Outlook { reached: List<Text>, supply: Supply }
@@ -15,7 +14,7 @@ pub data Outlook { reached: List<Text>, supply: Supply }
 // The outlook if the routes in `cut` were lost, as well as those that are already closed.
 pub fn Expedition.without(self, cut: [Text]) -> Outlook {
   claim result.reached == reachable(@base_id, @links_without(cut))
-  claim result.supply == supply_from(@stocks_at(result.reached), @needs)
+  claim result.supply == supply_from(@balances_at(result.reached), @balances.values(), @needs)
 
   // No route that's left leads out of the camps that are reached.
   claim every way in @ways {
@@ -28,11 +27,21 @@ pub fn Expedition.without(self, cut: [Text]) -> Outlook {
 
   // Each camp that's reached is counted just once.
   claim result.reached.all_distinct(id => id)
-  claim result.supply.meals == result.reached.sum(id => @stocks.get(id)?.meals else 0)
-  claim result.supply.fuel.units == result.reached.sum(id => @stocks.get(id)?.fuel.units else 0)
+  claim result.supply.meals == @total(result.reached, it => it.meals)
+  claim result.supply.fuel.units == @total(result.reached, it => it.fuel.units)
 
   reached = reachable(@base_id, @links_without(cut))
-  Outlook { supply: supply_from(@stocks_at(reached), @needs), reached }
+  Outlook { supply: @supply_at(reached), reached }
+}
+
+pub fn Expedition.supply_at(self, reached: [Text]) -> Supply {
+  supply_from(@balances_at(reached), @balances.values(), @needs)
+}
+
+// The meals or the fuel that those camps hold, less every camp's shortfall, down to zero.
+spec fn Expedition.total(self, camps: [Text], part: fn(Balance) -> Int) -> Int {
+  held = camps.sum(id => if @balances.get(id) is some(it) { max(part(it), 0) } else { 0 })
+  max(held - @balances.values().sum(it => max(-part(it), 0)), 0)
 }
 
 pub fn Expedition.days_left(self) -> Int { @without([]).supply.days }
@@ -47,14 +56,23 @@ pub fn Expedition.with_reopened(self, route_id: Str) -> Expedition {
   Expedition { ..self, ways }
 }
 
-pub fn Expedition.with_recounted(self, camp_id: Str, stock: Stock) -> Expedition {
-  claim identical(result, Expedition { ..self, stocks: result.stocks })
-  claim result.stocks.get(camp_id) == stock
-  claim every id: Text { id == camp_id or result.stocks.get(id) == @stocks.get(id) }
+// A camp that isn't standing has no balance, and isn't given one.
+pub fn Expedition.with_balances(self, changed: [(Text, Balance)]) -> Expedition {
+  claim identical(result, Expedition { ..self, balances: result.balances })
+  claim every id: Text {
+    if @balances.has(id) and changed.any(it => it.0 == id) {
+      any (camp_id, balance) in changed { camp_id == id and result.balances.get(id) == balance }
+    } else {
+      result.balances.get(id) == @balances.get(id)
+    }
+  }
 
-  var recounted = self
-  recounted.stocks[camp_id] = stock
-  recounted
+  var then = self
+  for (camp_id, balance) in changed {
+    if @balances.has(camp_id) { then.balances[camp_id] = balance }
+  }
+
+  then
 }
 
 fn Expedition.links_without(self, cut: [Text]) -> List<Link> {
@@ -71,8 +89,8 @@ fn Expedition.links_without(self, cut: [Text]) -> List<Link> {
   @ways.filter(way => way.is_open and not cut.has(way.route_id)).map(way => way.link)
 }
 
-fn Expedition.stocks_at(self, camps: [Text]) -> List<Stock> {
-  camps.map(id => @stocks.get(id) else Stock { meals: 0, fuel: 0 })
+fn Expedition.balances_at(self, camps: [Text]) -> List<Balance> {
+  camps.map(id => @balances.get(id) else Balance {})
 }
 
 pub proof fn losing_routes_never_adds_days(expedition: Expedition, few: [Text], more: [Text]) {
@@ -85,17 +103,13 @@ pub proof fn losing_routes_never_adds_days(expedition: Expedition, few: [Text], 
     expedition.links_without(few),
   )
   (near, far) = (expedition.without(more).reached, expedition.without(few).reached)
-  fewer_camps_hold_no_more(near, far, id => expedition.stocks.get(id)?.meals else 0)
-  fewer_camps_hold_no_more(near, far, id => expedition.stocks.get(id)?.fuel.units else 0)
+  fewer_camps_hold_no_more(near, far, id => max(expedition.balances.get(id)?.meals else 0, 0))
+  fewer_camps_hold_no_more(near, far, id => max(expedition.balances.get(id)?.fuel.units else 0, 0))
 }
 
-// What's held out of reach changes no figure, and nor does the order of `stocks`.
-pub proof fn only_reached_stocks_matter(one: Expedition, other: Expedition, cut: [Text]) {
-  require one.base_id == other.base_id and one.ways == other.ways and one.needs == other.needs
-  require every id: Text {
-    if one.is_on_map(id) { one.stocks.get(id) == other.stocks.get(id) }
-  }
-
+// `==` ignores the order of `balances`, and so does every figure.
+pub proof fn equal_plans_agree(one: Expedition, other: Expedition, cut: [Text]) {
+  require one == other
   claim one.without(cut) == other.without(cut)
 }
 

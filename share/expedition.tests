@@ -2,7 +2,7 @@
 import ./cuts { Effect }
 
 type CampNumber = Int where 0 <= it < 5
-type Amount = Int where 0 <= it <= 60
+type Amount = Int where -20 <= it <= 60  // Below zero, a camp is short.
 type Ration = Int where 1 <= it <= 9
 
 data DrawnRoute { from: CampNumber, to: CampNumber, is_open: Bool }
@@ -21,8 +21,13 @@ fn days_survived(routes: [DrawnRoute], held: [(Amount, Amount)], daily: (Ration,
   var visited = Set<Int>(), meals = 0, fuel = 0, days = 0
   gather(0, routes, edit visited)
   for camp in visited {
-    meals += held[camp].0
-    fuel += held[camp].1
+    meals += max(held[camp].0, 0)
+    fuel += max(held[camp].1, 0)
+  }
+
+  for (camp_meals, camp_fuel) in held {
+    if camp_meals < 0 { meals += camp_meals }
+    if camp_fuel < 0 { fuel += camp_fuel }
   }
 
   while meals >= daily.0 and fuel >= daily.1 {
@@ -39,14 +44,14 @@ fn expedition_of(
   held: [(Amount, Amount)],
   daily: (Ration, Ration),
 ) -> Expedition {
-  var stocks = Map<Text, Stock>()
+  var balances = Map<Text, Balance>()
   for i, (meals, fuel) in held {
-    stocks["{i}"] = Stock { meals, fuel: supplies.Liters.units(fuel) }
+    balances["{i}"] = Balance { meals, fuel: supplies.Liters.units(fuel) }
   }
 
   Expedition {
     base_id: "0",
-    stocks,
+    balances,
     ways: List.filled_by(routes.size, i => Way {
       route_id: "route {i}",
       link: Link { from: "{routes[i].from}", to: "{routes[i].to}" },

@@ -41,26 +41,38 @@ pub fn Balance.is_short(self) -> Bool { @meals < 0 or @fuel < 0 }
 // Claims count in meals and in hundredths of a liter.
 pub spec fn Balance.units(self) -> (Int, Int) { (@meals, @fuel.units) }
 
-// What several camps hold between them, and the whole days that it lasts.
+// What several camps hold between them, less every shortfall, and the whole days that it lasts.
 pub data Supply { meals: Int, fuel: Liters, food_days: Int, fuel_days: Int, days: Int }
 
-pub fn supply_from(stocks: [Stock], needs: Needs) -> Supply {
-  claim result.meals == stocks.sum(stock => stock.meals)
-  claim result.fuel.units == stocks.sum(stock => stock.fuel.units)
+// A short camp has sent out supplies that it never had, and they may be counted wherever they went.
+// So the shortfalls of `all` the camps are taken off what's held at those that are `reached`.
+pub fn supply_from(reached: [Balance], all: [Balance], needs: Needs) -> Supply {
+  claim result.meals == meals_left(reached, all) and result.fuel.units == fuel_left(reached, all)
   claim result.food_days == result.meals / needs.meals
   claim result.fuel_days == result.fuel.units / needs.fuel.units
   claim result.days == min(result.food_days, result.fuel_days)
 
   // The party can eat and cook on every day that it's promised, and couldn't on one more.
-  claim is_enough(stocks, needs, result.days) and not is_enough(stocks, needs, result.days + 1)
+  claim is_enough(reached, all, needs, result.days)
+    and not is_enough(reached, all, needs, result.days + 1)
 
-  meals: Int = stocks.sum(stock => stock.meals)
-  fuel = Liters.units(stocks.sum(stock => stock.fuel.units))
+  meals = max(reached.sum(it => it.held().meals) - all.sum(it => it.shortfall().meals), 0)
+  fuel = Liters.units(
+    max(reached.sum(it => it.held().fuel.units) - all.sum(it => it.shortfall().fuel.units), 0)
+  )
   (food_days, fuel_days) = (meals / needs.meals, fuel.units / needs.fuel.units)
   Supply { meals, fuel, food_days, fuel_days, days: min(food_days, fuel_days) }
 }
 
-spec fn is_enough(stocks: [Stock], needs: Needs, days: Int) -> Bool {
-  days * needs.meals <= stocks.sum(stock => stock.meals)
-    and days * needs.fuel.units <= stocks.sum(stock => stock.fuel.units)
+spec fn meals_left(reached: [Balance], all: [Balance]) -> Int {
+  max(reached.sum(it => max(it.meals, 0)) - all.sum(it => max(-it.meals, 0)), 0)
+}
+
+spec fn fuel_left(reached: [Balance], all: [Balance]) -> Int {
+  max(reached.sum(it => max(it.fuel.units, 0)) - all.sum(it => max(-it.fuel.units, 0)), 0)
+}
+
+spec fn is_enough(reached: [Balance], all: [Balance], needs: Needs, days: Int) -> Bool {
+  days * needs.meals <= meals_left(reached, all)
+    and days * needs.fuel.units <= fuel_left(reached, all)
 }

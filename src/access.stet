@@ -133,7 +133,9 @@ fn State.candidates_at(self, user: User, camp_id: Str) -> List<Placed> {
   }
 
   camp = @camps.get(camp_id) else return []
-  @counts.all_with_key(it => it.accepted_count, camp_id).values()
+  @counts
+    .all_with_key(it => it.accepted_count, camp_id)
+    .values()
     .map(saved => @placed(user, saved))
     .filter(it => camp.may_use(it))
 }

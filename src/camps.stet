@@ -3,7 +3,7 @@ import calls { Edit, Seen }
 import server/backend { Tx, User }
 import ../share/calendar { date_in_patagonia }
 import ../share/supplies { Balance }
-import ./entry { Tally }
+import ../share/tallies { Tally }
 import ./names
 import ./state { State, quartermaster_to }
 

@@ -1,7 +1,8 @@
 // The log of counts and loads, as members see it.
 import server/backend { User }
+import ../share/tallies { Tally }
 import ./account
-import ./entry { Status, Tally }
+import ./entry { Status }
 import ./state { State }
 
 pub data Review { reviewer: Text, at: Moment, reason: Text }

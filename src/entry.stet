@@ -1,42 +1,7 @@
 // An entry in the log, as it's saved. Each is a count or a load.
 import time
-import server/store
-import ../share/supplies { Balance, Stock }
+import ../share/tallies { Tally }
 import ../share/words { Note }
-
-// The last two are loads. `to` is a camp's id.
-pub type Kind = count | carried(to: Text) | used_up
-
-// What a member wrote down at a camp: all that was there, or else a load that left it.
-pub data Tally {
-  camp_id: Text,
-  date: time.Date,
-  stock: Stock,
-  note: Note = "",
-  kind: Kind = :count,
-}
-
-pub Tally is store.Row { date as "counted_on" }
-
-pub fn Tally.is_load(self) -> Bool { @kind is not :count }
-
-pub fn Tally.noun(self) -> Str {
-  if @is_load() { "load" } else { "count" }
-}
-
-pub fn Tally.destination(self) -> Text? {
-  if @kind is :carried(to) { to } else { none }
-}
-
-// What a load adds at one of its ends, which is negative at the camp that it left.
-pub fn Tally.change_at(self, camp_id: Str) -> Balance {
-  if camp_id == @camp_id { Balance {}.minus(Balance.of(@stock)) } else { Balance.of(@stock) }
-}
-
-// A count is taken to include every load of its own day.
-pub fn Tally.is_after(self, count: Tally?) -> Bool {
-  if count is some(counted) { @date > counted.date } else { true }
-}
 
 pub type Status = waiting | accepted | returned | corrected | withdrawn
 

@@ -1,3 +1,5 @@
+import ../share/supplies { Stock }
+
 fn made(number: Int, day: Str, status: Status = :accepted) -> Placed {
   date = time.Date.parse(day) else never
   tally = Tally { camp_id: "lake", date, stock: Stock { meals: 1, fuel: 1 } }

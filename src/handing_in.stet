@@ -3,7 +3,7 @@ import calls
 import server/backend { Tx, User }
 import ../share/calendar { date_in_patagonia }
 import ../share/supplies { Stock }
-import ./entry { Tally }
+import ../share/tallies { Tally }
 import ./state { State }
 
 // Returns the new entry's number.

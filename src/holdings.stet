@@ -6,7 +6,8 @@ pub fn State.loads_after(self, user: User, camp_id: Str, count: Tally?) -> List<
   claim if @is_valid() { @lists_loads(camp_id, count, result) }
 
   camp = @camps.get(camp_id) else return []
-  @counts.all_with_key(it => it.accepted_load, camp_id)
+  @counts
+    .all_with_key(it => it.accepted_load, camp_id)
     .values()
     .filter(load => load.tally.is_after(count) and camp.may_use(@placed(user, load)))
 }

@@ -27,7 +27,10 @@ spec fn State.newest(self, camp_id: Str, left_out: Int?, entries: Int) -> Entry?
 pub spec fn State.sum_from(self, camp_id: Str, count: Tally?, entries: Int) -> (Int, Int) {
   decreases entries
 
-  if entries <= 0 { return (count?.stock.meals else 0, count?.stock.fuel.units else 0) }
+  if entries <= 0 {
+    return (count?.stock.meals else 0, count?.stock.fuel.units else 0)
+  }
+
   earlier = @sum_from(camp_id, count, entries - 1)
   load = @load_at(camp_id, count, entries) else return earlier
   with_load(earlier, load.tally, camp_id, 1)
@@ -54,6 +57,21 @@ pub spec fn State.may_apply(self, camp_id: Str, count: Tally?, load: Entry) -> B
     and has_end_at(load.tally, camp_id)
     and @qualifies_at(camp_id, load)
     and (if count is some(counted) { counted.date < load.tally.date })
+}
+
+// Whether a waiting count would become that camp's count in use, or a waiting load apply there.
+pub spec fn State.would_use(self, camp_id: Str, waiting: Entry) -> Bool {
+  if waiting.tally.kind is :count {
+    camp_id == waiting.tally.camp_id and @qualifies(waiting) and @has_none_newer(waiting)
+  } else {
+    @may_apply(camp_id, @used_at(camp_id)?.tally, waiting)
+  }
+}
+
+pub spec fn State.balance_if_accepted(self, camp_id: Str, waiting: Entry) -> (Int, Int) {
+  if not @would_use(camp_id, waiting) { return @balance(camp_id) }
+  if waiting.tally.kind is :count { return @sum_from(camp_id, waiting.tally, @counts.size()) }
+  with_load(@balance(camp_id), waiting.tally, camp_id, 1)
 }
 
 // The list has each load that applies, once, and nothing else.

@@ -1,11 +1,12 @@
 // Loads, from handing in to the figures. The figures are from the valley in sample.tests.
+import tasks
 import server/scenarios { TestClient, day }
-import ./account { joined }
+import ../share/tallies { Tally }
+import ./account { joined, signed_in }
 import ./counts
-import ./entry { Tally }
 import ./handing_in
 import ./main { play }
-import ./sample { accept, balance_at, carry, count_at, load_of, use_up }
+import ./sample { accept, balance_at, carry, count_at, days_left, days_without, load_of, use_up }
 
 // Plays a scene in the valley on 5 March, with Quim, Ana and Bo.
 pub fn on_5_march(scene: fn(TestClient, TestClient, TestClient)) {
@@ -108,6 +109,7 @@ test "a load and a count of the same day give the same figures in any order" wit
 
     for number in each([5, 6], [6, 5]) { accept(quim, number) }
     expect balance_at(ana, "Río Blanco") == (98, 8.5) and balance_at(ana, "Icefield") == (60, 3.25)
+    expect days_left(ana) == 19
   })
 }
 
@@ -142,5 +144,47 @@ test "a correction keeps a load's place only if it keeps the date and both ends"
     // This is handed in since the packing up, but is dated before it.
     accept(quim, carry(ana, "Toro", "Icefield", "2027-03-04", 5, 0))
     expect balance_at(ana, "Icefield").0 == at_icefield and balance_at(ana, "Toro").0 == 13
+  })
+}
+
+// ## Days left
+
+test "a carry that's accepted twice adds no days, even once its camp is cut off" with scenarios {
+  on_5_march((quim, ana, bo) => {
+    for member in [ana, bo] {
+      accept(quim, carry(member, "Icefield", "Río Blanco", "2027-03-02", 108, 7.75))
+      expect days_left(ana) == 19 and days_without(ana, "Paso Marconi") == 19
+    }
+
+    sample.close(quim, "Paso Marconi")
+    expect days_left(ana) == 19
+  })
+}
+
+test "of two loads from one camp that are accepted at once, one is stopped" with scenarios {
+  on_5_march((quim, ana, bo) => {
+    numbers = [ana, bo].map(it => carry(it, "Icefield", "Río Blanco", "2027-03-02", 108, 7.75))
+    race = [
+      (quim, sample.accepting(quim, numbers[0])),
+      (signed_in("admin"), sample.accepting(quim, numbers[1])),
+    ]
+    simulate(only: [], () => {
+      worked = tasks.map_index(2, i => race[i].0.post_call(race[i].1).status() == 200)
+      expect worked[0] != worked[1] and balance_at(ana, "Icefield") == (0, 0)
+    })
+  })
+}
+
+test "an Accept is stopped by a change at either of its camps, and not by one elsewhere"
+    with scenarios {
+  on_5_march((quim, ana, _) => {
+    late = sample.accepting(quim, carry(ana, "Icefield", "Río Blanco", "2027-03-02", 48, 4.5))
+    camp = each("Icefield", "Río Blanco", "Toro")
+    accept(quim, use_up(ana, camp, "2027-03-03", 1, 0))
+    if camp == "Toro" {
+      quim.send(late)
+    } else {
+      expect quim.send(late) fails e and e.code == "changed_elsewhere"
+    }
   })
 }

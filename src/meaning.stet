@@ -49,7 +49,7 @@ pub spec fn State.is_described_by(self, plan: Expedition) -> Bool {
   @base_id == plan.base_id
     and @needs == plan.needs
     and plan.ways == @ways()
-    and @has_stocks(plan.stocks)
+    and (if @is_valid() { @has_balances(plan.balances) })
 }
 
 pub spec fn State.ways(self) -> [Way] {
@@ -60,13 +60,18 @@ pub spec fn State.ways(self) -> [Way] {
   })
 }
 
-// Each standing camp has the stock of its count in use, and there are no other stocks.
-pub spec fn State.has_stocks(self, stocks: Map<Text, Stock>) -> Bool {
+// Each standing camp has its balance, and no other has one.
+pub spec fn State.has_balances(self, balances: Map<Text, Balance>) -> Bool {
   every id: Text {
-    if @has_standing(id) { @holds(id, stocks.get(id)) } else { not stocks.has(id) }
+    if @has_standing(id) {
+      balances.get(id) is some(it) and it.units() == @balance(id)
+    } else {
+      not balances.has(id)
+    }
   }
 }
 
+// Whether `held` is the stock of that camp's count in use.
 pub spec fn State.holds(self, camp_id: Str, held: Stock?) -> Bool {
   stock = held else return every number: Int { @candidate_at(camp_id, number) is none }
   any number: Int {
@@ -112,10 +117,6 @@ pub spec fn State.has_none_newer(self, used: Entry) -> Bool {
   }
 }
 
-pub spec fn State.would_use(self, waiting: Entry) -> Bool {
-  @qualifies(waiting) and @has_none_newer(waiting)
-}
-
 pub spec fn has_end_at(tally: Tally, camp_id: Str) -> Bool {
   tally.camp_id == camp_id or (tally.kind is :carried(to) and to == camp_id)
 }
@@ -126,7 +127,9 @@ pub spec fn State.has_saved(self, saved: Entry) -> Bool {
   any number: Int { identical(@counts.row(number), some(saved)) }
 }
 
-pub spec fn State.qualifies(self, saved: Entry) -> Bool { @qualifies_at(saved.tally.camp_id, saved) }
+pub spec fn State.qualifies(self, saved: Entry) -> Bool {
+  @qualifies_at(saved.tally.camp_id, saved)
+}
 
 // Whether an entry was handed in after a camp's latest packing up, and is dated that day or later.
 pub spec fn State.qualifies_at(self, camp_id: Str, saved: Entry) -> Bool {
@@ -213,79 +216,6 @@ pub proof fn all_keep_their_places(before: State, after: State) {
       keeps_its_place(before, after, was, now)
       keeps_its_place(before, after, was, was)
     }
-  }
-}
-
-// A camp's candidates settle what it holds, since no two of them have the same number.
-proof fn holds_the_same(before: State, after: State, camp_id: Str, was: Stock?, now: Stock?) {
-  require before.is_valid() and before.has_same_candidates(after, camp_id)
-  require after.continues_log_of(before)
-  require before.holds(camp_id, was) and after.holds(camp_id, now)
-  claim now == was
-
-  all_keep_their_places(before, after)
-}
-
-pub proof fn only_accepted_counts_matter(
-  before: State,
-  after: State,
-  was: Map<Text, Stock>,
-  now: Map<Text, Stock>,
-) {
-  require before.is_valid() and identical(before.camps, after.camps)
-  require after.continues_log_of(before)
-  require before.has_stocks(was) and after.has_stocks(now)
-  claim every id: Text {
-    if before.has_same_candidates(after, id) { now.get(id) == was.get(id) }
-  } by {
-    if before.has_standing(id) { holds_the_same(before, after, id, was.get(id), now.get(id)) }
-  }
-}
-
-// Accepting a count puts it to use, unless it doesn't qualify or its camp has a newer one.
-proof fn holds_once_accepted(
-  before: State,
-  after: State,
-  waiting: Entry,
-  was: Stock?,
-  now: Stock?,
-) {
-  require before.is_valid()
-    and before.has_same_plan(after)
-    and after.has_just_accepted(before, waiting.number)
-  require identical(before.counts.row(waiting.number), some(waiting))
-  require before.holds(waiting.tally.camp_id, was) and after.holds(waiting.tally.camp_id, now)
-  claim if before.would_use(waiting) { now == waiting.tally.stock } else { now == was }
-
-  all_keep_their_places(before, after)
-}
-
-pub proof fn stocks_once_accepted(
-  before: State,
-  after: State,
-  waiting: Entry,
-  was: Map<Text, Stock>,
-  now: Map<Text, Stock>,
-) {
-  require before.is_valid()
-    and before.has_same_plan(after)
-    and after.has_just_accepted(before, waiting.number)
-  require identical(before.saved_entry(waiting.number), some(waiting))
-  require before.has_stocks(was) and after.has_stocks(now)
-  claim every id: Text {
-    if id == waiting.tally.camp_id and before.would_use(waiting) {
-      now.get(id) == waiting.tally.stock
-    } else {
-      now.get(id) == was.get(id)
-    }
-  }
-
-  camp_id = waiting.tally.camp_id
-  all_keep_their_places(before, after)
-  only_accepted_counts_matter(before, after, was, now)
-  prove every id: Text { id == camp_id or before.has_same_candidates(after, id) }
-  if before.has_standing(camp_id) {
-    holds_once_accepted(before, after, waiting, was.get(camp_id), now.get(camp_id))
   }
 }
 

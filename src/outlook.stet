@@ -3,7 +3,7 @@ import calls { Edit }
 import server/backend { Tx, User }
 import ../share/expedition { Expedition, Way }
 import ../share/network { Link }
-import ../share/supplies { Needs, Stock }
+import ../share/supplies { Balance, Needs }
 import ./camp_routes { Route }
 import ./camps { Camp }
 import ./state { State, quartermaster_to }
@@ -15,7 +15,7 @@ pub data Overview { camps: List<Camp>, routes: List<Route>, needs: Needs?, exped
 export query overview(user: User, db: State) -> Overview {
   claim succeeds and lists_standing_camps(user, db, result.camps)
 
-  // The figures are worked out from the saved base, routes and needs, and each camp's count in use.
+  // The figures are worked out from the saved base, routes and needs, and what each camp holds.
   claim succeeds and (result.expedition is not none) == db.is_set_up()
   claim if succeeds and result.expedition is some(plan) {
     db.is_described_by(plan)
@@ -37,7 +37,7 @@ fn expedition_of(standing: [Camp], routes: [Route], needs: Needs?) -> Expedition
 
   Expedition {
     base_id: (try standing.first_where(camp => camp.is_base)).id,
-    stocks: stocks_of(standing),
+    balances: Map.of(standing, camp => (camp.id, camp.balance)),
     ways: routes.map(route => Way {
       route_id: route.id,
       link: Link { from: route.details.from, to: route.details.to },
@@ -45,21 +45,6 @@ fn expedition_of(standing: [Camp], routes: [Route], needs: Needs?) -> Expedition
     }),
     needs: try needs,
   }
-}
-
-fn stocks_of(standing: [Camp]) -> Map<Text, Stock> {
-  proved require standing.all_distinct(camp => camp.id)
-  claim every camp in standing { result.get(camp.id) == camp.tally?.stock }
-  claim every id, _ in result {
-    any camp in standing { camp.id == id }
-  }
-
-  var stocks = Map<Text, Stock>()
-  for camp in standing {
-    if camp.tally is some(tally) { stocks[camp.id] = tally.stock }
-  }
-
-  stocks
 }
 
 // allow(mass-assignment): A quartermaster is meant to set every field of Needs.

@@ -3,11 +3,11 @@
 import calls { Seen }
 import server/backend { Tx, User }
 import ../share/expedition { Expedition }
-import ../share/supplies { Stock }
+import ../share/supplies { Balance, Stock }
+import ../share/tallies { Tally }
 import ../share/words { Note, Reason }
 import ./camp_routes { Route }
 import ./camps { Camp }
-import ./entry { Tally }
 import ./counts
 import ./handing_in
 import ./outlook
@@ -33,12 +33,6 @@ pub fn no_figure_changes_until_accepted(
   before = outlook.overview(user, db).expedition
   take_step(user, edit db, edit tx, step)
   after = outlook.overview(user, db).expedition
-  prove after == before by {
-    if before is some(was) and after is some(now) {
-      state.only_accepted_counts_matter(old db, db, was.stocks, now.stocks)
-    }
-  }
-
   after == before
 }
 
@@ -77,28 +71,13 @@ pub fn accepting_gives_the_days_forecast(
 
   before = outlook.overview(user, db).expedition else return true
   pending = reviewing.queue(user, db).get(place) else return true
-  prove reviewing.is_forecast(user, db, before, pending)
+  prove reviewing.is_forecast(db, before, pending)
   (now, then) = pending.days else return false
-  reviewing.accept(user, edit db, edit tx, pending.entry.number, Seen.of(pending.effect))
+  reviewing.accept(user, edit db, edit tx, pending.entry.number, Seen.of(pending.effects))
   after = outlook.overview(user, db).expedition else return false
 
-  Tally { camp_id, stock, .. } = pending.entry.tally
-  forecast = if pending.effect.would_be_used {
-    before.with_recounted(camp_id, stock)
-  } else {
-    copy before
-  }
-
-  prove every id: Text {
-    if forecast.is_on_map(id) { forecast.stocks.get(id) == after.stocks.get(id) }
-  } by {
-    state.map_has_only_standing_camps(old db, before)
-    if (old db).saved_entry(pending.entry.number) is some(waiting) {
-      state.stocks_once_accepted(old db, db, waiting, before.stocks, after.stocks)
-    }
-  }
-
-  proof expedition.only_reached_stocks_matter(forecast, after, [])
+  forecast = before.with_balances(reviewing.balances_of(pending.effects))
+  proof expedition.equal_plans_agree(forecast, after, [])
   now == headline(before) and then == headline(forecast) and then == headline(after)
 }
 
@@ -117,11 +96,16 @@ pub fn a_late_accept_does_what_was_shown(
   number = shown.entry.number
   camp_id = db.entry_numbered(user, number).tally.camp_id
   before = db.count_in_use(user, camp_id)
-  reviewing.accept(user, edit db, edit tx, number, Seen.of(shown.effect))
+  reviewing.accept(user, edit db, edit tx, number, Seen.of(shown.effects))
   proof state.all_keep_their_places(old db, db)
   after = db.count_in_use(user, camp_id)
-  before?.tally == shown.effect.in_use
-    and after?.number == if shown.effect.would_be_used { some(number) } else { before?.number }
+  before?.tally == shown.effects[0].in_use
+    and after?.number
+      == if shown.effects[0].would_be_used and not shown.entry.tally.is_load() {
+        some(number)
+      } else {
+        before?.number
+      }
 }
 
 // The dialog only warns of a count that's shown as in use. Returning any other leaves its camp on
@@ -161,7 +145,7 @@ pub fn a_camp_that_is_set_up_again_is_empty(
   edit db: State,
   edit tx: Tx,
   seen: Seen<Camp>,
-  then_accepted: (Int, Seen<Effect>)?,
+  then_accepted: (Int, Seen<List<Effect>>)?,
 ) -> Bool {
   proved require db.is_valid() and not seen.value.is_standing
   claim if succeeds { result }
@@ -173,7 +157,7 @@ pub fn a_camp_that_is_set_up_again_is_empty(
 
   prove every number: Int { db.candidate_at(seen.value.id, number) is none }
   plan = outlook.overview(user, db).expedition else return true
-  not plan.stocks.has(seen.value.id)
+  plan.balances.get(seen.value.id) == Balance {}
 }
 
 // `other` is any count but this one and its own corrections, whatever the status of either.
@@ -216,9 +200,8 @@ pub fn reopening_gives_the_days_forecast(
   forecast = before.with_reopened(seen.value.id)
   camp_routes.set_open(user, edit db, edit tx, seen, true)
   after = outlook.overview(user, db).expedition else return false
-  proof state.only_accepted_counts_matter(old db, db, before.stocks, after.stocks)
   prove after.ways == forecast.ways
-  proof expedition.only_reached_stocks_matter(forecast, after, [])
+  proof expedition.equal_plans_agree(forecast, after, [])
   headline(after) == forecast.days_left()
 }
 

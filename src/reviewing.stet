@@ -1,21 +1,29 @@
-// The quartermaster's decisions on counts. Each comes with what their screen showed, since what it
-// does depends on the camp's other counts, which someone else may be reviewing.
+// The quartermaster's decisions on counts and loads. Each comes with what their screen showed,
+// since what it does depends on its camps' other entries, which someone else may be reviewing.
 import calls { Seen }
 import server/backend { Tx, User }
 import ../share/expedition { Expedition }
+import ../share/supplies { Balance }
+import ../share/tallies { Tally }
 import ../share/words { Reason }
-import ./entry { Placed, Review, Status, Tally }
+import ./entry { Placed, Review, Status }
 import ./counts
 import ./outlook
 import ./roles { Role }
 import ./state { State, quartermaster_to }
 
-// What accepting a count would do at its camp.
-pub data Effect { in_use: Tally?, would_be_used: Bool }
+// What accepting an entry would do at one of its camps. `balance` is what that would then have.
+pub data Effect {
+  camp_id: Text,
+  in_use: Tally?,
+  qualifies: Bool,
+  would_be_used: Bool,
+  balance: Balance,
+}
 
-// A waiting count. `days` has the days left before and after it's accepted. They're no part of the
-// Effect, so that accepting one camp's count doesn't hold up another's.
-pub data Pending { entry: counts.Entry, effect: Effect, days: (Int, Int)?, places: Places? }
+// A waiting entry. `days` has the days left before and after it's accepted. They're no part of an
+// Effect, so that accepting one camp's entry doesn't hold up another's.
+pub data Pending { entry: counts.Entry, effects: List<Effect>, days: (Int, Int)?, places: Places? }
 
 // The numbers under which a waiting count and the one in use were first handed in.
 pub data Places { waiting: Int, in_use: Int }
@@ -25,7 +33,7 @@ export query queue(user: User, db: State) -> List<Pending> {
   claim if db.is_valid() { succeeds == (user.role >= Role.quartermaster.rank()) }
   claim if succeeds and db.is_valid() {
     every pending in result {
-      is_forecast(user, db, outlook.overview(user, db).expedition, pending)
+      is_forecast(db, outlook.overview(user, db).expedition, pending)
     }
   }
 
@@ -44,34 +52,50 @@ export query queue(user: User, db: State) -> List<Pending> {
 
 fn forecast(user: User, db: State, waiting: entry.Entry, expedition: Expedition?) -> Pending {
   proved require db.has_saved(waiting) and waiting.status is :waiting
-  claim if succeeds and db.is_valid() { is_forecast(user, db, expedition, result) }
+  claim if succeeds and db.is_valid() { is_forecast(db, expedition, result) }
 
-  Tally { camp_id, stock, .. } = waiting.tally
-  (effect, places) = weigh(user, db, waiting)
+  weighed = weigh_each_end(user, db, waiting)
+  effects = weighed.map(it => it.0)
   Pending {
     entry: counts.one(user, db, waiting.number),
-    days: expedition.map(it => {
-      now = it.days_left()
-      (now, if effect.would_be_used { it.with_recounted(camp_id, stock).days_left() } else { now })
-    }),
-    effect,
-    places,
+    days: expedition.map(
+      it => (it.days_left(), it.with_balances(balances_of(effects)).days_left())
+    ),
+    effects,
+    places: weighed[0].1,
   }
 }
 
-// Sets a waiting count against the one that its camp uses.
-fn weigh(user: User, db: State, waiting: entry.Entry) -> (Effect, Places?) {
+pub fn balances_of(effects: [Effect]) -> List<(Text, Balance)> {
+  effects.map(it => (it.camp_id, it.balance))
+}
+
+fn weigh_each_end(user: User, db: State, waiting: entry.Entry) -> List<(Effect, Places?)> {
+  waiting.tally.ends().map(camp_id => weigh(user, db, waiting, camp_id))
+}
+
+// Sets a waiting entry against the count that one of its camps uses.
+fn weigh(user: User, db: State, waiting: entry.Entry, camp_id: Str) -> (Effect, Places?) {
   proved require db.has_saved(waiting) and waiting.status is :waiting
-  claim if db.is_valid() { succeeds and result.0 == true_effect(user, db, waiting) }
+  proved require state.has_end_at(waiting.tally, camp_id)
+  claim if db.is_valid() { succeeds and is_effect(db, waiting, camp_id, result.0) }
 
-  (camp_id, placed) = (waiting.tally.camp_id, db.placed(user, waiting))
+  (tally, placed) = (waiting.tally, db.placed(user, waiting))
   qualifies = db.camp(user, camp_id).may_use(placed)
-  used = db.count_in_use(user, camp_id)
-    else return (Effect { in_use: none, would_be_used: qualifies }, none)
+  rival = db.count_in_use(user, camp_id).map(used => db.placed(user, used))
+  in_use = rival?.saved.tally
+  if tally.is_load() {
+    would_be_used = qualifies and tally.is_after(in_use)
+    now = db.balance_from(user, camp_id, in_use)
+    balance = if would_be_used { now.plus(tally.change_at(camp_id)) } else { now }
+    return (Effect { camp_id, in_use, qualifies, would_be_used, balance }, none)
+  }
 
-  rival = db.placed(user, used)
-  would_be_used = qualifies and rival.rank() <= placed.rank()
-  (Effect { in_use: used.tally, would_be_used }, kept_places(placed, rival))
+  would_be_used =
+    qualifies and (if rival is some(used) { used.rank() <= placed.rank() } else { true })
+  balance = db.balance_from(user, camp_id, if would_be_used { tally } else { in_use })
+  places = if rival is some(used) { kept_places(placed, used) } else { none }
+  (Effect { camp_id, in_use, qualifies, would_be_used, balance }, places)
 }
 
 // Returns none unless two counts tie on their date, and one of them keeps another's place.
@@ -81,41 +105,48 @@ fn kept_places(waiting: Placed, used: Placed) -> Places? {
   Places { waiting: waiting.first_number, in_use: used.first_number }
 }
 
-spec fn true_effect(user: User, db: State, waiting: entry.Entry) -> Effect {
-  Effect {
-    in_use: db.count_in_use(user, waiting.tally.camp_id)?.tally,
-    would_be_used: db.would_use(waiting),
+spec fn is_effect(db: State, waiting: entry.Entry, camp_id: Str, effect: Effect) -> Bool {
+  effect.camp_id == camp_id
+    and effect.in_use == db.used_at(camp_id)?.tally
+    and effect.qualifies == db.qualifies_at(camp_id, waiting)
+    and effect.would_be_used == db.would_use(camp_id, waiting)
+    and effect.balance.units() == db.balance_if_accepted(camp_id, waiting)
+}
+
+// The camp that was counted or left comes first, and then any destination.
+pub spec fn are_effects(db: State, waiting: entry.Entry, effects: [Effect]) -> Bool {
+  has_the_rest = if waiting.tally.kind is :carried(to) {
+    effects.size == 2 and is_effect(db, waiting, to, effects[1])
+  } else {
+    effects.size == 1
   }
+
+  has_the_rest and is_effect(db, waiting, waiting.tally.camp_id, effects[0])
 }
 
 // promises.stet proves that such a forecast comes true.
-pub spec fn is_forecast(user: User, db: State, expedition: Expedition?, pending: Pending) -> Bool {
+pub spec fn is_forecast(db: State, expedition: Expedition?, pending: Pending) -> Bool {
   waiting = db.saved_entry(pending.entry.number) else return false
-  Tally { camp_id, stock, .. } = waiting.tally
   are_days_right = if expedition is some(plan) {
-    pending.days is some((now, then))
-      and now == plan.days_left()
-      and then
-        == if pending.effect.would_be_used {
-          plan.with_recounted(camp_id, stock).days_left()
-        } else {
-          now
-        }
+    pending.days == (plan.days_left(), plan.with_balances(balances_of(pending.effects)).days_left())
   } else {
     pending.days is none
   }
 
   waiting.status is :waiting
     and pending.entry.tally == waiting.tally
-    and db.holds(camp_id, pending.effect.in_use?.stock)
-    and pending.effect == true_effect(user, db, waiting)
+    and are_effects(db, waiting, pending.effects)
     and are_days_right
 }
 
-export mutation accept(user: User, edit db: State, edit tx: Tx, number: Int, seen: Seen<Effect>) {
-  claim if (old db).is_valid() {
-    succeeds == may_accept(user, old db, tx.role, number, seen.value)
-  }
+export mutation accept(
+  user: User,
+  edit db: State,
+  edit tx: Tx,
+  number: Int,
+  seen: Seen<List<Effect>>,
+) {
+  claim if (old db).is_valid() { succeeds == may_accept(old db, tx.role, number, seen.value) }
 
   claim if succeeds {
     (old db).has_same_plan(db) and db.has_just_accepted(old db, number)
@@ -128,8 +159,8 @@ export mutation accept(user: User, edit db: State, edit tx: Tx, number: Int, see
   }
 
   seen.check_unchanged(
-    weigh(user, db, saved).0,
-    message: "That camp or its counts have changed. See what accepting this one would do, and try again.",
+    weigh_each_end(user, db, saved).map(it => it.0),
+    message: "A camp, or what it holds, has changed. See what accepting this one would do, and try again.",
   )
   db.review_entry(quartermaster, number, :accepted, Review {
     reviewer_id: quartermaster.id,
@@ -137,11 +168,9 @@ export mutation accept(user: User, edit db: State, edit tx: Tx, number: Int, see
   })
 }
 
-spec fn may_accept(user: User, db: State, rank: Int, number: Int, seen: Effect) -> Bool {
+spec fn may_accept(db: State, rank: Int, number: Int, seen: [Effect]) -> Bool {
   saved = db.saved_entry(number) else return false
-  rank >= Role.quartermaster.rank()
-    and saved.status is :waiting
-    and seen == true_effect(user, db, saved)
+  rank >= Role.quartermaster.rank() and saved.status is :waiting and are_effects(db, saved, seen)
 }
 
 // A count that was accepted by mistake can be returned too.

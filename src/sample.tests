@@ -8,11 +8,11 @@ import time
 import server/scenarios { TestClient }
 import ../share/sketch { Spot }
 import ../share/supplies { Fuel, Liters, Meals, Needs, Stock }
+import ../share/tallies { Kind, Tally }
 import ../share/terrain { Terrain }
 import ../share/words { Reason }
 import ./camp_routes { Route }
 import ./camps { Camp }
-import ./entry { Kind, Tally }
 import ./counts
 import ./handing_in
 import ./outlook
@@ -74,6 +74,11 @@ pub fn set_up_icefield_again(quim: TestClient) {
 
 pub fn days_left(member: TestClient) -> Int? {
   member.send(Server.outlook.overview()).expedition.map(it => it.days_left())
+}
+
+pub fn days_without(member: TestClient, route: Str) -> Int? {
+  cut = [route_named(member, route).id]
+  member.send(Server.outlook.overview()).expedition.map(it => it.without(cut).supply.days)
 }
 
 // The meals and the liters that a camp's count and loads add up to.
@@ -140,11 +145,10 @@ pub fn correct(
 }
 
 // The call that Accept would make on Quim's screen as it is now. If the count isn't in the queue,
-// the effect is made up.
+// it has no effects.
 pub fn accepting(quim: TestClient, number: Int) -> ExportCall<()> {
   pending = quim.send(Server.reviewing.queue()).first_where(it => it.entry.number == number)
-  effect = pending?.effect else Effect { in_use: none, would_be_used: true }
-  Server.reviewing.accept(number, Seen.of(effect))
+  Server.reviewing.accept(number, Seen.of(pending?.effects else List<Effect>()))
 }
 
 pub fn accept(quim: TestClient, number: Int) { quim.send(accepting(quim, number)) }

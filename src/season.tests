@@ -5,10 +5,10 @@ import server/scenarios { TestClient, checkpoint, kill, move_clock, start }
 import ../share/calendar { date_in_patagonia }
 import ../share/cuts
 import ../share/supplies { Liters, Needs, Stock }
+import ../share/tallies { Tally }
 import ./account { joined }
 import ./camp_routes
 import ./camps
-import ./entry { Tally }
 import ./counts
 import ./handing_in
 import ./main { play }
@@ -114,7 +114,7 @@ fn compare_queue(quim: TestClient, party: Party) {
   for i, at in waiting {
     then = party.with_accepted(at)
     expect queue[i].days == (party.days_left(), then.days_left())
-    expect queue[i].effect.would_be_used == (then.in_use(party.log[at].slip.camp) == at)
+    expect queue[i].effects[0].would_be_used == (then.in_use(party.log[at].slip.camp) == at)
   }
 }
 

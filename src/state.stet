@@ -17,9 +17,10 @@ import ../share/expedition { Expedition, Way }
 import ../share/network { Link }
 import ../share/sketch { Spot }
 import ../share/supplies { Balance, Liters, Needs, Stock }
+import ../share/tallies { Tally }
 import ../share/terrain { Terrain }
 import ../share/words { Name, Note }
-import ./entry { Entry, Placed, Review, Status, Tally }
+import ./entry { Entry, Placed, Review, Status }
 import ./names { key_of }
 import ./roles { Role }
 

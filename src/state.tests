@@ -145,7 +145,7 @@ test "a new count is of a standing camp" {
     == "a new count is of a standing camp"
 }
 
-fn load_by_ana(kind: entry.Kind, stock: Stock = Stock { meals: 0, fuel: 0.01 }) -> Entry {
+fn load_by_ana(kind: tallies.Kind, stock: Stock = Stock { meals: 0, fuel: 0.01 }) -> Entry {
   added = count_by_ana(3, :waiting)
   Entry { ..added, tally: Tally { ..added.tally, kind, stock } }
 }

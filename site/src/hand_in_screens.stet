@@ -3,8 +3,8 @@ import editing { Draft }
 import router
 import widgets/toasts
 import ../../share/calendar { date_in_patagonia }
+import ../../share/tallies { Tally }
 import ../../src/camps { Camp }
-import ../../src/entry { Tally }
 import ../../src/counts
 import ../../src/handing_in
 import ./entry_card { Verdict }

@@ -1,5 +1,5 @@
 // The counts that are waiting for the quartermaster, each with what accepting it would do.
-import calls { Seen }
+import calls
 import icons { Icon }
 import widgets/toasts
 import ../../src/reviewing { Effect, Pending }
@@ -11,6 +11,9 @@ import ./wording
 view ReviewScreen() at "/review" in Shell {
   live queue = await Server.reviewing.queue()
 
+  // The camps of each entry that has been accepted on this screen.
+  var settled: List<Text> = []
+
   <title>"Review"</title>
   <hgroup>
     <h1>"Review"</h1>
@@ -18,16 +21,23 @@ view ReviewScreen() at "/review" in Shell {
   </hgroup>
   if @queue.is_empty() { <p class="empty">"No counts are waiting."</p> }
   <div class="queue">
-    for pending in @queue key pending.entry.number { <PendingCard pending={pending}/> }
+    for pending in @queue key pending.entry.number {
+      <PendingCard pending={pending}>
+        // A press is stopped once if its card has changed. The key starts that watch afresh when
+        // it's this quartermaster's own Accept that changed it.
+        <AcceptButton
+          key={@settled.count(id => pending.entry.tally.ends().has(id))}
+          pending={pending}
+          on.accepted={@settled += value}
+        />
+      </PendingCard>
+    }
   </div>
 }
 
-view PendingCard(pending: Pending) {
-  live number = pending.entry.number
-  live decision = calls.deciding_on(pending.effect)
-
+view PendingCard(pending: Pending, children: view()) {
   <EntryCard entry={pending.entry}>
-    <div class="forecast" class.amber={not pending.effect.would_be_used}>
+    <div class="forecast" class.amber={pending.effects.any(it => not it.would_be_used)}>
       <p>{effect(pending)}</p>
       if pending.days is some((now, then)) {
         <strong>
@@ -40,25 +50,34 @@ view PendingCard(pending: Pending) {
       }
     </div>
     <div class="row tight">
-      <button
-        class="primary"
-        aria-label="Accept count {@number}"
-        on.click={await accept(@number, @decision.seen)}
-      >
-        <Icon name={icons.check}/>"Accept"
-      </button>
+      children()
       <ReturnButton entry={pending.entry}/>
     </div>
   </EntryCard>
 }
 
-fn accept(number: Int, seen: Seen<Effect>) {
-  await Server.reviewing.accept(number, seen)
-  toasts.show("Count {number} is accepted.", kind: :success)
+view AcceptButton(pending: Pending, on.accepted: List<Text>) {
+  live decision = calls.deciding_on(pending.effects)
+
+  fn accept() {
+    (number, ends) = (pending.entry.number, pending.entry.tally.ends())
+    await Server.reviewing.accept(number, @decision.seen)
+    toasts.show("Count {number} is accepted.", kind: :success)
+    await on.accepted(ends)
+  }
+
+  <button
+    class="primary"
+    aria-label="Accept count {pending.entry.number}"
+    on.click={await accept()}
+  >
+    <Icon name={icons.check}/>"Accept"
+  </button>
 }
 
 fn effect(pending: Pending) -> Text {
-  current = match (pending.entry.period, pending.effect.in_use) {
+  Effect { in_use, would_be_used, .. } = pending.effects[0]
+  current = match (pending.entry.period, in_use) {
     (some(:before_packing_up), _) =>
       return "It wouldn't be used, as the camp was packed up after this count."
     (some(:since_packing_up), none) =>
@@ -70,7 +89,7 @@ fn effect(pending: Pending) -> Text {
   is_tie = current.date == pending.entry.tally.date
   (day, stock) = (wording.day(current.date), wording.stock(current.stock))
   if pending.places is some(places) {
-    verdict = if pending.effect.would_be_used {
+    verdict = if would_be_used {
       "It would replace a count from the same day ({stock}), as it was first handed in later."
     } else {
       "It wouldn't be used, as a count from the same day ({stock}) was first handed in later."
@@ -80,7 +99,7 @@ fn effect(pending: Pending) -> Text {
     return "{verdict} A correction keeps its count's place: {why}."
   }
 
-  match (pending.effect.would_be_used, is_tie) {
+  match (would_be_used, is_tie) {
     (true, false) => "It would replace the count of {day} ({stock})."
     (true, true) =>
       "It would replace a count from the same day ({stock}), as it was handed in later."
