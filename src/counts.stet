@@ -75,8 +75,12 @@ export query one(user: User, db: State, number: Int) -> Entry {
   shown(user, db, saved, db.count_in_use(user, saved.tally.camp_id)?.number)
 }
 
-export query how_many_wait(user: User, db: State) -> Int {
-  db.entries_that_are(user, :waiting).size
+pub data Waiting { counts: Int, loads: Int }
+
+export query how_many_wait(user: User, db: State) -> Waiting {
+  waiting = db.entries_that_are(user, :waiting)
+  loads = waiting.count(it => it.tally.is_load())
+  Waiting { counts: waiting.size - loads, loads }
 }
 
 // The user's entries that were returned, and that they haven't yet corrected or withdrawn.

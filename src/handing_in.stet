@@ -65,9 +65,9 @@ fn check_tally(user: User, db: State, now: Moment, tally: Tally) {
   }
 
   if tally.kind is :carried(to) {
-    db.check_standing(user, to, "to")
+    db.check_standing(user, to, "carried")
     if to == tally.camp_id {
-      fail calls.invalid("Choose two different camps.", field: "to")
+      fail calls.invalid("Choose two different camps.", field: "carried")
     }
   }
 

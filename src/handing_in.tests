@@ -82,7 +82,7 @@ fn fill_in(tab: BrowserTab) {
 test "a count is handed in once and listed, whatever the network does" with scenarios, test_tabs {
   play(() => {
     (_, tab) = (map_the_valley(), joined("ana").open_tab("/counts"))
-    expect tab.is_visible("No counts have been handed in yet.")
+    expect tab.is_visible("No counts or loads have been handed in yet.")
     tab.click("Hand in a count")
     fill_in(tab)
     tab.set_network(each(:ok, :lost_request(1), :lost_reply(1)))
@@ -90,7 +90,7 @@ test "a count is handed in once and listed, whatever the network does" with scen
     wait(45s)
     expect tab.address() == "/counts/1"
     tab.click("Counts")
-    expect tab.texts(css("tbody tr")) == ["Toro 1 Feb 27, 2027 48 2.5 L ana Waiting"]
+    expect tab.texts(css("tbody tr")) == ["Toro Count 1 Feb 27, 2027 48 2.5 L ana Waiting"]
   })
 }
 

@@ -1,4 +1,4 @@
-// One camp, with what it holds and all of its counts.
+// One camp, with what it holds and all of its counts and loads.
 import calls
 import widgets/dialog
 import ../../src/account
@@ -30,6 +30,7 @@ view CampScreen(id: Text) at "/camps/{id}" in Shell {
       <div class="row tight"><CampButtons camp={@camp} all_camps={@all_camps}/></div>
     }
     if @camp.is_standing {
+      <a class="button" href="/hand-in/load?camp={id}">"Hand in a load"</a>
       <a class="button primary" href="/hand-in?camp={id}">"Hand in a count"</a>
     }
   </header>
@@ -45,7 +46,7 @@ view CampScreen(id: Text) at "/camps/{id}" in Shell {
       <div><dt>"Counted"</dt><dd>{wording.age(today.days_since(tally.date))}</dd></div>
     </dl>
   }
-  <h2 class="next-topic">"Counts"</h2>
+  <h2 class="next-topic">"Counts and loads"</h2>
   <EntryTable listed={@history} has_toolbar={false}/>
 }
 

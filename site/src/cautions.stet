@@ -1,7 +1,7 @@
-// What a member should know before they trust the figures, and the counts that they have to redo.
+// What a member should know before they trust the figures, and the entries that they have to redo.
 import icons { Icon }
 import ../../src/camps { Camp }
-import ../../src/counts { Entry }
+import ../../src/counts { Entry, Waiting }
 import ./today
 import ./wording
 
@@ -10,14 +10,18 @@ pub view ReturnedCounts(returned: [Entry]) {
     <div class="alert danger returned">
       <Icon name={icons.undo_2}/>
       <p>
-        "Your count of {entry.camp} from {wording.day(entry.tally.date)} was returned. "
+        if entry.tally.is_load() {
+          "Your load that left {entry.camp} on {wording.day(entry.tally.date)} was returned. "
+        } else {
+          "Your count of {entry.camp} from {wording.day(entry.tally.date)} was returned. "
+        }
         <a href="/counts/{entry.number}">"See why"</a>
       </p>
     </div>
   }
 }
 
-pub view Cautions(all_camps: [Camp], waiting: Int) {
+pub view Cautions(all_camps: [Camp], waiting: Waiting) {
   live uncounted = all_camps.filter(camp => camp.tally is none)
   live stale = all_camps.filter(camp => camp.tally is some(it) and today.is_long_ago(it.date))
 
@@ -33,11 +37,18 @@ pub view Cautions(all_camps: [Camp], waiting: Int) {
         <Icon name={icons.history}/>"Last counted over a week ago: {wording.camp_names(@stale)}."
       </li>
     }
-    if waiting > 0 {
+    if waiting.counts + waiting.loads > 0 {
       <li>
         <Icon name={icons.inbox}/>
-        "{waiting.with_noun("count is", "counts are")} waiting for review."
+        "{how_many(waiting)} waiting for review."
       </li>
     }
   </ul>
+}
+
+fn how_many(waiting: Waiting) -> Text {
+  Waiting { counts, loads } = waiting
+  if loads == 0 { return counts.with_noun("count is", "counts are") }
+  if counts == 0 { return loads.with_noun("load is", "loads are") }
+  "{counts.with_noun("count", "counts")} and {loads.with_noun("load", "loads")} are"
 }

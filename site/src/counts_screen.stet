@@ -1,4 +1,4 @@
-// The log of every count.
+// The log of every count and load.
 import icons { Icon }
 import ../../src/counts
 import ./entry_table { EntryTable }
@@ -7,14 +7,15 @@ import ./layout { Shell }
 view CountsScreen() at "/counts" in Shell {
   live all_counts = await Server.counts.list()
 
-  <title>"Counts"</title>
+  <title>"Counts and loads"</title>
   <header>
     <hgroup>
-      <h1>"Counts"</h1>
+      <h1>"Counts and loads"</h1>
       <p>
-        "Each camp uses its accepted count with the latest counting date, but none from before it was packed up."
+        "Each camp uses its accepted count with the latest counting date, but none from before it was packed up. Accepted loads with a later date are added or taken off."
       </p>
     </hgroup>
+    <a class="button" href="/hand-in/load"><Icon name={icons.plus}/>"Hand in a load"</a>
     <a class="button primary" href="/hand-in"><Icon name={icons.plus}/>"Hand in a count"</a>
   </header>
   <EntryTable listed={@all_counts} has_toolbar={true}/>

@@ -1,4 +1,4 @@
-// One count in full, with room for whatever can be done about it.
+// One count or load in full, with room for whatever can be done about it.
 import widgets/relative_time { RelativeTime }
 import ../../src/counts { Entry, Review }
 import ./entry_table { StandingBadge, standing_of }
@@ -7,17 +7,17 @@ import ./wording
 pub view EntryCard(entry: Entry, children: view()) {
   <article class="card stack count">
     <div class="row">
-      <h2><a href="/camps/{entry.tally.camp_id}">{entry.camp}</a></h2>
+      <h2><a href="/camps/{entry.tally.camp_id}">{wording.subject(entry)}</a></h2>
       <StandingBadge standing={standing_of(entry)}/>
     </div>
     <dl class="figures">
       <div><dt>"Meals"</dt><dd>{entry.tally.stock.meals.with_commas()}</dd></div>
       <div><dt>"Fuel"</dt><dd>{wording.liters(entry.tally.stock.fuel)}</dd></div>
-      <div><dt>"Counted on"</dt><dd>{wording.day(entry.tally.date)}</dd></div>
+      <div><dt>if entry.tally.is_load() { "Date" } else { "Counted on" }</dt><dd>{wording.day(entry.tally.date)}</dd></div>
     </dl>
     if not entry.tally.note.is_blank() { <blockquote class="typed">{entry.tally.note}</blockquote> }
     <p class="muted">
-      "No. {entry.number}, handed in by {entry.author} "
+      "{if entry.tally.is_load() { "Load no." } else { "No." }} {entry.number}, handed in by {entry.author} "
       <RelativeTime at={entry.handed_in_at} is_past={true}/>
       if entry.corrects is some(earlier) {
         " to correct " <a href="/counts/{earlier}">"no. {earlier}"</a>

@@ -1,4 +1,4 @@
-// One count.
+// One count or load.
 import icons { Icon }
 import widgets/dialog
 import ../../src/account
@@ -8,16 +8,18 @@ import ./entry_card { EntryCard }
 import ./entry_table { standing_of }
 import ./layout { Shell }
 import ./return_button { ReturnButton }
+import ./wording
 
 view EntryScreen(number: Int) at "/counts/{number}" in Shell {
   live me = await Server.account.me()
   live entry = await Server.counts.one(number)
+  live title = wording.title(@entry.tally.kind, number)
 
-  <title>"Count {number}"</title>
+  <title>{@title}</title>
   <div class="stack sheet">
     <div class="row">
-      <h1>"Count {number}"</h1>
-      <a class="button end" href="/hand-in"><Icon name={icons.plus}/>"Hand in another"</a>
+      <h1>{@title}</h1>
+      <a class="button end" href={if @entry.tally.is_load() { "/hand-in/load" } else { "/hand-in" }}><Icon name={icons.plus}/>"Hand in another"</a>
     </div>
     <EntryCard entry={@entry}>
       match standing_of(@entry) {
@@ -34,17 +36,17 @@ view EntryScreen(number: Int) at "/counts/{number}" in Shell {
           <a class="button" href="/review">"Review it"</a>
         }
         if @me.is_quartermaster and @entry.status is :accepted { <ReturnButton entry={@entry}/> }
-        if @entry.may_take_back { <AuthorButtons number={number}/> }
+        if @entry.may_take_back { <AuthorButtons number={number} noun={@entry.tally.noun()}/> }
       </div>
     </EntryCard>
   </div>
 }
 
-view AuthorButtons(number: Int) {
+view AuthorButtons(number: Int, noun: Str) {
   fn withdraw() {
     detail = "It will stay in the log, but can't be accepted."
     if await dialog.confirm(
-      "Withdraw this count?",
+      "Withdraw this {noun}?",
       detail: detail,
       accept: "Withdraw it",
       is_destructive: true,

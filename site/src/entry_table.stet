@@ -1,4 +1,4 @@
-// A table of counts, and the badge that says how each stands.
+// A table of counts and loads, and the badge that says how each stands.
 import fields
 import time
 import extra/data_table
@@ -9,6 +9,7 @@ import ./wording
 pub table Standing  | label: Str          | tone: Literal {
   waiting           | "Waiting"           | "warning"
   in_use            | "In use"            | "success"
+  accepted | "Accepted" | "success"
   superseded        | "Superseded"        | ""
   before_packing_up | "Before packing up" | ""
   returned          | "Returned"          | "danger"
@@ -19,6 +20,7 @@ pub table Standing  | label: Str          | tone: Literal {
 pub fn standing_of(entry: Entry) -> Standing {
   match entry.status {
     :waiting => :waiting
+    :accepted if entry.tally.is_load() => :accepted
     :accepted if entry.period == :before_packing_up => :before_packing_up
     :accepted => if entry.is_in_use { :in_use } else { :superseded }
     :returned => :returned
@@ -34,6 +36,8 @@ pub view StandingBadge(standing: Standing) {
 data EntryRow {
   number: Int,
   camp: Text,
+  kind: Text,
+  noun: Text,
   date: time.Date,
   meals: Int,
   fuel: Liters,
@@ -47,6 +51,8 @@ fn EntryRow.new(entry: Entry) -> EntryRow {
   EntryRow {
     number: entry.number,
     camp: entry.camp,
+    kind: kind_of(entry),
+    noun: entry.tally.noun(),
     date: entry.tally.date,
     meals: entry.tally.stock.meals,
     fuel: entry.tally.stock.fuel,
@@ -55,13 +61,19 @@ fn EntryRow.new(entry: Entry) -> EntryRow {
   }
 }
 
+fn kind_of(entry: Entry) -> Text {
+  if entry.destination is some(to) { return "Carried to {to}" }
+  if entry.tally.is_load() { "Used up" } else { "Count" }
+}
+
 pub view EntryTable(listed: [Entry], has_toolbar: Bool) {
   live standings =
     Standing.all.map(it => data_table.FilterOption { value: it.name, label: it.label })
   live columns = [
     data_table.column("camp", "Camp", filter: true),
+    data_table.column("kind", "What", filter: true),
     data_table.column("number", "No.", cell_class: "wide-only"),
-    data_table.column("date", "Counted on"),
+    data_table.column("date", "Date"),
     data_table.column("meals", "Meals"),
     data_table.column("fuel", "Fuel"),
     data_table.column("author", "Handed in by", filter: true),
@@ -70,13 +82,13 @@ pub view EntryTable(listed: [Entry], has_toolbar: Bool) {
   live table = data_table.table(listed.map(it => EntryRow(it)), row => "{row.number}", @columns)
 
   if has_toolbar { <data_table.Toolbar table={@table}/> }
-  <data_table.Table table={@table} label="Counts" empty="No counts have been handed in yet.">
+  <data_table.Table table={@table} label="Counts and loads" empty="No counts or loads have been handed in yet.">
     view cell(row, field) {
       match field {
         "camp" => <a
           class="row-link"
           href="/counts/{row.number}"
-          aria-label="{row.camp}, count {row.number}"
+          aria-label="{row.camp}, {row.noun} {row.number}"
         >
           {row.camp}
         </a>

@@ -75,7 +75,8 @@ view Sections(is_quartermaster: Bool) {
 }
 
 view ReviewLink() {
-  live waiting = Server.counts.how_many_wait()
+  live queue = Server.counts.how_many_wait()
+  live waiting = @queue.map(it => it.counts + it.loads)
 
   <a href="/review" aria-current={if_in("review")}>
     <Icon name={icons.inbox}/>

@@ -21,6 +21,7 @@ view OutlookScreen() at "/" in Shell {
   if @overview.expedition is some(expedition) {
     <DaysLeft expedition={expedition} camp_count={@overview.camps.size}>
       <a class="button" href="/hand-in">"Hand in a count"</a>
+      <a class="button" href="/hand-in/load">"Hand in a load"</a>
       if @me.is_quartermaster {
         <button on.click={@is_setting_needs = true}>"Change daily needs"</button>
       }
@@ -70,7 +71,7 @@ view FirstSteps(overview: Overview, on.needs) {
       </li>
       <li>
         <div>
-          "Invite the party"<small>"They hand in counts, and you accept or return them."</small>
+          "Invite the party"<small>"They hand in counts and loads, and you accept or return them."</small>
         </div>
         <a class="button" href="/people">"Invite people"</a>
       </li>

@@ -18,7 +18,7 @@ view PeopleScreen() at "/people" in Shell {
   <hgroup>
     <h1>"People"</h1>
     <p>
-      "Members hand in counts. A quartermaster also reviews them and keeps the map, and a leader also gives out roles."
+      "Members hand in counts and loads. A quartermaster also reviews them and keeps the map, and a leader also gives out roles."
     </p>
   </hgroup>
   <div class="columns">

@@ -2,7 +2,9 @@
 import locale
 import time
 import ../../share/supplies { Liters, Stock }
+import ../../share/tallies { Kind }
 import ../../src/camps { Camp }
+import ../../src/counts { Entry }
 
 pub fn days(number: Int) -> Text { number.with_noun("day", "days") }
 
@@ -19,3 +21,13 @@ pub fn age(days_old: Int) -> Text {
 }
 
 pub fn camp_names(listed: [Camp]) -> Text { locale.list(listed.map(camp => camp.details.name)) }
+
+pub fn title(kind: Kind, number: Int) -> Text {
+  if kind is :count { "Count {number}" } else { "Load {number}" }
+}
+
+// The camp that was counted, or where a load went.
+pub fn subject(entry: Entry) -> Text {
+  if entry.destination is some(to) { return "{entry.camp} to {to}" }
+  if entry.tally.is_load() { "Used up at {entry.camp}" } else { entry.camp }
+}
