@@ -66,6 +66,10 @@ fieldset[name=code] { display: contents }
 
 .queue { display: grid; grid-template-columns: repeat(auto-fill, minmax(min(26rem, 100%), 1fr)); gap: 1rem }
 .forecast { display: grid; gap: .25rem; margin-top: auto; padding: .75rem 1rem; border-radius: var(--radius); background: var(--selected) }
+.holdings, .route-days { margin: 0; padding: 0; list-style: none }
+.holdings li, .route-days li { margin: 0 }
+.route-days { font-size: .875rem }
+.route-days:empty { display: none }
 .forecast.amber { background: var(--warning-soft) }
 
 /* ## The outlook */

@@ -1,9 +1,13 @@
 // Loads, through the page. The figures are from the valley in sample.tests.
 import test_tabs { BrowserTab, css }
 import server/scenarios
+import ../share/tallies { Tally }
+import ./account { signed_in }
 import ./counts
+import ./handing_in
 import ./loads { on_5_march }
-import ./sample { camp_named, carry, count_at }
+import ./sample { accept, balance_at, camp_named, carry, count_at, days_left, days_without, use_up }
+import ./outlook
 
 fn fill_in(tab: BrowserTab, from: Str, to: Str, day: Str, meals: Str, fuel: Str) {
   tab.type("From", from)
@@ -102,5 +106,127 @@ test "the count's form says that a count includes its own day's loads" with scen
     expect ana.open_tab("/hand-in")
       .screen()
       .contains("A count is taken to include every load of its own day")
+  })
+}
+
+// ## Reviewing
+
+fn forecast_on(tab: BrowserTab) -> List<Text> { tab.texts(css(".forecast :is(p, li, strong)")) }
+
+test "a carry's card says what both camps would hold, and which route's days would change"
+    with scenarios, test_tabs {
+  on_5_march((quim, ana, _) => {
+    before = ana.send(Server.outlook.overview())
+    number = carry(ana, "Icefield", "Río Blanco", "2027-03-02", 48, 4.5)
+    expect ana.send(Server.outlook.overview()) == before
+    tab = quim.open_tab("/review")
+    expect forecast_on(tab) == [
+      "Icefield would hold 60 meals and 3.25 L.",
+      "Río Blanco would hold 98 meals and 8.5 L.",
+      "Days left would stay at 19.",
+      "Without Paso Marconi, they'd go from 9 to 15.",
+    ]
+
+    tab.click("Accept load {number}")
+    expect tab.is_visible("Load 5 is accepted.")
+    if each(false, true) {
+      scenarios.kill()
+      scenarios.start([])
+    }
+
+    expect balance_at(ana, "Icefield") == (60, 3.25) and balance_at(ana, "Río Blanco") == (98, 8.5)
+    expect days_left(ana) == 19 and days_without(ana, "Paso Marconi") == 15
+    expect ana.open_tab("/").is_visible("Last counted over a week ago: Piedra and Icefield.")
+  })
+}
+
+test "what's used up is taken off, unless the count includes it, and waiting takes nothing off"
+    with scenarios, test_tabs {
+  on_5_march((quim, ana, _) => {
+    accept(quim, use_up(ana, "Río Blanco", "2027-03-04", 36, 2.25))
+    expect days_left(ana) == 16 and days_without(ana, "Paso Marconi") == 6
+
+    number = use_up(ana, "Río Blanco", "2027-03-01", 12, 0.75)
+    tab = quim.open_tab("/review")
+    expect forecast_on(tab) == [
+      "Río Blanco's count of Mar 1, 2027 already includes it.",
+      "Río Blanco would hold 14 meals and 1.75 L.",
+      "Days left would stay at 16.",
+    ]
+    tab.click("Accept load {number}")
+    expect ana.send(Server.counts.one(number)).status is :accepted and days_left(ana) == 16
+    tab.close()
+    scenarios.move_clock(scenarios.day * 7)
+    expect days_left(ana) == 16
+  })
+}
+
+test "a card warns that a camp would be short, and the quartermaster's own Accept doesn't stop the next"
+    with scenarios, test_tabs {
+  on_5_march((quim, ana, bo) => {
+    for member in [ana, bo] {
+      _ = carry(member, "Icefield", "Río Blanco", "2027-03-02", 108, 7.75)
+    }
+
+    tab = quim.open_tab("/review")
+    expect tab.count(css(".forecast.amber")) == 0
+    tab.click("Accept load 5")
+    expect tab.count(css(".forecast.amber")) == 1
+      and forecast_on(tab) == [
+        "Icefield would hold 0 meals and 0 L. It would be short by 108 meals and 7.75 L.",
+        "Río Blanco would hold 266 meals and 19.5 L.",
+        "Days left would stay at 19.",
+      ]
+    tab.click("Accept load 6")
+    expect balance_at(ana, "Río Blanco") == (266, 19.5)
+  })
+}
+
+test "Accept is stopped once if someone else's review has changed a load's card"
+    with scenarios, test_tabs {
+  on_5_march((quim, ana, bo) => {
+    for member in [ana, bo] {
+      _ = carry(member, "Icefield", "Río Blanco", "2027-03-02", 108, 7.75)
+    }
+
+    elsewhere = use_up(ana, "Toro", "2027-03-02", 1, 0)
+    tab = quim.open_tab("/review")
+    accept(signed_in("admin"), 5)
+    scenarios.wait(5s)
+    tab.click("Accept load {elsewhere}")
+    for is_accepted in [false, true] {
+      tab.click("Accept load 6")
+      expect (ana.send(Server.counts.one(6)).status is :accepted) == is_accepted
+      scenarios.wait(1s)
+    }
+  })
+}
+
+test "a load from a camp that's then packed up applies only where it arrived"
+    with scenarios, test_tabs {
+  on_5_march((quim, ana, _) => {
+    load = sample.load_of(ana, "Icefield", "Río Blanco", "2027-03-05", 108, 7.75)
+    (number, leader) = (ana.send(Server.handing_in.hand_in(load)), signed_in("admin"))
+    tab = quim.open_tab("/review")
+    tab.set_network(:late_request(2s))
+    tab.click("Accept load {number}")
+    sample.pack_up_icefield(leader)
+    scenarios.wait(10s)
+    expect ana.send(Server.counts.one(number)).status is :waiting
+
+    tab.set_network(:ok)
+    sample.set_up_icefield_again(leader)
+    expect days_left(ana) == 9
+    mended = ana.send(Server.handing_in.correct(number, Tally { ..load, note: "By sled" }))
+    tab.reload()
+    expect forecast_on(tab)[..4] == [
+      "It wouldn't apply at Icefield, as that camp was packed up after this load.",
+      "Icefield would hold 0 meals and 0 L.",
+      "Río Blanco would hold 158 meals and 11.75 L.",
+      "Days left would go from 9 to 19.",
+    ]
+    tab.click("Accept load {mended}")
+    expect balance_at(ana, "Río Blanco") == (158, 11.75) and balance_at(ana, "Icefield") == (0, 0)
+    expect days_left(ana) == 19
   })
 }

@@ -10,6 +10,7 @@ import ./entry { Placed, Review, Status }
 import ./counts
 import ./outlook
 import ./roles { Role }
+import ./route_days { RouteDays, Trial }
 import ./state { State, quartermaster_to }
 
 // What accepting an entry would do at one of its camps. `balance` is what that would then have.
@@ -21,9 +22,16 @@ pub data Effect {
   balance: Balance,
 }
 
-// A waiting entry. `days` has the days left before and after it's accepted. They're no part of an
-// Effect, so that accepting one camp's entry doesn't hold up another's.
-pub data Pending { entry: counts.Entry, effects: List<Effect>, days: (Int, Int)?, places: Places? }
+// A waiting entry. `days` has the days left before and after it's accepted, and `routes` has those
+// without each route, where they differ. They're no part of an Effect, so that accepting one camp's
+// entry doesn't hold up another's.
+pub data Pending {
+  entry: counts.Entry,
+  effects: List<Effect>,
+  days: (Int, Int)?,
+  routes: List<RouteDays>,
+  places: Places?,
+}
 
 // The numbers under which a waiting count and the one in use were first handed in.
 pub data Places { waiting: Int, in_use: Int }
@@ -47,22 +55,37 @@ export query queue(user: User, db: State) -> List<Pending> {
 
   state.check_may_review(user)
   overview = outlook.overview(user, db)
-  db.entries_that_are(user, :waiting).map(saved => forecast(user, db, saved, overview.expedition))
+  tried = if overview.expedition is some(plan) {
+    route_days.trials(plan, overview.routes)
+  } else {
+    []
+  }
+
+  db.entries_that_are(user, :waiting)
+    .map(saved => forecast(user, db, saved, overview.expedition, tried))
 }
 
-fn forecast(user: User, db: State, waiting: entry.Entry, expedition: Expedition?) -> Pending {
+fn forecast(
+  user: User,
+  db: State,
+  waiting: entry.Entry,
+  expedition: Expedition?,
+  tried: [Trial],
+) -> Pending {
   proved require db.has_saved(waiting) and waiting.status is :waiting
+  proved require if expedition is some(plan) { route_days.are_trials_of(plan, tried) }
   claim if succeeds and db.is_valid() { is_forecast(db, expedition, result) }
 
   weighed = weigh_each_end(user, db, waiting)
   effects = weighed.map(it => it.0)
+  shown = counts.one(user, db, waiting.number)
+  pending = Pending { entry: shown, effects, days: none, routes: [], places: weighed[0].1 }
+  now = expedition else return pending
+  then = now.with_balances(balances_of(effects))
   Pending {
-    entry: counts.one(user, db, waiting.number),
-    days: expedition.map(
-      it => (it.days_left(), it.with_balances(balances_of(effects)).days_left())
-    ),
-    effects,
-    places: weighed[0].1,
+    ..pending,
+    days: (now.days_left(), then.days_left()),
+    routes: route_days.changes(now, tried, then),
   }
 }
 
@@ -128,7 +151,9 @@ pub spec fn are_effects(db: State, waiting: entry.Entry, effects: [Effect]) -> B
 pub spec fn is_forecast(db: State, expedition: Expedition?, pending: Pending) -> Bool {
   waiting = db.saved_entry(pending.entry.number) else return false
   are_days_right = if expedition is some(plan) {
-    pending.days == (plan.days_left(), plan.with_balances(balances_of(pending.effects)).days_left())
+    then = plan.with_balances(balances_of(pending.effects))
+    pending.days == (plan.days_left(), then.days_left())
+      and route_days.are_changes(plan, then, pending.routes)
   } else {
     pending.days is none
   }

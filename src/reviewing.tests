@@ -97,7 +97,7 @@ test "the queue says what accepting each count would do" with scenarios, test_ta
       "It wouldn't be used, as a count from the same day (108 meals · 3 L) was handed in later."
     )
     for number in [5, 7, 8] { tab.click("Accept count {number}") }
-    expect tab.is_visible("No counts are waiting.") and tab.count(css(".waiting")) == 0
+    expect tab.is_visible("No counts or loads are waiting.") and tab.count(css(".waiting")) == 0
     tab.click("Outlook")
     expect tab.texts(css("h1")) == ["12 full days left"]  // The camps now hold 9.5 liters.
   })
@@ -135,7 +135,8 @@ test "a quartermaster whose Accept is overtaken by a withdrawal is told so"
     (quim, ana) = (map_the_valley(), joined("ana"))
     number = count_at(ana, "Toro", "2027-03-01", 9, 1)
     tab = quim.open_tab("/review")
-    expect tab.texts(css(".forecast")) == ["It would be this camp's first accepted count."]
+    expect tab.texts(css(".forecast"))
+      == ["It would be this camp's first accepted count. Toro would hold 9 meals and 1 L."]
     tab.set_network(:late_request(2s))
     tab.click("Accept count {number}")
     ana.send(Server.handing_in.withdraw(number))

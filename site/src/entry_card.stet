@@ -1,5 +1,6 @@
 // One count or load in full, with room for whatever can be done about it.
 import widgets/relative_time { RelativeTime }
+import ../../share/supplies { Balance }
 import ../../src/counts { Entry, Review }
 import ./entry_table { StandingBadge, standing_of }
 import ./wording
@@ -26,6 +27,16 @@ pub view EntryCard(entry: Entry, children: view()) {
     if entry.review is some(review) { <Verdict review={review}/> }
     children()
   </article>
+}
+
+// What one of an entry's camps would hold after a decision.
+pub view WouldHold(entry: Entry, camp_id: Str, balance: Balance) {
+  live name = wording.end_name(entry, camp_id)
+
+  <li>
+    "{@name} would hold {wording.held(balance)}."
+    if balance.is_short() { " " <b class="danger">"It would be short by {wording.shortfall(balance)}."</b> }
+  </li>
 }
 
 pub view Verdict(review: Review) {

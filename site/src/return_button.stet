@@ -10,7 +10,7 @@ pub view ReturnButton(entry: Entry) {
   live decision = calls.deciding_on(entry)
   var is_returning = false
 
-  <button aria-label="Return count {entry.number}" on.click={@is_returning = true}>
+  <button aria-label="Return {entry.tally.noun()} {entry.number}" on.click={@is_returning = true}>
     <Icon name={icons.undo_2}/>"Return"
   </button>
   if @is_returning {
@@ -19,7 +19,7 @@ pub view ReturnButton(entry: Entry) {
 }
 
 view ReturnDialog(entry: Entry, seen: Seen<Entry>, on.close) {
-  <dialog.Dialog aria-label="Return this count" on.close={on.close()}>
+  <dialog.Dialog aria-label="Return this {entry.tally.noun()}" on.close={on.close()}>
     <form
       on.submit={
         await Server.reviewing.send_back(seen, form)

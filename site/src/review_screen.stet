@@ -1,9 +1,9 @@
-// The counts that are waiting for the quartermaster, each with what accepting it would do.
+// The counts and loads that are waiting, each with what accepting it would do.
 import calls
 import icons { Icon }
 import widgets/toasts
 import ../../src/reviewing { Effect, Pending }
-import ./entry_card { EntryCard }
+import ./entry_card { EntryCard, WouldHold }
 import ./layout { Shell }
 import ./return_button { ReturnButton }
 import ./wording
@@ -17,9 +17,9 @@ view ReviewScreen() at "/review" in Shell {
   <title>"Review"</title>
   <hgroup>
     <h1>"Review"</h1>
-    <p>"Accept a count to put it to use, or return it to whoever handed it in."</p>
+    <p>"Accept a count or a load to put it to use, or return it to whoever handed it in."</p>
   </hgroup>
-  if @queue.is_empty() { <p class="empty">"No counts are waiting."</p> }
+  if @queue.is_empty() { <p class="empty">"No counts or loads are waiting."</p> }
   <div class="queue">
     for pending in @queue key pending.entry.number {
       <PendingCard pending={pending}>
@@ -37,8 +37,17 @@ view ReviewScreen() at "/review" in Shell {
 
 view PendingCard(pending: Pending, children: view()) {
   <EntryCard entry={pending.entry}>
-    <div class="forecast" class.amber={pending.effects.any(it => not it.would_be_used)}>
-      <p>{effect(pending)}</p>
+    <div class="forecast" class.amber={pending.effects.any(it => not it.would_be_used or it.balance.is_short())}>
+      if pending.entry.tally.is_load() {
+        for end in pending.effects if not end.would_be_used key end.camp_id { <p>{why_not(pending, end)}</p> }
+      } else {
+        <p>{effect(pending)}</p>
+      }
+      <ul class="holdings">
+        for end in pending.effects key end.camp_id {
+          <WouldHold entry={pending.entry} camp_id={end.camp_id} balance={end.balance}/>
+        }
+      </ul>
       if pending.days is some((now, then)) {
         <strong>
           if now == then {
@@ -47,6 +56,11 @@ view PendingCard(pending: Pending, children: view()) {
             "Days left would go from {now} to {then}."
           }
         </strong>
+        <ul class="route-days">
+          for route in pending.routes {
+            <li>"Without {route.name}, they'd go from {route.now} to {route.then}."</li>
+          }
+        </ul>
       }
     </div>
     <div class="row tight">
@@ -60,19 +74,29 @@ view AcceptButton(pending: Pending, on.accepted: List<Text>) {
   live decision = calls.deciding_on(pending.effects)
 
   fn accept() {
-    (number, ends) = (pending.entry.number, pending.entry.tally.ends())
+    (number, tally) = (pending.entry.number, pending.entry.tally)
     await Server.reviewing.accept(number, @decision.seen)
-    toasts.show("Count {number} is accepted.", kind: :success)
-    await on.accepted(ends)
+    toasts.show("{wording.title(tally.kind, number)} is accepted.", kind: :success)
+    await on.accepted(tally.ends())
   }
 
   <button
     class="primary"
-    aria-label="Accept count {pending.entry.number}"
+    aria-label="Accept {pending.entry.tally.noun()} {pending.entry.number}"
     on.click={await accept()}
   >
     <Icon name={icons.check}/>"Accept"
   </button>
+}
+
+// Why a load wouldn't apply at one end.
+fn why_not(pending: Pending, end: Effect) -> Text {
+  name = wording.end_name(pending.entry, end.camp_id)
+  if end.qualifies and end.in_use is some(count) {
+    "{name}'s count of {wording.day(count.date)} already includes it."
+  } else {
+    "It wouldn't apply at {name}, as that camp was packed up after this load."
+  }
 }
 
 fn effect(pending: Pending) -> Text {

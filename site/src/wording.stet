@@ -1,7 +1,7 @@
 // How amounts, dates and lists are written.
 import locale
 import time
-import ../../share/supplies { Liters, Stock }
+import ../../share/supplies { Balance, Liters, Stock }
 import ../../share/tallies { Kind }
 import ../../src/camps { Camp }
 import ../../src/counts { Entry }
@@ -13,6 +13,17 @@ pub fn meals(number: Int) -> Text { number.with_noun("meal", "meals") }
 pub fn liters(fuel: Liters) -> Text { "{locale.number(fuel)} L" }
 
 pub fn stock(counted: Stock) -> Text { "{meals(counted.meals)} · {liters(counted.fuel)}" }
+
+pub fn held(balance: Balance) -> Text {
+  "{meals(balance.held().meals)} and {liters(balance.held().fuel)}"
+}
+
+// This leaves out whichever of meals and fuel the camp isn't short of.
+pub fn shortfall(balance: Balance) -> Text {
+  short = balance.shortfall()
+  if short.fuel == 0 { return meals(short.meals) }
+  if short.meals == 0 { liters(short.fuel) } else { held(short) }
+}
 
 pub fn day(date: time.Date) -> Text { locale.date(date) }
 
@@ -30,4 +41,10 @@ pub fn title(kind: Kind, number: Int) -> Text {
 pub fn subject(entry: Entry) -> Text {
   if entry.destination is some(to) { return "{entry.camp} to {to}" }
   if entry.tally.is_load() { "Used up at {entry.camp}" } else { entry.camp }
+}
+
+// `camp_id` is one of the entry's ends.
+pub fn end_name(entry: Entry, camp_id: Str) -> Text {
+  if camp_id == entry.tally.camp_id { return entry.camp }
+  entry.destination else panic("only a carry has a second end")
 }
