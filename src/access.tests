@@ -39,6 +39,7 @@ test "only staff can tell what a member's email address is" with scenarios {
 
     add_some_rows("Toro", bo, admin)
     try_to_change_the_map(bo)
+    try_to_review(bo, admin)
   })
 }
 
@@ -59,6 +60,7 @@ test "a count doesn't give away its author's email address" with scenarios {
       )
 
       try_to_change_the_map(bo)
+      try_to_review(bo, admin)
     },
     except: ["POST /_calls/account/sign_in"],
   )
@@ -78,6 +80,11 @@ fn try_to_change_the_map(member: TestClient) {
   _ = member.post_call(Server.camp_routes.add(sample.route_named(member, "Toro").details))
 }
 
+// Nor can it for this one.
+fn try_to_review(member: TestClient, admin: TestClient) {
+  _ = member.post_call(sample.accepting(admin, 2))
+}
+
 // Nor does the first test keep a `:shared` route from a stranger.
 test "neither a stranger nor someone who has left can tell that anything was recorded"
     with scenarios {
@@ -93,6 +100,8 @@ test "neither a stranger nor someone who has left can tell that anything was rec
     } else {
       admin.post_call(Server.people.invite("Ann", "ann@example.com", :member))
     })
+
+    try_to_review(leaver, admin)
   })
 }
 

@@ -23,3 +23,15 @@ pub fn State.balance_from(self, user: User, camp_id: Str, count: Tally?) -> Bala
 
   if count is some(counted) { Balance.of(counted.stock).plus(moved) } else { moved }
 }
+
+// What a camp would have if that entry weren't accepted.
+pub fn State.balance_without(self, user: User, camp_id: Str, number: Int) -> Balance {
+  claim if @is_valid() { result.units() == @balance_if_returned(camp_id, number) }
+
+  others = @candidates_at(user, camp_id).filter(it => it.saved.number != number)
+  count = entry.in_use(others)?.saved.tally
+  balance = @balance_from(user, camp_id, count)
+  load =
+    @loads_after(user, camp_id, count).first_where(it => it.number == number) else return balance
+  balance.minus(load.tally.change_at(camp_id))
+}

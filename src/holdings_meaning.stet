@@ -74,6 +74,13 @@ pub spec fn State.balance_if_accepted(self, camp_id: Str, waiting: Entry) -> (In
   with_load(@balance(camp_id), waiting.tally, camp_id, 1)
 }
 
+pub spec fn State.balance_if_returned(self, camp_id: Str, number: Int) -> (Int, Int) {
+  count = @newest(camp_id, number, @counts.size())?.tally
+  sum = @sum_from(camp_id, count, @counts.size())
+  load = @load_at(camp_id, count, number) else return sum
+  with_load(sum, load.tally, camp_id, -1)
+}
+
 // The list has each load that applies, once, and nothing else.
 pub spec fn State.lists_loads(self, camp_id: Str, count: Tally?, loads: [Entry]) -> Bool {
   loads.all_distinct(load => load.number)

@@ -1,6 +1,6 @@
 // Loads, through the page. The figures are from the valley in sample.tests.
 import test_tabs { BrowserTab, css }
-import server/scenarios
+import server/scenarios { TestClient }
 import ../share/tallies { Tally }
 import ./account { signed_in }
 import ./counts
@@ -228,5 +228,75 @@ test "a load from a camp that's then packed up applies only where it arrived"
     tab.click("Accept load {mended}")
     expect balance_at(ana, "Río Blanco") == (158, 11.75) and balance_at(ana, "Icefield") == (0, 0)
     expect days_left(ana) == 19
+  })
+}
+
+// ## Returning
+
+fn begin_return(quim: TestClient, noun: Str, number: Int) -> BrowserTab {
+  tab = quim.open_tab("/counts/{number}")
+  tab.click("Return {noun} {number}")
+  expect tab.is_focused("What's wrong with it?")
+  tab.type("What's wrong with it?", "That's not what happened.")
+  tab
+}
+
+test "counts that come before and after a load each keep their part, and returning it undoes the rest"
+    with scenarios, test_tabs {
+  on_5_march((quim, ana, bo) => {
+    load = carry(ana, "Icefield", "Río Blanco", "2027-03-02", 48, 4.5)
+    accept(quim, load)
+    accept(quim, count_at(ana, "Río Blanco", "2027-03-03", 86, 7.75))
+    expect balance_at(ana, "Río Blanco") == (86, 7.75) and balance_at(ana, "Icefield") == (60, 3.25)
+    expect days_left(ana) == 18
+
+    count = count_at(bo, "Icefield", "2027-03-01", 96, 7)
+    review = quim.open_tab("/review")
+    expect review.texts(css(".holdings li")) == ["Icefield would hold 48 meals and 2.5 L."]
+    expect review.texts(css(".route-days li")) == [
+      "Without Eléctrico ford, they'd go from 18 to 17.",
+      "Without Forest trail, they'd go from 18 to 17.",
+      "Without Paso del Viento, they'd go from 18 to 17.",
+    ]
+    review.click("Accept count {count}")
+    expect days_left(ana) == 17
+
+    // Icefield would go back to its count of 21 February, less the load.
+    expect begin_return(quim, "count", count).texts(css("dialog li"))
+      == ["Icefield would hold 60 meals and 3.25 L."]
+
+    tab = begin_return(quim, "load", load)
+    expect tab.texts(css("dialog li"))
+      == ["Icefield would hold 96 meals and 7 L.", "Río Blanco would hold 86 meals and 7.75 L."]
+    tab.click("Return it")
+    expect balance_at(ana, "Icefield") == (96, 7) and balance_at(ana, "Río Blanco") == (86, 7.75)
+    expect days_left(ana) == 23
+  })
+}
+
+test "a Return is stopped once if what its dialog says has changed, drawn yet or not"
+    with scenarios, test_tabs {
+  on_5_march((quim, ana, _) => {
+    load = carry(ana, "Icefield", "Toro", "2027-03-02", 48, 4.5)
+    accept(quim, load)
+    eaten = use_up(ana, "Toro", "2027-03-03", 40, 0)
+    tab = begin_return(signed_in("admin"), "load", load)
+    is_drawn = each(true, false)
+    if not is_drawn {
+      tab.set_network(:late_request(2s))
+      tab.click("Return it")
+    }
+
+    accept(quim, eaten)
+    scenarios.wait(10s)
+    tab.set_network(:ok)
+    if is_drawn { tab.click("Return it") }
+    expect ana.send(Server.counts.one(load)).status is :accepted
+    expect tab.texts(css("dialog li"))[1]
+      == "Toro would hold 0 meals and 1.25 L. It would be short by 10 meals."
+
+    scenarios.wait(1s)
+    tab.click("Return it")
+    expect balance_at(ana, "Toro") == (-10, 1.25)
   })
 }

@@ -19,7 +19,7 @@ pub type Step =
   | hand_in(Tally)
   | correct(Int, Tally)
   | withdraw(Int)
-  | return_unaccepted(Seen<counts.Entry>, Reason)
+  | return_unaccepted(Seen<counts.Entry>, Seen<List<(Text, Balance)>>, Reason)
 
 pub fn no_figure_changes_until_accepted(
   user: User,
@@ -48,8 +48,8 @@ fn take_step(user: User, edit db: State, edit tx: Tx, step: Step) {
     :hand_in(tally) => _ = handing_in.hand_in(user, edit db, edit tx, tally)
     :correct(number, tally) => _ = handing_in.correct(user, edit db, edit tx, number, tally)
     :withdraw(number) => handing_in.withdraw(edit db, edit tx, number)
-    :return_unaccepted(seen, reason) => if seen.value.status is not :accepted {
-      reviewing.send_back(user, edit db, edit tx, seen, reason)
+    :return_unaccepted(seen, balances, reason) => if seen.value.status is not :accepted {
+      reviewing.send_back(user, edit db, edit tx, seen, balances, reason)
     }
   }
 
@@ -122,9 +122,10 @@ pub fn a_late_return_does_what_was_shown(
   claim if succeeds { result }
 
   shown = counts.one(user, drawn, number)
+  balances = reviewing.if_returned(user, drawn, number)
   camp_id = db.entry_numbered(user, number).tally.camp_id
   before = db.count_in_use(user, camp_id)
-  reviewing.send_back(user, edit db, edit tx, Seen.of(shown), reason)
+  reviewing.send_back(user, edit db, edit tx, Seen.of(shown), Seen.of(balances), reason)
   prove shown.is_in_use == (before?.number == number)
   prove (old db).has_same_plan(db) and db.continues_log_of(old db)
   proof state.all_keep_their_places(old db, db)

@@ -198,15 +198,32 @@ spec fn may_accept(db: State, rank: Int, number: Int, seen: [Effect]) -> Bool {
   rank >= Role.quartermaster.rank() and saved.status is :waiting and are_effects(db, saved, seen)
 }
 
-// A count that was accepted by mistake can be returned too.
+// The id of each of an entry's camps, and what that would have once the entry was returned.
+export query if_returned(user: User, db: State, number: Int) -> List<(Text, Balance)> {
+  claim succeeds == (user.role >= Role.quartermaster.rank() and db.saved_entry(number) is not none)
+  claim if succeeds and db.is_valid() { are_left_by_return(db, number, result) }
+
+  state.check_may_review(user)
+  balances_without(user, db, db.entry_numbered(user, number).tally, number)
+}
+
+fn balances_without(user: User, db: State, tally: Tally, number: Int) -> List<(Text, Balance)> {
+  tally.ends().map(id => (id, db.balance_without(user, id, number)))
+}
+
+// An entry that was accepted by mistake can be returned too.
 export mutation send_back(
   user: User,
   edit db: State,
   edit tx: Tx,
   seen: Seen<counts.Entry>,
+  seen_balances: Seen<List<(Text, Balance)>>,
   reason: Reason,
 ) {
-  claim if (old db).is_valid() { succeeds == may_return(user, old db, tx.role, seen.value) }
+  claim if (old db).is_valid() {
+    succeeds == may_return(user, old db, tx.role, seen.value, seen_balances.value)
+  }
+
   claim if succeeds {
     db.saved_entry(seen.value.number) is some(saved)
       and saved.status is :returned
@@ -220,6 +237,10 @@ export mutation send_back(
   }
 
   seen.check_unchanged(shown)
+  seen_balances.check_unchanged(
+    balances_without(user, db, shown.tally, seen.value.number),
+    message: "A camp, or what it holds, has changed. See what returning this one would do, and try again.",
+  )
   db.review_entry(quartermaster, seen.value.number, :returned, Review {
     reviewer_id: quartermaster.id,
     at: tx.now,
@@ -227,11 +248,31 @@ export mutation send_back(
   })
 }
 
-spec fn may_return(user: User, db: State, rank: Int, seen: counts.Entry) -> Bool {
+spec fn may_return(
+  user: User,
+  db: State,
+  rank: Int,
+  seen: counts.Entry,
+  balances: [(Text, Balance)],
+) -> Bool {
   rank >= Role.quartermaster.rank()
     and db.saved_entry(seen.number)?.status is some(:waiting | :accepted)
     and counts.one(user, db, seen.number) returns now
     and seen == now
+    and are_left_by_return(db, seen.number, balances)
+}
+
+pub spec fn are_left_by_return(db: State, number: Int, balances: [(Text, Balance)]) -> Bool {
+  saved = db.saved_entry(number) else return false
+  has_the_rest = if saved.tally.kind is :carried(to) {
+    balances.size == 2 and balances[1].0 == to
+  } else {
+    balances.size == 1
+  }
+
+  has_the_rest
+    and balances[0].0 == saved.tally.camp_id
+    and every (id, balance) in balances { balance.units() == db.balance_if_returned(id, number) }
 }
 
 fn news_of(status: Status, noun: Str) -> Text {

@@ -154,7 +154,9 @@ pub fn accepting(quim: TestClient, number: Int) -> ExportCall<()> {
 pub fn accept(quim: TestClient, number: Int) { quim.send(accepting(quim, number)) }
 
 pub fn returning(quim: TestClient, number: Int, reason: Reason) -> ExportCall<()> {
-  Server.reviewing.send_back(Seen.of(quim.send(Server.counts.one(number))), reason)
+  shown = quim.send(Server.counts.one(number))
+  balances = quim.send(Server.reviewing.if_returned(number))
+  Server.reviewing.send_back(Seen.of(shown), Seen.of(balances), reason)
 }
 
 pub fn send_back(quim: TestClient, number: Int, reason: Reason) {

@@ -1,9 +1,11 @@
-// The button with which a quartermaster returns a count, and the dialog that asks why.
+// The button with which a quartermaster returns a count or a load, and the dialog that asks why.
 import calls { Seen }
 import icons { Icon }
 import widgets/dialog
+import ../../share/supplies { Balance }
 import ../../src/counts { Entry }
 import ../../src/reviewing
+import ./entry_card { WouldHold }
 import ./form_parts { FormButtons }
 
 pub view ReturnButton(entry: Entry) {
@@ -19,28 +21,45 @@ pub view ReturnButton(entry: Entry) {
 }
 
 view ReturnDialog(entry: Entry, seen: Seen<Entry>, on.close) {
+  live if_returned = Server.reviewing.if_returned(entry.number)
+
   <dialog.Dialog aria-label="Return this {entry.tally.noun()}" on.close={on.close()}>
-    <form
-      on.submit={
-        await Server.reviewing.send_back(seen, form)
-        on.close()
-      }
-    >
-      <h2>"Return to {entry.author}"</h2>
-      if entry.is_in_use {
-        <p class="alert warning">
-          "{entry.camp} will go back to the latest of its other accepted counts, if it has any."
-          if entry.period == :since_packing_up {
-            " Those from before it was packed up aren't used."
-          }
-        </p>
-      }
-      <div>
-        <label>
-          "What's wrong with it?" <textarea name="reason" required autofocus></textarea>
-        </label>
-      </div>
-      <FormButtons accept="Return it" on.cancel={on.close()}/>
-    </form>
+    if @if_returned is some(balances) {
+      <ReturnForm entry={entry} seen={seen} balances={balances} on.close={on.close()}/>
+    } else {
+      <p class="muted" role="status">"Working out what that would leave…"</p>
+    }
   </dialog.Dialog>
+}
+
+view ReturnForm(entry: Entry, seen: Seen<Entry>, balances: List<(Text, Balance)>, on.close) {
+  live decision = calls.deciding_on(balances)
+
+  <form
+    on.submit={
+      await Server.reviewing.send_back(seen, @decision.seen, form)
+      on.close()
+    }
+  >
+    <h2>"Return to {entry.author}"</h2>
+    if entry.is_in_use {
+      <p class="alert warning">
+        "{entry.camp} will go back to the latest of its other accepted counts, if it has any."
+        if entry.period == :since_packing_up {
+          " Those from before it was packed up aren't used."
+        }
+      </p>
+    }
+    <ul class="holdings">
+      for (camp_id, balance) in balances key camp_id {
+        <WouldHold entry={entry} camp_id={camp_id} balance={balance}/>
+      }
+    </ul>
+    <div>
+      <label>
+        "What's wrong with it?" <textarea name="reason" required autofocus></textarea>
+      </label>
+    </div>
+    <FormButtons accept="Return it" on.cancel={on.close()}/>
+  </form>
 }
