@@ -1,5 +1,6 @@
 // The log of counts and loads, as members see it.
 import server/backend { User }
+import ../share/supplies { Balance }
 import ../share/tallies { Tally }
 import ./account
 import ./entry { Status }
@@ -68,6 +69,19 @@ export query at_camp(user: User, db: State, camp_id: Text) -> List<Entry> {
   used = db.count_in_use(user, camp_id)?.number
   by_date = db.entries_at(user, camp_id).sorted_by(it => (it.tally.date, it.number))
   by_date.reversed().map(saved => shown(user, db, saved, used))
+}
+
+// How a camp's figure is reached. The loads are those that apply there, with the earliest first.
+pub data Reckoning { count: Entry?, loads: List<Entry>, balance: Balance }
+
+export query reckoning(user: User, db: State, camp_id: Text) -> Reckoning {
+  used = db.count_in_use(user, camp_id)
+  loads = db.loads_after(user, camp_id, used?.tally).sorted_by(it => (it.tally.date, it.number))
+  Reckoning {
+    count: used.map(saved => shown(user, db, saved, saved.number)),
+    loads: loads.map(saved => shown(user, db, saved, none)),
+    balance: db.balance_from(user, camp_id, used?.tally),
+  }
 }
 
 export query one(user: User, db: State, number: Int) -> Entry {

@@ -1,8 +1,11 @@
 // Loads, through the page. The figures are from the valley in sample.tests.
+import calls { Seen }
 import test_tabs { BrowserTab, css }
 import server/scenarios { TestClient }
 import ../share/tallies { Tally }
 import ./account { signed_in }
+import ./camp_routes
+import ./camps
 import ./counts
 import ./handing_in
 import ./loads { on_5_march }
@@ -298,5 +301,116 @@ test "a Return is stopped once if what its dialog says has changed, drawn yet or
     scenarios.wait(1s)
     tab.click("Return it")
     expect balance_at(ana, "Toro") == (-10, 1.25)
+  })
+}
+
+// ## What the camps hold
+
+const check_its_loads =
+  "which is taken off every total. Check its loads before a recount or packing up clears that."
+
+test "the outlook names a short camp, until a return or a recount clears that"
+    with scenarios, test_tabs {
+  on_5_march((quim, ana, bo) => {
+    for member in [ana, bo] {
+      accept(quim, carry(member, "Icefield", "Río Blanco", "2027-03-02", 108, 7.75))
+    }
+
+    tab = ana.open_tab("/")
+    expect tab.texts(css(".shortfall"))
+      == ["Icefield is short by 108 meals and 7.75 L, {check_its_loads} See the loads"]
+    expect tab.texts(css(".gauge small")) == ["258 meals, at 12 a day", "14.5 L, at 0.75 L a day"]
+    expect tab.texts(css(".days-without")) == List.filled(4, Text("19 days"))
+    expect tab.texts(css(".pin small"))
+      == ["266 meals · 19.5 L", "70 meals · 1.5 L", "30 meals · 1.25 L", "0 meals · 0 L"]
+
+    sample.send_back(quim, 6, "Ana handed that in.")
+    tab.reload()
+    expect tab.count(css(".shortfall")) == 0 and tab.texts(css("h1")) == ["19 full days left"]
+
+    for day in ["2027-03-02", "2027-03-03"] { accept(quim, use_up(ana, "Toro", day, 24, 0)) }
+    tab.reload()
+    expect tab.texts(css(".shortfall"))
+      == ["Toro is short by 18 meals, {check_its_loads} See the loads"]
+    expect tab.texts(css("h1")) == ["17 full days left"]
+    tab.click("See the loads at Toro")
+    expect tab.texts(css(".stats dd")) == ["0", "1.25 L", "5 days ago"]
+    expect tab.texts(css(".result")) == ["That leaves 0 meals and 1.25 L. It's short by 18 meals."]
+    tab.click("Camps")
+    expect tab.texts(css("tbody tr"))[2] == "Toro Short 0 1.25 L 5 days ago"
+
+    accept(quim, count_at(ana, "Toro", "2027-03-04", 0, 1.25))
+    tab.visit("/")
+    expect tab.count(css(".shortfall")) == 0 and tab.texts(css("h1")) == ["19 full days left"]
+  })
+}
+
+test "a camp's screen shows its count, each load that applies, and the result"
+    with scenarios, test_tabs {
+  on_5_march((quim, ana, _) => {
+    accept(quim, use_up(ana, "Toro", "2027-03-04", 12, 0))
+    accept(quim, carry(ana, "Icefield", "Toro", "2027-03-02", 48, 4.5))
+    accept(quim, carry(ana, "Toro", "Piedra", "2027-03-03", 5, 0.25))
+    accept(quim, carry(ana, "Toro", "Piedra", "2027-02-28", 7, 1))  // The count includes this.
+    _ = use_up(ana, "Toro", "2027-03-05", 9, 1)
+    tab = ana.open_tab("/camps/{camp_named(ana, "Toro").id}")
+    expect tab.texts(css(".reckoning tbody tr")) == [
+      "Count Feb 28, 2027 30 1.25 L",
+      "Carried from Icefield Mar 2, 2027 +48 +4.5 L",
+      "Carried to Piedra Mar 3, 2027 −5 −0.25 L",
+      "Used up Mar 4, 2027 −12 0 L",
+    ]
+    expect tab.texts(css(".result")) == ["That leaves 61 meals and 5.5 L."]
+    expect tab.texts(css(".stats dd")) == ["61", "5.5 L", "5 days ago"]
+    expect tab.texts(css("tbody .badge"))
+      == ["Waiting", "Accepted", "Accepted", "Accepted", "Accepted", "In use"]
+  })
+}
+
+fn add_lago(quim: TestClient) {
+  _ = quim.send(Server.camps.add(camps.Details { name: "Lago" }))
+}
+
+test "an uncounted camp holds its loads, and packing it up doesn't give them back"
+    with scenarios, test_tabs {
+  on_5_march((quim, ana, _) => {
+    add_lago(quim)
+    sample.add_route(quim, "Lake shore", :trail, "Toro", "Lago")
+    accept(quim, carry(ana, "Río Blanco", "Lago", "2027-03-02", 24, 1.5))
+    tab = quim.open_tab("/")
+    expect tab.is_visible("Uncounted, so going by loads alone: Lago.")
+      and not tab.screen().contains("empty")
+    expect tab.texts(css(".pin")).last() == "Lago 24 meals · 1.5 L"
+    expect days_left(ana) == 19 and days_without(ana, "Lake shore") == 17
+    tab.click("Camps")
+    expect tab.texts(css("tbody tr")).last() == "Lago 24 1.5 L No accepted count"
+
+    quim.send(Server.camp_routes.remove(Seen.of(sample.route_named(quim, "Lake shore"))))
+    tab.click("Lago")
+    tab.click("Pack up")
+    expect tab.has_text(css("dialog"), "It holds 24 meals and 1.5 L.")
+    tab.click("Pack it up")
+    tab.click("Set up again")
+    sample.add_route(quim, "Lake shore", :trail, "Toro", "Lago")
+    tab.visit("/")
+    expect tab.is_visible("Uncounted, and taken as empty: Lago.") and days_left(ana) == 17
+    expect balance_at(ana, "Lago") == (0, 0) and balance_at(ana, "Río Blanco") == (26, 2.5)
+  })
+}
+
+test "Pack up warns of a shortfall, and is stopped by one that it didn't show"
+    with scenarios, test_tabs {
+  on_5_march((quim, ana, _) => {
+    add_lago(quim)
+    late = Server.camps.pack_up(Seen.of(camp_named(quim, "Lago")))
+    accept(quim, use_up(ana, "Lago", "2027-03-02", 0, 1.5))
+    expect quim.send(late) fails e and e.code == "changed_elsewhere"
+    expect days_left(ana) == 17  // Lago has no route, and still costs two days' fuel.
+
+    tab = quim.open_tab("/camps/{camp_named(quim, "Lago").id}")
+    tab.click("Pack up")
+    expect tab.has_text(css("dialog"), "Lago is short by 1.5 L, {check_its_loads}")
+    tab.click("Pack it up")
+    expect days_left(ana) == 19
   })
 }

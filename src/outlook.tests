@@ -53,7 +53,7 @@ test "the headline says when food and fuel run out together" with scenarios, tes
 
     close(quim, "Paso Marconi")
     tab.reload()
-    expect tab.is_visible("The accepted counts don't make up a day. 3 of 4 camps are within reach.")
+    expect tab.is_visible("The supplies don't make up a day. 3 of 4 camps are within reach.")
   })
 }
 
@@ -157,7 +157,7 @@ test "the outlook names its weak spots, and tells a member of their returned cou
 
     tab = ana.open_tab("/")
     expect tab.texts(css(".cautions li")) == [
-      "Taken as empty until a count is accepted: Lago.",
+      "Uncounted, and taken as empty: Lago.",
       "Last counted over a week ago: Icefield.",
       "1 count is waiting for review.",
     ]

@@ -85,7 +85,7 @@ test "a camp that's set up again starts empty, and is still so after a restart"
 
     tab = quim.open_tab("/")
     expect tab.texts(css("h1")) == ["19 full days left"]
-    expect tab.texts(css(".cautions li")) == ["Taken as empty until a count is accepted: Icefield."]
+    expect tab.texts(css(".cautions li")) == ["Uncounted, and taken as empty: Icefield."]
     expect numbers_in_use_at(quim, "Icefield").is_empty()
   })
 }

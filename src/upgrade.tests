@@ -42,3 +42,13 @@ test "corrections that the first release saved keep their first count's place" w
     expect sample.numbers_in_use_at(quim, "Río Blanco") == [6]
   })
 }
+
+test "the first release's rows are counts, to which loads apply" with scenarios {
+  play_after_upgrade(quim => {
+    expect sample.balance_at(quim, "Río Blanco") == (50, 4)
+    set_up_icefield_again(quim)
+    accept(quim, sample.carry(quim, "Piedra", "Icefield", "2027-02-23", 24, 1.5))
+    expect sample.balance_at(quim, "Piedra") == (46, 0)
+      and sample.balance_at(quim, "Icefield") == (24, 1.5)
+  })
+}

@@ -8,6 +8,7 @@ import ./camp_forms { EditCampDialog }
 import ./camps_screen { CampBadge }
 import ./entry_table { EntryTable }
 import ./layout { Shell }
+import ./reckoning_table { ReckoningTable }
 import ./today
 import ./wording
 
@@ -15,6 +16,7 @@ view CampScreen(id: Text) at "/camps/{id}" in Shell {
   live me = await Server.account.me()
   live camp = await Server.camps.one(id)
   live all_camps = await Server.camps.list()
+  live reckoning = await Server.counts.reckoning(id)
   live history = await Server.counts.at_camp(id)
 
   <title>{@camp.details.name}</title>
@@ -39,12 +41,17 @@ view CampScreen(id: Text) at "/camps/{id}" in Shell {
       "This camp adds nothing to the days left. If it's set up again, it will start empty."
     </p>
   }
-  if @camp.tally is some(tally) {
+  if @camp.balance.is_short() { <p class="alert warning">{wording.warning_of_shortfall(@camp)}</p> }
+  if @reckoning.count is not none or not @reckoning.loads.is_empty() {
+    held = @reckoning.balance.held()
     <dl class="stats">
-      <div><dt>"Meals"</dt><dd>{tally.stock.meals.with_commas()}</dd></div>
-      <div><dt>"Fuel"</dt><dd>{wording.liters(tally.stock.fuel)}</dd></div>
-      <div><dt>"Counted"</dt><dd>{wording.age(today.days_since(tally.date))}</dd></div>
+      <div><dt>"Meals"</dt><dd>{held.meals.with_commas()}</dd></div>
+      <div><dt>"Fuel"</dt><dd>{wording.liters(held.fuel)}</dd></div>
+      if @reckoning.count is some(count) {
+        <div><dt>"Counted"</dt><dd>{wording.age(today.days_since(count.tally.date))}</dd></div>
+      }
     </dl>
+    <ReckoningTable reckoning={@reckoning} camp_id={id}/>
   }
   <h2 class="next-topic">"Counts and loads"</h2>
   <EntryTable listed={@history} has_toolbar={false}/>
@@ -66,14 +73,15 @@ view CampButtons(camp: Camp, all_camps: [Camp]) {
   }
 
   fn pack_up() {
-    held = if camp.tally is some(tally) {
-      "It holds {wording.meals(tally.stock.meals)} and {wording.liters(tally.stock.fuel)}."
-    } else {
+    held = if wording.known_holding(camp) is none {
       "It's taken as empty."
+    } else {
+      "It holds {wording.held(camp.balance)}."
     }
 
+    short = if camp.balance.is_short() { " {wording.warning_of_shortfall(camp)}" } else { "" }
     detail =
-      "{held} Packing up means that everything has left, so it would start empty if set up again."
+      "{held}{short} Packing up means that everything has left, so it would start empty if set up again."
     if await dialog.confirm(
       "Pack up {camp.details.name}?",
       detail: detail,

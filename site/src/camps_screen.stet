@@ -16,11 +16,12 @@ data CampRow { camp: Camp, name: Text, meals: Int?, fuel: Liters?, counted_on: t
 CampRow is fields.Fields
 
 fn CampRow.new(camp: Camp) -> CampRow {
+  held = wording.known_holding(camp)
   CampRow {
     camp,
     name: camp.details.name,
-    meals: camp.tally?.stock.meals,
-    fuel: camp.tally?.stock.fuel,
+    meals: held?.meals,
+    fuel: held?.fuel,
     counted_on: camp.tally?.date,
   }
 }
@@ -63,8 +64,8 @@ view CampTable(all_camps: [Camp]) {
     view cell(row, field) {
       match (field, row.camp.tally) {
         ("name", _) => <CampTitle camp={row.camp}/>
-        ("meals", some(tally)) => "{tally.stock.meals.with_commas()}"
-        ("fuel", some(tally)) => "{wording.liters(tally.stock.fuel)}"
+        ("meals", _) if row.meals is some(meals) => "{meals.with_commas()}"
+        ("fuel", _) if row.fuel is some(fuel) => "{wording.liters(fuel)}"
         ("counted_on", some(tally)) => <CountAge counted_on={tally.date}/>
         ("counted_on", none) if row.camp.was_packed_up => <span class="status">
           "None since packing up"
@@ -97,4 +98,5 @@ view CountAge(counted_on: time.Date) {
 pub view CampBadge(camp: Camp) {
   if camp.is_base { <span class="badge primary">"Base"</span> }
   if not camp.is_standing { <span class="badge">"Packed up"</span> }
+  if camp.balance.is_short() { <span class="badge warning">"Short"</span> }
 }

@@ -23,13 +23,30 @@ pub view ReturnedCounts(returned: [Entry]) {
 
 pub view Cautions(all_camps: [Camp], waiting: Waiting) {
   live uncounted = all_camps.filter(camp => camp.tally is none)
+  live empty = @uncounted.filter(camp => camp.balance.is_empty())
+  live stocked = @uncounted.filter(camp => not camp.balance.is_empty())
   live stale = all_camps.filter(camp => camp.tally is some(it) and today.is_long_ago(it.date))
 
+  for camp in all_camps if camp.balance.is_short() {
+    <div class="alert warning shortfall">
+      <Icon name={icons.triangle_alert}/>
+      <p>
+        "{wording.warning_of_shortfall(camp)} "
+        <a href="/camps/{camp.id}" aria-label="See the loads at {camp.details.name}">"See the loads"</a>
+      </p>
+    </div>
+  }
   <ul class="cautions">
-    if not @uncounted.is_empty() {
+    if not @empty.is_empty() {
       <li>
         <Icon name={icons.circle_dashed}/>
-        "Taken as empty until a count is accepted: {wording.camp_names(@uncounted)}."
+        "Uncounted, and taken as empty: {wording.camp_names(@empty)}."
+      </li>
+    }
+    if not @stocked.is_empty() {
+      <li>
+        <Icon name={icons.circle_dashed}/>
+        "Uncounted, so going by loads alone: {wording.camp_names(@stocked)}."
       </li>
     }
     if not @stale.is_empty() {

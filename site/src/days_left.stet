@@ -44,7 +44,7 @@ fn shortage(supply: Supply) -> Str {
   if supply.food_days < supply.fuel_days { return "Food runs out first." }
   if supply.fuel_days < supply.food_days { return "Fuel runs out first." }
   if supply.days == 0 {
-    "The accepted counts don't make up a day."
+    "The supplies don't make up a day."
   } else {
     "Food and fuel run out together."
   }

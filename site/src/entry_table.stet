@@ -51,7 +51,7 @@ fn EntryRow.new(entry: Entry) -> EntryRow {
   EntryRow {
     number: entry.number,
     camp: entry.camp,
-    kind: kind_of(entry),
+    kind: wording.kind(entry),
     noun: entry.tally.noun(),
     date: entry.tally.date,
     meals: entry.tally.stock.meals,
@@ -59,11 +59,6 @@ fn EntryRow.new(entry: Entry) -> EntryRow {
     author: entry.author,
     standing: standing_of(entry),
   }
-}
-
-fn kind_of(entry: Entry) -> Text {
-  if entry.destination is some(to) { return "Carried to {to}" }
-  if entry.tally.is_load() { "Used up" } else { "Count" }
 }
 
 pub view EntryTable(listed: [Entry], has_toolbar: Bool) {

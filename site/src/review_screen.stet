@@ -2,6 +2,7 @@
 import calls
 import icons { Icon }
 import widgets/toasts
+import ../../share/supplies { Balance }
 import ../../src/reviewing { Effect, Pending }
 import ./entry_card { EntryCard, WouldHold }
 import ./layout { Shell }
@@ -111,7 +112,7 @@ fn effect(pending: Pending) -> Text {
   }
 
   is_tie = current.date == pending.entry.tally.date
-  (day, stock) = (wording.day(current.date), wording.stock(current.stock))
+  (day, stock) = (wording.day(current.date), wording.stock(Balance.of(current.stock)))
   if pending.places is some(places) {
     verdict = if would_be_used {
       "It would replace a count from the same day ({stock}), as it was first handed in later."

@@ -87,7 +87,7 @@ view CampPin(camp: Camp, is_reached: Bool) {
 
   <Pin name={@name} spot={camp.details.spot} is_main={camp.is_base} is_faded={not is_reached}>
     <small class="wide-only">
-      if camp.tally is some(tally) { {wording.stock(tally.stock)} } else { "No count" }
+      if wording.known_holding(camp) is some(held) { {wording.stock(held)} } else { "No count" }
     </small>
   </Pin>
 }

@@ -1,7 +1,7 @@
 // How amounts, dates and lists are written.
 import locale
 import time
-import ../../share/supplies { Balance, Liters, Stock }
+import ../../share/supplies { Balance, Liters }
 import ../../share/tallies { Kind }
 import ../../src/camps { Camp }
 import ../../src/counts { Entry }
@@ -12,7 +12,12 @@ pub fn meals(number: Int) -> Text { number.with_noun("meal", "meals") }
 
 pub fn liters(fuel: Liters) -> Text { "{locale.number(fuel)} L" }
 
-pub fn stock(counted: Stock) -> Text { "{meals(counted.meals)} · {liters(counted.fuel)}" }
+pub fn stock(amounts: Balance) -> Text { "{meals(amounts.meals)} · {liters(amounts.fuel)}" }
+
+// Returns none for a camp that's empty and uncounted, for which no amounts are written.
+pub fn known_holding(camp: Camp) -> Balance? {
+  if camp.tally is none and camp.balance.is_empty() { none } else { camp.balance.held() }
+}
 
 pub fn held(balance: Balance) -> Text {
   "{meals(balance.held().meals)} and {liters(balance.held().fuel)}"
@@ -25,6 +30,11 @@ pub fn shortfall(balance: Balance) -> Text {
   if short.meals == 0 { liters(short.fuel) } else { held(short) }
 }
 
+pub fn warning_of_shortfall(camp: Camp) -> Text {
+  "{camp.details.name} is short by {shortfall(camp.balance)}, which is taken off every total. "
+    + "Check its loads before a recount or packing up clears that."
+}
+
 pub fn day(date: time.Date) -> Text { locale.date(date) }
 
 pub fn age(days_old: Int) -> Text {
@@ -33,8 +43,13 @@ pub fn age(days_old: Int) -> Text {
 
 pub fn camp_names(listed: [Camp]) -> Text { locale.list(listed.map(camp => camp.details.name)) }
 
-pub fn title(kind: Kind, number: Int) -> Text {
-  if kind is :count { "Count {number}" } else { "Load {number}" }
+pub fn title(of: Kind, number: Int) -> Text {
+  if of is :count { "Count {number}" } else { "Load {number}" }
+}
+
+pub fn kind(entry: Entry) -> Text {
+  if entry.destination is some(to) { return "Carried to {to}" }
+  if entry.tally.is_load() { "Used up" } else { "Count" }
 }
 
 // The camp that was counted, or where a load went.
