@@ -12,10 +12,15 @@ pub type Person = ana | quim
 
 pub data Slip { camp: CampNumber, days_ago: DaysAgo, meals: Amount, fuel: Amount }
 
+// What became of a load.
+pub type Fate = carried_to(CampNumber) | used_up
+
 // Quim takes the steps that name nobody.
 pub type Step =
   | hand_in(Person, Slip)
   | correct(Person, Back, Slip)
+  | hand_in_load(Person, Slip, Fate)
+  | correct_load(Person, Back, Slip, Fate)
   | mend(Person, Back, Amount)  // a correction of the amounts alone
   | withdraw(Person, Back)
   | accept(Back)
@@ -36,7 +41,12 @@ pub data Entry {
   author: Person,
   status: Text = "waiting",
   corrects: Int? = none,
-  was_carried_off: Bool = false,
+  fate: Fate? = none,  // A count has none.
+  packed_up_since: List<Int> = [],  // the camps that were packed up after it was handed in
+}
+
+pub fn Entry.camps(self) -> List<Int> {
+  if @fate is some(:carried_to(camp)) { [@slip.camp, camp] } else { [@slip.camp] }
 }
 
 pub data Trail { from: Int, to: Int, is_open: Bool = true }
@@ -56,10 +66,12 @@ pub data Party {
 // Returns false, and changes nothing, if the step should be refused.
 pub fn Party.try_step(edit self, step: Step) -> Bool {
   match step {
-    :hand_in(author, slip) => {
-      if not @is_standing[slip.camp] { return false }
-      @pile.push(@log.size)
-      @log.push(Entry { slip, day: @today - slip.days_ago, author })
+    :hand_in(author, slip) => return @hand_in(Entry { slip, day: @today - slip.days_ago, author })
+    :hand_in_load(author, slip, fate) => {
+      return @hand_in(Entry { slip, day: @today - slip.days_ago, author, fate })
+    }
+    :correct_load(author, back, slip, fate) => {
+      return @correct(place(back, @log.size), Entry { slip, day: @today - slip.days_ago, author, fate })
     }
     :correct(author, back, slip) => {
       return @correct(place(back, @log.size), Entry { slip, day: @today - slip.days_ago, author })
@@ -67,7 +79,7 @@ pub fn Party.try_step(edit self, step: Step) -> Bool {
     :mend(author, back, amount) => {
       at = place(back, @log.size)
       slip = Slip { ..@log[at].slip, meals: amount, fuel: amount }
-      return @correct(at, Entry { slip, day: @log[at].day, author })
+      return @correct(at, Entry { slip, day: @log[at].day, author, fate: @log[at].fate })
     }
     :withdraw(author, back) => {
       at = place(back, @log.size)
@@ -102,9 +114,7 @@ pub fn Party.try_step(edit self, step: Step) -> Bool {
       if camp == @base or @trails.any(it => it.from == camp or it.to == camp) { return false }
       if @is_standing[camp] { @packed_up_on[camp] = @today }
       @is_standing[camp] = false
-      for edit entry in @log {
-        if entry.slip.camp == camp { entry.was_carried_off = true }
-      }
+      for edit entry in @log { entry.packed_up_since.push(camp) }
     }
     :set_up_again(camp) => @is_standing[camp] = true
     :set_needs(meals, fuel) => @daily = (meals, fuel)
@@ -116,14 +126,27 @@ pub fn Party.try_step(edit self, step: Step) -> Bool {
 
 pub fn place(back: Back, size: Int) -> Int { max(size - 1 - back, 0) }
 
+fn Party.may_hand_in(self, new: Entry) -> Bool {
+  if new.fate is not none and new.slip.meals + new.slip.fuel == 0 { return false }
+  new.fate != :carried_to(new.slip.camp) and new.camps().all(camp => @is_standing[camp])
+}
+
+fn Party.hand_in(edit self, new: Entry) -> Bool {
+  if not @may_hand_in(new) { return false }
+  @pile.push(@log.size)
+  @log.push(new)
+  true
+}
+
 fn Party.correct(edit self, at: Int, new: Entry) -> Bool {
-  if not @may_take_back(new.author, at) or not @is_standing[new.slip.camp] { return false }
+  if not @may_take_back(new.author, at) or not @may_hand_in(new) { return false }
+  if (new.fate is none) != (@log[at].fate is none) { return false }
   @log[at].status = "corrected"
-  keeps_its_place = new.slip.camp == @log[at].slip.camp and new.day == @log[at].day
+  keeps_its_place = new.camps() == @log[at].camps() and new.day == @log[at].day
   height = if keeps_its_place { (@pile.find(at) else never) + 1 } else { @pile.size }
   @pile.insert(height, @log.size)
-  was_carried_off = keeps_its_place and @log[at].was_carried_off
-  @log.push(Entry { ..new, corrects: at + 1, was_carried_off })
+  packed_up_since: List<Int> = if keeps_its_place { copy @log[at].packed_up_since } else { [] }
+  @log.push(Entry { ..new, corrects: at + 1, packed_up_since })
   true
 }
 
@@ -141,8 +164,8 @@ fn Party.review(edit self, at: Int, from: [Str], to: Str) -> Bool {
   true
 }
 
-pub fn Party.qualifies(self, entry: Entry) -> Bool {
-  not entry.was_carried_off and entry.day >= @packed_up_on[entry.slip.camp]
+pub fn Party.qualifies(self, entry: Entry, camp: Int) -> Bool {
+  not entry.packed_up_since.has(camp) and entry.day >= @packed_up_on[camp]
 }
 
 // The place in the log of the count that a camp uses.
@@ -150,12 +173,39 @@ pub fn Party.in_use(self, camp: Int) -> Int? {
   for day in reverse 0..=@today {
     for at in reverse @pile {
       entry = @log[at]
-      if not @qualifies(entry) { continue }
+      if entry.fate is not none or not @qualifies(entry, camp) { continue }
       if entry.status == "accepted" and entry.slip.camp == camp and entry.day == day { return at }
     }
   }
 
   none
+}
+
+// The places in the log of the loads that apply at a camp, a day at a time.
+pub fn Party.loads_at(self, camp: Int) -> List<Int> {
+  var found = List<Int>()
+  first_day = if @in_use(camp) is some(at) { @log[at].day + 1 } else { 0 }
+  for day in first_day..=@today {
+    for at, entry in @log {
+      if entry.fate is none or entry.status != "accepted" or entry.day != day { continue }
+      if entry.camps().has(camp) and @qualifies(entry, camp) { found.push(at) }
+    }
+  }
+
+  found
+}
+
+// A camp's meals and fuel, which are below zero if it's short.
+pub fn Party.sum_at(self, camp: Int) -> (Int, Int) {
+  var meals = 0, fuel = 0
+  if @in_use(camp) is some(at) { (meals, fuel) = (@log[at].slip.meals, @log[at].slip.fuel) }
+  for at in @loads_at(camp) {
+    sign = if @log[at].fate == :carried_to(camp) { 1 } else { -1 }
+    meals += sign * @log[at].slip.meals
+    fuel += sign * @log[at].slip.fuel
+  }
+
+  (meals, fuel)
 }
 
 pub fn Party.within_reach(self) -> Set<Int> {
@@ -172,13 +222,13 @@ pub fn Party.within_reach(self) -> Set<Int> {
 
 pub fn Party.days_left(self) -> Int {
   var meals = 0, fuel = 0
-  for camp in @within_reach() {
-    at = @in_use(camp) else continue
-    meals += @log[at].slip.meals
-    fuel += @log[at].slip.fuel
+  for camp in 0..4 {
+    (sum, is_reached) = (@sum_at(camp), @within_reach().has(camp))
+    if is_reached or sum.0 < 0 { meals += sum.0 }
+    if is_reached or sum.1 < 0 { fuel += sum.1 }
   }
 
-  min(meals / @daily.0, fuel / @daily.1)
+  if meals < 0 or fuel < 0 { 0 } else { min(meals / @daily.0, fuel / @daily.1) }
 }
 
 pub fn Party.with_trail(self, at: Int, is_open: Bool) -> Party {
@@ -187,8 +237,8 @@ pub fn Party.with_trail(self, at: Int, is_open: Bool) -> Party {
   then
 }
 
-pub fn Party.with_accepted(self, at: Int) -> Party {
+pub fn Party.with_status(self, at: Int, status: Str) -> Party {
   var then = self
-  then.log[at].status = "accepted"
+  then.log[at].status = status
   then
 }

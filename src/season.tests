@@ -4,8 +4,8 @@ import calls { Edit, Seen }
 import server/scenarios { TestClient, checkpoint, kill, move_clock, start }
 import ../share/calendar { date_in_patagonia }
 import ../share/cuts
-import ../share/supplies { Liters, Needs, Stock }
-import ../share/tallies { Tally }
+import ../share/supplies { Balance, Liters, Needs, Stock }
+import ../share/tallies { Kind, Tally }
 import ./account { joined }
 import ./camp_routes
 import ./camps
@@ -14,7 +14,7 @@ import ./handing_in
 import ./main { play }
 import ./outlook
 import ./people { invited }
-import ./plain_party { Amount, Back, DaysAgo, Party, Person, Slip, Step, place }
+import ./plain_party { Amount, Back, DaysAgo, Fate, Party, Person, Slip, Step, place }
 import ./reviewing
 import ./sample { camp_named }
 
@@ -28,6 +28,11 @@ fn Crew.tally(self, slip: Slip) -> Tally {
   now = Moment.epoch() + Duration.from_ms(checkpoint().at)
   day = date_in_patagonia(now - 24h * slip.days_ago)
   sample.tally_of(@ana, "{slip.camp}", "{day}", slip.meals, Liters.units(slip.fuel))
+}
+
+fn Crew.load(self, slip: Slip, fate: Fate) -> Tally {
+  kind: Kind = if fate is :carried_to(camp) { :carried(@camp(camp).id) } else { :used_up }
+  Tally { ..@tally(slip), kind }
 }
 
 fn Crew.count(self, back: Back) -> counts.Entry {
@@ -47,6 +52,10 @@ fn Crew.send(self, step: Step, new_name: Str) {
     :hand_in(who, slip) => _ = @client(who).send(Server.handing_in.hand_in(@tally(slip)))
     :correct(who, back, slip) =>
       _ = @client(who).send(Server.handing_in.correct(@count(back).number, @tally(slip)))
+    :hand_in_load(who, slip, fate) =>
+      _ = @client(who).send(Server.handing_in.hand_in(@load(slip, fate)))
+    :correct_load(who, back, slip, fate) =>
+      _ = @client(who).send(Server.handing_in.correct(@count(back).number, @load(slip, fate)))
     :mend(who, back, amount) => {
       seen = @count(back)
       tally = Tally { ..seen.tally, stock: Stock { meals: amount, fuel: Liters.units(amount) } }
@@ -90,6 +99,8 @@ fn Crew.is_granted(self, step: Step, new_name: Str) -> Bool {
   true
 }
 
+fn amounts(balance: Balance) -> (Int, Int) { (balance.meals, balance.fuel.units) }
+
 fn compare_outlook(member: TestClient, party: Party) {
   shown = member.send(Server.outlook.overview())
   plan = shown.expedition else panic("the season begins with a base and needs")
@@ -112,9 +123,39 @@ fn compare_queue(quim: TestClient, party: Party) {
   waiting = List.filled_by(party.log.size, at => at).filter(at => party.log[at].status == "waiting")
   expect queue.map(it => it.entry.number - 1) == waiting
   for i, at in waiting {
-    then = party.with_accepted(at)
+    then = party.with_status(at, "accepted")
     expect queue[i].days == (party.days_left(), then.days_left())
-    expect queue[i].effects[0].would_be_used == (then.in_use(party.log[at].slip.camp) == at)
+    ends = party.log[at].camps()
+    expect queue[i].effects.map(it => (it.would_be_used, amounts(it.balance))) == ends.map(
+      camp => (then.in_use(camp) == at or then.loads_at(camp).has(at), then.sum_at(camp))
+    )
+
+    without_each = List.filled_by(
+      party.trails.size,
+      trail => (
+        party.with_trail(trail, false).days_left(),
+        then.with_trail(trail, false).days_left(),
+      ),
+    )
+    expect queue[i].routes.map(it => (it.now, it.then)) == without_each.filter(it => it.0 != it.1)
+  }
+}
+
+// Only these entries can be returned by the next step.
+fn compare_returns(quim: TestClient, party: Party) {
+  for at in max(party.log.size - 3, 0)..party.log.size {
+    then = party.with_status(at, "returned")
+    expect quim.send(Server.reviewing.if_returned(at + 1)).map(it => amounts(it.1))
+      == party.log[at].camps().map(camp => then.sum_at(camp))
+  }
+}
+
+fn compare_camps(ana: TestClient, party: Party) {
+  for number, camp in ana.send(Server.camps.list()) {
+    shown = ana.send(Server.counts.reckoning(camp.id))
+    expect shown.count.map(it => it.number - 1) == party.in_use(number)
+    expect shown.loads.map(it => it.number - 1) == party.loads_at(number)
+    expect amounts(shown.balance) == party.sum_at(number) and camp.balance == shown.balance
   }
 }
 
@@ -125,7 +166,10 @@ fn compare_log(ana: TestClient, party: Party) {
     expect log[at].status.name == entry.status and log[at].corrects == entry.corrects
     expect log[at].author == entry.author.name and log[at].camp == "{entry.slip.camp}"
     expect (log[at].period == :before_packing_up)
-      == (entry.status != "corrected" and not party.qualifies(entry))
+      == (entry.status != "corrected"
+        and entry.fate is none
+        and not party.qualifies(entry, entry.slip.camp))
+    expect log[at].destination == entry.camps().get(1).map(camp => "{camp}")
     expect log[at].is_in_use == (party.in_use(entry.slip.camp) == at)
   }
 }
@@ -154,6 +198,8 @@ fn compare_through(steps: [Step]) {
 
       compare_outlook(crew.ana, party)
       compare_queue(crew.quim, party)
+      compare_returns(crew.quim, party)
+      compare_camps(crew.ana, party)
       compare_log(crew.ana, party)
     }
   })
@@ -213,4 +259,65 @@ test "the server agrees with a plain model at one camp that's often packed up, a
       [handing].list() + it.then.flat_map(event => event.steps()) + [:accept(it.accepted)]
     })
   )
+}
+
+// Here loads and counts meet at camps 1 and 2, and base has enough for a shortfall to show.
+type Errand = up | down | eaten_at_1 | eaten_at_2
+
+data Trip { errand: Errand, days_ago: DaysAgo, meals: Amount, fuel: Amount }
+
+fn Trip.load(self) -> (Slip, Fate) {
+  slip = Slip {
+    camp: if @errand is :up | :eaten_at_1 { 1 } else { 2 },
+    days_ago: @days_ago,
+    meals: @meals,
+    fuel: @fuel,
+  }
+
+  (
+    slip,
+    match @errand {
+      :up => :carried_to(2)
+      :down => :carried_to(1)
+      else => :used_up
+    },
+  )
+}
+
+type Sequel =
+  | event(Event)
+  | count(is_at_2: Bool, days_ago: DaysAgo, amount: Amount)
+  | correct_load(Back, Trip)
+
+fn Sequel.steps(self) -> List<Step> {
+  match self {
+    :event(event) => event.steps()
+    :count(is_at_2, days_ago, amount) => {
+      [
+        :hand_in(:ana, Slip {
+          ..slip_at_camp_2(days_ago, amount),
+          camp: if is_at_2 { 2 } else { 1 },
+        }),
+        :accept(0),
+      ]
+    }
+    :correct_load(back, trip) => [:correct_load(:ana, back, trip.load().0, trip.load().1)]
+  }
+}
+
+data Outing { trip: Trip, is_accepted_at_once: Bool, then: [Sequel; 2], accepted: Back }
+
+test "the server agrees with a plain model at two camps that trade loads" (outings: [Outing; 6])
+    with scenarios {
+  set_time_limit(5m)
+  var steps =
+    opening + [:hand_in(:ana, Slip { camp: 0, days_ago: 2, meals: 60, fuel: 60 }), :accept(0)]
+  for outing in outings {
+    (slip, fate) = outing.trip.load()
+    steps.push(:hand_in_load(:ana, slip, fate))
+    if outing.is_accepted_at_once { steps.push(:accept(0)) }
+    steps += outing.then.flat_map(it => it.steps()) + [:accept(outing.accepted)]
+  }
+
+  compare_through(steps)
 }
