@@ -41,7 +41,9 @@ view CampScreen(id: Text) at "/camps/{id}" in Shell {
       "This camp adds nothing to the days left. If it's set up again, it will start empty."
     </p>
   }
-  if @camp.balance.is_short() { <p class="alert warning">{wording.warning_of_shortfall(@camp)}</p> }
+  if @camp.balance.is_short() {
+    <p class="alert warning">{wording.warning_of_shortfall(@camp)}</p>
+  }
   if @reckoning.count is not none or not @reckoning.loads.is_empty() {
     held = @reckoning.balance.held()
     <dl class="stats">
@@ -80,8 +82,7 @@ view CampButtons(camp: Camp, all_camps: [Camp]) {
     }
 
     short = if camp.balance.is_short() { " {wording.warning_of_shortfall(camp)}" } else { "" }
-    detail =
-      "{held}{short} Packing up means that everything has left, so it would start empty if set up again."
+    detail = "{held}{short} Packing up means that everything has left, so it would start empty if set up again."
     if await dialog.confirm(
       "Pack up {camp.details.name}?",
       detail: detail,

@@ -32,7 +32,9 @@ pub view Cautions(all_camps: [Camp], waiting: Waiting) {
       <Icon name={icons.triangle_alert}/>
       <p>
         "{wording.warning_of_shortfall(camp)} "
-        <a href="/camps/{camp.id}" aria-label="See the loads at {camp.details.name}">"See the loads"</a>
+        <a href="/camps/{camp.id}" aria-label="See the loads at {camp.details.name}">
+          "See the loads"
+        </a>
       </p>
     </div>
   }

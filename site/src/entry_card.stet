@@ -14,7 +14,12 @@ pub view EntryCard(entry: Entry, children: view()) {
     <dl class="figures">
       <div><dt>"Meals"</dt><dd>{entry.tally.stock.meals.with_commas()}</dd></div>
       <div><dt>"Fuel"</dt><dd>{wording.liters(entry.tally.stock.fuel)}</dd></div>
-      <div><dt>if entry.tally.is_load() { "Date" } else { "Counted on" }</dt><dd>{wording.day(entry.tally.date)}</dd></div>
+      <div>
+        <dt>
+          if entry.tally.is_load() { "Date" } else { "Counted on" }
+        </dt>
+        <dd>{wording.day(entry.tally.date)}</dd>
+      </div>
     </dl>
     if not entry.tally.note.is_blank() { <blockquote class="typed">{entry.tally.note}</blockquote> }
     <p class="muted">
@@ -35,7 +40,9 @@ pub view WouldHold(entry: Entry, camp_id: Str, balance: Balance) {
 
   <li>
     "{@name} would hold {wording.held(balance)}."
-    if balance.is_short() { " " <b class="danger">"It would be short by {wording.shortfall(balance)}."</b> }
+    if balance.is_short() {
+      " " <b class="danger">"It would be short by {wording.shortfall(balance)}."</b>
+    }
   </li>
 }
 

@@ -19,7 +19,12 @@ view EntryScreen(number: Int) at "/counts/{number}" in Shell {
   <div class="stack sheet">
     <div class="row">
       <h1>{@title}</h1>
-      <a class="button end" href={if @entry.tally.is_load() { "/hand-in/load" } else { "/hand-in" }}><Icon name={icons.plus}/>"Hand in another"</a>
+      <a
+        class="button end"
+        href={if @entry.tally.is_load() { "/hand-in/load" } else { "/hand-in" }}
+      >
+        <Icon name={icons.plus}/>"Hand in another"
+      </a>
     </div>
     <EntryCard entry={@entry}>
       match standing_of(@entry) {
@@ -36,7 +41,9 @@ view EntryScreen(number: Int) at "/counts/{number}" in Shell {
           <a class="button" href="/review">"Review it"</a>
         }
         if @me.is_quartermaster and @entry.status is :accepted { <ReturnButton entry={@entry}/> }
-        if @entry.may_take_back { <AuthorButtons number={number} noun={@entry.tally.noun()}/> }
+        if @entry.may_take_back {
+          <AuthorButtons number={number} noun={@entry.tally.noun()}/>
+        }
       </div>
     </EntryCard>
   </div>

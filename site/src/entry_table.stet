@@ -9,7 +9,7 @@ import ./wording
 pub table Standing  | label: Str          | tone: Literal {
   waiting           | "Waiting"           | "warning"
   in_use            | "In use"            | "success"
-  accepted | "Accepted" | "success"
+  accepted          | "Accepted"          | "success"
   superseded        | "Superseded"        | ""
   before_packing_up | "Before packing up" | ""
   returned          | "Returned"          | "danger"
@@ -77,7 +77,11 @@ pub view EntryTable(listed: [Entry], has_toolbar: Bool) {
   live table = data_table.table(listed.map(it => EntryRow(it)), row => "{row.number}", @columns)
 
   if has_toolbar { <data_table.Toolbar table={@table}/> }
-  <data_table.Table table={@table} label="Counts and loads" empty="No counts or loads have been handed in yet.">
+  <data_table.Table
+    table={@table}
+    label="Counts and loads"
+    empty="No counts or loads have been handed in yet."
+  >
     view cell(row, field) {
       match field {
         "camp" => <a

@@ -36,7 +36,9 @@ view HandInLoadScreen(camp: Text = "") at "/hand-in/load" in Shell {
   <div class="stack sheet">
     <hgroup>
       <h1>"Hand in a load"</h1>
-      <p>"Enter what was carried from one camp to another, or was eaten, burned or lost. It's used once the quartermaster accepts it."</p>
+      <p>
+        "Enter what was carried from one camp to another, or was eaten, burned or lost. It's used once the quartermaster accepts it."
+      </p>
     </hgroup>
     if @all_camps.is_empty() {
       <p class="empty">"The quartermaster has to record a camp before a load can leave it."</p>
@@ -78,7 +80,9 @@ view CorrectionScreen(number: Int) at "/counts/{number}/correct" in Shell {
   <div class="stack sheet">
     <hgroup>
       <h1>"Correct {@earlier.tally.noun()} {number}"</h1>
-      <p>"This goes to the quartermaster as a new {@earlier.tally.noun()}. The old one stays in the log."</p>
+      <p>
+        "This goes to the quartermaster as a new {@earlier.tally.noun()}. The old one stays in the log."
+      </p>
     </hgroup>
     if @earlier.review is some(review) { <Verdict review={review}/> }
     <form
@@ -107,9 +111,18 @@ view TallyFields(edit tally: Draft<Tally>, is_load: Bool, all_camps: [Camp]) {
     <CampSelect label="Camp" camp_id={edit @tally.camp_id} all_camps={all_camps}/>
   }
   <div>
-    <Field label={if is_load { "Date" } else { "Counted on" }} type="date" value={edit @tally.date} required/>
+    <Field
+      label={if is_load { "Date" } else { "Counted on" }}
+      type="date"
+      value={edit @tally.date}
+      required
+    />
     <p class="row tight hint">
-      if is_load { "The day it left the camp, or was used up." } else { "The day you were at the camp, and not the day you got back." }
+      if is_load {
+        "The day it left the camp, or was used up."
+      } else {
+        "The day you were at the camp, and not the day you got back."
+      }
       <button type="button" class="link" on.click={@tally.date.set(date_in_patagonia(Clock.now()))}>
         "It was today"
       </button>
@@ -143,7 +156,13 @@ view TallyFields(edit tally: Draft<Tally>, is_load: Bool, all_camps: [Camp]) {
       "Note"
       <textarea
         value={edit @tally.note}
-        placeholder={if is_load { "Who took it, or what became of it" } else { "Anything spoiled, moved or uncertain" }}
+        placeholder={
+          if is_load {
+            "Who took it, or what became of it"
+          } else {
+            "Anything spoiled, moved or uncertain"
+          }
+        }
       ></textarea>
     </label>
   </div>

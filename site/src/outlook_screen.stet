@@ -71,7 +71,8 @@ view FirstSteps(overview: Overview, on.needs) {
       </li>
       <li>
         <div>
-          "Invite the party"<small>"They hand in counts and loads, and you accept or return them."</small>
+          "Invite the party"
+          <small>"They hand in counts and loads, and you accept or return them."</small>
         </div>
         <a class="button" href="/people">"Invite people"</a>
       </li>

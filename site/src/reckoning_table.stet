@@ -28,7 +28,12 @@ pub view ReckoningTable(reckoning: Reckoning, camp_id: Str) {
     data_table.column("meals", "Meals"),
     data_table.column("fuel", "Fuel"),
   ]
-  live entries = if reckoning.count is some(count) { [count].list() + reckoning.loads } else { reckoning.loads }
+  live entries = if reckoning.count is some(count) {
+    [count].list() + reckoning.loads
+  } else {
+    reckoning.loads
+  }
+
   live rows = @entries.map(it => row_of(it, camp_id))
   live table = data_table.table(@rows, row => "{row.number}", @columns)
 

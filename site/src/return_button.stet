@@ -45,9 +45,7 @@ view ReturnForm(entry: Entry, seen: Seen<Entry>, balances: List<(Text, Balance)>
     if entry.is_in_use {
       <p class="alert warning">
         "{entry.camp} will go back to the latest of its other accepted counts, if it has any."
-        if entry.period == :since_packing_up {
-          " Those from before it was packed up aren't used."
-        }
+        if entry.period == :since_packing_up { " Those from before it was packed up aren't used." }
       </p>
     }
     <ul class="holdings">

@@ -38,9 +38,14 @@ view ReviewScreen() at "/review" in Shell {
 
 view PendingCard(pending: Pending, children: view()) {
   <EntryCard entry={pending.entry}>
-    <div class="forecast" class.amber={pending.effects.any(it => not it.would_be_used or it.balance.is_short())}>
+    <div
+      class="forecast"
+      class.amber={pending.effects.any(it => not it.would_be_used or it.balance.is_short())}
+    >
       if pending.entry.tally.is_load() {
-        for end in pending.effects if not end.would_be_used key end.camp_id { <p>{why_not(pending, end)}</p> }
+        for end in pending.effects if not end.would_be_used key end.camp_id {
+          <p>{why_not(pending, end)}</p>
+        }
       } else {
         <p>{effect(pending)}</p>
       }
