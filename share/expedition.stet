@@ -27,15 +27,29 @@ pub fn Expedition.without(self, cut: [Text]) -> Outlook {
 
   // Each camp that's reached is counted just once.
   claim result.reached.all_distinct(id => id)
+  claim result.supply.days == @days_at(result.reached)
   claim result.supply.meals == @total(result.reached, it => it.meals)
   claim result.supply.fuel.units == @total(result.reached, it => it.fuel.units)
 
-  reached = reachable(@base_id, @links_without(cut))
+  reached = @reach(cut)
   Outlook { supply: @supply_at(reached), reached }
 }
 
+pub fn Expedition.reach(self, cut: [Text]) -> List<Text> {
+  reachable(@base_id, @links_without(cut))
+}
+
 pub fn Expedition.supply_at(self, reached: [Text]) -> Supply {
+  claim result.days == @days_at(reached)
+
   supply_from(@balances_at(reached), @balances.values(), @needs)
+}
+
+pub spec fn Expedition.days_at(self, camps: [Text]) -> Int {
+  min(
+    @total(camps, it => it.meals) / @needs.meals,
+    @total(camps, it => it.fuel.units) / @needs.fuel.units,
+  )
 }
 
 // The meals or the fuel that those camps hold, less every camp's shortfall, down to zero.
@@ -111,6 +125,36 @@ pub proof fn losing_routes_never_adds_days(expedition: Expedition, few: [Text], 
 pub proof fn equal_plans_agree(one: Expedition, other: Expedition, cut: [Text]) {
   require one == other
   claim one.without(cut) == other.without(cut)
+  claim one.reach(cut) == other.reach(cut)
+    and one.days_at(one.reach(cut)) == other.days_at(one.reach(cut))
+
+  permutation_of_equal_maps(one.balances, other.balances)
+}
+
+// The meals and the fuel at all of the camps, less the shortfalls.
+pub spec fn Expedition.all_told(self) -> (Int, Int) {
+  (@balances.values().sum(it => it.meals), @balances.values().sum(it => it.fuel.units))
+}
+
+// The harm of counting a load twice is a total that's more than all the camps have between them.
+pub proof fn no_total_is_more_than_there_is(expedition: Expedition, cut: [Text]) {
+  claim expedition.without(cut).supply.meals <= max(expedition.all_told().0, 0)
+  claim expedition.without(cut).supply.fuel.units <= max(expedition.all_told().1, 0)
+
+  reached = expedition.without(cut).reached
+  total_is_at_most_the_sum(expedition, reached, it => it.meals)
+  total_is_at_most_the_sum(expedition, reached, it => it.fuel.units)
+}
+
+proof fn total_is_at_most_the_sum(plan: Expedition, camps: [Text], part: fn(Balance) -> Int) {
+  require camps.all_distinct(id => id)
+  claim plan.total(camps, part) <= max(plan.balances.values().sum(part), 0)
+
+  fewer_camps_hold_no_more(camps, plan.balances.keys(), id => if plan.balances.get(id) is some(it) {
+    max(part(it), 0)
+  } else {
+    0
+  })
 }
 
 pub spec fn Expedition.is_on_map(self, camp_id: Str) -> Bool {
@@ -119,12 +163,14 @@ pub spec fn Expedition.is_on_map(self, camp_id: Str) -> Bool {
 
 // This goes by induction, taking one camp out of both lists.
 proof fn fewer_camps_hold_no_more(fewer: [Text], camps: [Text], held: fn(Text) -> Int) {
-  require fewer.all_distinct(id => id) and every id in fewer { camps.has(id) }
+  require fewer.all_distinct(id => id) and every id in fewer { camps.has(id) or held(id) == 0 }
   require every id in camps { held(id) >= 0 }
   claim fewer.sum(held) <= camps.sum(held)
 
   if fewer.last() is some(last) and camps.find(last) is some(at) {
     sum_without(camps, at, held)
     fewer_camps_hold_no_more(fewer[..fewer.size - 1], camps.without(at), held)
+  } else if not fewer.is_empty() {
+    fewer_camps_hold_no_more(fewer[..fewer.size - 1], camps, held)
   }
 }

@@ -118,6 +118,17 @@ pub fn State.placed(self, _: User, take saved: Entry) -> Placed {
   Placed { first_number: first.number, saved }
 }
 
+fn State.accepted_counts_at(self, camp_id: Str) -> List<Entry> {
+  claim every saved in result { is_accepted_count_of(saved, camp_id) and @has_saved(saved) }
+  claim every number: Int {
+    if @counts.row(number) is some(saved) and is_accepted_count_of(saved, camp_id) {
+      result.has(saved)
+    }
+  }
+
+  @counts.all_with_key(it => it.accepted_count, camp_id).values()
+}
+
 // The accepted counts from which a camp picks the one that it uses.
 fn State.candidates_at(self, user: User, camp_id: Str) -> List<Placed> {
   claim every it in result {
@@ -133,11 +144,7 @@ fn State.candidates_at(self, user: User, camp_id: Str) -> List<Placed> {
   }
 
   camp = @camps.get(camp_id) else return []
-  @counts
-    .all_with_key(it => it.accepted_count, camp_id)
-    .values()
-    .map(saved => @placed(user, saved))
-    .filter(it => camp.may_use(it))
+  @accepted_counts_at(camp_id).map(saved => @placed(user, saved)).filter(it => camp.may_use(it))
 }
 
 pub fn State.count_in_use(self, user: User, camp_id: Str) -> Entry? {

@@ -75,6 +75,18 @@ export query at_camp(user: User, db: State, camp_id: Text) -> List<Entry> {
 pub data Reckoning { count: Entry?, loads: List<Entry>, balance: Balance }
 
 export query reckoning(user: User, db: State, camp_id: Text) -> Reckoning {
+  claim if succeeds and db.is_valid() {
+    result.balance.units() == db.balance(camp_id)
+      and result.count?.number == db.used_at(camp_id)?.number
+  }
+
+  claim if succeeds and db.is_valid() {
+    every number: Int {
+      result.loads.any(it => it.number == number)
+        == (db.load_at(camp_id, db.used_at(camp_id)?.tally, number) is not none)
+    }
+  }
+
   used = db.count_in_use(user, camp_id)
   loads = db.loads_after(user, camp_id, used?.tally).sorted_by(it => (it.tally.date, it.number))
   Reckoning {

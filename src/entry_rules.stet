@@ -78,8 +78,12 @@ fn entries_have_camps(before: State, after: State) -> Bool {
   after.counts.all_new_values(before.counts, it => it.tally.camp_id, id => after.camps.has(id))
     and after.counts.all_new_values(
       before.counts,
-      it => it.tally.kind,
-      kind => if kind is :carried(to) { after.camps.has(to) } else { true },
+      it => (it.tally.camp_id, it.tally.kind),
+      ((from, kind)) => if kind is :carried(to) {
+        to != from and after.camps.has(to)
+      } else {
+        true
+      },
     )
     and after.camps.all_changes(before.camps, (_, _, camp) => camp is not none)
 }

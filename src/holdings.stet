@@ -6,16 +6,30 @@ pub fn State.loads_after(self, user: User, camp_id: Str, count: Tally?) -> List<
   claim if @is_valid() { @lists_loads(camp_id, count, result) }
 
   camp = @camps.get(camp_id) else return []
-  @counts
-    .all_with_key(it => it.accepted_load, camp_id)
-    .values()
+  @accepted_loads_at(camp_id)
     .filter(load => load.tally.is_after(count) and camp.may_use(@placed(user, load)))
+}
+
+fn State.accepted_loads_at(self, camp_id: Str) -> List<Entry> {
+  claim every saved in result { is_accepted_load_at(saved, camp_id) and @has_saved(saved) }
+  claim every number: Int {
+    if @counts.row(number) is some(saved) and is_accepted_load_at(saved, camp_id) {
+      result.has(saved)
+    }
+  }
+
+  claim if @is_valid() { result.all_distinct(load => load.number) }
+
+  rows = @counts.all_with_key(it => it.accepted_load, camp_id).to_list()
+  prove rows.all_distinct(row => row.0)
+  rows.map(row => row.1)
 }
 
 pub fn State.balance_from(self, user: User, camp_id: Str, count: Tally?) -> Balance {
   claim if @is_valid() { result.units() == @sum_from(camp_id, count, @counts.size()) }
 
   loads = @loads_after(user, camp_id, count)
+  proof if @is_valid() { list_adds_up(self, camp_id, count, loads, @counts.size()) }
   moved = Balance {
     meals: loads.sum(load => load.tally.change_at(camp_id).meals),
     fuel: Liters.units(loads.sum(load => load.tally.change_at(camp_id).fuel.units)),
@@ -29,7 +43,9 @@ pub fn State.balance_without(self, user: User, camp_id: Str, number: Int) -> Bal
   claim if @is_valid() { result.units() == @balance_if_returned(camp_id, number) }
 
   others = @candidates_at(user, camp_id).filter(it => it.saved.number != number)
-  count = entry.in_use(others)?.saved.tally
+  used = entry.in_use(others)?.saved
+  prove if @is_valid() { identical(used, @newest(camp_id, number, @counts.size())) }
+  count = used?.tally
   balance = @balance_from(user, camp_id, count)
   load =
     @loads_after(user, camp_id, count).first_where(it => it.number == number) else return balance

@@ -11,6 +11,18 @@ pub spec fn State.used_at(self, camp_id: Str) -> Entry? { @newest(camp_id, none,
 
 // The newest of a camp's candidates among the log's first entries, with one perhaps left out.
 spec fn State.newest(self, camp_id: Str, left_out: Int?, entries: Int) -> Entry? {
+  claim if result is some(used) {
+    any number in 1..=entries {
+      left_out != number and identical(@candidate_at(camp_id, number), some(used))
+    }
+  }
+
+  claim every number in 1..=entries {
+    if left_out != number and @candidate_at(camp_id, number) is some(other) {
+      result is some(used) and @is_no_newer(other, used)
+    }
+  }
+
   decreases entries
 
   if entries <= 0 { return none }
@@ -52,6 +64,10 @@ pub spec fn State.load_at(self, camp_id: Str, count: Tally?, number: Int) -> Ent
   if saved.status is :accepted and @may_apply(camp_id, count, saved) { saved } else { none }
 }
 
+spec fn is_accepted_load_at(saved: Entry, camp_id: Str) -> Bool {
+  saved.status is :accepted and saved.tally.kind is not :count and has_end_at(saved.tally, camp_id)
+}
+
 pub spec fn State.may_apply(self, camp_id: Str, count: Tally?, load: Entry) -> Bool {
   load.tally.kind is not :count
     and has_end_at(load.tally, camp_id)
@@ -88,4 +104,231 @@ pub spec fn State.lists_loads(self, camp_id: Str, count: Tally?, loads: [Entry])
     and every number: Int {
       if @load_at(camp_id, count, number) is some(load) { loads.has(load) }
     }
+}
+
+// Adding up that list gives the same sum as going through the log. This goes by induction on the
+// log.
+proof fn list_adds_up(db: State, camp_id: Str, count: Tally?, loads: [Entry], entries: Int) {
+  require db.is_valid() and db.lists_loads(camp_id, count, loads) and entries >= 0
+  claim db.sum_from(camp_id, count, entries)
+    == (
+      (count?.stock.meals else 0) + loads.sum(it => share_of(it, camp_id, entries).0),
+      (count?.stock.fuel.units else 0) + loads.sum(it => share_of(it, camp_id, entries).1),
+    )
+  decreases entries
+
+  if entries > 0 {
+    list_adds_up(db, camp_id, count, loads, entries - 1)
+    if db.load_at(camp_id, count, entries) is some(load) and loads.find(load) is some(at) {
+      sum_differs_at(
+        loads,
+        at,
+        it => share_of(it, camp_id, entries).0,
+        it => share_of(it, camp_id, entries - 1).0,
+      )
+      sum_differs_at(
+        loads,
+        at,
+        it => share_of(it, camp_id, entries).1,
+        it => share_of(it, camp_id, entries - 1).1,
+      )
+    } else {
+      sum_same(
+        loads,
+        it => share_of(it, camp_id, entries).0,
+        it => share_of(it, camp_id, entries - 1).0,
+      )
+      sum_same(
+        loads,
+        it => share_of(it, camp_id, entries).1,
+        it => share_of(it, camp_id, entries - 1).1,
+      )
+    }
+  }
+}
+
+spec fn share_of(load: Entry, camp_id: Str, entries: Int) -> (Int, Int) {
+  if load.number <= entries { with_load((0, 0), load.tally, camp_id, 1) } else { (0, 0) }
+}
+
+proof fn equal_counts_agree(db: State, camp_id: Str, one: Tally?, other: Tally?, entries: Int) {
+  require one == other
+  claim db.sum_from(camp_id, one, entries) == db.sum_from(camp_id, other, entries)
+  decreases entries
+
+  if entries > 0 { equal_counts_agree(db, camp_id, one, other, entries - 1) }
+}
+
+// ## Comparing two states
+
+// The camps are as they were, and so are the accepted entries, apart from the one with that number.
+pub spec fn State.follows(self, before: State, changed: Int?) -> Bool {
+  before.is_valid()
+    and @is_valid()
+    and identical(@camps, before.camps)
+    and @continues_log_of(before)
+    and @counts.size() >= before.counts.size()
+    and every number: Int {
+      changed == number or identical(@accepted_entry(number), before.accepted_entry(number))
+    }
+}
+
+spec fn State.accepted_entry(self, number: Int) -> Entry? {
+  saved = try @counts.row(number)
+  if saved.status is :accepted { saved } else { none }
+}
+
+// What the entry with this number adds to a camp's sum.
+spec fn State.share_at(self, camp_id: Str, count: Tally?, number: Int) -> (Int, Int) {
+  load = @load_at(camp_id, count, number) else return (0, 0)
+  with_load((0, 0), load.tally, camp_id, 1)
+}
+
+// Two sums differ by just the share of the entry that changed. This goes by induction on the log.
+proof fn sums_differ_by_one_entry(
+  before: State,
+  after: State,
+  changed: Int?,
+  camp_id: Str,
+  count: Tally?,
+  entries: Int,
+) {
+  require after.follows(before, changed) and entries >= 0
+
+  spec was = before.sum_from(camp_id, count, min(entries, before.counts.size()))
+  claim after.sum_from(camp_id, count, entries)
+    == if changed is some(number) and number <= entries {
+      (lost, gained) =
+        (before.share_at(camp_id, count, number), after.share_at(camp_id, count, number))
+      (was.0 - lost.0 + gained.0, was.1 - lost.1 + gained.1)
+    } else {
+      was
+    }
+
+  decreases entries
+
+  all_keep_their_places(before, after)
+  if entries > 0 {
+    sums_differ_by_one_entry(before, after, changed, camp_id, count, entries - 1)
+  }
+}
+
+// Leaving out the entry that changed, a camp's newest count is the same.
+proof fn same_newest(before: State, after: State, changed: Int?, camp_id: Str) {
+  require after.follows(before, changed)
+  claim identical(
+    after.newest(camp_id, changed, after.counts.size()),
+    before.newest(camp_id, changed, before.counts.size()),
+  )
+
+  all_keep_their_places(before, after)
+}
+
+pub proof fn only_accepted_entries_matter(before: State, after: State) {
+  require after.follows(before, none)
+  claim every id: Text { after.balance(id) == before.balance(id) } by {
+    same_newest(before, after, none, id)
+    sums_differ_by_one_entry(
+      before,
+      after,
+      none,
+      id,
+      before.used_at(id)?.tally,
+      after.counts.size(),
+    )
+  }
+}
+
+pub spec fn State.is_after_accepting(self, before: State, waiting: Entry, camp_id: Str) -> Bool {
+  is_put_to_use = waiting.tally.kind is :count and before.would_use(camp_id, waiting)
+  identical(
+    @used_at(camp_id),
+    if is_put_to_use { @saved_entry(waiting.number) } else { before.used_at(camp_id) },
+  ) and @balance(camp_id) == before.balance_if_accepted(camp_id, waiting)
+}
+
+// Accepting a count puts it to use, unless it doesn't qualify or its camp has a newer one.
+proof fn used_once_accepted(before: State, after: State, waiting: Entry, camp_id: Str) {
+  require after.follows(before, waiting.number) and after.has_just_accepted(before, waiting.number)
+  require identical(before.saved_entry(waiting.number), some(waiting))
+  claim if waiting.tally.kind is :count and before.would_use(camp_id, waiting) {
+    identical(after.used_at(camp_id), after.saved_entry(waiting.number))
+  } else {
+    identical(after.used_at(camp_id), before.used_at(camp_id))
+  }
+
+  all_keep_their_places(before, after)
+  same_newest(before, after, waiting.number, camp_id)
+  prove identical(
+    before.newest(camp_id, waiting.number, before.counts.size()),
+    before.used_at(camp_id),
+  )
+}
+
+// Whichever count a camp starts from, accepting a load adds just that load, if it applies.
+proof fn sum_once_accepted(
+  before: State,
+  after: State,
+  waiting: Entry,
+  camp_id: Str,
+  count: Tally?,
+) {
+  require after.follows(before, waiting.number) and after.has_just_accepted(before, waiting.number)
+  require identical(before.saved_entry(waiting.number), some(waiting))
+
+  spec was = before.sum_from(camp_id, count, before.counts.size())
+  claim after.sum_from(camp_id, count, after.counts.size())
+    == if before.may_apply(camp_id, count, waiting) {
+      with_load(was, waiting.tally, camp_id, 1)
+    } else {
+      was
+    }
+
+  all_keep_their_places(before, after)
+  sums_differ_by_one_entry(before, after, waiting.number, camp_id, count, after.counts.size())
+}
+
+pub proof fn once_accepted(before: State, after: State, waiting: Entry, camp_id: Str) {
+  require after.follows(before, waiting.number) and after.has_just_accepted(before, waiting.number)
+  require identical(before.saved_entry(waiting.number), some(waiting))
+  claim after.is_after_accepting(before, waiting, camp_id)
+
+  used_once_accepted(before, after, waiting, camp_id)
+  count = after.used_at(camp_id)?.tally
+  sum_once_accepted(before, after, waiting, camp_id, count)
+  if waiting.tally.kind is :count and before.would_use(camp_id, waiting) {
+    equal_counts_agree(before, camp_id, count, waiting.tally, before.counts.size())
+  } else {
+    equal_counts_agree(before, camp_id, count, before.used_at(camp_id)?.tally, before.counts.size())
+  }
+}
+
+pub proof fn once_returned(before: State, after: State, number: Int, camp_id: Str) {
+  require after.follows(before, number) and after.saved_entry(number)?.status == :returned
+  claim if before.used_at(camp_id)?.number != number {
+    identical(after.used_at(camp_id), before.used_at(camp_id))
+  }
+
+  claim after.balance(camp_id) == before.balance_if_returned(camp_id, number)
+
+  all_keep_their_places(before, after)
+  same_newest(before, after, number, camp_id)
+  sums_differ_by_one_entry(
+    before,
+    after,
+    number,
+    camp_id,
+    after.used_at(camp_id)?.tally,
+    after.counts.size(),
+  )
+}
+
+// With no count to use and no load that applies, a camp has nothing. This goes by induction on the
+// log.
+pub proof fn nothing_adds_up_to_zero(db: State, camp_id: Str, entries: Int) {
+  require every number: Int { db.load_at(camp_id, none, number) is none }
+  claim db.sum_from(camp_id, none, entries) == (0, 0)
+  decreases entries
+
+  if entries > 0 { nothing_adds_up_to_zero(db, camp_id, entries - 1) }
 }

@@ -28,7 +28,9 @@ spec fn State.has_valid_log(self) -> Bool {
       saved.number == number
         and 1 <= number <= @counts.size()
         and @camps.row(saved.tally.camp_id) is not none
-        and (if saved.tally.kind is :carried(to) { @camps.row(to) is not none })
+        and (if saved.tally.kind is :carried(to) {
+          to != saved.tally.camp_id and @camps.row(to) is not none
+        })
     }
   }
 }
@@ -140,10 +142,11 @@ pub spec fn State.qualifies_at(self, camp_id: Str, saved: Entry) -> Bool {
 }
 
 pub spec fn State.is_candidate(self, camp_id: Str, saved: Entry) -> Bool {
-  saved.status is :accepted
-    and saved.tally.kind is :count
-    and saved.tally.camp_id == camp_id
-    and @qualifies(saved)
+  is_accepted_count_of(saved, camp_id) and @qualifies(saved)
+}
+
+spec fn is_accepted_count_of(saved: Entry, camp_id: Str) -> Bool {
+  saved.status is :accepted and saved.tally.kind is :count and saved.tally.camp_id == camp_id
 }
 
 // The count with this number, if it's an accepted one of that camp, and qualifies.
@@ -161,17 +164,12 @@ pub spec fn State.has_same_plan(self, other: State) -> Bool {
     and @needs == other.needs
 }
 
-pub spec fn State.has_same_candidates(self, other: State, camp_id: Str) -> Bool {
-  every number: Int {
-    identical(@candidate_at(camp_id, number), other.candidate_at(camp_id, number))
-  }
-}
-
 pub spec fn State.has_just_accepted(self, before: State, number: Int) -> Bool {
   was = before.counts.row(number) else return false
   now = @counts.row(number) else return false
   was.status is :waiting
-    and now == Entry { ..was, status: :accepted, review: now.review }
+    and @counts.size() == before.counts.size()
+    and identical(now, Entry { ..was, status: :accepted, review: now.review })
     and every other: Int {
       other == number or identical(@counts.row(other), before.counts.row(other))
     }

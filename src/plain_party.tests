@@ -41,7 +41,7 @@ pub data Entry {
   author: Person,
   status: Text = "waiting",
   corrects: Int? = none,
-  fate: Fate? = none,  // A count has none.
+  fate: Fate? = none,               // A count has none.
   packed_up_since: List<Int> = [],  // the camps that were packed up after it was handed in
 }
 
@@ -71,7 +71,12 @@ pub fn Party.try_step(edit self, step: Step) -> Bool {
       return @hand_in(Entry { slip, day: @today - slip.days_ago, author, fate })
     }
     :correct_load(author, back, slip, fate) => {
-      return @correct(place(back, @log.size), Entry { slip, day: @today - slip.days_ago, author, fate })
+      return @correct(place(back, @log.size), Entry {
+        slip,
+        day: @today - slip.days_ago,
+        author,
+        fate,
+      })
     }
     :correct(author, back, slip) => {
       return @correct(place(back, @log.size), Entry { slip, day: @today - slip.days_ago, author })

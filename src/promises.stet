@@ -12,9 +12,10 @@ import ./counts
 import ./handing_in
 import ./outlook
 import ./reviewing { Effect }
+import ./route_days
 import ./state { State }
 
-// All that can happen to a count short of its being accepted.
+// All that can happen to a count or a load short of its being accepted.
 pub type Step =
   | hand_in(Tally)
   | correct(Int, Tally)
@@ -33,16 +34,13 @@ pub fn no_figure_changes_until_accepted(
   before = outlook.overview(user, db).expedition
   take_step(user, edit db, edit tx, step)
   after = outlook.overview(user, db).expedition
+  proof state.only_accepted_entries_matter(old db, db)
   after == before
 }
 
 fn take_step(user: User, edit db: State, edit tx: Tx, step: Step) {
   proved require db.is_valid()
-  claim if succeeds {
-    (old db).has_same_plan(db)
-      and db.continues_log_of(old db)
-      and every id: Text { (old db).has_same_candidates(db, id) }
-  }
+  claim if succeeds { (old db).has_same_plan(db) and db.follows(old db, none) }
 
   match step {
     :hand_in(tally) => _ = handing_in.hand_in(user, edit db, edit tx, tally)
@@ -52,19 +50,46 @@ fn take_step(user: User, edit db: State, edit tx: Tx, step: Step) {
       reviewing.send_back(user, edit db, edit tx, seen, balances, reason)
     }
   }
-
-  proof state.all_keep_their_places(old db, db)
 }
 
 // The page's headline doesn't go by `days_left`, as the forecasts do.
 fn headline(plan: Expedition) -> Int { plan.without([]).supply.days }
 
-// `place` picks any count in the quartermaster's queue.
+// Accepts an entry as its card would, and says what that does at every camp.
+pub fn accept_as_shown(
+  user: User,
+  edit db: State,
+  edit tx: Tx,
+  number: Int,
+  effects: List<Effect>,
+) {
+  proved require db.is_valid()
+  claim if succeeds {
+    db.is_valid() and (old db).has_same_plan(db) and db.has_just_accepted(old db, number)
+  }
+
+  claim if succeeds {
+    (old db).saved_entry(number) is some(waiting)
+      and reviewing.are_effects(old db, waiting, effects)
+      and every id: Text { db.is_after_accepting(old db, waiting, id) }
+  }
+
+  reviewing.accept(user, edit db, edit tx, number, Seen.of(effects))
+  proof if (old db).saved_entry(number) is some(waiting) {
+    prove every id: Text { db.is_after_accepting(old db, waiting, id) } by {
+      state.once_accepted(old db, db, waiting, id)
+    }
+  }
+}
+
+// `place` picks any count or load in the quartermaster's queue. `route` picks any route, or if
+// there's no such route, the headline.
 pub fn accepting_gives_the_days_forecast(
   user: User,
   edit db: State,
   edit tx: Tx,
   place: Int,
+  route: Int,
 ) -> Bool {
   proved require db.is_valid()
   claim if succeeds { result }
@@ -73,12 +98,24 @@ pub fn accepting_gives_the_days_forecast(
   pending = reviewing.queue(user, db).get(place) else return true
   prove reviewing.is_forecast(db, before, pending)
   (now, then) = pending.days else return false
-  reviewing.accept(user, edit db, edit tx, pending.entry.number, Seen.of(pending.effects))
+  accept_as_shown(user, edit db, edit tx, pending.entry.number, pending.effects)
   after = outlook.overview(user, db).expedition else return false
 
   forecast = before.with_balances(reviewing.balances_of(pending.effects))
-  proof expedition.equal_plans_agree(forecast, after, [])
-  now == headline(before) and then == headline(forecast) and then == headline(after)
+  prove every id: Text { forecast.balances.get(id) == after.balances.get(id) }
+  prove forecast == after
+  way = before.ways.get(route) else {
+    proof expedition.equal_plans_agree(forecast, after, [])
+    return now == headline(before) and then == headline(forecast) and then == headline(after)
+  }
+
+  prove route_days.are_changes(before, forecast, pending.routes)
+  cut: List<Text> = [way.route_id]
+  proof expedition.equal_plans_agree(forecast, after, cut)
+  (was, is_now) = (before.without(cut).supply.days, after.without(cut).supply.days)
+  prove was == before.days_at(before.reach(cut)) and is_now == forecast.days_at(before.reach(cut))
+  shown = pending.routes.first_where(it => it.id == way.route_id) else return is_now == was
+  shown.now == was and shown.then == is_now
 }
 
 // `drawn` has the rows as they were when the screen was drawn, whatever has happened since.
@@ -88,28 +125,26 @@ pub fn a_late_accept_does_what_was_shown(
   edit db: State,
   edit tx: Tx,
   place: Int,
+  end: Int,
 ) -> Bool {
   proved require db.is_valid()
   claim if succeeds { result }
 
   shown = reviewing.queue(user, drawn).get(place) else return true
+  effect = shown.effects.get(end) else return true
   number = shown.entry.number
-  camp_id = db.entry_numbered(user, number).tally.camp_id
-  before = db.count_in_use(user, camp_id)
-  reviewing.accept(user, edit db, edit tx, number, Seen.of(shown.effects))
-  proof state.all_keep_their_places(old db, db)
-  after = db.count_in_use(user, camp_id)
-  before?.tally == shown.effects[0].in_use
+  is_count = not db.entry_numbered(user, number).tally.is_load()
+  before = db.count_in_use(user, effect.camp_id)
+  accept_as_shown(user, edit db, edit tx, number, shown.effects)
+  after = db.count_in_use(user, effect.camp_id)
+  before?.tally == effect.in_use
     and after?.number
-      == if shown.effects[0].would_be_used and not shown.entry.tally.is_load() {
-        some(number)
-      } else {
-        before?.number
-      }
+      == (if is_count and effect.would_be_used { some(number) } else { before?.number })
+    and camps.one(user, db, effect.camp_id).balance == effect.balance
 }
 
-// The dialog only warns of a count that's shown as in use. Returning any other leaves its camp on
-// the same count.
+// The dialog says what each camp would hold, and warns of a count that's shown as in use. Returning
+// any other entry leaves its camp on the same count.
 pub fn a_late_return_does_what_was_shown(
   user: User,
   drawn: State,
@@ -117,30 +152,24 @@ pub fn a_late_return_does_what_was_shown(
   edit tx: Tx,
   number: Int,
   reason: Reason,
+  end: Int,
 ) -> Bool {
   proved require drawn.is_valid() and db.is_valid()
   claim if succeeds { result }
 
   shown = counts.one(user, drawn, number)
   balances = reviewing.if_returned(user, drawn, number)
-  camp_id = db.entry_numbered(user, number).tally.camp_id
+  (camp_id, balance) = balances.get(end) else return true
   before = db.count_in_use(user, camp_id)
   reviewing.send_back(user, edit db, edit tx, Seen.of(shown), Seen.of(balances), reason)
-  prove shown.is_in_use == (before?.number == number)
-  prove (old db).has_same_plan(db) and db.continues_log_of(old db)
-  proof state.all_keep_their_places(old db, db)
-  prove every other: Int {
-    other == number
-      or identical(db.candidate_at(camp_id, other), (old db).candidate_at(camp_id, other))
-  }
-
-  prove db.candidate_at(camp_id, number) is none
+  proof state.once_returned(old db, db, number, camp_id)
   after = db.count_in_use(user, camp_id)
-  shown.is_in_use or after?.number == before?.number
+  (shown.is_in_use or after?.number == before?.number)
+    and camps.one(user, db, camp_id).balance == balance
 }
 
 // This starts from any packed-up camp, whichever release packed it up and whatever was accepted
-// meanwhile. Even accepting one more of the counts that had been handed in leaves it empty.
+// meanwhile. Even accepting one more of the entries that had been handed in leaves it empty.
 pub fn a_camp_that_is_set_up_again_is_empty(
   user: User,
   edit db: State,
@@ -157,11 +186,15 @@ pub fn a_camp_that_is_set_up_again_is_empty(
   }
 
   prove every number: Int { db.candidate_at(seen.value.id, number) is none }
+  prove every number: Int { db.load_at(seen.value.id, none, number) is none }
+  prove db.is_valid() and db.has_standing(seen.value.id) and db.used_at(seen.value.id) is none
+  proof state.nothing_adds_up_to_zero(db, seen.value.id, db.log_size(user))
   plan = outlook.overview(user, db).expedition else return true
   plan.balances.get(seen.value.id) == Balance {}
 }
 
-// `other` is any count but this one and its own corrections, whatever the status of either.
+// This covers a load too. `other` is any entry but this one and its own corrections, whatever the
+// status of either.
 pub fn mending_a_count_changes_no_rank(
   user: User,
   edit db: State,
@@ -173,7 +206,7 @@ pub fn mending_a_count_changes_no_rank(
   proved require db.is_valid()
   claim if succeeds and (old db).saved_entry(number) is some(was) {
     db.saved_entry(result) is some(now)
-      and db.qualifies(now) == (old db).qualifies(was)
+      and (every id: Text { db.qualifies_at(id, now) == (old db).qualifies_at(id, was) })
       and every other_number: Int {
         if (old db).saved_entry(other_number) is some(other)
             and (old db).first_number(other) != (old db).first_number(was) {
@@ -201,6 +234,7 @@ pub fn reopening_gives_the_days_forecast(
   forecast = before.with_reopened(seen.value.id)
   camp_routes.set_open(user, edit db, edit tx, seen, true)
   after = outlook.overview(user, db).expedition else return false
+  proof state.only_accepted_entries_matter(old db, db)
   prove after.ways == forecast.ways
   proof expedition.equal_plans_agree(forecast, after, [])
   headline(after) == forecast.days_left()

@@ -74,7 +74,7 @@ fn forecast(
 ) -> Pending {
   proved require db.has_saved(waiting) and waiting.status is :waiting
   proved require if expedition is some(plan) { route_days.are_trials_of(plan, tried) }
-  claim if succeeds and db.is_valid() { is_forecast(db, expedition, result) }
+  claim if db.is_valid() { succeeds and is_forecast(db, expedition, result) }
 
   weighed = weigh_each_end(user, db, waiting)
   effects = weighed.map(it => it.0)
@@ -94,6 +94,8 @@ pub fn balances_of(effects: [Effect]) -> List<(Text, Balance)> {
 }
 
 fn weigh_each_end(user: User, db: State, waiting: entry.Entry) -> List<(Effect, Places?)> {
+  proved require db.has_saved(waiting) and waiting.status is :waiting
+
   waiting.tally.ends().map(camp_id => weigh(user, db, waiting, camp_id))
 }
 

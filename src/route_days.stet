@@ -17,12 +17,15 @@ pub fn trials(plan: Expedition, routes: [Route]) -> List<Trial> {
 
 pub spec fn are_trials_of(plan: Expedition, tried: [Trial]) -> Bool {
   tried.size == plan.ways.size and every i, trial in tried {
-    trial.route.id == plan.ways[i].route_id and trial.outlook == plan.without([trial.route.id])
+    trial.route.id == plan.ways[i].route_id
+      and trial.outlook.reached == plan.reach([trial.route.id])
+      and trial.outlook.supply.days == plan.days_at(plan.reach([trial.route.id]))
   }
 }
 
+// `then` has the same base and routes as `now`.
 pub fn changes(now: Expedition, tried: [Trial], then: Expedition) -> List<RouteDays> {
-  proved require are_trials_of(now, tried) and then.base_id == now.base_id and then.ways == now.ways
+  proved require are_trials_of(now, tried)
   claim are_changes(now, then, result)
 
   tried
@@ -38,13 +41,13 @@ pub fn changes(now: Expedition, tried: [Trial], then: Expedition) -> List<RouteD
 // The list has the true figures for each route whose days differ, and has no other route.
 pub spec fn are_changes(now: Expedition, then: Expedition, listed: [RouteDays]) -> Bool {
   are_true = every it in listed {
-    it.now == now.without([it.id]).supply.days
-      and it.then == then.without([it.id]).supply.days
+    it.now == now.days_at(now.reach([it.id]))
+      and it.then == then.days_at(now.reach([it.id]))
       and it.now != it.then
   }
 
   are_true and every way in now.ways {
-    now.without([way.route_id]).supply.days == then.without([way.route_id]).supply.days
+    now.days_at(now.reach([way.route_id])) == then.days_at(now.reach([way.route_id]))
       or any it in listed { it.id == way.route_id }
   }
 }

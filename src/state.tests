@@ -181,7 +181,7 @@ test "a count is of a recorded camp, and no camp is deleted" {
   added.tally.camp_id = "nowhere"
   stray.counts.put(3, added)
   expect not entries_have_camps(sample_state(), stray)
-  stray.counts.put(3, load_by_ana(:carried("nowhere")))
+  stray.counts.put(3, load_by_ana(:carried(each("nowhere", "ice"))))
   expect not entries_have_camps(sample_state(), stray)
 }
 

@@ -1,0 +1,97 @@
+// The promises about loads. They're proved as those in promises.stet are, and nothing calls them.
+import calls { Seen }
+import server/backend { Tx, User }
+import ../share/expedition { Expedition }
+import ../share/supplies { Balance }
+import ../share/words { Reason }
+import ./camps
+import ./counts
+import ./outlook
+import ./promises { accept_as_shown }
+import ./reviewing { Effect }
+import ./state { State }
+
+// If a carry applies at both ends, the sum over all camps, less the shortfalls, stays as it was.
+pub fn a_carry_makes_and_loses_nothing(
+  user: User,
+  edit db: State,
+  edit tx: Tx,
+  number: Int,
+  effects: List<Effect>,
+) -> (Expedition, Expedition)? {
+  proved require db.is_valid()
+    and effects.size == 2
+    and effects[0].would_be_used
+    and effects[1].would_be_used
+  claim if succeeds and (old db).is_set_up() {
+    result is some((was, now)) and now.all_told() == was.all_told()
+  }
+
+  before = try outlook.overview(user, db).expedition
+  accept_as_shown(user, edit db, edit tx, number, effects)
+  after = try outlook.overview(user, db).expedition
+  (from, to) = (effects[0].camp_id, effects[1].camp_id)
+  prove every id: Text {
+    id == from or id == to or after.balances.get(id) == before.balances.get(id)
+  }
+
+  // The prover follows a Map's sum through these edits, and equal Maps have equal sums.
+  var moved = copy before.balances
+  moved[from] = after.balances[from]
+  moved[to] = after.balances[to]
+  prove from != to and before.balances.has(from) and before.balances.has(to)
+  prove after.balances[from].meals + after.balances[to].meals
+    == before.balances[from].meals + before.balances[to].meals
+  prove after.balances[from].fuel.units + after.balances[to].fuel.units
+    == before.balances[from].fuel.units + before.balances[to].fuel.units
+  prove moved.values().sum(it => it.meals) == before.all_told().0
+  prove moved.values().sum(it => it.fuel.units) == before.all_told().1
+  prove moved == after.balances
+  proof permutation_of_equal_maps(moved, after.balances)
+  prove moved.values().sum(it => it.meals) == after.all_told().0
+  prove moved.values().sum(it => it.fuel.units) == after.all_told().1
+  (before, after)
+}
+
+// `camp_id` is any camp at all. No load changes which count it uses, and so none makes that fresh.
+pub fn a_load_leaves_a_later_count_alone(
+  user: User,
+  edit db: State,
+  edit tx: Tx,
+  number: Int,
+  effects: List<Effect>,
+  camp_id: Text,
+) -> Bool {
+  proved require db.is_valid()
+  claim if succeeds { result }
+
+  load = db.entry_numbered(user, number).tally
+  if not load.is_load() { return true }
+  before = camps.one(user, db, camp_id)
+  accept_as_shown(user, edit db, edit tx, number, effects)
+  after = camps.one(user, db, camp_id)
+  is_counted_since = before.tally is some(count) and count.date >= load.date
+  is_elsewhere = camp_id != load.camp_id and camp_id != load.destination()
+  after.tally == before.tally
+    and (after.balance == before.balance or not (is_counted_since or is_elsewhere))
+}
+
+// This holds for a count too.
+pub fn returning_undoes_accepting(
+  user: User,
+  edit db: State,
+  edit tx: Tx,
+  effects: List<Effect>,
+  seen: Seen<counts.Entry>,
+  balances: Seen<List<(Text, Balance)>>,
+  reason: Reason,
+) -> Bool {
+  proved require db.is_valid()
+  claim if succeeds { result }
+
+  before = outlook.overview(user, db).expedition
+  reviewing.accept(user, edit db, edit tx, seen.value.number, Seen.of(effects))
+  reviewing.send_back(user, edit db, edit tx, seen, balances, reason)
+  proof state.only_accepted_entries_matter(old db, db)
+  outlook.overview(user, db).expedition == before
+}
