@@ -168,7 +168,6 @@ proof fn fewer_camps_hold_no_more(fewer: [Text], camps: [Text], held: fn(Text) -
   claim fewer.sum(held) <= camps.sum(held)
 
   if fewer.last() is some(last) and camps.find(last) is some(at) {
-    sum_without(camps, at, held)
     fewer_camps_hold_no_more(fewer[..fewer.size - 1], camps.without(at), held)
   } else if not fewer.is_empty() {
     fewer_camps_hold_no_more(fewer[..fewer.size - 1], camps, held)

@@ -138,6 +138,8 @@ proof fn list_adds_up(db: State, camp_id: Str, count: Tally?, loads: [Entry], en
         it => share_of(it, camp_id, entries).0,
         it => share_of(it, camp_id, entries - 1).0,
       )
+
+      // The same goes for the fuel.
       sum_same(
         loads,
         it => share_of(it, camp_id, entries).1,
@@ -298,8 +300,6 @@ pub proof fn once_accepted(before: State, after: State, waiting: Entry, camp_id:
   sum_once_accepted(before, after, waiting, camp_id, count)
   if waiting.tally.kind is :count and before.would_use(camp_id, waiting) {
     equal_counts_agree(before, camp_id, count, waiting.tally, before.counts.size())
-  } else {
-    equal_counts_agree(before, camp_id, count, before.used_at(camp_id)?.tally, before.counts.size())
   }
 }
 

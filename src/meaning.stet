@@ -212,7 +212,6 @@ pub proof fn all_keep_their_places(before: State, after: State) {
   } by {
     if before.counts.row(number) is some(was) and after.counts.row(number) is some(now) {
       keeps_its_place(before, after, was, now)
-      keeps_its_place(before, after, was, was)
     }
   }
 }
