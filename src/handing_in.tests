@@ -90,7 +90,7 @@ test "a count is handed in once and listed, whatever the network does" with scen
     wait(45s)
     expect tab.address() == "/counts/1"
     tab.click("Counts")
-    expect tab.texts(css("tbody tr")) == ["Toro Count 1 Feb 27, 2027 48 2.5 L ana Waiting"]
+    expect tab.texts(css("tbody tr")) == ["Toro 1 Feb 27, 2027 48 2.5 L ana Waiting"]
   })
 }
 

@@ -66,6 +66,22 @@ test "a camp's screen starts a load from that camp, which may have been used up"
   })
 }
 
+test "a load that's half typed is still a load after a reload, and its fate can be corrected"
+    with scenarios, test_tabs {
+  on_5_march((_, ana, _) => {
+    tab = ana.open_tab("/hand-in/load")
+    fill_in(tab, "Toro", "Piedra", "2027-03-02", "6", "0")
+    tab.reload()
+    tab.click("Hand in")
+    expect tab.is_visible("Toro to Piedra")
+    tab.click("Correct")
+    tab.type("What happened", "Used up: eaten, burned or lost")
+    tab.click("Hand in")
+    expect ana.send(Server.counts.one(6)).tally
+      == sample.load_of(ana, "Toro", none, "2027-03-02", 6, 0)
+  })
+}
+
 test "each mistake in a load is explained at its field" with scenarios, test_tabs {
   on_5_march((_, ana, _) => {
     tab = ana.open_tab("/hand-in/load")

@@ -36,7 +36,7 @@ pub view StandingBadge(standing: Standing) {
 data EntryRow {
   number: Int,
   camp: Text,
-  kind: Text,
+  fate: Text?,  // what became of a load
   noun: Text,
   date: time.Date,
   meals: Int,
@@ -51,7 +51,7 @@ fn EntryRow.new(entry: Entry) -> EntryRow {
   EntryRow {
     number: entry.number,
     camp: entry.camp,
-    kind: wording.kind(entry),
+    fate: if entry.tally.is_load() { wording.kind(entry) } else { none },
     noun: entry.tally.noun(),
     date: entry.tally.date,
     meals: entry.tally.stock.meals,
@@ -66,7 +66,6 @@ pub view EntryTable(listed: [Entry], has_toolbar: Bool) {
     Standing.all.map(it => data_table.FilterOption { value: it.name, label: it.label })
   live columns = [
     data_table.column("camp", "Camp", filter: true),
-    data_table.column("kind", "What", filter: true),
     data_table.column("number", "No.", cell_class: "wide-only"),
     data_table.column("date", "Date"),
     data_table.column("meals", "Meals"),
@@ -84,13 +83,18 @@ pub view EntryTable(listed: [Entry], has_toolbar: Bool) {
   >
     view cell(row, field) {
       match field {
-        "camp" => <a
-          class="row-link"
-          href="/counts/{row.number}"
-          aria-label="{row.camp}, {row.noun} {row.number}"
-        >
-          {row.camp}
-        </a>
+        "camp" => <div class="titled">
+          <div>
+            <a
+              class="row-link"
+              href="/counts/{row.number}"
+              aria-label="{row.camp}, {row.noun} {row.number}"
+            >
+              {row.camp}
+            </a>
+            if row.fate is some(fate) { <small>{fate}</small> }
+          </div>
+        </div>
         "date" => "{wording.day(row.date)}"
         "fuel" => "{wording.liters(row.fuel)}"
         "standing" => <StandingBadge standing={row.standing}/>

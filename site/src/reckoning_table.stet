@@ -39,7 +39,7 @@ pub view ReckoningTable(reckoning: Reckoning, camp_id: Str) {
 
   <div class="stack reckoning">
     <hgroup class="next-topic">
-      <h2>"How that's reached"</h2>
+      <h2>"How that adds up"</h2>
       <p>
         if reckoning.count is none {
           "It has no count in use, so it starts from nothing."
@@ -48,7 +48,7 @@ pub view ReckoningTable(reckoning: Reckoning, camp_id: Str) {
         }
       </p>
     </hgroup>
-    <data_table.Table table={@table} label="How that's reached">
+    <data_table.Table table={@table} label="How that adds up">
       view cell(row, field) {
         match field {
           "what" => <a class="row-link" href="/counts/{row.number}">{row.what}</a>

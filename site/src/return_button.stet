@@ -28,6 +28,7 @@ view ReturnDialog(entry: Entry, seen: Seen<Entry>, on.close) {
       <ReturnForm entry={entry} seen={seen} balances={balances} on.close={on.close()}/>
     } else {
       <p class="muted" role="status">"Working out what that would leave…"</p>
+      <button on.click={on.close()}>"Cancel"</button>
     }
   </dialog.Dialog>
 }

@@ -15,4 +15,5 @@ path.broken { stroke-width: 2; stroke-dasharray: 3 7 }
   position: absolute; bottom: calc(100% + .2rem); left: 50%; translate: -50% 0;
   font-size: .75rem; line-height: 1.25; white-space: nowrap; color: var(--terrain);
 }
+small { white-space: nowrap }
 .marker i, small { border-radius: .25rem; background: var(--muted); box-shadow: var(--rim) }
