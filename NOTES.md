@@ -63,7 +63,7 @@ The map:
 - A count that doesn't qualify stays in the log, and can still be handed in, accepted or returned. Its review card says that the camp was packed up, and once it's accepted it's marked "Before packing up".
 - A camp that the first release packed up has no known day, so any count or load that's handed in once it's set up again qualifies, whatever its date. A camp that was standing at the upgrade keeps its count.
 - No two camps share a name, and no two routes do, whatever their capitals, spacing or invisible characters. Two routes may join the same camps.
-- Its author can correct or withdraw a count that's waiting or was returned.
+- Its author can correct or withdraw a count or a load that's waiting or was returned.
 - A correction has its own number and time in the log, and goes to the end of the review queue. A count is corrected by a count, and a load by a load.
 - The date starts blank in both forms, so that nobody dates an old count or load today by an oversight. The count's form says that a count includes every load of its own day.
 - A camp's place on the sketch map changes no figure, and trying a cut there saves nothing.
@@ -76,7 +76,7 @@ The map:
 - Every review card shows what each of its camps would hold, the days left before and after, and each route whose days without it would change, even a closed one. It warns if one of its camps would be short, and says why a load wouldn't apply at an end.
 - A load that would apply at neither end, or leave a camp short, can still be accepted. The log marks a load "Accepted" whether or not it applies.
 - The Return dialog says what each of the camps would then hold, even for a count or a load that's only waiting.
-- A quartermaster may accept their own count, which then shows who accepted it. They may also let a disabled member back in, even one whom a leader disabled.
+- A quartermaster may accept their own count or load, which then shows who accepted it. They may also let a disabled member back in, even one whom a leader disabled.
 - The Routes screen has a Conditions column only while some route has a note.
 - A route works in both directions, and takes no time.
 - There's no limit on how many counts and loads may be waiting.
