@@ -33,6 +33,12 @@ Loads:
 - A carry never makes or loses supplies. If it applies at both ends, accepting it leaves the sum over all camps, less the shortfalls, as it was.
 - A load doesn't change which count is in use, or make an old count fresh.
 
+Accept all:
+- It accepts all of its counts and loads or none, even if the server stops partway. Each shows who accepted it and when, and can be returned on its own.
+- It leaves the same figures as accepting the same counts and loads one at a time would, in any order.
+- It accepts only those that were on the quartermaster's screen. If one of them is no longer waiting, it accepts none.
+- It does at each of their camps what its question said. If someone else's review or a packing up has changed that, it's stopped, and they can press again.
+
 What a camp holds:
 - A camp holds its count in use, plus the accepted loads that arrived on a later date, less those that left on a later date. Each end of a load is judged separately.
 - A camp with no count in use starts from nothing, and takes loads of any date.
@@ -74,6 +80,10 @@ The map:
 - The outlook and Pack up's question give each short camp and the amount, and say to check its loads before a recount or packing up clears that.
 - A camp's screen shows its count in use, each load that applies, and the result. Its log has the loads that left it and those that arrived.
 - Every review card shows what each of its camps would hold, the days left before and after, and each route whose days without it would change, even a closed one. It warns if one of its camps would be short, and says why a load wouldn't apply at an end.
+- Routes share a line of a card if they have the same days before, and the same days after. They stay in the routes' order, with each line where its first route would be.
+- Accept all is shown while two or more counts or loads are waiting, and takes even those whose cards have a warning. It asks first, under a heading that says how many, and afterward says how many were accepted. There's no Return all.
+- A card only says what its own count or load would do. So Accept all's question says what they'd do together: what each of their camps would hold or be short of, any tie between the counts, and the days left before and after.
+- If someone else adds a card or takes one away while Review is open, the next Accept all is stopped once, so that the quartermaster can read down again. One that's handed in too late to reach the screen stays waiting.
 - A load that would apply at neither end, or leave a camp short, can still be accepted. The log marks a load "Accepted" whether or not it applies.
 - The Return dialog says what each of the camps would then hold, even for a count or a load that's only waiting.
 - A quartermaster may accept their own count or load, which then shows who accepted it. They may also let a disabled member back in, even one whom a leader disabled.
