@@ -159,6 +159,42 @@ test "a carry's card says what both camps would hold, and which route's days wou
   })
 }
 
+test "routes with the same days before and after share a line of the card"
+    with scenarios, test_tabs {
+  on_5_march((quim, _, bo) => {
+    _ = count_at(bo, "Piedra", "2027-03-04", 60, 1)
+    expect quim.open_tab("/review").texts(css(".route-days li")) == [
+      "Without Eléctrico ford, Forest trail or Paso del Viento, they'd go from 19 to 18.",
+      "Without Paso Marconi, they'd go from 9 to 8.",
+    ]
+  })
+}
+
+test "routes share a line only if both figures match, and it stands where the first of them would"
+    with scenarios, test_tabs {
+  on_5_march((quim, ana, _) => {
+    add_lago(quim)
+    sample.add_route(quim, "Lake shore", :trail, "Toro", "Lago")
+    sample.close(quim, "Paso del Viento")
+    accept(quim, count_at(ana, "Lago", "2027-03-01", 0, 0.25))
+    _ = use_up(ana, "Río Blanco", "2027-03-04", 258, 0)
+    _ = use_up(ana, "Río Blanco", "2027-03-04", 0, 1.25)
+    expect quim.open_tab("/review").texts(css(".route-days li")) == [
+      "Without Eléctrico ford, they'd go from 6 to 0.",
+      "Without Forest trail, they'd go from 17 to 0.",
+      "Without Paso del Viento or Lake shore, they'd go from 19 to 0.",
+      "Without Paso Marconi, they'd go from 9 to 0.",
+
+      // The second card. Lago's quarter of a liter makes up an eighteenth day.
+      "Without Eléctrico ford, they'd go from 6 to 5.",
+      "Without Forest trail, they'd go from 17 to 16.",
+      "Without Paso del Viento, they'd go from 19 to 18.",
+      "Without Paso Marconi, they'd go from 9 to 7.",
+      "Without Lake shore, they'd go from 19 to 17.",
+    ]
+  })
+}
+
 test "what's used up is taken off, unless the count includes it, and waiting takes nothing off"
     with scenarios, test_tabs {
   on_5_march((quim, ana, _) => {
@@ -272,11 +308,8 @@ test "counts that come before and after a load each keep their part, and returni
     count = count_at(bo, "Icefield", "2027-03-01", 96, 7)
     review = quim.open_tab("/review")
     expect review.texts(css(".holdings li")) == ["Icefield would hold 48 meals and 2.5 L."]
-    expect review.texts(css(".route-days li")) == [
-      "Without Eléctrico ford, they'd go from 18 to 17.",
-      "Without Forest trail, they'd go from 18 to 17.",
-      "Without Paso del Viento, they'd go from 18 to 17.",
-    ]
+    expect review.texts(css(".route-days li"))
+      == ["Without Eléctrico ford, Forest trail or Paso del Viento, they'd go from 18 to 17."]
     review.click("Accept count {count}")
     expect days_left(ana) == 17
 

@@ -4,6 +4,7 @@ import icons { Icon }
 import widgets/toasts
 import ../../share/supplies { Balance }
 import ../../src/reviewing { Effect, Pending }
+import ../../src/route_days { RouteDays }
 import ./entry_card { EntryCard, WouldHold }
 import ./layout { Shell }
 import ./return_button { ReturnButton }
@@ -63,8 +64,8 @@ view PendingCard(pending: Pending, children: view()) {
           }
         </strong>
         <ul class="route-days">
-          for route in pending.routes {
-            <li>"Without {route.name}, they'd go from {route.now} to {route.then}."</li>
+          for i, line in route_lines(pending.routes) key i {
+            <li>{line}</li>
           }
         </ul>
       }
@@ -93,6 +94,16 @@ view AcceptButton(pending: Pending, on.accepted: List<Text>) {
   >
     <Icon name={icons.check}/>"Accept"
   </button>
+}
+
+// Routes with the same days before and after share a line, which stands where the first would.
+fn route_lines(routes: [RouteDays]) -> List<Text> {
+  var names_by_days = Map<(Int, Int), List<Text>>()
+  for route in routes { names_by_days.get_or_insert((route.now, route.then), []).push(route.name) }
+
+  names_by_days.map(
+    ((now, then), names) => "Without {wording.one_of(names)}, they'd go from {now} to {then}."
+  )
 }
 
 // Why a load wouldn't apply at one end.

@@ -43,6 +43,12 @@ pub fn age(days_old: Int) -> Text {
 
 pub fn camp_names(listed: [Camp]) -> Text { locale.list(listed.map(camp => camp.details.name)) }
 
+// As in "A, B or C". `locale.list` would put a comma before the "or".
+pub fn one_of(names: [Text]) -> Text {
+  if names.size < 2 { return names.join("") }
+  "{names[..names.size - 1].join(", ")} or {names[names.size - 1]}"
+}
+
 pub fn title(of: Kind, number: Int) -> Text {
   if of is :count { "Count {number}" } else { "Load {number}" }
 }
