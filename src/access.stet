@@ -221,6 +221,17 @@ pub fn State.review_entry(
   @counts.put(number, Entry { ..@find_entry(number), status, review })
 }
 
+// A copy of the rows in which those entries are accepted, by nobody. It's only for forecasts, and
+// the rules wouldn't let it be saved.
+pub fn State.with_accepted(self, _: User, numbers: [Int]) -> State {
+  var then = copy self
+  for number in numbers {
+    then.counts.put(number, Entry { ..@find_entry(number), status: :accepted })
+  }
+
+  then
+}
+
 fn State.find_entry(self, number: Int) -> Entry {
   @counts.get(number) else fail calls.not_found("There's no such count or load.")
 }

@@ -6,6 +6,7 @@ import ../share/expedition { Expedition }
 import ../share/supplies { Balance }
 import ../share/tallies { Tally }
 import ../share/words { Reason }
+import ./camps { Camp }
 import ./entry { Placed, Review, Status }
 import ./counts
 import ./outlook
@@ -198,6 +199,59 @@ export mutation accept(
 spec fn may_accept(db: State, rank: Int, number: Int, seen: [Effect]) -> Bool {
   saved = db.saved_entry(number) else return false
   rank >= Role.quartermaster.rank() and saved.status is :waiting and are_effects(db, saved, seen)
+}
+
+// What accepting several entries would do, which their cards can't say, since each is about one
+// alone. `camps` has their camps as they would then be, and `days` is as in a Pending.
+pub data Together { camps: List<Camp>, days: (Int, Int)? }
+
+export query if_all_accepted(user: User, db: State, numbers: List<Int>) -> Together {
+  state.check_may_review(user)
+  check_all_wait(user, db, numbers)
+  then = db.with_accepted(user, numbers)
+  Together { camps: camps_of(user, then, numbers), days: days_between(user, db, then) }
+}
+
+fn camps_of(user: User, db: State, numbers: [Int]) -> List<Camp> {
+  ends = numbers.flat_map(number => db.entry_numbered(user, number).tally.ends())
+  camps.list(user, db).filter(camp => ends.has(camp.id))
+}
+
+fn days_between(user: User, now: State, then: State) -> (Int, Int)? {
+  before = try outlook.overview(user, now).expedition
+  after = try outlook.overview(user, then).expedition
+  (before.days_left(), after.days_left())
+}
+
+// Accepts just the entries that were on the screen. What an entry says never changes, so its number
+// stands for it. This is one change to the store, which saves all of it or none.
+export mutation accept_all(
+  user: User,
+  edit db: State,
+  edit tx: Tx,
+  seen_numbers: Seen<List<Int>>,
+  seen_camps: Seen<List<Camp>>,
+) {
+  quartermaster = quartermaster_to("accept a count or a load", tx)
+  numbers = seen_numbers.value
+  check_all_wait(user, db, numbers)
+  seen_camps.check_unchanged(
+    camps_of(user, db.with_accepted(user, numbers), numbers),
+    message: "A camp, or what it holds, has changed. See what accepting them all would do, and try again.",
+  )
+  review = Review { reviewer_id: quartermaster.id, at: tx.now }
+  for number in numbers { db.review_entry(quartermaster, number, :accepted, review) }
+}
+
+fn check_all_wait(user: User, db: State, numbers: [Int]) {
+  for number in numbers {
+    saved = db.entry_numbered(user, number)
+    if saved.status is not :waiting {
+      fail calls.invalid(
+        "Nothing was accepted, as {saved.tally.noun()} {number} has since been {saved.status.name}."
+      )
+    }
+  }
 }
 
 // The id of each of an entry's camps, and what that would have once the entry was returned.

@@ -153,6 +153,15 @@ pub fn accepting(quim: TestClient, number: Int) -> ExportCall<()> {
 
 pub fn accept(quim: TestClient, number: Int) { quim.send(accepting(quim, number)) }
 
+// The call that Accept all would make on Quim's screen as it is now.
+pub fn accepting_all(quim: TestClient) -> ExportCall<()> {
+  numbers = quim.send(Server.reviewing.queue()).map(it => it.entry.number)
+  together = quim.send(Server.reviewing.if_all_accepted(numbers))
+  Server.reviewing.accept_all(Seen.of(numbers), Seen.of(together.camps))
+}
+
+pub fn accept_all(quim: TestClient) { quim.send(accepting_all(quim)) }
+
 pub fn returning(quim: TestClient, number: Int, reason: Reason) -> ExportCall<()> {
   shown = quim.send(Server.counts.one(number))
   balances = quim.send(Server.reviewing.if_returned(number))
