@@ -1,6 +1,7 @@
 // Accept all. The figures are from the valley in sample.tests.
 import calls { Seen }
 import tasks
+import test_tabs { BrowserTab, css }
 import server/scenarios { TestClient }
 import ./account { signed_in }
 import ./counts
@@ -148,5 +149,207 @@ test "of two Accept alls and a withdrawal at once, just one works, and in full" 
         expect reviewers.all(it => it == if worked[0] { "quim" } else { "Admin" })
       }
     })
+  })
+}
+
+// ## Through the page
+
+// Presses Accept all, and returns the question's heading and then its other lines.
+fn ask(tab: BrowserTab) -> List<Text> {
+  tab.click("Accept all")
+  tab.texts(css("dialog :is(h2, li, p, strong)"))
+}
+
+test "Accept all asks first, and then accepts each in the quartermaster's name"
+    with scenarios, test_tabs {
+  on_5_march((quim, ana, bo) => {
+    hand_in_three(ana, bo)
+    tab = quim.open_tab("/review")
+    expect ask(tab) == [
+      "Accept 2 counts and 1 load?",
+      "Río Blanco would hold 98 meals and 8.5 L.",
+      "Piedra would hold 66 meals and 1.5 L.",
+      "Toro would hold 28 meals and 1.25 L.",
+      "Icefield would hold 60 meals and 3.25 L.",
+      "Days left would stay at 19.",
+    ]
+    tab.click("Cancel")
+    expect statuses(ana) == [:waiting, :waiting, :waiting] and tab.count(css("dialog")) == 0
+
+    scenarios.wait(1h)
+    _ = ask(tab)
+    tab.click("Accept them all")
+    expect tab.is_visible("All 3 were accepted.")
+    expect tab.is_visible("No counts or loads are waiting.")
+    for number in [5, 6, 7] {
+      shown = ana.send(Server.counts.one(number))
+      expect shown.review is some(review) and 1h <= review.at - shown.handed_in_at < 61m
+      tab.visit("/counts/{number}")
+      expect tab.has_text(css(".verdict"), "Accepted by quim")
+    }
+
+    for _ in 0..2 {
+      expect balance_at(ana, "Icefield") == (60, 3.25)
+        and balance_at(ana, "Río Blanco") == (98, 8.5)
+      expect are_both_counts_in_use(ana)
+      expect days_left(ana) == 19 and days_without(ana, "Paso Marconi") == 15
+      scenarios.kill()
+      scenarios.start([])
+    }
+  })
+}
+
+test "Accept all takes cards with warnings too, whatever the network does"
+    with scenarios, test_tabs {
+  on_5_march((quim, ana, bo) => {
+    _ = count_at(bo, "Piedra", "2027-02-20", 200, 9)
+    _ = sample.use_up(ana, "Toro", "2027-03-03", 48, 0.75)
+    tab = quim.open_tab("/review")
+    expect tab.count(css(".forecast.amber")) == 2
+    expect ask(tab) == [
+      "Accept 1 count and 1 load?",
+      "Piedra would hold 70 meals and 1.5 L.",
+      "Toro would hold 0 meals and 0.5 L. It would be short by 18 meals.",
+      "Days left would go from 19 to 17.",
+    ]
+    tab.set_network(each(:ok, :lost_request(1), :lost_reply(1)))
+    tab.click("Accept them all")
+    expect scenarios.becomes_true(45s, () => tab.is_visible("All 2 were accepted."))
+    expect statuses(ana) == [:accepted, :accepted]
+    expect balance_at(ana, "Piedra") == (70, 1.5) and balance_at(ana, "Toro") == (-18, 0.5)
+    expect days_left(ana) == 17
+  })
+}
+
+test "there's no Accept all until two are waiting, or for a member" with scenarios, test_tabs {
+  on_5_march((quim, ana, bo) => {
+    tab = quim.open_tab("/review")
+    for _ in 0..2 {
+      expect not tab.is_visible("Accept all")
+      _ = count_at(bo, "Toro", "2027-03-04", 28, 1.25)
+      scenarios.wait(5s)
+    }
+
+    expect not ana.open_tab("/review").is_visible("Accept all")
+    expect ask(tab)[0] == "Accept 2 counts?"
+    tab.click("Accept them all")
+    expect statuses(ana) == [:accepted, :accepted]
+  })
+}
+
+test "the question warns of a shortfall that no card does" with scenarios, test_tabs {
+  on_5_march((quim, ana, _) => {
+    for _ in 0..3 {
+      _ = carry(ana, "Icefield", "Río Blanco", "2027-03-02", 48, 1)
+    }
+
+    tab = quim.open_tab("/review")
+    expect tab.count(css(".forecast.amber")) == 0
+    expect ask(tab) == [
+      "Accept 3 loads?",
+      "Río Blanco would hold 194 meals and 7 L.",
+      "Icefield would hold 0 meals and 4.75 L. It would be short by 36 meals.",
+      "Days left would stay at 19.",
+    ]
+    expect tab.count(css(".forecast.amber")) == 1
+  })
+}
+
+test "the question tells of a tie between waiting counts" with scenarios, test_tabs {
+  on_5_march((quim, ana, bo) => {
+    first = count_at(ana, "Icefield", "2027-03-04", 1080, 7)
+    _ = count_at(bo, "Icefield", "2027-03-04", 0, 0)
+    _ = sample.correct(ana, first, "Icefield", "2027-03-04", 108, 7)
+
+    // Nothing ties with Toro's count of 4 March.
+    for day in ["2027-03-04", "2027-03-03"] { _ = count_at(bo, "Toro", day, 30, 1.25) }
+    _ = sample.use_up(ana, "Toro", "2027-03-04", 6, 0)
+    expect ask(quim.open_tab("/review")) == [
+      "Accept 4 counts and 1 load?",
+      "Toro would hold 30 meals and 1.25 L.",
+      "Icefield would hold 0 meals and 0 L.",
+      "Icefield has more than one count from Mar 4, 2027, and would use the last to be handed in (0 meals · 0 L). A correction keeps its count's place.",
+      "Days left would go from 19 to 9.",
+    ]
+  })
+}
+
+test "the quartermaster's own Accept or Return doesn't stop Accept all" with scenarios, test_tabs {
+  on_5_march((quim, ana, bo) => {
+    hand_in_three(ana, bo)
+    tab = quim.open_tab("/review")
+    status = each(Status.accepted, Status.returned)
+    if status is :accepted {
+      tab.click("Accept load 5")
+    } else {
+      tab.click("Return load 5")
+      tab.type("What's wrong with it?", "We never took it.")
+      tab.click("Return it")
+    }
+
+    scenarios.wait(5s)
+    expect ask(tab)[0] == "Accept 2 counts?"
+    tab.click("Accept them all")
+    expect statuses(ana) == [status, :accepted, :accepted]
+  })
+}
+
+test "a card that may not have been read isn't accepted by the next Accept all"
+    with scenarios, test_tabs {
+  on_5_march((quim, ana, bo) => {
+    hand_in_three(ana, bo)
+    tab = quim.open_tab("/review")
+    (is_asked, is_correction) = (each(false, true), each(false, true))
+    if is_asked { _ = ask(tab) }
+    _ = if is_correction {
+      sample.correct(bo, 7, "Toro", "2027-03-04", 2800, 1.25)
+    } else {
+      count_at(bo, "Toro", "2027-03-05", 2800, 1.25)
+    }
+
+    scenarios.wait(5s)
+    if not is_asked { _ = ask(tab) }
+    tab.click("Accept them all")
+    expect not statuses(ana).has(:accepted) and tab.count(css("dialog")) == 0
+    expect tab.screen().contains("this has changed since you opened it")
+
+    expect ask(tab)[0] == "Accept {if is_correction { 2 } else { 3 }} counts and 1 load?"
+    tab.click("Accept them all")
+    expect balance_at(ana, "Toro") == (2800, 1.25)
+  })
+}
+
+test "a quartermaster whose Accept all is overtaken by a withdrawal is told so, though the button has gone"
+    with scenarios, test_tabs {
+  on_5_march((quim, ana, bo) => {
+    for camp in ["Piedra", "Toro"] { _ = count_at(bo, camp, "2027-03-04", 28, 1.25) }
+    tab = quim.open_tab("/review")
+    _ = ask(tab)
+    tab.set_network(:late_request(2s))
+    tab.click("Accept them all")
+    tab.set_network(:ok)
+    bo.send(Server.handing_in.withdraw(6))
+    scenarios.wait(4s)
+    expect tab.is_visible("Nothing was accepted, as count 6 has since been withdrawn.")
+    expect statuses(ana) == [:waiting, :withdrawn] and not tab.is_visible("Accept all")
+  })
+}
+
+test "Accept all is stopped if its question is out of date, and can be pressed again"
+    with scenarios, test_tabs {
+  on_5_march((quim, ana, _) => {
+    _ = count_at(ana, "Toro", "2027-02-10", 900, 90)
+    _ = count_at(ana, "Piedra", "2027-03-04", 66, 1.5)
+    tab = quim.open_tab("/review")
+    expect ask(tab).last() == "Days left would stay at 19."
+    sample.send_back(signed_in("admin"), 3, "That was Piedra's.")
+    scenarios.wait(5s)
+    tab.click("Accept them all")
+    expect statuses(ana) == [:waiting, :waiting]
+    expect tab.screen().contains("See what accepting them all would do, and try again.")
+
+    expect ask(tab).last() == "Days left would go from 17 to 93."
+    tab.click("Accept them all")
+    expect days_left(ana) == 93
   })
 }

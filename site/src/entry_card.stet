@@ -34,12 +34,10 @@ pub view EntryCard(entry: Entry, children: view()) {
   </article>
 }
 
-// What one of an entry's camps would hold after a decision.
-pub view WouldHold(entry: Entry, camp_id: Str, balance: Balance) {
-  live name = wording.end_name(entry, camp_id)
-
+// What a camp would hold after a decision.
+pub view WouldHold(name: Str, balance: Balance) {
   <li>
-    "{@name} would hold {wording.held(balance)}."
+    "{name} would hold {wording.held(balance)}."
     if balance.is_short() {
       " " <b class="danger">"It would be short by {wording.shortfall(balance)}."</b>
     }

@@ -7,6 +7,7 @@ import ../../src/counts { Entry }
 import ../../src/reviewing
 import ./entry_card { WouldHold }
 import ./form_parts { FormButtons }
+import ./wording
 
 pub view ReturnButton(entry: Entry) {
   live decision = calls.deciding_on(entry)
@@ -51,7 +52,7 @@ view ReturnForm(entry: Entry, seen: Seen<Entry>, balances: List<(Text, Balance)>
     }
     <ul class="holdings">
       for (camp_id, balance) in balances key camp_id {
-        <WouldHold entry={entry} camp_id={camp_id} balance={balance}/>
+        <WouldHold name={wording.end_name(entry, camp_id)} balance={balance}/>
       }
     </ul>
     <div>

@@ -5,6 +5,7 @@ import widgets/toasts
 import ../../share/supplies { Balance }
 import ../../src/reviewing { Effect, Pending }
 import ../../src/route_days { RouteDays }
+import ./accept_all_button { AcceptAllButton }
 import ./entry_card { EntryCard, WouldHold }
 import ./layout { Shell }
 import ./return_button { ReturnButton }
@@ -17,10 +18,13 @@ view ReviewScreen() at "/review" in Shell {
   var settled: List<Text> = []
 
   <title>"Review"</title>
-  <hgroup>
-    <h1>"Review"</h1>
-    <p>"Accept a count or a load to put it to use, or return it to whoever handed it in."</p>
-  </hgroup>
+  <header>
+    <hgroup>
+      <h1>"Review"</h1>
+      <p>"Accept a count or a load to put it to use, or return it to whoever handed it in."</p>
+    </hgroup>
+    if @queue.size >= 2 { <AcceptAllButton queue={@queue}/> }
+  </header>
   if @queue.is_empty() { <p class="empty">"No counts or loads are waiting."</p> }
   <div class="queue">
     for pending in @queue key pending.entry.number {
@@ -52,17 +56,11 @@ view PendingCard(pending: Pending, children: view()) {
       }
       <ul class="holdings">
         for end in pending.effects key end.camp_id {
-          <WouldHold entry={pending.entry} camp_id={end.camp_id} balance={end.balance}/>
+          <WouldHold name={wording.end_name(pending.entry, end.camp_id)} balance={end.balance}/>
         }
       </ul>
       if pending.days is some((now, then)) {
-        <strong>
-          if now == then {
-            "Days left would stay at {now}."
-          } else {
-            "Days left would go from {now} to {then}."
-          }
-        </strong>
+        <strong>{wording.days_forecast(now, then)}</strong>
         <ul class="route-days">
           for i, line in route_lines(pending.routes) key i {
             <li>{line}</li>

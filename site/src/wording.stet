@@ -35,6 +35,11 @@ pub fn warning_of_shortfall(camp: Camp) -> Text {
     + "Check its loads before a recount or packing up clears that."
 }
 
+pub fn days_forecast(now: Int, then: Int) -> Text {
+  if now == then { return "Days left would stay at {now}." }
+  "Days left would go from {now} to {then}."
+}
+
 pub fn day(date: time.Date) -> Text { locale.date(date) }
 
 pub fn age(days_old: Int) -> Text {

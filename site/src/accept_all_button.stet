@@ -1,0 +1,88 @@
+// The button that accepts every card on the Review screen, and the question that it asks first.
+import calls { Seen }
+import icons { Icon }
+import widgets/dialog
+import widgets/toasts
+import ../../share/supplies { Balance }
+import ../../src/camps { Camp }
+import ../../src/reviewing { Pending, Together }
+import ./entry_card { WouldHold }
+import ./form_parts { FormButtons }
+import ./wording
+
+// All of this is from when the button was pressed, so the question doesn't shift as it's read.
+data Question { cards: List<Pending>, seen: Seen<List<Int>>, together: Together }
+
+pub view AcceptAllButton(queue: List<Pending>) {
+  live decision = calls.deciding_on(queue.map(it => it.entry.number))
+  var asked: Question? = none
+
+  fn ask() {
+    (cards, seen) = (copy queue, @decision.seen)
+    together = await Server.reviewing.if_all_accepted(seen.value)
+    @asked = Question { cards, seen, together }
+  }
+
+  // The dialog closes first, so that if this is stopped, the cards can be read again.
+  action accept(question: Question) {
+    skip if running
+
+    @asked = none
+    await Server.reviewing.accept_all(question.seen, Seen.of(question.together.camps))
+    toasts.show("All {question.cards.size.with_commas()} were accepted.", kind: :success)
+  }
+
+  <button disabled={accept.running} on.click={await ask()}>
+    <Icon name={icons.check_check}/>"Accept all"
+  </button>
+  if @asked is some(question) {
+    <QuestionDialog question={question} on.yes={accept(question)} on.close={@asked = none}/>
+  }
+}
+
+view QuestionDialog(question: Question, on.yes, on.close) {
+  live title = "Accept {how_many(question.cards)}?"
+
+  <dialog.AlertDialog aria-label={@title} on.close={on.close()}>
+    <form on.submit={on.yes()}>
+      <h2>{@title}</h2>
+      <div class="forecast" class.amber={question.together.camps.any(it => it.balance.is_short())}>
+        <ul class="holdings">
+          for camp in question.together.camps {
+            <WouldHold name={camp.details.name} balance={camp.balance}/>
+          }
+        </ul>
+        for camp in question.together.camps {
+          if tie_at(camp, question.cards) is some(tie) { <p>{tie}</p> }
+        }
+        if question.together.days is some((now, then)) {
+          <strong>{wording.days_forecast(now, then)}</strong>
+        }
+      </div>
+      <FormButtons accept="Accept them all" on.cancel={on.close()}/>
+    </form>
+  </dialog.AlertDialog>
+}
+
+fn how_many(cards: [Pending]) -> Text {
+  loads = cards.count(it => it.entry.tally.is_load())
+  (of_counts, of_loads) =
+    ((cards.size - loads).with_noun("count", "counts"), loads.with_noun("load", "loads"))
+  if loads == 0 { return of_counts }
+  if loads == cards.size { of_loads } else { "{of_counts} and {of_loads}" }
+}
+
+// A card only tells of a tie with the count in use, and not of one with another waiting count.
+fn tie_at(camp: Camp, cards: [Pending]) -> Text? {
+  used = try camp.tally
+  tied = cards.count(it => {
+    tally = it.entry.tally
+    not tally.is_load() and tally.camp_id == camp.id and tally.date == used.date
+      and it.effects[0].would_be_used
+  })
+
+  if tied < 2 { return none }
+  (day, stock) = (wording.day(used.date), wording.stock(Balance.of(used.stock)))
+  "{camp.details.name} has more than one count from {day}, and would use the last to be handed in "
+    + "({stock}). A correction keeps its count's place."
+}
