@@ -24,6 +24,7 @@ pub type Step =
   | mend(Person, Back, Amount)  // a correction of the amounts alone
   | withdraw(Person, Back)
   | accept(Back)
+  | accept_all
   | send_back(Back)
   | add_route(CampNumber, CampNumber)
   | reroute(Back, CampNumber, CampNumber)
@@ -92,6 +93,9 @@ pub fn Party.try_step(edit self, step: Step) -> Bool {
       @log[at].status = "withdrawn"
     }
     :accept(back) => return @review(place(back, @log.size), ["waiting"], "accepted")
+    :accept_all => {
+      for at in 0..@log.size { _ = @review(at, ["waiting"], "accepted") }
+    }
     :send_back(back) => return @review(place(back, @log.size), ["waiting", "accepted"], "returned")
     :add_route(from, to) => {
       if not @may_join(from, to) { return false }

@@ -14,7 +14,7 @@ import ./handing_in
 import ./main { play }
 import ./outlook
 import ./people { invited }
-import ./plain_party { Amount, Back, DaysAgo, Fate, Party, Person, Slip, Step, place }
+import ./plain_party { Amount, Back, CampNumber, DaysAgo, Fate, Party, Person, Slip, Step, place }
 import ./reviewing
 import ./sample { camp_named }
 
@@ -63,6 +63,7 @@ fn Crew.send(self, step: Step, new_name: Str) {
     }
     :withdraw(who, back) => @client(who).send(Server.handing_in.withdraw(@count(back).number))
     :accept(back) => sample.accept(@quim, @count(back).number)
+    :accept_all => sample.accept_all(@quim)
     :send_back(back) => sample.send_back(@quim, @count(back).number, "Recount it.")
     :add_route(from, to) => sample.add_route(@quim, new_name, :pass, "{from}", "{to}")
     :reroute(back, from, to) => {
@@ -141,6 +142,22 @@ fn compare_queue(quim: TestClient, party: Party) {
   }
 }
 
+fn compare_accepting_all(quim: TestClient, party: Party) {
+  waiting = List.filled_by(party.log.size, at => at).filter(at => party.log[at].status == "waiting")
+  together = quim.send(Server.reviewing.if_all_accepted(waiting.map(at => at + 1)))
+  var then = party
+  expect then.try_step(:accept_all)
+  expect together.days == (party.days_left(), then.days_left())
+  ends = [0, 1, 2, 3].filter(camp => waiting.any(at => party.log[at].camps().has(camp)))
+  expect together.camps.size == ends.size
+  for i, camp in ends {
+    shown = together.camps[i]
+    expect shown.details.name == "{camp}" and amounts(shown.balance) == then.sum_at(camp)
+    expect shown.tally.map(it => Int(it.stock.meals))
+      == then.in_use(camp).map(at => Int(then.log[at].slip.meals))
+  }
+}
+
 // Only these entries can be returned by the next step.
 fn compare_returns(quim: TestClient, party: Party) {
   for at in max(party.log.size - 3, 0)..party.log.size {
@@ -198,6 +215,7 @@ fn compare_through(steps: [Step]) {
 
       compare_outlook(crew.ana, party)
       compare_queue(crew.quim, party)
+      compare_accepting_all(crew.quim, party)
       compare_returns(crew.quim, party)
       compare_camps(crew.ana, party)
       compare_log(crew.ana, party)
@@ -317,6 +335,28 @@ test "the server agrees with a plain model at two camps that trade loads" (outin
     steps.push(:hand_in_load(:ana, slip, fate))
     if outing.is_accepted_at_once { steps.push(:accept(0)) }
     steps += outing.then.flat_map(it => it.steps()) + [:accept(outing.accepted)]
+  }
+
+  compare_through(steps)
+}
+
+// A party gets back with loads and counts of camps 1 and 2, which all wait to be accepted together.
+data Homecoming { trips: [Trip; 2], counts: [(Bool, DaysAgo, Amount); 2], meanwhile: Event }
+
+test "the server's Accept all agrees with a plain model that accepts one at a time" (
+  homecomings: [Homecoming; 3],
+) with scenarios {
+  set_time_limit(5m)
+  var steps = opening + [:hand_in(:ana, Slip { camp: 0, days_ago: 2, meals: 60, fuel: 60 })]
+  for it in homecomings {
+    for i, (is_at_2, days_ago, amount) in it.counts {
+      (slip, fate) = it.trips[i].load()
+      steps.push(:hand_in_load(:ana, slip, fate))
+      camp: CampNumber = if is_at_2 { 2 } else { 1 }
+      steps.push(:hand_in(:ana, Slip { camp, days_ago, meals: amount, fuel: amount }))
+    }
+
+    steps += it.meanwhile.steps() + [:accept_all]
   }
 
   compare_through(steps)
