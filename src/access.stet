@@ -224,8 +224,13 @@ pub fn State.review_entry(
 // A copy of the rows in which those entries are accepted, by nobody. It's only for forecasts, and
 // the rules wouldn't let it be saved.
 pub fn State.with_accepted(self, _: User, numbers: [Int]) -> State {
+  claim succeeds == (every number in numbers { @saved_entry(number) is not none })
+  claim if succeeds { result.has_accepted_all(self, numbers) }
+
   var then = copy self
-  for number in numbers {
+  for done, number in numbers {
+    invariant then.has_accepted_all(self, numbers[..done])
+
     then.counts.put(number, Entry { ..@find_entry(number), status: :accepted })
   }
 

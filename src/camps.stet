@@ -39,6 +39,11 @@ fn shown(user: User, db: State, id: Str, camp: state.Camp) -> Camp {
 export query list(user: User, db: State) -> List<Camp> {
   claim succeeds and result.all_distinct(camp => camp.id) and has_each_standing(db, result)
   claim succeeds and every camp in result { is_true_of(user, db, camp) }
+  claim succeeds and every id: Text {
+    if db.has_camp(id) {
+      any camp in result { camp.id == id }
+    }
+  }
 
   db.all_camps(user).map(((id, camp)) => shown(user, db, id, camp))
 }

@@ -323,6 +323,42 @@ pub proof fn once_returned(before: State, after: State, number: Int, camp_id: St
   )
 }
 
+// This goes by induction on the log.
+proof fn reviews_change_no_sum(
+  one: State,
+  other: State,
+  camp_id: Str,
+  count: Tally?,
+  entries: Int,
+) {
+  require one.is_valid() and other.is_same_but_for_reviews(one)
+  claim other.sum_from(camp_id, count, entries) == one.sum_from(camp_id, count, entries)
+  decreases entries
+
+  all_keep_their_places(one, other)
+  if entries > 0 {
+    reviews_change_no_sum(one, other, camp_id, count, entries - 1)
+  }
+}
+
+proof fn reviews_change_no_count_in_use(one: State, other: State, camp_id: Str) {
+  require one.is_valid() and other.is_same_but_for_reviews(one)
+  claim identical(other.used_at(camp_id)?.tally, one.used_at(camp_id)?.tally)
+
+  all_keep_their_places(one, other)
+}
+
+pub proof fn reviews_change_no_figure(one: State, other: State) {
+  require one.is_valid() and other.is_same_but_for_reviews(one)
+  claim other.is_valid()
+  claim every id: Text {
+    other.used_at(id)?.tally == one.used_at(id)?.tally and other.balance(id) == one.balance(id)
+  } by {
+    reviews_change_no_count_in_use(one, other, id)
+    reviews_change_no_sum(one, other, id, one.used_at(id)?.tally, one.counts.size())
+  }
+}
+
 // With no count to use and no load that applies, a camp has nothing. This goes by induction on the
 // log.
 pub proof fn nothing_adds_up_to_zero(db: State, camp_id: Str, entries: Int) {

@@ -12,6 +12,7 @@ import server/earlier_pages
 import server/http
 import server/members
 import server/saved_state
+import ./accept_all_promises
 import ./load_promises
 import ./people
 import ./promises

@@ -39,6 +39,8 @@ pub proof fn new_state_is_valid() { claim State {}.is_valid() }
 
 // ## What the figures are worked out from
 
+pub spec fn State.has_camp(self, camp_id: Str) -> Bool { @camps.row(camp_id) is not none }
+
 pub spec fn State.has_standing(self, camp_id: Str) -> Bool {
   @camps.row(camp_id)?.is_standing == true
 }
@@ -173,6 +175,30 @@ pub spec fn State.has_just_accepted(self, before: State, number: Int) -> Bool {
     and every other: Int {
       other == number or identical(@counts.row(other), before.counts.row(other))
     }
+}
+
+// Those entries are accepted, whoever their reviews name, and nothing else has changed.
+pub spec fn State.has_accepted_all(self, before: State, numbers: [Int]) -> Bool {
+  @has_same_plan(before) and @counts.size() == before.counts.size() and every number: Int {
+    if numbers.has(number) {
+      before.counts.row(number) is some(was)
+        and @counts.row(number) is some(now)
+        and identical(now, Entry { ..was, status: :accepted, review: now.review })
+    } else {
+      identical(@counts.row(number), before.counts.row(number))
+    }
+  }
+}
+
+// The two differ only in who reviewed each entry, and when.
+pub spec fn State.is_same_but_for_reviews(self, other: State) -> Bool {
+  @has_same_plan(other) and @counts.size() == other.counts.size() and every number: Int {
+    if other.counts.row(number) is some(theirs) {
+      @counts.row(number) is some(ours) and identical(ours, Entry { ..theirs, review: ours.review })
+    } else {
+      @counts.row(number) is none
+    }
+  }
 }
 
 // The log still has each count that it had, whatever its status, and any other has a later number.

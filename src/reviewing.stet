@@ -213,7 +213,35 @@ export query if_all_accepted(user: User, db: State, numbers: List<Int>) -> Toget
 }
 
 fn camps_of(user: User, db: State, numbers: [Int]) -> List<Camp> {
+  claim if succeeds and db.is_valid() {
+    every camp in result {
+      camp.tally == db.used_at(camp.id)?.tally and camp.balance.units() == db.balance(camp.id)
+    }
+  }
+
+  claim if succeeds and db.is_valid() {
+    every number in numbers {
+      every id: Text {
+        if db.saved_entry(number) is some(saved) and state.has_end_at(saved.tally, id) {
+          any camp in result { camp.id == id }
+        }
+      }
+    }
+  }
+
   ends = numbers.flat_map(number => db.entry_numbered(user, number).tally.ends())
+  prove every number in numbers {
+    every id: Text {
+      if db.saved_entry(number) is some(saved) and state.has_end_at(saved.tally, id) {
+        ends.has(id)
+      }
+    }
+  }
+
+  prove if db.is_valid() {
+    every id in ends { db.has_camp(id) }
+  }
+
   camps.list(user, db).filter(camp => ends.has(camp.id))
 }
 
@@ -232,6 +260,19 @@ export mutation accept_all(
   seen_numbers: Seen<List<Int>>,
   seen_camps: Seen<List<Camp>>,
 ) {
+  claim succeeds == may_accept_all(user, old db, tx.role, seen_numbers.value, seen_camps.value)
+  claim if succeeds {
+    db.has_accepted_all(old db, seen_numbers.value)
+  } else {
+    identical(db, old db)
+  }
+
+  claim if succeeds {
+    every number in seen_numbers.value {
+      db.saved_entry(number)?.review == Review { reviewer_id: tx.user_id, at: tx.now }
+    }
+  }
+
   quartermaster = quartermaster_to("accept a count or a load", tx)
   numbers = seen_numbers.value
   check_all_wait(user, db, numbers)
@@ -240,10 +281,25 @@ export mutation accept_all(
     message: "A camp, or what it holds, has changed. See what accepting them all would do, and try again.",
   )
   review = Review { reviewer_id: quartermaster.id, at: tx.now }
-  for number in numbers { db.review_entry(quartermaster, number, :accepted, review) }
+  for done, number in numbers {
+    invariant db.has_accepted_all(old db, numbers[..done])
+    invariant every earlier in numbers[..done] { db.saved_entry(earlier)?.review == review }
+
+    db.review_entry(quartermaster, number, :accepted, review)
+  }
+}
+
+spec fn may_accept_all(user: User, db: State, rank: Int, numbers: [Int], seen: [Camp]) -> Bool {
+  rank >= Role.quartermaster.rank()
+    and (every number in numbers { db.saved_entry(number)?.status == :waiting })
+    and db.with_accepted(user, numbers) returns then
+    and camps_of(user, then, numbers) returns now
+    and seen == now
 }
 
 fn check_all_wait(user: User, db: State, numbers: [Int]) {
+  claim succeeds == (every number in numbers { db.saved_entry(number)?.status == :waiting })
+
   for number in numbers {
     saved = db.entry_numbered(user, number)
     if saved.status is not :waiting {

@@ -28,6 +28,8 @@ pub view AcceptAllButton(queue: List<Pending>) {
     skip if running
 
     @asked = none
+
+    // allow(unchecked-edit): No refresh changes a Question, so these are the camps as they were read.
     await Server.reviewing.accept_all(question.seen, Seen.of(question.together.camps))
     toasts.show("All {question.cards.size.with_commas()} were accepted.", kind: :success)
   }
@@ -77,7 +79,9 @@ fn tie_at(camp: Camp, cards: [Pending]) -> Text? {
   used = try camp.tally
   tied = cards.count(it => {
     tally = it.entry.tally
-    not tally.is_load() and tally.camp_id == camp.id and tally.date == used.date
+    not tally.is_load()
+      and tally.camp_id == camp.id
+      and tally.date == used.date
       and it.effects[0].would_be_used
   })
 

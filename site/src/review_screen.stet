@@ -97,7 +97,9 @@ view AcceptButton(pending: Pending, on.accepted: List<Text>) {
 // Routes with the same days before and after share a line, which stands where the first would.
 fn route_lines(routes: [RouteDays]) -> List<Text> {
   var names_by_days = Map<(Int, Int), List<Text>>()
-  for route in routes { names_by_days.get_or_insert((route.now, route.then), []).push(route.name) }
+  for route in routes {
+    names_by_days.get_or_insert((route.now, route.then), []).push(route.name)
+  }
 
   names_by_days.map(
     ((now, then), names) => "Without {wording.one_of(names)}, they'd go from {now} to {then}."

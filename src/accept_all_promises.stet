@@ -1,0 +1,89 @@
+// The promises about Accept all. They're proved as those in promises.stet are, and nothing calls
+// them.
+import calls { Seen }
+import server/backend { Tx, User }
+import ../share/expedition
+import ./camps { Camp }
+import ./outlook
+import ./reviewing { Effect }
+import ./state { State }
+
+// `by_hand` starts with the same rows, and has the same entries accepted singly, in any order, by
+// any quartermaster and at any time. `camp_id` is any camp at all.
+pub fn accepting_all_is_like_one_at_a_time(
+  user: User,
+  edit db: State,
+  edit tx: Tx,
+  numbers: List<Int>,
+  seen_camps: Seen<List<Camp>>,
+  edit by_hand: State,
+  edit other_tx: Tx,
+  presses: [(Int, Seen<List<Effect>>)],
+  camp_id: Text,
+) -> Bool {
+  proved require db.is_valid() and identical(db, by_hand)
+  proved require every number: Int { numbers.has(number) == presses.map(it => it.0).has(number) }
+  claim if succeeds { result }
+
+  reviewing.accept_all(user, edit db, edit tx, Seen.of(numbers), seen_camps)
+  for done, (number, effects) in presses {
+    invariant by_hand.has_accepted_all(old by_hand, presses[..done].map(it => it.0))
+
+    reviewing.accept(user, edit by_hand, edit other_tx, number, effects)
+  }
+
+  proof state.reviews_change_no_figure(db, by_hand)
+  outlook.overview(user, db).expedition == outlook.overview(user, by_hand).expedition
+    and camps.one(user, db, camp_id) == camps.one(user, by_hand, camp_id)
+}
+
+// `drawn` has the rows as they were when the question was asked, whatever has happened since.
+// `place` picks any of the entries, and `end` either of its camps.
+pub fn a_late_accept_all_does_what_was_asked(
+  user: User,
+  drawn: State,
+  edit db: State,
+  edit tx: Tx,
+  numbers: List<Int>,
+  place: Int,
+  end: Int,
+) -> Bool {
+  proved require db.is_valid()
+  claim if succeeds { result }
+
+  asked = reviewing.if_all_accepted(user, drawn, numbers)
+  then = db.with_accepted(user, numbers)
+  reviewing.accept_all(user, edit db, edit tx, Seen.of(numbers), Seen.of(asked.camps))
+  proof state.reviews_change_no_figure(db, then)
+  number = numbers.get(place) else return true
+  camp_id = db.entry_numbered(user, number).tally.ends().get(end) else return true
+  prove then.is_valid()
+  prove then.saved_entry(number) is some(saved) and state.has_end_at(saved.tally, camp_id)
+  prove any camp in asked.camps { camp.id == camp_id }
+  shown = asked.camps.first_where(it => it.id == camp_id) else return false
+  now = camps.one(user, db, camp_id)
+  now.tally == shown.tally and now.balance == shown.balance
+}
+
+pub fn accepting_all_gives_the_days_forecast(
+  user: User,
+  edit db: State,
+  edit tx: Tx,
+  numbers: List<Int>,
+) -> Bool {
+  proved require db.is_valid()
+  claim if succeeds { result }
+
+  before = outlook.overview(user, db).expedition else return true
+  asked = reviewing.if_all_accepted(user, db, numbers)
+  then = db.with_accepted(user, numbers)
+  forecast = outlook.overview(user, then).expedition else return false
+  reviewing.accept_all(user, edit db, edit tx, Seen.of(numbers), Seen.of(asked.camps))
+  proof state.reviews_change_no_figure(db, then)
+  after = outlook.overview(user, db).expedition else return false
+  prove every id: Text { forecast.balances.get(id) == after.balances.get(id) }
+  prove forecast.balances == after.balances
+  prove forecast == after
+  proof expedition.equal_plans_agree(forecast, after, [])
+  asked.days == (before.without([]).supply.days, after.without([]).supply.days)
+}
