@@ -39,13 +39,26 @@ fn shown(user: User, db: State, id: Str, camp: state.Camp) -> Camp {
 export query list(user: User, db: State) -> List<Camp> {
   claim succeeds and result.all_distinct(camp => camp.id) and has_each_standing(db, result)
   claim succeeds and every camp in result { is_true_of(user, db, camp) }
-  claim succeeds and every id: Text {
+
+  db.all_camps(user).map(((id, camp)) => shown(user, db, id, camp))
+}
+
+// The camps that have those ids, in the order of `list`.
+pub fn among(user: User, db: State, ids: [Text]) -> List<Camp> {
+  claim succeeds and every id in ids {
     if db.has_camp(id) {
       any camp in result { camp.id == id }
     }
   }
 
-  db.all_camps(user).map(((id, camp)) => shown(user, db, id, camp))
+  every_camp = db.all_camps(user).map(((id, camp)) => shown(user, db, id, camp))
+  prove every id: Text {
+    if db.has_camp(id) {
+      any camp in every_camp { camp.id == id }
+    }
+  }
+
+  every_camp.filter(camp => ids.has(camp.id))
 }
 
 pub spec fn is_true_of(user: User, db: State, camp: Camp) -> Bool {

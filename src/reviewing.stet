@@ -242,7 +242,7 @@ fn camps_of(user: User, db: State, numbers: [Int]) -> List<Camp> {
     every id in ends { db.has_camp(id) }
   }
 
-  camps.list(user, db).filter(camp => ends.has(camp.id))
+  camps.among(user, db, ends)
 }
 
 fn days_between(user: User, now: State, then: State) -> (Int, Int)? {
