@@ -133,6 +133,7 @@ proof fn list_adds_up(db: State, camp_id: Str, count: Tally?, loads: [Entry], en
         it => share_of(it, camp_id, entries - 1).1,
       )
     } else {
+      // This entry isn't in the list, so it adds no meals.
       sum_same(
         loads,
         it => share_of(it, camp_id, entries).0,

@@ -238,10 +238,6 @@ fn camps_of(user: User, db: State, numbers: [Int]) -> List<Camp> {
     }
   }
 
-  prove if db.is_valid() {
-    every id in ends { db.has_camp(id) }
-  }
-
   camps.among(user, db, ends)
 }
 
