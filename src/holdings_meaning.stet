@@ -75,6 +75,17 @@ pub spec fn State.may_apply(self, camp_id: Str, count: Tally?, load: Entry) -> B
     and (if count is some(counted) { counted.date < load.tally.date })
 }
 
+// Whether that's an accepted load of that day, which left or reached the camp, and qualifies there.
+pub spec fn State.is_load_on(self, camp_id: Str, day: time.Date, number: Int) -> Bool {
+  @load_at(camp_id, none, number)?.tally.date == day
+}
+
+// The number of a camp's count in use, if it's taken to include that load as one of its own day.
+pub spec fn State.count_including(self, camp_id: Str, load: Int) -> Int? {
+  used = try @used_at(camp_id)
+  if @is_load_on(camp_id, used.tally.date, load) { used.number } else { none }
+}
+
 // Whether a waiting count would become that camp's count in use, or a waiting load apply there.
 pub spec fn State.would_use(self, camp_id: Str, waiting: Entry) -> Bool {
   if waiting.tally.kind is :count {

@@ -18,6 +18,7 @@ import ./people
 import ./promises
 import ./routes
 import ./state { database }
+import ./warning_promises
 
 // Only a leader gives out roles. Each of these two claims that.
 claim never uses members.set_role except [people.set_role, people.add_invited]

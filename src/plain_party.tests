@@ -204,6 +204,18 @@ pub fn Party.loads_at(self, camp: Int) -> List<Int> {
   found
 }
 
+// The places in the log of the accepted loads that share their day with a camp's count in use.
+pub fn Party.same_day_loads(self, camp: Int) -> List<Int> {
+  count = @in_use(camp) else return []
+  var found = List<Int>()
+  for at, entry in @log {
+    if entry.fate is none or entry.status != "accepted" or entry.day != @log[count].day { continue }
+    if entry.camps().has(camp) and @qualifies(entry, camp) { found.push(at) }
+  }
+
+  found
+}
+
 // A camp's meals and fuel, which are below zero if it's short.
 pub fn Party.sum_at(self, camp: Int) -> (Int, Int) {
   var meals = 0, fuel = 0

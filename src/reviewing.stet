@@ -15,12 +15,14 @@ import ./route_days { RouteDays, Trial }
 import ./state { State, quartermaster_to }
 
 // What accepting an entry would do at one of its camps. `balance` is what that would then have.
+// If a count would be used, `same_day_loads` has the accepted loads of its own day, by number.
 pub data Effect {
   camp_id: Text,
   in_use: Tally?,
   qualifies: Bool,
   would_be_used: Bool,
   balance: Balance,
+  same_day_loads: Set<Int> = Set(),
 }
 
 // A waiting entry. `days` has the days left before and after it's accepted, and `routes` has those
@@ -203,7 +205,10 @@ spec fn may_accept(db: State, rank: Int, number: Int, seen: [Effect]) -> Bool {
 
 // What accepting several entries would do, which their cards can't say, since each is about one
 // alone. `camps` has their camps as they would then be, and `days` is as in a Pending.
-pub data Together { camps: List<Camp>, days: (Int, Int)? }
+pub data Together { camps: List<Camp>, same_day: List<SameDay> = [], days: (Int, Int)? }
+
+// A load that the count in use at one of its camps is taken to include, as they share a date.
+pub data SameDay { camp_id: Text, load: Int }
 
 export query if_all_accepted(user: User, db: State, numbers: List<Int>) -> Together {
   state.check_may_review(user)

@@ -131,6 +131,11 @@ fn compare_queue(quim: TestClient, party: Party) {
       camp => (then.in_use(camp) == at or then.loads_at(camp).has(at), then.sum_at(camp))
     )
 
+    for end, camp in ends {
+      warned: List<Int> = if then.in_use(camp) == at { then.same_day_loads(camp) } else { [] }
+      expect queue[i].effects[end].same_day_loads == Set.of(warned.map(load => load + 1))
+    }
+
     without_each = List.filled_by(
       party.trails.size,
       trail => (
@@ -155,6 +160,10 @@ fn compare_accepting_all(quim: TestClient, party: Party) {
     expect shown.details.name == "{camp}" and amounts(shown.balance) == then.sum_at(camp)
     expect shown.tally.map(it => Int(it.stock.meals))
       == then.in_use(camp).map(at => Int(then.log[at].slip.meals))
+
+    is_new_count = then.in_use(camp) is some(at) and waiting.has(at)
+    expect together.same_day.filter(it => it.camp_id == shown.id).map(it => it.load - 1)
+      == then.same_day_loads(camp).filter(at => is_new_count or waiting.has(at))
   }
 }
 
