@@ -32,6 +32,7 @@ Loads:
 - A load changes no figure until it's accepted, and never changes a camp whose count in use is dated that day or later. Returning an accepted load undoes it.
 - A carry never makes or loses supplies. If it applies at both ends, accepting it leaves the sum over all camps, less the shortfalls, as it was.
 - A load doesn't change which count is in use, or make an old count fresh.
+- No Accept or Accept all leaves a count in use newly including a load of its own day, unless the screen warned of it. If someone else's review has added such a warning to the card, or to a question that's open, the press is stopped once.
 
 Accept all:
 - It accepts all of its counts and loads or none, even if the server stops partway. Each shows who accepted it and when, and can be returned on its own.
@@ -80,9 +81,10 @@ The map:
 - The outlook and Pack up's question give each short camp and the amount, and say to check its loads before a recount or packing up clears that.
 - A camp's screen shows its count in use, each load that applies, and the result. Its log has the loads that left it and those that arrived.
 - Every review card shows what each of its camps would hold, the days left before and after, and each route whose days without it would change, even a closed one. It warns if one of its camps would be short, and says why a load wouldn't apply at an end.
+- A count that would be in use is taken to include each load of its own day that left or reached its camp, apart from those from before packing up. Its card warns of each that's accepted. Accept all's question warns of each such pair that would then stand accepted, if either is among its cards. A load's card just says that the count already includes it.
 - Routes share a line of a card if they have the same days before, and the same days after. They stay in the routes' order, with each line where its first route would be.
 - Accept all is shown while two or more counts or loads are waiting, and takes even those whose cards have a warning. It asks first, under a heading that says how many, and afterward says how many were accepted. There's no Return all.
-- A card only says what its own count or load would do. So Accept all's question says what they'd do together: what each of their camps would hold or be short of, any tie between the counts, and the days left before and after.
+- A card only says what its own count or load would do. So Accept all's question says what they'd do together: what each of their camps would hold or be short of, any tie between the counts, any load from the same day as a count, and the days left before and after.
 - If someone else adds a card or takes one away while the button is showing, the next Accept all is stopped once, so that the quartermaster can read down again. One that's handed in too late to reach the screen stays waiting.
 - A load that would apply at neither end, or leave a camp short, can still be accepted. The log marks a load "Accepted" whether or not it applies.
 - The Return dialog says what each of the camps would then hold, even for a count or a load that's only waiting.

@@ -3,9 +3,9 @@
 import calls { Seen }
 import server/backend { Tx, User }
 import ../share/expedition
-import ./camps { Camp }
+import ./camps
 import ./outlook
-import ./reviewing { Effect }
+import ./reviewing { Effect, Outcome }
 import ./state { State }
 
 // `by_hand` starts with the same rows, and has the same entries accepted singly, in any order, by
@@ -15,7 +15,7 @@ pub fn accepting_all_is_like_one_at_a_time(
   edit db: State,
   edit tx: Tx,
   numbers: List<Int>,
-  seen_camps: Seen<List<Camp>>,
+  seen: Seen<Outcome>,
   edit by_hand: State,
   edit other_tx: Tx,
   presses: [(Int, Seen<List<Effect>>)],
@@ -25,7 +25,7 @@ pub fn accepting_all_is_like_one_at_a_time(
   proved require every number: Int { numbers.has(number) == presses.map(it => it.0).has(number) }
   claim if succeeds { result }
 
-  reviewing.accept_all(user, edit db, edit tx, Seen.of(numbers), seen_camps)
+  reviewing.accept_all(user, edit db, edit tx, Seen.of(numbers), seen)
   for done, (number, effects) in presses {
     invariant by_hand.has_accepted_all(old by_hand, presses[..done].map(it => it.0))
 
@@ -53,14 +53,14 @@ pub fn a_late_accept_all_does_what_was_asked(
 
   asked = reviewing.if_all_accepted(user, drawn, numbers)
   then = db.with_accepted(user, numbers)
-  reviewing.accept_all(user, edit db, edit tx, Seen.of(numbers), Seen.of(asked.camps))
+  reviewing.accept_all(user, edit db, edit tx, Seen.of(numbers), Seen.of(asked.outcome))
   proof state.reviews_change_no_figure(db, then)
   number = numbers.get(place) else return true
   camp_id = db.entry_numbered(user, number).tally.ends().get(end) else return true
   prove then.is_valid()
   prove then.saved_entry(number) is some(saved) and state.has_end_at(saved.tally, camp_id)
-  prove any camp in asked.camps { camp.id == camp_id }
-  shown = asked.camps.first_where(it => it.id == camp_id) else return false
+  prove any camp in asked.outcome.camps { camp.id == camp_id }
+  shown = asked.outcome.camps.first_where(it => it.id == camp_id) else return false
   now = camps.one(user, db, camp_id)
   now.tally == shown.tally and now.balance == shown.balance
 }
@@ -78,7 +78,7 @@ pub fn accepting_all_gives_the_days_forecast(
   asked = reviewing.if_all_accepted(user, db, numbers)
   then = db.with_accepted(user, numbers)
   forecast = outlook.overview(user, then).expedition else return false
-  reviewing.accept_all(user, edit db, edit tx, Seen.of(numbers), Seen.of(asked.camps))
+  reviewing.accept_all(user, edit db, edit tx, Seen.of(numbers), Seen.of(asked.outcome))
   proof state.reviews_change_no_figure(db, then)
   after = outlook.overview(user, db).expedition else return false
   prove every id: Text { forecast.balances.get(id) == after.balances.get(id) }

@@ -78,7 +78,8 @@ test "none is accepted if one is no longer waiting, or doesn't exist" with scena
     log = ana.send(Server.counts.list())
     expect quim.send(late) fails e
       and e.message == "Nothing was accepted, as count 7 has since been {status.name}."
-    expect quim.send(Server.reviewing.accept_all(Seen.of([5, 99].list()), Seen.of([]))) fails e
+    nothing = reviewing.Outcome { camps: [], same_day: [] }
+    expect quim.send(Server.reviewing.accept_all(Seen.of([5, 99].list()), Seen.of(nothing))) fails e
       and e.kind is :not_found
     expect ana.send(Server.counts.list()) == log
   })
@@ -268,6 +269,7 @@ test "the question tells of a tie between waiting counts" with scenarios, test_t
       "Accept 4 counts and 1 load?",
       "Toro would hold 30 meals and 1.25 L.",
       "Icefield would hold 0 meals and 0 L.",
+      "Toro's count of Mar 4, 2027 is taken to include load 10, from the same day.",
       "Icefield has more than one count from Mar 4, 2027, and would use the last to be handed in (0 meals · 0 L). A correction keeps its count's place.",
       "Days left would go from 19 to 9.",
     ]

@@ -10,6 +10,18 @@ pub fn State.loads_after(self, user: User, camp_id: Str, count: Tally?) -> List<
     .filter(load => load.tally.is_after(count) and camp.may_use(@placed(user, load)))
 }
 
+// The numbers of the loads that a count of that day is taken to include only for sharing its date.
+pub fn State.loads_on(self, user: User, camp_id: Str, day: time.Date) -> List<Int> {
+  claim if @is_valid() {
+    every number: Int { result.has(number) == @is_load_on(camp_id, day, number) }
+  }
+
+  camp = @camps.get(camp_id) else return []
+  @accepted_loads_at(camp_id)
+    .filter(load => load.tally.date == day and camp.may_use(@placed(user, load)))
+    .map(load => load.number)
+}
+
 fn State.accepted_loads_at(self, camp_id: Str) -> List<Entry> {
   claim every saved in result { is_accepted_load_at(saved, camp_id) and @has_saved(saved) }
   claim every number: Int {

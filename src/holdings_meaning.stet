@@ -356,8 +356,13 @@ proof fn reviews_change_no_sum(
 proof fn reviews_change_no_count_in_use(one: State, other: State, camp_id: Str) {
   require one.is_valid() and other.is_same_but_for_reviews(one)
   claim identical(other.used_at(camp_id)?.tally, one.used_at(camp_id)?.tally)
+  claim other.used_at(camp_id)?.number == one.used_at(camp_id)?.number
 
   all_keep_their_places(one, other)
+  if one.used_at(camp_id) is some(ours) and other.used_at(camp_id) is some(theirs) {
+    prove one.candidate_at(camp_id, theirs.number) is some(it) and one.is_no_newer(it, ours)
+    prove other.candidate_at(camp_id, ours.number) is some(it) and other.is_no_newer(it, theirs)
+  }
 }
 
 pub proof fn reviews_change_no_figure(one: State, other: State) {
@@ -369,6 +374,30 @@ pub proof fn reviews_change_no_figure(one: State, other: State) {
     reviews_change_no_count_in_use(one, other, id)
     reviews_change_no_sum(one, other, id, one.used_at(id)?.tally, one.counts.size())
   }
+}
+
+pub proof fn reviews_change_no_inclusion(one: State, other: State, camp_id: Str, load: Int) {
+  require one.is_valid() and other.is_same_but_for_reviews(one)
+  claim other.count_including(camp_id, load) == one.count_including(camp_id, load)
+
+  all_keep_their_places(one, other)
+  reviews_change_no_count_in_use(one, other, camp_id)
+}
+
+// If neither a count nor its load has just been accepted, it included that load before.
+pub proof fn accepting_others_changes_no_inclusion(
+  before: State,
+  after: State,
+  numbers: [Int],
+  camp_id: Str,
+  load: Int,
+) {
+  require before.is_valid() and after.has_accepted_all(before, numbers)
+  claim if after.count_including(camp_id, load) is some(count) {
+    numbers.has(count) or numbers.has(load) or before.count_including(camp_id, load) == count
+  }
+
+  all_keep_their_places(before, after)
 }
 
 // With no count to use and no load that applies, a camp has nothing. This goes by induction on the

@@ -123,7 +123,8 @@ fn weigh(user: User, db: State, waiting: entry.Entry, camp_id: Str) -> (Effect, 
     qualifies and (if rival is some(used) { used.rank() <= placed.rank() } else { true })
   balance = db.balance_from(user, camp_id, if would_be_used { tally } else { in_use })
   places = if rival is some(used) { kept_places(placed, used) } else { none }
-  (Effect { camp_id, in_use, qualifies, would_be_used, balance }, places)
+  same_day_loads = Set.of(if would_be_used { db.loads_on(user, camp_id, tally.date) } else { [] })
+  (Effect { camp_id, in_use, qualifies, would_be_used, balance, same_day_loads }, places)
 }
 
 // Returns none unless two counts tie on their date, and one of them keeps another's place.
@@ -139,6 +140,12 @@ spec fn is_effect(db: State, waiting: entry.Entry, camp_id: Str, effect: Effect)
     and effect.qualifies == db.qualifies_at(camp_id, waiting)
     and effect.would_be_used == db.would_use(camp_id, waiting)
     and effect.balance.units() == db.balance_if_accepted(camp_id, waiting)
+    and every load: Int {
+      effect.same_day_loads.has(load)
+        == (waiting.tally.kind is :count
+          and db.would_use(camp_id, waiting)
+          and db.is_load_on(camp_id, waiting.tally.date, load))
+    }
 }
 
 // The camp that was counted or left comes first, and then any destination.
@@ -150,6 +157,14 @@ pub spec fn are_effects(db: State, waiting: entry.Entry, effects: [Effect]) -> B
   }
 
   has_the_rest and is_effect(db, waiting, waiting.tally.camp_id, effects[0])
+}
+
+proof fn effects_are_unique(db: State, waiting: entry.Entry, one: [Effect], other: [Effect]) {
+  require are_effects(db, waiting, one) and are_effects(db, waiting, other)
+  claim one == other
+
+  prove one[0].same_day_loads == other[0].same_day_loads
+  prove if one.size == 2 { one[1].same_day_loads == other[1].same_day_loads }
 }
 
 // promises.stet proves that such a forecast comes true.
@@ -188,8 +203,13 @@ export mutation accept(
     fail calls.invalid(news_of(saved.status, saved.tally.noun()))
   }
 
+  effects = weigh_each_end(user, db, saved).map(it => it.0)
+  proof if db.is_valid() and are_effects(db, saved, seen.value) {
+    effects_are_unique(db, saved, seen.value, effects)
+  }
+
   seen.check_unchanged(
-    weigh_each_end(user, db, saved).map(it => it.0),
+    effects,
     message: "A camp, or what it holds, has changed. See what accepting this one would do, and try again.",
   )
   db.review_entry(quartermaster, number, :accepted, Review {
@@ -204,8 +224,11 @@ spec fn may_accept(db: State, rank: Int, number: Int, seen: [Effect]) -> Bool {
 }
 
 // What accepting several entries would do, which their cards can't say, since each is about one
-// alone. `camps` has their camps as they would then be, and `days` is as in a Pending.
-pub data Together { camps: List<Camp>, same_day: List<SameDay> = [], days: (Int, Int)? }
+// alone. `days` is as in a Pending.
+pub data Together { outcome: Outcome, days: (Int, Int)? }
+
+// Their camps as they would then be, and the pairs from one day that any of them would be in.
+pub data Outcome { camps: List<Camp>, same_day: List<SameDay> }
 
 // A load that the count in use at one of its camps is taken to include, as they share a date.
 pub data SameDay { camp_id: Text, load: Int }
@@ -214,7 +237,60 @@ export query if_all_accepted(user: User, db: State, numbers: List<Int>) -> Toget
   state.check_may_review(user)
   check_all_wait(user, db, numbers)
   then = db.with_accepted(user, numbers)
-  Together { camps: camps_of(user, then, numbers), days: days_between(user, db, then) }
+  Together { outcome: outcome_of(user, then, numbers), days: days_between(user, db, then) }
+}
+
+fn outcome_of(user: User, then: State, numbers: [Int]) -> Outcome {
+  Outcome { camps: camps_of(user, then, numbers), same_day: same_day_pairs(user, then, numbers) }
+}
+
+// Those whose count or load is among the numbers.
+fn same_day_pairs(user: User, db: State, numbers: [Int]) -> List<SameDay> {
+  claim if db.is_valid() {
+    every pair: SameDay { result.has(pair) == is_pair_among(db, numbers, pair) }
+  }
+
+  ids = db.all_camps(user).map(it => it.0)
+  prove every id: Text {
+    if db.has_camp(id) { ids.has(id) }
+  }
+
+  var pairs = List<SameDay>()
+  for done, camp_id in ids {
+    invariant if db.is_valid() {
+      every pair: SameDay {
+        pairs.has(pair) == (ids[..done].has(pair.camp_id) and is_pair_among(db, numbers, pair))
+      }
+    }
+
+    pairs += same_day_pairs_at(user, db, numbers, camp_id)
+  }
+
+  pairs
+}
+
+fn same_day_pairs_at(user: User, db: State, numbers: [Int], camp_id: Str) -> List<SameDay> {
+  claim if db.is_valid() {
+    every pair: SameDay {
+      result.has(pair) == (pair.camp_id == camp_id and is_pair_among(db, numbers, pair))
+    }
+  }
+
+  count = db.count_in_use(user, camp_id) else return []
+  loads = db.loads_on(user, camp_id, count.tally.date)
+    .filter(load => numbers.has(count.number) or numbers.has(load))
+  prove if db.is_valid() {
+    every pair: SameDay {
+      if pair.camp_id == camp_id { loads.has(pair.load) == is_pair_among(db, numbers, pair) }
+    }
+  }
+
+  loads.map(load => SameDay { camp_id, load })
+}
+
+pub spec fn is_pair_among(db: State, numbers: [Int], pair: SameDay) -> Bool {
+  db.count_including(pair.camp_id, pair.load) is some(count)
+    and (numbers.has(count) or numbers.has(pair.load))
 }
 
 fn camps_of(user: User, db: State, numbers: [Int]) -> List<Camp> {
@@ -259,9 +335,9 @@ export mutation accept_all(
   edit db: State,
   edit tx: Tx,
   seen_numbers: Seen<List<Int>>,
-  seen_camps: Seen<List<Camp>>,
+  seen: Seen<Outcome>,
 ) {
-  claim succeeds == may_accept_all(user, old db, tx.role, seen_numbers.value, seen_camps.value)
+  claim succeeds == may_accept_all(user, old db, tx.role, seen_numbers.value, seen.value)
   claim if succeeds {
     db.has_accepted_all(old db, seen_numbers.value)
   } else {
@@ -277,8 +353,8 @@ export mutation accept_all(
   quartermaster = quartermaster_to("accept a count or a load", tx)
   numbers = seen_numbers.value
   check_all_wait(user, db, numbers)
-  seen_camps.check_unchanged(
-    camps_of(user, db.with_accepted(user, numbers), numbers),
+  seen.check_unchanged(
+    outcome_of(user, db.with_accepted(user, numbers), numbers),
     message: "A camp, or what it holds, has changed. See what accepting them all would do, and try again.",
   )
   review = Review { reviewer_id: quartermaster.id, at: tx.now }
@@ -290,11 +366,11 @@ export mutation accept_all(
   }
 }
 
-spec fn may_accept_all(user: User, db: State, rank: Int, numbers: [Int], seen: [Camp]) -> Bool {
+spec fn may_accept_all(user: User, db: State, rank: Int, numbers: [Int], seen: Outcome) -> Bool {
   rank >= Role.quartermaster.rank()
     and (every number in numbers { db.saved_entry(number)?.status == :waiting })
     and db.with_accepted(user, numbers) returns then
-    and camps_of(user, then, numbers) returns now
+    and outcome_of(user, then, numbers) returns now
     and seen == now
 }
 

@@ -157,7 +157,7 @@ pub fn accept(quim: TestClient, number: Int) { quim.send(accepting(quim, number)
 pub fn accepting_all(quim: TestClient) -> ExportCall<()> {
   numbers = quim.send(Server.reviewing.queue()).map(it => it.entry.number)
   together = quim.send(Server.reviewing.if_all_accepted(numbers))
-  Server.reviewing.accept_all(Seen.of(numbers), Seen.of(together.camps))
+  Server.reviewing.accept_all(Seen.of(numbers), Seen.of(together.outcome))
 }
 
 pub fn accept_all(quim: TestClient) { quim.send(accepting_all(quim)) }

@@ -154,15 +154,15 @@ fn compare_accepting_all(quim: TestClient, party: Party) {
   expect then.try_step(:accept_all)
   expect together.days == (party.days_left(), then.days_left())
   ends = [0, 1, 2, 3].filter(camp => waiting.any(at => party.log[at].camps().has(camp)))
-  expect together.camps.size == ends.size
+  expect together.outcome.camps.size == ends.size
   for i, camp in ends {
-    shown = together.camps[i]
+    shown = together.outcome.camps[i]
     expect shown.details.name == "{camp}" and amounts(shown.balance) == then.sum_at(camp)
     expect shown.tally.map(it => Int(it.stock.meals))
       == then.in_use(camp).map(at => Int(then.log[at].slip.meals))
 
     is_new_count = then.in_use(camp) is some(at) and waiting.has(at)
-    expect together.same_day.filter(it => it.camp_id == shown.id).map(it => it.load - 1)
+    expect together.outcome.same_day.filter(it => it.camp_id == shown.id).map(it => it.load - 1)
       == then.same_day_loads(camp).filter(at => is_new_count or waiting.has(at))
   }
 }

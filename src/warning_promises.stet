@@ -52,6 +52,16 @@ pub fn accepting_all_warns_of_a_same_day_load(
   claim if succeeds and newly_includes(old db, db, camp_id, load) { result }
 
   asked = reviewing.if_all_accepted(user, drawn, numbers)
-  reviewing.accept_all(user, edit db, edit tx, Seen.of(numbers), Seen.of(asked.camps))
-  asked.same_day.has(SameDay { camp_id, load })
+  then = db.with_accepted(user, numbers)
+  reviewing.accept_all(user, edit db, edit tx, Seen.of(numbers), Seen.of(asked.outcome))
+  proof state.reviews_change_no_inclusion(db, then, camp_id, load)
+  proof state.accepting_others_changes_no_inclusion(old db, db, numbers, camp_id, load)
+  pair = SameDay { camp_id, load }
+  prove if newly_includes(old db, db, camp_id, load) {
+    reviewing.is_pair_among(then, numbers, pair)
+  }
+
+  prove then.is_valid()
+  prove if reviewing.is_pair_among(then, numbers, pair) { asked.outcome.same_day.has(pair) }
+  asked.outcome.same_day.has(pair)
 }

@@ -29,8 +29,8 @@ pub view AcceptAllButton(queue: List<Pending>) {
 
     @asked = none
 
-    // allow(unchecked-edit): No refresh changes a Question, so these are the camps as they were read.
-    await Server.reviewing.accept_all(question.seen, Seen.of(question.together.camps))
+    // allow(unchecked-edit): No refresh changes a Question, so this is as it was read.
+    await Server.reviewing.accept_all(question.seen, Seen.of(question.together.outcome))
     toasts.show("All {question.cards.size.with_commas()} were accepted.", kind: :success)
   }
 
@@ -44,18 +44,25 @@ pub view AcceptAllButton(queue: List<Pending>) {
 
 view QuestionDialog(question: Question, on.yes, on.close) {
   live title = "Accept {how_many(question.cards)}?"
+  live outcome = question.together.outcome
+  live has_warning =
+    @outcome.camps.any(it => it.balance.is_short()) or not @outcome.same_day.is_empty()
 
   <dialog.AlertDialog aria-label={@title} on.close={on.close()}>
     <form on.submit={on.yes()}>
       <h2>{@title}</h2>
-      <div class="forecast" class.amber={question.together.camps.any(it => it.balance.is_short())}>
+      <div class="forecast" class.amber={@has_warning}>
         <ul class="holdings">
-          for camp in question.together.camps {
+          for camp in @outcome.camps {
             <WouldHold name={camp.details.name} balance={camp.balance}/>
           }
         </ul>
-        for camp in question.together.camps {
+        for camp in @outcome.camps {
           if tie_at(camp, question.cards) is some(tie) { <p>{tie}</p> }
+          count = camp.tally else continue
+          for pair in @outcome.same_day if pair.camp_id == camp.id key pair.load {
+            <p>{wording.warning_of_same_day(camp.details.name, count.date, pair.load)}</p>
+          }
         }
         if question.together.days is some((now, then)) {
           <strong>{wording.days_forecast(now, then)}</strong>

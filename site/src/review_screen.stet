@@ -43,16 +43,16 @@ view ReviewScreen() at "/review" in Shell {
 
 view PendingCard(pending: Pending, children: view()) {
   <EntryCard entry={pending.entry}>
-    <div
-      class="forecast"
-      class.amber={pending.effects.any(it => not it.would_be_used or it.balance.is_short())}
-    >
+    <div class="forecast" class.amber={pending.effects.any(has_warning)}>
       if pending.entry.tally.is_load() {
         for end in pending.effects if not end.would_be_used key end.camp_id {
           <p>{why_not(pending, end)}</p>
         }
       } else {
         <p>{effect(pending)}</p>
+        for load in pending.effects[0].same_day_loads {
+          <p>{wording.warning_of_same_day(pending.entry.camp, pending.entry.tally.date, load)}</p>
+        }
       }
       <ul class="holdings">
         for end in pending.effects key end.camp_id {
@@ -92,6 +92,10 @@ view AcceptButton(pending: Pending, on.accepted: List<Text>) {
   >
     <Icon name={icons.check}/>"Accept"
   </button>
+}
+
+fn has_warning(end: Effect) -> Bool {
+  not end.would_be_used or end.balance.is_short() or not end.same_day_loads.is_empty()
 }
 
 // Routes with the same days before and after share a line, which stands where the first would.

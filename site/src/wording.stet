@@ -35,6 +35,10 @@ pub fn warning_of_shortfall(camp: Camp) -> Text {
     + "Check its loads before a recount or packing up clears that."
 }
 
+pub fn warning_of_same_day(camp: Str, counted_on: time.Date, load: Int) -> Text {
+  "{camp}'s count of {day(counted_on)} is taken to include load {load}, from the same day."
+}
+
 pub fn days_forecast(now: Int, then: Int) -> Text {
   if now == then { return "Days left would stay at {now}." }
   "Days left would go from {now} to {then}."
