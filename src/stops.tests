@@ -1,0 +1,103 @@
+// When a press on the Review screen is stopped. The figures are from the valley in sample.tests.
+import test_tabs { BrowserTab }
+import server/scenarios { TestClient, wait }
+import ./account { signed_in }
+import ./counts
+import ./loads { on_5_march }
+import ./sample { accept, balance_at, carry, count_at, days_left, use_up }
+
+fn is_waiting(member: TestClient, number: Int) -> Bool {
+  member.send(Server.counts.one(number)).status is :waiting
+}
+
+fn press(tab: BrowserTab, button: Str) {
+  tab.click(button)
+  wait(1s)
+}
+
+// ## A card's Accept
+
+// These become count 5 and load 6.
+fn count_toro_and_carry_there(ana: TestClient) {
+  _ = count_at(ana, "Toro", "2027-03-04", 28, 1.25)
+  _ = carry(ana, "Icefield", "Toro", "2027-03-05", 48, 4.5)
+}
+
+fn expect_one_stop_of_load_6(tab: BrowserTab, member: TestClient, days: (Int, Int)) {
+  press(tab, "Accept count 5")
+  expect not is_waiting(member, 5)
+  press(tab, "Accept load 6")
+  expect is_waiting(member, 6) and days_left(member) == days.0
+  expect tab.screen().contains("has changed")
+  press(tab, "Accept load 6")
+  expect days_left(member) == days.1
+}
+
+test "the stop for someone else's review outlasts an Accept at the same camp"
+    with scenarios, test_tabs {
+  on_5_march((quim, ana, _) => {
+    count_toro_and_carry_there(ana)
+    _ = count_at(ana, "Icefield", "2027-03-05", 108, 7.75)
+    tab = quim.open_tab("/review")
+    accept(signed_in("admin"), 7)
+    wait(3s)
+    expect_one_stop_of_load_6(tab, ana, (19, 25))
+  })
+}
+
+test "the stop for a packing up outlasts an Accept at the same camp" with scenarios, test_tabs {
+  on_5_march((quim, ana, _) => {
+    count_toro_and_carry_there(ana)
+    tab = quim.open_tab("/review")
+    sample.pack_up_icefield(signed_in("admin"))
+    wait(3s)
+    expect_one_stop_of_load_6(tab, ana, (9, 15))
+  })
+}
+
+test "the stop for someone else's review outlasts a long wait and an Accept elsewhere"
+    with scenarios, test_tabs {
+  on_5_march((quim, ana, _) => {
+    _ = count_at(ana, "Piedra", "2027-03-04", 66, 1.5)
+    _ = carry(ana, "Icefield", "Toro", "2027-03-05", 48, 4.5)
+    _ = count_at(ana, "Icefield", "2027-03-05", 108, 7.75)
+    tab = quim.open_tab("/review")
+    accept(signed_in("admin"), 7)
+    wait(11m)
+    expect_one_stop_of_load_6(tab, ana, (19, 25))
+  })
+}
+
+test "a double press doesn't get past a stop" with scenarios, test_tabs {
+  on_5_march((quim, ana, _) => {
+    count_toro_and_carry_there(ana)
+    tab = quim.open_tab("/review")
+    accept(signed_in("admin"), 5)
+    wait(3s)
+    if each(true, false) {
+      tab.double_click("Accept load 6")
+    } else {
+      for _ in 0..2 { tab.tap("Accept load 6") }
+    }
+
+    wait(1s)
+    expect is_waiting(ana, 6)
+    press(tab, "Accept load 6")
+    expect not is_waiting(ana, 6)
+  })
+}
+
+test "the quartermaster's own Accepts and Returns stop nothing" with scenarios, test_tabs {
+  on_5_march((quim, ana, _) => {
+    count_toro_and_carry_there(ana)
+    _ = count_at(ana, "Piedra", "2027-03-04", 66, 1.5)
+    _ = use_up(ana, "Toro", "2027-03-05", 12, 0.75)
+    _ = count_at(ana, "Piedra", "2027-03-03", 1, 1)
+    tab = quim.open_tab("/review")
+    for button in ["Accept count 5", "Accept load 6", "Return count 9"] { tab.click(button) }
+    tab.type("What's wrong with it?", "Too few")
+    for button in ["Return it", "Accept all", "Accept them all"] { tab.click(button) }
+    expect tab.is_visible("No counts or loads are waiting.")
+    expect balance_at(ana, "Toro") == (64, 5) and days_left(ana) == 18
+  })
+}
