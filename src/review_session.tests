@@ -1,0 +1,151 @@
+// Plays drawn sessions at the Review screen, with other people at work meanwhile. A press has to be
+// stopped just when someone else has changed what it's about since it was last stopped.
+import calls { Seen }
+import test_server { NetworkMode }
+import test_tabs { BrowserTab }
+import server/scenarios { TestClient, wait }
+import ./account { signed_in }
+import ./camps
+import ./counts
+import ./handing_in
+import ./loads { on_5_march }
+import ./reviewing { Effect }
+import ./sample { camp_named }
+
+// Entries are all at two camps, and on two days, so that they often change each other's cards.
+data Slip { kind: SlipKind, is_at_toro: Bool, is_today: Bool }
+
+type SlipKind = count | carried | used_up
+
+// Picks one of the entries that a step could be about.
+type Pick = Int where 0 <= it < 12
+
+// What Ana or the leader does.
+type Deed = hand_in(Slip) | withdraw(Pick) | accept(Pick) | send_back(Pick) | pack_up_or_set_up
+
+// When a deed falls against the press that it comes with.
+type Timing = just_before | long_before | before_it_arrives | before_its_reply | reply_is_lost
+
+type Press = accept(Pick) | send_back(Pick)
+
+data Turn { handed_in: Slip?, deed: Deed?, timing: Timing, press: Press }
+
+// `changed` has the cards whose next Accept should be stopped.
+data Session { ana: TestClient, leader: TestClient, tab: BrowserTab, changed: Set<Int> = Set() }
+
+fn Session.cards(self) -> Map<Int, List<Effect>> {
+  Map.of(@leader.send(Server.reviewing.queue()), it => (it.entry.number, copy it.effects))
+}
+
+fn Session.entry(self, number: Int) -> counts.Entry { @ana.send(Server.counts.one(number)) }
+
+fn picked(pick: Pick, numbers: [Int]) -> Int? { numbers.get(pick % max(numbers.size, 1)) }
+
+// No two have the same amounts, so no Accept happens to undo someone else's change.
+fn hand_in(ana: TestClient, slip: Slip) {
+  (here, there) = if slip.is_at_toro { ("Toro", "Icefield") } else { ("Icefield", "Toro") }
+  if not camp_named(ana, "Icefield").is_standing
+      and (slip.kind is :carried or not slip.is_at_toro) {
+    return
+  }
+
+  day = if slip.is_today { "2027-03-05" } else { "2027-03-04" }
+  meals = ana.send(Server.counts.list()).size
+  _ = match slip.kind {
+    :count => sample.count_at(ana, here, day, meals, 1)
+    :carried => sample.carry(ana, here, there, day, meals, 0)
+    :used_up => sample.use_up(ana, here, day, meals, 0)
+  }
+}
+
+fn Session.send(self, deed: Deed) {
+  waiting = @cards().keys()
+  match deed {
+    :hand_in(slip) => hand_in(@ana, slip)
+    :withdraw(pick) => if picked(pick, waiting) is some(number) {
+      @ana.send(Server.handing_in.withdraw(number))
+    }
+    :accept(pick) => if picked(pick, waiting) is some(number) { sample.accept(@leader, number) }
+    :send_back(pick) => {
+      log = @ana.send(Server.counts.list()).filter(it => it.status is :waiting | :accepted)
+      if picked(pick, log.map(it => it.number)) is some(number) {
+        sample.send_back(@leader, number, "Recount it.")
+      }
+    }
+    :pack_up_or_set_up => if camp_named(@ana, "Icefield").is_standing {
+      sample.pack_up_icefield(@leader)
+    } else {
+      sample.set_up_icefield_again(@leader)
+    }
+  }
+}
+
+fn Session.let_happen(edit self, deed: Deed?) {
+  before = @cards()
+  if deed is some(it) { @send(it) }
+  for number, effects in @cards() {
+    if before.get(number) is some(was) and was != effects { @changed.add(number) }
+  }
+}
+
+// `meanwhile` happens before the server gets the press.
+fn Session.accept(edit self, number: Int, meanwhile: Deed?) {
+  @tab.click("Accept {@entry(number).tally.noun()} {number}")
+  @let_happen(meanwhile)
+  if meanwhile is not none { wait(1500ms) }
+  is_accepted = @entry(number).review?.reviewer == "quim"
+  if is_accepted or @entry(number).status is :waiting {
+    expect is_accepted == not @changed.has(number)
+  }
+
+  @changed.swap_remove(number)
+}
+
+fn Session.send_back(edit self, number: Int, meanwhile: Deed?) {
+  @tab.click("Return {@entry(number).tally.noun()} {number}")
+  @tab.type("What's wrong with it?", "Recount it.")
+  @tab.click("Return it")
+  @let_happen(meanwhile)
+  if meanwhile is none { expect @entry(number).review?.reviewer == "quim" } else { wait(1500ms) }
+}
+
+fn Session.play(edit self, turn: Turn) {
+  @let_happen(turn.handed_in.map(slip => Deed.hand_in(slip)))
+  if turn.timing is :just_before | :long_before { @let_happen(turn.deed) }
+  wait(if turn.timing is :long_before { 11m } else { 3s })
+
+  meanwhile = if turn.timing is :before_it_arrives { turn.deed } else { none }
+  network: NetworkMode = match turn.timing {
+    :before_it_arrives if meanwhile is not none => :late_request(1s)
+    :before_its_reply => :late_reply(1500ms)
+    :reply_is_lost => :lost_reply(1)
+    else => :ok
+  }
+
+  @tab.set_network(network, optional: true)
+  match turn.press {
+    :accept(pick) => if picked(pick, @cards().keys()) is some(it) { @accept(it, meanwhile) }
+    :send_back(pick) => if picked(pick, @cards().keys()) is some(it) { @send_back(it, meanwhile) }
+  }
+
+  if turn.timing is :before_its_reply | :reply_is_lost { @let_happen(turn.deed) }
+  wait(5s)
+  @tab.set_network(:ok)
+  if @tab.is_visible("Cancel") { @tab.click("Cancel") }
+}
+
+test "a press is stopped once for someone else's change, and never for the quartermaster's own" (
+  slips: [Slip; 5],
+  turns: [Turn; 8],
+) with scenarios, test_tabs {
+  set_time_limit(5m)
+  on_5_march((quim, ana, _) => {
+    for slip in slips { hand_in(ana, slip) }
+    var session = Session { ana, leader: signed_in("admin"), tab: quim.open_tab("/review") }
+    for turn in turns { session.play(turn) }
+    while session.cards().keys().first() is some(number) {
+      session.accept(number, none)
+      wait(1s)
+    }
+  })
+}
