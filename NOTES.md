@@ -20,6 +20,7 @@ Counts:
 - Correcting only a count's amounts or note never changes which other counts it outranks.
 - No count is dated after the day on which it's handed in.
 - An Accept or a Return does at each of its camps what the quartermaster's screen said. If someone else's review or a packing up has changed that, it's stopped, and they can press again.
+- A stop that's due to someone else's change isn't lost, whatever else the quartermaster accepts or returns, and however long they wait. Their own Accepts and Returns on that screen stop nothing by themselves, once the screen shows what those did.
 - A count that's returned says why, and who returned it.
 - Packing up means that everything has left the camp. From then on, a count of it qualifies only if it was handed in after its latest packing up, and is dated that day or later.
 - A count that was handed in before a camp was packed up never again adds to any figure for that camp, and is never shown as in use.
@@ -86,6 +87,7 @@ The map:
 - Accept all is shown while two or more counts or loads are waiting, and takes even those whose cards have a warning. It asks first, under a heading that says how many, and afterward says how many were accepted. There's no Return all.
 - A card only says what its own count or load would do. So Accept all's question says what they'd do together: what each of their camps would hold or be short of, any tie between the counts, any load from the same day as a count, and the days left before and after.
 - If someone else adds a card or takes one away while the button is showing, the next Accept all is stopped once, so that the quartermaster can read down again. One that's handed in too late to reach the screen stays waiting.
+- If an Accept is pressed while the quartermaster's last one is still on its way, and that one changes its card, it's stopped. Otherwise it would do something that the screen never said. What they do in another tab counts as someone else's change.
 - A load that would apply at neither end, or leave a camp short, can still be accepted. The log marks a load "Accepted" whether or not it applies.
 - The Return dialog says what each of the camps would then hold, even for a count or a load that's only waiting.
 - A quartermaster may accept their own count or load, which then shows who accepted it. They may also let a disabled member back in, even one whom a leader disabled.

@@ -90,7 +90,7 @@ test "a count that's handed in after the screen was drawn stays waiting" with sc
     hand_in_three(ana, bo)
     late = accepting_all(quim)
     _ = count_at(bo, "Toro", "2027-03-05", 900, 90)
-    quim.send(late)
+    _ = quim.send(late)
     expect statuses(ana) == [:accepted, :accepted, :accepted, :waiting]
   })
 }
@@ -111,7 +111,7 @@ test "Accept all is stopped by a review or a packing up at one of its camps, and
     }
 
     if returned == 2 {
-      quim.send(late)
+      _ = quim.send(late)
       expect statuses(ana) == [:accepted, :accepted]
     } else {
       expect quim.send(late) fails e and e.code == "changed_elsewhere"
@@ -130,7 +130,7 @@ test "all are accepted or none, even if the server crashes or its disk fails" wi
     accepted = statuses(ana).count(it => it is :accepted)
     expect accepted == 3 or (accepted == 0 and reply.end is not :status(200))
 
-    same_call.send(call)
+    _ = same_call.send(call)
     expect statuses(ana) == [:accepted, :accepted, :accepted]
   })
 }
@@ -139,9 +139,13 @@ test "of two Accept alls and a withdrawal at once, just one works, and in full" 
   on_5_march((quim, ana, bo) => {
     hand_in_three(ana, bo)
     call = accepting_all(quim)
-    race = [(quim, call), (signed_in("admin"), call), (bo, Server.handing_in.withdraw(7))]
+    race = [
+      quim.new_call(call),
+      signed_in("admin").new_call(call),
+      bo.new_call(Server.handing_in.withdraw(7)),
+    ]
     simulate(only: [], () => {
-      worked = tasks.map_index(3, i => race[i].0.post_call(race[i].1).status() == 200)
+      worked = tasks.map_index(3, i => race[i].send().status() == 200)
       expect worked.count(it => it) == 1
       if worked[2] {
         expect statuses(ana) == [:waiting, :waiting, :withdrawn]

@@ -118,6 +118,10 @@ pub fn State.placed(self, _: User, take saved: Entry) -> Placed {
   Placed { first_number: first.number, saved }
 }
 
+pub fn State.may_use_at(self, _: User, camp_id: Str, placed: Placed) -> Bool {
+  @camps.get(camp_id) is some(camp) and camp.may_use(placed)
+}
+
 fn State.accepted_counts_at(self, camp_id: Str) -> List<Entry> {
   claim every saved in result { is_accepted_count_of(saved, camp_id) and @has_saved(saved) }
   claim every number: Int {

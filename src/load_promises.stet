@@ -90,7 +90,7 @@ pub fn returning_undoes_accepting(
   claim if succeeds { result }
 
   before = outlook.overview(user, db).expedition
-  reviewing.accept(user, edit db, edit tx, seen.value.number, Seen.of(effects))
+  _ = reviewing.accept(user, edit db, edit tx, seen.value.number, Seen.of(effects))
   reviewing.send_back(user, edit db, edit tx, seen, balances, reason)
   proof state.only_accepted_entries_matter(old db, db)
   outlook.overview(user, db).expedition == before

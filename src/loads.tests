@@ -182,7 +182,7 @@ test "an Accept is stopped by a change at either of its camps, and not by one el
     camp = each("Icefield", "Río Blanco", "Toro")
     accept(quim, use_up(ana, camp, "2027-03-03", 1, 0))
     if camp == "Toro" {
-      quim.send(late)
+      _ = quim.send(late)
     } else {
       expect quim.send(late) fails e and e.code == "changed_elsewhere"
     }

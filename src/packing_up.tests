@@ -179,11 +179,11 @@ test "if a count is accepted as its camp is packed up, just one of them works" w
     remove_paso_marconi(quim)
     number = count_at(quim, "Icefield", "2027-03-01", 120, 9)
     race = [
-      (quim, sample.accepting(quim, number)),
-      (leader, Server.camps.pack_up(Seen.of(camp_named(leader, "Icefield")))),
+      quim.new_call(sample.accepting(quim, number)),
+      leader.new_call(Server.camps.pack_up(Seen.of(camp_named(leader, "Icefield")))),
     ]
     simulate(only: [], () => {
-      worked = tasks.map_index(2, i => race[i].0.post_call(race[i].1).status() == 200)
+      worked = tasks.map_index(2, i => race[i].send().status() == 200)
       expect worked[0] != worked[1]
       expect quim.send(Server.counts.one(number)).is_in_use == worked[0]
     })

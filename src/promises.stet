@@ -74,7 +74,7 @@ pub fn accept_as_shown(
       and every id: Text { db.is_after_accepting(old db, waiting, id) }
   }
 
-  reviewing.accept(user, edit db, edit tx, number, Seen.of(effects))
+  _ = reviewing.accept(user, edit db, edit tx, number, Seen.of(effects))
   proof if (old db).saved_entry(number) is some(waiting) {
     prove every id: Text { db.is_after_accepting(old db, waiting, id) } by {
       state.once_accepted(old db, db, waiting, id)
@@ -182,7 +182,7 @@ pub fn a_camp_that_is_set_up_again_is_empty(
 
   camps.set_up_again(user, edit db, edit tx, seen)
   if then_accepted is some((number, effect)) {
-    reviewing.accept(user, edit db, edit tx, number, effect)
+    _ = reviewing.accept(user, edit db, edit tx, number, effect)
   }
 
   prove every number: Int { db.candidate_at(seen.value.id, number) is none }

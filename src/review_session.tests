@@ -1,15 +1,13 @@
 // Plays drawn sessions at the Review screen, with other people at work meanwhile. A press has to be
 // stopped just when someone else has changed what it's about since it was last stopped.
-import calls { Seen }
 import test_server { NetworkMode }
 import test_tabs { BrowserTab }
 import server/scenarios { TestClient, wait }
 import ./account { signed_in }
-import ./camps
 import ./counts
 import ./handing_in
 import ./loads { on_5_march }
-import ./reviewing { Effect }
+import ./reviewing { Pending }
 import ./sample { camp_named }
 
 // Entries are all at two camps, and on two days, so that they often change each other's cards.
@@ -30,11 +28,13 @@ type Press = accept(Pick) | send_back(Pick)
 
 data Turn { handed_in: Slip?, deed: Deed?, timing: Timing, press: Press }
 
-// `changed` has the cards whose next Accept should be stopped.
-data Session { ana: TestClient, leader: TestClient, tab: BrowserTab, changed: Set<Int> = Set() }
+type Button = accept(Int) | send_back(Int)
 
-fn Session.cards(self) -> Map<Int, List<Effect>> {
-  Map.of(@leader.send(Server.reviewing.queue()), it => (it.entry.number, copy it.effects))
+// `due` has the buttons whose next press should be stopped.
+data Session { ana: TestClient, leader: TestClient, tab: BrowserTab, due: Set<Button> = Set() }
+
+fn Session.cards(self) -> Map<Int, Pending> {
+  Map.of(@leader.send(Server.reviewing.queue()), it => (it.entry.number, copy it))
 }
 
 fn Session.entry(self, number: Int) -> counts.Entry { @ana.send(Server.counts.one(number)) }
@@ -81,39 +81,58 @@ fn Session.send(self, deed: Deed) {
 }
 
 fn Session.let_happen(edit self, deed: Deed?) {
+  it = deed else return
   before = @cards()
-  if deed is some(it) { @send(it) }
-  for number, effects in @cards() {
-    if before.get(number) is some(was) and was != effects { @changed.add(number) }
+  @send(it)
+  for number, card in @cards() {
+    was = before.get(number) else continue
+    if was.effects != card.effects { @due.add(:accept(number)) }
+    if was.entry != card.entry { @due.add(:send_back(number)) }
+  }
+}
+
+fn Session.button_for(self, press: Press) -> Button? {
+  match press {
+    :accept(pick) => :accept(try picked(pick, @cards().keys()))
+    :send_back(pick) => :send_back(try picked(pick, @cards().keys()))
   }
 }
 
 // `meanwhile` happens before the server gets the press.
-fn Session.accept(edit self, number: Int, meanwhile: Deed?) {
-  @tab.click("Accept {@entry(number).tally.noun()} {number}")
-  @let_happen(meanwhile)
-  if meanwhile is not none { wait(1500ms) }
-  is_accepted = @entry(number).review?.reviewer == "quim"
-  if is_accepted or @entry(number).status is :waiting {
-    expect is_accepted == not @changed.has(number)
+fn Session.press(edit self, button: Button, meanwhile: Deed?) {
+  number = match button {
+    :accept(it) | :send_back(it) => it
   }
 
-  @changed.swap_remove(number)
-}
+  noun = @entry(number).tally.noun()
+  if button is :accept(_) {
+    @tab.click("Accept {noun} {number}")
+  } else {
+    @tab.click("Return {noun} {number}")
+    @tab.type("What's wrong with it?", "?")
+    @tab.click("Return it")
+  }
 
-fn Session.send_back(edit self, number: Int, meanwhile: Deed?) {
-  @tab.click("Return {@entry(number).tally.noun()} {number}")
-  @tab.type("What's wrong with it?", "Recount it.")
-  @tab.click("Return it")
+  sums = @leader.send(Server.reviewing.if_returned(number))
   @let_happen(meanwhile)
-  if meanwhile is none { expect @entry(number).review?.reviewer == "quim" } else { wait(1500ms) }
+  if @leader.send(Server.reviewing.if_returned(number)) != sums and button is :send_back(_) {
+    @due.add(button)
+  }
+
+  if meanwhile is not none { wait(1500ms) }
+  has_worked = @entry(number).review?.reviewer == "quim"
+  if has_worked or @entry(number).status is :waiting { expect has_worked == not @due.has(button) }
+
+  @due.swap_remove(button)
 }
 
 fn Session.play(edit self, turn: Turn) {
   @let_happen(turn.handed_in.map(slip => Deed.hand_in(slip)))
+  wait(3s)
   if turn.timing is :just_before | :long_before { @let_happen(turn.deed) }
   wait(if turn.timing is :long_before { 11m } else { 3s })
 
+  button = @button_for(turn.press) else return
   meanwhile = if turn.timing is :before_it_arrives { turn.deed } else { none }
   network: NetworkMode = match turn.timing {
     :before_it_arrives if meanwhile is not none => :late_request(1s)
@@ -123,20 +142,19 @@ fn Session.play(edit self, turn: Turn) {
   }
 
   @tab.set_network(network, optional: true)
-  match turn.press {
-    :accept(pick) => if picked(pick, @cards().keys()) is some(it) { @accept(it, meanwhile) }
-    :send_back(pick) => if picked(pick, @cards().keys()) is some(it) { @send_back(it, meanwhile) }
-  }
-
+  @press(button, meanwhile)
   if turn.timing is :before_its_reply | :reply_is_lost { @let_happen(turn.deed) }
   wait(5s)
+
+  // A stop covers the changes up to the try that was answered, which may have been the second.
+  if turn.timing is :reply_is_lost { @due.swap_remove(button) }
   @tab.set_network(:ok)
   if @tab.is_visible("Cancel") { @tab.click("Cancel") }
 }
 
 test "a press is stopped once for someone else's change, and never for the quartermaster's own" (
   slips: [Slip; 5],
-  turns: [Turn; 8],
+  turns: [Turn; 6],
 ) with scenarios, test_tabs {
   set_time_limit(5m)
   on_5_march((quim, ana, _) => {
@@ -144,7 +162,7 @@ test "a press is stopped once for someone else's change, and never for the quart
     var session = Session { ana, leader: signed_in("admin"), tab: quim.open_tab("/review") }
     for turn in turns { session.play(turn) }
     while session.cards().keys().first() is some(number) {
-      session.accept(number, none)
+      session.press(:accept(number), none)
       wait(1s)
     }
   })

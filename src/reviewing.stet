@@ -96,6 +96,12 @@ pub fn balances_of(effects: [Effect]) -> List<(Text, Balance)> {
   effects.map(it => (it.camp_id, it.balance))
 }
 
+fn effects_of(user: User, db: State, waiting: entry.Entry) -> List<Effect> {
+  proved require db.has_saved(waiting) and waiting.status is :waiting
+
+  weigh_each_end(user, db, waiting).map(it => it.0)
+}
+
 fn weigh_each_end(user: User, db: State, waiting: entry.Entry) -> List<(Effect, Places?)> {
   proved require db.has_saved(waiting) and waiting.status is :waiting
 
@@ -109,7 +115,7 @@ fn weigh(user: User, db: State, waiting: entry.Entry, camp_id: Str) -> (Effect, 
   claim if db.is_valid() { succeeds and is_effect(db, waiting, camp_id, result.0) }
 
   (tally, placed) = (waiting.tally, db.placed(user, waiting))
-  qualifies = db.camp(user, camp_id).may_use(placed)
+  qualifies = db.may_use_at(user, camp_id, placed)
   rival = db.count_in_use(user, camp_id).map(used => db.placed(user, used))
   in_use = rival?.saved.tally
   if tally.is_load() {
@@ -184,13 +190,32 @@ pub spec fn is_forecast(db: State, expedition: Expedition?, pending: Pending) ->
     and are_days_right
 }
 
+// How an Accept changed a card that's still waiting. It's worked out in the same change, so the
+// screen can tell that from anyone else's doing, even if both reach it together.
+pub data Redrawn { number: Int, before: List<Effect>, after: List<Effect> }
+
+fn redrawn_by(user: User, db: State, numbers: [Int]) -> List<Redrawn> {
+  claim succeeds == (every number in numbers { db.saved_entry(number) is not none })
+
+  then = db.with_accepted(user, numbers)
+  ends = Set.of(numbers.flat_map(number => db.entry_numbered(user, number).tally.ends()))
+  then.entries_that_are(user, :waiting)
+    .filter(waiting => waiting.tally.ends().any(id => ends.has(id)))
+    .map(waiting => Redrawn {
+      number: waiting.number,
+      before: effects_of(user, db, waiting),
+      after: effects_of(user, then, waiting),
+    })
+    .filter(it => it.before != it.after)
+}
+
 export mutation accept(
   user: User,
   edit db: State,
   edit tx: Tx,
   number: Int,
   seen: Seen<List<Effect>>,
-) {
+) -> List<Redrawn> {
   claim if (old db).is_valid() { succeeds == may_accept(old db, tx.role, number, seen.value) }
 
   claim if succeeds {
@@ -203,7 +228,7 @@ export mutation accept(
     fail calls.invalid(news_of(saved.status, saved.tally.noun()))
   }
 
-  effects = weigh_each_end(user, db, saved).map(it => it.0)
+  effects = effects_of(user, db, saved)
   proof if db.is_valid() and are_effects(db, saved, seen.value) {
     effects_are_unique(db, saved, seen.value, effects)
   }
@@ -212,10 +237,13 @@ export mutation accept(
     effects,
     message: "A camp, or what it holds, has changed. See what accepting this one would do, and try again.",
   )
+  redrawn = redrawn_by(user, db, [number])
   db.review_entry(quartermaster, number, :accepted, Review {
     reviewer_id: quartermaster.id,
     at: tx.now,
   })
+
+  redrawn
 }
 
 spec fn may_accept(db: State, rank: Int, number: Int, seen: [Effect]) -> Bool {
@@ -336,7 +364,7 @@ export mutation accept_all(
   edit tx: Tx,
   seen_numbers: Seen<List<Int>>,
   seen: Seen<Outcome>,
-) {
+) -> List<Redrawn> {
   claim succeeds == may_accept_all(user, old db, tx.role, seen_numbers.value, seen.value)
   claim if succeeds {
     db.has_accepted_all(old db, seen_numbers.value)
@@ -357,6 +385,7 @@ export mutation accept_all(
     outcome_of(user, db.with_accepted(user, numbers), numbers),
     message: "A camp, or what it holds, has changed. See what accepting them all would do, and try again.",
   )
+  redrawn = redrawn_by(user, db, numbers)
   review = Review { reviewer_id: quartermaster.id, at: tx.now }
   for done, number in numbers {
     invariant db.has_accepted_all(old db, numbers[..done])
@@ -364,6 +393,8 @@ export mutation accept_all(
 
     db.review_entry(quartermaster, number, :accepted, review)
   }
+
+  redrawn
 }
 
 spec fn may_accept_all(user: User, db: State, rank: Int, numbers: [Int], seen: Outcome) -> Bool {

@@ -47,9 +47,9 @@ test "a member can't accept or return a count, and a stranger can't see one" wit
   play(() => {
     (quim, ana) = (map_the_valley(), joined("ana"))
     number = count_at(ana, "Toro", "2027-02-27", 10, 1)
-    for call in [sample.accepting(quim, number), sample.returning(quim, number, "No")] {
-      expect ana.send(call) fails e and e.message.starts_with("Only the quartermaster can")
-    }
+    refusal = "Only the quartermaster can"
+    expect ana.send(sample.accepting(quim, number)) fails e and e.message.starts_with(refusal)
+    expect ana.send(sample.returning(quim, number, "No")) fails e and e.message.starts_with(refusal)
 
     expect anonymous().send(Server.counts.one(number)) fails e and e.kind is :signed_out
   })
@@ -59,9 +59,12 @@ test "if a count is accepted and withdrawn at once, just one of them works" with
   play(() => {
     (quim, ana) = (map_the_valley(), joined("ana"))
     number = count_at(ana, "Toro", "2027-02-27", 10, 1)
-    race = [(quim, sample.accepting(quim, number)), (ana, Server.handing_in.withdraw(number))]
+    race = [
+      quim.new_call(sample.accepting(quim, number)),
+      ana.new_call(Server.handing_in.withdraw(number)),
+    ]
     simulate(only: [], () => {
-      worked = tasks.map_index(2, i => race[i].0.post_call(race[i].1).status() == 200)
+      worked = tasks.map_index(2, i => race[i].send().status() == 200)
       expect worked[0] != worked[1]
       expect ana.send(Server.counts.one(number)).is_in_use == worked[0]
     })

@@ -17,7 +17,7 @@ import ./counts
 import ./handing_in
 import ./outlook
 import ./people { invited }
-import ./reviewing { Effect }
+import ./reviewing { Effect, Redrawn }
 
 // Records the camps and the routes, and returns Quim, the quartermaster.
 pub fn map_the_valley() -> TestClient {
@@ -146,21 +146,21 @@ pub fn correct(
 
 // The call that Accept would make on Quim's screen as it is now. If the count isn't in the queue,
 // it has no effects.
-pub fn accepting(quim: TestClient, number: Int) -> ExportCall<()> {
+pub fn accepting(quim: TestClient, number: Int) -> ExportCall<List<Redrawn>> {
   pending = quim.send(Server.reviewing.queue()).first_where(it => it.entry.number == number)
   Server.reviewing.accept(number, Seen.of(pending?.effects else List<Effect>()))
 }
 
-pub fn accept(quim: TestClient, number: Int) { quim.send(accepting(quim, number)) }
+pub fn accept(quim: TestClient, number: Int) { _ = quim.send(accepting(quim, number)) }
 
 // The call that Accept all would make on Quim's screen as it is now.
-pub fn accepting_all(quim: TestClient) -> ExportCall<()> {
+pub fn accepting_all(quim: TestClient) -> ExportCall<List<Redrawn>> {
   numbers = quim.send(Server.reviewing.queue()).map(it => it.entry.number)
   together = quim.send(Server.reviewing.if_all_accepted(numbers))
   Server.reviewing.accept_all(Seen.of(numbers), Seen.of(together.outcome))
 }
 
-pub fn accept_all(quim: TestClient) { quim.send(accepting_all(quim)) }
+pub fn accept_all(quim: TestClient) { _ = quim.send(accepting_all(quim)) }
 
 pub fn returning(quim: TestClient, number: Int, reason: Reason) -> ExportCall<()> {
   shown = quim.send(Server.counts.one(number))

@@ -101,3 +101,75 @@ test "the quartermaster's own Accepts and Returns stop nothing" with scenarios, 
     expect balance_at(ana, "Toro") == (64, 5) and days_left(ana) == 18
   })
 }
+
+test "an Accept that's pressed behind a slow one is only stopped if that changes its card"
+    with scenarios, test_tabs {
+  on_5_march((quim, ana, _) => {
+    count_toro_and_carry_there(ana)
+    _ = count_at(ana, "Icefield", "2027-03-04", 100, 7)
+    (tab, is_load_next) = (quim.open_tab("/review"), each(true, false))
+    tab.set_network(each(:late_request(1500ms), :late_reply(1500ms), :lost_reply(1)))
+    tab.click("Accept count 5")
+    tab.click(if is_load_next { "Accept load 6" } else { "Accept count 7" })
+    wait(10s)
+    expect is_waiting(ana, 6) and is_waiting(ana, 7) == is_load_next
+    press(tab, "Accept load 6")
+    expect not is_waiting(ana, 6)
+  })
+}
+
+test "Accept all doesn't stop the Accept of a card that came too late for it"
+    with scenarios, test_tabs {
+  on_5_march((quim, ana, _) => {
+    count_toro_and_carry_there(ana)
+    tab = quim.open_tab("/review")
+    tab.click("Accept all")
+    tab.set_network(:late_request(1500ms))
+    tab.click("Accept them all")
+    _ = use_up(ana, "Toro", "2027-03-05", 12, 0.75)
+    wait(5s)
+    press(tab, "Accept load 7")
+    expect balance_at(ana, "Toro") == (64, 5)
+  })
+}
+
+test "a press that never reaches the server doesn't use up a stop" with scenarios, test_tabs {
+  on_5_march((quim, ana, _) => {
+    count_toro_and_carry_there(ana)
+    tab = quim.open_tab("/review")
+    accept(signed_in("admin"), 5)
+    wait(3s)
+    tab.set_network(:offline)
+    tab.click("Accept load 6")
+    wait(2m)
+    tab.set_network(:ok)
+    wait(1m)
+    for is_stopped in [true, false] {
+      press(tab, "Accept load 6")
+      expect is_waiting(ana, 6) == is_stopped
+    }
+  })
+}
+
+// ## Return
+
+fn press_return(tab: BrowserTab, button: Str) {
+  tab.click(button)
+  tab.type("What's wrong with it?", "Recount it.")
+  press(tab, "Return it")
+}
+
+test "a Return's stop outlasts a long wait and another Return" with scenarios, test_tabs {
+  on_5_march((quim, ana, _) => {
+    for camp in ["Piedra", "Icefield"] { _ = count_at(ana, camp, "2027-03-04", 66, 1.5) }
+    tab = quim.open_tab("/review")
+    sample.pack_up_icefield(signed_in("admin"))
+    wait(each(3s, 11m))
+    press_return(tab, "Return count 5")
+    press_return(tab, "Return count 6")
+    expect not is_waiting(ana, 5) and is_waiting(ana, 6)
+    expect tab.screen().contains("this has changed since you saw it")
+    press(tab, "Return it")
+    expect not is_waiting(ana, 6)
+  })
+}

@@ -8,12 +8,13 @@ import ../../src/camps { Camp }
 import ../../src/reviewing { Pending, Together }
 import ./entry_card { WouldHold }
 import ./form_parts { FormButtons }
+import ./review_watch { watching }
 import ./wording
 
 // All of this is from when the button was pressed, so the question doesn't shift as it's read.
 data Question { cards: List<Pending>, seen: Seen<List<Int>>, together: Together }
 
-pub view AcceptAllButton(queue: List<Pending>) {
+pub view AcceptAllButton(queue: List<Pending>, watch: watching) {
   live decision = calls.deciding_on(queue.map(it => it.entry.number))
   var asked: Question? = none
 
@@ -30,7 +31,8 @@ pub view AcceptAllButton(queue: List<Pending>) {
     @asked = none
 
     // allow(unchecked-edit): No refresh changes a Question, so this is as it was read.
-    await Server.reviewing.accept_all(question.seen, Seen.of(question.together.outcome))
+    redrawn = await Server.reviewing.accept_all(question.seen, Seen.of(question.together.outcome))
+    watch.note_own_accept(redrawn)
     toasts.show("All {question.cards.size.with_commas()} were accepted.", kind: :success)
   }
 

@@ -7,26 +7,27 @@ import ../../src/counts { Entry }
 import ../../src/reviewing
 import ./entry_card { WouldHold }
 import ./form_parts { FormButtons }
+import ./review_watch { is_stop, watching_entry }
 import ./wording
 
 pub view ReturnButton(entry: Entry) {
-  live decision = calls.deciding_on(entry)
+  live watch = watching_entry(entry)
   var is_returning = false
 
   <button aria-label="Return {entry.tally.noun()} {entry.number}" on.click={@is_returning = true}>
     <Icon name={icons.undo_2}/>"Return"
   </button>
   if @is_returning {
-    <ReturnDialog entry={entry} seen={@decision.seen} on.close={@is_returning = false}/>
+    <ReturnDialog entry={entry} watch={@watch} on.close={@is_returning = false}/>
   }
 }
 
-view ReturnDialog(entry: Entry, seen: Seen<Entry>, on.close) {
+view ReturnDialog(entry: Entry, watch: watching_entry, on.close) {
   live if_returned = Server.reviewing.if_returned(entry.number)
 
   <dialog.Dialog aria-label="Return this {entry.tally.noun()}" on.close={on.close()}>
     if @if_returned is some(balances) {
-      <ReturnForm entry={entry} seen={seen} balances={balances} on.close={on.close()}/>
+      <ReturnForm entry={entry} watch={watch} balances={balances} on.close={on.close()}/>
     } else {
       <p class="muted" role="status">"Working out what that would leave…"</p>
       <button on.click={on.close()}>"Cancel"</button>
@@ -34,12 +35,17 @@ view ReturnDialog(entry: Entry, seen: Seen<Entry>, on.close) {
   </dialog.Dialog>
 }
 
-view ReturnForm(entry: Entry, seen: Seen<Entry>, balances: List<(Text, Balance)>, on.close) {
+view ReturnForm(entry: Entry, watch: watching_entry, balances: List<(Text, Balance)>, on.close) {
   live decision = calls.deciding_on(balances)
 
   <form
     on.submit={
-      await Server.reviewing.send_back(seen, @decision.seen, form)
+      // allow(unchecked-edit): `watch` knows whether a refresh has changed this.
+      await Server.reviewing.send_back(Seen.of(watch.as_read), @decision.seen, form) catch e {
+        if is_stop(e) { watch.take_as_read() }
+        fail e
+      }
+
       on.close()
     }
   >

@@ -1,5 +1,5 @@
 // The counts and loads that are waiting, each with what accepting it would do.
-import calls
+import calls { Seen }
 import icons { Icon }
 import widgets/toasts
 import ../../share/supplies { Balance }
@@ -9,13 +9,12 @@ import ./accept_all_button { AcceptAllButton }
 import ./entry_card { EntryCard, WouldHold }
 import ./layout { Shell }
 import ./return_button { ReturnButton }
+import ./review_watch { is_stop, watching }
 import ./wording
 
 view ReviewScreen() at "/review" in Shell {
   live queue = await Server.reviewing.queue()
-
-  // The camps of each entry that has been accepted on this screen.
-  var settled: List<Text> = []
+  live watch = watching(@queue)
 
   <title>"Review"</title>
   <header>
@@ -23,19 +22,13 @@ view ReviewScreen() at "/review" in Shell {
       <h1>"Review"</h1>
       <p>"Accept a count or a load to put it to use, or return it to whoever handed it in."</p>
     </hgroup>
-    if @queue.size >= 2 { <AcceptAllButton queue={@queue}/> }
+    if @queue.size >= 2 { <AcceptAllButton queue={@queue} watch={@watch}/> }
   </header>
   if @queue.is_empty() { <p class="empty">"No counts or loads are waiting."</p> }
   <div class="queue">
     for pending in @queue key pending.entry.number {
       <PendingCard pending={pending}>
-        // A press is stopped once if its card has changed. The key starts that watch afresh when
-        // it's this quartermaster's own Accept that changed it.
-        <AcceptButton
-          key={@settled.count(id => pending.entry.tally.ends().has(id))}
-          pending={pending}
-          on.accepted={@settled += value}
-        />
+        <AcceptButton pending={pending} watch={@watch}/>
       </PendingCard>
     }
   </div>
@@ -75,14 +68,22 @@ view PendingCard(pending: Pending, children: view()) {
   </EntryCard>
 }
 
-view AcceptButton(pending: Pending, on.accepted: List<Text>) {
-  live decision = calls.deciding_on(pending.effects)
-
+view AcceptButton(pending: Pending, watch: watching) {
   fn accept() {
     (number, tally) = (pending.entry.number, pending.entry.tally)
-    await Server.reviewing.accept(number, @decision.seen)
+
+    // If the card may not have been read, nothing is sent as seen, and so the server stops the
+    // press. Stopping it here would let the second half of a double press through.
+    seen: List<Effect> = if watch.has_card_changed(pending) { [] } else { pending.effects }
+
+    // allow(unchecked-edit): `watch` knows whether a refresh has changed this.
+    redrawn = await Server.reviewing.accept(number, Seen.of(seen)) catch e {
+      if is_stop(e) { watch.take_card_as_read(number) }
+      fail e
+    }
+
+    watch.note_own_accept(redrawn)
     toasts.show("{wording.title(tally.kind, number)} is accepted.", kind: :success)
-    await on.accepted(tally.ends())
   }
 
   <button
