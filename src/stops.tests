@@ -3,6 +3,7 @@ import test_tabs { BrowserTab }
 import server/scenarios { TestClient, wait }
 import ./account { signed_in }
 import ./counts
+import ./handing_in
 import ./loads { on_5_march }
 import ./sample { accept, balance_at, carry, count_at, days_left, use_up }
 
@@ -171,5 +172,106 @@ test "a Return's stop outlasts a long wait and another Return" with scenarios, t
     expect tab.screen().contains("this has changed since you saw it")
     press(tab, "Return it")
     expect not is_waiting(ana, 6)
+  })
+}
+
+// ## Accept all
+
+// These become counts 5 and 6.
+fn count_piedra_and_toro(bo: TestClient) {
+  _ = count_at(bo, "Piedra", "2027-03-04", 66, 1.5)
+  _ = count_at(bo, "Toro", "2027-03-04", 28, 1.25)
+}
+
+// Returns whether any were accepted.
+fn say_yes_to_all(tab: BrowserTab, member: TestClient) -> Bool {
+  before = member.send(Server.counts.how_many_wait())
+  press(tab, "Accept all")
+  press(tab, "Accept them all")
+  member.send(Server.counts.how_many_wait()) != before
+}
+
+fn expect_one_stop_of_all(tab: BrowserTab, member: TestClient) {
+  expect not say_yes_to_all(tab, member) and days_left(member) == 19
+  expect tab.screen().contains("this has changed since you opened it")
+  expect say_yes_to_all(tab, member) and days_left(member) == 184
+}
+
+test "Accept all is stopped by a change that hid the button for a while" with scenarios, test_tabs {
+  on_5_march((quim, _, bo) => {
+    count_piedra_and_toro(bo)
+    tab = quim.open_tab("/review")
+    bo.send(Server.handing_in.withdraw(6))
+    wait(5s)
+    expect not tab.is_visible("Accept all")
+    _ = count_at(bo, "Toro", "2027-03-04", 2800, 125)
+    wait(3s)
+    expect_one_stop_of_all(tab, bo)
+  })
+}
+
+test "Accept all's stop outlasts a long wait and a card's Accept" with scenarios, test_tabs {
+  on_5_march((quim, ana, bo) => {
+    count_piedra_and_toro(bo)
+    _ = carry(ana, "Icefield", "Río Blanco", "2027-03-02", 48, 4.5)
+    tab = quim.open_tab("/review")
+    _ = sample.correct(bo, 6, "Toro", "2027-03-04", 2800, 125)
+    wait(11m)
+    press(tab, "Accept load 7")
+    expect_one_stop_of_all(tab, bo)
+  })
+}
+
+test "Accept all is stopped by a change that came with the answer to a card's Accept"
+    with scenarios, test_tabs {
+  on_5_march((quim, ana, bo) => {
+    count_piedra_and_toro(bo)
+    _ = carry(ana, "Icefield", "Río Blanco", "2027-03-02", 48, 4.5)
+    tab = quim.open_tab("/review")
+    tab.set_network(:late_request(2s))
+    tab.click("Accept load 7")
+    _ = sample.correct(bo, 6, "Toro", "2027-03-04", 2800, 125)
+    wait(5s)
+    expect_one_stop_of_all(tab, bo)
+  })
+}
+
+test "Accept all's stop lasts until one goes through, or the quartermaster leaves Review"
+    with scenarios, test_tabs {
+  on_5_march((quim, _, bo) => {
+    count_piedra_and_toro(bo)
+    (tab, ending) = (quim.open_tab("/review"), each("singly", "all", "leaves"))
+    if ending == "all" {
+      expect say_yes_to_all(tab, bo)
+    } else {
+      for number in [5, 6] { press(tab, "Accept count {number}") }
+    }
+
+    if ending == "leaves" {
+      for link in ["Routes", "Review"] { press(tab, link) }
+    }
+
+    for camp in ["Piedra", "Toro"] {
+      _ = count_at(bo, camp, "2027-03-05", 1, 1)
+      wait(3s)
+    }
+
+    expect say_yes_to_all(tab, bo) == (ending != "singly")
+  })
+}
+
+test "Accept all isn't stopped by the quartermaster's own Accept that's still on its way"
+    with scenarios, test_tabs {
+  on_5_march((quim, ana, bo) => {
+    count_piedra_and_toro(bo)
+    _ = carry(ana, "Icefield", "Toro", "2027-03-05", 48, 4.5)
+    tab = quim.open_tab("/review")
+    tab.set_network(each(:late_request(1500ms), :late_reply(1500ms), :lost_reply(1)))
+    tab.click("Accept load 7")
+    tab.click("Accept all")
+    wait(5s)
+    expect tab.is_visible("Accept 2 counts?")
+    press(tab, "Accept them all")
+    expect balance_at(ana, "Toro") == (76, 5.75)
   })
 }
