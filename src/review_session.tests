@@ -7,7 +7,7 @@ import ./account { signed_in }
 import ./counts
 import ./handing_in
 import ./loads { on_5_march }
-import ./reviewing { Pending }
+import ./reviewing { Outcome, Pending }
 import ./sample { camp_named }
 
 // Entries are all at two camps, and on two days, so that they often change each other's cards.
@@ -24,14 +24,21 @@ type Deed = hand_in(Slip) | withdraw(Pick) | accept(Pick) | send_back(Pick) | pa
 // When a deed falls against the press that it comes with.
 type Timing = just_before | long_before | before_it_arrives | before_its_reply | reply_is_lost
 
-type Press = accept(Pick) | send_back(Pick)
+type Press = accept(Pick) | send_back(Pick) | accept_all
 
 data Turn { handed_in: Slip?, deed: Deed?, timing: Timing, press: Press }
 
 type Button = accept(Int) | send_back(Int)
 
 // `due` has the buttons whose next press should be stopped.
-data Session { ana: TestClient, leader: TestClient, tab: BrowserTab, due: Set<Button> = Set() }
+data Session {
+  ana: TestClient,
+  leader: TestClient,
+  tab: BrowserTab,
+  due: Set<Button> = Set(),
+  has_shown_accept_all: Bool = false,
+  is_accept_all_due: Bool = false,
+}
 
 fn Session.cards(self) -> Map<Int, Pending> {
   Map.of(@leader.send(Server.reviewing.queue()), it => (it.entry.number, copy it))
@@ -84,18 +91,18 @@ fn Session.let_happen(edit self, deed: Deed?) {
   it = deed else return
   before = @cards()
   @send(it)
-  for number, card in @cards() {
+  after = @cards()
+  if @has_shown_accept_all and after.keys() != before.keys() { @is_accept_all_due = true }
+  for number, card in after {
     was = before.get(number) else continue
     if was.effects != card.effects { @due.add(:accept(number)) }
     if was.entry != card.entry { @due.add(:send_back(number)) }
   }
 }
 
-fn Session.button_for(self, press: Press) -> Button? {
-  match press {
-    :accept(pick) => :accept(try picked(pick, @cards().keys()))
-    :send_back(pick) => :send_back(try picked(pick, @cards().keys()))
-  }
+fn Session.wait(edit self, time: Duration) {
+  wait(time)
+  if @tab.is_visible("Accept all") { @has_shown_accept_all = true }
 }
 
 // `meanwhile` happens before the server gets the press.
@@ -126,13 +133,47 @@ fn Session.press(edit self, button: Button, meanwhile: Deed?) {
   @due.swap_remove(button)
 }
 
+// Returns none if the server wouldn't take all of those.
+fn Session.outcome(self, numbers: List<Int>) -> Outcome? {
+  if numbers.any(number => @entry(number).status is not :waiting) { return none }
+  @leader.send(Server.reviewing.if_all_accepted(numbers)).outcome
+}
+
+fn Session.accept_all(edit self, meanwhile: Deed?) {
+  numbers = @cards().keys()
+  (asked, was_due) = (@outcome(numbers), replace(edit @is_accept_all_due, false))
+  @tab.click("Accept all")
+  @tab.click("Accept them all")
+  is_refused = if meanwhile is none {
+    false
+  } else {
+    @let_happen(meanwhile)
+    @outcome(numbers) != asked
+  }
+
+  if meanwhile is not none { wait(1500ms) }
+  has_worked = numbers.any(number => @entry(number).review?.reviewer == "quim")
+  expect has_worked == not (was_due or is_refused)
+
+  // The server's answer comes with what happened meanwhile, but the page's own stop is at once.
+  if not was_due { @is_accept_all_due = false }
+  if has_worked { @has_shown_accept_all = false }
+}
+
 fn Session.play(edit self, turn: Turn) {
   @let_happen(turn.handed_in.map(slip => Deed.hand_in(slip)))
-  wait(3s)
+  @wait(3s)
   if turn.timing is :just_before | :long_before { @let_happen(turn.deed) }
-  wait(if turn.timing is :long_before { 11m } else { 3s })
+  @wait(if turn.timing is :long_before { 11m } else { 3s })
 
-  button = @button_for(turn.press) else return
+  waiting = @cards().keys()
+  if waiting.size < (if turn.press is :accept_all { 2 } else { 1 }) { return }
+  button: Button? = match turn.press {
+    :accept(pick) => :accept(waiting[pick % waiting.size])
+    :send_back(pick) => :send_back(waiting[pick % waiting.size])
+    :accept_all => none
+  }
+
   meanwhile = if turn.timing is :before_it_arrives { turn.deed } else { none }
   network: NetworkMode = match turn.timing {
     :before_it_arrives if meanwhile is not none => :late_request(1s)
@@ -142,12 +183,12 @@ fn Session.play(edit self, turn: Turn) {
   }
 
   @tab.set_network(network, optional: true)
-  @press(button, meanwhile)
+  if button is some(it) { @press(it, meanwhile) } else { @accept_all(meanwhile) }
   if turn.timing is :before_its_reply | :reply_is_lost { @let_happen(turn.deed) }
-  wait(5s)
+  @wait(5s)
 
   // A stop covers the changes up to the try that was answered, which may have been the second.
-  if turn.timing is :reply_is_lost { @due.swap_remove(button) }
+  if turn.timing is :reply_is_lost and button is some(it) { @due.swap_remove(it) }
   @tab.set_network(:ok)
   if @tab.is_visible("Cancel") { @tab.click("Cancel") }
 }
@@ -155,14 +196,21 @@ fn Session.play(edit self, turn: Turn) {
 test "a press is stopped once for someone else's change, and never for the quartermaster's own" (
   slips: [Slip; 5],
   turns: [Turn; 6],
+  ends_with_all: Bool,
 ) with scenarios, test_tabs {
   set_time_limit(5m)
   on_5_march((quim, ana, _) => {
     for slip in slips { hand_in(ana, slip) }
     var session = Session { ana, leader: signed_in("admin"), tab: quim.open_tab("/review") }
+    session.wait(1s)
     for turn in turns { session.play(turn) }
     while session.cards().keys().first() is some(number) {
-      session.press(:accept(number), none)
+      if ends_with_all and session.cards().size >= 2 {
+        session.accept_all(none)
+      } else {
+        session.press(:accept(number), none)
+      }
+
       wait(1s)
     }
   })
