@@ -25,7 +25,7 @@ pub fn accepting_all_is_like_one_at_a_time(
   proved require every number: Int { numbers.has(number) == presses.map(it => it.0).has(number) }
   claim if succeeds { result }
 
-  _ = reviewing.accept_all(user, edit db, edit tx, Seen.of(numbers), seen)
+  _ = reviewing.accept_all(user, edit db, edit tx, numbers, seen)
   for done, (number, effects) in presses {
     invariant by_hand.has_accepted_all(old by_hand, presses[..done].map(it => it.0))
 
@@ -53,7 +53,7 @@ pub fn a_late_accept_all_does_what_was_asked(
 
   asked = reviewing.if_all_accepted(user, drawn, numbers)
   then = db.with_accepted(user, numbers)
-  _ = reviewing.accept_all(user, edit db, edit tx, Seen.of(numbers), Seen.of(asked.outcome))
+  _ = reviewing.accept_all(user, edit db, edit tx, numbers, Seen.of(asked.outcome))
   proof state.reviews_change_no_figure(db, then)
   number = numbers.get(place) else return true
   camp_id = db.entry_numbered(user, number).tally.ends().get(end) else return true
@@ -78,7 +78,7 @@ pub fn accepting_all_gives_the_days_forecast(
   asked = reviewing.if_all_accepted(user, db, numbers)
   then = db.with_accepted(user, numbers)
   forecast = outlook.overview(user, then).expedition else return false
-  _ = reviewing.accept_all(user, edit db, edit tx, Seen.of(numbers), Seen.of(asked.outcome))
+  _ = reviewing.accept_all(user, edit db, edit tx, numbers, Seen.of(asked.outcome))
   proof state.reviews_change_no_figure(db, then)
   after = outlook.overview(user, db).expedition else return false
   prove every id: Text { forecast.balances.get(id) == after.balances.get(id) }

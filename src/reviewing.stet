@@ -362,24 +362,19 @@ export mutation accept_all(
   user: User,
   edit db: State,
   edit tx: Tx,
-  seen_numbers: Seen<List<Int>>,
+  numbers: List<Int>,
   seen: Seen<Outcome>,
 ) -> List<Redrawn> {
-  claim succeeds == may_accept_all(user, old db, tx.role, seen_numbers.value, seen.value)
-  claim if succeeds {
-    db.has_accepted_all(old db, seen_numbers.value)
-  } else {
-    identical(db, old db)
-  }
+  claim succeeds == may_accept_all(user, old db, tx.role, numbers, seen.value)
+  claim if succeeds { db.has_accepted_all(old db, numbers) } else { identical(db, old db) }
 
   claim if succeeds {
-    every number in seen_numbers.value {
+    every number in numbers {
       db.saved_entry(number)?.review == Review { reviewer_id: tx.user_id, at: tx.now }
     }
   }
 
   quartermaster = quartermaster_to("accept a count or a load", tx)
-  numbers = seen_numbers.value
   check_all_wait(user, db, numbers)
   seen.check_unchanged(
     outcome_of(user, db.with_accepted(user, numbers), numbers),

@@ -157,7 +157,7 @@ pub fn accept(quim: TestClient, number: Int) { _ = quim.send(accepting(quim, num
 pub fn accepting_all(quim: TestClient) -> ExportCall<List<Redrawn>> {
   numbers = quim.send(Server.reviewing.queue()).map(it => it.entry.number)
   together = quim.send(Server.reviewing.if_all_accepted(numbers))
-  Server.reviewing.accept_all(Seen.of(numbers), Seen.of(together.outcome))
+  Server.reviewing.accept_all(numbers, Seen.of(together.outcome))
 }
 
 pub fn accept_all(quim: TestClient) { _ = quim.send(accepting_all(quim)) }

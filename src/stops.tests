@@ -248,7 +248,7 @@ test "Accept all's stop lasts until one goes through, or the quartermaster leave
     }
 
     if ending == "leaves" {
-      for link in ["Routes", "Review"] { press(tab, link) }
+      for link in ["Counts", "Review"] { press(tab, link) }
     }
 
     for camp in ["Piedra", "Toro"] {
@@ -273,5 +273,20 @@ test "Accept all isn't stopped by the quartermaster's own Accept that's still on
     expect tab.is_visible("Accept 2 counts?")
     press(tab, "Accept them all")
     expect balance_at(ana, "Toro") == (76, 5.75)
+  })
+}
+
+test "a question that can't be asked says why, and can be tried again" with scenarios, test_tabs {
+  on_5_march((quim, _, bo) => {
+    count_piedra_and_toro(bo)
+    _ = count_at(bo, "Icefield", "2027-03-04", 1, 1)
+    tab = quim.open_tab("/review")
+    tab.set_network(:late_request(1s), only: "if_all_accepted")
+    tab.click("Accept all")
+    bo.send(Server.handing_in.withdraw(7))
+    wait(3s)
+    expect tab.is_visible("Nothing was accepted, as count 7 has since been withdrawn.")
+    press(tab, "Accept all")
+    expect tab.is_visible("Accept 2 counts?")
   })
 }

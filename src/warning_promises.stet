@@ -53,7 +53,7 @@ pub fn accepting_all_warns_of_a_same_day_load(
 
   asked = reviewing.if_all_accepted(user, drawn, numbers)
   then = db.with_accepted(user, numbers)
-  _ = reviewing.accept_all(user, edit db, edit tx, Seen.of(numbers), Seen.of(asked.outcome))
+  _ = reviewing.accept_all(user, edit db, edit tx, numbers, Seen.of(asked.outcome))
   proof state.reviews_change_no_inclusion(db, then, camp_id, load)
   proof state.accepting_others_changes_no_inclusion(old db, db, numbers, camp_id, load)
   pair = SameDay { camp_id, load }

@@ -8,20 +8,28 @@ import ../../src/camps { Camp }
 import ../../src/reviewing { Pending, Together }
 import ./entry_card { WouldHold }
 import ./form_parts { FormButtons }
-import ./review_watch { watching }
+import ./review_watch { numbers_of, watching }
 import ./wording
 
-// All of this is from when the button was pressed, so the question doesn't shift as it's read.
-data Question { cards: List<Pending>, seen: Seen<List<Int>>, together: Together }
+// All of this is from when the question was asked, so the question doesn't shift as it's read.
+data Question { cards: List<Pending>, together: Together }
 
 pub view AcceptAllButton(queue: List<Pending>, watch: watching) {
-  live decision = calls.deciding_on(queue.map(it => it.entry.number))
+  var is_pressed = false
   var asked: Question? = none
 
-  fn ask() {
-    (cards, seen) = (copy queue, @decision.seen)
-    together = await Server.reviewing.if_all_accepted(seen.value)
-    @asked = Question { cards, seen, together }
+  // A card whose own Accept is on its way is about to go, so the question waits for that.
+  task ask {
+    run while @is_pressed and Server.reviewing.accept.pending.is_empty()
+
+    cards = copy queue
+    together = await Server.reviewing.if_all_accepted(numbers_of(cards)) catch e {
+      @is_pressed = false
+      fail e
+    }
+
+    @asked = Question { cards, together }
+    @is_pressed = false
   }
 
   // The dialog closes first, so that if this is stopped, the cards can be read again.
@@ -29,14 +37,25 @@ pub view AcceptAllButton(queue: List<Pending>, watch: watching) {
     skip if running
 
     @asked = none
+    if watch.has_line_up_changed() {
+      watch.take_line_up_as_read()
+      fail calls.invalid(
+        "That wasn't saved, because this has changed since you opened it. Please check it and try again."
+      )
+    }
 
     // allow(unchecked-edit): No refresh changes a Question, so this is as it was read.
-    redrawn = await Server.reviewing.accept_all(question.seen, Seen.of(question.together.outcome))
-    watch.note_own_accept(redrawn)
+    seen = Seen.of(question.together.outcome)
+    redrawn = await Server.reviewing.accept_all(numbers_of(question.cards), seen) catch e {
+      if e.kind is :invalid { watch.take_line_up_as_read() }  // The server has stopped it.
+      fail e
+    }
+
+    watch.note_own_accept_all(redrawn)
     toasts.show("All {question.cards.size.with_commas()} were accepted.", kind: :success)
   }
 
-  <button disabled={accept.running} on.click={await ask()}>
+  <button disabled={accept.running} aria-busy={@is_pressed} on.click={@is_pressed = true}>
     <Icon name={icons.check_check}/>"Accept all"
   </button>
   if @asked is some(question) {

@@ -10,7 +10,7 @@ import ./form_parts { FormButtons }
 import ./review_watch { is_stop, watching_entry }
 import ./wording
 
-pub view ReturnButton(entry: Entry) {
+pub view ReturnButton(entry: Entry, on.returned) {
   live watch = watching_entry(entry)
   var is_returning = false
 
@@ -18,16 +18,27 @@ pub view ReturnButton(entry: Entry) {
     <Icon name={icons.undo_2}/>"Return"
   </button>
   if @is_returning {
-    <ReturnDialog entry={entry} watch={@watch} on.close={@is_returning = false}/>
+    <ReturnDialog
+      entry={entry}
+      watch={@watch}
+      on.returned={on.returned()}
+      on.close={@is_returning = false}
+    />
   }
 }
 
-view ReturnDialog(entry: Entry, watch: watching_entry, on.close) {
+view ReturnDialog(entry: Entry, watch: watching_entry, on.returned, on.close) {
   live if_returned = Server.reviewing.if_returned(entry.number)
 
   <dialog.Dialog aria-label="Return this {entry.tally.noun()}" on.close={on.close()}>
     if @if_returned is some(balances) {
-      <ReturnForm entry={entry} watch={watch} balances={balances} on.close={on.close()}/>
+      <ReturnForm
+        entry={entry}
+        watch={watch}
+        balances={balances}
+        on.returned={on.returned()}
+        on.close={on.close()}
+      />
     } else {
       <p class="muted" role="status">"Working out what that would leave…"</p>
       <button on.click={on.close()}>"Cancel"</button>
@@ -35,7 +46,13 @@ view ReturnDialog(entry: Entry, watch: watching_entry, on.close) {
   </dialog.Dialog>
 }
 
-view ReturnForm(entry: Entry, watch: watching_entry, balances: List<(Text, Balance)>, on.close) {
+view ReturnForm(
+  entry: Entry,
+  watch: watching_entry,
+  balances: List<(Text, Balance)>,
+  on.returned,
+  on.close,
+) {
   live decision = calls.deciding_on(balances)
 
   <form
@@ -46,6 +63,7 @@ view ReturnForm(entry: Entry, watch: watching_entry, balances: List<(Text, Balan
         fail e
       }
 
+      await on.returned()
       on.close()
     }
   >

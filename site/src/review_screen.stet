@@ -9,7 +9,7 @@ import ./accept_all_button { AcceptAllButton }
 import ./entry_card { EntryCard, WouldHold }
 import ./layout { Shell }
 import ./return_button { ReturnButton }
-import ./review_watch { is_stop, watching }
+import ./review_watch { is_stop, offers_accept_all, watching }
 import ./wording
 
 view ReviewScreen() at "/review" in Shell {
@@ -22,13 +22,17 @@ view ReviewScreen() at "/review" in Shell {
       <h1>"Review"</h1>
       <p>"Accept a count or a load to put it to use, or return it to whoever handed it in."</p>
     </hgroup>
-    if @queue.size >= 2 { <AcceptAllButton queue={@queue} watch={@watch}/> }
+    if offers_accept_all(@queue) { <AcceptAllButton queue={@queue} watch={@watch}/> }
   </header>
   if @queue.is_empty() { <p class="empty">"No counts or loads are waiting."</p> }
   <div class="queue">
     for pending in @queue key pending.entry.number {
       <PendingCard pending={pending}>
         <AcceptButton pending={pending} watch={@watch}/>
+        <ReturnButton
+          entry={pending.entry}
+          on.returned={@watch.note_own_review(pending.entry.number)}
+        />
       </PendingCard>
     }
   </div>
@@ -61,10 +65,7 @@ view PendingCard(pending: Pending, children: view()) {
         </ul>
       }
     </div>
-    <div class="row tight">
-      children()
-      <ReturnButton entry={pending.entry}/>
-    </div>
+    <div class="row tight">children()</div>
   </EntryCard>
 }
 
@@ -82,7 +83,7 @@ view AcceptButton(pending: Pending, watch: watching) {
       fail e
     }
 
-    watch.note_own_accept(redrawn)
+    watch.note_own_review(number, redrawn: redrawn)
     toasts.show("{wording.title(tally.kind, number)} is accepted.", kind: :success)
   }
 

@@ -24,13 +24,24 @@ fn Versions.has_changed<T: Equal>(self, shown: T) -> Bool { @list.any(it => it !
 // A stop tells the quartermaster of every change so far, which any other failure doesn't.
 pub fn is_stop(error: CallError) -> Bool { error.code == "changed_elsewhere" }
 
+pub fn numbers_of(cards: [Pending]) -> List<Int> { cards.map(it => it.entry.number) }
+
+pub fn offers_accept_all(queue: [Pending]) -> Bool { queue.size >= 2 }
+
 pub helper watching(queue: List<Pending>) {
   var cards = Map<Int, Versions<List<Effect>>>()  // by number
+
+  // Which cards there are. That's watched from when Accept all first shows, until one goes through.
+  live numbers = numbers_of(queue)
+  var line_ups: Versions<List<Int>>? = none
 
   task record {
     restart on queue
 
-    waiting = Set.of(queue.map(it => it.entry.number))
+    if @line_ups is none and offers_accept_all(queue) { @line_ups = Versions {} }
+    if edit @line_ups is some(versions) { versions.add(@numbers) }
+
+    waiting = Set.of(@numbers)
     @cards.retain((number, _) => waiting.has(number))
     for card in queue {
       @cards.get_or_insert(card.entry.number, Versions {}).add(card.effects)
@@ -46,7 +57,30 @@ pub helper watching(queue: List<Pending>) {
     record.restart()
   }
 
-  pub fn note_own_accept(redrawn: [Redrawn]) {
+  pub fn has_line_up_changed() -> Bool {
+    @line_ups is some(versions) and versions.has_changed(@numbers)
+  }
+
+  pub fn take_line_up_as_read() {
+    @line_ups = Versions {}
+    record.restart()
+  }
+
+  // For an Accept or a Return of one card.
+  pub fn note_own_review(number: Int, redrawn: [Redrawn] = []) {
+    follow_cards(redrawn)
+    if edit @line_ups is some(versions) and copy versions.list.first() is some(before) {
+      versions.follow_own_change(before, before.filter(it => it != number))
+    }
+  }
+
+  pub fn note_own_accept_all(redrawn: [Redrawn]) {
+    follow_cards(redrawn)
+    @line_ups = none
+    record.restart()
+  }
+
+  fn follow_cards(redrawn: [Redrawn]) {
     for card in redrawn {
       if edit @cards.get(card.number) is some(versions) {
         versions.follow_own_change(card.before, card.after)
