@@ -68,3 +68,46 @@ test "a long question opens at its heading, and scrolls down to its shortfall an
     expect unseen.is_empty()
   })
 }
+
+// An address, and the presses that open one of its dialogs.
+fn ways_to_dialogs(quim: TestClient) -> List<(Text, List<Text>)> {
+  lago = "/camps/{sample.camp_named(quim, "Lago").id}"
+  [
+    ("/review", ["Accept all"]),
+    ("/review", ["Return load 6"]),
+    ("/counts/4", ["Return count 4"]),
+    ("/counts/6", ["Withdraw"]),
+    ("/", ["Change daily needs"]),
+    ("/camps", ["Add a camp"]),
+    (lago, ["Edit"]),
+    (lago, ["Make this base"]),
+    (lago, ["Pack up"]),
+    ("/routes", ["Add a route"]),
+    ("/routes", ["More for Paso Marconi", "Edit"]),
+    ("/routes", ["More for Paso Marconi", "Remove"]),
+  ]
+}
+
+test "every dialog opens at its heading, even on a phone that's on its side"
+    with scenarios, test_tabs {
+  set_time_limit(3m)
+  on_5_march((quim, ana, _) => {
+    // These give the dialogs shortfalls to tell of.
+    _ = quim.send(Server.camps.add(camps.Details { name: "Lago" }))
+    sample.accept(quim, sample.use_up(ana, "Lago", "2027-03-02", 500, 50))
+    _ = carry(quim, "Lago", "Icefield", "2027-03-02", 48, 1)
+    sample.accept(quim, sample.use_up(ana, "Icefield", "2027-03-02", 500, 50))
+    hand_in_thirteen(quim, ana)
+
+    tab = quim.open_tab("/counts")
+    tab.resize(844, 390)
+    var out_of_sight = List<Text>()
+    for (address, presses) in ways_to_dialogs(quim) {
+      tab.visit(address)
+      for button in presses { tab.click(button) }
+      if not is_in_sight(tab, css("dialog h2"), 390) { out_of_sight.push(presses.join(", ")) }
+    }
+
+    expect out_of_sight == []
+  })
+}
