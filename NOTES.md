@@ -84,7 +84,7 @@ The map:
 - Every review card shows what each of its camps would hold, the days left before and after, and each route whose days without it would change, even a closed one. It warns if one of its camps would be short, and says why a load wouldn't apply at an end.
 - A count that would be in use is taken to include each load of its own day that left or reached its camp, apart from those from before packing up. Its card warns of each that's accepted. Accept all's question warns of each such pair that would then stand accepted, if either is among its cards. A load's card just says that the count already includes it.
 - Routes share a line of a card if they have the same days before, and the same days after. They stay in the routes' order, with each line where its first route would be.
-- Accept all is shown while two or more counts or loads are waiting, and takes even those whose cards have a warning. It asks first, under a heading that says how many, and afterward says how many were accepted. There's no Return all.
+- Accept all is shown while two or more counts or loads are waiting, and takes even those whose cards have a warning. It asks first, under a heading that says how many, and afterward says how many were accepted. The question opens at that heading on a screen of any size, and scrolls down to its buttons. There's no Return all.
 - A card only says what its own count or load would do. So Accept all's question says what they'd do together: what each of their camps would hold or be short of, any tie between the counts, any load from the same day as a count, and the days left before and after.
 - If someone else adds a card or takes one away, the next Accept all is stopped once, so that the quartermaster can read down again. That covers changes from when the button first shows until they leave Review or an Accept all goes through, even while the button is hidden. One that's handed in too late to reach the screen stays waiting.
 - If an Accept is pressed while the quartermaster's last one is still on its way, and that one changes its card, it's stopped. Otherwise it would do something that the screen never said. What they do in another tab counts as someone else's change.

@@ -71,7 +71,8 @@ view QuestionDialog(question: Question, on.yes, on.close) {
 
   <dialog.AlertDialog aria-label={@title} on.close={on.close()}>
     <form on.submit={on.yes()}>
-      <h2>{@title}</h2>
+      // A dialog scrolls to whatever gets the focus, which would otherwise be Cancel, at the end.
+      <h2 tabindex="-1" autofocus>{@title}</h2>
       <div class="forecast" class.amber={@has_warning}>
         <ul class="holdings">
           for camp in @outcome.camps {
