@@ -1,0 +1,47 @@
+// The log's search and its Camp filter. The valley is the one in sample.tests.
+import test_tabs { BrowserTab, css }
+import server/scenarios { wait }
+import ./loads { on_5_march }
+import ./sample { accept, carry, use_up }
+
+// From the top of the table down.
+fn numbers_in(tab: BrowserTab) -> List<Int> {
+  tab.texts(css("tbody td.wide-only")).map(it => it.to_int() else panic("not a number"))
+}
+
+fn search(tab: BrowserTab, words: Str) -> List<Int> {
+  tab.type("Search", words)
+  wait(1s)
+  numbers_in(tab)
+}
+
+// The filter has to be open.
+fn toggle_camp(tab: BrowserTab, name: Str) -> List<Int> {
+  tab.click(test_tabs.role(:checkbox, name: name))
+  numbers_in(tab)
+}
+
+test "the log finds a load by either camp, and by what became of it" with scenarios, test_tabs {
+  on_5_march((quim, ana, _) => {
+    accept(quim, carry(ana, "Icefield", "Río Blanco", "2027-03-02", 48, 4.5))
+    accept(quim, use_up(ana, "Toro", "2027-03-03", 12, 0.75))
+    tab = ana.open_tab("/counts")
+    expect search(tab, "Río Blanco") == [5, 1] and search(tab, "Icefield") == [5, 4]
+    expect search(tab, "Carried") == [5] and search(tab, "Used up") == [6]
+    expect search(tab, "") == [6, 5, 4, 3, 2, 1]
+
+    tab.click("Filter by Camp")
+    expect toggle_camp(tab, "Río Blanco") == [5, 1]
+    expect toggle_camp(tab, "Icefield") == [5, 4, 1]
+    expect toggle_camp(tab, "Río Blanco") == [5, 4]
+  })
+}
+
+test "the log sorts a load by the camp that it left" with scenarios, test_tabs {
+  on_5_march((_, ana, _) => {
+    for to in ["Icefield", "Río Blanco"] { _ = carry(ana, "Toro", to, "2027-03-02", 1, 0) }
+    tab = ana.open_tab("/counts")
+    tab.click("Camp")
+    expect numbers_in(tab) == [4, 2, 1, 6, 5, 3]
+  })
+}
