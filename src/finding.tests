@@ -1,6 +1,7 @@
 // The log's search and its Camp filter. The valley is the one in sample.tests.
 import test_tabs { BrowserTab, css }
 import server/scenarios { wait }
+import ./counts
 import ./loads { on_5_march }
 import ./sample { accept, carry, use_up }
 
@@ -43,5 +44,40 @@ test "the log sorts a load by the camp that it left" with scenarios, test_tabs {
     tab = ana.open_tab("/counts")
     tab.click("Camp")
     expect numbers_in(tab) == [4, 2, 1, 6, 5, 3]
+  })
+}
+
+const valley: List<Text> = ["Río Blanco", "Piedra", "Toro", "Icefield"]
+
+type CampNumber = Int where 0 <= it < 4
+
+// A load whose two camps are the same was used up there.
+test "a row is found by all that it shows, and a camp's filter lists what that camp's screen does" (
+  loads: [(CampNumber, CampNumber); 3],
+  chosen: CampNumber,
+  looked_for: CampNumber,
+) with scenarios, test_tabs {
+  set_time_limit(2m)
+  on_5_march((_, ana, _) => {
+    for (from, to) in loads {
+      _ = if from == to {
+        use_up(ana, valley[from], "2027-03-02", 12, 0.75)
+      } else {
+        carry(ana, valley[from], valley[to], "2027-03-02", 48, 4.5)
+      }
+    }
+
+    tab = ana.open_tab("/counts")
+    (number, row) = (numbers_in(tab)[looked_for], tab.texts(css("tbody tr"))[looked_for])
+
+    // The search doesn't know the unit that's drawn after the fuel.
+    tab.paste("Search", row.replace(" L ", " "))
+    wait(1s)
+    expect numbers_in(tab).has(number)
+
+    _ = search(tab, "")
+    tab.click("Filter by Camp")
+    at_camp = ana.send(Server.counts.at_camp(sample.camp_named(ana, valley[chosen]).id))
+    expect toggle_camp(tab, valley[chosen]) == at_camp.map(it => it.number).sorted().reversed()
   })
 }
