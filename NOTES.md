@@ -81,6 +81,7 @@ The map:
 - The outlook names each camp with no count in use as uncounted, and calls it empty only if it is.
 - The outlook and Pack up's question give each short camp and the amount, and say to check its loads before a recount or packing up clears that.
 - A camp's screen shows its count in use, each load that applies, and the result. Its log has the loads that left it and those that arrived.
+- The log's search finds a load by either camp, and by "Carried" or "Used up". Its Camp filter lists the loads that arrived at a chosen camp too, each row once. A load sorts by the camp that it left.
 - Every review card shows what each of its camps would hold, the days left before and after, and each route whose days without it would change, even a closed one. It warns if one of its camps would be short, and says why a load wouldn't apply at an end.
 - A count that would be in use is taken to include each load of its own day that left or reached its camp, apart from those from before packing up. Its card warns of each that's accepted. Accept all's question warns of each such pair that would then stand accepted, if either is among its cards. A load's card just says that the count already includes it.
 - Routes share a line of a card if they have the same days before, and the same days after. They stay in the routes' order, with each line where its first route would be.

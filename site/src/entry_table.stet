@@ -36,6 +36,7 @@ pub view StandingBadge(standing: Standing) {
 data EntryRow {
   number: Int,
   camp: Text,
+  camps: List<Text>,  // that one, and then any that a load was carried to
   fate: Text?,  // what became of a load
   noun: Text,
   date: time.Date,
@@ -51,6 +52,7 @@ fn EntryRow.new(entry: Entry) -> EntryRow {
   EntryRow {
     number: entry.number,
     camp: entry.camp,
+    camps: entry.tally.ends().map(id => wording.end_name(entry, id)),
     fate: if entry.tally.is_load() { wording.kind(entry) } else { none },
     noun: entry.tally.noun(),
     date: entry.tally.date,
@@ -65,7 +67,7 @@ pub view EntryTable(listed: [Entry], has_toolbar: Bool) {
   live standings =
     Standing.all.map(it => data_table.FilterOption { value: it.name, label: it.label })
   live columns = [
-    data_table.column("camp", "Camp", filter: true),
+    data_table.column("camps", "Camp", filter: true, also_shows: ["fate"]),
     data_table.column("number", "No.", cell_class: "wide-only"),
     data_table.column("date", "Date"),
     data_table.column("meals", "Meals"),
@@ -83,7 +85,7 @@ pub view EntryTable(listed: [Entry], has_toolbar: Bool) {
   >
     view cell(row, field) {
       match field {
-        "camp" => <div class="titled">
+        "camps" => <div class="titled">
           <div>
             <a
               class="row-link"
