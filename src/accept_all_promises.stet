@@ -57,8 +57,12 @@ pub fn a_late_accept_all_does_what_was_asked(
   proof state.reviews_change_no_figure(db, then)
   number = numbers.get(place) else return true
   camp_id = db.entry_numbered(user, number).tally.ends().get(end) else return true
+
+  // The question had that camp, since it's one of the entry's ends.
   prove then.is_valid()
   prove then.saved_entry(number) is some(saved) and state.has_end_at(saved.tally, camp_id)
+
+  // So the search below finds it.
   prove any camp in asked.outcome.camps { camp.id == camp_id }
   shown = asked.outcome.camps.first_where(it => it.id == camp_id) else return false
   now = camps.one(user, db, camp_id)

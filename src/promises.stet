@@ -82,6 +82,12 @@ pub fn accept_as_shown(
   }
 }
 
+// This is plain, but the prover needs a long search to see it amid a whole forecast.
+proof fn same_balances(one: Map<Text, Balance>, other: Map<Text, Balance>) {
+  require every id: Text { one.get(id) == other.get(id) }
+  claim one == other
+}
+
 // `place` picks any count or load in the quartermaster's queue. `route` picks any route, or if
 // there's no such route, the headline.
 pub fn accepting_gives_the_days_forecast(
@@ -103,6 +109,7 @@ pub fn accepting_gives_the_days_forecast(
 
   forecast = before.with_balances(reviewing.balances_of(pending.effects))
   prove every id: Text { forecast.balances.get(id) == after.balances.get(id) }
+  proof same_balances(forecast.balances, after.balances)
   prove forecast == after
   way = before.ways.get(route) else {
     proof expedition.equal_plans_agree(forecast, after, [])

@@ -168,9 +168,6 @@ pub spec fn are_effects(db: State, waiting: entry.Entry, effects: [Effect]) -> B
 proof fn effects_are_unique(db: State, waiting: entry.Entry, one: [Effect], other: [Effect]) {
   require are_effects(db, waiting, one) and are_effects(db, waiting, other)
   claim one == other
-
-  prove one[0].same_day_loads == other[0].same_day_loads
-  prove if one.size == 2 { one[1].same_day_loads == other[1].same_day_loads }
 }
 
 // promises.stet proves that such a forecast comes true.
@@ -279,10 +276,6 @@ fn same_day_pairs(user: User, db: State, numbers: [Int]) -> List<SameDay> {
   }
 
   ids = db.all_camps(user).map(it => it.0)
-  prove every id: Text {
-    if db.has_camp(id) { ids.has(id) }
-  }
-
   var pairs = List<SameDay>()
   for done, camp_id in ids {
     invariant if db.is_valid() {

@@ -37,7 +37,7 @@ data EntryRow {
   number: Int,
   camp: Text,
   camps: List<Text>,  // that one, and then any that a load was carried to
-  fate: Text?,  // what became of a load
+  fate: Text?,        // what became of a load
   noun: Text,
   date: time.Date,
   meals: Int,
