@@ -7,6 +7,7 @@ import ./handing_in
 import ./main { play }
 import ./people { invited }
 import ./reset
+import ./reviewing
 import ./sample { add_route, count_at, tally_of }
 import ./camp_routes
 
@@ -119,6 +120,8 @@ fn set_up_users(name: Str) -> Customer {
   ((clerk, _), (leaver, leaver_id)) =
     (invited("clerk-{name}", :quartermaster), invited("left-{name}", :quartermaster))
   add_some_rows(name, user, admin)
+  waiting = admin.send(Server.reviewing.queue()).map(it => it.entry.number)
+  _ = admin.send(Server.reviewing.if_all_accepted(waiting))
   Customer {
     people: [user],
     staff: [copy admin, copy clerk],  // They may see every user's data.
