@@ -1,4 +1,5 @@
 # Reviews
+The four bugs below have been fixed, and the owner has settled the questions. Review now warns of question 1's load, and the rest stay as they were. README.md lists the limits that can overstate the days.
 
 ## 8 January 2027, of 1470da6
 Two bugs, both in the page's Accept all. No figure broke the rules, and no data was lost.
