@@ -121,7 +121,7 @@ fn set_up_users(name: Str) -> Customer {
     (invited("clerk-{name}", :quartermaster), invited("left-{name}", :quartermaster))
   add_some_rows(name, user, admin)
   waiting = admin.send(Server.reviewing.queue()).map(it => it.entry.number)
-  _ = admin.send(Server.reviewing.if_all_accepted(waiting))
+  _ = admin.send(Server.reviewing.if_all_accepted(waiting[waiting.size - 2..]))
   Customer {
     people: [user],
     staff: [copy admin, copy clerk],  // They may see every user's data.
