@@ -4,94 +4,51 @@
 There are none.
 
 ## Rules that always hold
-Who may see and do what:
-- Only people who were invited can sign in, and nobody else sees anything.
-- Every member sees the outlook, the camps, the routes and all the counts and loads, and hands in both.
-- Only a quartermaster accepts or returns a count or a load, records the camps, the routes and the daily needs, invites members and sees email addresses.
-- Nobody takes a name that someone else has, even someone who is only invited or has left. Names are compared as camps' are.
-- A leader may do all that a quartermaster may, and only a leader gives out roles.
+An *entry* is a count or a load.
 
-Counts:
-- Nobody hands in a count in someone else's name, or corrects or withdraws someone else's.
-- A count changes no figure until a quartermaster accepts it.
-- What a count says is never changed or deleted, so the quartermaster accepts just what they read. A correction is a new count.
-- A correction names the count that it corrects, and each corrected count has just one.
-- A correction that keeps the camp and the counting date is treated as handed in when the count that it corrects was, through any number of such corrections. That goes for ties and for packing up. One that changes the camp or the date is treated as handed in anew.
-- Correcting only a count's amounts or note never changes which other counts it outranks.
-- No count is dated after the day on which it's handed in.
-- An Accept or a Return does at each of its camps what the quartermaster's screen said. If someone else's review or a packing up has changed that, it's stopped, and they can press again.
-- A stop that's due to someone else's change isn't lost, whatever else the quartermaster accepts or returns, and however long they wait. Their own Accepts and Returns on that screen stop nothing by themselves, once the screen shows what those did.
-- A count that's returned says why, and who returned it.
-- Packing up means that everything has left the camp. From then on, a count of it qualifies only if it was handed in after its latest packing up, and is dated that day or later.
-- A count that was handed in before a camp was packed up never again adds to any figure for that camp, and is never shown as in use.
-- Of its counts that qualify, each camp uses the accepted one with the latest counting date. An older count that's handed in late never replaces a newer one.
+People:
+- Only people who were invited can sign in, and nobody else sees anything. Every member sees the outlook, the camps, the routes and the whole log, and hands in entries.
+- Only a quartermaster accepts or returns an entry, records the camps, the routes and the daily needs, invites members and sees email addresses. A leader may do all of that, and only a leader gives out roles.
+- No two people share a name, even if one is only invited or has left. Nor do two camps, or two routes. Capitals, spacing and invisible characters don't make a name different.
 
-Loads:
-- A load has a date and the camp that it left, and was either carried to another camp or used up. When it's handed in, its camps are standing and different, and its meals and fuel aren't both zero. It needs no route.
-- Loads share the log, its numbers and the review queue with counts. They follow the counts' rules for who may see and do what, dates, amounts, accepting, returning, correcting and withdrawing.
-- A correction keeps its load's place if it keeps the date and both ends.
-- A load changes no figure until it's accepted, and never changes a camp whose count in use is dated that day or later. Returning an accepted load undoes it.
-- A carry never makes or loses supplies. If it applies at both ends, accepting it leaves the sum over all camps, less the shortfalls, as it was.
-- A load doesn't change which count is in use, or make an old count fresh.
-- No Accept or Accept all leaves a count in use newly including a load of its own day, unless the screen warned of it. If someone else's review has added such a warning to the card, or to a question that's open, the press is stopped once.
-
-Accept all:
-- It accepts all of its counts and loads or none, even if the server stops partway. Each shows who accepted it and when, and can be returned on its own.
-- It leaves the same figures as accepting the same counts and loads one at a time would, in any order.
-- It accepts only those that were on the quartermaster's screen. If one of them is no longer waiting, it accepts none.
-- It does at each of their camps what its question said. If someone else's review or a packing up has changed that, it's stopped, and they can press again.
+The log:
+- Counts and loads share one log, its numbers and the review queue. An entry is in its author's name, is of standing camps, and isn't dated after the day on which it's handed in.
+- A load left one camp, and was either carried to another or used up. It has some meals or some fuel, and needs no route.
+- What an entry says is never changed or deleted. Only its author can correct or withdraw it, and only while it's waiting or returned.
+- A correction is a new entry that names the one that it corrects, which gets no second correction. A count is corrected by a count, and a load by a load. If it keeps the date and the camps, it's treated as handed in when the original was, through any number of corrections, both for ties and for packing up. Otherwise it's handed in anew.
 
 What a camp holds:
-- A camp holds its count in use, plus the accepted loads that arrived on a later date, less those that left on a later date. Each end of a load is judged separately.
-- A camp with no count in use starts from nothing, and takes loads of any date.
-- At a camp that has been packed up, a load applies only if a count would qualify in its place. Packing up never undoes a load at its other end.
-- If the sum is below zero, for meals or for fuel, the camp holds none of that, and is short by the difference.
-- Nothing is taken off just because days pass.
+- An entry changes no figure until it's accepted, and returning it undoes that.
+- Packing up means that everything has left the camp. From then on, an entry *qualifies* there only if it was handed in after the latest packing up, and is dated that day or later. Packing up never undoes a load at its other end.
+- Of its accepted counts that qualify, a camp uses the one with the latest counting date. A tie goes to the one that was handed in later, whichever was accepted first. A load never changes which count is in use, or makes it fresh.
+- A camp holds its count in use, plus the qualifying loads that arrived on a later date, less those that left on a later date. With no count in use, it starts from nothing, and takes loads of any date. Each end of a load is judged separately, and a carry that applies at both makes and loses nothing.
+- If that sum is below zero, for meals or for fuel, the camp holds none of that, and is *short* by the difference.
 
 Days left:
-- Every figure, the map and Pack up's question go by what the camps hold.
-- Days left is the smaller of the whole days of food and the whole days of fuel.
-- Only camps that can be reached from base over open routes add to a total, and each only once.
-- Every shortfall is taken off every total, down to zero, even if its camp is cut off.
-- For each route, the outlook shows the days left without it.
-- Going by what the camps hold, less the shortfalls, the party is never promised a day that it lacks the meals or the fuel for.
-- Losing a route never shows more days.
-- The days that are forecast for accepting a count or a load, or reopening a route, are the days shown once that's done, if nothing else has changed.
+- Days left is the smaller of the whole days of food and of fuel, so the party is never promised a day that the log lacks the supplies for. The totals add up what's held at each camp that can be reached from base over open routes, once each. Every shortfall is taken off them, down to zero, even if its camp is cut off.
+- The outlook shows the days left without each route, and losing a route never shows more days.
+- The days that are forecast for accepting entries or reopening a route are the days shown once that's done, if nothing else has changed.
+- Once there's a camp, there's a standing base. A route joins two different standing camps.
 
-The map:
-- A route joins two different camps, both of which are standing.
-- Once there's a camp there's a base, and base is standing.
+Review:
+- A reviewed entry shows who reviewed it, and a returned one says why.
+- Accept all takes just the entries that were on the screen, and leaves the same figures as accepting them one at a time in any order. It accepts all or none, even if the server stops partway, and none if one is no longer waiting. Each can then be returned on its own.
+- An Accept, an Accept all or a Return does at each of its camps what the screen said. If someone else's review or a packing up has changed that, the press is *stopped* once, and can be made again. The stop isn't lost, however long the quartermaster waits and whatever else they review. Their own reviews on that screen stop nothing once it shows what those did, but those from another tab count as someone else's.
+- A count is taken to include every load of its own day, and no Accept or Accept all brings that about unless the screen warned of it. The count's card names each such accepted load that qualifies, and a load's card says that the count already includes it. Accept all's question names each such pair that has one of its cards in it. A new warning stops a press as any other change does.
 
 ## Other rules
-- "Today" is the date in southern Patagonia, which is UTC−3 all year.
-- Meals are whole, and fuel is in liters, to two decimal places. A count, a load or a day's needs has at most 100,000 of each, though loads can bring a camp more. The daily needs are the whole party's, and neither may be zero.
-- The first camp becomes base, and a quartermaster can move base to another.
-- A route that's marked closed is left out of every figure, so each other route's figure is for losing it as well.
-- A camp is packed up, and never deleted. That takes it off the map and keeps its counts and loads, and no more can be handed in until it's set up again. Its routes have to be removed first. Pack up asks first, and says what the camp holds and that it would start empty.
-- A count that doesn't qualify stays in the log, and can still be handed in, accepted or returned. Its review card says that the camp was packed up, and once it's accepted it's marked "Before packing up".
-- A camp that the first release packed up has no known day, so any count or load that's handed in once it's set up again qualifies, whatever its date. A camp that was standing at the upgrade keeps its count.
-- No two camps share a name, and no two routes do, whatever their capitals, spacing or invisible characters. Two routes may join the same camps.
-- Its author can correct or withdraw a count or a load that's waiting or was returned.
-- A correction has its own number and time in the log, and goes to the end of the review queue. A count is corrected by a count, and a load by a load.
-- The date starts blank in both forms, so that nobody dates an old count or load today by an oversight. The count's form says that a count includes every load of its own day.
-- A camp's place on the sketch map changes no figure, and trying a cut there saves nothing.
-- People change their own names, to any that's free, and their earlier counts then show the new one. Look-alike letters aren't caught, and a name that its owner has given up is free. A leader who is added by ADMIN_EMAIL starts as Admin, or as Admin 2 and so on if that's taken.
-- A quartermaster can return a count that was accepted by mistake. Its camp then goes back to the latest of its other accepted counts that qualify.
-- Of two accepted counts with the same counting date, a camp uses the one that was handed in later, whichever was accepted first. The quartermaster is told of the tie before accepting.
-- The outlook names each camp with no count in use as uncounted, and calls it empty only if it is.
-- The outlook and Pack up's question give each short camp and the amount, and say to check its loads before a recount or packing up clears that.
-- A camp's screen shows its count in use, each load that applies, and the result. Its log has the loads that left it and those that arrived.
-- The log's search finds a load by either camp, and by "Carried" or "Used up". Its Camp filter lists the loads that arrived at a chosen camp too, each row once. A load sorts by the camp that it left.
-- Every review card shows what each of its camps would hold, the days left before and after, and each route whose days without it would change, even a closed one. It warns if one of its camps would be short, and says why a load wouldn't apply at an end.
-- A count that would be in use is taken to include each load of its own day that left or reached its camp, apart from those from before packing up. Its card warns of each that's accepted. Accept all's question warns of each such pair that would then stand accepted, if either is among its cards. A load's card just says that the count already includes it.
-- Routes share a line of a card if they have the same days before, and the same days after. They stay in the routes' order, with each line where its first route would be.
-- Accept all is shown while two or more counts or loads are waiting, and takes even those whose cards have a warning. It asks first, under a heading that says how many, and afterward says how many were accepted. The question opens at that heading on a screen of any size, and scrolls down to its buttons. There's no Return all.
-- A card only says what its own count or load would do. So Accept all's question says what they'd do together: what each of their camps would hold or be short of, any tie between the counts, any load from the same day as a count, and the days left before and after.
-- If someone else adds a card or takes one away, the next Accept all is stopped once, so that the quartermaster can read down again. That covers changes from when the button first shows until they leave Review or an Accept all goes through, even while the button is hidden. One that's handed in too late to reach the screen stays waiting.
-- If an Accept is pressed while the quartermaster's last one is still on its way, and that one changes its card, it's stopped. Otherwise it would do something that the screen never said. What they do in another tab counts as someone else's change.
-- A load that would apply at neither end, or leave a camp short, can still be accepted. The log marks a load "Accepted" whether or not it applies.
-- The Return dialog says what each of the camps would then hold, even for a count or a load that's only waiting.
-- A quartermaster may accept their own count or load, which then shows who accepted it. They may also let a disabled member back in, even one whom a leader disabled.
-- The Routes screen has a Conditions column only while some route has a note.
-- A route works in both directions, and takes no time.
-- There's no limit on how many counts and loads may be waiting.
+- "Today" is the date in southern Patagonia, which is UTC−3 all year. An entry's date starts blank in its form, so that nobody dates an old one today by an oversight.
+- Meals are whole, and fuel is in liters, to two decimal places. An entry or a day's needs has at most 100,000 of each, though loads can bring a camp more. Neither daily need may be zero.
+- People change their own names, and their earlier entries then show the new one. A name that's given up is free, and look-alike letters count as different. A leader who is added by ADMIN_EMAIL starts as Admin, or as Admin 2 and so on if that's taken.
+- A quartermaster may accept their own entry, and may let back in any member who was disabled, even by a leader.
+- A quartermaster can move base to another camp. A camp's place on the sketch map changes no figure, and trying a cut there saves nothing.
+- A route works in both directions and takes no time, and two may join the same camps. One that's marked closed is left out of every figure, so each other route's figure is for losing it as well. The Routes screen has a Conditions column only while some route has a note.
+- A camp is packed up, and never deleted, once its routes are removed. Pack up asks first, and says what the camp holds and that it would start empty. The camp then leaves the map, keeps its log, and takes no entries until it's set up again. If the first release packed it up, the day isn't known, so an entry of any date qualifies if it's handed in after that.
+- An entry can be accepted even if it wouldn't be used, or would leave a camp short. The log marks an accepted count that doesn't qualify "Before packing up", and marks a load "Accepted" whether or not it applies.
+- A correction has its own number and time, and goes to the end of the review queue.
+- The outlook names each camp with no count in use as uncounted, and calls it empty only if it is. The outlook and Pack up's question give each shortfall, and say to check that camp's loads first.
+- A camp's screen shows its count in use, each load that applies, and the result. Its log and the main log's Camp filter have the loads that left it and those that arrived. The search finds a load by either camp, or by "Carried" or "Used up", and a load sorts by the camp that it left.
+- A review card says what each of its camps would hold or be short of, why the entry wouldn't be used there, any tie with the count in use, and the days left before and after. It also gives each route whose days without it would change, even a closed one. Routes with the same two figures share a line, which stands where the first of them would.
+- Accept all is shown while two or more entries are waiting, and takes even those whose cards have a warning. It asks first, and afterward says how many were accepted. Its question opens at a heading that says how many, on a screen of any size. It says what they'd do together: what each of their camps would hold or be short of, any tie between the counts, and the days left before and after.
+- Two more things stop a press once. Accept all is stopped if someone else has added or removed a card, from when the button first shows until the quartermaster leaves Review or an Accept all goes through, even while the button is hidden. An Accept is stopped if their own last one was still on its way, and changes its card.
+- The Return dialog says what each of the entry's camps would then hold, even if it's only waiting.
