@@ -1,5 +1,5 @@
 // Scenes get their users from `joined`, `signed_in` and `join_by_form`, and from people.tests.
-import test_tabs { BrowserTab, open_tab }
+import test_tabs { BrowserTab, css, open_tab }
 import server/scenarios {
   Checkpoint, Reply, TestClient, anonymous, as_user, becomes_true, checkpoint, last_as_reply,
 }
@@ -71,6 +71,15 @@ test "signing in takes the right password, which its owner can change" with scen
   })
 }
 
+test "a visitor can sign in, but has no way to create an account" with scenarios, test_tabs {
+  play(() => {
+    tab = open_tab("/")
+    expect tab.texts(css(":is(label, button, a)"))
+      == ["Email", "Password", "Sign in", "Forgot your password?"]
+    expect tab.is_visible("New to the party? Ask the quartermaster to invite you.")
+  })
+}
+
 test "nobody joins without the code that was mailed to their address" with scenarios {
   play(() => {
     since = checkpoint()
@@ -87,6 +96,6 @@ test "the first leader gives themselves a name" with scenarios, test_tabs {
     tab = signed_in("admin").open_tab("/account")
     tab.type("Your name", "Inés")
     tab.click("Change name")
-    expect tab.has_text(test_tabs.css(".account"), "Inés")
+    expect tab.has_text(css(".account"), "Inés")
   })
 }

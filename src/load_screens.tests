@@ -120,6 +120,19 @@ test "a member hears that their load was returned, corrects it, and withdraws th
   })
 }
 
+test "a member is told why a load can't be withdrawn, or that there's no such entry"
+    with scenarios, test_tabs {
+  on_5_march((quim, ana, _) => {
+    accept(quim, carry(ana, "Icefield", "Río Blanco", "2027-03-02", 48, 4.5))
+    ana.send(Server.handing_in.withdraw(use_up(ana, "Toro", "2027-03-03", 12, 0.75)))
+    expect ana.send(Server.handing_in.withdraw(5)) fails e
+      and e.message == "That load has been accepted. Ask the quartermaster to return it."
+    expect ana.send(Server.handing_in.withdraw(6)) fails e
+      and e.message == "You've already withdrawn that load."
+    expect ana.open_tab("/counts/99").texts(css("h1")) == ["There's no such count or load."]
+  })
+}
+
 test "the count's form says that a count includes its own day's loads" with scenarios, test_tabs {
   on_5_march((_, ana, _) => {
     expect ana.open_tab("/hand-in")
@@ -418,6 +431,19 @@ test "a camp's screen shows its count, each load that applies, and the result"
 
 fn add_lago(quim: TestClient) {
   _ = quim.send(Server.camps.add(camps.Details { name: "Lago" }))
+}
+
+test "an uncounted camp's screen starts from nothing" with scenarios, test_tabs {
+  on_5_march((quim, ana, _) => {
+    add_lago(quim)
+    accept(quim, carry(ana, "Río Blanco", "Lago", "2027-03-02", 24, 1.5))
+    tab = quim.open_tab("/camps/{camp_named(quim, "Lago").id}")
+    expect tab.is_visible("It has no count in use, so it starts from nothing.")
+    expect tab.texts(css(".reckoning tbody tr"))
+      == ["Carried from Río Blanco Mar 2, 2027 +24 +1.5 L"]
+    expect tab.texts(css(".result")) == ["That leaves 24 meals and 1.5 L."]
+    expect days_left(ana) == 17
+  })
 }
 
 test "an uncounted camp holds its loads, and packing it up doesn't give them back"

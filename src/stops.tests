@@ -1,5 +1,5 @@
 // When a press on the Review screen is stopped. The figures are from the valley in sample.tests.
-import test_tabs { BrowserTab }
+import test_tabs { BrowserTab, css }
 import server/scenarios { TestClient, wait }
 import ./account { signed_in }
 import ./counts
@@ -66,6 +66,22 @@ test "the stop for someone else's review outlasts a long wait and an Accept else
     accept(signed_in("admin"), 7)
     wait(11m)
     expect_one_stop_of_load_6(tab, ana, (19, 25))
+  })
+}
+
+test "an Accept in another tab counts as someone else's change" with scenarios, test_tabs {
+  on_5_march((quim, ana, _) => {
+    count_toro_and_carry_there(ana)
+    (one, other) = (quim.open_tab("/review"), quim.open_tab("/review"))
+    one.click("Accept count 5")
+    wait(3s)
+    press(other, "Accept load 6")
+    expect other.is_visible(
+      "A camp, or what it holds, has changed. See what accepting this one would do, and try again."
+    )
+    expect balance_at(ana, "Toro") == (28, 1.25)
+    press(other, "Accept load 6")
+    expect balance_at(ana, "Toro") == (76, 5.75) and days_left(ana) == 19
   })
 }
 
@@ -170,6 +186,47 @@ test "a Return's stop outlasts a long wait and another Return" with scenarios, t
     press_return(tab, "Return count 6")
     expect not is_waiting(ana, 5) and is_waiting(ana, 6)
     expect tab.screen().contains("this has changed since you saw it")
+    press(tab, "Return it")
+    expect not is_waiting(ana, 6)
+  })
+}
+
+const changed_since_opened =
+  "That wasn't saved, because this has changed since you opened it. Please check it and try again."
+
+test "a Return is stopped once if its dialog is redrawn, and keeps the reason"
+    with scenarios, test_tabs {
+  on_5_march((quim, ana, _) => {
+    _ = carry(ana, "Icefield", "Río Blanco", "2027-03-02", 48, 4.5)
+    _ = use_up(ana, "Icefield", "2027-03-03", 12, 0.75)
+    tab = quim.open_tab("/review")
+    tab.click("Return load 5")
+    expect tab.texts(css("dialog li"))
+      == ["Icefield would hold 108 meals and 7.75 L.", "Río Blanco would hold 50 meals and 4 L."]
+    tab.type("What's wrong with it?", "Recount it.")
+    accept(signed_in("admin"), 6)
+    wait(3s)
+    expect tab.texts(css("dialog li"))[0] == "Icefield would hold 96 meals and 7 L."
+    if each(true, false) { tab.click("Return it") } else { tab.double_click("Return it") }
+    wait(1s)
+    expect tab.is_visible(changed_since_opened) and is_waiting(ana, 5)
+    press(tab, "Return it")
+    expect ana.send(Server.counts.one(5)).review?.reason == "Recount it." and days_left(ana) == 18
+  })
+}
+
+test "Return's dialog waits for the quartermaster's own Accept, which then stops nothing"
+    with scenarios, test_tabs {
+  on_5_march((quim, ana, _) => {
+    count_toro_and_carry_there(ana)
+    tab = quim.open_tab("/review")
+    tab.set_network(each(:late_request(1500ms), :late_reply(1500ms), :lost_reply(1)))
+    tab.click("Accept count 5")
+    tab.click("Return load 6")
+    expect tab.is_visible("Working out what that would leave…")
+    wait(5s)
+    expect tab.texts(css("dialog li"))[1] == "Toro would hold 28 meals and 1.25 L."
+    tab.type("What's wrong with it?", "Recount it.")
     press(tab, "Return it")
     expect not is_waiting(ana, 6)
   })
@@ -288,5 +345,48 @@ test "a question that can't be asked says why, and can be tried again" with scen
     expect tab.is_visible("Nothing was accepted, as count 7 has since been withdrawn.")
     press(tab, "Accept all")
     expect tab.is_visible("Accept 2 counts?")
+  })
+}
+
+const same_day_warning =
+  "Icefield's count of Mar 2, 2027 is taken to include load 5, from the same day."
+
+// Counts 7 and 8 wait. Count 7 shares its day with load 5, but isn't used while count 6 stands.
+fn hide_a_same_day_count(quim: TestClient, ana: TestClient) {
+  accept(quim, carry(ana, "Icefield", "Río Blanco", "2027-03-02", 48, 4.5))
+  accept(quim, count_at(ana, "Icefield", "2027-03-03", 60, 3.25))
+  _ = count_at(ana, "Icefield", "2027-03-02", 108, 7.75)
+  _ = count_at(ana, "Piedra", "2027-03-04", 66, 1.5)
+}
+
+test "a warning that comes before Accept all is pressed is in the question, and stops nothing"
+    with scenarios, test_tabs {
+  on_5_march((quim, ana, _) => {
+    hide_a_same_day_count(quim, ana)
+    tab = quim.open_tab("/review")
+    expect not tab.screen().contains("is taken to include")
+    sample.send_back(signed_in("admin"), 6, "Recount it.")
+    wait(3s)
+    press(tab, "Accept all")
+    expect tab.texts(css("dialog :is(p, strong)"))
+      == [same_day_warning, "Days left would go from 19 to 25."]
+    press(tab, "Accept them all")
+    expect days_left(ana) == 25
+  })
+}
+
+test "a warning that comes while the question is open stops Accept all" with scenarios, test_tabs {
+  on_5_march((quim, ana, _) => {
+    hide_a_same_day_count(quim, ana)
+    tab = quim.open_tab("/review")
+    press(tab, "Accept all")
+    expect tab.texts(css("dialog :is(p, strong)")) == ["Days left would stay at 19."]
+    sample.send_back(signed_in("admin"), 6, "Recount it.")
+    wait(3s)
+    press(tab, "Accept them all")
+    expect tab.is_visible(
+      "A camp, or what it holds, has changed. See what accepting them all would do, and try again."
+    )
+    expect is_waiting(ana, 7) and is_waiting(ana, 8) and days_left(ana) == 19
   })
 }
