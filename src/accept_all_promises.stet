@@ -5,7 +5,7 @@ import server/backend { Tx, User }
 import ../share/expedition
 import ./camps
 import ./outlook
-import ./reviewing { Effect, Outcome }
+import ./reviewing { CampForecast, CampsAfterBatch }
 import ./state { State }
 
 // `by_hand` starts with the same rows, and has the same entries accepted singly, in any order, by
@@ -15,10 +15,10 @@ pub fn accepting_all_is_like_one_at_a_time(
   edit db: State,
   edit tx: Tx,
   numbers: List<Int>,
-  seen: Seen<Outcome>,
+  seen: Seen<CampsAfterBatch>,
   edit by_hand: State,
   edit other_tx: Tx,
-  presses: [(Int, Seen<List<Effect>>)],
+  presses: [(Int, Seen<List<CampForecast>>)],
   camp_id: Text,
 ) -> Bool {
   proved require db.is_valid() and identical(db, by_hand)
@@ -26,10 +26,10 @@ pub fn accepting_all_is_like_one_at_a_time(
   claim if succeeds { result }
 
   _ = reviewing.accept_all(user, edit db, edit tx, numbers, seen)
-  for done, (number, effects) in presses {
+  for done, (number, at_camps) in presses {
     invariant by_hand.has_accepted_all(old by_hand, presses[..done].map(it => it.0))
 
-    _ = reviewing.accept(user, edit by_hand, edit other_tx, number, effects)
+    _ = reviewing.accept(user, edit by_hand, edit other_tx, number, at_camps)
   }
 
   proof state.reviews_change_no_figure(db, by_hand)
@@ -53,7 +53,7 @@ pub fn a_late_accept_all_does_what_was_asked(
 
   asked = reviewing.if_all_accepted(user, drawn, numbers)
   then = db.with_accepted(user, numbers)
-  _ = reviewing.accept_all(user, edit db, edit tx, numbers, Seen.of(asked.outcome))
+  _ = reviewing.accept_all(user, edit db, edit tx, numbers, Seen.of(asked.after))
   proof state.reviews_change_no_figure(db, then)
   number = numbers.get(place) else return true
   camp_id = db.entry_numbered(user, number).tally.ends().get(end) else return true
@@ -63,8 +63,8 @@ pub fn a_late_accept_all_does_what_was_asked(
   prove then.saved_entry(number) is some(saved) and state.has_end_at(saved.tally, camp_id)
 
   // So the search below finds it.
-  prove any camp in asked.outcome.camps { camp.id == camp_id }
-  shown = asked.outcome.camps.first_where(it => it.id == camp_id) else return false
+  prove any camp in asked.after.camps { camp.id == camp_id }
+  shown = asked.after.camps.first_where(it => it.id == camp_id) else return false
   now = camps.one(user, db, camp_id)
   now.tally == shown.tally and now.balance == shown.balance
 }
@@ -82,7 +82,7 @@ pub fn accepting_all_gives_the_days_forecast(
   asked = reviewing.if_all_accepted(user, db, numbers)
   then = db.with_accepted(user, numbers)
   forecast = outlook.overview(user, then).expedition else return false
-  _ = reviewing.accept_all(user, edit db, edit tx, numbers, Seen.of(asked.outcome))
+  _ = reviewing.accept_all(user, edit db, edit tx, numbers, Seen.of(asked.after))
   proof state.reviews_change_no_figure(db, then)
   after = outlook.overview(user, db).expedition else return false
   prove every id: Text { forecast.balances.get(id) == after.balances.get(id) }

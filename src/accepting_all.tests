@@ -78,7 +78,7 @@ test "none is accepted if one is no longer waiting, or doesn't exist" with scena
     log = ana.send(Server.counts.list())
     expect quim.send(late) fails e
       and e.message == "Nothing was accepted, as count 7 has since been {status.name}."
-    nothing = reviewing.Outcome { camps: [], same_day: [] }
+    nothing = reviewing.CampsAfterBatch { camps: [], same_day: [] }
     expect quim.send(Server.reviewing.accept_all([5, 99], Seen.of(nothing))) fails e
       and e.kind is :not_found
     expect ana.send(Server.counts.list()) == log

@@ -28,8 +28,8 @@ pub data Entry {
   may_take_back: Bool,
 }
 
-// `used` is the number of the count that its camp uses.
-fn shown(user: User, db: State, saved: entry.Entry, used: Int?) -> Entry {
+// `used` is the number of the count that its camp uses. For any other entry, none will do.
+pub fn shown(user: User, db: State, saved: entry.Entry, used: Int?) -> Entry {
   camp = db.camp(user, saved.tally.camp_id)
   Entry {
     number: saved.number,

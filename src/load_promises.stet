@@ -8,7 +8,7 @@ import ./camps
 import ./counts
 import ./outlook
 import ./promises { accept_as_shown }
-import ./reviewing { Effect }
+import ./reviewing { CampForecast }
 import ./state { State }
 
 // If a carry applies at both ends, the sum over all camps, less the shortfalls, stays as it was.
@@ -17,20 +17,20 @@ pub fn a_carry_makes_and_loses_nothing(
   edit db: State,
   edit tx: Tx,
   number: Int,
-  effects: List<Effect>,
+  at_camps: List<CampForecast>,
 ) -> (Expedition, Expedition)? {
   proved require db.is_valid()
-    and effects.size == 2
-    and effects[0].would_be_used
-    and effects[1].would_be_used
+    and at_camps.size == 2
+    and at_camps[0].would_be_used
+    and at_camps[1].would_be_used
   claim if succeeds and (old db).is_set_up() {
     result is some((was, now)) and now.all_told() == was.all_told()
   }
 
   before = try outlook.overview(user, db).expedition
-  accept_as_shown(user, edit db, edit tx, number, effects)
+  accept_as_shown(user, edit db, edit tx, number, at_camps)
   after = try outlook.overview(user, db).expedition
-  (from, to) = (effects[0].camp_id, effects[1].camp_id)
+  (from, to) = (at_camps[0].camp_id, at_camps[1].camp_id)
   prove every id: Text {
     id == from or id == to or after.balances.get(id) == before.balances.get(id)
   }
@@ -59,7 +59,7 @@ pub fn a_load_leaves_a_later_count_alone(
   edit db: State,
   edit tx: Tx,
   number: Int,
-  effects: List<Effect>,
+  at_camps: List<CampForecast>,
   camp_id: Text,
 ) -> Bool {
   proved require db.is_valid()
@@ -68,7 +68,7 @@ pub fn a_load_leaves_a_later_count_alone(
   load = db.entry_numbered(user, number).tally
   if not load.is_load() { return true }
   before = camps.one(user, db, camp_id)
-  accept_as_shown(user, edit db, edit tx, number, effects)
+  accept_as_shown(user, edit db, edit tx, number, at_camps)
   after = camps.one(user, db, camp_id)
   is_counted_since = before.tally is some(count) and count.date >= load.date
   is_elsewhere = camp_id != load.camp_id and camp_id != load.destination()
@@ -81,7 +81,7 @@ pub fn returning_undoes_accepting(
   user: User,
   edit db: State,
   edit tx: Tx,
-  effects: List<Effect>,
+  at_camps: List<CampForecast>,
   seen: Seen<counts.Entry>,
   balances: Seen<List<(Text, Balance)>>,
   reason: Reason,
@@ -90,7 +90,7 @@ pub fn returning_undoes_accepting(
   claim if succeeds { result }
 
   before = outlook.overview(user, db).expedition
-  _ = reviewing.accept(user, edit db, edit tx, seen.value.number, Seen.of(effects))
+  _ = reviewing.accept(user, edit db, edit tx, seen.value.number, Seen.of(at_camps))
   reviewing.send_back(user, edit db, edit tx, seen, balances, reason)
   proof state.only_accepted_entries_matter(old db, db)
   outlook.overview(user, db).expedition == before

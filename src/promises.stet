@@ -11,7 +11,7 @@ import ./camps { Camp }
 import ./counts
 import ./handing_in
 import ./outlook
-import ./reviewing { Effect }
+import ./reviewing { CampForecast }
 import ./route_days
 import ./state { State }
 
@@ -61,7 +61,7 @@ pub fn accept_as_shown(
   edit db: State,
   edit tx: Tx,
   number: Int,
-  effects: List<Effect>,
+  at_camps: List<CampForecast>,
 ) {
   proved require db.is_valid()
   claim if succeeds {
@@ -70,11 +70,11 @@ pub fn accept_as_shown(
 
   claim if succeeds {
     (old db).saved_entry(number) is some(waiting)
-      and reviewing.are_effects(old db, waiting, effects)
+      and reviewing.are_camp_forecasts(old db, waiting, at_camps)
       and every id: Text { db.is_after_accepting(old db, waiting, id) }
   }
 
-  _ = reviewing.accept(user, edit db, edit tx, number, Seen.of(effects))
+  _ = reviewing.accept(user, edit db, edit tx, number, Seen.of(at_camps))
   proof if (old db).saved_entry(number) is some(waiting) {
     prove every id: Text { db.is_after_accepting(old db, waiting, id) } by {
       state.once_accepted(old db, db, waiting, id)
@@ -104,10 +104,10 @@ pub fn accepting_gives_the_days_forecast(
   pending = reviewing.queue(user, db).get(place) else return true
   prove reviewing.is_forecast(db, before, pending)
   (now, then) = pending.days else return false
-  accept_as_shown(user, edit db, edit tx, pending.entry.number, pending.effects)
+  accept_as_shown(user, edit db, edit tx, pending.entry.number, pending.at_camps)
   after = outlook.overview(user, db).expedition else return false
 
-  forecast = before.with_balances(reviewing.balances_of(pending.effects))
+  forecast = before.with_balances(reviewing.balances_of(pending.at_camps))
   prove every id: Text { forecast.balances.get(id) == after.balances.get(id) }
   proof same_balances(forecast.balances, after.balances)
   prove forecast == after
@@ -138,16 +138,16 @@ pub fn a_late_accept_does_what_was_shown(
   claim if succeeds { result }
 
   shown = reviewing.queue(user, drawn).get(place) else return true
-  effect = shown.effects.get(end) else return true
+  at_camp = shown.at_camps.get(end) else return true
   number = shown.entry.number
   is_count = not db.entry_numbered(user, number).tally.is_load()
-  before = db.count_in_use(user, effect.camp_id)
-  accept_as_shown(user, edit db, edit tx, number, shown.effects)
-  after = db.count_in_use(user, effect.camp_id)
-  before?.tally == effect.in_use
+  before = db.count_in_use(user, at_camp.camp_id)
+  accept_as_shown(user, edit db, edit tx, number, shown.at_camps)
+  after = db.count_in_use(user, at_camp.camp_id)
+  before?.tally == at_camp.in_use
     and after?.number
-      == (if is_count and effect.would_be_used { some(number) } else { before?.number })
-    and camps.one(user, db, effect.camp_id).balance == effect.balance
+      == (if is_count and at_camp.would_be_used { some(number) } else { before?.number })
+    and camps.one(user, db, at_camp.camp_id).balance == at_camp.balance
 }
 
 // The dialog says what each camp would hold, and warns of a count that's shown as in use. Returning
@@ -182,14 +182,14 @@ pub fn a_camp_that_is_set_up_again_is_empty(
   edit db: State,
   edit tx: Tx,
   seen: Seen<Camp>,
-  then_accepted: (Int, Seen<List<Effect>>)?,
+  then_accepted: (Int, Seen<List<CampForecast>>)?,
 ) -> Bool {
   proved require db.is_valid() and not seen.value.is_standing
   claim if succeeds { result }
 
   camps.set_up_again(user, edit db, edit tx, seen)
-  if then_accepted is some((number, effect)) {
-    _ = reviewing.accept(user, edit db, edit tx, number, effect)
+  if then_accepted is some((number, at_camps)) {
+    _ = reviewing.accept(user, edit db, edit tx, number, at_camps)
   }
 
   prove every number: Int { db.candidate_at(seen.value.id, number) is none }

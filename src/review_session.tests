@@ -7,7 +7,7 @@ import ./account { signed_in }
 import ./counts
 import ./handing_in
 import ./loads { on_5_march }
-import ./reviewing { Outcome, Pending }
+import ./reviewing { CampsAfterBatch, Pending }
 import ./sample { camp_named }
 
 // Entries are all at two camps, and on two days, so that they often change each other's cards.
@@ -95,7 +95,7 @@ fn Session.let_happen(edit self, deed: Deed?) {
   if @has_shown_accept_all and after.keys() != before.keys() { @is_accept_all_due = true }
   for number, card in after {
     was = before.get(number) else continue
-    if was.effects != card.effects { @due.add(:accept(number)) }
+    if was.at_camps != card.at_camps { @due.add(:accept(number)) }
     if was.entry != card.entry { @due.add(:send_back(number)) }
   }
 }
@@ -134,21 +134,21 @@ fn Session.press(edit self, button: Button, meanwhile: Deed?) {
 }
 
 // Returns none if the server wouldn't take all of those.
-fn Session.outcome(self, numbers: List<Int>) -> Outcome? {
+fn Session.camps_after(self, numbers: List<Int>) -> CampsAfterBatch? {
   if numbers.any(number => @entry(number).status is not :waiting) { return none }
-  @leader.send(Server.reviewing.if_all_accepted(numbers)).outcome
+  @leader.send(Server.reviewing.if_all_accepted(numbers)).after
 }
 
 fn Session.accept_all(edit self, meanwhile: Deed?) {
   numbers = @cards().keys()
-  (asked, was_due) = (@outcome(numbers), replace(edit @is_accept_all_due, false))
+  (asked, was_due) = (@camps_after(numbers), replace(edit @is_accept_all_due, false))
   @tab.click("Accept all")
   @tab.click("Accept them all")
   is_refused = if meanwhile is none {
     false
   } else {
     @let_happen(meanwhile)
-    @outcome(numbers) != asked
+    @camps_after(numbers) != asked
   }
 
   if meanwhile is not none { wait(1500ms) }

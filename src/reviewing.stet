@@ -7,16 +7,17 @@ import ../share/supplies { Balance }
 import ../share/tallies { Tally }
 import ../share/words { Reason }
 import ./camps { Camp }
-import ./entry { Placed, Review, Status }
+import ./entry { Review, Status }
 import ./counts
 import ./outlook
 import ./roles { Role }
 import ./route_days { RouteDays, Trial }
 import ./state { State, quartermaster_to }
 
-// What accepting an entry would do at one of its camps. `balance` is what that would then have.
-// If a count would be used, `same_day_loads` has the accepted loads of its own day, by number.
-pub data Effect {
+// What accepting one entry would do at one of its camps. `in_use` is the count that the camp uses
+// now, and `balance` is what it would then have. If a count would be used, `same_day_loads` has the
+// accepted loads of its own day, by number.
+pub data CampForecast {
   camp_id: Text,
   in_use: Tally?,
   qualifies: Bool,
@@ -25,12 +26,12 @@ pub data Effect {
   same_day_loads: Set<Int> = Set(),
 }
 
-// A waiting entry. `days` has the days left before and after it's accepted, and `routes` has those
-// without each route, where they differ. They're no part of an Effect, so that accepting one camp's
-// entry doesn't hold up another's.
+// A waiting entry's card. `days` has the days left before and after it's accepted, and `routes` has
+// those without each route, where they differ. An Accept only checks `at_camps`, so that accepting
+// one camp's entry doesn't hold up another's.
 pub data Pending {
   entry: counts.Entry,
-  effects: List<Effect>,
+  at_camps: List<CampForecast>,
   days: (Int, Int)?,
   routes: List<RouteDays>,
   places: Places?,
@@ -79,12 +80,17 @@ fn forecast(
   proved require if expedition is some(plan) { route_days.are_trials_of(plan, tried) }
   claim if db.is_valid() { succeeds and is_forecast(db, expedition, result) }
 
-  weighed = weigh_each_end(user, db, waiting)
-  effects = weighed.map(it => it.0)
-  shown = counts.one(user, db, waiting.number)
-  pending = Pending { entry: shown, effects, days: none, routes: [], places: weighed[0].1 }
+  at_camps = camp_forecasts(user, db, waiting)
+  pending = Pending {
+    entry: counts.shown(user, db, waiting, none),
+    at_camps,
+    days: none,
+    routes: [],
+    places: kept_places(user, db, waiting),
+  }
+
   now = expedition else return pending
-  then = now.with_balances(balances_of(effects))
+  then = now.with_balances(balances_of(at_camps))
   Pending {
     ..pending,
     days: (now.days_left(), then.days_left()),
@@ -92,62 +98,78 @@ fn forecast(
   }
 }
 
-pub fn balances_of(effects: [Effect]) -> List<(Text, Balance)> {
-  effects.map(it => (it.camp_id, it.balance))
+pub fn balances_of(at_camps: [CampForecast]) -> List<(Text, Balance)> {
+  at_camps.map(it => (it.camp_id, it.balance))
 }
 
-fn effects_of(user: User, db: State, waiting: entry.Entry) -> List<Effect> {
+fn camp_forecasts(user: User, db: State, waiting: entry.Entry) -> List<CampForecast> {
   proved require db.has_saved(waiting) and waiting.status is :waiting
 
-  weigh_each_end(user, db, waiting).map(it => it.0)
+  if waiting.tally.is_load() {
+    waiting.tally.ends().map(camp_id => load_forecast(user, db, waiting, camp_id))
+  } else {
+    [count_forecast(user, db, waiting)]
+  }
 }
 
-fn weigh_each_end(user: User, db: State, waiting: entry.Entry) -> List<(Effect, Places?)> {
-  proved require db.has_saved(waiting) and waiting.status is :waiting
-
-  waiting.tally.ends().map(camp_id => weigh(user, db, waiting, camp_id))
-}
-
-// Sets a waiting entry against the count that one of its camps uses.
-fn weigh(user: User, db: State, waiting: entry.Entry, camp_id: Str) -> (Effect, Places?) {
-  proved require db.has_saved(waiting) and waiting.status is :waiting
-  proved require state.has_end_at(waiting.tally, camp_id)
-  claim if db.is_valid() { succeeds and is_effect(db, waiting, camp_id, result.0) }
-
-  (tally, placed) = (waiting.tally, db.placed(user, waiting))
-  qualifies = db.may_use_at(user, camp_id, placed)
-  rival = db.count_in_use(user, camp_id).map(used => db.placed(user, used))
-  in_use = rival?.saved.tally
-  if tally.is_load() {
-    would_be_used = qualifies and tally.is_after(in_use)
-    now = db.balance_from(user, camp_id, in_use)
-    balance = if would_be_used { now.plus(tally.change_at(camp_id)) } else { now }
-    return (Effect { camp_id, in_use, qualifies, would_be_used, balance }, none)
+// A count is used if it qualifies, and outranks the one that its camp uses now.
+fn count_forecast(user: User, db: State, count: entry.Entry) -> CampForecast {
+  proved require db.has_saved(count) and count.status is :waiting and count.tally.kind is :count
+  claim if db.is_valid() {
+    succeeds and is_camp_forecast(db, count, count.tally.camp_id, result)
   }
 
-  would_be_used =
-    qualifies and (if rival is some(used) { used.rank() <= placed.rank() } else { true })
-  balance = db.balance_from(user, camp_id, if would_be_used { tally } else { in_use })
-  places = if rival is some(used) { kept_places(placed, used) } else { none }
-  same_day_loads = Set.of(if would_be_used { db.loads_on(user, camp_id, tally.date) } else { [] })
-  (Effect { camp_id, in_use, qualifies, would_be_used, balance, same_day_loads }, places)
+  (camp_id, placed) = (count.tally.camp_id, db.placed(user, count))
+  qualifies = db.may_use_at(user, camp_id, placed)
+  rival = db.count_in_use(user, camp_id).map(used => db.placed(user, used))
+  outranks = if rival is some(used) { used.rank() <= placed.rank() } else { true }
+  (in_use, would_be_used) = (rival?.saved.tally, qualifies and outranks)
+  balance = db.balance_from(user, camp_id, if would_be_used { count.tally } else { in_use })
+  loads = if would_be_used { db.loads_on(user, camp_id, count.tally.date) } else { [] }
+  CampForecast { camp_id, in_use, qualifies, would_be_used, balance, same_day_loads: Set.of(loads) }
 }
 
-// Returns none unless two counts tie on their date, and one of them keeps another's place.
-fn kept_places(waiting: Placed, used: Placed) -> Places? {
-  if used.saved.tally.date != waiting.saved.tally.date { return none }
-  if [waiting, used].all(it => it.first_number == it.saved.number) { return none }
-  Places { waiting: waiting.first_number, in_use: used.first_number }
+// A load applies at one of its ends if it qualifies there, and is later than the count in use.
+fn load_forecast(user: User, db: State, load: entry.Entry, camp_id: Str) -> CampForecast {
+  proved require db.has_saved(load) and load.status is :waiting and load.tally.is_load()
+  proved require state.has_end_at(load.tally, camp_id)
+  claim if db.is_valid() { succeeds and is_camp_forecast(db, load, camp_id, result) }
+
+  qualifies = db.may_use_at(user, camp_id, db.placed(user, load))
+  in_use = db.count_in_use(user, camp_id)?.tally
+  would_be_used = qualifies and load.tally.is_after(in_use)
+  now = db.balance_from(user, camp_id, in_use)
+  balance = if would_be_used { now.plus(load.tally.change_at(camp_id)) } else { now }
+  CampForecast { camp_id, in_use, qualifies, would_be_used, balance }
 }
 
-spec fn is_effect(db: State, waiting: entry.Entry, camp_id: Str, effect: Effect) -> Bool {
-  effect.camp_id == camp_id
-    and effect.in_use == db.used_at(camp_id)?.tally
-    and effect.qualifies == db.qualifies_at(camp_id, waiting)
-    and effect.would_be_used == db.would_use(camp_id, waiting)
-    and effect.balance.units() == db.balance_if_accepted(camp_id, waiting)
+// Returns none unless this is a count that ties with the one in use, and one of the two is a
+// correction that keeps another's place.
+fn kept_places(user: User, db: State, waiting: entry.Entry) -> Places? {
+  if waiting.tally.is_load() { return none }
+  used = try db.count_in_use(user, waiting.tally.camp_id)
+  if used.tally.date != waiting.tally.date { return none }
+  places = Places {
+    waiting: db.placed(user, waiting).first_number,
+    in_use: db.placed(user, used).first_number,
+  }
+
+  if places == Places { waiting: waiting.number, in_use: used.number } { none } else { places }
+}
+
+spec fn is_camp_forecast(
+  db: State,
+  waiting: entry.Entry,
+  camp_id: Str,
+  at_camp: CampForecast,
+) -> Bool {
+  at_camp.camp_id == camp_id
+    and at_camp.in_use == db.used_at(camp_id)?.tally
+    and at_camp.qualifies == db.qualifies_at(camp_id, waiting)
+    and at_camp.would_be_used == db.would_use(camp_id, waiting)
+    and at_camp.balance.units() == db.balance_if_accepted(camp_id, waiting)
     and every load: Int {
-      effect.same_day_loads.has(load)
+      at_camp.same_day_loads.has(load)
         == (waiting.tally.kind is :count
           and db.would_use(camp_id, waiting)
           and db.is_load_on(camp_id, waiting.tally.date, load))
@@ -155,18 +177,23 @@ spec fn is_effect(db: State, waiting: entry.Entry, camp_id: Str, effect: Effect)
 }
 
 // The camp that was counted or left comes first, and then any destination.
-pub spec fn are_effects(db: State, waiting: entry.Entry, effects: [Effect]) -> Bool {
+pub spec fn are_camp_forecasts(db: State, waiting: entry.Entry, at_camps: [CampForecast]) -> Bool {
   has_the_rest = if waiting.tally.kind is :carried(to) {
-    effects.size == 2 and is_effect(db, waiting, to, effects[1])
+    at_camps.size == 2 and is_camp_forecast(db, waiting, to, at_camps[1])
   } else {
-    effects.size == 1
+    at_camps.size == 1
   }
 
-  has_the_rest and is_effect(db, waiting, waiting.tally.camp_id, effects[0])
+  has_the_rest and is_camp_forecast(db, waiting, waiting.tally.camp_id, at_camps[0])
 }
 
-proof fn effects_are_unique(db: State, waiting: entry.Entry, one: [Effect], other: [Effect]) {
-  require are_effects(db, waiting, one) and are_effects(db, waiting, other)
+proof fn camp_forecasts_are_unique(
+  db: State,
+  waiting: entry.Entry,
+  one: [CampForecast],
+  other: [CampForecast],
+) {
+  require are_camp_forecasts(db, waiting, one) and are_camp_forecasts(db, waiting, other)
   claim one == other
 }
 
@@ -174,7 +201,7 @@ proof fn effects_are_unique(db: State, waiting: entry.Entry, one: [Effect], othe
 pub spec fn is_forecast(db: State, expedition: Expedition?, pending: Pending) -> Bool {
   waiting = db.saved_entry(pending.entry.number) else return false
   are_days_right = if expedition is some(plan) {
-    then = plan.with_balances(balances_of(pending.effects))
+    then = plan.with_balances(balances_of(pending.at_camps))
     pending.days == (plan.days_left(), then.days_left())
       and route_days.are_changes(plan, then, pending.routes)
   } else {
@@ -183,13 +210,13 @@ pub spec fn is_forecast(db: State, expedition: Expedition?, pending: Pending) ->
 
   waiting.status is :waiting
     and pending.entry.tally == waiting.tally
-    and are_effects(db, waiting, pending.effects)
+    and are_camp_forecasts(db, waiting, pending.at_camps)
     and are_days_right
 }
 
 // How an Accept changed a card that's still waiting. It's worked out in the same change, so the
 // screen can tell that from anyone else's doing, even if both reach it together.
-pub data Redrawn { number: Int, before: List<Effect>, after: List<Effect> }
+pub data Redrawn { number: Int, before: List<CampForecast>, after: List<CampForecast> }
 
 fn redrawn_by(user: User, db: State, numbers: [Int]) -> List<Redrawn> {
   claim succeeds == (every number in numbers { db.saved_entry(number) is not none })
@@ -200,8 +227,8 @@ fn redrawn_by(user: User, db: State, numbers: [Int]) -> List<Redrawn> {
     .filter(waiting => waiting.tally.ends().any(id => ends.has(id)))
     .map(waiting => Redrawn {
       number: waiting.number,
-      before: effects_of(user, db, waiting),
-      after: effects_of(user, then, waiting),
+      before: camp_forecasts(user, db, waiting),
+      after: camp_forecasts(user, then, waiting),
     })
     .filter(it => it.before != it.after)
 }
@@ -211,7 +238,7 @@ export mutation accept(
   edit db: State,
   edit tx: Tx,
   number: Int,
-  seen: Seen<List<Effect>>,
+  seen: Seen<List<CampForecast>>,
 ) -> List<Redrawn> {
   claim if (old db).is_valid() { succeeds == may_accept(old db, tx.role, number, seen.value) }
 
@@ -225,13 +252,13 @@ export mutation accept(
     fail calls.invalid(news_of(saved.status, saved.tally.noun()))
   }
 
-  effects = effects_of(user, db, saved)
-  proof if db.is_valid() and are_effects(db, saved, seen.value) {
-    effects_are_unique(db, saved, seen.value, effects)
+  at_camps = camp_forecasts(user, db, saved)
+  proof if db.is_valid() and are_camp_forecasts(db, saved, seen.value) {
+    camp_forecasts_are_unique(db, saved, seen.value, at_camps)
   }
 
   seen.check_unchanged(
-    effects,
+    at_camps,
     message: "A camp, or what it holds, has changed. See what accepting this one would do, and try again.",
   )
   redrawn = redrawn_by(user, db, [number])
@@ -243,30 +270,35 @@ export mutation accept(
   redrawn
 }
 
-spec fn may_accept(db: State, rank: Int, number: Int, seen: [Effect]) -> Bool {
+spec fn may_accept(db: State, rank: Int, number: Int, seen: [CampForecast]) -> Bool {
   saved = db.saved_entry(number) else return false
-  rank >= Role.quartermaster.rank() and saved.status is :waiting and are_effects(db, saved, seen)
+  rank >= Role.quartermaster.rank()
+    and saved.status is :waiting
+    and are_camp_forecasts(db, saved, seen)
 }
 
-// What accepting several entries would do, which their cards can't say, since each is about one
-// alone. `days` is as in a Pending.
-pub data Together { outcome: Outcome, days: (Int, Int)? }
+// What accepting a batch of entries would do, which their cards can't say, since each is about one
+// alone. `days` has the days left before and after. An Accept all only checks `after`.
+pub data BatchForecast { after: CampsAfterBatch, days: (Int, Int)? }
 
-// Their camps as they would then be, and the pairs from one day that any of them would be in.
-pub data Outcome { camps: List<Camp>, same_day: List<SameDay> }
+// A batch's camps as they would then be, and the same-day pairs that its entries would be in.
+pub data CampsAfterBatch { camps: List<Camp>, same_day: List<SameDay> }
 
 // A load that the count in use at one of its camps is taken to include, as they share a date.
 pub data SameDay { camp_id: Text, load: Int }
 
-export query if_all_accepted(user: User, db: State, numbers: List<Int>) -> Together {
+export query if_all_accepted(user: User, db: State, numbers: List<Int>) -> BatchForecast {
   state.check_may_review(user)
   check_all_wait(user, db, numbers)
   then = db.with_accepted(user, numbers)
-  Together { outcome: outcome_of(user, then, numbers), days: days_between(user, db, then) }
+  BatchForecast { after: camps_after(user, then, numbers), days: days_between(user, db, then) }
 }
 
-fn outcome_of(user: User, then: State, numbers: [Int]) -> Outcome {
-  Outcome { camps: camps_of(user, then, numbers), same_day: same_day_pairs(user, then, numbers) }
+fn camps_after(user: User, then: State, numbers: [Int]) -> CampsAfterBatch {
+  CampsAfterBatch {
+    camps: camps_of(user, then, numbers),
+    same_day: same_day_pairs(user, then, numbers),
+  }
 }
 
 // Those whose count or load is among the numbers.
@@ -356,7 +388,7 @@ export mutation accept_all(
   edit db: State,
   edit tx: Tx,
   numbers: List<Int>,
-  seen: Seen<Outcome>,
+  seen: Seen<CampsAfterBatch>,
 ) -> List<Redrawn> {
   claim succeeds == may_accept_all(user, old db, tx.role, numbers, seen.value)
   claim if succeeds { db.has_accepted_all(old db, numbers) } else { identical(db, old db) }
@@ -370,7 +402,7 @@ export mutation accept_all(
   quartermaster = quartermaster_to("accept a count or a load", tx)
   check_all_wait(user, db, numbers)
   seen.check_unchanged(
-    outcome_of(user, db.with_accepted(user, numbers), numbers),
+    camps_after(user, db.with_accepted(user, numbers), numbers),
     message: "A camp, or what it holds, has changed. See what accepting them all would do, and try again.",
   )
   redrawn = redrawn_by(user, db, numbers)
@@ -385,11 +417,17 @@ export mutation accept_all(
   redrawn
 }
 
-spec fn may_accept_all(user: User, db: State, rank: Int, numbers: [Int], seen: Outcome) -> Bool {
+spec fn may_accept_all(
+  user: User,
+  db: State,
+  rank: Int,
+  numbers: [Int],
+  seen: CampsAfterBatch,
+) -> Bool {
   rank >= Role.quartermaster.rank()
     and (every number in numbers { db.saved_entry(number)?.status == :waiting })
     and db.with_accepted(user, numbers) returns then
-    and outcome_of(user, then, numbers) returns now
+    and camps_after(user, then, numbers) returns now
     and seen == now
 }
 

@@ -17,7 +17,7 @@ import ./counts
 import ./handing_in
 import ./outlook
 import ./people { invited }
-import ./reviewing { Effect, Redrawn }
+import ./reviewing { CampForecast, Redrawn }
 
 // Records the camps and the routes, and returns Quim, the quartermaster.
 pub fn map_the_valley() -> TestClient {
@@ -145,10 +145,10 @@ pub fn correct(
 }
 
 // The call that Accept would make on Quim's screen as it is now. If the count isn't in the queue,
-// it has no effects.
+// nothing is sent as seen.
 pub fn accepting(quim: TestClient, number: Int) -> ExportCall<List<Redrawn>> {
   pending = quim.send(Server.reviewing.queue()).first_where(it => it.entry.number == number)
-  Server.reviewing.accept(number, Seen.of(pending?.effects else List<Effect>()))
+  Server.reviewing.accept(number, Seen.of(pending?.at_camps else List<CampForecast>()))
 }
 
 pub fn accept(quim: TestClient, number: Int) { _ = quim.send(accepting(quim, number)) }
@@ -156,8 +156,8 @@ pub fn accept(quim: TestClient, number: Int) { _ = quim.send(accepting(quim, num
 // The call that Accept all would make on Quim's screen as it is now.
 pub fn accepting_all(quim: TestClient) -> ExportCall<List<Redrawn>> {
   numbers = quim.send(Server.reviewing.queue()).map(it => it.entry.number)
-  together = quim.send(Server.reviewing.if_all_accepted(numbers))
-  Server.reviewing.accept_all(numbers, Seen.of(together.outcome))
+  forecast = quim.send(Server.reviewing.if_all_accepted(numbers))
+  Server.reviewing.accept_all(numbers, Seen.of(forecast.after))
 }
 
 pub fn accept_all(quim: TestClient) { _ = quim.send(accepting_all(quim)) }

@@ -127,13 +127,13 @@ fn compare_queue(quim: TestClient, party: Party) {
     then = party.with_status(at, "accepted")
     expect queue[i].days == (party.days_left(), then.days_left())
     ends = party.log[at].camps()
-    expect queue[i].effects.map(it => (it.would_be_used, amounts(it.balance))) == ends.map(
+    expect queue[i].at_camps.map(it => (it.would_be_used, amounts(it.balance))) == ends.map(
       camp => (then.in_use(camp) == at or then.loads_at(camp).has(at), then.sum_at(camp))
     )
 
     for end, camp in ends {
       warned: List<Int> = if then.in_use(camp) == at { then.same_day_loads(camp) } else { [] }
-      expect queue[i].effects[end].same_day_loads == Set.of(warned.map(load => load + 1))
+      expect queue[i].at_camps[end].same_day_loads == Set.of(warned.map(load => load + 1))
     }
 
     without_each = List.filled_by(
@@ -149,20 +149,20 @@ fn compare_queue(quim: TestClient, party: Party) {
 
 fn compare_accepting_all(quim: TestClient, party: Party) {
   waiting = List.filled_by(party.log.size, at => at).filter(at => party.log[at].status == "waiting")
-  together = quim.send(Server.reviewing.if_all_accepted(waiting.map(at => at + 1)))
+  forecast = quim.send(Server.reviewing.if_all_accepted(waiting.map(at => at + 1)))
   var then = party
   expect then.try_step(:accept_all)
-  expect together.days == (party.days_left(), then.days_left())
+  expect forecast.days == (party.days_left(), then.days_left())
   ends = [0, 1, 2, 3].filter(camp => waiting.any(at => party.log[at].camps().has(camp)))
-  expect together.outcome.camps.size == ends.size
+  expect forecast.after.camps.size == ends.size
   for i, camp in ends {
-    shown = together.outcome.camps[i]
+    shown = forecast.after.camps[i]
     expect shown.details.name == "{camp}" and amounts(shown.balance) == then.sum_at(camp)
     expect shown.tally.map(it => Int(it.stock.meals))
       == then.in_use(camp).map(at => Int(then.log[at].slip.meals))
 
     is_new_count = then.in_use(camp) is some(at) and waiting.has(at)
-    expect together.outcome.same_day.filter(it => it.camp_id == shown.id).map(it => it.load - 1)
+    expect forecast.after.same_day.filter(it => it.camp_id == shown.id).map(it => it.load - 1)
       == then.same_day_loads(camp).filter(at => is_new_count or waiting.has(at))
   }
 }

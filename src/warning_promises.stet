@@ -6,7 +6,7 @@
 import calls { Seen }
 import server/backend { Tx, User }
 import ./promises { accept_as_shown }
-import ./reviewing { Effect, SameDay }
+import ./reviewing { CampForecast, SameDay }
 import ./state { State }
 
 spec fn newly_includes(before: State, after: State, camp_id: Str, load: Int) -> Bool {
@@ -28,13 +28,13 @@ pub fn accepting_warns_of_a_same_day_load(
   claim if succeeds and newly_includes(old db, db, camp_id, load) { result }
 
   card = reviewing.queue(user, drawn).get(place) else return false
-  accept_as_shown(user, edit db, edit tx, card.entry.number, card.effects)
+  accept_as_shown(user, edit db, edit tx, card.entry.number, card.at_camps)
   proof state.all_keep_their_places(old db, db)
-  card.effects.any(end => end.camp_id == camp_id and warns_of(load, card.entry.number, end))
+  card.at_camps.any(end => end.camp_id == camp_id and warns_of(load, card.entry.number, end))
 }
 
 // A count's card names the load, and the load's own card says that a count already includes it.
-fn warns_of(load: Int, card: Int, end: Effect) -> Bool {
+fn warns_of(load: Int, card: Int, end: CampForecast) -> Bool {
   if card != load { return end.same_day_loads.has(load) }
   end.qualifies and not end.would_be_used and end.in_use is not none
 }
@@ -53,7 +53,7 @@ pub fn accepting_all_warns_of_a_same_day_load(
 
   asked = reviewing.if_all_accepted(user, drawn, numbers)
   then = db.with_accepted(user, numbers)
-  _ = reviewing.accept_all(user, edit db, edit tx, numbers, Seen.of(asked.outcome))
+  _ = reviewing.accept_all(user, edit db, edit tx, numbers, Seen.of(asked.after))
   proof state.reviews_change_no_inclusion(db, then, camp_id, load)
   proof state.accepting_others_changes_no_inclusion(old db, db, numbers, camp_id, load)
   pair = SameDay { camp_id, load }
@@ -62,6 +62,6 @@ pub fn accepting_all_warns_of_a_same_day_load(
   }
 
   prove then.is_valid()
-  prove if reviewing.is_pair_among(then, numbers, pair) { asked.outcome.same_day.has(pair) }
-  asked.outcome.same_day.has(pair)
+  prove if reviewing.is_pair_among(then, numbers, pair) { asked.after.same_day.has(pair) }
+  asked.after.same_day.has(pair)
 }

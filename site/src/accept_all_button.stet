@@ -5,14 +5,14 @@ import widgets/dialog
 import widgets/toasts
 import ../../share/supplies { Balance }
 import ../../src/camps { Camp }
-import ../../src/reviewing { Pending, Together }
+import ../../src/reviewing { Pending, BatchForecast }
 import ./entry_card { WouldHold }
 import ./form_parts { FormButtons }
 import ./review_watch { numbers_of, watching }
 import ./wording
 
 // All of this is from when the question was asked, so the question doesn't shift as it's read.
-data Question { cards: List<Pending>, together: Together }
+data Question { cards: List<Pending>, forecast: BatchForecast }
 
 pub view AcceptAllButton(queue: List<Pending>, watch: watching) {
   var is_pressed = false
@@ -23,12 +23,12 @@ pub view AcceptAllButton(queue: List<Pending>, watch: watching) {
     run while @is_pressed and Server.reviewing.accept.pending.is_empty()
 
     cards = copy queue
-    together = await Server.reviewing.if_all_accepted(numbers_of(cards)) catch e {
+    forecast = await Server.reviewing.if_all_accepted(numbers_of(cards)) catch e {
       @is_pressed = false
       fail e
     }
 
-    @asked = Question { cards, together }
+    @asked = Question { cards, forecast }
     @is_pressed = false
   }
 
@@ -45,7 +45,7 @@ pub view AcceptAllButton(queue: List<Pending>, watch: watching) {
     }
 
     // allow(unchecked-edit): No refresh changes a Question, so this is as it was read.
-    seen = Seen.of(question.together.outcome)
+    seen = Seen.of(question.forecast.after)
     redrawn = await Server.reviewing.accept_all(numbers_of(question.cards), seen) catch e {
       if e.kind is :invalid { watch.take_line_up_as_read() }  // The server has stopped it.
       fail e
@@ -65,9 +65,8 @@ pub view AcceptAllButton(queue: List<Pending>, watch: watching) {
 
 view QuestionDialog(question: Question, on.yes, on.close) {
   live title = "Accept {how_many(question.cards)}?"
-  live outcome = question.together.outcome
-  live has_warning =
-    @outcome.camps.any(it => it.balance.is_short()) or not @outcome.same_day.is_empty()
+  live after = question.forecast.after
+  live has_warning = @after.camps.any(it => it.balance.is_short()) or not @after.same_day.is_empty()
 
   <dialog.AlertDialog aria-label={@title} on.close={on.close()}>
     <form on.submit={on.yes()}>
@@ -75,18 +74,18 @@ view QuestionDialog(question: Question, on.yes, on.close) {
       <h2 tabindex="-1" autofocus>{@title}</h2>
       <div class="forecast" class.amber={@has_warning}>
         <ul class="holdings">
-          for camp in @outcome.camps {
+          for camp in @after.camps {
             <WouldHold name={camp.details.name} balance={camp.balance}/>
           }
         </ul>
-        for camp in @outcome.camps {
+        for camp in @after.camps {
           if tie_at(camp, question.cards) is some(tie) { <p>{tie}</p> }
           count = camp.tally else continue
-          for pair in @outcome.same_day if pair.camp_id == camp.id key pair.load {
+          for pair in @after.same_day if pair.camp_id == camp.id key pair.load {
             <p>{wording.warning_of_same_day(camp.details.name, count.date, pair.load)}</p>
           }
         }
-        if question.together.days is some((now, then)) {
+        if question.forecast.days is some((now, then)) {
           <strong>{wording.days_forecast(now, then)}</strong>
         }
       </div>
@@ -111,7 +110,7 @@ fn tie_at(camp: Camp, cards: [Pending]) -> Text? {
     not tally.is_load()
       and tally.camp_id == camp.id
       and tally.date == used.date
-      and it.effects[0].would_be_used
+      and it.at_camps[0].would_be_used
   })
 
   if tied < 2 { return none }

@@ -3,7 +3,7 @@ import calls { Seen }
 import icons { Icon }
 import widgets/toasts
 import ../../share/supplies { Balance }
-import ../../src/reviewing { Effect, Pending }
+import ../../src/reviewing { CampForecast, Pending }
 import ../../src/route_days { RouteDays }
 import ./accept_all_button { AcceptAllButton }
 import ./entry_card { EntryCard, WouldHold }
@@ -40,19 +40,19 @@ view ReviewScreen() at "/review" in Shell {
 
 view PendingCard(pending: Pending, children: view()) {
   <EntryCard entry={pending.entry}>
-    <div class="forecast" class.amber={pending.effects.any(has_warning)}>
+    <div class="forecast" class.amber={pending.at_camps.any(has_warning)}>
       if pending.entry.tally.is_load() {
-        for end in pending.effects if not end.would_be_used key end.camp_id {
+        for end in pending.at_camps if not end.would_be_used key end.camp_id {
           <p>{why_not(pending, end)}</p>
         }
       } else {
         <p>{effect(pending)}</p>
-        for load in pending.effects[0].same_day_loads {
+        for load in pending.at_camps[0].same_day_loads {
           <p>{wording.warning_of_same_day(pending.entry.camp, pending.entry.tally.date, load)}</p>
         }
       }
       <ul class="holdings">
-        for end in pending.effects key end.camp_id {
+        for end in pending.at_camps key end.camp_id {
           <WouldHold name={wording.end_name(pending.entry, end.camp_id)} balance={end.balance}/>
         }
       </ul>
@@ -75,7 +75,7 @@ view AcceptButton(pending: Pending, watch: watching) {
 
     // If the card may not have been read, nothing is sent as seen, and so the server stops the
     // press. Stopping it here would let the second half of a double press through.
-    seen: List<Effect> = if watch.has_card_changed(pending) { [] } else { pending.effects }
+    seen: List<CampForecast> = if watch.has_card_changed(pending) { [] } else { pending.at_camps }
 
     // allow(unchecked-edit): `watch` knows whether a refresh has changed this.
     redrawn = await Server.reviewing.accept(number, Seen.of(seen)) catch e {
@@ -96,7 +96,7 @@ view AcceptButton(pending: Pending, watch: watching) {
   </button>
 }
 
-fn has_warning(end: Effect) -> Bool {
+fn has_warning(end: CampForecast) -> Bool {
   not end.would_be_used or end.balance.is_short() or not end.same_day_loads.is_empty()
 }
 
@@ -113,7 +113,7 @@ fn route_lines(routes: [RouteDays]) -> List<Text> {
 }
 
 // Why a load wouldn't apply at one end.
-fn why_not(pending: Pending, end: Effect) -> Text {
+fn why_not(pending: Pending, end: CampForecast) -> Text {
   name = wording.end_name(pending.entry, end.camp_id)
   if end.qualifies and end.in_use is some(count) {
     "{name}'s count of {wording.day(count.date)} already includes it."
@@ -123,7 +123,7 @@ fn why_not(pending: Pending, end: Effect) -> Text {
 }
 
 fn effect(pending: Pending) -> Text {
-  Effect { in_use, would_be_used, .. } = pending.effects[0]
+  CampForecast { in_use, would_be_used, .. } = pending.at_camps[0]
   current = match (pending.entry.period, in_use) {
     (some(:before_packing_up), _) =>
       return "It wouldn't be used, as the camp was packed up after this count."

@@ -3,7 +3,7 @@
 // and takes whatever comes with a save for the person's own doing.
 import calls { CallError }
 import ../../src/counts { Entry }
-import ../../src/reviewing { Effect, Pending, Redrawn }
+import ../../src/reviewing { CampForecast, Pending, Redrawn }
 
 // The versions of something that the screen has shown, starting with the one that's taken as read.
 type Versions<T> { list: List<T> = [] }
@@ -29,7 +29,7 @@ pub fn numbers_of(cards: [Pending]) -> List<Int> { cards.map(it => it.entry.numb
 pub fn offers_accept_all(queue: [Pending]) -> Bool { queue.size >= 2 }
 
 pub helper watching(queue: List<Pending>) {
-  var cards = Map<Int, Versions<List<Effect>>>()  // by number
+  var cards = Map<Int, Versions<List<CampForecast>>>()  // by number
 
   // Which cards there are. That's watched from when Accept all first shows, until one goes through.
   live numbers = numbers_of(queue)
@@ -44,12 +44,12 @@ pub helper watching(queue: List<Pending>) {
     waiting = Set.of(@numbers)
     @cards.retain((number, _) => waiting.has(number))
     for card in queue {
-      @cards.get_or_insert(card.entry.number, Versions {}).add(card.effects)
+      @cards.get_or_insert(card.entry.number, Versions {}).add(card.at_camps)
     }
   }
 
   pub fn has_card_changed(card: Pending) -> Bool {
-    @cards.get(card.entry.number) is some(versions) and versions.has_changed(card.effects)
+    @cards.get(card.entry.number) is some(versions) and versions.has_changed(card.at_camps)
   }
 
   pub fn take_card_as_read(number: Int) {
