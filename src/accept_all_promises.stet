@@ -3,9 +3,11 @@
 import calls { Seen }
 import server/backend { Tx, User }
 import ../share/expedition
+import ./accepting
+import ./accepting_all { CampsAfterBatch }
 import ./camps
+import ./forecasts { CampForecast }
 import ./outlook
-import ./reviewing { CampForecast, CampsAfterBatch }
 import ./state { State }
 
 // `by_hand` starts with the same rows, and has the same entries accepted singly, in any order, by
@@ -25,11 +27,11 @@ pub fn accepting_all_is_like_one_at_a_time(
   proved require every number: Int { numbers.has(number) == presses.map(it => it.0).has(number) }
   claim if succeeds { result }
 
-  _ = reviewing.accept_all(user, edit db, edit tx, numbers, seen)
+  _ = accepting_all.accept_all(user, edit db, edit tx, numbers, seen)
   for done, (number, at_camps) in presses {
     invariant by_hand.has_accepted_all(old by_hand, presses[..done].map(it => it.0))
 
-    _ = reviewing.accept(user, edit by_hand, edit other_tx, number, at_camps)
+    _ = accepting.accept(user, edit by_hand, edit other_tx, number, at_camps)
   }
 
   proof state.reviews_change_no_figure(db, by_hand)
@@ -51,9 +53,9 @@ pub fn a_late_accept_all_does_what_was_asked(
   proved require db.is_valid()
   claim if succeeds { result }
 
-  asked = reviewing.if_all_accepted(user, drawn, numbers)
+  asked = accepting_all.if_all_accepted(user, drawn, numbers)
   then = db.with_accepted(user, numbers)
-  _ = reviewing.accept_all(user, edit db, edit tx, numbers, Seen.of(asked.after))
+  _ = accepting_all.accept_all(user, edit db, edit tx, numbers, Seen.of(asked.after))
   proof state.reviews_change_no_figure(db, then)
   number = numbers.get(place) else return true
   camp_id = db.entry_numbered(user, number).tally.ends().get(end) else return true
@@ -79,10 +81,10 @@ pub fn accepting_all_gives_the_days_forecast(
   claim if succeeds { result }
 
   before = outlook.overview(user, db).expedition else return true
-  asked = reviewing.if_all_accepted(user, db, numbers)
+  asked = accepting_all.if_all_accepted(user, db, numbers)
   then = db.with_accepted(user, numbers)
   forecast = outlook.overview(user, then).expedition else return false
-  _ = reviewing.accept_all(user, edit db, edit tx, numbers, Seen.of(asked.after))
+  _ = accepting_all.accept_all(user, edit db, edit tx, numbers, Seen.of(asked.after))
   proof state.reviews_change_no_figure(db, then)
   after = outlook.overview(user, db).expedition else return false
   prove every id: Text { forecast.balances.get(id) == after.balances.get(id) }

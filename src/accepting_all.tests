@@ -8,8 +8,9 @@ import ./counts
 import ./entry { Status }
 import ./handing_in
 import ./loads { on_5_march }
-import ./reviewing
-import ./sample { accept_all, accepting_all, balance_at, carry, count_at, days_left, days_without }
+import ./sample {
+  accept_all, accept_all_call, balance_at, carry, count_at, days_left, days_without,
+}
 
 // These become load 5, and counts 6 and 7, if nothing else has been handed in.
 fn hand_in_three(ana: TestClient, bo: TestClient) {
@@ -55,9 +56,9 @@ test "a member can't accept them all, or ask what that would do" with scenarios 
   on_5_march((quim, ana, bo) => {
     hand_in_three(ana, bo)
     log = ana.send(Server.counts.list())
-    expect ana.send(accepting_all(quim)) fails e
+    expect ana.send(accept_all_call(quim)) fails e
       and e.message == "Only the quartermaster can accept a count or a load."
-    expect ana.send(Server.reviewing.if_all_accepted([5, 6, 7])) fails e
+    expect ana.send(Server.accepting_all.if_all_accepted([5, 6, 7])) fails e
       and e.message == "Only the quartermaster can review counts and loads."
     expect ana.send(Server.counts.list()) == log
   })
@@ -66,7 +67,7 @@ test "a member can't accept them all, or ask what that would do" with scenarios 
 test "none is accepted if one is no longer waiting, or doesn't exist" with scenarios {
   on_5_march((quim, ana, bo) => {
     hand_in_three(ana, bo)
-    late = accepting_all(quim)
+    late = accept_all_call(quim)
     status = each(Status.accepted, Status.returned, Status.corrected, Status.withdrawn)
     match status {
       :accepted => sample.accept(signed_in("admin"), 7)
@@ -78,8 +79,8 @@ test "none is accepted if one is no longer waiting, or doesn't exist" with scena
     log = ana.send(Server.counts.list())
     expect quim.send(late) fails e
       and e.message == "Nothing was accepted, as count 7 has since been {status.name}."
-    nothing = reviewing.CampsAfterBatch { camps: [], same_day: [] }
-    expect quim.send(Server.reviewing.accept_all([5, 99], Seen.of(nothing))) fails e
+    nothing = CampsAfterBatch { camps: [], same_day: [] }
+    expect quim.send(Server.accepting_all.accept_all([5, 99], Seen.of(nothing))) fails e
       and e.kind is :not_found
     expect ana.send(Server.counts.list()) == log
   })
@@ -88,7 +89,7 @@ test "none is accepted if one is no longer waiting, or doesn't exist" with scena
 test "a count that's handed in after the screen was drawn stays waiting" with scenarios {
   on_5_march((quim, ana, bo) => {
     hand_in_three(ana, bo)
-    late = accepting_all(quim)
+    late = accept_all_call(quim)
     _ = count_at(bo, "Toro", "2027-03-05", 900, 90)
     _ = quim.send(late)
     expect statuses(ana) == [:accepted, :accepted, :accepted, :waiting]
@@ -100,7 +101,7 @@ test "Accept all is stopped by a review or a packing up at one of its camps, and
   on_5_march((quim, ana, _) => {
     _ = carry(ana, "Icefield", "Río Blanco", "2027-03-02", 48, 4.5)
     _ = count_at(ana, "Toro", "2027-02-10", 900, 90)
-    late = accepting_all(quim)
+    late = accept_all_call(quim)
 
     // These are the counts in use at Río Blanco, Piedra, Toro and Icefield.
     returned = each(some(1), some(2), some(3), some(4), none)
@@ -123,7 +124,7 @@ test "Accept all is stopped by a review or a packing up at one of its camps, and
 test "all are accepted or none, even if the server crashes or its disk fails" with scenarios {
   on_5_march((quim, ana, bo) => {
     hand_in_three(ana, bo)
-    (call, same_call) = (accepting_all(quim), quim.with_header("idempotency-key", "all"))
+    (call, same_call) = (accept_all_call(quim), quim.with_header("idempotency-key", "all"))
     reply = simulate(() => same_call.post_call(call))
     scenarios.kill()
     scenarios.start([])
@@ -138,7 +139,7 @@ test "all are accepted or none, even if the server crashes or its disk fails" wi
 test "of two Accept alls and a withdrawal at once, just one works, and in full" with scenarios {
   on_5_march((quim, ana, bo) => {
     hand_in_three(ana, bo)
-    call = accepting_all(quim)
+    call = accept_all_call(quim)
     race = [
       quim.new_call(call),
       signed_in("admin").new_call(call),

@@ -1,13 +1,14 @@
 import server/access_test { Customer }
 import server/scenarios { Reply, TestClient, anonymous, checkpoint }
 import server/two_worlds
+import ./accepting_all
 import ./account { joined, mailed_code, signed_in }
 import ./camps
+import ./forecasts
 import ./handing_in
 import ./main { play }
 import ./people { invited }
 import ./reset
-import ./reviewing
 import ./sample { add_route, count_at, tally_of }
 import ./camp_routes
 
@@ -83,7 +84,7 @@ fn try_to_change_the_map(member: TestClient) {
 
 // Nor can it for this one.
 fn try_to_review(member: TestClient, admin: TestClient) {
-  _ = member.post_call(sample.accepting(admin, 2))
+  _ = member.post_call(sample.accept_call(admin, 2))
 }
 
 // Nor does the first test keep a `:shared` route from a stranger.
@@ -120,14 +121,14 @@ fn set_up_users(name: Str) -> Customer {
   ((clerk, _), (leaver, leaver_id)) =
     (invited("clerk-{name}", :quartermaster), invited("left-{name}", :quartermaster))
   add_some_rows(name, user, admin)
-  waiting = admin.send(Server.reviewing.queue()).map(it => it.entry.number)
-  _ = admin.send(Server.reviewing.if_all_accepted(waiting[waiting.size - 2..]))
+  waiting = admin.send(Server.forecasts.queue()).map(it => it.entry.number)
+  _ = admin.send(Server.accepting_all.if_all_accepted(waiting[waiting.size - 2..]))
   Customer {
     people: [user],
     staff: [copy admin, copy clerk],  // They may see every user's data.
     staff_only: [
       "/_calls/people/*",
-      "/_calls/reviewing/*",
+      "/_calls/forecasts/* /_calls/accepting/* /_calls/accepting_all/* /_calls/returning/*",
       "/_calls/outlook/set_needs",
       "/_calls/camps/* except /_calls/camps/list /_calls/camps/one",
       "/_calls/camp_routes/* except /_calls/camp_routes/list",

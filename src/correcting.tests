@@ -4,8 +4,8 @@ import test_tabs { css }
 import server/scenarios
 import ./account { joined }
 import ./counts
+import ./forecasts
 import ./main { play }
-import ./reviewing
 import ./sample { accept, correct, count_at, days_left, stock_the_valley }
 
 test "mending a typo, even twice, doesn't let the morning's count beat the evening's"
@@ -41,7 +41,7 @@ test "the evening's count replaces the morning's, though that was mended and acc
     morning = count_at(ana, "Río Blanco", "2027-03-01", 480, 3.5)
     evening = count_at(bo, "Río Blanco", "2027-03-01", 14, 1)
     mended = correct(ana, morning, "Río Blanco", "2027-03-01", 48, 3.5)
-    expect quim.send(Server.reviewing.queue()).map(it => it.entry.number) == [evening, mended]
+    expect quim.send(Server.forecasts.queue()).map(it => it.entry.number) == [evening, mended]
     accept(quim, mended)
 
     tab = quim.open_tab("/review")

@@ -5,6 +5,17 @@ import ../share/words { Note }
 
 pub type Status = waiting | accepted | returned | corrected | withdrawn
 
+// What a quartermaster is told if their screen was wrong about an entry's status.
+pub fn news_of(status: Status, noun: Str) -> Text {
+  match status {
+    :waiting => "That {noun} hasn't been accepted."
+    :accepted => "That {noun} has already been accepted."
+    :returned => "That {noun} has already been returned."
+    :corrected => "Its author has since corrected that {noun}. Review the new one instead."
+    :withdrawn => "Its author has since withdrawn that {noun}."
+  }
+}
+
 // A quartermaster's latest decision. Only a return has a reason.
 pub data Review { reviewer_id: Text, at: Moment, reason: Note = "" }
 

@@ -54,7 +54,7 @@ test "of two corrections and an accept that are sent at once, just one works" wi
     (quim, ana) = (map_the_valley(), joined("ana"))
     number = count_at(ana, "Toro", "2027-02-27", 10, 1)
     correcting = Server.handing_in.correct(number, tally_of(ana, "Toro", "2027-02-27", 12, 1))
-    accepting = sample.accepting(quim, number)
+    accepting = sample.accept_call(quim, number)
     quims_turn = each(0..3)
     simulate(only: [], () => {
       worked = tasks.map_index(3, i => {

@@ -4,11 +4,13 @@ import server/backend { Tx, User }
 import ../share/expedition { Expedition }
 import ../share/supplies { Balance }
 import ../share/words { Reason }
+import ./accepting
 import ./camps
 import ./counts
+import ./forecasts { CampForecast }
 import ./outlook
 import ./promises { accept_as_shown }
-import ./reviewing { CampForecast }
+import ./returning
 import ./state { State }
 
 // If a carry applies at both ends, the sum over all camps, less the shortfalls, stays as it was.
@@ -90,8 +92,8 @@ pub fn returning_undoes_accepting(
   claim if succeeds { result }
 
   before = outlook.overview(user, db).expedition
-  _ = reviewing.accept(user, edit db, edit tx, seen.value.number, Seen.of(at_camps))
-  reviewing.send_back(user, edit db, edit tx, seen, balances, reason)
+  _ = accepting.accept(user, edit db, edit tx, seen.value.number, Seen.of(at_camps))
+  returning.send_back(user, edit db, edit tx, seen, balances, reason)
   proof state.only_accepted_entries_matter(old db, db)
   outlook.overview(user, db).expedition == before
 }

@@ -62,7 +62,7 @@ test "a member can't accept a load, take back another's, or correct one into a c
     load = load_of(ana, "Icefield", "Río Blanco", "2027-03-02", 48, 4.5)
     number = ana.send(Server.handing_in.hand_in(load))
     log = ana.send(Server.counts.list())
-    expect ana.send(sample.accepting(quim, number)) fails e
+    expect ana.send(sample.accept_call(quim, number)) fails e
       and e.message == "Only the quartermaster can accept a count or a load."
     not_yours = "Only the person who handed in a load can change it."
     expect bo.send(Server.handing_in.correct(number, load)) fails e and e.message == not_yours
@@ -165,8 +165,8 @@ test "of two loads from one camp that are accepted at once, one is stopped" with
   on_5_march((quim, ana, bo) => {
     numbers = [ana, bo].map(it => carry(it, "Icefield", "Río Blanco", "2027-03-02", 108, 7.75))
     race = [
-      (quim, sample.accepting(quim, numbers[0])),
-      (signed_in("admin"), sample.accepting(quim, numbers[1])),
+      (quim, sample.accept_call(quim, numbers[0])),
+      (signed_in("admin"), sample.accept_call(quim, numbers[1])),
     ]
     simulate(only: [], () => {
       worked = tasks.map_index(2, i => race[i].0.post_call(race[i].1).status() == 200)
@@ -178,7 +178,7 @@ test "of two loads from one camp that are accepted at once, one is stopped" with
 test "an Accept is stopped by a change at either of its camps, and not by one elsewhere"
     with scenarios {
   on_5_march((quim, ana, _) => {
-    late = sample.accepting(quim, carry(ana, "Icefield", "Río Blanco", "2027-03-02", 48, 4.5))
+    late = sample.accept_call(quim, carry(ana, "Icefield", "Río Blanco", "2027-03-02", 48, 4.5))
     camp = each("Icefield", "Río Blanco", "Toro")
     accept(quim, use_up(ana, camp, "2027-03-03", 1, 0))
     if camp == "Toro" {

@@ -179,7 +179,7 @@ test "if a count is accepted as its camp is packed up, just one of them works" w
     remove_paso_marconi(quim)
     number = count_at(quim, "Icefield", "2027-03-01", 120, 9)
     race = [
-      quim.new_call(sample.accepting(quim, number)),
+      quim.new_call(sample.accept_call(quim, number)),
       leader.new_call(Server.camps.pack_up(Seen.of(camp_named(leader, "Icefield")))),
     ]
     simulate(only: [], () => {

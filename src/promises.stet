@@ -6,12 +6,15 @@ import ../share/expedition { Expedition }
 import ../share/supplies { Balance, Stock }
 import ../share/tallies { Tally }
 import ../share/words { Note, Reason }
+import ./accepting
 import ./camp_routes { Route }
 import ./camps { Camp }
 import ./counts
+import ./forecasts { CampForecast }
 import ./handing_in
 import ./outlook
-import ./reviewing { CampForecast }
+import ./returning
+import ./review_meaning
 import ./route_days
 import ./state { State }
 
@@ -47,7 +50,7 @@ fn take_step(user: User, edit db: State, edit tx: Tx, step: Step) {
     :correct(number, tally) => _ = handing_in.correct(user, edit db, edit tx, number, tally)
     :withdraw(number) => handing_in.withdraw(edit db, edit tx, number)
     :return_unaccepted(seen, balances, reason) => if seen.value.status is not :accepted {
-      reviewing.send_back(user, edit db, edit tx, seen, balances, reason)
+      returning.send_back(user, edit db, edit tx, seen, balances, reason)
     }
   }
 }
@@ -70,11 +73,11 @@ pub fn accept_as_shown(
 
   claim if succeeds {
     (old db).saved_entry(number) is some(waiting)
-      and reviewing.are_camp_forecasts(old db, waiting, at_camps)
+      and review_meaning.are_camp_forecasts(old db, waiting, at_camps)
       and every id: Text { db.is_after_accepting(old db, waiting, id) }
   }
 
-  _ = reviewing.accept(user, edit db, edit tx, number, Seen.of(at_camps))
+  _ = accepting.accept(user, edit db, edit tx, number, Seen.of(at_camps))
   proof if (old db).saved_entry(number) is some(waiting) {
     prove every id: Text { db.is_after_accepting(old db, waiting, id) } by {
       state.once_accepted(old db, db, waiting, id)
@@ -101,13 +104,13 @@ pub fn accepting_gives_the_days_forecast(
   claim if succeeds { result }
 
   before = outlook.overview(user, db).expedition else return true
-  pending = reviewing.queue(user, db).get(place) else return true
-  prove reviewing.is_forecast(db, before, pending)
+  pending = forecasts.queue(user, db).get(place) else return true
+  prove review_meaning.is_forecast(db, before, pending)
   (now, then) = pending.days else return false
   accept_as_shown(user, edit db, edit tx, pending.entry.number, pending.at_camps)
   after = outlook.overview(user, db).expedition else return false
 
-  forecast = before.with_balances(reviewing.balances_of(pending.at_camps))
+  forecast = before.with_balances(forecasts.balances_of(pending.at_camps))
   prove every id: Text { forecast.balances.get(id) == after.balances.get(id) }
   proof same_balances(forecast.balances, after.balances)
   prove forecast == after
@@ -137,7 +140,7 @@ pub fn a_late_accept_does_what_was_shown(
   proved require db.is_valid()
   claim if succeeds { result }
 
-  shown = reviewing.queue(user, drawn).get(place) else return true
+  shown = forecasts.queue(user, drawn).get(place) else return true
   at_camp = shown.at_camps.get(end) else return true
   number = shown.entry.number
   is_count = not db.entry_numbered(user, number).tally.is_load()
@@ -165,10 +168,10 @@ pub fn a_late_return_does_what_was_shown(
   claim if succeeds { result }
 
   shown = counts.one(user, drawn, number)
-  balances = reviewing.if_returned(user, drawn, number)
+  balances = returning.if_returned(user, drawn, number)
   (camp_id, balance) = balances.get(end) else return true
   before = db.count_in_use(user, camp_id)
-  reviewing.send_back(user, edit db, edit tx, Seen.of(shown), Seen.of(balances), reason)
+  returning.send_back(user, edit db, edit tx, Seen.of(shown), Seen.of(balances), reason)
   proof state.once_returned(old db, db, number, camp_id)
   after = db.count_in_use(user, camp_id)
   (shown.is_in_use or after?.number == before?.number)
@@ -189,7 +192,7 @@ pub fn a_camp_that_is_set_up_again_is_empty(
 
   camps.set_up_again(user, edit db, edit tx, seen)
   if then_accepted is some((number, at_camps)) {
-    _ = reviewing.accept(user, edit db, edit tx, number, at_camps)
+    _ = accepting.accept(user, edit db, edit tx, number, at_camps)
   }
 
   prove every number: Int { db.candidate_at(seen.value.id, number) is none }

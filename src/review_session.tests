@@ -3,11 +3,13 @@
 import test_server { NetworkMode }
 import test_tabs { BrowserTab }
 import server/scenarios { TestClient, wait }
+import ./accepting_all { CampsAfterBatch }
 import ./account { signed_in }
 import ./counts
+import ./forecasts { Pending }
 import ./handing_in
 import ./loads { on_5_march }
-import ./reviewing { CampsAfterBatch, Pending }
+import ./returning
 import ./sample { camp_named }
 
 // Entries are all at two camps, and on two days, so that they often change each other's cards.
@@ -41,7 +43,7 @@ data Session {
 }
 
 fn Session.cards(self) -> Map<Int, Pending> {
-  Map.of(@leader.send(Server.reviewing.queue()), it => (it.entry.number, copy it))
+  Map.of(@leader.send(Server.forecasts.queue()), it => (it.entry.number, copy it))
 }
 
 fn Session.entry(self, number: Int) -> counts.Entry { @ana.send(Server.counts.one(number)) }
@@ -120,9 +122,9 @@ fn Session.press(edit self, button: Button, meanwhile: Deed?) {
     @tab.click("Return it")
   }
 
-  sums = @leader.send(Server.reviewing.if_returned(number))
+  sums = @leader.send(Server.returning.if_returned(number))
   @let_happen(meanwhile)
-  if @leader.send(Server.reviewing.if_returned(number)) != sums and button is :send_back(_) {
+  if @leader.send(Server.returning.if_returned(number)) != sums and button is :send_back(_) {
     @due.add(button)
   }
 
@@ -136,7 +138,7 @@ fn Session.press(edit self, button: Button, meanwhile: Deed?) {
 // Returns none if the server wouldn't take all of those.
 fn Session.camps_after(self, numbers: List<Int>) -> CampsAfterBatch? {
   if numbers.any(number => @entry(number).status is not :waiting) { return none }
-  @leader.send(Server.reviewing.if_all_accepted(numbers)).after
+  @leader.send(Server.accepting_all.if_all_accepted(numbers)).after
 }
 
 fn Session.accept_all(edit self, meanwhile: Deed?) {

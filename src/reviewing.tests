@@ -1,8 +1,10 @@
 import tasks
 import test_tabs { css }
 import server/scenarios { TestClient, anonymous, becomes_true }
+import ../share/tallies { Tally }
 import ./account { joined, signed_in }
 import ./counts
+import ./entry { Status }
 import ./handing_in
 import ./main { play }
 import ./sample { count_at, map_the_valley, stock_the_valley, tally_of }
@@ -30,12 +32,12 @@ test "a decision from a screen that's out of date is refused, and says why" with
   play(() => {
     (quim, ana) = (map_the_valley(), joined("ana"))
     first = count_at(ana, "Toro", "2027-02-27", 80, 1)
-    late_accept = sample.accepting(quim, first)
+    late_accept = sample.accept_call(quim, first)
     second =
       ana.send(Server.handing_in.correct(first, tally_of(ana, "Toro", "2027-02-27", 8000, 1)))
     expect quim.send(late_accept) fails e and e.message.contains("since corrected")
 
-    late_return = sample.returning(quim, second, "Too many")
+    late_return = sample.return_call(quim, second, "Too many")
     sample.accept(quim, second)
     expect quim.send(late_return) fails e and e.message == "That count has already been accepted."
     expect ana.send(Server.handing_in.withdraw(second)) fails e
@@ -48,8 +50,9 @@ test "a member can't accept or return a count, and a stranger can't see one" wit
     (quim, ana) = (map_the_valley(), joined("ana"))
     number = count_at(ana, "Toro", "2027-02-27", 10, 1)
     refusal = "Only the quartermaster can"
-    expect ana.send(sample.accepting(quim, number)) fails e and e.message.starts_with(refusal)
-    expect ana.send(sample.returning(quim, number, "No")) fails e and e.message.starts_with(refusal)
+    expect ana.send(sample.accept_call(quim, number)) fails e and e.message.starts_with(refusal)
+    expect ana.send(sample.return_call(quim, number, "No")) fails e
+      and e.message.starts_with(refusal)
 
     expect anonymous().send(Server.counts.one(number)) fails e and e.kind is :signed_out
   })
@@ -60,7 +63,7 @@ test "if a count is accepted and withdrawn at once, just one of them works" with
     (quim, ana) = (map_the_valley(), joined("ana"))
     number = count_at(ana, "Toro", "2027-02-27", 10, 1)
     race = [
-      quim.new_call(sample.accepting(quim, number)),
+      quim.new_call(sample.accept_call(quim, number)),
       ana.new_call(Server.handing_in.withdraw(number)),
     ]
     simulate(only: [], () => {

@@ -1,16 +1,19 @@
 // The server's routes.
 import server/backend
 import server/http
+import ./accepting
+import ./accepting_all
 import ./account
 import ./account_mail
 import ./camp_routes
 import ./camps
 import ./counts
+import ./forecasts
 import ./handing_in
 import ./outlook
 import ./people
 import ./reset
-import ./reviewing
+import ./returning
 import ./state { database }
 
 // To keep one user from filling the server, add `calls_per_tenant` (`stet doc OVERLOAD`).
@@ -22,15 +25,18 @@ pub fn config() -> http.Config {
 
 // A file's add_routes serves its queries and mutations.
 pub fn add(edit router: backend.Router) {
+  accepting.add_routes(edit router)
+  accepting_all.add_routes(edit router)
   account.add_routes(edit router)
   camp_routes.add_routes(edit router)
   camps.add_routes(edit router)
   counts.add_routes(edit router)
+  forecasts.add_routes(edit router)
   handing_in.add_routes(edit router)
   outlook.add_routes(edit router)
   people.add_routes(edit router)
   reset.add_routes(edit router)
-  reviewing.add_routes(edit router)
+  returning.add_routes(edit router)
   backend.add_sign_out(edit router, database)
   router.background(() => account_mail.send_codes(database))
   router.background(() => account_mail.send_links(database))

@@ -11,13 +11,16 @@ import ../share/supplies { Fuel, Liters, Meals, Needs, Stock }
 import ../share/tallies { Kind, Tally }
 import ../share/terrain { Terrain }
 import ../share/words { Reason }
+import ./accepting { Redrawn }
+import ./accepting_all
 import ./camp_routes { Route }
 import ./camps { Camp }
 import ./counts
+import ./forecasts { CampForecast }
 import ./handing_in
 import ./outlook
 import ./people { invited }
-import ./reviewing { CampForecast, Redrawn }
+import ./returning
 
 // Records the camps and the routes, and returns Quim, the quartermaster.
 pub fn map_the_valley() -> TestClient {
@@ -146,28 +149,28 @@ pub fn correct(
 
 // The call that Accept would make on Quim's screen as it is now. If the count isn't in the queue,
 // nothing is sent as seen.
-pub fn accepting(quim: TestClient, number: Int) -> ExportCall<List<Redrawn>> {
-  pending = quim.send(Server.reviewing.queue()).first_where(it => it.entry.number == number)
-  Server.reviewing.accept(number, Seen.of(pending?.at_camps else List<CampForecast>()))
+pub fn accept_call(quim: TestClient, number: Int) -> ExportCall<List<Redrawn>> {
+  pending = quim.send(Server.forecasts.queue()).first_where(it => it.entry.number == number)
+  Server.accepting.accept(number, Seen.of(pending?.at_camps else List<CampForecast>()))
 }
 
-pub fn accept(quim: TestClient, number: Int) { _ = quim.send(accepting(quim, number)) }
+pub fn accept(quim: TestClient, number: Int) { _ = quim.send(accept_call(quim, number)) }
 
 // The call that Accept all would make on Quim's screen as it is now.
-pub fn accepting_all(quim: TestClient) -> ExportCall<List<Redrawn>> {
-  numbers = quim.send(Server.reviewing.queue()).map(it => it.entry.number)
-  forecast = quim.send(Server.reviewing.if_all_accepted(numbers))
-  Server.reviewing.accept_all(numbers, Seen.of(forecast.after))
+pub fn accept_all_call(quim: TestClient) -> ExportCall<List<Redrawn>> {
+  numbers = quim.send(Server.forecasts.queue()).map(it => it.entry.number)
+  forecast = quim.send(Server.accepting_all.if_all_accepted(numbers))
+  Server.accepting_all.accept_all(numbers, Seen.of(forecast.after))
 }
 
-pub fn accept_all(quim: TestClient) { _ = quim.send(accepting_all(quim)) }
+pub fn accept_all(quim: TestClient) { _ = quim.send(accept_all_call(quim)) }
 
-pub fn returning(quim: TestClient, number: Int, reason: Reason) -> ExportCall<()> {
+pub fn return_call(quim: TestClient, number: Int, reason: Reason) -> ExportCall<()> {
   shown = quim.send(Server.counts.one(number))
-  balances = quim.send(Server.reviewing.if_returned(number))
-  Server.reviewing.send_back(Seen.of(shown), Seen.of(balances), reason)
+  balances = quim.send(Server.returning.if_returned(number))
+  Server.returning.send_back(Seen.of(shown), Seen.of(balances), reason)
 }
 
 pub fn send_back(quim: TestClient, number: Int, reason: Reason) {
-  quim.send(returning(quim, number, reason))
+  quim.send(return_call(quim, number, reason))
 }

@@ -6,16 +6,18 @@ import ../share/calendar { date_in_patagonia }
 import ../share/cuts
 import ../share/supplies { Balance, Liters, Needs, Stock }
 import ../share/tallies { Kind, Tally }
+import ./accepting_all
 import ./account { joined }
 import ./camp_routes
 import ./camps
 import ./counts
+import ./forecasts
 import ./handing_in
 import ./main { play }
 import ./outlook
 import ./people { invited }
 import ./plain_party { Amount, Back, CampNumber, DaysAgo, Fate, Party, Person, Slip, Step, place }
-import ./reviewing
+import ./returning
 import ./sample { camp_named }
 
 data Crew { ana: TestClient, quim: TestClient }
@@ -120,7 +122,7 @@ fn compare_outlook(member: TestClient, party: Party) {
 }
 
 fn compare_queue(quim: TestClient, party: Party) {
-  queue = quim.send(Server.reviewing.queue())
+  queue = quim.send(Server.forecasts.queue())
   waiting = List.filled_by(party.log.size, at => at).filter(at => party.log[at].status == "waiting")
   expect queue.map(it => it.entry.number - 1) == waiting
   for i, at in waiting {
@@ -149,7 +151,7 @@ fn compare_queue(quim: TestClient, party: Party) {
 
 fn compare_accepting_all(quim: TestClient, party: Party) {
   waiting = List.filled_by(party.log.size, at => at).filter(at => party.log[at].status == "waiting")
-  forecast = quim.send(Server.reviewing.if_all_accepted(waiting.map(at => at + 1)))
+  forecast = quim.send(Server.accepting_all.if_all_accepted(waiting.map(at => at + 1)))
   var then = party
   expect then.try_step(:accept_all)
   expect forecast.days == (party.days_left(), then.days_left())
@@ -171,7 +173,7 @@ fn compare_accepting_all(quim: TestClient, party: Party) {
 fn compare_returns(quim: TestClient, party: Party) {
   for at in max(party.log.size - 3, 0)..party.log.size {
     then = party.with_status(at, "returned")
-    expect quim.send(Server.reviewing.if_returned(at + 1)).map(it => amounts(it.1))
+    expect quim.send(Server.returning.if_returned(at + 1)).map(it => amounts(it.1))
       == party.log[at].camps().map(camp => then.sum_at(camp))
   }
 }

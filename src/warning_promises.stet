@@ -5,8 +5,10 @@
 // since. `camp_id` is any camp at all, and `load` is any number.
 import calls { Seen }
 import server/backend { Tx, User }
+import ./accepting_all { SameDay }
+import ./forecasts { CampForecast }
 import ./promises { accept_as_shown }
-import ./reviewing { CampForecast, SameDay }
+import ./review_meaning
 import ./state { State }
 
 spec fn newly_includes(before: State, after: State, camp_id: Str, load: Int) -> Bool {
@@ -27,7 +29,7 @@ pub fn accepting_warns_of_a_same_day_load(
   proved require db.is_valid()
   claim if succeeds and newly_includes(old db, db, camp_id, load) { result }
 
-  card = reviewing.queue(user, drawn).get(place) else return false
+  card = forecasts.queue(user, drawn).get(place) else return false
   accept_as_shown(user, edit db, edit tx, card.entry.number, card.at_camps)
   proof state.all_keep_their_places(old db, db)
   card.at_camps.any(end => end.camp_id == camp_id and warns_of(load, card.entry.number, end))
@@ -51,17 +53,17 @@ pub fn accepting_all_warns_of_a_same_day_load(
   proved require db.is_valid()
   claim if succeeds and newly_includes(old db, db, camp_id, load) { result }
 
-  asked = reviewing.if_all_accepted(user, drawn, numbers)
+  asked = accepting_all.if_all_accepted(user, drawn, numbers)
   then = db.with_accepted(user, numbers)
-  _ = reviewing.accept_all(user, edit db, edit tx, numbers, Seen.of(asked.after))
+  _ = accepting_all.accept_all(user, edit db, edit tx, numbers, Seen.of(asked.after))
   proof state.reviews_change_no_inclusion(db, then, camp_id, load)
   proof state.accepting_others_changes_no_inclusion(old db, db, numbers, camp_id, load)
   pair = SameDay { camp_id, load }
   prove if newly_includes(old db, db, camp_id, load) {
-    reviewing.is_pair_among(then, numbers, pair)
+    review_meaning.is_pair_among(then, numbers, pair)
   }
 
   prove then.is_valid()
-  prove if reviewing.is_pair_among(then, numbers, pair) { asked.after.same_day.has(pair) }
+  prove if review_meaning.is_pair_among(then, numbers, pair) { asked.after.same_day.has(pair) }
   asked.after.same_day.has(pair)
 }

@@ -4,8 +4,10 @@ import icons { Icon }
 import widgets/dialog
 import widgets/toasts
 import ../../share/supplies { Balance }
+import ../../src/accepting
+import ../../src/accepting_all { BatchForecast }
 import ../../src/camps { Camp }
-import ../../src/reviewing { Pending, BatchForecast }
+import ../../src/forecasts { Pending }
 import ./entry_card { WouldHold }
 import ./form_parts { FormButtons }
 import ./review_watch { numbers_of, watching }
@@ -20,10 +22,10 @@ pub view AcceptAllButton(queue: List<Pending>, watch: watching) {
 
   // A card whose own Accept is on its way is about to go, so the question waits for that.
   task ask {
-    run while @is_pressed and Server.reviewing.accept.pending.is_empty()
+    run while @is_pressed and Server.accepting.accept.pending.is_empty()
 
     cards = copy queue
-    forecast = await Server.reviewing.if_all_accepted(numbers_of(cards)) catch e {
+    forecast = await Server.accepting_all.if_all_accepted(numbers_of(cards)) catch e {
       @is_pressed = false
       fail e
     }
@@ -46,7 +48,7 @@ pub view AcceptAllButton(queue: List<Pending>, watch: watching) {
 
     // allow(unchecked-edit): No refresh changes a Question, so this is as it was read.
     seen = Seen.of(question.forecast.after)
-    redrawn = await Server.reviewing.accept_all(numbers_of(question.cards), seen) catch e {
+    redrawn = await Server.accepting_all.accept_all(numbers_of(question.cards), seen) catch e {
       if e.kind is :invalid { watch.take_line_up_as_read() }  // The server has stopped it.
       fail e
     }

@@ -4,7 +4,7 @@ import icons { Icon }
 import widgets/dialog
 import ../../share/supplies { Balance }
 import ../../src/counts { Entry }
-import ../../src/reviewing
+import ../../src/returning
 import ./entry_card { WouldHold }
 import ./form_parts { FormButtons }
 import ./review_watch { is_stop, watching_entry }
@@ -28,7 +28,7 @@ pub view ReturnButton(entry: Entry, on.returned) {
 }
 
 view ReturnDialog(entry: Entry, watch: watching_entry, on.returned, on.close) {
-  live if_returned = Server.reviewing.if_returned(entry.number)
+  live if_returned = Server.returning.if_returned(entry.number)
 
   <dialog.Dialog aria-label="Return this {entry.tally.noun()}" on.close={on.close()}>
     if @if_returned is some(balances) {
@@ -58,7 +58,7 @@ view ReturnForm(
   <form
     on.submit={
       // allow(unchecked-edit): `watch` knows whether a refresh has changed this.
-      await Server.reviewing.send_back(Seen.of(watch.as_read), @decision.seen, form) catch e {
+      await Server.returning.send_back(Seen.of(watch.as_read), @decision.seen, form) catch e {
         if is_stop(e) { watch.take_as_read() }
         fail e
       }

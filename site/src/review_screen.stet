@@ -3,7 +3,8 @@ import calls { Seen }
 import icons { Icon }
 import widgets/toasts
 import ../../share/supplies { Balance }
-import ../../src/reviewing { CampForecast, Pending }
+import ../../src/accepting
+import ../../src/forecasts { CampForecast, Pending }
 import ../../src/route_days { RouteDays }
 import ./accept_all_button { AcceptAllButton }
 import ./entry_card { EntryCard, WouldHold }
@@ -13,7 +14,7 @@ import ./review_watch { is_stop, offers_accept_all, watching }
 import ./wording
 
 view ReviewScreen() at "/review" in Shell {
-  live queue = await Server.reviewing.queue()
+  live queue = await Server.forecasts.queue()
   live watch = watching(@queue)
 
   <title>"Review"</title>
@@ -78,7 +79,7 @@ view AcceptButton(pending: Pending, watch: watching) {
     seen: List<CampForecast> = if watch.has_card_changed(pending) { [] } else { pending.at_camps }
 
     // allow(unchecked-edit): `watch` knows whether a refresh has changed this.
-    redrawn = await Server.reviewing.accept(number, Seen.of(seen)) catch e {
+    redrawn = await Server.accepting.accept(number, Seen.of(seen)) catch e {
       if is_stop(e) { watch.take_card_as_read(number) }
       fail e
     }

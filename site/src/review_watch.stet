@@ -2,8 +2,9 @@
 // not have read. `calls.deciding_on` won't do here, since it forgets a change after ten minutes,
 // and takes whatever comes with a save for the person's own doing.
 import calls { CallError }
+import ../../src/accepting { Redrawn }
 import ../../src/counts { Entry }
-import ../../src/reviewing { CampForecast, Pending, Redrawn }
+import ../../src/forecasts { CampForecast, Pending }
 
 // The versions of something that the screen has shown, starting with the one that's taken as read.
 type Versions<T> { list: List<T> = [] }
