@@ -1,5 +1,4 @@
 // The button that accepts every card on the Review screen, and the question that it asks first.
-import calls { Seen }
 import icons { Icon }
 import widgets/dialog
 import widgets/toasts
@@ -10,13 +9,13 @@ import ../../src/camps { Camp }
 import ../../src/forecasts { Pending }
 import ./entry_card { WouldHold }
 import ./form_parts { FormButtons }
-import ./review_watch { numbers_of, watching }
+import ./review_stops { accepting_from, numbers_of }
 import ./wording
 
 // All of this is from when the question was asked, so the question doesn't shift as it's read.
 data Question { cards: List<Pending>, forecast: BatchForecast }
 
-pub view AcceptAllButton(queue: List<Pending>, watch: watching) {
+pub view AcceptAllButton(queue: List<Pending>, stops: accepting_from) {
   var is_pressed = false
   var asked: Question? = none
 
@@ -39,21 +38,7 @@ pub view AcceptAllButton(queue: List<Pending>, watch: watching) {
     skip if running
 
     @asked = none
-    if watch.has_line_up_changed() {
-      watch.take_line_up_as_read()
-      fail calls.invalid(
-        "That wasn't saved, because this has changed since you opened it. Please check it and try again."
-      )
-    }
-
-    // allow(unchecked-edit): No refresh changes a Question, so this is as it was read.
-    seen = Seen.of(question.forecast.after)
-    redrawn = await Server.accepting_all.accept_all(numbers_of(question.cards), seen) catch e {
-      if e.kind is :invalid { watch.take_line_up_as_read() }  // The server has stopped it.
-      fail e
-    }
-
-    watch.note_own_accept_all(redrawn)
+    await stops.accept_all(numbers_of(question.cards), question.forecast.after)
     toasts.show("All {question.cards.size.with_commas()} were accepted.", kind: :success)
   }
 

@@ -1,5 +1,4 @@
 // The button with which a quartermaster returns a count or a load, and the dialog that asks why.
-import calls { Seen }
 import icons { Icon }
 import widgets/dialog
 import ../../share/supplies { Balance }
@@ -7,7 +6,7 @@ import ../../src/counts { Entry }
 import ../../src/returning
 import ./entry_card { WouldHold }
 import ./form_parts { FormButtons }
-import ./review_watch { is_stop, watching_entry }
+import ./review_stops { returning_with, watching_entry }
 import ./wording
 
 pub view ReturnButton(entry: Entry, on.returned) {
@@ -53,16 +52,12 @@ view ReturnForm(
   on.returned,
   on.close,
 ) {
-  live decision = calls.deciding_on(balances)
+  live stops = returning_with(watch, balances)
 
   <form
     on.submit={
-      // allow(unchecked-edit): `watch` knows whether a refresh has changed this.
-      await Server.returning.send_back(Seen.of(watch.as_read), @decision.seen, form) catch e {
-        if is_stop(e) { watch.take_as_read() }
-        fail e
-      }
-
+      // allow(unchecked-edit): The reason starts blank, and replaces nothing.
+      await @stops.send_back(form)
       await on.returned()
       on.close()
     }

@@ -1,21 +1,19 @@
 // The counts and loads that are waiting, each with what accepting it would do.
-import calls { Seen }
 import icons { Icon }
 import widgets/toasts
 import ../../share/supplies { Balance }
-import ../../src/accepting
 import ../../src/forecasts { CampForecast, Pending }
 import ../../src/route_days { RouteDays }
 import ./accept_all_button { AcceptAllButton }
 import ./entry_card { EntryCard, WouldHold }
 import ./layout { Shell }
 import ./return_button { ReturnButton }
-import ./review_watch { is_stop, offers_accept_all, watching }
+import ./review_stops { accepting_from, offers_accept_all }
 import ./wording
 
 view ReviewScreen() at "/review" in Shell {
   live queue = await Server.forecasts.queue()
-  live watch = watching(@queue)
+  live stops = accepting_from(@queue)
 
   <title>"Review"</title>
   <header>
@@ -23,16 +21,16 @@ view ReviewScreen() at "/review" in Shell {
       <h1>"Review"</h1>
       <p>"Accept a count or a load to put it to use, or return it to whoever handed it in."</p>
     </hgroup>
-    if offers_accept_all(@queue) { <AcceptAllButton queue={@queue} watch={@watch}/> }
+    if offers_accept_all(@queue) { <AcceptAllButton queue={@queue} stops={@stops}/> }
   </header>
   if @queue.is_empty() { <p class="empty">"No counts or loads are waiting."</p> }
   <div class="queue">
     for pending in @queue key pending.entry.number {
       <PendingCard pending={pending}>
-        <AcceptButton pending={pending} watch={@watch}/>
+        <AcceptButton pending={pending} stops={@stops}/>
         <ReturnButton
           entry={pending.entry}
-          on.returned={@watch.note_own_review(pending.entry.number)}
+          on.returned={@stops.note_own_review(pending.entry.number)}
         />
       </PendingCard>
     }
@@ -70,22 +68,11 @@ view PendingCard(pending: Pending, children: view()) {
   </EntryCard>
 }
 
-view AcceptButton(pending: Pending, watch: watching) {
+view AcceptButton(pending: Pending, stops: accepting_from) {
   fn accept() {
-    (number, tally) = (pending.entry.number, pending.entry.tally)
-
-    // If the card may not have been read, nothing is sent as seen, and so the server stops the
-    // press. Stopping it here would let the second half of a double press through.
-    seen: List<CampForecast> = if watch.has_card_changed(pending) { [] } else { pending.at_camps }
-
-    // allow(unchecked-edit): `watch` knows whether a refresh has changed this.
-    redrawn = await Server.accepting.accept(number, Seen.of(seen)) catch e {
-      if is_stop(e) { watch.take_card_as_read(number) }
-      fail e
-    }
-
-    watch.note_own_review(number, redrawn: redrawn)
-    toasts.show("{wording.title(tally.kind, number)} is accepted.", kind: :success)
+    title = wording.title(pending.entry.tally.kind, pending.entry.number)
+    await stops.accept(pending)
+    toasts.show("{title} is accepted.", kind: :success)
   }
 
   <button
