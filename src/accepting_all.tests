@@ -1,27 +1,15 @@
 // Accept all. The figures are from the valley in sample.tests.
-import calls { Seen }
 import tasks
-import test_tabs { BrowserTab, css }
+import test_tabs { css }
 import server/scenarios { TestClient }
 import ./account { signed_in }
 import ./counts
 import ./entry { Status }
 import ./handing_in
-import ./loads { on_5_march }
+import ./review_page { ask, begin_return }
 import ./sample {
-  accept_all, accept_all_call, balance_at, carry, count_at, days_left, days_without,
-}
-
-// These become load 5, and counts 6 and 7, if nothing else has been handed in.
-fn hand_in_three(ana: TestClient, bo: TestClient) {
-  _ = carry(ana, "Icefield", "Río Blanco", "2027-03-02", 48, 4.5)
-  _ = count_at(bo, "Piedra", "2027-03-04", 66, 1.5)
-  _ = count_at(bo, "Toro", "2027-03-04", 28, 1.25)
-}
-
-// Of the entries after the valley's own four, in the order that they were handed in.
-fn statuses(member: TestClient) -> List<Status> {
-  member.send(Server.counts.list()).reversed()[4..].map(it => it.status)
+  accept_all, accept_all_call, balance_at, carry, carry_and_count_two, count_at, days_left,
+  days_without, on_5_march, statuses,
 }
 
 fn are_both_counts_in_use(member: TestClient) -> Bool {
@@ -31,7 +19,7 @@ fn are_both_counts_in_use(member: TestClient) -> Bool {
 
 test "a load that was accepted with others can be returned on its own" with scenarios {
   on_5_march((quim, ana, bo) => {
-    hand_in_three(ana, bo)
+    carry_and_count_two(ana, bo)
     accept_all(quim)
     sample.send_back(quim, 5, "We never took it.")
     expect balance_at(ana, "Icefield") == (108, 7.75) and balance_at(ana, "Río Blanco") == (50, 4)
@@ -45,7 +33,7 @@ test "counts that were returned or withdrawn stay as they were" with scenarios {
     sample.send_back(quim, count_at(bo, "Icefield", "2027-03-03", 1, 1), "Too few")
     bo.send(Server.handing_in.withdraw(count_at(bo, "Icefield", "2027-03-04", 2, 2)))
     others = [5, 6].map(number => bo.send(Server.counts.one(number)))
-    hand_in_three(ana, bo)
+    carry_and_count_two(ana, bo)
     accept_all(quim)
     expect statuses(ana) == [:returned, :withdrawn, :accepted, :accepted, :accepted]
     expect [5, 6].map(number => bo.send(Server.counts.one(number))) == others
@@ -54,7 +42,7 @@ test "counts that were returned or withdrawn stay as they were" with scenarios {
 
 test "a member can't accept them all, or ask what that would do" with scenarios {
   on_5_march((quim, ana, bo) => {
-    hand_in_three(ana, bo)
+    carry_and_count_two(ana, bo)
     log = ana.send(Server.counts.list())
     expect ana.send(accept_all_call(quim)) fails e
       and e.message == "Only the quartermaster can accept a count or a load."
@@ -66,7 +54,7 @@ test "a member can't accept them all, or ask what that would do" with scenarios 
 
 test "none is accepted if one is no longer waiting, or doesn't exist" with scenarios {
   on_5_march((quim, ana, bo) => {
-    hand_in_three(ana, bo)
+    carry_and_count_two(ana, bo)
     late = accept_all_call(quim)
     status = each(Status.accepted, Status.returned, Status.corrected, Status.withdrawn)
     match status {
@@ -88,7 +76,7 @@ test "none is accepted if one is no longer waiting, or doesn't exist" with scena
 
 test "a count that's handed in after the screen was drawn stays waiting" with scenarios {
   on_5_march((quim, ana, bo) => {
-    hand_in_three(ana, bo)
+    carry_and_count_two(ana, bo)
     late = accept_all_call(quim)
     _ = count_at(bo, "Toro", "2027-03-05", 900, 90)
     _ = quim.send(late)
@@ -123,7 +111,7 @@ test "Accept all is stopped by a review or a packing up at one of its camps, and
 
 test "all are accepted or none, even if the server crashes or its disk fails" with scenarios {
   on_5_march((quim, ana, bo) => {
-    hand_in_three(ana, bo)
+    carry_and_count_two(ana, bo)
     (call, same_call) = (accept_all_call(quim), quim.with_header("idempotency-key", "all"))
     reply = simulate(() => same_call.post_call(call))
     scenarios.kill()
@@ -138,7 +126,7 @@ test "all are accepted or none, even if the server crashes or its disk fails" wi
 
 test "of two Accept alls and a withdrawal at once, just one works, and in full" with scenarios {
   on_5_march((quim, ana, bo) => {
-    hand_in_three(ana, bo)
+    carry_and_count_two(ana, bo)
     call = accept_all_call(quim)
     race = [
       quim.new_call(call),
@@ -160,16 +148,10 @@ test "of two Accept alls and a withdrawal at once, just one works, and in full" 
 
 // ## Through the page
 
-// Presses Accept all, and returns the question's heading and then its other lines.
-fn ask(tab: BrowserTab) -> List<Text> {
-  tab.click("Accept all")
-  tab.texts(css("dialog :is(h2, li, p, strong)"))
-}
-
 test "Accept all asks first, and then accepts each in the quartermaster's name"
     with scenarios, test_tabs {
   on_5_march((quim, ana, bo) => {
-    hand_in_three(ana, bo)
+    carry_and_count_two(ana, bo)
     tab = quim.open_tab("/review")
     expect ask(tab) == [
       "Accept 2 counts and 1 load?",
@@ -283,14 +265,13 @@ test "the question tells of a tie between waiting counts" with scenarios, test_t
 
 test "the quartermaster's own Accept or Return doesn't stop Accept all" with scenarios, test_tabs {
   on_5_march((quim, ana, bo) => {
-    hand_in_three(ana, bo)
+    carry_and_count_two(ana, bo)
     tab = quim.open_tab("/review")
     status = each(Status.accepted, Status.returned)
     if status is :accepted {
       tab.click("Accept load 5")
     } else {
-      tab.click("Return load 5")
-      tab.type("What's wrong with it?", "We never took it.")
+      begin_return(tab, "Return load 5", "We never took it.")
       tab.click("Return it")
     }
 
@@ -304,7 +285,7 @@ test "the quartermaster's own Accept or Return doesn't stop Accept all" with sce
 test "a card that may not have been read isn't accepted by the next Accept all"
     with scenarios, test_tabs {
   on_5_march((quim, ana, bo) => {
-    hand_in_three(ana, bo)
+    carry_and_count_two(ana, bo)
     tab = quim.open_tab("/review")
     (is_asked, is_correction) = (each(false, true), each(false, true))
     if is_asked { _ = ask(tab) }

@@ -2,8 +2,7 @@
 import test_tabs { BrowserTab, css }
 import server/scenarios { wait }
 import ./counts
-import ./loads { on_5_march }
-import ./sample { accept, carry, use_up }
+import ./sample { accept, carry, on_5_march, use_up }
 
 // From the top of the table down.
 fn numbers_in(tab: BrowserTab) -> List<Int> {

@@ -1,16 +1,18 @@
 // Loads, through the page. The figures are from the valley in sample.tests.
 import calls { Seen }
 import test_tabs { BrowserTab, css }
-import server/scenarios { TestClient }
+import server/scenarios
 import ../share/tallies { Tally }
 import ./account { signed_in }
-import ./camp_routes
 import ./camps
 import ./counts
 import ./handing_in
-import ./loads { on_5_march }
-import ./sample { accept, balance_at, camp_named, carry, count_at, days_left, days_without, use_up }
 import ./outlook
+import ./review_page { begin_return, forecast_on }
+import ./sample {
+  accept, add_lago, balance_at, camp_named, carry, count_at, days_left, days_without, on_5_march,
+  use_up,
+}
 
 fn fill_in(tab: BrowserTab, from: Str, to: Str, day: Str, meals: Str, fuel: Str) {
   tab.type("From", from)
@@ -142,8 +144,6 @@ test "the count's form says that a count includes its own day's loads" with scen
 }
 
 // ## Reviewing
-
-fn forecast_on(tab: BrowserTab) -> List<Text> { tab.texts(css(".forecast :is(p, li, strong)")) }
 
 test "a carry's card says what both camps would hold, and which route's days would change"
     with scenarios, test_tabs {
@@ -301,14 +301,6 @@ test "a load from a camp that's then packed up applies only where it arrived"
 
 // ## Returning
 
-fn begin_return(quim: TestClient, noun: Str, number: Int) -> BrowserTab {
-  tab = quim.open_tab("/counts/{number}")
-  tab.click("Return {noun} {number}")
-  expect tab.is_focused("What's wrong with it?")
-  tab.type("What's wrong with it?", "That's not what happened.")
-  tab
-}
-
 test "counts that come before and after a load each keep their part, and returning it undoes the rest"
     with scenarios, test_tabs {
   on_5_march((quim, ana, bo) => {
@@ -327,10 +319,12 @@ test "counts that come before and after a load each keep their part, and returni
     expect days_left(ana) == 17
 
     // Icefield would go back to its count of 21 February, less the load.
-    expect begin_return(quim, "count", count).texts(css("dialog li"))
-      == ["Icefield would hold 60 meals and 3.25 L."]
+    tab = quim.open_tab("/counts/{count}")
+    begin_return(tab, "Return count {count}", "That's not what happened.")
+    expect tab.texts(css("dialog li")) == ["Icefield would hold 60 meals and 3.25 L."]
 
-    tab = begin_return(quim, "load", load)
+    tab.visit("/counts/{load}")
+    begin_return(tab, "Return load {load}", "That's not what happened.")
     expect tab.texts(css("dialog li"))
       == ["Icefield would hold 96 meals and 7 L.", "Río Blanco would hold 86 meals and 7.75 L."]
     tab.click("Return it")
@@ -345,7 +339,8 @@ test "a Return is stopped once if what its dialog says has changed, drawn yet or
     load = carry(ana, "Icefield", "Toro", "2027-03-02", 48, 4.5)
     accept(quim, load)
     eaten = use_up(ana, "Toro", "2027-03-03", 40, 0)
-    tab = begin_return(signed_in("admin"), "load", load)
+    tab = signed_in("admin").open_tab("/counts/{load}")
+    begin_return(tab, "Return load {load}", "That's not what happened.")
     is_drawn = each(true, false)
     if not is_drawn {
       tab.set_network(:late_request(2s))
@@ -429,10 +424,6 @@ test "a camp's screen shows its count, each load that applies, and the result"
   })
 }
 
-fn add_lago(quim: TestClient) {
-  _ = quim.send(Server.camps.add(camps.Details { name: "Lago" }))
-}
-
 test "an uncounted camp's screen starts from nothing" with scenarios, test_tabs {
   on_5_march((quim, ana, _) => {
     add_lago(quim)
@@ -460,7 +451,7 @@ test "an uncounted camp holds its loads, and packing it up doesn't give them bac
     tab.click("Camps")
     expect tab.texts(css("tbody tr")).last() == "Lago 24 1.5 L No accepted count"
 
-    quim.send(Server.camp_routes.remove(Seen.of(sample.route_named(quim, "Lake shore"))))
+    sample.remove_route(quim, "Lake shore")
     tab.click("Lago")
     tab.click("Pack up")
     expect tab.has_text(css("dialog"), "It holds 24 meals and 1.5 L.")

@@ -1,20 +1,12 @@
 // Loads, from handing in to the figures. The figures are from the valley in sample.tests.
 import tasks
-import server/scenarios { TestClient, day }
+import server/scenarios
 import ../share/tallies { Tally }
-import ./account { joined, signed_in }
+import ./account { signed_in }
 import ./counts
 import ./handing_in
-import ./main { play }
-import ./sample { accept, balance_at, carry, count_at, days_left, days_without, load_of, use_up }
-
-// Plays a scene in the valley on 5 March, with Quim, Ana and Bo.
-pub fn on_5_march(scene: fn(TestClient, TestClient, TestClient)) {
-  play(() => {
-    (quim, ana, bo) = (sample.stock_the_valley(), joined("ana"), joined("bo"))
-    scenarios.move_clock(day * 4)
-    scene(quim, ana, bo)
-  })
+import ./sample {
+  accept, balance_at, carry, count_at, days_left, days_without, load_of, on_5_march, use_up,
 }
 
 test "a load is in the log once, and in the log of each of its camps" with scenarios {

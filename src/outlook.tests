@@ -149,7 +149,7 @@ test "the outlook names its weak spots, and tells a member of their returned cou
     with scenarios, test_tabs {
   play(() => {
     (quim, ana) = (stock_the_valley(), joined("ana"))
-    _ = quim.send(Server.camps.add(camps.Details { name: "Lago" }))
+    sample.add_lago(quim)
     _ = count_at(ana, "Lago", "2027-02-27", 5, 1)
     returned = count_at(ana, "Toro", "2027-03-01", 900, 1)
     sample.send_back(quim, returned, "900?")
@@ -211,7 +211,7 @@ test "the map draws a closed route as broken, between its own two camps" with sc
 test "a camp that's packed up leaves the outlook, and can't be counted" with scenarios, test_tabs {
   play(() => {
     quim = stock_the_valley()
-    quim.send(Server.camp_routes.remove(calls.Seen.of(sample.route_named(quim, "Paso Marconi"))))
+    sample.remove_route(quim, "Paso Marconi")
     quim.send(Server.camps.pack_up(calls.Seen.of(camp_named(quim, "Icefield"))))
     tab = quim.open_tab("/")
     expect tab.texts(css("h1")) == ["9 full days left"] and not tab.screen().contains("Icefield")

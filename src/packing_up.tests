@@ -4,7 +4,6 @@ import tasks
 import test_tabs { css }
 import server/scenarios { TestClient, day, kill, start }
 import ./account { joined, signed_in }
-import ./camp_routes
 import ./camps
 import ./counts
 import ./main { play }
@@ -20,14 +19,10 @@ fn move_icefield_to_base(quim: TestClient) {
   set_up_icefield_again(quim)
 }
 
-fn remove_paso_marconi(quim: TestClient) {
-  quim.send(Server.camp_routes.remove(Seen.of(sample.route_named(quim, "Paso Marconi"))))
-}
-
 test "Pack up asks first, and says what the camp holds" with scenarios, test_tabs {
   play(() => {
     quim = stock_the_valley()
-    remove_paso_marconi(quim)
+    sample.remove_route(quim, "Paso Marconi")
     icefield = camp_named(quim, "Icefield")
     tab = quim.open_tab("/camps/{icefield.id}")
     tab.click("Pack up")
@@ -47,7 +42,7 @@ test "a camp isn't packed up if it's recounted while the question is open"
     with scenarios, test_tabs {
   play(() => {
     quim = stock_the_valley()
-    remove_paso_marconi(quim)
+    sample.remove_route(quim, "Paso Marconi")
     tab = signed_in("admin").open_tab("/camps/{camp_named(quim, "Icefield").id}")
     tab.click("Pack up")
     accept(quim, count_at(quim, "Icefield", "2027-03-01", 200, 9))
@@ -176,7 +171,7 @@ test "correcting the amounts of a count from before the packing up doesn't bring
 test "if a count is accepted as its camp is packed up, just one of them works" with scenarios {
   play(() => {
     (quim, leader) = (sample.map_the_valley(), signed_in("admin"))
-    remove_paso_marconi(quim)
+    sample.remove_route(quim, "Paso Marconi")
     number = count_at(quim, "Icefield", "2027-03-01", 120, 9)
     race = [
       quim.new_call(sample.accept_call(quim, number)),

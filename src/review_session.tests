@@ -8,9 +8,9 @@ import ./account { signed_in }
 import ./counts
 import ./forecasts { Pending }
 import ./handing_in
-import ./loads { on_5_march }
 import ./returning
-import ./sample { camp_named }
+import ./review_page { begin_return }
+import ./sample { camp_named, on_5_march }
 
 // Entries are all at two camps, and on two days, so that they often change each other's cards.
 data Slip { kind: SlipKind, is_at_toro: Bool, is_today: Bool }
@@ -117,8 +117,7 @@ fn Session.press(edit self, button: Button, meanwhile: Deed?) {
   if button is :accept(_) {
     @tab.click("Accept {noun} {number}")
   } else {
-    @tab.click("Return {noun} {number}")
-    @tab.type("What's wrong with it?", "?")
+    begin_return(@tab, "Return {noun} {number}", "?")
     @tab.click("Return it")
   }
 

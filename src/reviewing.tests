@@ -7,6 +7,7 @@ import ./counts
 import ./entry { Status }
 import ./handing_in
 import ./main { play }
+import ./review_page { begin_return }
 import ./sample { count_at, map_the_valley, stock_the_valley, tally_of }
 
 fn numbers_in_use(member: TestClient) -> List<Int> {
@@ -118,8 +119,7 @@ test "a quartermaster returns a waiting count and an accepted one, and has to sa
     expect not ana.open_tab("/counts/4").is_visible("Return count 4")
 
     tab = quim.open_tab("/review")
-    tab.click("Return count {number}")
-    tab.type("What's wrong with it?", " ")
+    begin_return(tab, "Return count {number}", " ")
     tab.click("Return it")
     expect tab.is_visible("Say what's wrong, in up to 500 characters.")
     tab.type("What's wrong with it?", "900?")
@@ -127,8 +127,7 @@ test "a quartermaster returns a waiting count and an accepted one, and has to sa
     expect ana.send(Server.counts.one(number)).review?.reason == "900?"
 
     tab.visit("/counts/4")
-    tab.click("Return count 4")
-    tab.type("What's wrong with it?", "Nobody went to the icefield.")
+    begin_return(tab, "Return count 4", "Nobody went to the icefield.")
     tab.click("Return it")
     tab.click("Outlook")
     expect tab.texts(css("h1")) == ["9 full days left"]
@@ -159,8 +158,7 @@ test "a return that was begun before someone else accepted the count doesn't und
     tab = signed_in("admin").open_tab("/counts/{number}")
     expect tab.is_visible("A fox got in.")
     tab.click("Review it")
-    tab.click("Return count {number}")
-    tab.type("What's wrong with it?", "Only 9?")
+    begin_return(tab, "Return count {number}", "Only 9?")
     tab.set_network(:late_request(2s))
     tab.click("Return it")
     sample.accept(quim, number)
@@ -229,8 +227,7 @@ test "a count that comes into use while its return is being typed isn't returned
     newer = count_at(quim, "Icefield", "2027-02-27", 100, 7)
     sample.accept(quim, newer)
     tab = signed_in("admin").open_tab("/counts/4")
-    tab.click("Return count 4")
-    tab.type("What's wrong with it?", "Out of date")
+    begin_return(tab, "Return count 4", "Out of date")
     sample.send_back(quim, newer, "That was Piedra's.")
     scenarios.wait(5s)
     tab.click("Return it")

@@ -1,39 +1,30 @@
 // The warning that a count is taken to include a load of its own day. The figures are from the
 // valley in sample.tests.
-import test_tabs { BrowserTab, css }
-import server/scenarios { TestClient }
+import test_tabs { css }
+import server/scenarios
 import ./account { signed_in }
-import ./loads { on_5_march }
-import ./sample { accept, carry, count_at, days_left, use_up }
+import ./review_page { same_day_warnings }
+import ./sample {
+  accept, carry, count_at, count_icefield_and_then_carry, days_left, on_5_march, use_up,
+}
 
 const warning = "Icefield's count of Mar 2, 2027 is taken to include load 6, from the same day."
-
-// These become count 5 and load 6.
-fn count_and_then_carry(ana: TestClient, bo: TestClient) {
-  _ = count_at(bo, "Icefield", "2027-03-02", 108, 7.75)
-  _ = carry(ana, "Icefield", "Río Blanco", "2027-03-02", 48, 4.5)
-}
-
-// `place` is "article" for the cards, or "dialog" for Accept all's question.
-fn warnings_in(tab: BrowserTab, place: Str) -> List<Text> {
-  tab.texts(css("{place} .forecast.amber p")).filter(it => it.contains("is taken to include"))
-}
 
 test "Accept all warns of a count and a load from one day, and so does a recount's card"
     with scenarios, test_tabs {
   on_5_march((quim, ana, bo) => {
-    count_and_then_carry(ana, bo)
+    count_icefield_and_then_carry(ana, bo)
     tab = quim.open_tab("/review")
     expect not tab.screen().contains("is taken to include")
     tab.click("Accept all")
-    expect warnings_in(tab, "dialog") == [warning]
+    expect same_day_warnings(tab, "dialog") == [warning]
     expect tab.texts(css("dialog strong")) == ["Days left would go from 19 to 25."]
     tab.click("Accept them all")
     expect days_left(ana) == 25
 
     _ = count_at(bo, "Icefield", "2027-03-02", 60, 3.25)
     scenarios.wait(5s)
-    expect warnings_in(tab, "article") == [warning]
+    expect same_day_warnings(tab, "article") == [warning]
     tab.click("Accept count 7")
     expect days_left(ana) == 19
   })
@@ -42,11 +33,11 @@ test "Accept all warns of a count and a load from one day, and so does a recount
 test "a count's card warns once the load is accepted, and is stopped if someone else did that"
     with scenarios, test_tabs {
   on_5_march((quim, ana, bo) => {
-    count_and_then_carry(ana, bo)
+    count_icefield_and_then_carry(ana, bo)
     (tab, is_own) = (quim.open_tab("/review"), each(true, false))
     if is_own { tab.click("Accept load 6") } else { accept(signed_in("admin"), 6) }
     scenarios.wait(5s)
-    expect warnings_in(tab, "article") == [warning]
+    expect same_day_warnings(tab, "article") == [warning]
     if not is_own {
       tab.click("Accept count 5")
       expect days_left(ana) == 19
@@ -60,7 +51,7 @@ test "a count's card warns once the load is accepted, and is stopped if someone 
 
 test "a load's card only says that the count includes it" with scenarios, test_tabs {
   on_5_march((quim, ana, bo) => {
-    count_and_then_carry(ana, bo)
+    count_icefield_and_then_carry(ana, bo)
     accept(quim, 5)
     expect quim.open_tab("/review").texts(css(".forecast.amber p"))
       == ["Icefield's count of Mar 2, 2027 already includes it."]
@@ -82,7 +73,7 @@ test "Accept all warns at either end of a load, and only of a count from its own
     tab.click("Accept all")
     expect tab.screen().contains("is taken to include") == (run == 2)
     if run == 2 {
-      expect warnings_in(tab, "dialog")
+      expect same_day_warnings(tab, "dialog")
         == ["Río Blanco's count of Mar 2, 2027 is taken to include load 6, from the same day."]
     }
 
@@ -94,13 +85,13 @@ test "Accept all warns at either end of a load, and only of a count from its own
 test "Accept all warns of a pair if either is among its cards, and not if neither is"
     with scenarios, test_tabs {
   on_5_march((quim, ana, bo) => {
-    count_and_then_carry(ana, bo)
+    count_icefield_and_then_carry(ana, bo)
     accepted = each([5].list(), [6].list(), [5, 6].list())
     for number in accepted { accept(quim, number) }
     for day in ["2027-03-03", "2027-03-04"] { _ = use_up(ana, "Icefield", day, 1, 0) }
     tab = quim.open_tab("/review")
     tab.click("Accept all")
-    expect warnings_in(tab, "dialog").map(it => it == warning)
+    expect same_day_warnings(tab, "dialog").map(it => it == warning)
       == List.filled(2 - accepted.size, true)
   })
 }
@@ -119,12 +110,12 @@ test "a count warns of each load, but not of those from before packing up, or if
       load => "Icefield's count of Mar 5, 2027 is taken to include load {load}, from the same day."
     )
     tab = quim.open_tab("/review")
-    expect warnings_in(tab, "article") == both + both
+    expect same_day_warnings(tab, "article") == both + both
     tab.click("Accept all")
-    expect warnings_in(tab, "dialog") == both
+    expect same_day_warnings(tab, "dialog") == both
     tab.click("Cancel")
     tab.click("Accept count 9")
-    expect warnings_in(tab, "article").is_empty()
+    expect same_day_warnings(tab, "article").is_empty()
   })
 }
 
@@ -150,7 +141,7 @@ test "a press is stopped once by a warning that hasn't reached the screen"
     expect days_left(ana) == 19
 
     if is_all { tab.click("Accept all") }
-    expect warnings_in(tab, place)
+    expect same_day_warnings(tab, place)
       == ["Icefield's count of Mar 2, 2027 is taken to include load 7, from the same day."]
     tab.click(press)
     expect days_left(ana) == 25

@@ -13,11 +13,14 @@ import ../share/terrain { Terrain }
 import ../share/words { Reason }
 import ./accepting { Redrawn }
 import ./accepting_all
+import ./account { joined }
 import ./camp_routes { Route }
 import ./camps { Camp }
 import ./counts
+import ./entry { Status }
 import ./forecasts { CampForecast }
 import ./handing_in
+import ./main { play }
 import ./outlook
 import ./people { invited }
 import ./returning
@@ -55,6 +58,20 @@ pub fn stock_the_valley() -> TestClient {
   quim
 }
 
+// Plays a scene in the valley on 5 March, with Quim, Ana and Bo.
+pub fn on_5_march(scene: fn(TestClient, TestClient, TestClient)) {
+  play(() => {
+    (quim, ana, bo) = (stock_the_valley(), joined("ana"), joined("bo"))
+    scenarios.move_clock(scenarios.day * 4)
+    scene(quim, ana, bo)
+  })
+}
+
+// This camp has no route and no count.
+pub fn add_lago(quim: TestClient) {
+  _ = quim.send(Server.camps.add(camps.Details { name: "Lago" }))
+}
+
 pub fn add_route(quim: TestClient, name: Str, terrain: Terrain, from: Str, to: Str) {
   (from_id, to_id) = (camp_named(quim, from).id, camp_named(quim, to).id)
   quim.send(Server.camp_routes.add(camp_routes.Details { name, terrain, from: from_id, to: to_id }))
@@ -64,9 +81,13 @@ pub fn close(quim: TestClient, route: Str) {
   quim.send(Server.camp_routes.set_open(Seen.of(route_named(quim, route)), false))
 }
 
+pub fn remove_route(quim: TestClient, route: Str) {
+  quim.send(Server.camp_routes.remove(Seen.of(route_named(quim, route))))
+}
+
 // Icefield's one route has to go before it can be packed up.
 pub fn pack_up_icefield(quim: TestClient) {
-  quim.send(Server.camp_routes.remove(Seen.of(route_named(quim, "Paso Marconi"))))
+  remove_route(quim, "Paso Marconi")
   quim.send(Server.camps.pack_up(Seen.of(camp_named(quim, "Icefield"))))
 }
 
@@ -93,6 +114,15 @@ pub fn balance_at(member: TestClient, camp: Str) -> (Int, Liters) {
 pub fn numbers_in_use_at(member: TestClient, camp: Str) -> List<Int> {
   history = member.send(Server.counts.at_camp(camp_named(member, camp).id))
   history.filter(it => it.is_in_use).map(it => it.number)
+}
+
+pub fn is_waiting(member: TestClient, number: Int) -> Bool {
+  member.send(Server.counts.one(number)).status is :waiting
+}
+
+// Of the entries after the valley's own four, in the order that they were handed in.
+pub fn statuses(member: TestClient) -> List<Status> {
+  member.send(Server.counts.list()).reversed()[4..].map(it => it.status)
 }
 
 pub fn camp_named(member: TestClient, name: Str) -> Camp {
@@ -173,4 +203,31 @@ pub fn return_call(quim: TestClient, number: Int, reason: Reason) -> ExportCall<
 
 pub fn send_back(quim: TestClient, number: Int, reason: Reason) {
   quim.send(return_call(quim, number, reason))
+}
+
+// ## Queues that several scenes start from
+// The numbers are those that they get if the log has only the valley's own four counts.
+
+// Counts 5 and 6.
+pub fn count_piedra_and_toro(bo: TestClient) {
+  _ = count_at(bo, "Piedra", "2027-03-04", 66, 1.5)
+  _ = count_at(bo, "Toro", "2027-03-04", 28, 1.25)
+}
+
+// Load 5, and then those two as counts 6 and 7.
+pub fn carry_and_count_two(ana: TestClient, bo: TestClient) {
+  _ = carry(ana, "Icefield", "Río Blanco", "2027-03-02", 48, 4.5)
+  count_piedra_and_toro(bo)
+}
+
+// Count 5, and load 6 from the next day.
+pub fn count_toro_and_carry_there(ana: TestClient) {
+  _ = count_at(ana, "Toro", "2027-03-04", 28, 1.25)
+  _ = carry(ana, "Icefield", "Toro", "2027-03-05", 48, 4.5)
+}
+
+// Count 5, and load 6 from the same day.
+pub fn count_icefield_and_then_carry(ana: TestClient, bo: TestClient) {
+  _ = count_at(bo, "Icefield", "2027-03-02", 108, 7.75)
+  _ = carry(ana, "Icefield", "Río Blanco", "2027-03-02", 48, 4.5)
 }

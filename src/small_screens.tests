@@ -2,8 +2,7 @@
 import test_tabs { BrowserTab, css }
 import server/scenarios { TestClient }
 import ./camps
-import ./loads { on_5_march }
-import ./sample { carry, count_at }
+import ./sample { carry, count_at, on_5_march }
 
 const phones = [(375, 667), (375, 553), (844, 390)]
 
@@ -93,7 +92,7 @@ test "every dialog opens at its heading, even on a phone that's on its side"
   set_time_limit(3m)
   on_5_march((quim, ana, _) => {
     // These give the dialogs shortfalls to tell of.
-    _ = quim.send(Server.camps.add(camps.Details { name: "Lago" }))
+    sample.add_lago(quim)
     sample.accept(quim, sample.use_up(ana, "Lago", "2027-03-02", 500, 50))
     _ = carry(quim, "Lago", "Icefield", "2027-03-02", 48, 1)
     sample.accept(quim, sample.use_up(ana, "Icefield", "2027-03-02", 500, 50))

@@ -4,25 +4,13 @@ import server/scenarios { TestClient, wait }
 import ./account { signed_in }
 import ./counts
 import ./handing_in
-import ./loads { on_5_march }
-import ./sample { accept, balance_at, carry, count_at, days_left, use_up }
-
-fn is_waiting(member: TestClient, number: Int) -> Bool {
-  member.send(Server.counts.one(number)).status is :waiting
-}
-
-fn press(tab: BrowserTab, button: Str) {
-  tab.click(button)
-  wait(1s)
+import ./review_page { ask, begin_return, press }
+import ./sample {
+  accept, balance_at, carry, carry_and_count_two, count_at, count_piedra_and_toro,
+  count_toro_and_carry_there, days_left, is_waiting, on_5_march, statuses, use_up,
 }
 
 // ## A card's Accept
-
-// These become count 5 and load 6.
-fn count_toro_and_carry_there(ana: TestClient) {
-  _ = count_at(ana, "Toro", "2027-03-04", 28, 1.25)
-  _ = carry(ana, "Icefield", "Toro", "2027-03-05", 48, 4.5)
-}
 
 fn expect_one_stop_of_load_6(tab: BrowserTab, member: TestClient, days: (Int, Int)) {
   press(tab, "Accept count 5")
@@ -170,20 +158,17 @@ test "a press that never reaches the server doesn't use up a stop" with scenario
 
 // ## Return
 
-fn press_return(tab: BrowserTab, button: Str) {
-  tab.click(button)
-  tab.type("What's wrong with it?", "Recount it.")
-  press(tab, "Return it")
-}
-
 test "a Return's stop outlasts a long wait and another Return" with scenarios, test_tabs {
   on_5_march((quim, ana, _) => {
     for camp in ["Piedra", "Icefield"] { _ = count_at(ana, camp, "2027-03-04", 66, 1.5) }
     tab = quim.open_tab("/review")
     sample.pack_up_icefield(signed_in("admin"))
     wait(each(3s, 11m))
-    press_return(tab, "Return count 5")
-    press_return(tab, "Return count 6")
+    for number in [5, 6] {
+      begin_return(tab, "Return count {number}", "Recount it.")
+      press(tab, "Return it")
+    }
+
     expect not is_waiting(ana, 5) and is_waiting(ana, 6)
     expect tab.screen().contains("this has changed since you saw it")
     press(tab, "Return it")
@@ -234,24 +219,18 @@ test "Return's dialog waits for the quartermaster's own Accept, which then stops
 
 // ## Accept all
 
-// These become counts 5 and 6.
-fn count_piedra_and_toro(bo: TestClient) {
-  _ = count_at(bo, "Piedra", "2027-03-04", 66, 1.5)
-  _ = count_at(bo, "Toro", "2027-03-04", 28, 1.25)
-}
-
-// Returns whether any were accepted.
-fn say_yes_to_all(tab: BrowserTab, member: TestClient) -> Bool {
-  before = member.send(Server.counts.how_many_wait())
-  press(tab, "Accept all")
+// Asks, says yes, and returns whether any were accepted.
+fn gets_through(tab: BrowserTab, member: TestClient) -> Bool {
+  before = statuses(member)
+  _ = ask(tab)
   press(tab, "Accept them all")
-  member.send(Server.counts.how_many_wait()) != before
+  statuses(member) != before
 }
 
 fn expect_one_stop_of_all(tab: BrowserTab, member: TestClient) {
-  expect not say_yes_to_all(tab, member) and days_left(member) == 19
+  expect not gets_through(tab, member) and days_left(member) == 19
   expect tab.screen().contains("this has changed since you opened it")
-  expect say_yes_to_all(tab, member) and days_left(member) == 184
+  expect gets_through(tab, member) and days_left(member) == 184
 }
 
 test "Accept all is stopped by a change that hid the button for a while" with scenarios, test_tabs {
@@ -269,12 +248,11 @@ test "Accept all is stopped by a change that hid the button for a while" with sc
 
 test "Accept all's stop outlasts a long wait and a card's Accept" with scenarios, test_tabs {
   on_5_march((quim, ana, bo) => {
-    count_piedra_and_toro(bo)
-    _ = carry(ana, "Icefield", "Río Blanco", "2027-03-02", 48, 4.5)
+    carry_and_count_two(ana, bo)
     tab = quim.open_tab("/review")
-    _ = sample.correct(bo, 6, "Toro", "2027-03-04", 2800, 125)
+    _ = sample.correct(bo, 7, "Toro", "2027-03-04", 2800, 125)
     wait(11m)
-    press(tab, "Accept load 7")
+    press(tab, "Accept load 5")
     expect_one_stop_of_all(tab, bo)
   })
 }
@@ -282,12 +260,11 @@ test "Accept all's stop outlasts a long wait and a card's Accept" with scenarios
 test "Accept all is stopped by a change that came with the answer to a card's Accept"
     with scenarios, test_tabs {
   on_5_march((quim, ana, bo) => {
-    count_piedra_and_toro(bo)
-    _ = carry(ana, "Icefield", "Río Blanco", "2027-03-02", 48, 4.5)
+    carry_and_count_two(ana, bo)
     tab = quim.open_tab("/review")
     tab.set_network(:late_request(2s))
-    tab.click("Accept load 7")
-    _ = sample.correct(bo, 6, "Toro", "2027-03-04", 2800, 125)
+    tab.click("Accept load 5")
+    _ = sample.correct(bo, 7, "Toro", "2027-03-04", 2800, 125)
     wait(5s)
     expect_one_stop_of_all(tab, bo)
   })
@@ -299,7 +276,7 @@ test "Accept all's stop lasts until one goes through, or the quartermaster leave
     count_piedra_and_toro(bo)
     (tab, ending) = (quim.open_tab("/review"), each("singly", "all", "leaves"))
     if ending == "all" {
-      expect say_yes_to_all(tab, bo)
+      expect gets_through(tab, bo)
     } else {
       for number in [5, 6] { press(tab, "Accept count {number}") }
     }
@@ -313,7 +290,7 @@ test "Accept all's stop lasts until one goes through, or the quartermaster leave
       wait(3s)
     }
 
-    expect say_yes_to_all(tab, bo) == (ending != "singly")
+    expect gets_through(tab, bo) == (ending != "singly")
   })
 }
 
