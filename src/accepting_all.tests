@@ -1,15 +1,15 @@
 // Accept all. The figures are from the valley in sample.tests.
 import tasks
 import test_tabs { css }
-import server/scenarios { TestClient }
+import server/scenarios { TestClient, wait }
 import ./account { signed_in }
 import ./counts
 import ./entry { Status }
 import ./handing_in
-import ./review_page { ask, begin_return }
+import ./review_page { ask, press }
 import ./sample {
-  accept_all, accept_all_call, balance_at, carry, carry_and_count_two, count_at, days_left,
-  days_without, on_5_march, statuses,
+  accept_all, accept_all_call, balance_at, carry, carry_and_count_two, count_at,
+  count_piedra_and_toro, days_left, days_without, on_5_march, statuses,
 }
 
 fn are_both_counts_in_use(member: TestClient) -> Bool {
@@ -81,31 +81,6 @@ test "a count that's handed in after the screen was drawn stays waiting" with sc
     _ = count_at(bo, "Toro", "2027-03-05", 900, 90)
     _ = quim.send(late)
     expect statuses(ana) == [:accepted, :accepted, :accepted, :waiting]
-  })
-}
-
-test "Accept all is stopped by a review or a packing up at one of its camps, and not by one elsewhere"
-    with scenarios {
-  on_5_march((quim, ana, _) => {
-    _ = carry(ana, "Icefield", "Río Blanco", "2027-03-02", 48, 4.5)
-    _ = count_at(ana, "Toro", "2027-02-10", 900, 90)
-    late = accept_all_call(quim)
-
-    // These are the counts in use at Río Blanco, Piedra, Toro and Icefield.
-    returned = each(some(1), some(2), some(3), some(4), none)
-    if returned is some(number) {
-      sample.send_back(signed_in("admin"), number, "Recount it.")
-    } else {
-      sample.pack_up_icefield(signed_in("admin"))
-    }
-
-    if returned == 2 {
-      _ = quim.send(late)
-      expect statuses(ana) == [:accepted, :accepted]
-    } else {
-      expect quim.send(late) fails e and e.code == "changed_elsewhere"
-      expect statuses(ana) == [:waiting, :waiting]
-    }
   })
 }
 
@@ -263,81 +238,17 @@ test "the question tells of a tie between waiting counts" with scenarios, test_t
   })
 }
 
-test "the quartermaster's own Accept or Return doesn't stop Accept all" with scenarios, test_tabs {
-  on_5_march((quim, ana, bo) => {
-    carry_and_count_two(ana, bo)
+test "a question that can't be asked says why, and can be tried again" with scenarios, test_tabs {
+  on_5_march((quim, _, bo) => {
+    count_piedra_and_toro(bo)
+    _ = count_at(bo, "Icefield", "2027-03-04", 1, 1)
     tab = quim.open_tab("/review")
-    status = each(Status.accepted, Status.returned)
-    if status is :accepted {
-      tab.click("Accept load 5")
-    } else {
-      begin_return(tab, "Return load 5", "We never took it.")
-      tab.click("Return it")
-    }
-
-    scenarios.wait(5s)
-    expect ask(tab)[0] == "Accept 2 counts?"
-    tab.click("Accept them all")
-    expect statuses(ana) == [status, :accepted, :accepted]
-  })
-}
-
-test "a card that may not have been read isn't accepted by the next Accept all"
-    with scenarios, test_tabs {
-  on_5_march((quim, ana, bo) => {
-    carry_and_count_two(ana, bo)
-    tab = quim.open_tab("/review")
-    (is_asked, is_correction) = (each(false, true), each(false, true))
-    if is_asked { _ = ask(tab) }
-    _ = if is_correction {
-      sample.correct(bo, 7, "Toro", "2027-03-04", 2800, 1.25)
-    } else {
-      count_at(bo, "Toro", "2027-03-05", 2800, 1.25)
-    }
-
-    scenarios.wait(5s)
-    if not is_asked { _ = ask(tab) }
-    tab.click("Accept them all")
-    expect not statuses(ana).has(:accepted) and tab.count(css("dialog")) == 0
-    expect tab.screen().contains("this has changed since you opened it")
-
-    expect ask(tab)[0] == "Accept {if is_correction { 2 } else { 3 }} counts and 1 load?"
-    tab.click("Accept them all")
-    expect balance_at(ana, "Toro") == (2800, 1.25)
-  })
-}
-
-test "a quartermaster whose Accept all is overtaken by a withdrawal is told so, though the button has gone"
-    with scenarios, test_tabs {
-  on_5_march((quim, ana, bo) => {
-    for camp in ["Piedra", "Toro"] { _ = count_at(bo, camp, "2027-03-04", 28, 1.25) }
-    tab = quim.open_tab("/review")
-    _ = ask(tab)
-    tab.set_network(:late_request(2s))
-    tab.click("Accept them all")
-    tab.set_network(:ok)
-    bo.send(Server.handing_in.withdraw(6))
-    scenarios.wait(4s)
-    expect tab.is_visible("Nothing was accepted, as count 6 has since been withdrawn.")
-    expect statuses(ana) == [:waiting, :withdrawn] and not tab.is_visible("Accept all")
-  })
-}
-
-test "Accept all is stopped if its question is out of date, and can be pressed again"
-    with scenarios, test_tabs {
-  on_5_march((quim, ana, _) => {
-    _ = count_at(ana, "Toro", "2027-02-10", 900, 90)
-    _ = count_at(ana, "Piedra", "2027-03-04", 66, 1.5)
-    tab = quim.open_tab("/review")
-    expect ask(tab).last() == "Days left would stay at 19."
-    sample.send_back(signed_in("admin"), 3, "That was Piedra's.")
-    scenarios.wait(5s)
-    tab.click("Accept them all")
-    expect statuses(ana) == [:waiting, :waiting]
-    expect tab.screen().contains("See what accepting them all would do, and try again.")
-
-    expect ask(tab).last() == "Days left would go from 17 to 93."
-    tab.click("Accept them all")
-    expect days_left(ana) == 93
+    tab.set_network(:late_request(1s), only: "if_all_accepted")
+    tab.click("Accept all")
+    bo.send(Server.handing_in.withdraw(7))
+    wait(3s)
+    expect tab.is_visible("Nothing was accepted, as count 7 has since been withdrawn.")
+    press(tab, "Accept all")
+    expect tab.is_visible("Accept 2 counts?")
   })
 }

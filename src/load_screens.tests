@@ -2,8 +2,6 @@
 import calls { Seen }
 import test_tabs { BrowserTab, css }
 import server/scenarios
-import ../share/tallies { Tally }
-import ./account { signed_in }
 import ./camps
 import ./counts
 import ./handing_in
@@ -229,76 +227,6 @@ test "what's used up is taken off, unless the count includes it, and waiting tak
   })
 }
 
-test "a card warns that a camp would be short, and the quartermaster's own Accept doesn't stop the next"
-    with scenarios, test_tabs {
-  on_5_march((quim, ana, bo) => {
-    for member in [ana, bo] {
-      _ = carry(member, "Icefield", "Río Blanco", "2027-03-02", 108, 7.75)
-    }
-
-    tab = quim.open_tab("/review")
-    expect tab.count(css(".forecast.amber")) == 0
-    tab.click("Accept load 5")
-    expect tab.count(css(".forecast.amber")) == 1
-      and forecast_on(tab) == [
-        "Icefield would hold 0 meals and 0 L. It would be short by 108 meals and 7.75 L.",
-        "Río Blanco would hold 266 meals and 19.5 L.",
-        "Days left would stay at 19.",
-      ]
-    tab.click("Accept load 6")
-    expect balance_at(ana, "Río Blanco") == (266, 19.5)
-  })
-}
-
-test "Accept is stopped once if someone else's review has changed a load's card"
-    with scenarios, test_tabs {
-  on_5_march((quim, ana, bo) => {
-    for member in [ana, bo] {
-      _ = carry(member, "Icefield", "Río Blanco", "2027-03-02", 108, 7.75)
-    }
-
-    elsewhere = use_up(ana, "Toro", "2027-03-02", 1, 0)
-    tab = quim.open_tab("/review")
-    accept(signed_in("admin"), 5)
-    scenarios.wait(5s)
-    tab.click("Accept load {elsewhere}")
-    for is_accepted in [false, true] {
-      tab.click("Accept load 6")
-      expect (ana.send(Server.counts.one(6)).status is :accepted) == is_accepted
-      scenarios.wait(1s)
-    }
-  })
-}
-
-test "a load from a camp that's then packed up applies only where it arrived"
-    with scenarios, test_tabs {
-  on_5_march((quim, ana, _) => {
-    load = sample.load_of(ana, "Icefield", "Río Blanco", "2027-03-05", 108, 7.75)
-    (number, leader) = (ana.send(Server.handing_in.hand_in(load)), signed_in("admin"))
-    tab = quim.open_tab("/review")
-    tab.set_network(:late_request(2s))
-    tab.click("Accept load {number}")
-    sample.pack_up_icefield(leader)
-    scenarios.wait(10s)
-    expect ana.send(Server.counts.one(number)).status is :waiting
-
-    tab.set_network(:ok)
-    sample.set_up_icefield_again(leader)
-    expect days_left(ana) == 9
-    mended = ana.send(Server.handing_in.correct(number, Tally { ..load, note: "By sled" }))
-    tab.reload()
-    expect forecast_on(tab)[..4] == [
-      "It wouldn't apply at Icefield, as that camp was packed up after this load.",
-      "Icefield would hold 0 meals and 0 L.",
-      "Río Blanco would hold 158 meals and 11.75 L.",
-      "Days left would go from 9 to 19.",
-    ]
-    tab.click("Accept load {mended}")
-    expect balance_at(ana, "Río Blanco") == (158, 11.75) and balance_at(ana, "Icefield") == (0, 0)
-    expect days_left(ana) == 19
-  })
-}
-
 // ## Returning
 
 test "counts that come before and after a load each keep their part, and returning it undoes the rest"
@@ -330,34 +258,6 @@ test "counts that come before and after a load each keep their part, and returni
     tab.click("Return it")
     expect balance_at(ana, "Icefield") == (96, 7) and balance_at(ana, "Río Blanco") == (86, 7.75)
     expect days_left(ana) == 23
-  })
-}
-
-test "a Return is stopped once if what its dialog says has changed, drawn yet or not"
-    with scenarios, test_tabs {
-  on_5_march((quim, ana, _) => {
-    load = carry(ana, "Icefield", "Toro", "2027-03-02", 48, 4.5)
-    accept(quim, load)
-    eaten = use_up(ana, "Toro", "2027-03-03", 40, 0)
-    tab = signed_in("admin").open_tab("/counts/{load}")
-    begin_return(tab, "Return load {load}", "That's not what happened.")
-    is_drawn = each(true, false)
-    if not is_drawn {
-      tab.set_network(:late_request(2s))
-      tab.click("Return it")
-    }
-
-    accept(quim, eaten)
-    scenarios.wait(10s)
-    tab.set_network(:ok)
-    if is_drawn { tab.click("Return it") }
-    expect ana.send(Server.counts.one(load)).status is :accepted
-    expect tab.texts(css("dialog li"))[1]
-      == "Toro would hold 0 meals and 1.25 L. It would be short by 10 meals."
-
-    scenarios.wait(1s)
-    tab.click("Return it")
-    expect balance_at(ana, "Toro") == (-10, 1.25)
   })
 }
 

@@ -1,8 +1,6 @@
 // Loads, from handing in to the figures. The figures are from the valley in sample.tests.
-import tasks
 import server/scenarios
 import ../share/tallies { Tally }
-import ./account { signed_in }
 import ./counts
 import ./handing_in
 import ./sample {
@@ -150,33 +148,5 @@ test "a carry that's accepted twice adds no days, even once its camp is cut off"
 
     sample.close(quim, "Paso Marconi")
     expect days_left(ana) == 19
-  })
-}
-
-test "of two loads from one camp that are accepted at once, one is stopped" with scenarios {
-  on_5_march((quim, ana, bo) => {
-    numbers = [ana, bo].map(it => carry(it, "Icefield", "Río Blanco", "2027-03-02", 108, 7.75))
-    race = [
-      (quim, sample.accept_call(quim, numbers[0])),
-      (signed_in("admin"), sample.accept_call(quim, numbers[1])),
-    ]
-    simulate(only: [], () => {
-      worked = tasks.map_index(2, i => race[i].0.post_call(race[i].1).status() == 200)
-      expect worked[0] != worked[1] and balance_at(ana, "Icefield") == (0, 0)
-    })
-  })
-}
-
-test "an Accept is stopped by a change at either of its camps, and not by one elsewhere"
-    with scenarios {
-  on_5_march((quim, ana, _) => {
-    late = sample.accept_call(quim, carry(ana, "Icefield", "Río Blanco", "2027-03-02", 48, 4.5))
-    camp = each("Icefield", "Río Blanco", "Toro")
-    accept(quim, use_up(ana, camp, "2027-03-03", 1, 0))
-    if camp == "Toro" {
-      _ = quim.send(late)
-    } else {
-      expect quim.send(late) fails e and e.code == "changed_elsewhere"
-    }
   })
 }

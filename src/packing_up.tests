@@ -136,27 +136,6 @@ test "a later count from the day of packing up is used, and returning it empties
   })
 }
 
-test "Accept is stopped once if the camp has been packed up since its card was drawn"
-    with scenarios, test_tabs {
-  play(() => {
-    (quim, ana, leader) = (stock_the_valley(), joined("ana"), signed_in("admin"))
-    number = count_at(ana, "Icefield", "2027-03-01", 120, 9)
-    tab = quim.open_tab("/review")
-    expect tab.texts(css(".forecast strong")) == ["Days left would go from 19 to 21."]
-    tab.set_network(:late_request(2s))
-    tab.click("Accept count {number}")
-    pack_up_icefield(leader)
-    scenarios.wait(10s)
-    expect ana.send(Server.counts.one(number)).status is :waiting
-    expect tab.is_visible("It wouldn't be used, as the camp was packed up after this count.")
-
-    tab.set_network(:ok)
-    tab.click("Accept count {number}")
-    expect ana.send(Server.counts.one(number)).status is :accepted
-    expect numbers_in_use_at(ana, "Icefield").is_empty()
-  })
-}
-
 test "correcting the amounts of a count from before the packing up doesn't bring it back"
     with scenarios {
   play(() => {

@@ -2,6 +2,9 @@
 import test_tabs { BrowserTab, css }
 import server/scenarios { wait }
 
+pub const changed_since_opened =
+  "That wasn't saved, because this has changed since you opened it. Please check it and try again."
+
 // This waits long enough that the next press isn't taken for half of a double one.
 pub fn press(tab: BrowserTab, button: Str) {
   tab.click(button)

@@ -1,14 +1,12 @@
 import tasks
 import test_tabs { css }
-import server/scenarios { TestClient, anonymous, becomes_true }
-import ../share/tallies { Tally }
-import ./account { joined, signed_in }
+import server/scenarios { TestClient, anonymous }
+import ./account { joined }
 import ./counts
-import ./entry { Status }
 import ./handing_in
 import ./main { play }
 import ./review_page { begin_return }
-import ./sample { count_at, map_the_valley, stock_the_valley, tally_of }
+import ./sample { count_at, map_the_valley, stock_the_valley }
 
 fn numbers_in_use(member: TestClient) -> List<Int> {
   member.send(Server.counts.list()).filter(it => it.is_in_use).map(it => it.number)
@@ -26,23 +24,6 @@ test "an older count never replaces a newer one, unless that's returned" with sc
 
     sample.send_back(quim, newer, "That was Piedra's.")
     expect numbers_in_use(ana) == [elsewhere, older]
-  })
-}
-
-test "a decision from a screen that's out of date is refused, and says why" with scenarios {
-  play(() => {
-    (quim, ana) = (map_the_valley(), joined("ana"))
-    first = count_at(ana, "Toro", "2027-02-27", 80, 1)
-    late_accept = sample.accept_call(quim, first)
-    second =
-      ana.send(Server.handing_in.correct(first, tally_of(ana, "Toro", "2027-02-27", 8000, 1)))
-    expect quim.send(late_accept) fails e and e.message.contains("since corrected")
-
-    late_return = sample.return_call(quim, second, "Too many")
-    sample.accept(quim, second)
-    expect quim.send(late_return) fails e and e.message == "That count has already been accepted."
-    expect ana.send(Server.handing_in.withdraw(second)) fails e
-      and e.message.starts_with("That count has been accepted.")
   })
 }
 
@@ -131,111 +112,5 @@ test "a quartermaster returns a waiting count and an accepted one, and has to sa
     tab.click("Return it")
     tab.click("Outlook")
     expect tab.texts(css("h1")) == ["9 full days left"]
-  })
-}
-
-test "a quartermaster whose Accept is overtaken by a withdrawal is told so"
-    with scenarios, test_tabs {
-  play(() => {
-    (quim, ana) = (map_the_valley(), joined("ana"))
-    number = count_at(ana, "Toro", "2027-03-01", 9, 1)
-    tab = quim.open_tab("/review")
-    expect tab.texts(css(".forecast"))
-      == ["It would be this camp's first accepted count. Toro would hold 9 meals and 1 L."]
-    tab.set_network(:late_request(2s))
-    tab.click("Accept count {number}")
-    ana.send(Server.handing_in.withdraw(number))
-    expect becomes_true(10s, () => tab.is_visible("Its author has since withdrawn that count."))
-  })
-}
-
-test "a return that was begun before someone else accepted the count doesn't undo that"
-    with scenarios, test_tabs {
-  play(() => {
-    (quim, ana) = (map_the_valley(), joined("ana"))
-    tally = Tally { ..tally_of(ana, "Toro", "2027-03-01", 9, 1), note: "A fox got in." }
-    number = ana.send(Server.handing_in.hand_in(tally))
-    tab = signed_in("admin").open_tab("/counts/{number}")
-    expect tab.is_visible("A fox got in.")
-    tab.click("Review it")
-    begin_return(tab, "Return count {number}", "Only 9?")
-    tab.set_network(:late_request(2s))
-    tab.click("Return it")
-    sample.accept(quim, number)
-    expect becomes_true(10s, () => tab.is_visible("That count has already been accepted."))
-    expect ana.open_tab("/counts/{number}").has_text(css(".verdict"), "Accepted by quim")
-  })
-}
-
-test "a count that the queue said wouldn't be used isn't put to use by a late Accept"
-    with scenarios, test_tabs {
-  play(() => {
-    (quim, ana) = (stock_the_valley(), joined("ana"))
-    number = count_at(ana, "Toro", "2027-02-10", 900, 90)
-    tab = signed_in("admin").open_tab("/review")
-    expect tab.is_visible("Days left would stay at 19.")
-    tab.set_network(:late_request(2s))
-    tab.click("Accept count {number}")
-    sample.send_back(quim, 3, "That was Piedra's.")
-    scenarios.wait(10s)
-    expect ana.open_tab("/").texts(css("h1")) == ["17 full days left"]  // Toro holds nothing.
-    expect tab.is_visible("Days left would go from 17 to 94.")
-
-    tab.set_network(:ok)
-    tab.click("Accept count {number}")
-    expect ana.open_tab("/").texts(css("h1")) == ["94 full days left"]
-  })
-}
-
-test "a count isn't accepted over another from the same day without word of the tie"
-    with scenarios, test_tabs {
-  play(() => {
-    (quim, ana) = (stock_the_valley(), joined("ana"))
-    raided = count_at(ana, "Icefield", "2027-02-27", 0, 0)
-    full = count_at(ana, "Icefield", "2027-02-27", 108, 7)
-    tab = signed_in("admin").open_tab("/review")
-    tab.set_network(:late_request(2s))
-    tab.click("Accept count {full}")
-    sample.accept(quim, raided)
-    scenarios.wait(10s)
-    expect ana.send(Server.counts.one(raided)).is_in_use
-    expect tab.texts(css(".forecast p"))
-      == ["It would replace a count from the same day (0 meals · 0 L), as it was handed in later."]
-  })
-}
-
-test "Accept is stopped once if someone else has changed what its card says"
-    with scenarios, test_tabs {
-  play(() => {
-    quim = stock_the_valley()
-    number = count_at(quim, "Toro", "2027-02-10", 900, 90)
-    tab = signed_in("admin").open_tab("/review")
-    sample.send_back(quim, 3, "That was Piedra's.")
-    scenarios.wait(5s)
-    for status in [Status.waiting, Status.accepted] {
-      tab.click("Accept count {number}")
-      expect quim.send(Server.counts.one(number)).status == status
-      scenarios.wait(1s)
-    }
-  })
-}
-
-test "a count that comes into use while its return is being typed isn't returned unawares"
-    with scenarios, test_tabs {
-  play(() => {
-    quim = stock_the_valley()
-    newer = count_at(quim, "Icefield", "2027-02-27", 100, 7)
-    sample.accept(quim, newer)
-    tab = signed_in("admin").open_tab("/counts/4")
-    begin_return(tab, "Return count 4", "Out of date")
-    sample.send_back(quim, newer, "That was Piedra's.")
-    scenarios.wait(5s)
-    tab.click("Return it")
-    expect quim.send(Server.counts.one(4)).is_in_use
-    expect tab.has_text(css("dialog"), "Icefield will go back to the latest of its other")
-
-    scenarios.wait(1s)
-    tab.click("Return it")
-    expect quim.send(Server.counts.one(4)).review?.reason == "Out of date"
   })
 }

@@ -2,7 +2,6 @@
 // valley in sample.tests.
 import test_tabs { css }
 import server/scenarios
-import ./account { signed_in }
 import ./review_page { same_day_warnings }
 import ./sample {
   accept, carry, count_at, count_icefield_and_then_carry, days_left, on_5_march, use_up,
@@ -27,25 +26,6 @@ test "Accept all warns of a count and a load from one day, and so does a recount
     expect same_day_warnings(tab, "article") == [warning]
     tab.click("Accept count 7")
     expect days_left(ana) == 19
-  })
-}
-
-test "a count's card warns once the load is accepted, and is stopped if someone else did that"
-    with scenarios, test_tabs {
-  on_5_march((quim, ana, bo) => {
-    count_icefield_and_then_carry(ana, bo)
-    (tab, is_own) = (quim.open_tab("/review"), each(true, false))
-    if is_own { tab.click("Accept load 6") } else { accept(signed_in("admin"), 6) }
-    scenarios.wait(5s)
-    expect same_day_warnings(tab, "article") == [warning]
-    if not is_own {
-      tab.click("Accept count 5")
-      expect days_left(ana) == 19
-      scenarios.wait(1s)
-    }
-
-    tab.click("Accept count 5")
-    expect days_left(ana) == 25
   })
 }
 
@@ -116,34 +96,5 @@ test "a count warns of each load, but not of those from before packing up, or if
     tab.click("Cancel")
     tab.click("Accept count 9")
     expect same_day_warnings(tab, "article").is_empty()
-  })
-}
-
-test "a press is stopped once by a warning that hasn't reached the screen"
-    with scenarios, test_tabs {
-  on_5_march((quim, ana, bo) => {
-    _ = count_at(bo, "Icefield", "2027-03-02", 108, 7.75)
-    _ = count_at(bo, "Piedra", "2027-03-04", 66, 1.5)
-    (tab, leader, is_all) = (quim.open_tab("/review"), signed_in("admin"), each(false, true))
-    (press, place) = if is_all {
-      ("Accept them all", "dialog")
-    } else {
-      ("Accept count 5", "article")
-    }
-
-    if is_all { tab.click("Accept all") }
-    tab.set_network(:late_request(2s))
-    tab.click(press)
-
-    // This changes neither of the counts' sums.
-    accept(leader, carry(ana, "Icefield", "Río Blanco", "2027-03-02", 48, 4.5))
-    scenarios.wait(10s)
-    expect days_left(ana) == 19
-
-    if is_all { tab.click("Accept all") }
-    expect same_day_warnings(tab, place)
-      == ["Icefield's count of Mar 2, 2027 is taken to include load 7, from the same day."]
-    tab.click(press)
-    expect days_left(ana) == 25
   })
 }

@@ -3,14 +3,14 @@
 import test_server { NetworkMode }
 import test_tabs { BrowserTab }
 import server/scenarios { TestClient, wait }
-import ./accepting_all { CampsAfterBatch }
-import ./account { signed_in }
-import ./counts
-import ./forecasts { Pending }
-import ./handing_in
-import ./returning
-import ./review_page { begin_return }
-import ./sample { camp_named, on_5_march }
+import ../accepting_all { CampsAfterBatch }
+import ../account { signed_in }
+import ../counts
+import ../forecasts { Pending }
+import ../handing_in
+import ../returning
+import ../review_page { begin_return }
+import ../sample { camp_named, on_5_march }
 
 // Entries are all at two camps, and on two days, so that they often change each other's cards.
 data Slip { kind: SlipKind, is_at_toro: Bool, is_today: Bool }
