@@ -162,3 +162,11 @@ test "thirty counts that arrive at once each get a number, and the log pages the
     expect tab.is_enabled("Toro, count 1") and tab.count(css("tbody tr")) == 5
   })
 }
+
+test "the count's form says that a count includes its own day's loads" with scenarios, test_tabs {
+  sample.on_5_march((_, ana, _) => {
+    expect ana.open_tab("/hand-in")
+      .screen()
+      .contains("A count is taken to include every load of its own day")
+  })
+}

@@ -8,8 +8,8 @@ import ./camps
 import ./counts
 import ./main { play }
 import ./sample {
-  accept, camp_named, count_at, days_left, numbers_in_use_at, pack_up_icefield,
-  set_up_icefield_again, stock_the_valley,
+  accept, add_lago, camp_named, count_at, days_left, numbers_in_use_at, on_5_march,
+  pack_up_icefield, set_up_icefield_again, stock_the_valley, use_up,
 }
 
 // Carries all that Icefield held to base, recounts base, and sets Icefield up again.
@@ -161,5 +161,26 @@ test "if a count is accepted as its camp is packed up, just one of them works" w
       expect worked[0] != worked[1]
       expect quim.send(Server.counts.one(number)).is_in_use == worked[0]
     })
+  })
+}
+
+test "Pack up warns of a shortfall, and is stopped by one that it didn't show"
+    with scenarios, test_tabs {
+  on_5_march((quim, ana, _) => {
+    add_lago(quim)
+    late = Server.camps.pack_up(Seen.of(camp_named(quim, "Lago")))
+    accept(quim, use_up(ana, "Lago", "2027-03-02", 0, 1.5))
+    expect quim.send(late) fails e and e.code == "changed_elsewhere"
+    expect days_left(ana) == 17  // Lago has no route, and still costs two days' fuel.
+
+    tab = quim.open_tab("/camps/{camp_named(quim, "Lago").id}")
+    tab.click("Pack up")
+    expect tab.has_text(
+      css("dialog"),
+      "Lago is short by 1.5 L, which is taken off every total. "
+        + "Check its loads before a recount or packing up clears that.",
+    )
+    tab.click("Pack it up")
+    expect days_left(ana) == 19
   })
 }

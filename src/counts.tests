@@ -1,8 +1,21 @@
-// The log's search and its Camp filter. The valley is the one in sample.tests.
+// The log, with its search and its Camp filter. The valley is the one in sample.tests.
 import test_tabs { BrowserTab, css }
 import server/scenarios { wait }
-import ./counts
 import ./sample { accept, carry, on_5_march, use_up }
+
+test "a load is in the log once, and in the log of each of its camps" with scenarios {
+  on_5_march((_, ana, _) => {
+    expect carry(ana, "Icefield", "Río Blanco", "2027-03-02", 48, 0) == 5
+    expect use_up(ana, "Toro", "2027-03-05", 0, 0.01) == 6
+    log = ana.send(Server.counts.list())
+    expect log.map(it => it.number) == [6, 5, 4, 3, 2, 1]
+    expect log[1].camp == "Icefield" and log[1].destination == "Río Blanco"
+    for (camp, numbers) in [("Icefield", [5, 4]), ("Río Blanco", [5, 1]), ("Toro", [6, 3])] {
+      history = ana.send(Server.counts.at_camp(sample.camp_named(ana, camp).id))
+      expect history.map(it => it.number) == numbers
+    }
+  })
+}
 
 // From the top of the table down.
 fn numbers_in(tab: BrowserTab) -> List<Int> {
