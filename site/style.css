@@ -54,12 +54,12 @@ fieldset[name=code] { display: contents }
 /* Text that someone typed, which may have line breaks or very long words. */
 .typed { white-space: pre-line; overflow-wrap: anywhere }
 
-/* ## Counts */
+/* ## Counts and loads */
 
-.count { --gap: .75rem }
-.count > .row:empty { display: none }
-.count > :not(.forecast), .forecast p { margin-block: 0 }
-.count h2 a { color: inherit; text-decoration: none }
+.entry { --gap: .75rem }
+.entry > .row:empty { display: none }
+.entry > :not(.forecast), .forecast p { margin-block: 0 }
+.entry h2 a { color: inherit; text-decoration: none }
 .figures { display: flex; flex-wrap: wrap; gap: .5rem 2rem }
 .figures dt { font-size: .8125rem; color: var(--muted-foreground) }
 .figures dd { margin: 0; font-size: 1.25rem; font-weight: 600; font-variant-numeric: tabular-nums }

@@ -68,7 +68,7 @@ pub fn a_late_accept_all_does_what_was_asked(
   prove any camp in asked.after.camps { camp.id == camp_id }
   shown = asked.after.camps.first_where(it => it.id == camp_id) else return false
   now = camps.one(user, db, camp_id)
-  now.tally == shown.tally and now.balance == shown.balance
+  now.in_use == shown.in_use and now.balance == shown.balance
 }
 
 pub fn accepting_all_gives_the_days_forecast(

@@ -2,7 +2,7 @@
 import tasks
 import server/scenarios { anonymous }
 import ./account { joined }
-import ./counts
+import ./entry_log
 import ./handing_in
 import ./main { play }
 import ./sample { count_at, map_the_valley }
@@ -16,7 +16,7 @@ test "a member can't accept or return a count, and a stranger can't see one" wit
     expect ana.send(sample.return_call(quim, number, "No")) fails e
       and e.message.starts_with(refusal)
 
-    expect anonymous().send(Server.counts.one(number)) fails e and e.kind is :signed_out
+    expect anonymous().send(Server.entry_log.one(number)) fails e and e.kind is :signed_out
   })
 }
 
@@ -31,7 +31,7 @@ test "if a count is accepted and withdrawn at once, just one of them works" with
     simulate(only: [], () => {
       worked = tasks.map_index(2, i => race[i].send().status() == 200)
       expect worked[0] != worked[1]
-      expect ana.send(Server.counts.one(number)).is_in_use == worked[0]
+      expect ana.send(Server.entry_log.one(number)).is_in_use == worked[0]
     })
   })
 }

@@ -84,7 +84,7 @@ pub fn camps_after(user: User, then: State, numbers: [Int]) -> CampsAfterBatch {
 fn camps_of(user: User, db: State, numbers: [Int]) -> List<Camp> {
   claim if succeeds and db.is_valid() {
     every camp in result {
-      camp.tally == db.used_at(camp.id)?.tally and camp.balance.units() == db.balance(camp.id)
+      camp.in_use == db.used_at(camp.id)?.tally and camp.balance.units() == db.balance(camp.id)
     }
   }
 

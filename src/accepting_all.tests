@@ -3,8 +3,8 @@ import tasks
 import test_tabs { css }
 import server/scenarios { TestClient, wait }
 import ./account { signed_in }
-import ./counts
 import ./entry { Status }
+import ./entry_log
 import ./handing_in
 import ./review_page { ask, press }
 import ./sample {
@@ -32,23 +32,23 @@ test "counts that were returned or withdrawn stay as they were" with scenarios {
   on_5_march((quim, ana, bo) => {
     sample.send_back(quim, count_at(bo, "Icefield", "2027-03-03", 1, 1), "Too few")
     bo.send(Server.handing_in.withdraw(count_at(bo, "Icefield", "2027-03-04", 2, 2)))
-    others = [5, 6].map(number => bo.send(Server.counts.one(number)))
+    others = [5, 6].map(number => bo.send(Server.entry_log.one(number)))
     carry_and_count_two(ana, bo)
     accept_all(quim)
     expect statuses(ana) == [:returned, :withdrawn, :accepted, :accepted, :accepted]
-    expect [5, 6].map(number => bo.send(Server.counts.one(number))) == others
+    expect [5, 6].map(number => bo.send(Server.entry_log.one(number))) == others
   })
 }
 
 test "a member can't accept them all, or ask what that would do" with scenarios {
   on_5_march((quim, ana, bo) => {
     carry_and_count_two(ana, bo)
-    log = ana.send(Server.counts.list())
+    log = ana.send(Server.entry_log.list())
     expect ana.send(accept_all_call(quim)) fails e
       and e.message == "Only the quartermaster can accept a count or a load."
     expect ana.send(Server.accepting_all.if_all_accepted([5, 6, 7])) fails e
       and e.message == "Only the quartermaster can review counts and loads."
-    expect ana.send(Server.counts.list()) == log
+    expect ana.send(Server.entry_log.list()) == log
   })
 }
 
@@ -64,13 +64,13 @@ test "none is accepted if one is no longer waiting, or doesn't exist" with scena
       else => bo.send(Server.handing_in.withdraw(7))
     }
 
-    log = ana.send(Server.counts.list())
+    log = ana.send(Server.entry_log.list())
     expect quim.send(late) fails e
       and e.message == "Nothing was accepted, as count 7 has since been {status.name}."
     nothing = CampsAfterBatch { camps: [], same_day: [] }
     expect quim.send(Server.accepting_all.accept_all([5, 99], Seen.of(nothing))) fails e
       and e.kind is :not_found
-    expect ana.send(Server.counts.list()) == log
+    expect ana.send(Server.entry_log.list()) == log
   })
 }
 
@@ -114,7 +114,7 @@ test "of two Accept alls and a withdrawal at once, just one works, and in full" 
       if worked[2] {
         expect statuses(ana) == [:waiting, :waiting, :withdrawn]
       } else {
-        reviewers = [5, 6, 7].map(it => ana.send(Server.counts.one(it)).review?.reviewer)
+        reviewers = [5, 6, 7].map(it => ana.send(Server.entry_log.one(it)).review?.reviewer)
         expect reviewers.all(it => it == if worked[0] { "quim" } else { "Admin" })
       }
     })
@@ -145,7 +145,7 @@ test "Accept all asks first, and then accepts each in the quartermaster's name"
     expect tab.is_visible("All 3 were accepted.")
     expect tab.is_visible("No counts or loads are waiting.")
     for number in [5, 6, 7] {
-      shown = ana.send(Server.counts.one(number))
+      shown = ana.send(Server.entry_log.one(number))
       expect shown.review is some(review) and 1h <= review.at - shown.handed_in_at < 61m
       tab.visit("/counts/{number}")
       expect tab.has_text(css(".verdict"), "Accepted by quim")

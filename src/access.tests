@@ -3,6 +3,7 @@ import server/scenarios { Reply, TestClient, anonymous, checkpoint }
 import server/two_worlds
 import ./accepting_all
 import ./account { joined, mailed_code, signed_in }
+import ./camp_routes
 import ./camps
 import ./forecasts
 import ./handing_in
@@ -10,7 +11,6 @@ import ./main { play }
 import ./people { invited }
 import ./reset
 import ./sample { add_route, count_at, tally_of }
-import ./camp_routes
 
 // This fails if a user can see or change what's another's, or use what's only for staff. It finds
 // each export by itself. What the whole party is meant to see is listed here.
@@ -20,7 +20,7 @@ test "each route keeps users apart" with scenarios {
     :shared("/_calls/account/join"),
     :shared("/_calls/reset/*"),
     :shared("/_calls/camps/list /_calls/camps/one /_calls/camp_routes/list"),
-    :shared("/_calls/counts/* /_calls/outlook/overview"),
+    :shared("/_calls/entry_log/* /_calls/outlook/overview"),
     :shared_input("/_calls/handing_in/*", "camp_id"),
     :shared_input("/_calls/handing_in/*", "carried"),
   ])

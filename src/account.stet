@@ -12,7 +12,7 @@ pub type UserName = state.UserName
 
 pub fn name_of(db: State, user_id: Str) -> Text { db.names.get(user_id) else "" }
 
-// A count shows only its author's name, so nobody may take another's.
+// An entry shows only its author's name, so nobody may take another's.
 pub fn set_name(edit db: State, user_id: Str, name: UserName) {
   others = db.names.all().to_list().filter(((other_id, _)) => other_id != user_id)
   names.check_is_free(name, others.map(((_, other)) => Text(other)), "person")

@@ -9,30 +9,30 @@ import ./state { State, quartermaster_to }
 
 pub type Details = state.CampDetails
 
-// `tally` is from the count that the camp uses, and `balance` is that with the loads since.
+// `in_use` is the count that the camp uses, and `balance` is that with the loads since.
 pub data Camp {
   key id: Text,
   details: Details,
   is_base: Bool,
   is_standing: Bool,
   was_packed_up: Bool,
-  tally: Tally?,
+  in_use: Tally?,
   balance: Balance,
 }
 
 fn shown(user: User, db: State, id: Str, camp: state.Camp) -> Camp {
-  claim db.holds(id, result.tally?.stock)
+  claim db.is_stock_in_use(id, result.in_use?.stock)
   claim if db.is_valid() { result.balance.units() == db.balance(id) }
 
-  tally = db.count_in_use(user, id)?.tally
+  in_use = db.count_in_use(user, id)?.tally
   Camp {
     id,
     details: camp.details,
     is_base: db.base(user) == id,
     is_standing: camp.is_standing,
     was_packed_up: camp.was_packed_up(),
-    balance: db.balance_from(user, id, tally),
-    tally,
+    balance: db.balance_from(user, id, in_use),
+    in_use,
   }
 }
 
@@ -64,7 +64,7 @@ pub fn among(user: User, db: State, ids: [Text]) -> List<Camp> {
 pub spec fn is_true_of(user: User, db: State, camp: Camp) -> Bool {
   camp.is_standing == db.has_standing(camp.id)
     and camp.is_base == (db.base(user) == camp.id)
-    and db.holds(camp.id, camp.tally?.stock)
+    and db.is_stock_in_use(camp.id, camp.in_use?.stock)
     and (if db.is_valid() { camp.balance.units() == db.balance(camp.id) })
 }
 

@@ -3,7 +3,7 @@
 import test_tabs { css }
 import server/scenarios
 import ./account { joined }
-import ./counts
+import ./entry_log
 import ./forecasts
 import ./main { play }
 import ./sample { accept, correct, count_at, days_left, stock_the_valley }
@@ -27,7 +27,7 @@ test "mending a typo, even twice, doesn't let the morning's count beat the eveni
     ]
     expect tab.texts(css(".forecast strong")) == ["Days left would stay at 15."]
     tab.click("Accept count {mended_again}")
-    expect ana.send(Server.counts.one(mended_again)).status is :accepted and days_left(ana) == 15
+    expect ana.send(Server.entry_log.one(mended_again)).status is :accepted and days_left(ana) == 15
 
     sample.send_back(quim, evening, "That was Toro's.")
     expect days_left(ana) == 18

@@ -56,7 +56,7 @@ fn corrects_own_entry(old_entry: Entry?, new_entry: Entry?, before: State, after
     and is_newly_corrected(earlier, before, after)
 }
 
-// A corrected count stays so, and by the rule above, no later change can give it another successor.
+// A corrected entry stays so, and by the rule above, no later change can give it another successor.
 fn has_one_successor(number: Int, before: State, after: State) -> Bool {
   not is_newly_corrected(number, before, after)
     or after.counts.total_change(before.counts, it => Int(it.corrects == number)) == 1
@@ -66,7 +66,7 @@ fn is_newly_corrected(number: Int, before: State, after: State) -> Bool {
   before.counts.get(number)?.status != :corrected and after.counts.get(number)?.status == :corrected
 }
 
-// So a higher number means that a count was handed in later, which is what settles a tie.
+// So a higher number means that an entry was handed in later, which is what settles a tie.
 fn are_numbered(before: State, after: State) -> Bool {
   after.counts.all_changes(before.counts, (number, was, now) => {
     if was is not none { return now?.number == was?.number }

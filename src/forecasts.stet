@@ -3,8 +3,8 @@ import server/backend { User }
 import ../share/expedition { Expedition }
 import ../share/supplies { Balance }
 import ../share/tallies { Tally }
-import ./counts
 import ./entry
+import ./entry_log
 import ./outlook
 import ./review_meaning { is_camp_forecast, is_forecast }
 import ./roles { Role }
@@ -27,7 +27,7 @@ pub data CampForecast {
 // those without each route, where they differ. An Accept only checks `at_camps`, so that accepting
 // one camp's entry doesn't hold up another's.
 pub data Pending {
-  entry: counts.Entry,
+  entry: entry_log.Entry,
   at_camps: List<CampForecast>,
   days: (Int, Int)?,
   routes: List<RouteDays>,
@@ -79,7 +79,7 @@ fn forecast(
 
   at_camps = camp_forecasts(user, db, waiting)
   pending = Pending {
-    entry: counts.shown(user, db, waiting, none),
+    entry: entry_log.shown(user, db, waiting, none),
     at_camps,
     days: none,
     routes: [],

@@ -119,7 +119,7 @@ test "what's used up is taken off, unless the count includes it, and waiting tak
       "Days left would stay at 16.",
     ]
     tab.click("Accept load {number}")
-    expect ana.send(Server.counts.one(number)).status is :accepted and days_left(ana) == 16
+    expect ana.send(Server.entry_log.one(number)).status is :accepted and days_left(ana) == 16
     tab.close()
     scenarios.move_clock(scenarios.day * 7)
     expect days_left(ana) == 16

@@ -2,7 +2,7 @@ import tasks
 import test_tabs { BrowserTab, css }
 import server/scenarios { anonymous, kill, start, wait }
 import ./account { joined }
-import ./counts
+import ./entry_log
 import ./main { play }
 import ./sample { count_at, map_the_valley, tally_of }
 
@@ -64,7 +64,7 @@ test "of two corrections and an accept that are sent at once, just one works" wi
       })
 
       expect worked.count(it => it) == 1
-      statuses = ana.send(Server.counts.list()).map(it => it.status.name).join(" ")
+      statuses = ana.send(Server.entry_log.list()).map(it => it.status.name).join(" ")
       expect statuses == if worked[quims_turn] { "accepted" } else { "waiting corrected" }
     })
   })
@@ -108,7 +108,7 @@ test "each mistake in a count is explained, and what was typed stays" with scena
       expect tab.texts(css(".field-error")) == [message] and tab.value(field) == typed
     }
 
-    expect quim.send(Server.counts.list()).is_empty()
+    expect quim.send(Server.entry_log.list()).is_empty()
     tab.click("It was today")
     expect tab.value("Counted on") == "2027-03-01"
   })

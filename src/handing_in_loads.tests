@@ -2,7 +2,7 @@
 import test_tabs { BrowserTab, css }
 import server/scenarios
 import ../share/tallies { Tally }
-import ./counts
+import ./entry_log
 import ./handing_in
 import ./sample { accept, camp_named, carry, count_at, load_of, on_5_march, use_up }
 
@@ -10,7 +10,7 @@ test "a load that can't be right is refused with a reason, as a correction too" 
   on_5_march((quim, ana, _) => {
     number = carry(ana, "Piedra", "Toro", "2027-03-02", 1, 1)
     sample.pack_up_icefield(quim)
-    log = ana.send(Server.counts.list())
+    log = ana.send(Server.entry_log.list())
     for (load, reason) in [
       (load_of(ana, "Toro", "Toro", "2027-03-02", 1, 1), "Choose two different camps."),
       (load_of(ana, "Toro", "Piedra", "2027-03-02", 0, 0), "A load needs some meals or some fuel."),
@@ -27,7 +27,7 @@ test "a load that can't be right is refused with a reason, as a correction too" 
       }
     }
 
-    expect ana.send(Server.counts.list()) == log
+    expect ana.send(Server.entry_log.list()) == log
   })
 }
 
@@ -36,7 +36,7 @@ test "a member can't accept a load, take back another's, or correct one into a c
   on_5_march((quim, ana, bo) => {
     load = load_of(ana, "Icefield", "Río Blanco", "2027-03-02", 48, 4.5)
     number = ana.send(Server.handing_in.hand_in(load))
-    log = ana.send(Server.counts.list())
+    log = ana.send(Server.entry_log.list())
     expect ana.send(sample.accept_call(quim, number)) fails e
       and e.message == "Only the quartermaster can accept a count or a load."
     not_yours = "Only the person who handed in a load can change it."
@@ -44,10 +44,10 @@ test "a member can't accept a load, take back another's, or correct one into a c
     expect bo.send(Server.handing_in.withdraw(number)) fails e and e.message == not_yours
     expect ana.send(Server.handing_in.correct(number, Tally { ..load, kind: :count })) fails e
       and e.message.starts_with("A count can only be corrected by a count")
-    expect ana.send(Server.counts.list()) == log
+    expect ana.send(Server.entry_log.list()) == log
 
     ana.send(Server.handing_in.withdraw(number))
-    expect ana.send(Server.counts.one(number)).status is :withdrawn
+    expect ana.send(Server.entry_log.one(number)).status is :withdrawn
   })
 }
 
@@ -99,7 +99,8 @@ test "a camp's screen starts a load from that camp, which may have been used up"
     tab.type("Stove fuel, in liters", "0")
     tab.click("Hand in")
     expect tab.is_visible("Used up at Toro")
-    expect ana.send(Server.counts.one(5)).tally == load_of(ana, "Toro", none, "2027-03-05", 12, 0)
+    expect ana.send(Server.entry_log.one(5)).tally
+      == load_of(ana, "Toro", none, "2027-03-05", 12, 0)
 
     tab.click("Hand in another")
     expect tab.texts(css("h1")) == ["Hand in a load"] and tab.value("Meals") == ""
@@ -117,7 +118,7 @@ test "a load that's half typed is still a load after a reload, and its fate can 
     tab.click("Correct")
     tab.type("What happened", "Used up: eaten, burned or lost")
     tab.click("Hand in")
-    expect ana.send(Server.counts.one(6)).tally == load_of(ana, "Toro", none, "2027-03-02", 6, 0)
+    expect ana.send(Server.entry_log.one(6)).tally == load_of(ana, "Toro", none, "2027-03-02", 6, 0)
   })
 }
 
@@ -134,7 +135,7 @@ test "each mistake in a load is explained at its field" with scenarios, test_tab
       expect tab.texts(css(".field-error")) == [message]
     }
 
-    expect ana.send(Server.counts.list()).size == 4
+    expect ana.send(Server.entry_log.list()).size == 4
   })
 }
 
@@ -149,7 +150,7 @@ test "a member hears that their load was returned, corrects it, and withdraws th
     tab.click("Correct")
     tab.type("To", "Piedra")
     tab.click("Hand in")
-    expect ana.send(Server.counts.one(6)).tally
+    expect ana.send(Server.entry_log.one(6)).tally
       == load_of(ana, "Icefield", "Piedra", "2027-03-02", 48, 4.5)
 
     tab.click("Withdraw")

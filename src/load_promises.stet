@@ -6,7 +6,7 @@ import ../share/supplies { Balance }
 import ../share/words { Reason }
 import ./accepting
 import ./camps
-import ./counts
+import ./entry_log
 import ./forecasts { CampForecast }
 import ./outlook
 import ./promises { accept_as_shown }
@@ -72,9 +72,9 @@ pub fn a_load_leaves_a_later_count_alone(
   before = camps.one(user, db, camp_id)
   accept_as_shown(user, edit db, edit tx, number, at_camps)
   after = camps.one(user, db, camp_id)
-  is_counted_since = before.tally is some(count) and count.date >= load.date
+  is_counted_since = before.in_use is some(count) and count.date >= load.date
   is_elsewhere = camp_id != load.camp_id and camp_id != load.destination()
-  after.tally == before.tally
+  after.in_use == before.in_use
     and (after.balance == before.balance or not (is_counted_since or is_elsewhere))
 }
 
@@ -84,7 +84,7 @@ pub fn returning_undoes_accepting(
   edit db: State,
   edit tx: Tx,
   at_camps: List<CampForecast>,
-  seen: Seen<counts.Entry>,
+  seen: Seen<entry_log.Entry>,
   balances: Seen<List<(Text, Balance)>>,
   reason: Reason,
 ) -> Bool {

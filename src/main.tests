@@ -1,7 +1,7 @@
 // Scenes run the real main on a simulated network, disk and clock.
 import server/scenarios
 import ./account { joined }
-import ./counts
+import ./entry_log
 import ./handing_in
 import ./sample
 
@@ -30,6 +30,6 @@ test "a correction is saved whole and once, even if the server crashes or its di
     same_call = ana.with_header("idempotency-key", "correction")
     _ = simulate(() => same_call.post_call(call))
     expect same_call.send(call) == 2
-    expect ana.send(Server.counts.list()).map(it => it.status) == [:waiting, :corrected]
+    expect ana.send(Server.entry_log.list()).map(it => it.status) == [:waiting, :corrected]
   })
 }

@@ -75,9 +75,9 @@ pub spec fn State.has_balances(self, balances: Map<Text, Balance>) -> Bool {
   }
 }
 
-// Whether `held` is the stock of that camp's count in use.
-pub spec fn State.holds(self, camp_id: Str, held: Stock?) -> Bool {
-  stock = held else return every number: Int { @candidate_at(camp_id, number) is none }
+// Whether `counted` is the stock of that camp's count in use, or is none if it uses none.
+pub spec fn State.is_stock_in_use(self, camp_id: Str, counted: Stock?) -> Bool {
+  stock = counted else return every number: Int { @candidate_at(camp_id, number) is none }
   any number: Int {
     @candidate_at(camp_id, number) is some(used)
       and used.tally.stock == stock
@@ -201,7 +201,7 @@ pub spec fn State.is_same_but_for_reviews(self, other: State) -> Bool {
   }
 }
 
-// The log still has each count that it had, whatever its status, and any other has a later number.
+// The log still has each entry that it had, whatever its status, and any other has a later number.
 pub spec fn State.continues_log_of(self, before: State) -> Bool {
   every number: Int {
     if before.counts.row(number) is some(was) {
@@ -213,7 +213,7 @@ pub spec fn State.continues_log_of(self, before: State) -> Bool {
   }
 }
 
-// Nothing that's done later moves a count's place. This goes by induction along its corrections.
+// Nothing that's done later moves an entry's place. This goes by induction along its corrections.
 proof fn keeps_its_place(before: State, after: State, was: Entry, now: Entry) {
   require after.continues_log_of(before) and says_the_same(was, now)
   require was.number <= before.counts.size()

@@ -8,7 +8,7 @@ import server/scenarios { TestClient }
 import ./account { UserName, joined }
 import ./camp_routes
 import ./camps
-import ./counts
+import ./entry_log
 import ./main { play }
 import ./people
 import ./sample { add_route, camp_named, map_the_valley, route_named }
@@ -104,7 +104,7 @@ test "a member can't take another's name, and hand in a count under it" with sce
     tab.type("Your name", "bo")
     tab.click("Change name")
     number = sample.count_at(ana, "Toro", "2027-03-01", 900, 9)
-    expect quim.send(Server.counts.one(number)).author == "ana"
+    expect quim.send(Server.entry_log.one(number)).author == "ana"
     expect tab.has_text(css("main"), "There's already a person with that name.")
   })
 }

@@ -5,7 +5,7 @@ import test_tabs { css }
 import server/scenarios { TestClient, day, kill, start }
 import ./account { joined, signed_in }
 import ./camps
-import ./counts
+import ./entry_log
 import ./main { play }
 import ./sample {
   accept, add_lago, camp_named, count_at, days_left, numbers_in_use_at, on_5_march,
@@ -108,7 +108,7 @@ test "a count that's dated before the packing up can be accepted, but isn't used
     expect tab.is_visible("It wouldn't be used, as the camp was packed up after this count.")
     expect tab.texts(css(".forecast strong")) == ["Days left would stay at 19."]
     tab.click("Accept count {number}")
-    expect ana.send(Server.counts.one(number)).status is :accepted and days_left(ana) == 19
+    expect ana.send(Server.entry_log.one(number)).status is :accepted and days_left(ana) == 19
   })
 }
 
@@ -159,7 +159,7 @@ test "if a count is accepted as its camp is packed up, just one of them works" w
     simulate(only: [], () => {
       worked = tasks.map_index(2, i => race[i].send().status() == 200)
       expect worked[0] != worked[1]
-      expect quim.send(Server.counts.one(number)).is_in_use == worked[0]
+      expect quim.send(Server.entry_log.one(number)).is_in_use == worked[0]
     })
   })
 }

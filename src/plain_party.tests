@@ -1,12 +1,12 @@
 // A slow, plain model of the whole app, written from SPEC.md and NOTES.md. It uses none of the
 // app's code. season.tests compares the server with it.
 
-// These are all small, so that steps often meet at one camp, date or count.
+// These are all small, so that steps often meet at one camp, date or entry.
 pub type CampNumber = Int where 0 <= it < 4
 pub type DaysAgo = Int where 0 <= it < 3
 pub type Amount = Int where 0 <= it <= 60
 pub type Ration = Int where 1 <= it <= 4
-pub type Back = Int where 0 <= it < 3  // how far back from the latest count or route
+pub type Back = Int where 0 <= it < 3  // how far back from the latest entry or route
 
 pub type Person = ana | quim
 

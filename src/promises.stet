@@ -9,7 +9,7 @@ import ../share/words { Note, Reason }
 import ./accepting
 import ./camp_routes { Route }
 import ./camps { Camp }
-import ./counts
+import ./entry_log
 import ./forecasts { CampForecast }
 import ./handing_in
 import ./outlook
@@ -23,7 +23,7 @@ pub type Step =
   | hand_in(Tally)
   | correct(Int, Tally)
   | withdraw(Int)
-  | return_unaccepted(Seen<counts.Entry>, Seen<List<(Text, Balance)>>, Reason)
+  | return_unaccepted(Seen<entry_log.Entry>, Seen<List<(Text, Balance)>>, Reason)
 
 pub fn no_figure_changes_until_accepted(
   user: User,
@@ -167,7 +167,7 @@ pub fn a_late_return_does_what_was_shown(
   proved require drawn.is_valid() and db.is_valid()
   claim if succeeds { result }
 
-  shown = counts.one(user, drawn, number)
+  shown = entry_log.one(user, drawn, number)
   balances = returning.if_returned(user, drawn, number)
   (camp_id, balance) = balances.get(end) else return true
   before = db.count_in_use(user, camp_id)
@@ -203,9 +203,9 @@ pub fn a_camp_that_is_set_up_again_is_empty(
   plan.balances.get(seen.value.id) == Balance {}
 }
 
-// This covers a load too. `other` is any entry but this one and its own corrections, whatever the
+// `other` is any entry but this one and its own corrections, whatever the
 // status of either.
-pub fn mending_a_count_changes_no_rank(
+pub fn mending_an_entry_changes_no_rank(
   user: User,
   edit db: State,
   edit tx: Tx,

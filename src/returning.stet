@@ -4,8 +4,8 @@ import server/backend { Tx, User }
 import ../share/supplies { Balance }
 import ../share/tallies { Tally }
 import ../share/words { Reason }
-import ./counts
 import ./entry { Review }
+import ./entry_log
 import ./review_meaning { are_left_by_return, may_return }
 import ./roles { Role }
 import ./state { State, quartermaster_to }
@@ -28,7 +28,7 @@ export mutation send_back(
   user: User,
   edit db: State,
   edit tx: Tx,
-  seen: Seen<counts.Entry>,
+  seen: Seen<entry_log.Entry>,
   seen_balances: Seen<List<(Text, Balance)>>,
   reason: Reason,
 ) {
@@ -43,7 +43,7 @@ export mutation send_back(
   }
 
   quartermaster = quartermaster_to("return a count or a load", tx)
-  shown = counts.one(user, db, seen.value.number)
+  shown = entry_log.one(user, db, seen.value.number)
   if shown.status != seen.value.status or shown.status is not :waiting | :accepted {
     fail calls.invalid(entry.news_of(shown.status, shown.tally.noun()))
   }

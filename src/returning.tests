@@ -20,7 +20,7 @@ test "a quartermaster returns a waiting count and an accepted one, and has to sa
     expect tab.is_visible("Say what's wrong, in up to 500 characters.")
     tab.type("What's wrong with it?", "900?")
     tab.click("Return it")
-    expect ana.send(Server.counts.one(number)).review?.reason == "900?"
+    expect ana.send(Server.entry_log.one(number)).review?.reason == "900?"
 
     tab.visit("/counts/4")
     begin_return(tab, "Return count 4", "Nobody went to the icefield.")

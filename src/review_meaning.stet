@@ -4,8 +4,8 @@ import server/backend { User }
 import ../share/expedition { Expedition }
 import ../share/supplies { Balance }
 import ./accepting_all { CampsAfterBatch, SameDay }
-import ./counts
 import ./entry
+import ./entry_log
 import ./forecasts { CampForecast, Pending }
 import ./roles { Role }
 import ./route_days
@@ -104,12 +104,12 @@ pub spec fn may_return(
   user: User,
   db: State,
   rank: Int,
-  seen: counts.Entry,
+  seen: entry_log.Entry,
   balances: [(Text, Balance)],
 ) -> Bool {
   rank >= Role.quartermaster.rank()
     and db.saved_entry(seen.number)?.status is some(:waiting | :accepted)
-    and counts.one(user, db, seen.number) returns now
+    and entry_log.one(user, db, seen.number) returns now
     and seen == now
     and are_left_by_return(db, seen.number, balances)
 }

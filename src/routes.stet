@@ -7,7 +7,7 @@ import ./account
 import ./account_mail
 import ./camp_routes
 import ./camps
-import ./counts
+import ./entry_log
 import ./forecasts
 import ./handing_in
 import ./outlook
@@ -30,7 +30,7 @@ pub fn add(edit router: backend.Router) {
   account.add_routes(edit router)
   camp_routes.add_routes(edit router)
   camps.add_routes(edit router)
-  counts.add_routes(edit router)
+  entry_log.add_routes(edit router)
   forecasts.add_routes(edit router)
   handing_in.add_routes(edit router)
   outlook.add_routes(edit router)

@@ -16,8 +16,8 @@ import ./accepting_all
 import ./account { joined }
 import ./camp_routes { Route }
 import ./camps { Camp }
-import ./counts
 import ./entry { Status }
+import ./entry_log
 import ./forecasts { CampForecast }
 import ./handing_in
 import ./main { play }
@@ -112,17 +112,17 @@ pub fn balance_at(member: TestClient, camp: Str) -> (Int, Liters) {
 }
 
 pub fn numbers_in_use_at(member: TestClient, camp: Str) -> List<Int> {
-  history = member.send(Server.counts.at_camp(camp_named(member, camp).id))
+  history = member.send(Server.entry_log.at_camp(camp_named(member, camp).id))
   history.filter(it => it.is_in_use).map(it => it.number)
 }
 
 pub fn is_waiting(member: TestClient, number: Int) -> Bool {
-  member.send(Server.counts.one(number)).status is :waiting
+  member.send(Server.entry_log.one(number)).status is :waiting
 }
 
 // Of the entries after the valley's own four, in the order that they were handed in.
 pub fn statuses(member: TestClient) -> List<Status> {
-  member.send(Server.counts.list()).reversed()[4..].map(it => it.status)
+  member.send(Server.entry_log.list()).reversed()[4..].map(it => it.status)
 }
 
 pub fn camp_named(member: TestClient, name: Str) -> Camp {
@@ -177,7 +177,7 @@ pub fn correct(
   member.send(Server.handing_in.correct(number, tally_of(member, camp, date, meals, fuel)))
 }
 
-// The call that Accept would make on Quim's screen as it is now. If the count isn't in the queue,
+// The call that Accept would make on Quim's screen as it is now. If the entry isn't in the queue,
 // nothing is sent as seen.
 pub fn accept_call(quim: TestClient, number: Int) -> ExportCall<List<Redrawn>> {
   pending = quim.send(Server.forecasts.queue()).first_where(it => it.entry.number == number)
@@ -196,7 +196,7 @@ pub fn accept_all_call(quim: TestClient) -> ExportCall<List<Redrawn>> {
 pub fn accept_all(quim: TestClient) { _ = quim.send(accept_all_call(quim)) }
 
 pub fn return_call(quim: TestClient, number: Int, reason: Reason) -> ExportCall<()> {
-  shown = quim.send(Server.counts.one(number))
+  shown = quim.send(Server.entry_log.one(number))
   balances = quim.send(Server.returning.if_returned(number))
   Server.returning.send_back(Seen.of(shown), Seen.of(balances), reason)
 }

@@ -10,7 +10,7 @@ import ./accepting_all
 import ./account { joined }
 import ./camp_routes
 import ./camps
-import ./counts
+import ./entry_log
 import ./forecasts
 import ./handing_in
 import ./main { play }
@@ -37,8 +37,8 @@ fn Crew.load(self, slip: Slip, fate: Fate) -> Tally {
   Tally { ..@tally(slip), kind }
 }
 
-fn Crew.count(self, back: Back) -> counts.Entry {
-  log = @ana.send(Server.counts.list()).reversed()
+fn Crew.entry(self, back: Back) -> entry_log.Entry {
+  log = @ana.send(Server.entry_log.list()).reversed()
   log[place(back, log.size)]
 }
 
@@ -53,20 +53,20 @@ fn Crew.send(self, step: Step, new_name: Str) {
   match step {
     :hand_in(who, slip) => _ = @client(who).send(Server.handing_in.hand_in(@tally(slip)))
     :correct(who, back, slip) =>
-      _ = @client(who).send(Server.handing_in.correct(@count(back).number, @tally(slip)))
+      _ = @client(who).send(Server.handing_in.correct(@entry(back).number, @tally(slip)))
     :hand_in_load(who, slip, fate) =>
       _ = @client(who).send(Server.handing_in.hand_in(@load(slip, fate)))
     :correct_load(who, back, slip, fate) =>
-      _ = @client(who).send(Server.handing_in.correct(@count(back).number, @load(slip, fate)))
+      _ = @client(who).send(Server.handing_in.correct(@entry(back).number, @load(slip, fate)))
     :mend(who, back, amount) => {
-      seen = @count(back)
+      seen = @entry(back)
       tally = Tally { ..seen.tally, stock: Stock { meals: amount, fuel: Liters.units(amount) } }
       _ = @client(who).send(Server.handing_in.correct(seen.number, tally))
     }
-    :withdraw(who, back) => @client(who).send(Server.handing_in.withdraw(@count(back).number))
-    :accept(back) => sample.accept(@quim, @count(back).number)
+    :withdraw(who, back) => @client(who).send(Server.handing_in.withdraw(@entry(back).number))
+    :accept(back) => sample.accept(@quim, @entry(back).number)
     :accept_all => sample.accept_all(@quim)
-    :send_back(back) => sample.send_back(@quim, @count(back).number, "Recount it.")
+    :send_back(back) => sample.send_back(@quim, @entry(back).number, "Recount it.")
     :add_route(from, to) => sample.add_route(@quim, new_name, :pass, "{from}", "{to}")
     :reroute(back, from, to) => {
       seen = @route(back)
@@ -160,7 +160,7 @@ fn compare_accepting_all(quim: TestClient, party: Party) {
   for i, camp in ends {
     shown = forecast.after.camps[i]
     expect shown.details.name == "{camp}" and amounts(shown.balance) == then.sum_at(camp)
-    expect shown.tally.map(it => Int(it.stock.meals))
+    expect shown.in_use.map(it => Int(it.stock.meals))
       == then.in_use(camp).map(at => Int(then.log[at].slip.meals))
 
     is_new_count = then.in_use(camp) is some(at) and waiting.has(at)
@@ -180,7 +180,7 @@ fn compare_returns(quim: TestClient, party: Party) {
 
 fn compare_camps(ana: TestClient, party: Party) {
   for number, camp in ana.send(Server.camps.list()) {
-    shown = ana.send(Server.counts.reckoning(camp.id))
+    shown = ana.send(Server.entry_log.reckoning(camp.id))
     expect shown.count.map(it => it.number - 1) == party.in_use(number)
     expect shown.loads.map(it => it.number - 1) == party.loads_at(number)
     expect amounts(shown.balance) == party.sum_at(number) and camp.balance == shown.balance
@@ -188,7 +188,7 @@ fn compare_camps(ana: TestClient, party: Party) {
 }
 
 fn compare_log(ana: TestClient, party: Party) {
-  log = ana.send(Server.counts.list()).reversed()
+  log = ana.send(Server.entry_log.list()).reversed()
   expect log.size == party.log.size
   for at, entry in party.log {
     expect log[at].status.name == entry.status and log[at].corrects == entry.corrects

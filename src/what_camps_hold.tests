@@ -2,7 +2,7 @@
 import test_tabs { css }
 import server/scenarios { TestClient }
 import ./account { joined }
-import ./counts
+import ./entry_log
 import ./handing_in
 import ./main { play }
 import ./sample {
@@ -11,7 +11,7 @@ import ./sample {
 }
 
 fn numbers_in_use(member: TestClient) -> List<Int> {
-  member.send(Server.counts.list()).filter(it => it.is_in_use).map(it => it.number)
+  member.send(Server.entry_log.list()).filter(it => it.is_in_use).map(it => it.number)
 }
 
 test "an older count never replaces a newer one, unless that's returned" with scenarios {

@@ -67,7 +67,7 @@ view QuestionDialog(question: Question, on.yes, on.close) {
         </ul>
         for camp in @after.camps {
           if tie_at(camp, question.cards) is some(tie) { <p>{tie}</p> }
-          count = camp.tally else continue
+          count = camp.in_use else continue
           for pair in @after.same_day if pair.camp_id == camp.id key pair.load {
             <p>{wording.warning_of_same_day(camp.details.name, count.date, pair.load)}</p>
           }
@@ -91,7 +91,7 @@ fn how_many(cards: [Pending]) -> Text {
 
 // A card only tells of a tie with the count in use, and not of one with another waiting count.
 fn tie_at(camp: Camp, cards: [Pending]) -> Text? {
-  used = try camp.tally
+  used = try camp.in_use
   tied = cards.count(it => {
     tally = it.entry.tally
     not tally.is_load()

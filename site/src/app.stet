@@ -7,8 +7,8 @@ import ./account_screen
 import ./camp_screen
 import ./camps_screen
 import ./entry_screen
-import ./counts_screen
 import ./hand_in_screens
+import ./log_screen
 import ./outlook_screen
 import ./people_screen
 import ./reset_screens

@@ -3,7 +3,7 @@ import calls
 import widgets/dialog
 import ../../src/account
 import ../../src/camps { Camp }
-import ../../src/counts
+import ../../src/entry_log
 import ./camp_forms { EditCampDialog }
 import ./camps_screen { CampBadge }
 import ./entry_table { EntryTable }
@@ -16,8 +16,8 @@ view CampScreen(id: Text) at "/camps/{id}" in Shell {
   live me = await Server.account.me()
   live camp = await Server.camps.one(id)
   live all_camps = await Server.camps.list()
-  live reckoning = await Server.counts.reckoning(id)
-  live history = await Server.counts.at_camp(id)
+  live reckoning = await Server.entry_log.reckoning(id)
+  live history = await Server.entry_log.at_camp(id)
 
   <title>{@camp.details.name}</title>
   <header>

@@ -22,7 +22,7 @@ fn CampRow.new(camp: Camp) -> CampRow {
     name: camp.details.name,
     meals: held?.meals,
     fuel: held?.fuel,
-    counted_on: camp.tally?.date,
+    counted_on: camp.in_use?.date,
   }
 }
 
@@ -62,7 +62,7 @@ view CampTable(all_camps: [Camp]) {
     empty="The quartermaster hasn't recorded any camps yet."
   >
     view cell(row, field) {
-      match (field, row.camp.tally) {
+      match (field, row.camp.in_use) {
         ("name", _) => <CampTitle camp={row.camp}/>
         ("meals", _) if row.meals is some(meals) => "{meals.with_commas()}"
         ("fuel", _) if row.fuel is some(fuel) => "{wording.liters(fuel)}"

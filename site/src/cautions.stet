@@ -1,11 +1,11 @@
 // What a member should know before they trust the figures, and the entries that they have to redo.
 import icons { Icon }
 import ../../src/camps { Camp }
-import ../../src/counts { Entry, Waiting }
+import ../../src/entry_log { Entry, Waiting }
 import ./today
 import ./wording
 
-pub view ReturnedCounts(returned: [Entry]) {
+pub view ReturnedEntries(returned: [Entry]) {
   for entry in returned {
     <div class="alert danger returned">
       <Icon name={icons.undo_2}/>
@@ -22,10 +22,10 @@ pub view ReturnedCounts(returned: [Entry]) {
 }
 
 pub view Cautions(all_camps: [Camp], waiting: Waiting) {
-  live uncounted = all_camps.filter(camp => camp.tally is none)
+  live uncounted = all_camps.filter(camp => camp.in_use is none)
   live empty = @uncounted.filter(camp => camp.balance.is_empty())
   live stocked = @uncounted.filter(camp => not camp.balance.is_empty())
-  live stale = all_camps.filter(camp => camp.tally is some(it) and today.is_long_ago(it.date))
+  live stale = all_camps.filter(camp => camp.in_use is some(it) and today.is_long_ago(it.date))
 
   for camp in all_camps if camp.balance.is_short() {
     <div class="alert warning shortfall">

@@ -1,12 +1,12 @@
 // One count or load in full, with room for whatever can be done about it.
 import widgets/relative_time { RelativeTime }
 import ../../share/supplies { Balance }
-import ../../src/counts { Entry, Review }
+import ../../src/entry_log { Entry, Review }
 import ./entry_table { StandingBadge, standing_of }
 import ./wording
 
 pub view EntryCard(entry: Entry, children: view()) {
-  <article class="card stack count">
+  <article class="card stack entry">
     <div class="row">
       <h2><a href="/camps/{entry.tally.camp_id}">{wording.subject(entry)}</a></h2>
       <StandingBadge standing={standing_of(entry)}/>

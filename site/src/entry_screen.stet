@@ -2,7 +2,7 @@
 import icons { Icon }
 import widgets/dialog
 import ../../src/account
-import ../../src/counts
+import ../../src/entry_log
 import ../../src/handing_in
 import ./entry_card { EntryCard }
 import ./entry_table { standing_of }
@@ -12,7 +12,7 @@ import ./wording
 
 view EntryScreen(number: Int) at "/counts/{number}" in Shell {
   live me = await Server.account.me()
-  live entry = await Server.counts.one(number)
+  live entry = await Server.entry_log.one(number)
   live title = wording.title(@entry.tally.kind, number)
 
   <title>{@title}</title>

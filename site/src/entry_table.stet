@@ -3,7 +3,7 @@ import fields
 import time
 import extra/data_table
 import ../../share/supplies { Liters }
-import ../../src/counts { Entry }
+import ../../src/entry_log { Entry }
 import ./wording
 
 pub table Standing  | label: Str          | tone: Literal {

@@ -5,7 +5,7 @@ import widgets/toasts
 import ../../share/calendar { date_in_patagonia }
 import ../../share/tallies { Kind, Tally }
 import ../../src/camps { Camp }
-import ../../src/counts
+import ../../src/entry_log
 import ../../src/handing_in
 import ./entry_card { Verdict }
 import ./form_parts { CampSelect, Field, FormButtons }
@@ -71,7 +71,7 @@ view NewEntryForm(camp: Str, kind: Kind, all_camps: [Camp]) {
 
 view CorrectionScreen(number: Int) at "/counts/{number}/correct" in Shell {
   live all_camps = await Server.camps.list()
-  live earlier = await Server.counts.one(number)
+  live earlier = await Server.entry_log.one(number)
 
   // allow(unchecked-edit): What an entry says never changes, and this form adds a new one.
   var draft = Draft.of(@earlier.tally)

@@ -6,7 +6,7 @@ import widgets/dialog
 import widgets/toasts
 import widgets/tooltips
 import ../../src/account
-import ../../src/counts
+import ../../src/entry_log
 import ./sign_in { SignInAgain }
 
 pub view Layout(children: view()) {
@@ -75,7 +75,7 @@ view Sections(is_quartermaster: Bool) {
 }
 
 view ReviewLink() {
-  live queue = Server.counts.how_many_wait()
+  live queue = Server.entry_log.how_many_wait()
   live waiting = @queue.map(it => it.counts + it.loads)
 
   <a href="/review" aria-current={if_in("review")}>

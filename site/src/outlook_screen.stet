@@ -1,8 +1,8 @@
 // The first screen, which says how long the party can last.
 import ../../src/account
-import ../../src/counts
+import ../../src/entry_log
 import ../../src/outlook { Overview }
-import ./cautions { Cautions, ReturnedCounts }
+import ./cautions { Cautions, ReturnedEntries }
 import ./cut_table { CutTable }
 import ./days_left { DaysLeft }
 import ./layout { Shell }
@@ -12,12 +12,12 @@ import ./what_if { WhatIf }
 view OutlookScreen() at "/" in Shell {
   live me = await Server.account.me()
   live overview = await Server.outlook.overview()
-  live returned = await Server.counts.returned_to_me()
-  live waiting = await Server.counts.how_many_wait()
+  live returned = await Server.entry_log.returned_to_me()
+  live waiting = await Server.entry_log.how_many_wait()
   var is_setting_needs = false
 
   <title>"Days of Food Left"</title>
-  <ReturnedCounts returned={@returned}/>
+  <ReturnedEntries returned={@returned}/>
   if @overview.expedition is some(expedition) {
     <DaysLeft expedition={expedition} camp_count={@overview.camps.size}>
       <a class="button" href="/hand-in">"Hand in a count"</a>

@@ -3,7 +3,7 @@ import fields
 import time
 import extra/data_table
 import ../../share/supplies { Balance, Liters }
-import ../../src/counts { Entry, Reckoning }
+import ../../src/entry_log { Entry, Reckoning }
 import ./wording
 
 data Row { what: Text, number: Int, date: time.Date, meals: Int, fuel: Liters, is_load: Bool }

@@ -2,7 +2,7 @@
 import icons { Icon }
 import widgets/dialog
 import ../../share/supplies { Balance }
-import ../../src/counts { Entry }
+import ../../src/entry_log { Entry }
 import ../../src/returning
 import ./entry_card { WouldHold }
 import ./form_parts { FormButtons }

@@ -19,7 +19,7 @@ import ../../share/supplies { Balance }
 import ../../share/words { Reason }
 import ../../src/accepting { Redrawn }
 import ../../src/accepting_all { CampsAfterBatch }
-import ../../src/counts { Entry }
+import ../../src/entry_log { Entry }
 import ../../src/forecasts { CampForecast, Pending }
 import ../../src/returning
 

@@ -4,7 +4,7 @@ import time
 import ../../share/supplies { Balance, Liters }
 import ../../share/tallies { Kind }
 import ../../src/camps { Camp }
-import ../../src/counts { Entry }
+import ../../src/entry_log { Entry }
 
 pub fn days(number: Int) -> Text { number.with_noun("day", "days") }
 
@@ -16,7 +16,7 @@ pub fn stock(amounts: Balance) -> Text { "{meals(amounts.meals)} · {liters(amou
 
 // Returns none for a camp that's empty and uncounted, for which no amounts are written.
 pub fn known_holding(camp: Camp) -> Balance? {
-  if camp.tally is none and camp.balance.is_empty() { none } else { camp.balance.held() }
+  if camp.in_use is none and camp.balance.is_empty() { none } else { camp.balance.held() }
 }
 
 pub fn held(balance: Balance) -> Text {

@@ -5,7 +5,7 @@ import test_tabs { BrowserTab }
 import server/scenarios { TestClient, wait }
 import ../accepting_all { CampsAfterBatch }
 import ../account { signed_in }
-import ../counts
+import ../entry_log
 import ../forecasts { Pending }
 import ../handing_in
 import ../returning
@@ -46,7 +46,7 @@ fn Session.cards(self) -> Map<Int, Pending> {
   Map.of(@leader.send(Server.forecasts.queue()), it => (it.entry.number, copy it))
 }
 
-fn Session.entry(self, number: Int) -> counts.Entry { @ana.send(Server.counts.one(number)) }
+fn Session.entry(self, number: Int) -> entry_log.Entry { @ana.send(Server.entry_log.one(number)) }
 
 fn picked(pick: Pick, numbers: [Int]) -> Int? { numbers.get(pick % max(numbers.size, 1)) }
 
@@ -59,7 +59,7 @@ fn hand_in(ana: TestClient, slip: Slip) {
   }
 
   day = if slip.is_today { "2027-03-05" } else { "2027-03-04" }
-  meals = ana.send(Server.counts.list()).size
+  meals = ana.send(Server.entry_log.list()).size
   _ = match slip.kind {
     :count => sample.count_at(ana, here, day, meals, 1)
     :carried => sample.carry(ana, here, there, day, meals, 0)
@@ -76,7 +76,7 @@ fn Session.send(self, deed: Deed) {
     }
     :accept(pick) => if picked(pick, waiting) is some(number) { sample.accept(@leader, number) }
     :send_back(pick) => {
-      log = @ana.send(Server.counts.list()).filter(it => it.status is :waiting | :accepted)
+      log = @ana.send(Server.entry_log.list()).filter(it => it.status is :waiting | :accepted)
       if picked(pick, log.map(it => it.number)) is some(number) {
         sample.send_back(@leader, number, "Recount it.")
       }

@@ -4,8 +4,8 @@ import test_tabs { BrowserTab, css }
 import server/scenarios { TestClient, becomes_true, wait }
 import ../../share/tallies { Tally }
 import ../account { joined, signed_in }
-import ../counts
 import ../entry { Status }
+import ../entry_log
 import ../handing_in
 import ../main { play }
 import ../review_page { forecast_on, press, same_day_warnings }
@@ -108,7 +108,7 @@ test "a count isn't accepted over another from the same day without word of the 
     tab.click("Accept count {full}")
     accept(quim, raided)
     wait(10s)
-    expect ana.send(Server.counts.one(raided)).is_in_use
+    expect ana.send(Server.entry_log.one(raided)).is_in_use
     expect tab.texts(css(".forecast p"))
       == ["It would replace a count from the same day (0 meals · 0 L), as it was handed in later."]
   })
@@ -125,12 +125,12 @@ test "Accept is stopped once if the camp has been packed up since its card was d
     tab.click("Accept count {number}")
     pack_up_icefield(leader)
     wait(10s)
-    expect ana.send(Server.counts.one(number)).status is :waiting
+    expect ana.send(Server.entry_log.one(number)).status is :waiting
     expect tab.is_visible("It wouldn't be used, as the camp was packed up after this count.")
 
     tab.set_network(:ok)
     tab.click("Accept count {number}")
-    expect ana.send(Server.counts.one(number)).status is :accepted
+    expect ana.send(Server.entry_log.one(number)).status is :accepted
     expect numbers_in_use_at(ana, "Icefield").is_empty()
   })
 }
@@ -145,7 +145,7 @@ test "a load's Accept is stopped if its camp is packed up, and it then applies o
     tab.click("Accept load {number}")
     sample.pack_up_icefield(leader)
     wait(10s)
-    expect ana.send(Server.counts.one(number)).status is :waiting
+    expect ana.send(Server.entry_log.one(number)).status is :waiting
 
     tab.set_network(:ok)
     sample.set_up_icefield_again(leader)
@@ -205,7 +205,7 @@ test "Accept is stopped once if someone else has changed what its card says"
     wait(5s)
     for status in [Status.waiting, Status.accepted] {
       tab.click("Accept count {number}")
-      expect quim.send(Server.counts.one(number)).status == status
+      expect quim.send(Server.entry_log.one(number)).status == status
       wait(1s)
     }
   })
@@ -225,7 +225,7 @@ test "Accept is stopped once if someone else's review has changed a load's card"
     tab.click("Accept load {elsewhere}")
     for is_accepted in [false, true] {
       tab.click("Accept load 6")
-      expect (ana.send(Server.counts.one(6)).status is :accepted) == is_accepted
+      expect (ana.send(Server.entry_log.one(6)).status is :accepted) == is_accepted
       wait(1s)
     }
   })

@@ -3,7 +3,7 @@ import test_tabs { css }
 import server/scenarios { becomes_true, wait }
 import ../../share/tallies { Tally }
 import ../account { joined, signed_in }
-import ../counts
+import ../entry_log
 import ../handing_in
 import ../main { play }
 import ../review_page { begin_return, changed_since_opened, press }
@@ -41,12 +41,12 @@ test "a count that comes into use while its return is being typed isn't returned
     sample.send_back(quim, newer, "That was Piedra's.")
     wait(5s)
     tab.click("Return it")
-    expect quim.send(Server.counts.one(4)).is_in_use
+    expect quim.send(Server.entry_log.one(4)).is_in_use
     expect tab.has_text(css("dialog"), "Icefield will go back to the latest of its other")
 
     wait(1s)
     tab.click("Return it")
-    expect quim.send(Server.counts.one(4)).review?.reason == "Out of date"
+    expect quim.send(Server.entry_log.one(4)).review?.reason == "Out of date"
   })
 }
 
@@ -68,7 +68,7 @@ test "a Return is stopped once if what its dialog says has changed, drawn yet or
     wait(10s)
     tab.set_network(:ok)
     if is_drawn { tab.click("Return it") }
-    expect ana.send(Server.counts.one(load)).status is :accepted
+    expect ana.send(Server.entry_log.one(load)).status is :accepted
     expect tab.texts(css("dialog li"))[1]
       == "Toro would hold 0 meals and 1.25 L. It would be short by 10 meals."
 
@@ -113,7 +113,8 @@ test "a Return is stopped once if its dialog is redrawn, and keeps the reason"
     wait(1s)
     expect tab.is_visible(changed_since_opened) and is_waiting(ana, 5)
     press(tab, "Return it")
-    expect ana.send(Server.counts.one(5)).review?.reason == "Recount it." and days_left(ana) == 18
+    expect ana.send(Server.entry_log.one(5)).review?.reason == "Recount it."
+      and days_left(ana) == 18
   })
 }
 

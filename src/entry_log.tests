@@ -7,11 +7,11 @@ test "a load is in the log once, and in the log of each of its camps" with scena
   on_5_march((_, ana, _) => {
     expect carry(ana, "Icefield", "Río Blanco", "2027-03-02", 48, 0) == 5
     expect use_up(ana, "Toro", "2027-03-05", 0, 0.01) == 6
-    log = ana.send(Server.counts.list())
+    log = ana.send(Server.entry_log.list())
     expect log.map(it => it.number) == [6, 5, 4, 3, 2, 1]
     expect log[1].camp == "Icefield" and log[1].destination == "Río Blanco"
     for (camp, numbers) in [("Icefield", [5, 4]), ("Río Blanco", [5, 1]), ("Toro", [6, 3])] {
-      history = ana.send(Server.counts.at_camp(sample.camp_named(ana, camp).id))
+      history = ana.send(Server.entry_log.at_camp(sample.camp_named(ana, camp).id))
       expect history.map(it => it.number) == numbers
     }
   })
@@ -89,7 +89,7 @@ test "a row is found by all that it shows, and a camp's filter lists what that c
 
     _ = search(tab, "")
     tab.click("Filter by Camp")
-    at_camp = ana.send(Server.counts.at_camp(sample.camp_named(ana, valley[chosen]).id))
+    at_camp = ana.send(Server.entry_log.at_camp(sample.camp_named(ana, valley[chosen]).id))
     expect toggle_camp(tab, valley[chosen]) == at_camp.map(it => it.number).sorted().reversed()
   })
 }

@@ -1,11 +1,11 @@
 // The log of every count and load.
 import icons { Icon }
-import ../../src/counts
+import ../../src/entry_log
 import ./entry_table { EntryTable }
 import ./layout { Shell }
 
-view CountsScreen() at "/counts" in Shell {
-  live all_counts = await Server.counts.list()
+view LogScreen() at "/counts" in Shell {
+  live all_entries = await Server.entry_log.list()
 
   <title>"Counts and loads"</title>
   <header>
@@ -18,5 +18,5 @@ view CountsScreen() at "/counts" in Shell {
     <a class="button" href="/hand-in/load"><Icon name={icons.plus}/>"Hand in a load"</a>
     <a class="button primary" href="/hand-in"><Icon name={icons.plus}/>"Hand in a count"</a>
   </header>
-  <EntryTable listed={@all_counts} has_toolbar={true}/>
+  <EntryTable listed={@all_entries} has_toolbar={true}/>
 }
