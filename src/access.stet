@@ -76,26 +76,26 @@ pub fn State.set_daily_needs(edit self, _: Quartermaster, needs: Needs) { @needs
 
 // ## Counts and loads
 
-pub fn State.log_size(self, _: User) -> Int { @counts.size() }
+pub fn State.log_size(self, _: User) -> Int { @log.size() }
 
 pub fn State.entry_numbered(self, _: User, number: Int) -> Entry { @find_entry(number) }
 
 pub fn State.entries_at(self, _: User, camp_id: Str) -> List<Entry> {
   claim every saved in result { has_end_at(saved.tally, camp_id) and @has_saved(saved) }
   claim every number: Int {
-    if @counts.row(number) is some(saved) and has_end_at(saved.tally, camp_id) { result.has(saved) }
+    if @log.row(number) is some(saved) and has_end_at(saved.tally, camp_id) { result.has(saved) }
   }
 
-  @counts.all_with_key(it => it.camp, camp_id).values()
+  @log.all_with_key(it => it.camp, camp_id).values()
 }
 
 pub fn State.entries_that_are(self, _: User, status: Status) -> List<Entry> {
   claim every saved in result { saved.status == status and @has_saved(saved) }
   claim every number: Int {
-    if @counts.row(number) is some(saved) and saved.status == status { result.has(saved) }
+    if @log.row(number) is some(saved) and saved.status == status { result.has(saved) }
   }
 
-  @counts.all().values().filter(saved => saved.status == status)
+  @log.all().values().filter(saved => saved.status == status)
 }
 
 // This is worked out and not saved, so it holds for corrections that any release saved.
@@ -107,7 +107,7 @@ pub fn State.placed(self, _: User, take saved: Entry) -> Placed {
     invariant @first_number(first) == @first_number(saved)
 
     number = first.corrects else break
-    earlier = @counts.get(number) else break
+    earlier = @log.get(number) else break
     is_kept = earlier.tally.camp_id == first.tally.camp_id
       and earlier.tally.kind == first.tally.kind
       and earlier.tally.date == first.tally.date
@@ -125,12 +125,12 @@ pub fn State.may_use_at(self, _: User, camp_id: Str, placed: Placed) -> Bool {
 fn State.accepted_counts_at(self, camp_id: Str) -> List<Entry> {
   claim every saved in result { is_accepted_count_of(saved, camp_id) and @has_saved(saved) }
   claim every number: Int {
-    if @counts.row(number) is some(saved) and is_accepted_count_of(saved, camp_id) {
+    if @log.row(number) is some(saved) and is_accepted_count_of(saved, camp_id) {
       result.has(saved)
     }
   }
 
-  @counts.all_with_key(it => it.accepted_count, camp_id).values()
+  @log.all_with_key(it => it.accepted_count, camp_id).values()
 }
 
 // The accepted counts from which a camp picks the one that it uses.
@@ -179,8 +179,8 @@ pub fn State.add_entry(edit self, tx: Tx, take tally: Tally, corrects: Int?) -> 
     every earlier: Int { (old self).saved_entry(earlier) is none or earlier < result }
   }
 
-  number = @counts.size() + 1
-  @counts.insert(number, Entry {
+  number = @log.size() + 1
+  @log.insert(number, Entry {
     number,
     tally,
     author_id: tx.user_id,
@@ -212,7 +212,7 @@ pub fn refusal_to_take_back(user_id: Str, saved: Entry) -> Text? {
 pub fn State.close_own_entry(edit self, tx: Tx, number: Int, status: Status) {
   saved = @find_entry(number)
   if refusal_to_take_back(tx.user_id, saved) is some(reason) { fail calls.forbidden(reason) }
-  @counts.put(number, Entry { ..saved, status })
+  @log.put(number, Entry { ..saved, status })
 }
 
 pub fn State.review_entry(
@@ -222,7 +222,7 @@ pub fn State.review_entry(
   status: Status,
   take review: Review,
 ) {
-  @counts.put(number, Entry { ..@find_entry(number), status, review })
+  @log.put(number, Entry { ..@find_entry(number), status, review })
 }
 
 // A copy of the rows in which those entries are accepted, by nobody. It's only for forecasts, and
@@ -235,12 +235,12 @@ pub fn State.with_accepted(self, _: User, numbers: [Int]) -> State {
   for done, number in numbers {
     invariant then.has_accepted_all(self, numbers[..done])
 
-    then.counts.put(number, Entry { ..@find_entry(number), status: :accepted })
+    then.log.put(number, Entry { ..@find_entry(number), status: :accepted })
   }
 
   then
 }
 
 fn State.find_entry(self, number: Int) -> Entry {
-  @counts.get(number) else fail calls.not_found("There's no such count or load.")
+  @log.get(number) else fail calls.not_found("There's no such count or load.")
 }

@@ -51,33 +51,33 @@ fn corrects_own_entry(old_entry: Entry?, new_entry: Entry?, before: State, after
   if old_entry is not none { return true }
   added = new_entry else return true
   earlier = added.corrects else return true
-  before.counts.get(earlier)?.author_id == added.author_id
-    and before.counts.get(earlier)?.tally.is_load() == added.tally.is_load()
+  before.log.get(earlier)?.author_id == added.author_id
+    and before.log.get(earlier)?.tally.is_load() == added.tally.is_load()
     and is_newly_corrected(earlier, before, after)
 }
 
 // A corrected entry stays so, and by the rule above, no later change can give it another successor.
 fn has_one_successor(number: Int, before: State, after: State) -> Bool {
   not is_newly_corrected(number, before, after)
-    or after.counts.total_change(before.counts, it => Int(it.corrects == number)) == 1
+    or after.log.total_change(before.log, it => Int(it.corrects == number)) == 1
 }
 
 fn is_newly_corrected(number: Int, before: State, after: State) -> Bool {
-  before.counts.get(number)?.status != :corrected and after.counts.get(number)?.status == :corrected
+  before.log.get(number)?.status != :corrected and after.log.get(number)?.status == :corrected
 }
 
 // So a higher number means that an entry was handed in later, which is what settles a tie.
 fn are_numbered(before: State, after: State) -> Bool {
-  after.counts.all_changes(before.counts, (number, was, now) => {
+  after.log.all_changes(before.log, (number, was, now) => {
     if was is not none { return now?.number == was?.number }
-    now?.number == number and 1 <= number <= after.counts.size()
+    now?.number == number and 1 <= number <= after.log.size()
   })
 }
 
 fn entries_have_camps(before: State, after: State) -> Bool {
-  after.counts.all_new_values(before.counts, it => it.tally.camp_id, id => after.camps.has(id))
-    and after.counts.all_new_values(
-      before.counts,
+  after.log.all_new_values(before.log, it => it.tally.camp_id, id => after.camps.has(id))
+    and after.log.all_new_values(
+      before.log,
       it => (it.tally.camp_id, it.tally.kind),
       ((from, kind)) => if kind is :carried(to) {
         to != from and after.camps.has(to)

@@ -25,23 +25,21 @@ pub fn State.loads_on(self, user: User, camp_id: Str, day: time.Date) -> List<In
 fn State.accepted_loads_at(self, camp_id: Str) -> List<Entry> {
   claim every saved in result { is_accepted_load_at(saved, camp_id) and @has_saved(saved) }
   claim every number: Int {
-    if @counts.row(number) is some(saved) and is_accepted_load_at(saved, camp_id) {
-      result.has(saved)
-    }
+    if @log.row(number) is some(saved) and is_accepted_load_at(saved, camp_id) { result.has(saved) }
   }
 
   claim if @is_valid() { result.all_distinct(load => load.number) }
 
-  rows = @counts.all_with_key(it => it.accepted_load, camp_id).to_list()
+  rows = @log.all_with_key(it => it.accepted_load, camp_id).to_list()
   prove rows.all_distinct(row => row.0)
   rows.map(row => row.1)
 }
 
 pub fn State.balance_from(self, user: User, camp_id: Str, count: Tally?) -> Balance {
-  claim if @is_valid() { result.units() == @sum_from(camp_id, count, @counts.size()) }
+  claim if @is_valid() { result.units() == @sum_from(camp_id, count, @log.size()) }
 
   loads = @loads_after(user, camp_id, count)
-  proof if @is_valid() { list_adds_up(self, camp_id, count, loads, @counts.size()) }
+  proof if @is_valid() { list_adds_up(self, camp_id, count, loads, @log.size()) }
   moved = Balance {
     meals: loads.sum(load => load.tally.change_at(camp_id).meals),
     fuel: Liters.units(loads.sum(load => load.tally.change_at(camp_id).fuel.units)),
@@ -56,7 +54,7 @@ pub fn State.balance_without(self, user: User, camp_id: Str, number: Int) -> Bal
 
   others = @candidates_at(user, camp_id).filter(it => it.saved.number != number)
   used = entry.in_use(others)?.saved
-  prove if @is_valid() { identical(used, @newest(camp_id, number, @counts.size())) }
+  prove if @is_valid() { identical(used, @newest(camp_id, number, @log.size())) }
   count = used?.tally
   balance = @balance_from(user, camp_id, count)
   load =

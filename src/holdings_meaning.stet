@@ -4,10 +4,10 @@ part of state
 
 // A camp's count in use, plus the loads that arrived later, less those that left later.
 pub spec fn State.balance(self, camp_id: Str) -> (Int, Int) {
-  @sum_from(camp_id, @used_at(camp_id)?.tally, @counts.size())
+  @sum_from(camp_id, @used_at(camp_id)?.tally, @log.size())
 }
 
-pub spec fn State.used_at(self, camp_id: Str) -> Entry? { @newest(camp_id, none, @counts.size()) }
+pub spec fn State.used_at(self, camp_id: Str) -> Entry? { @newest(camp_id, none, @log.size()) }
 
 // The newest of a camp's candidates among the log's first entries, with one perhaps left out.
 spec fn State.newest(self, camp_id: Str, left_out: Int?, entries: Int) -> Entry? {
@@ -60,7 +60,7 @@ pub spec fn with_load(sum: (Int, Int), load: Tally, camp_id: Str, times: Int) ->
 
 // The entry with this number, if it's an accepted load that applies at that camp.
 pub spec fn State.load_at(self, camp_id: Str, count: Tally?, number: Int) -> Entry? {
-  saved = try @counts.row(number)
+  saved = try @log.row(number)
   if saved.status is :accepted and @may_apply(camp_id, count, saved) { saved } else { none }
 }
 
@@ -97,13 +97,13 @@ pub spec fn State.would_use(self, camp_id: Str, waiting: Entry) -> Bool {
 
 pub spec fn State.balance_if_accepted(self, camp_id: Str, waiting: Entry) -> (Int, Int) {
   if not @would_use(camp_id, waiting) { return @balance(camp_id) }
-  if waiting.tally.kind is :count { return @sum_from(camp_id, waiting.tally, @counts.size()) }
+  if waiting.tally.kind is :count { return @sum_from(camp_id, waiting.tally, @log.size()) }
   with_load(@balance(camp_id), waiting.tally, camp_id, 1)
 }
 
 pub spec fn State.balance_if_returned(self, camp_id: Str, number: Int) -> (Int, Int) {
-  count = @newest(camp_id, number, @counts.size())?.tally
-  sum = @sum_from(camp_id, count, @counts.size())
+  count = @newest(camp_id, number, @log.size())?.tally
+  sum = @sum_from(camp_id, count, @log.size())
   load = @load_at(camp_id, count, number) else return sum
   with_load(sum, load.tally, camp_id, -1)
 }
@@ -181,14 +181,14 @@ pub spec fn State.follows(self, before: State, changed: Int?) -> Bool {
     and @is_valid()
     and identical(@camps, before.camps)
     and @continues_log_of(before)
-    and @counts.size() >= before.counts.size()
+    and @log.size() >= before.log.size()
     and every number: Int {
       changed == number or identical(@accepted_entry(number), before.accepted_entry(number))
     }
 }
 
 spec fn State.accepted_entry(self, number: Int) -> Entry? {
-  saved = try @counts.row(number)
+  saved = try @log.row(number)
   if saved.status is :accepted { saved } else { none }
 }
 
@@ -209,7 +209,7 @@ proof fn sums_differ_by_one_entry(
 ) {
   require after.follows(before, changed) and entries >= 0
 
-  spec was = before.sum_from(camp_id, count, min(entries, before.counts.size()))
+  spec was = before.sum_from(camp_id, count, min(entries, before.log.size()))
   claim after.sum_from(camp_id, count, entries)
     == if changed is some(number) and number <= entries {
       (lost, gained) =
@@ -231,8 +231,8 @@ proof fn sums_differ_by_one_entry(
 proof fn same_newest(before: State, after: State, changed: Int?, camp_id: Str) {
   require after.follows(before, changed)
   claim identical(
-    after.newest(camp_id, changed, after.counts.size()),
-    before.newest(camp_id, changed, before.counts.size()),
+    after.newest(camp_id, changed, after.log.size()),
+    before.newest(camp_id, changed, before.log.size()),
   )
 
   all_keep_their_places(before, after)
@@ -242,14 +242,7 @@ pub proof fn only_accepted_entries_matter(before: State, after: State) {
   require after.follows(before, none)
   claim every id: Text { after.balance(id) == before.balance(id) } by {
     same_newest(before, after, none, id)
-    sums_differ_by_one_entry(
-      before,
-      after,
-      none,
-      id,
-      before.used_at(id)?.tally,
-      after.counts.size(),
-    )
+    sums_differ_by_one_entry(before, after, none, id, before.used_at(id)?.tally, after.log.size())
   }
 }
 
@@ -274,7 +267,7 @@ proof fn used_once_accepted(before: State, after: State, waiting: Entry, camp_id
   all_keep_their_places(before, after)
   same_newest(before, after, waiting.number, camp_id)
   prove identical(
-    before.newest(camp_id, waiting.number, before.counts.size()),
+    before.newest(camp_id, waiting.number, before.log.size()),
     before.used_at(camp_id),
   )
 }
@@ -290,8 +283,8 @@ proof fn sum_once_accepted(
   require after.follows(before, waiting.number) and after.has_just_accepted(before, waiting.number)
   require identical(before.saved_entry(waiting.number), some(waiting))
 
-  spec was = before.sum_from(camp_id, count, before.counts.size())
-  claim after.sum_from(camp_id, count, after.counts.size())
+  spec was = before.sum_from(camp_id, count, before.log.size())
+  claim after.sum_from(camp_id, count, after.log.size())
     == if before.may_apply(camp_id, count, waiting) {
       with_load(was, waiting.tally, camp_id, 1)
     } else {
@@ -299,7 +292,7 @@ proof fn sum_once_accepted(
     }
 
   all_keep_their_places(before, after)
-  sums_differ_by_one_entry(before, after, waiting.number, camp_id, count, after.counts.size())
+  sums_differ_by_one_entry(before, after, waiting.number, camp_id, count, after.log.size())
 }
 
 pub proof fn once_accepted(before: State, after: State, waiting: Entry, camp_id: Str) {
@@ -311,7 +304,7 @@ pub proof fn once_accepted(before: State, after: State, waiting: Entry, camp_id:
   count = after.used_at(camp_id)?.tally
   sum_once_accepted(before, after, waiting, camp_id, count)
   if waiting.tally.kind is :count and before.would_use(camp_id, waiting) {
-    equal_counts_agree(before, camp_id, count, waiting.tally, before.counts.size())
+    equal_counts_agree(before, camp_id, count, waiting.tally, before.log.size())
   }
 }
 
@@ -331,7 +324,7 @@ pub proof fn once_returned(before: State, after: State, number: Int, camp_id: St
     number,
     camp_id,
     after.used_at(camp_id)?.tally,
-    after.counts.size(),
+    after.log.size(),
   )
 }
 
@@ -372,7 +365,7 @@ pub proof fn reviews_change_no_figure(one: State, other: State) {
     other.used_at(id)?.tally == one.used_at(id)?.tally and other.balance(id) == one.balance(id)
   } by {
     reviews_change_no_count_in_use(one, other, id)
-    reviews_change_no_sum(one, other, id, one.used_at(id)?.tally, one.counts.size())
+    reviews_change_no_sum(one, other, id, one.used_at(id)?.tally, one.log.size())
   }
 }
 

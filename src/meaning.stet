@@ -24,9 +24,9 @@ spec fn State.has_valid_routes(self) -> Bool {
 
 spec fn State.has_valid_log(self) -> Bool {
   every number: Int {
-    if @counts.row(number) is some(saved) {
+    if @log.row(number) is some(saved) {
       saved.number == number
-        and 1 <= number <= @counts.size()
+        and 1 <= number <= @log.size()
         and @camps.row(saved.tally.camp_id) is not none
         and (if saved.tally.kind is :carried(to) {
           to != saved.tally.camp_id and @camps.row(to) is not none
@@ -92,7 +92,7 @@ pub spec fn State.first_number(self, saved: Entry) -> Int {
   decreases saved.number
 
   if saved.corrects is some(number)
-      and @counts.row(number) is some(earlier)
+      and @log.row(number) is some(earlier)
       and 0 < earlier.number < saved.number
       and earlier.tally.camp_id == saved.tally.camp_id
       and earlier.tally.kind == saved.tally.kind
@@ -125,10 +125,10 @@ pub spec fn has_end_at(tally: Tally, camp_id: Str) -> Bool {
   tally.camp_id == camp_id or (tally.kind is :carried(to) and to == camp_id)
 }
 
-pub spec fn State.saved_entry(self, number: Int) -> Entry? { @counts.row(number) }
+pub spec fn State.saved_entry(self, number: Int) -> Entry? { @log.row(number) }
 
 pub spec fn State.has_saved(self, saved: Entry) -> Bool {
-  any number: Int { identical(@counts.row(number), some(saved)) }
+  any number: Int { identical(@log.row(number), some(saved)) }
 }
 
 pub spec fn State.qualifies(self, saved: Entry) -> Bool {
@@ -153,7 +153,7 @@ spec fn is_accepted_count_of(saved: Entry, camp_id: Str) -> Bool {
 
 // The count with this number, if it's an accepted one of that camp, and qualifies.
 pub spec fn State.candidate_at(self, camp_id: Str, number: Int) -> Entry? {
-  saved = try @counts.row(number)
+  saved = try @log.row(number)
   if @is_candidate(camp_id, saved) { saved } else { none }
 }
 
@@ -167,36 +167,36 @@ pub spec fn State.has_same_plan(self, other: State) -> Bool {
 }
 
 pub spec fn State.has_just_accepted(self, before: State, number: Int) -> Bool {
-  was = before.counts.row(number) else return false
-  now = @counts.row(number) else return false
+  was = before.log.row(number) else return false
+  now = @log.row(number) else return false
   was.status is :waiting
-    and @counts.size() == before.counts.size()
+    and @log.size() == before.log.size()
     and identical(now, Entry { ..was, status: :accepted, review: now.review })
     and every other: Int {
-      other == number or identical(@counts.row(other), before.counts.row(other))
+      other == number or identical(@log.row(other), before.log.row(other))
     }
 }
 
 // Those entries are accepted, whoever their reviews name, and nothing else has changed.
 pub spec fn State.has_accepted_all(self, before: State, numbers: [Int]) -> Bool {
-  @has_same_plan(before) and @counts.size() == before.counts.size() and every number: Int {
+  @has_same_plan(before) and @log.size() == before.log.size() and every number: Int {
     if numbers.has(number) {
-      before.counts.row(number) is some(was)
-        and @counts.row(number) is some(now)
+      before.log.row(number) is some(was)
+        and @log.row(number) is some(now)
         and identical(now, Entry { ..was, status: :accepted, review: now.review })
     } else {
-      identical(@counts.row(number), before.counts.row(number))
+      identical(@log.row(number), before.log.row(number))
     }
   }
 }
 
 // The two differ only in who reviewed each entry, and when.
 pub spec fn State.is_same_but_for_reviews(self, other: State) -> Bool {
-  @has_same_plan(other) and @counts.size() == other.counts.size() and every number: Int {
-    if other.counts.row(number) is some(theirs) {
-      @counts.row(number) is some(ours) and identical(ours, Entry { ..theirs, review: ours.review })
+  @has_same_plan(other) and @log.size() == other.log.size() and every number: Int {
+    if other.log.row(number) is some(theirs) {
+      @log.row(number) is some(ours) and identical(ours, Entry { ..theirs, review: ours.review })
     } else {
-      @counts.row(number) is none
+      @log.row(number) is none
     }
   }
 }
@@ -204,11 +204,10 @@ pub spec fn State.is_same_but_for_reviews(self, other: State) -> Bool {
 // The log still has each entry that it had, whatever its status, and any other has a later number.
 pub spec fn State.continues_log_of(self, before: State) -> Bool {
   every number: Int {
-    if before.counts.row(number) is some(was) {
-      says_the_same(was, @counts.row(number))
+    if before.log.row(number) is some(was) {
+      says_the_same(was, @log.row(number))
     } else {
-      @counts.row(number) is none
-        or number > before.counts.size() and @counts.row(number)?.number == number
+      @log.row(number) is none or number > before.log.size() and @log.row(number)?.number == number
     }
   }
 }
@@ -216,13 +215,13 @@ pub spec fn State.continues_log_of(self, before: State) -> Bool {
 // Nothing that's done later moves an entry's place. This goes by induction along its corrections.
 proof fn keeps_its_place(before: State, after: State, was: Entry, now: Entry) {
   require after.continues_log_of(before) and says_the_same(was, now)
-  require was.number <= before.counts.size()
+  require was.number <= before.log.size()
   claim after.first_number(now) == before.first_number(was)
   decreases was.number
 
   if was.corrects is some(number)
-      and before.counts.row(number) is some(earlier)
-      and after.counts.row(number) is some(still)
+      and before.log.row(number) is some(earlier)
+      and after.log.row(number) is some(still)
       and 0 < earlier.number < was.number {
     keeps_its_place(before, after, earlier, still)
   }
@@ -231,12 +230,12 @@ proof fn keeps_its_place(before: State, after: State, was: Entry, now: Entry) {
 pub proof fn all_keep_their_places(before: State, after: State) {
   require before.is_valid() and after.continues_log_of(before)
   claim every number: Int {
-    if before.counts.row(number) is some(was) and after.counts.row(number) is some(now) {
+    if before.log.row(number) is some(was) and after.log.row(number) is some(now) {
       after.first_number(now) == before.first_number(was)
         and after.first_number(was) == before.first_number(was)
     }
   } by {
-    if before.counts.row(number) is some(was) and after.counts.row(number) is some(now) {
+    if before.log.row(number) is some(was) and after.log.row(number) is some(now) {
       keeps_its_place(before, after, was, now)
     }
   }

@@ -104,11 +104,12 @@ pub type State {
   needs: Needs? = none,
   routes: store.Table<Text, Route, store.InMemory, RouteIndexes> = store.Table(),
 
-  // The log, by number. It has the loads too, so each rule about a count also covers a load.
-  counts: store.Table<Int, Entry, store.InMemory, EntryIndexes> = store.Table(),
+  // The counts and the loads, by number.
+  log: store.Table<Int, Entry, store.InMemory, EntryIndexes> = store.Table(),
 }
 
-pub State is store.Tables
+// The log is saved under the name that it had before there were loads.
+pub State is store.Tables { log as "counts" }
 
 pub const database = saved_state.Database<State>.new()
 
@@ -128,7 +129,7 @@ pub State is saved_state.Stored {
 
   // Each rule is checked after every change. With `proved require`, no mutation can break it.
   fn rules(before: State, after: State, edit tx: saved_state.Tx) {
-    State { names, camps, base_id, needs, routes, counts } = after
+    State { names, camps, base_id, needs, routes, log } = after
     is_quartermaster = tx.role >= Role.quartermaster.rank()
 
     only_own_name = names.all_changes(before.names, (member_id, _, _) => member_id == tx.user_id)
@@ -164,47 +165,44 @@ pub State is saved_state.Stored {
     proved require kept_route_names
 
     kept_honest = tx.keeps_rule(
-      "a new count is in its author's name, waits for review, and isn't dated in the future",
-      counts.all_changes(before.counts, (_, was, now) => is_honestly_handed_in(was, now, tx)),
+      "a new entry is in its author's name, waits for review, and isn't dated in the future",
+      log.all_changes(before.log, (_, was, now) => is_honestly_handed_in(was, now, tx)),
     )
     proved require kept_honest
 
     kept_standing = tx.keeps_rule(
-      "a new count is of a standing camp",
-      counts.all_new_values(before.counts, it => it.tally.camp_id, id => after.is_standing(id)),
+      "a new entry is of a standing camp",
+      log.all_new_values(before.log, it => it.tally.camp_id, id => after.is_standing(id)),
     )
     proved require kept_standing
 
     kept_loads = tx.keeps_rule(
       "a new load isn't empty, and is only carried to another standing camp",
-      counts.all_new_values(before.counts, it => it.tally, tally => is_sound_load(tally, after)),
+      log.all_new_values(before.log, it => it.tally, tally => is_sound_load(tally, after)),
     )
     proved require kept_loads
 
     kept_tallies = tx.keeps_rule(
-      "what a count says is never changed or deleted",
-      counts.all_changes(before.counts, (_, was, now) => says_the_same(was, now)),
+      "what an entry says is never changed or deleted",
+      log.all_changes(before.log, (_, was, now) => says_the_same(was, now)),
     )
     proved require kept_tallies
 
     kept_moves = tx.keeps_rule(
-      "only a quartermaster reviews a count, and only its author takes it back",
-      counts.all_changes(before.counts, (_, was, now) => is_moved_by_right(was, now, tx)),
+      "only a quartermaster reviews an entry, and only its author takes it back",
+      log.all_changes(before.log, (_, was, now) => is_moved_by_right(was, now, tx)),
     )
     proved require kept_moves
 
     kept_corrections = tx.keeps_rule(
-      "a correction names its author's own count, and marks that corrected",
-      counts.all_changes(
-        before.counts,
-        (_, was, now) => corrects_own_entry(was, now, before, after),
-      ),
+      "a correction names its author's own entry, and marks that corrected",
+      log.all_changes(before.log, (_, was, now) => corrects_own_entry(was, now, before, after)),
     )
     proved require kept_corrections
 
     kept_successors = tx.keeps_rule(
-      "a count that's marked corrected gets just one correction",
-      counts.all_changes(before.counts, (number, _, _) => has_one_successor(number, before, after)),
+      "an entry that's marked corrected gets just one correction",
+      log.all_changes(before.log, (number, _, _) => has_one_successor(number, before, after)),
     )
     proved require kept_successors
   }
@@ -219,11 +217,11 @@ pub State is saved_state.Stored {
     proved require kept_ends
 
     kept_numbers =
-      checks.keeps_rule("counts are numbered from 1, with no gaps", are_numbered(before, after))
+      checks.keeps_rule("entries are numbered from 1, with no gaps", are_numbered(before, after))
     proved require kept_numbers
 
     kept_camps = checks.keeps_rule(
-      "a count is of a recorded camp, and no camp is deleted",
+      "an entry is of a recorded camp, and no camp is deleted",
       entries_have_camps(before, after),
     )
     proved require kept_camps
@@ -249,7 +247,7 @@ fn records_packing(old_camp: Camp?, new_camp: Camp?, before: State, tx: Tx) -> B
     else return now.is_standing and now.packed_up_on is none and now.set_up_after is none
   (now.packed_up_on, now.set_up_after) == match (was.is_standing, now.is_standing) {
     (true, false) => (some(date_in_patagonia(tx.now)), was.set_up_after)
-    (false, true) => (was.packed_up_on, some(before.counts.size()))
+    (false, true) => (was.packed_up_on, some(before.log.size()))
     else => (was.packed_up_on, was.set_up_after)
   }
 }

@@ -10,8 +10,8 @@ fn sample_state() -> State {
   sample.camps.insert("lake", camp_named("Lake"))
   sample.camps.insert("ice", camp_named("Ice"))
   join(edit sample, "base", "ice")
-  sample.counts.insert(1, count_by_ana(1, :waiting))
-  sample.counts.insert(2, count_by_ana(2, :accepted))
+  sample.log.insert(1, count_by_ana(1, :waiting))
+  sample.log.insert(2, count_by_ana(2, :accepted))
   sample
 }
 
@@ -120,29 +120,29 @@ test "a route joins two standing camps" {
   expect not is_allowed("quim", db => pack_up(edit db, "ice"))
 }
 
-test "a new count is in its author's name, waits for review, and isn't dated in the future" {
-  expect is_allowed("ana", db => db.counts.put(3, count_by_ana(3, :waiting)))
-  expect not is_allowed(each("bo", "quim"), db => db.counts.put(3, count_by_ana(3, :waiting)))
-  expect not is_allowed("ana", db => db.counts.put(3, count_by_ana(3, :accepted)))
+test "a new entry is in its author's name, waits for review, and isn't dated in the future" {
+  expect is_allowed("ana", db => db.log.put(3, count_by_ana(3, :waiting)))
+  expect not is_allowed(each("bo", "quim"), db => db.log.put(3, count_by_ana(3, :waiting)))
+  expect not is_allowed("ana", db => db.log.put(3, count_by_ana(3, :accepted)))
   tomorrows = count_by_ana(3, :waiting, counted_at: Moment.epoch() + 24h)
-  expect not is_allowed("ana", db => db.counts.put(3, tomorrows))
+  expect not is_allowed("ana", db => db.log.put(3, tomorrows))
 }
 
-test "a new count has no review, and says when it was really handed in" {
+test "a new entry has no review, and says when it was really handed in" {
   honest = count_by_ana(3, :waiting)
   forged = each(
     Entry { ..honest, review: Review { reviewer_id: "quim", at: Moment.epoch() } },
     Entry { ..honest, handed_in_at: Moment.epoch() + 1h },
   )
-  expect not is_allowed("ana", db => db.counts.put(3, forged))
+  expect not is_allowed("ana", db => db.log.put(3, forged))
 }
 
-test "a new count is of a standing camp" {
+test "a new entry is of a standing camp" {
   var packed = sample_state(), added = count_by_ana(3, :waiting)
   pack_up(edit packed, "lake")
   added.tally.camp_id = each("lake", "nowhere")
-  expect rule_broken_from(packed, "ana", db => db.counts.put(3, added))
-    == "a new count is of a standing camp"
+  expect rule_broken_from(packed, "ana", db => db.log.put(3, added))
+    == "a new entry is of a standing camp"
 }
 
 fn load_by_ana(kind: tallies.Kind, stock: Stock = Stock { meals: 0, fuel: 0.01 }) -> Entry {
@@ -154,7 +154,7 @@ test "a new load isn't empty, and is only carried to another standing camp" {
   var packed = sample_state()
   pack_up(edit packed, "lake")
   sound = load_by_ana(each(:used_up, :carried("base")))
-  expect rule_broken_from(packed, "ana", db => db.counts.put(3, sound)) is none
+  expect rule_broken_from(packed, "ana", db => db.log.put(3, sound)) is none
 
   unsound = each(
     load_by_ana(sound.tally.kind, stock: Stock { meals: 0, fuel: 0 }),
@@ -162,43 +162,43 @@ test "a new load isn't empty, and is only carried to another standing camp" {
     load_by_ana(:carried("lake")),
     load_by_ana(:carried("nowhere")),
   )
-  expect rule_broken_from(packed, "ana", db => db.counts.put(3, unsound))
+  expect rule_broken_from(packed, "ana", db => db.log.put(3, unsound))
     == "a new load isn't empty, and is only carried to another standing camp"
 }
 
-test "counts are numbered from 1, with no gaps" {
+test "entries are numbered from 1, with no gaps" {
   (key, number) = each((0, 0), (4, 4), (3, 2))
-  expect rule_broken_by("ana", db => db.counts.put(key, count_by_ana(number, :waiting)))
-    == "counts are numbered from 1, with no gaps"
+  expect rule_broken_by("ana", db => db.log.put(key, count_by_ana(number, :waiting)))
+    == "entries are numbered from 1, with no gaps"
 }
 
-test "a count is of a recorded camp, and no camp is deleted" {
+test "an entry is of a recorded camp, and no camp is deleted" {
   expect rule_broken_by("quim", db => db.camps.remove("lake"))
-    == "a count is of a recorded camp, and no camp is deleted"
+    == "an entry is of a recorded camp, and no camp is deleted"
 
   // Only a start could meet this row, since another rule refuses it in a change.
   var stray = sample_state(), added = count_by_ana(3, :waiting)
   added.tally.camp_id = "nowhere"
-  stray.counts.put(3, added)
+  stray.log.put(3, added)
   expect not entries_have_camps(sample_state(), stray)
-  stray.counts.put(3, load_by_ana(:carried(each("nowhere", "ice"))))
+  stray.log.put(3, load_by_ana(:carried(each("nowhere", "ice"))))
   expect not entries_have_camps(sample_state(), stray)
 }
 
-test "what a count says is never changed or deleted" {
+test "what an entry says is never changed or deleted" {
   user_id = each("ana", "quim")
-  expect not is_allowed(user_id, db => db.counts.remove(1))
+  expect not is_allowed(user_id, db => db.log.remove(1))
   expect not is_allowed(user_id, db => {
-    _ = db.counts.update(1, it => { it.tally.stock.meals = 90 })
+    _ = db.log.update(1, it => { it.tally.stock.meals = 90 })
   })
 }
 
 fn move(edit db: State, number: Int, status: Status, by: Str? = none, reason: Note = "") {
   review = by.map(reviewer_id => Review { reviewer_id, at: Moment.epoch(), reason })
-  db.counts.put(number, Entry { ..count_by_ana(number, status), review })
+  db.log.put(number, Entry { ..count_by_ana(number, status), review })
 }
 
-test "only a quartermaster reviews a count, in their own name, and a return says why" {
+test "only a quartermaster reviews an entry, in their own name, and a return says why" {
   expect is_allowed("quim", db => move(edit db, 1, :accepted, by: "quim"))
   expect is_allowed("quim", db => move(edit db, each(1, 2), :returned, by: "quim", reason: "Wet"))
   expect not is_allowed(
@@ -210,8 +210,8 @@ test "only a quartermaster reviews a count, in their own name, and a return says
 }
 
 fn add_correction(edit db: State, of: Int, by: Str = "ana") {
-  number = db.counts.size() + 1
-  db.counts.insert(number, Entry { ..count_by_ana(number, :waiting), author_id: by, corrects: of })
+  number = db.log.size() + 1
+  db.log.insert(number, Entry { ..count_by_ana(number, :waiting), author_id: by, corrects: of })
 }
 
 fn take_back(edit db: State, number: Int, status: Status, by: Str = "ana") {
@@ -219,20 +219,20 @@ fn take_back(edit db: State, number: Int, status: Status, by: Str = "ana") {
   if status is :corrected { add_correction(edit db, number, by: by) }
 }
 
-test "only its author takes a count back, and not once it's accepted" {
+test "only its author takes an entry back, and not once it's accepted" {
   (status, other) = (each(Status.corrected, Status.withdrawn), each("bo", "quim"))
   expect is_allowed("ana", db => take_back(edit db, 1, status))
   expect not is_allowed(other, db => take_back(edit db, 1, status, by: other))
   expect not is_allowed("ana", db => take_back(edit db, 2, status))
 }
 
-test "a correction names its author's own count, and marks that corrected" {
-  rule = "a correction names its author's own count, and marks that corrected"
+test "a correction names its author's own entry, and marks that corrected" {
+  rule = "a correction names its author's own entry, and marks that corrected"
   expect rule_broken_by("ana", db => add_correction(edit db, each(1, 2, 3, 99))) == rule
 
   expect rule == rule_broken_by("ana", db => {
     move(edit db, 1, :corrected)
-    db.counts.put(3, Entry { ..load_by_ana(:used_up), corrects: 1 })
+    db.log.put(3, Entry { ..load_by_ana(:used_up), corrects: 1 })
   })
 
   var corrected = sample_state()
@@ -242,11 +242,11 @@ test "a correction names its author's own count, and marks that corrected" {
   // Another rule refuses this first, so it's put to this one alone.
   var by_bo = sample_state()
   take_back(edit by_bo, 1, :corrected, by: "bo")
-  expect not corrects_own_entry(none, by_bo.counts.get(3), sample_state(), by_bo)
+  expect not corrects_own_entry(none, by_bo.log.get(3), sample_state(), by_bo)
 }
 
-test "a count that's marked corrected gets just one correction" {
-  rule = "a count that's marked corrected gets just one correction"
+test "an entry that's marked corrected gets just one correction" {
+  rule = "an entry that's marked corrected gets just one correction"
   expect rule_broken_by("ana", db => move(edit db, 1, :corrected)) == rule
   expect rule == rule_broken_by("ana", db => {
     take_back(edit db, 1, :corrected)
