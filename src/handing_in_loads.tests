@@ -83,6 +83,10 @@ test "a load is handed in from the outlook once, whatever the network does"
     _ = count_at(bo, "Toro", "2027-03-05", 1, 1)
     tab.reload()
     expect tab.texts(css(".cautions li")).last() == "1 count and 1 load are waiting for review."
+    ana.send(Server.handing_in.withdraw(5))
+    _ = count_at(bo, "Piedra", "2027-03-05", 1, 1)
+    tab.reload()
+    expect tab.texts(css(".cautions li")).last() == "2 counts are waiting for review."
   })
 }
 

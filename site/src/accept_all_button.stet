@@ -51,7 +51,8 @@ pub view AcceptAllButton(queue: List<Pending>, stops: accepting_from) {
 }
 
 view QuestionDialog(question: Question, on.yes, on.close) {
-  live title = "Accept {how_many(question.cards)}?"
+  live loads = question.cards.count(it => it.entry.tally.is_load())
+  live title = "Accept {wording.counts_and_loads(question.cards.size - @loads, @loads)}?"
   live after = question.forecast.after
   live has_warning = @after.camps.any(it => it.balance.is_short()) or not @after.same_day.is_empty()
 
@@ -81,14 +82,6 @@ view QuestionDialog(question: Question, on.yes, on.close) {
   </dialog.AlertDialog>
 }
 
-fn how_many(cards: [Pending]) -> Text {
-  loads = cards.count(it => it.entry.tally.is_load())
-  (of_counts, of_loads) =
-    ((cards.size - loads).with_noun("count", "counts"), loads.with_noun("load", "loads"))
-  if loads == 0 { return of_counts }
-  if loads == cards.size { of_loads } else { "{of_counts} and {of_loads}" }
-}
-
 // A card only tells of a tie with the count in use, and not of one with another waiting count.
 fn tie_at(camp: Camp, cards: [Pending]) -> Text? {
   used = try camp.in_use
@@ -101,7 +94,7 @@ fn tie_at(camp: Camp, cards: [Pending]) -> Text? {
   })
 
   if tied < 2 { return none }
-  (day, stock) = (wording.day(used.date), wording.stock(Balance.of(used.stock)))
+  (day, stock) = (wording.day(used.date), wording.brief_amounts(Balance.of(used.stock)))
   "{camp.details.name} has more than one count from {day}, and would use the last to be handed in "
     + "({stock}). A correction keeps its count's place."
 }

@@ -5,6 +5,7 @@ import ../../src/account
 import ../../src/camps { Camp }
 import ../../src/entry_log
 import ./camp_forms { EditCampDialog }
+import ./camp_holding { known_holding }
 import ./camps_screen { CampBadge }
 import ./entry_table { EntryTable }
 import ./layout { Shell }
@@ -75,14 +76,14 @@ view CampButtons(camp: Camp, all_camps: [Camp]) {
   }
 
   fn pack_up() {
-    held = if wording.known_holding(camp) is none {
-      "It's taken as empty."
+    holding = if known_holding(camp) is some(held) {
+      "It holds {wording.amounts(held)}."
     } else {
-      "It holds {wording.held(camp.balance)}."
+      "It's taken as empty."
     }
 
     short = if camp.balance.is_short() { " {wording.warning_of_shortfall(camp)}" } else { "" }
-    detail = "{held}{short} Packing up means that everything has left, so it would start empty if set up again."
+    detail = "{holding}{short} Packing up means that everything has left, so it would start empty if set up again."
     if await dialog.confirm(
       "Pack up {camp.details.name}?",
       detail: detail,

@@ -7,6 +7,7 @@ import ../../share/supplies { Liters }
 import ../../src/account
 import ../../src/camps { Camp }
 import ./camp_forms { NewCampDialog }
+import ./camp_holding { known_holding }
 import ./layout { Shell }
 import ./today
 import ./wording
@@ -16,7 +17,7 @@ data CampRow { camp: Camp, name: Text, meals: Int?, fuel: Liters?, counted_on: t
 CampRow is fields.Fields
 
 fn CampRow.new(camp: Camp) -> CampRow {
-  held = wording.known_holding(camp)
+  held = known_holding(camp)
   CampRow {
     camp,
     name: camp.details.name,

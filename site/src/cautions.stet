@@ -57,17 +57,11 @@ pub view Cautions(all_camps: [Camp], waiting: Waiting) {
       </li>
     }
     if waiting.counts + waiting.loads > 0 {
+      verb = if waiting.counts + waiting.loads == 1 { "is" } else { "are" }
       <li>
         <Icon name={icons.inbox}/>
-        "{how_many(waiting)} waiting for review."
+        "{wording.counts_and_loads(waiting.counts, waiting.loads)} {verb} waiting for review."
       </li>
     }
   </ul>
-}
-
-fn how_many(waiting: Waiting) -> Text {
-  Waiting { counts, loads } = waiting
-  if loads == 0 { return counts.with_noun("count is", "counts are") }
-  if counts == 0 { return loads.with_noun("load is", "loads are") }
-  "{counts.with_noun("count", "counts")} and {loads.with_noun("load", "loads")} are"
 }

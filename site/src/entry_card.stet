@@ -37,7 +37,7 @@ pub view EntryCard(entry: Entry, children: view()) {
 // What a camp would hold after a decision.
 pub view WouldHold(name: Str, balance: Balance) {
   <li>
-    "{name} would hold {wording.held(balance)}."
+    "{name} would hold {wording.amounts(balance.held())}."
     if balance.is_short() {
       " " <b class="danger">"It would be short by {wording.shortfall(balance)}."</b>
     }

@@ -60,7 +60,7 @@ pub view ReckoningTable(reckoning: Reckoning, camp_id: Str) {
     </data_table.Table>
     if @rows.size > 10 { <data_table.Footer table={@table}/> }
     <p class="result">
-      <strong>"That leaves {wording.held(reckoning.balance)}."</strong>
+      <strong>"That leaves {wording.amounts(reckoning.balance.held())}."</strong>
       if reckoning.balance.is_short() { " It's short by {wording.shortfall(reckoning.balance)}." }
     </p>
   </div>

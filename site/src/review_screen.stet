@@ -2,7 +2,8 @@
 import icons { Icon }
 import widgets/toasts
 import ../../share/supplies { Balance }
-import ../../src/forecasts { CampForecast, Pending }
+import ../../share/tallies { Tally }
+import ../../src/forecasts { CampForecast, Pending, Places }
 import ../../src/route_days { RouteDays }
 import ./accept_all_button { AcceptAllButton }
 import ./entry_card { EntryCard, WouldHold }
@@ -45,7 +46,7 @@ view PendingCard(pending: Pending, children: view()) {
           <p>{why_not(pending, end)}</p>
         }
       } else {
-        <p>{effect(pending)}</p>
+        <p>{verdict_on_count(pending)}</p>
         for load in pending.at_camps[0].same_day_loads {
           <p>{wording.warning_of_same_day(pending.entry.camp, pending.entry.tally.date, load)}</p>
         }
@@ -110,36 +111,39 @@ fn why_not(pending: Pending, end: CampForecast) -> Text {
   }
 }
 
-fn effect(pending: Pending) -> Text {
+// Whether a count would be used, and why.
+fn verdict_on_count(pending: Pending) -> Text {
   CampForecast { in_use, would_be_used, .. } = pending.at_camps[0]
-  current = match (pending.entry.period, in_use) {
+  match (pending.entry.period, in_use) {
     (some(:before_packing_up), _) =>
-      return "It wouldn't be used, as the camp was packed up after this count."
+      "It wouldn't be used, as the camp was packed up after this count."
     (some(:since_packing_up), none) =>
-      return "It would be this camp's only accepted count from after it was packed up."
-    (none, none) => return "It would be this camp's first accepted count."
-    (_, some(tally)) => tally
-  }
-
-  is_tie = current.date == pending.entry.tally.date
-  (day, stock) = (wording.day(current.date), wording.stock(Balance.of(current.stock)))
-  if pending.places is some(places) {
-    verdict = if would_be_used {
-      "It would replace a count from the same day ({stock}), as it was first handed in later."
-    } else {
-      "It wouldn't be used, as a count from the same day ({stock}) was first handed in later."
-    }
-
-    why = "this one began as no. {places.waiting}, and that one as no. {places.in_use}"
-    return "{verdict} A correction keeps its count's place: {why}."
-  }
-
-  match (would_be_used, is_tie) {
-    (true, false) => "It would replace the count of {day} ({stock})."
-    (true, true) =>
-      "It would replace a count from the same day ({stock}), as it was handed in later."
-    (false, false) => "It wouldn't be used, as the count of {day} ({stock}) is newer."
-    (false, true) =>
-      "It wouldn't be used, as a count from the same day ({stock}) was handed in later."
+      "It would be this camp's only accepted count from after it was packed up."
+    (none, none) => "It would be this camp's first accepted count."
+    (_, some(rival)) if rival.date == pending.entry.tally.date =>
+      verdict_on_tie(rival, would_be_used, pending.places)
+    (_, some(rival)) => verdict_by_date(rival, would_be_used)
   }
 }
+
+fn verdict_by_date(rival: Tally, wins: Bool) -> Text {
+  other = "the count of {wording.day(rival.date)} ({stock_of(rival)})"
+  if wins { "It would replace {other}." } else { "It wouldn't be used, as {other} is newer." }
+}
+
+// There are `places` if either count is a correction that keeps an earlier one's place.
+fn verdict_on_tie(rival: Tally, wins: Bool, places: Places?) -> Text {
+  other = "a count from the same day ({stock_of(rival)})"
+  later = if places is none { "handed in later" } else { "first handed in later" }
+  verdict = if wins {
+    "It would replace {other}, as it was {later}."
+  } else {
+    "It wouldn't be used, as {other} was {later}."
+  }
+
+  Places { waiting, in_use } = places else return verdict
+  "{verdict} A correction keeps its count's place: "
+    + "this one began as no. {waiting}, and that one as no. {in_use}."
+}
+
+fn stock_of(count: Tally) -> Text { wording.brief_amounts(Balance.of(count.stock)) }

@@ -3,6 +3,7 @@ import icons { Icon }
 import ../../share/sketch { Spot }
 import ../../src/camp_routes { Route }
 import ../../src/camps { Camp }
+import ./camp_holding { known_holding }
 import ./route_parts { TerrainIcon, ends_at }
 import ./sketch_map { Ground, Pin }
 import ./wording
@@ -87,7 +88,7 @@ view CampPin(camp: Camp, is_reached: Bool) {
 
   <Pin name={@name} spot={camp.details.spot} is_main={camp.is_base} is_faded={not is_reached}>
     <small class="wide-only">
-      if wording.known_holding(camp) is some(held) { {wording.stock(held)} } else { "No count" }
+      if known_holding(camp) is some(held) { {wording.brief_amounts(held)} } else { "No count" }
     </small>
   </Pin>
 }

@@ -12,22 +12,23 @@ pub fn meals(number: Int) -> Text { number.with_noun("meal", "meals") }
 
 pub fn liters(fuel: Liters) -> Text { "{locale.number(fuel)} L" }
 
-pub fn stock(amounts: Balance) -> Text { "{meals(amounts.meals)} · {liters(amounts.fuel)}" }
+// As in "48 meals and 4.5 L", for the middle of a sentence.
+pub fn amounts(of: Balance) -> Text { "{meals(of.meals)} and {liters(of.fuel)}" }
 
-// Returns none for a camp that's empty and uncounted, for which no amounts are written.
-pub fn known_holding(camp: Camp) -> Balance? {
-  if camp.in_use is none and camp.balance.is_empty() { none } else { camp.balance.held() }
-}
+// As in "48 meals · 4.5 L", for a label or between parentheses.
+pub fn brief_amounts(of: Balance) -> Text { "{meals(of.meals)} · {liters(of.fuel)}" }
 
-pub fn held(balance: Balance) -> Text {
-  "{meals(balance.held().meals)} and {liters(balance.held().fuel)}"
+// As in "2 counts and 1 load". This leaves out whichever there are none of.
+pub fn counts_and_loads(counts: Int, loads: Int) -> Text {
+  (of_counts, of_loads) = (counts.with_noun("count", "counts"), loads.with_noun("load", "loads"))
+  if loads == 0 { of_counts } else if counts == 0 { of_loads } else { "{of_counts} and {of_loads}" }
 }
 
 // This leaves out whichever of meals and fuel the camp isn't short of.
 pub fn shortfall(balance: Balance) -> Text {
   short = balance.shortfall()
   if short.fuel == 0 { return meals(short.meals) }
-  if short.meals == 0 { liters(short.fuel) } else { held(short) }
+  if short.meals == 0 { liters(short.fuel) } else { amounts(short) }
 }
 
 pub fn warning_of_shortfall(camp: Camp) -> Text {
