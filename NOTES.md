@@ -37,7 +37,7 @@ Review:
 - A count is taken to include every load of its own day, and no Accept or Accept all brings that about unless the screen warned of it. The count's card names each such accepted load that qualifies, and a load's card says that the count already includes it. Accept all's question names each such pair that has one of its cards in it. A new warning stops a press as any other change does.
 
 ## Other rules
-- "Today" is the date in southern Patagonia, which is UTC−3 all year. An entry's date starts blank in its form, so that nobody dates an old one today by an oversight.
+- "Today" is the date in southern Patagonia, which is UTC−3 all year. An entry's date starts blank in its form, so that nobody dates an old one today by an oversight. The count's form says that a count includes its own day's loads.
 - Meals are whole, and fuel is in liters, to two decimal places. An entry or a day's needs has at most 100,000 of each, though loads can bring a camp more. Neither daily need may be zero.
 - People change their own names, and their earlier entries then show the new one. A name that's given up is free, and look-alike letters count as different. A leader who is added by ADMIN_EMAIL starts as Admin, or as Admin 2 and so on if that's taken.
 - A quartermaster may accept their own entry, and may let back in any member who was disabled, even by a leader.
